@@ -1,0 +1,159 @@
+// What the registry held at one moment, and what's left of it when volunteers withdraw. It has only
+// the columns that a withdrawal depends on.
+import ./badge { Badge }
+
+pub data FormerId { volunteer: Text, badge: Badge }
+pub data Answer { volunteer: Text, stimulus: Text, color: Text }
+
+// There's a place for each column that refers to a volunteer. A blank one is none.
+pub data Family { members: List<Text?> }
+
+// Picks answers by their stimulus and their color. An empty one matches any.
+pub data Selection { stimulus: Text = "", color: Text = "" }
+pub type Measure = volunteers | families | answers(Selection)
+pub data Total { measure: Measure, count: Int }
+
+// Rows refer to a volunteer by the identifier that the volunteer has in this same registry.
+pub data Registry {
+  volunteers: List<Badge>,
+  former_ids: List<FormerId>,
+  answers: List<Answer>,
+  families: List<Family>,
+  totals: List<Total>,
+}
+
+spec fn Selection.matches(self, answer: Answer) -> Bool {
+  (@stimulus == "" or @stimulus == answer.stimulus) and (@color == "" or @color == answer.color)
+}
+
+spec fn Registry.true_count(self, measure: Measure) -> Int {
+  match measure {
+    :volunteers => @volunteers.size
+    :families => @families.size
+    :answers(selection) => @answers.count(answer => selection.matches(answer))
+  }
+}
+
+// Counts the answers of every selection in one pass, since there may be a total for each color.
+fn tally(answers: [Answer]) -> Map<Selection, Int> {
+  claim every selection: Selection {
+    (result.get(selection) else 0) == answers.count(answer => selection.matches(answer))
+  }
+
+  var counts = Map<Selection, Int>()
+  for Answer { stimulus, color, .. } in answers {
+    counts.increment(Selection {})
+    if stimulus != "" { counts.increment(Selection { stimulus }) }
+    if color != "" { counts.increment(Selection { color }) }
+    if stimulus != "" and color != "" { counts.increment(Selection { stimulus, color }) }
+  }
+
+  counts
+}
+
+// Returns the totals as they should be for these rows.
+pub fn Registry.recounted_totals(self) -> List<Total> {
+  claim result.size == @totals.size
+  claim every at, total in result {
+    total.measure == @totals[at].measure and total.count == @true_count(total.measure)
+  }
+
+  counts = tally(@answers)
+  @totals.map(total => Total {
+    measure: total.measure,
+    count: match total.measure {
+      :volunteers => @volunteers.size
+      :families => @families.size
+      :answers(selection) => counts.get(selection) else 0
+    },
+  })
+}
+
+// A row such as "A, teal, 0" would still tell which color the departed volunteer chose.
+fn Total.names_unused_answer(self) -> Bool {
+  @count == 0 and @measure is :answers(selection) and selection != Selection {}
+}
+
+fn is_leaving(member: Text?, leaving: Set<Text>) -> Bool { member is some(id) and leaving.has(id) }
+
+// Blanks the references to those who are leaving. Returns none if the record names them and nobody
+// else, since it's then their own row and not a shared one.
+pub fn Family.without(self, leaving: Set<Text>) -> Family? {
+  members = @members.map(member => if is_leaving(member, leaving) { none } else { member })
+  is_affected = @members.any(member => is_leaving(member, leaving))
+  if is_affected and members.all(member => member is none) { none } else { Family { members } }
+}
+
+pub spec fn Registry.mentions_none_of(self, ids: Set<Text>) -> Bool {
+  @volunteers.all(volunteer => not ids.has(volunteer.id))
+    and @former_ids.all(former => not ids.has(former.volunteer))
+    and @answers.all(answer => not ids.has(answer.volunteer))
+    and every family in @families {
+      every member in family.members {
+        if member is some(id) { not ids.has(id) }
+      }
+    }
+}
+
+pub fn Registry.without(self, leaving: Set<Text>) -> Registry {
+  claim result.mentions_none_of(leaving)
+
+  // Everybody else keeps their rows, in order, and their place in each family.
+  claim result.volunteers == @volunteers.filter(volunteer => not leaving.has(volunteer.id))
+  claim result.former_ids == @former_ids.filter(former => not leaving.has(former.volunteer))
+  claim result.answers == @answers.filter(answer => not leaving.has(answer.volunteer))
+  claim every family in @families {
+    every place, member in family.members {
+      if member is some(id) and not leaving.has(id) {
+        any kept in result.families { kept.members.get(place) == some(member) }
+      }
+    }
+  }
+
+  // Each total is right, and none names a stimulus or a color that no remaining answer has.
+  claim every total in result.totals { total.count == result.true_count(total.measure) }
+  claim every total in result.totals {
+    if total.measure is :answers(selection) and selection != Selection {} {
+      result.answers.any(answer => selection.matches(answer))
+    }
+  }
+
+  var left = Registry {
+    volunteers: @volunteers.filter(volunteer => not leaving.has(volunteer.id)),
+    former_ids: @former_ids.filter(former => not leaving.has(former.volunteer)),
+    answers: @answers.filter(answer => not leaving.has(answer.volunteer)),
+    families: @families.filter_map(family => family.without(leaving)),
+    totals: @totals,
+  }
+
+  left.totals = left.recounted_totals().filter(total => not total.names_unused_answer())
+  left
+}
+
+// Returns the present identifiers of the volunteers who have, or once had, one of these badges.
+pub fn Registry.holders_of(self, badges: Set<Badge>) -> Set<Text> {
+  claim every volunteer in @volunteers {
+    if badges.has(volunteer) { result.has(volunteer.id) }
+  }
+
+  claim every former in @former_ids {
+    if badges.has(former.badge) { result.has(former.volunteer) }
+  }
+
+  // Having the same identifier isn't enough.
+  claim every id in result {
+    @volunteers.any(volunteer => volunteer.id == id and badges.has(volunteer))
+      or @former_ids.any(former => former.volunteer == id and badges.has(former.badge))
+  }
+
+  var holders = Set<Text>()
+  for volunteer in @volunteers {
+    if badges.has(volunteer) { holders.add(volunteer.id) }
+  }
+
+  for former in @former_ids {
+    if badges.has(former.badge) { holders.add(former.volunteer) }
+  }
+
+  holders
+}
