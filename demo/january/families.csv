@@ -1,0 +1,2 @@
+family,parent,child,note
+F1,V7,V8,"same house, different colors"

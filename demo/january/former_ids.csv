@@ -1,0 +1,1 @@
+volunteer,former_id,issued

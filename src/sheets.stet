@@ -1,0 +1,153 @@
+// The registry's five CSV files. Reading is strict, because a row that can't be traced to its owner
+// today couldn't be withdrawn later.
+import csv
+import ./badge { Badge }
+import ./problem { Problem }
+import ./registry { Answer, Family, FormerId, Measure, Registry, Selection, Total }
+
+pub type Sheet = volunteers | former_ids | answers | families | totals
+
+pub fn Sheet.file_name(self) -> Text { "{@name}.csv" }
+
+// The files, exactly as they were written.
+pub data Sheets { volunteers: Text, former_ids: Text, answers: Text, families: Text, totals: Text }
+
+pub fn Sheets.filled_by<E>(text_of: fn(Sheet) -> Text fails E) -> Sheets {
+  Sheets {
+    volunteers: text_of(:volunteers),
+    former_ids: text_of(:former_ids),
+    answers: text_of(:answers),
+    families: text_of(:families),
+    totals: text_of(:totals),
+  }
+}
+
+pub fn Sheets.text_of(self, sheet: Sheet) -> Str {
+  match sheet {
+    :volunteers => @volunteers
+    :former_ids => @former_ids
+    :answers => @answers
+    :families => @families
+    :totals => @totals
+  }
+}
+
+pub fn Sheets.parse(self) -> Registry {
+  var ids = Set<Text>()
+  volunteers = @read_rows(:volunteers, ["id", "issued"], row => {
+    volunteer = read_badge(row, "id")
+    if not ids.add(volunteer.id) { fail Problem("an earlier row has the same id") }
+    volunteer
+  })
+
+  former_ids = @read_rows(:former_ids, ["volunteer", "former_id", "issued"], row => FormerId {
+    volunteer: read_reference(row, "volunteer", ids),
+    badge: read_badge(row, "former_id"),
+  })
+
+  answers = @read_rows(:answers, ["volunteer", "stimulus", "color"], row => Answer {
+    volunteer: read_reference(row, "volunteer", ids),
+    stimulus: cell(row, "stimulus"),
+    color: cell(row, "color"),
+  })
+
+  families = @read_rows(:families, ["family"], row => read_family(row, ids))
+  totals = @read_rows(:totals, total_columns, read_total)
+
+  parsed = Registry { volunteers, former_ids, answers, families, totals }
+  check_totals(parsed)
+  parsed
+}
+
+fn Sheets.read_rows<T: Owned>(
+  self,
+  sheet: Sheet,
+  columns: [Str],
+  read_row: fn(csv.Reader) -> T fails Problem,
+) -> List<T> {
+  var rows = List<T>()
+  {
+    var reader = csv.named_reader(@text_of(sheet), ',')
+    check_header(reader.names, columns)
+    while reader.next() {
+      rows.push(read_row(reader) catch e { fail Problem("line {reader.line}: {e}") })
+    }
+  } catch e {
+    fail Problem("{sheet.file_name()}: {e}")
+  }
+
+  rows
+}
+
+fn check_header(names: [Text], required: [Str]) {
+  if names.has("") { fail Problem("a column has no name") }
+  for column in required {
+    if not names.has(column) { fail Problem("there's no column named {column}") }
+  }
+}
+
+pub fn cell(row: csv.Reader, column: Str) -> Str {
+  row.get(column) else panic("the header was checked")
+}
+
+fn read_badge(row: csv.Reader, id_column: Str) -> Badge {
+  id = cell(row, id_column)
+  if id.is_blank() { fail Problem("{id_column} is blank") }
+  if id != id.trim() { fail Problem("{id_column} has spaces around it") }
+  issued = badge.parse_issued(cell(row, "issued"))
+    else fail Problem("issued has to be like 2024-03-01 or 2024-03-01T09:30:00Z")
+  Badge { id, issued }
+}
+
+fn read_reference(row: csv.Reader, column: Str, ids: Set<Text>) -> Text {
+  id = cell(row, column)
+  if not ids.has(id) { fail Problem("{column} isn't an id in volunteers.csv") }
+  id
+}
+
+// A column of families.csv that we've never heard of counts as a reference. If it isn't one, the
+// backup is refused, whereas the opposite guess would quietly leave a volunteer in the file.
+pub fn is_member_column(name: Str) -> Bool { name != "family" and not name.starts_with("note") }
+
+fn read_family(row: csv.Reader, ids: Set<Text>) -> Family {
+  var members = List<Text?>()
+  for column in row.names {
+    if not is_member_column(column) { continue }
+    members.push(if cell(row, column) == "" { none } else { read_reference(row, column, ids) })
+  }
+
+  Family { members }
+}
+
+const total_columns: [Str] = ["measure", "stimulus", "color", "count"]
+
+fn read_total(row: csv.Reader) -> Total {
+  if row.names.size > total_columns.size {
+    fail Problem("there's an extra column, which a withdrawal couldn't correct")
+  }
+
+  selection = Selection { stimulus: cell(row, "stimulus"), color: cell(row, "color") }
+  measure: Measure = match cell(row, "measure") {
+    "answers" => :answers(selection)
+    "volunteers" => :volunteers
+    "families" => :families
+    else => fail Problem("measure has to be volunteers, families or answers")
+  }
+
+  if measure is not :answers(_) and selection != Selection {} {
+    fail Problem("only a total of answers can have a stimulus or a color")
+  }
+
+  count = cell(row, "count").to_int() else fail Problem("count isn't a whole number")
+  Total { measure, count }
+}
+
+// A stale total could still count the answers of somebody whose rows have gone.
+fn check_totals(parsed: Registry) {
+  for at, right in parsed.recounted_totals() {
+    stored = parsed.totals[at].count
+    if stored != right.count {
+      fail Problem("totals.csv: total number {at + 1} is {stored}, but there are {right.count}")
+    }
+  }
+}
