@@ -157,3 +157,27 @@ pub fn Registry.holders_of(self, badges: Set<Badge>) -> Set<Text> {
 
   holders
 }
+
+// A withdrawn badge is gone, whether it was somebody's present one or a former one.
+pub proof fn no_withdrawn_badge_remains(registry: Registry, withdrawn: Set<Badge>) {
+  spec left = registry.without(registry.holders_of(withdrawn))
+  claim every volunteer in left.volunteers { not withdrawn.has(volunteer) }
+  claim every former in left.former_ids { not withdrawn.has(former.badge) }
+}
+
+// A volunteer who never had a withdrawn badge keeps every answer, even if such a badge has the very
+// same identifier.
+pub proof fn bystander_keeps_answers(registry: Registry, withdrawn: Set<Badge>, id: Text) {
+  require every volunteer in registry.volunteers {
+    if volunteer.id == id { not withdrawn.has(volunteer) }
+  }
+
+  require every former in registry.former_ids {
+    if former.volunteer == id { not withdrawn.has(former.badge) }
+  }
+
+  spec left = registry.without(registry.holders_of(withdrawn))
+  claim every answer in registry.answers {
+    if answer.volunteer == id { left.answers.has(answer) }
+  }
+}

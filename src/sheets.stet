@@ -86,7 +86,7 @@ fn check_header(names: [Text], required: [Str]) {
   }
 }
 
-pub fn cell(row: csv.Reader, column: Str) -> Str {
+fn cell(row: csv.Reader, column: Str) -> Str {
   row.get(column) else panic("the header was checked")
 }
 

@@ -1,0 +1,72 @@
+// Takes withdrawn volunteers out of the CSV files, and leaves every other byte as it was.
+import csv
+import ./badge { Badge }
+import ./registry { Measure, Registry }
+import ./sheets { Sheets }
+
+// Files that hold nobody who has withdrawn. Only `scrub` can make one.
+pub type Scrubbed { pub readonly sheets: Sheets, pub readonly removed_count: Size }
+
+// Fails if the files aren't a valid registry.
+pub fn scrub(take original: Sheets, withdrawn: Set<Badge>) -> Scrubbed {
+  was = original.parse()
+  leaving = was.holders_of(withdrawn)
+  if leaving.is_empty() { return Scrubbed { sheets: original, removed_count: 0 } }
+
+  left = was.without(leaving)
+  edited = Sheets {
+    volunteers: without_rows(original.volunteers, at => leaving.has(was.volunteers[at].id)),
+    former_ids: without_rows(original.former_ids, at => leaving.has(was.former_ids[at].volunteer)),
+    answers: without_rows(original.answers, at => leaving.has(was.answers[at].volunteer)),
+    families: with_members_blanked(original.families, was, leaving),
+    totals: with_totals_corrected(original.totals, was, left),
+  }
+
+  // The proofs are about `left`, so the text is used only if it says exactly that.
+  read_back = edited.parse() catch e { panic("the edited files can't be read: {e}") }
+  if read_back != left { panic("the edited files don't match the withdrawal") }
+  Scrubbed { sheets: edited, removed_count: leaving.size }
+}
+
+fn without_rows(text: Str, is_removed: fn(Int) -> Bool) -> Text {
+  edit_rows(text, (at, row) => if is_removed(at) { [:remove(row.row_number)] } else { [] })
+}
+
+fn with_members_blanked(text: Str, was: Registry, leaving: Set<Text>) -> Text {
+  edit_rows(text, (at, row) => {
+    if was.families[at].without(leaving) is none { return [:remove(row.row_number)] }
+    var blanks = List<csv.Change>()
+    for column, name in row.names {
+      if sheets.is_member_column(name) and leaving.has(row.row[column]) {
+        blanks.push(:set(row.row_number, column, ""))
+      }
+    }
+
+    blanks
+  })
+}
+
+fn with_totals_corrected(text: Str, was: Registry, left: Registry) -> Text {
+  counts: Map<Measure, Int> = Map.of(left.totals, total => (total.measure, total.count))
+  edit_rows(text, (at, row) => {
+    count = counts.get(was.totals[at].measure) else return [:remove(row.row_number)]
+    if count == was.totals[at].count { return [] }
+    column = row.names.find("count") else panic("the header was checked")
+    [:set(row.row_number, column, "{count}")]
+  })
+}
+
+// Asks for the changes to each row, given its position among the rows, and makes them.
+fn edit_rows(text: Str, changes_for: fn(Int, csv.Reader) -> List<csv.Change>) -> Text {
+  {
+    var reader = csv.named_reader(text, ','), changes = List<csv.Change>(), at = 0
+    while reader.next() {
+      changes.append(changes_for(at, reader))
+      at += 1
+    }
+
+    csv.with_changes(text, csv.Writer.for_programs(','), changes)
+  } catch e {
+    panic("a file that was parsed can't be edited: {e}")
+  }
+}
