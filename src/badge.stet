@@ -3,6 +3,9 @@ import time
 
 pub data Badge { id: Text, issued: Moment }
 
+// A volunteer's present badge, and then any former ones.
+pub type History = List<Badge> where it.size > 0
+
 // Reads a date, which stands for its first moment in UTC, or an RFC 3339 timestamp.
 pub fn parse_issued(text: Str) -> Moment? {
   time.Date.parse(text)?.start_of_day() else time.parse(text)

@@ -1,6 +1,6 @@
 // What the registry held at one moment, and what's left of it when volunteers withdraw. It has only
 // the columns that a withdrawal depends on.
-import ./badge { Badge }
+import ./badge { Badge, History }
 
 pub data FormerId { volunteer: Text, badge: Badge }
 pub data Answer { volunteer: Text, stimulus: Text, color: Text }
@@ -128,6 +128,15 @@ pub fn Registry.without(self, leaving: Set<Text>) -> Registry {
 
   left.totals = left.recounted_totals().filter(total => not total.names_unused_answer())
   left
+}
+
+pub fn Registry.histories(self) -> List<History> {
+  var former_badges = Map<Text, List<Badge>>()
+  for former in @former_ids {
+    former_badges.get_or_insert(former.volunteer, []).push(former.badge)
+  }
+
+  @volunteers.map(volunteer => History([volunteer] + (former_badges.get(volunteer.id) else [])))
 }
 
 // Returns the present identifiers of the volunteers who have, or once had, one of these badges.

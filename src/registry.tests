@@ -28,6 +28,7 @@ fn sample() -> Registry {
 }
 
 expect sample().recounted_totals() == sample().totals
+expect sample().histories() == [[badge_at("V2", 2), badge_at("V1", 1)], [badge_at("V1", 3)]]
 
 test "a badge leads to the volunteer who had it, and not to the identifier's next holder" {
   expect sample().holders_of(Set.of([badge_at("V1", 1)])).keys() == ["V2"]

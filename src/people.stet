@@ -1,0 +1,104 @@
+// Which badges belong to the same person. Each backup adds to it, so a chain of identifiers can be
+// followed even if the registry forgets its older links, or is restored to an earlier state.
+import ./badge { Badge, History }
+
+// A number that's never changed or given to anybody else.
+pub type Person = Int
+
+pub type People { pub readonly owners: Map<Badge, Person> = Map(), next_person: Person = 0 }
+  claim every _, person in @owners { person < @next_person }
+
+// A registry that contradicts itself or an earlier backup. To guess which is right could withdraw
+// the wrong volunteer.
+pub type Conflict = joins_two_people(Badge, Badge) | splits_one_person(Badge, Badge)
+
+pub Conflict is Shown {
+  fn text(self) -> Text {
+    match self {
+      :joins_two_people(first, second) =>
+        "one volunteer has {first.describe()} and {second.describe()}, which belong to two people"
+      :splits_one_person(first, second) =>
+        "two volunteers, {first.describe()} and {second.describe()}, lead back to one person"
+    }
+  }
+}
+
+pub fn People.new() -> People { People {} }
+
+// Takes the badges of each volunteer in one registry. After a failure, some may have been learned.
+pub fn People.learn(edit self, volunteers: [History]) {
+  // A badge never passes to somebody else.
+  claim every known, person in old @owners { @owners.get(known) == person }
+
+  // All of a volunteer's badges lead to one person.
+  claim if succeeds {
+    every badges in volunteers {
+      every held in badges {
+        @owners.has(held) and @owners.get(held) == @owners.get(badges[0])
+      }
+    }
+  }
+
+  // Two volunteers are never taken for one person, who would then withdraw them both.
+  claim if succeeds {
+    every later in 0..volunteers.size {
+      every earlier in 0..later {
+        @owners.get(volunteers[earlier][0]) != @owners.get(volunteers[later][0])
+      }
+    }
+  }
+
+  var seen = Map<Person, Badge>()
+  for at, badges in volunteers {
+    invariant every done in 0..at {
+      @owners.get(volunteers[done][0]) is some(owner) and seen.has(owner)
+    }
+
+    person = @identify(badges)
+    if seen.get(person) is some(twin) { fail Conflict.splits_one_person(twin, badges[0]) }
+    seen[person] = badges[0]
+  }
+}
+
+// Returns the person who has any of these badges, or else a new one, and gives them the rest.
+fn People.identify(edit self, badges: [Badge]) -> Person {
+  claim every known, person in old @owners { @owners.get(known) == person }
+  claim if succeeds {
+    every held in badges { @owners.get(held) == result }
+  }
+
+  // Nobody is taken for an earlier volunteer unless they share a badge.
+  claim if succeeds and badges.all(held => not (old @owners).has(held)) {
+    every _, person in old @owners { person != result }
+  }
+
+  var person = @next_person
+  if badges.first_where(held => @owners.has(held)) is some(known) {
+    person = @owners[known]
+    if badges.first_where(held => @owners.has(held) and @owners[held] != person) is some(other) {
+      fail Conflict.joins_two_people(known, other)
+    }
+  } else {
+    @next_person += 1
+  }
+
+  for held in badges { @owners[held] = person }
+  person
+}
+
+pub fn People.badges_of(self, persons: Set<Person>) -> Set<Badge> {
+  claim every held, person in @owners { result.has(held) == persons.has(person) }
+  claim every held in result { @owners.has(held) }
+
+  var badges = Set<Badge>()
+  for held, person in @owners {
+    if persons.has(person) { badges.add(held) }
+  }
+
+  badges
+}
+
+// Returns each issue of an identifier, whoever it went to.
+pub fn People.issues_of(self, id: Str) -> List<Badge> {
+  @owners.keys().filter(held => held.id == id)
+}
