@@ -1,5 +1,6 @@
 // Which badges belong to the same person. Each backup adds to it, so a chain of identifiers can be
 // followed even if the registry forgets its older links, or is restored to an earlier state.
+import bytes { Bytes }
 import ./badge { Badge, History }
 
 // A number that's never changed or given to anybody else.
@@ -7,6 +8,8 @@ pub type Person = Int
 
 pub type People { pub readonly owners: Map<Badge, Person> = Map(), next_person: Person = 0 }
   claim every _, person in @owners { person < @next_person }
+
+pub People is Bytes
 
 // A registry that contradicts itself or an earlier backup. To guess which is right could withdraw
 // the wrong volunteer.

@@ -1,0 +1,43 @@
+// Copies the live registry into a new generation.
+import io
+import ./problem { Problem }
+import ./sheets { Sheet, Sheets }
+import ./vault { Generation, Vault }
+
+pub fn back_up(edit store: Vault, source: Path) {
+  original = read_registry(source)
+
+  // The identifiers are saved first, so that no generation holds somebody who can't be withdrawn.
+  var ledger = copy store.ledger
+  ledger.learn(original.parse().histories())
+  store.save_ledger(ledger)
+
+  number = ledger.next_generation()
+  store.write_generation(number, Generation { taken: Clock.now(), sheets: original })
+
+  ledger.add_generation(number)
+  store.save_ledger(ledger) catch e {
+    fail Problem("generation {number} was saved, but the ledger wasn't: {e}")
+  }
+
+  Console.print("Saved generation {number}.")
+}
+
+fn read_registry(source: Path) -> Sheets {
+  folder = io.Folder.open_to_read(source)
+  listing = folder.list()
+  for entry in listing {
+    if not Sheet.all.any(sheet => sheet.file_name() == entry.name) {
+      fail Problem("{folder.name_of(entry.name)} isn't one of the registry's five files")
+    }
+  }
+
+  original = Sheets.filled_by(sheet => folder.read_text(sheet.file_name()))
+
+  // Files from either side of a renumbering could give one volunteer's rows to another.
+  if folder.list() != listing {
+    fail Problem("{folder.name} changed while it was being read")
+  }
+
+  original
+}

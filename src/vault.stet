@@ -1,0 +1,91 @@
+// The folder that holds the ledger and a file for each generation. A file is only ever replaced
+// whole, by a synced rename, and each command holds a lock on the folder from start to end.
+import bytes { Bytes }
+import file_trees
+import io
+import ./checksummed
+import ./ledger { Ledger, Number }
+import ./problem { Problem }
+import ./sheets { Sheets }
+
+const ledger_name = "ledger"
+
+pub type Vault { folder: io.Folder, _lock: io.Lock, pub readonly ledger: Ledger }
+
+pub data Generation { taken: Moment, sheets: Sheets }
+
+Generation is Bytes { is_saved = true }
+
+fn file_name(number: Number) -> Text { "{number.zero_pad(6)}.generation" }
+
+fn number_in(name: Str) -> Number? {
+  number = try Number.of(try name.trim_suffix(".generation").to_int())
+  if file_name(number) == name { number } else { none }
+}
+
+expect number_in("000012.generation") == 12
+expect number_in(each("12.generation", "000012", "000000.generation", "000012.generation~")) is none
+
+pub fn create(path: Path) {
+  io.make_private_folders(path)
+  folder = io.Folder.open_to_edit(path)
+  _lock = folder.lock()
+  if not folder.list_names().all(name => file_trees.is_unfinished(name)) {
+    fail Problem("{folder.name} isn't empty")
+  }
+
+  write_ledger(folder, Ledger())
+}
+
+// Waits until no other command is using the vault.
+pub fn open_to_edit(path: Path) -> Vault {
+  folder = io.Folder.open_to_edit(path)
+  lock = folder.lock()
+  load(folder, lock)
+}
+
+// Waits until no command is changing the vault. It works on a full or a read-only disk.
+pub fn open_to_read(path: Path) -> Vault {
+  folder = io.Folder.open_to_read(path)
+  lock = folder.lock(shared: true)
+  load(folder, lock)
+}
+
+fn load(take folder: io.Folder, take lock: io.Lock) -> Vault {
+  file = folder.read(ledger_name) catch io.Error { reason: :missing, .. } {
+    fail Problem("{folder.name} isn't a vault: it has no ledger")
+  }
+
+  var ledger = decode<Ledger>(file) else fail Problem("{folder.name_of(ledger_name)} is damaged")
+
+  // A backup may have been killed between saving its generation and listing it.
+  for name in folder.list_names() {
+    if number_in(name) is some(number) { ledger.add_generation(number) }
+  }
+
+  Vault { folder, _lock: lock, ledger }
+}
+
+fn decode<T: Bytes<bytes.Anywhere>>(file: [u8]) -> T? {
+  bytes.try_decode<T>(try checksummed.unwrap(file))
+}
+
+fn write_ledger(folder: io.Folder, ledger: Ledger) {
+  folder.save(ledger_name, checksummed.wrap(bytes.encode(ledger)))
+}
+
+// The ledger survives a power cut once this returns.
+pub fn Vault.save_ledger(edit self, ledger: Ledger) {
+  write_ledger(@folder, ledger)
+  @ledger = ledger
+}
+
+pub fn Vault.read_generation(self, number: Number) -> Generation {
+  if not @ledger.generations.has(number) { fail Problem("there's no generation {number}") }
+  name = file_name(number)
+  decode<Generation>(@folder.read(name)) else fail Problem("{@folder.name_of(name)} is damaged")
+}
+
+pub fn Vault.write_generation(self, number: Number, generation: Generation) {
+  @folder.save(file_name(number), checksummed.wrap(bytes.encode(generation)))
+}
