@@ -1,5 +1,5 @@
 // Helpers for tests that run the real main on a simulated machine.
-import server/scenarios { run_command, write_file }
+import server/scenarios { read_file, run_command, write_file }
 import ./samples { demo }
 import ./sheets { Sheet, Sheets }
 
@@ -7,6 +7,10 @@ pub fn write_registry(folder: Str, files: Sheets) {
   for sheet in Sheet.all {
     write_file("{folder}/{sheet.file_name()}", files.text_of(sheet))
   }
+}
+
+pub fn read_registry(folder: Str) -> Sheets {
+  Sheets.filled_by(sheet => read_file("{folder}/{sheet.file_name()}") else panic("it's missing"))
 }
 
 // Runs a command that has to succeed, and returns what it printed.
@@ -21,6 +25,15 @@ pub fn refusal_of(arguments: Str) -> Text {
   result = run_command(arguments)
   expect (result.exit_code, result.stdout) == (1, "")
   result.stderr.trim_prefix("keeper: ").trim()
+}
+
+// Restores a generation into a folder that hasn't been used yet, and returns its files.
+pub fn restored(number: Int) -> Sheets {
+  var count = 1
+  while read_file("restored{count}/volunteers.csv") is not none { count += 1 }
+  output = output_of("restore vault {number} restored{count}")
+  expect output.starts_with("Restored generation {number}")
+  read_registry("restored{count}")
 }
 
 // Makes `vault`, with January as generation 1 and June as generation 2.

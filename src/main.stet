@@ -3,13 +3,17 @@ import cli
 import io
 import system
 import ./backup
+import ./ledger { Number }
+import ./problem { Problem }
+import ./restore
 import ./vault { Vault }
 
 // Keeps numbered backups of a synesthesia registry, and withdraws volunteers from all of them.
 type Keeper =
-  | init(vault: cli.File)                        // make an empty vault
-  | backup(vault: cli.File, registry: cli.File)  // save the registry as the next generation
-  | list(vault: cli.File)                        // show the generations
+  | init(vault: cli.File)                                           // make an empty vault
+  | backup(vault: cli.File, registry: cli.File)                     // save the next generation
+  | list(vault: cli.File)                                           // show the generations
+  | restore(vault: cli.File, generation: Number, folder: cli.File)  // restore into a new folder
 
 Keeper is cli.Cli
 
@@ -36,6 +40,11 @@ fn run(command: Keeper) -> Outcome {
       backup.back_up(edit store, source.path())
     }
     :list(place) => return list_generations(vault.open_to_read(place.path()))
+    :restore(place, number, folder) => {
+      store = vault.open_to_read(place.path())
+      if io.is_within(folder.path(), place.path()) { fail Problem("can't restore into the vault") }
+      restore.restore(store, number, folder.path())
+    }
   }
 
   :done

@@ -1,8 +1,9 @@
 // These tests run the real main on a simulated machine.
 import sim
-import server/scenarios { remove_file, run_command, write_file }
-import ./machine { make_demo_vault, output_of, refusal_of, write_registry }
+import server/scenarios { read_file, remove_file, run_command, write_file }
+import ./machine { make_demo_vault, output_of, read_registry, refusal_of, restored, write_registry }
 import ./samples { demo }
+import ./sheets { Sheet }
 
 fn with_demo_vault(scene: fn()) {
   scenarios.run(main, autostart: false, () => {
@@ -63,5 +64,56 @@ test "a registry that changes while it's read isn't backed up" with scenarios {
     }
 
     expect refusals > 0
+  })
+}
+
+test "each generation is restored byte for byte" with scenarios {
+  with_demo_vault(() => {
+    expect restored(1) == demo("january")
+    expect restored(2) == demo("june")
+  })
+}
+
+test "a restore overwrites nothing, and returns nothing damaged" with scenarios {
+  with_demo_vault(() => {
+    expect refusal_of("restore vault 1 june").contains("exists")
+    expect read_file("june/answers.csv") == demo("june").answers
+    expect refusal_of("restore vault 1 vault/out") == "can't restore into the vault"
+    expect refusal_of("restore vault 3 out") == "there's no generation 3"
+    expect run_command("restore vault 0 out").exit_code == 2
+
+    write_file("vault/000001.generation", "rot")
+    expect refusal_of("restore vault 1 out") == "vault/000001.generation is damaged"
+
+    // Without its ledger, the keeper can't tell who has withdrawn.
+    write_file("vault/ledger", "")
+    expect refusal_of("restore vault 2 out") == "vault/ledger is damaged"
+    remove_file("vault/ledger")
+    expect refusal_of("restore vault 2 out") == "vault isn't a vault: it has no ledger"
+    expect refusal_of("init vault") == "vault isn't empty"
+  })
+}
+
+test "whatever fails, a backup is whole or absent, and the older ones are safe" with scenarios {
+  with_demo_vault(() => {
+    result = simulate(() => run_command("backup vault june"))
+    scenarios.power_loss()
+
+    expect restored(1) == demo("january") and restored(2) == demo("june")
+    if result.exit_code == 0 or output_of("list vault").contains("Generation 3") {
+      expect restored(3) == demo("june")
+    }
+  })
+}
+
+test "whatever fails, a restored folder is whole, empty or marked" with scenarios {
+  with_demo_vault(() => {
+    result = simulate(() => run_command("restore vault 2 out"))
+    scenarios.power_loss()
+
+    is_marked = read_file("out/INCOMPLETE") is not none
+    has_files = Sheet.all.any(sheet => read_file("out/{sheet.file_name()}") is not none)
+    if result.exit_code == 0 { expect has_files and not is_marked }
+    if has_files and not is_marked { expect read_registry("out") == demo("june") }
   })
 }

@@ -1,0 +1,41 @@
+// Writes a generation's files into a new folder.
+//
+// They're written in place, and not to a temporary folder that's then renamed. A kill would leave
+// such a folder hidden outside the vault, with rows that no withdrawal could find. A marker shows
+// that the folder is unfinished instead.
+import file_details
+import io
+import ./ledger { Number }
+import ./sheets { Sheet, Sheets }
+import ./vault { Vault }
+
+const marker_name = "INCOMPLETE"
+
+pub fn restore(store: Vault, number: Number, destination: Path) {
+  generation = store.read_generation(number)
+
+  file_details.make_folder(destination, 0o700, durable: false)
+  write_files(destination, generation.sheets) catch failure {
+    io.remove_tree(destination) catch e { Log.line("keeper: an unfinished restore remains: {e}") }
+    fail failure
+  }
+
+  Console.print("Restored generation {number}.")
+}
+
+fn write_files(destination: Path, files: Sheets) {
+  io.sync_parent(destination)
+  folder = io.Folder.open_to_edit(destination)
+  write_new(folder, marker_name, "This restore didn't finish. Delete the folder and try again.\n")
+  folder.sync()
+
+  for sheet in Sheet.all { write_new(folder, sheet.file_name(), files.text_of(sheet)) }
+  folder.sync()
+  folder.remove(marker_name)
+}
+
+fn write_new(folder: io.Folder, name: Str, text: Str) {
+  file = folder.create_new(name, replacing: none)
+  file.add(text)
+  file.sync()
+}
