@@ -1,6 +1,7 @@
 // Copies the live registry into a new generation.
 import io
 import ./problem { Problem }
+import ./scrub
 import ./sheets { Sheet, Sheets }
 import ./vault { Generation, Vault }
 
@@ -13,14 +14,15 @@ pub fn back_up(edit store: Vault, source: Path) {
   store.save_ledger(ledger)
 
   number = ledger.next_generation()
-  store.write_generation(number, Generation { taken: Clock.now(), sheets: original })
+  contents = scrub.scrub(original, ledger.withdrawn_badges())
+  store.write_generation(number, Generation { taken: Clock.now(), contents })
 
   ledger.add_generation(number)
   store.save_ledger(ledger) catch e {
     fail Problem("generation {number} was saved, but the ledger wasn't: {e}")
   }
 
-  Console.print("Saved generation {number}.")
+  Console.print("Saved generation {number}{contents.remark()}.")
 }
 
 fn read_registry(source: Path) -> Sheets {

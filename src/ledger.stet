@@ -1,23 +1,78 @@
 // All that a vault knows apart from the backups themselves. It holds no names and no answers.
 import bytes { Bytes }
-import ./badge { History }
-import ./people { People }
+import ./badge { Badge, History }
+import ./people { People, Person }
 import ./problem { Problem }
 
-// Generations are numbered from 1.
+// Generations and notices are numbered from 1.
 pub type Number = Int where it >= 1
+
+pub data Notice { person: Person, given: Moment }
 
 pub type Ledger {
   pub readonly people: People,
+  pub readonly notices: List<Notice> = [],
   pub readonly generations: List<Number> = [],  // In order, so that a missing one is noticed.
   highest_generation: Int = 0,
 }
+  // Nothing undoes a withdrawal.
+  claim every method {
+    every held: Badge {
+      if (old self).is_withdrawn(held) { @is_withdrawn(held) }
+    }
+  }
 
 pub Ledger is Bytes { is_saved = true }
 
 pub fn Ledger.new() -> Ledger { Ledger { people: People() } }
 
+pub spec fn Ledger.is_withdrawn(self, held: Badge) -> Bool {
+  any notice in @notices { @people.owners.get(held) == notice.person }
+}
+
+pub fn Ledger.withdrawn_badges(self) -> Set<Badge> {
+  claim every held: Badge { result.has(held) == @is_withdrawn(held) }
+
+  @people.badges_of(Set.of(@notices.map(notice => notice.person)))
+}
+
+// Returns the number of the volunteer's notice, which is new unless they had one.
+pub fn Ledger.withdraw(edit self, volunteer: Badge, now: Moment) -> Number {
+  claim succeeds == @people.owners.has(volunteer)
+
+  // It covers all of this person's badges, and nobody else's.
+  claim if succeeds {
+    every held: Badge {
+      @is_withdrawn(held)
+        == ((old self).is_withdrawn(held)
+          or @people.owners.get(held) == @people.owners.get(volunteer))
+    }
+  }
+
+  person = @people.owners.get(volunteer) else fail @unknown_badge(volunteer)
+  if @notices.find_where(notice => notice.person == person) is some(at) { return at + 1 }
+  @notices.push(Notice { person, given: now })
+  @notices.size
+}
+
+fn Ledger.unknown_badge(self, asked: Badge) -> Problem {
+  issues = @people.issues_of(asked.id).map(issue => issue.describe())
+  hint = if issues.is_empty() { "" } else { " (only {issues.join(", ")})" }
+  Problem("no backup has had {asked.describe()}{hint}. If it's new, make a backup first")
+}
+
 pub fn Ledger.learn(edit self, volunteers: [History]) {
+  // A withdrawal follows its volunteer to a new identifier, and spreads to nobody who was known.
+  claim if succeeds {
+    every badges in volunteers {
+      every held in badges { @is_withdrawn(held) == @is_withdrawn(badges[0]) }
+    }
+  }
+
+  claim every known, _ in old @people.owners {
+    @is_withdrawn(known) == (old self).is_withdrawn(known)
+  }
+
   @people.learn(volunteers) catch conflict { fail Problem("{conflict}") }
 }
 

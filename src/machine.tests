@@ -36,6 +36,20 @@ pub fn restored(number: Int) -> Sheets {
   read_registry("restored{count}")
 }
 
+// Ann is the only one who chose teal, or was tested on that day.
+pub const traces_of_ann: [Str] = ["Ann", "teal", "2025-11-03"]
+
+pub fn shows_ann(files: Sheets) -> Bool {
+  Sheet.all.any(sheet => traces_of_ann.any(word => files.text_of(sheet).contains(word)))
+}
+
+pub fn expect_only_ann_is_gone() {
+  (january, june) = (restored(1), restored(2))
+  expect not shows_ann(january) and not shows_ann(june)
+  expect january.answers.lines()[1..] == ["V8,A,red,2025-12-09"]
+  expect june.answers.lines()[1..] == ["V8,A,red,2025-12-09", "V7,A,red,2026-05-21"]
+}
+
 // Makes `vault`, with January as generation 1 and June as generation 2.
 pub fn make_demo_vault() {
   expect output_of("init vault") == ""

@@ -3,10 +3,12 @@ import cli
 import io
 import system
 import ./backup
+import ./badge { Badge }
 import ./ledger { Number }
 import ./problem { Problem }
 import ./restore
 import ./vault { Vault }
+import ./withdrawal
 
 // Keeps numbered backups of a synesthesia registry, and withdraws volunteers from all of them.
 type Keeper =
@@ -14,6 +16,7 @@ type Keeper =
   | backup(vault: cli.File, registry: cli.File)                     // save the next generation
   | list(vault: cli.File)                                           // show the generations
   | restore(vault: cli.File, generation: Number, folder: cli.File)  // restore into a new folder
+  | withdraw(vault: cli.File, id: Text, issued: Text)               // withdraw a volunteer
 
 Keeper is cli.Cli
 
@@ -44,6 +47,11 @@ fn run(command: Keeper) -> Outcome {
       store = vault.open_to_read(place.path())
       if io.is_within(folder.path(), place.path()) { fail Problem("can't restore into the vault") }
       restore.restore(store, number, folder.path())
+    }
+    :withdraw(place, id, issued) => {
+      volunteer = badge.parse(id, issued)
+      var store = vault.open_to_edit(place.path())
+      _ = withdrawal.give_notice(edit store, volunteer)
     }
   }
 

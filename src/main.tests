@@ -1,9 +1,12 @@
 // These tests run the real main on a simulated machine.
 import sim
 import server/scenarios { read_file, remove_file, run_command, write_file }
-import ./machine { make_demo_vault, output_of, read_registry, refusal_of, restored, write_registry }
+import ./machine {
+  expect_only_ann_is_gone, make_demo_vault, output_of, read_registry, refusal_of, restored,
+  shows_ann, write_registry,
+}
 import ./samples { demo }
-import ./sheets { Sheet }
+import ./sheets { Sheet, Sheets }
 
 fn with_demo_vault(scene: fn()) {
   scenarios.run(main, autostart: false, () => {
@@ -115,5 +118,49 @@ test "whatever fails, a restored folder is whole, empty or marked" with scenario
     has_files = Sheet.all.any(sheet => read_file("out/{sheet.file_name()}") is not none)
     if result.exit_code == 0 { expect has_files and not is_marked }
     if has_files and not is_marked { expect read_registry("out") == demo("june") }
+  })
+}
+
+test "a notice under any of her identifiers keeps Ann out of every restore" with scenarios {
+  with_demo_vault(() => {
+    (id, issued) = each(("V7", "2024-03-01"), ("S41", "2026-02-15"))
+    expect output_of("withdraw vault {id} {issued}")
+      == "Withdrawal 1 is acknowledged, for {id} issued {issued}.\n"
+    expect_only_ann_is_gone()
+
+    // Asking again finds the same notice.
+    expect output_of("withdraw vault S41 2026-02-15").starts_with("Withdrawal 1 ")
+  })
+}
+
+test "withdrawing Cleo leaves Ann, who had her identifier before" with scenarios {
+  with_demo_vault(() => {
+    _ = output_of("withdraw vault V7 2026-05-20")
+    expect restored(1) == demo("january")
+    expect restored(2).answers == demo("june").answers.replace("V7,A,red,2026-05-21\n", "")
+  })
+}
+
+test "the keeper doesn't guess whom an identifier means" with scenarios {
+  with_demo_vault(() => {
+    expect refusal_of("withdraw vault V7 2026-12-01")
+      == "no backup has had V7 issued 2026-12-01 (only V7 issued 2024-03-01, V7 issued 2026-05-20)"
+        + ". If it's new, make a backup first"
+    expect refusal_of("withdraw vault V7 March").starts_with("issued has to be like")
+    expect restored(2) == demo("june")
+  })
+}
+
+test "a later backup never writes Ann, even under yet another identifier" with scenarios {
+  with_demo_vault(() => {
+    _ = output_of("withdraw vault V7 2024-03-01")
+    var renumbered = Sheets.filled_by(sheet => demo("june").text_of(sheet).replace("S41", "T2"))
+    renumbered.former_ids = "volunteer,former_id,issued\nT2,S41,2026-02-15\n"
+    write_registry("live", renumbered)
+
+    writes_before = scenarios.count_writes_containing("teal")
+    expect output_of("backup vault live") == "Saved generation 3, without 1 withdrawn volunteer.\n"
+    expect not shows_ann(restored(3)) and restored(3) == restored(2)
+    expect scenarios.count_writes_containing("teal") == writes_before
   })
 }

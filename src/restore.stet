@@ -6,30 +6,34 @@
 import file_details
 import io
 import ./ledger { Number }
-import ./sheets { Sheet, Sheets }
+import ./scrub { Scrubbed }
+import ./sheets { Sheet }
 import ./vault { Vault }
 
 const marker_name = "INCOMPLETE"
 
 pub fn restore(store: Vault, number: Number, destination: Path) {
-  generation = store.read_generation(number)
+  contents = store.read_generation(number).contents
 
   file_details.make_folder(destination, 0o700, durable: false)
-  write_files(destination, generation.sheets) catch failure {
+  write_files(destination, contents) catch failure {
     io.remove_tree(destination) catch e { Log.line("keeper: an unfinished restore remains: {e}") }
     fail failure
   }
 
-  Console.print("Restored generation {number}.")
+  Console.print("Restored generation {number}{contents.remark()}.")
 }
 
-fn write_files(destination: Path, files: Sheets) {
+fn write_files(destination: Path, contents: Scrubbed) {
   io.sync_parent(destination)
   folder = io.Folder.open_to_edit(destination)
   write_new(folder, marker_name, "This restore didn't finish. Delete the folder and try again.\n")
   folder.sync()
 
-  for sheet in Sheet.all { write_new(folder, sheet.file_name(), files.text_of(sheet)) }
+  for sheet in Sheet.all {
+    write_new(folder, sheet.file_name(), contents.sheets.text_of(sheet))
+  }
+
   folder.sync()
   folder.remove(marker_name)
 }

@@ -13,5 +13,5 @@ pub fn demo(month: Str) -> Sheets {
 }
 
 pub fn badge_of(id: Str, issued: Str) -> Badge {
-  Badge { id, issued: badge.parse_issued(issued) else panic("that's a date") }
+  badge.parse(id, issued) catch e { panic("{e}") }
 }

@@ -7,6 +7,12 @@ import ./sheets { Sheets }
 // Files that hold nobody who has withdrawn. Only `scrub` can make one.
 pub type Scrubbed { pub readonly sheets: Sheets, pub readonly removed_count: Size }
 
+// Returns what a command adds to its report when it has left somebody out.
+pub fn Scrubbed.remark(self) -> Text {
+  if @removed_count == 0 { return "" }
+  ", without {@removed_count.with_noun("withdrawn volunteer", "withdrawn volunteers")}"
+}
+
 // Fails if the files aren't a valid registry.
 pub fn scrub(take original: Sheets, withdrawn: Set<Badge>) -> Scrubbed {
   was = original.parse()

@@ -35,14 +35,14 @@ pub fn Sheets.text_of(self, sheet: Sheet) -> Str {
 pub fn Sheets.parse(self) -> Registry {
   var ids = Set<Text>()
   volunteers = @read_rows(:volunteers, ["id", "issued"], row => {
-    volunteer = read_badge(row, "id")
+    volunteer = badge.parse(cell(row, "id"), cell(row, "issued"))
     if not ids.add(volunteer.id) { fail Problem("an earlier row has the same id") }
     volunteer
   })
 
   former_ids = @read_rows(:former_ids, ["volunteer", "former_id", "issued"], row => FormerId {
     volunteer: read_reference(row, "volunteer", ids),
-    badge: read_badge(row, "former_id"),
+    badge: badge.parse(cell(row, "former_id"), cell(row, "issued")),
   })
 
   answers = @read_rows(:answers, ["volunteer", "stimulus", "color"], row => Answer {
@@ -88,15 +88,6 @@ fn check_header(names: [Text], required: [Str]) {
 
 fn cell(row: csv.Reader, column: Str) -> Str {
   row.get(column) else panic("the header was checked")
-}
-
-fn read_badge(row: csv.Reader, id_column: Str) -> Badge {
-  id = cell(row, id_column)
-  if id.is_blank() { fail Problem("{id_column} is blank") }
-  if id != id.trim() { fail Problem("{id_column} has spaces around it") }
-  issued = badge.parse_issued(cell(row, "issued"))
-    else fail Problem("issued has to be like 2024-03-01 or 2024-03-01T09:30:00Z")
-  Badge { id, issued }
 }
 
 fn read_reference(row: csv.Reader, column: Str, ids: Set<Text>) -> Text {

@@ -27,8 +27,8 @@ test "a row whose owner can't be traced is refused" {
   expect refusal(:families, "V8", "V8;V7") == "line 2: child isn't an id in volunteers.csv"
   expect refusal(:families, "note", "aunt") == "line 2: aunt isn't an id in volunteers.csv"
   expect refusal(:volunteers, "V8", "S41") == "line 3: an earlier row has the same id"
-  expect refusal(:volunteers, "V8", "") == "line 3: id is blank"
-  expect refusal(:former_ids, "V7", " V7") == "line 2: former_id has spaces around it"
+  expect refusal(:volunteers, "V8", "") == "line 3: the identifier is blank"
+  expect refusal(:former_ids, "V7", " V7") == "line 2: the identifier has spaces around it"
   expect refusal(:former_ids, "2024-03-01", "1/3/24").starts_with("line 2: issued has to be like")
 }
 

@@ -3,18 +3,22 @@
 import bytes { Bytes }
 import file_trees
 import io
+import ./badge { Badge }
 import ./checksummed
 import ./ledger { Ledger, Number }
 import ./problem { Problem }
+import ./scrub { Scrubbed }
 import ./sheets { Sheets }
 
 const ledger_name = "ledger"
 
 pub type Vault { folder: io.Folder, _lock: io.Lock, pub readonly ledger: Ledger }
 
-pub data Generation { taken: Moment, sheets: Sheets }
+pub data Generation { taken: Moment, contents: Scrubbed }
 
-Generation is Bytes { is_saved = true }
+data GenerationFile { taken: Moment, sheets: Sheets }
+
+GenerationFile is Bytes { is_saved = true }
 
 fn file_name(number: Number) -> Text { "{number.zero_pad(6)}.generation" }
 
@@ -76,16 +80,35 @@ fn write_ledger(folder: io.Folder, ledger: Ledger) {
 
 // The ledger survives a power cut once this returns.
 pub fn Vault.save_ledger(edit self, ledger: Ledger) {
+  claim if succeeds { io.Folder.save(durable: true) returned _ }
+
   write_ledger(@folder, ledger)
   @ledger = ledger
 }
 
-pub fn Vault.read_generation(self, number: Number) -> Generation {
+fn Vault.read_file(self, number: Number) -> GenerationFile {
   if not @ledger.generations.has(number) { fail Problem("there's no generation {number}") }
   name = file_name(number)
-  decode<Generation>(@folder.read(name)) else fail Problem("{@folder.name_of(name)} is damaged")
+  decode<GenerationFile>(@folder.read(name)) else fail Problem("{@folder.name_of(name)} is damaged")
 }
 
-pub fn Vault.write_generation(self, number: Number, generation: Generation) {
-  @folder.save(file_name(number), checksummed.wrap(bytes.encode(generation)))
+pub fn Vault.time_taken(self, number: Number) -> Moment { @read_file(number).taken }
+
+// This is the only way for rows to leave the vault. It applies every notice, and not only the
+// outstanding ones, in case somebody has put an old copy of the file back.
+pub fn Vault.read_generation(self, number: Number) -> Generation {
+  claim if succeeds {
+    any scrub.scrub(_, withdrawn) returned scrubbed {
+      scrubbed == result.contents
+        and every held: Badge { withdrawn.has(held) == @ledger.is_withdrawn(held) }
+    }
+  }
+
+  GenerationFile { taken, sheets } = @read_file(number)
+  Generation { taken, contents: scrub.scrub(sheets, @ledger.withdrawn_badges()) }
+}
+
+pub fn Vault.write_generation(self, number: Number, take generation: Generation) {
+  file = GenerationFile { taken: generation.taken, sheets: generation.contents.sheets }
+  @folder.save(file_name(number), checksummed.wrap(bytes.encode(file)))
 }
