@@ -36,6 +36,14 @@ pub fn restored(number: Int) -> Sheets {
   read_registry("restored{count}")
 }
 
+// Runs a command that has to end with an unfinished receipt, and returns the lines about progress.
+pub fn progress_of(arguments: Str) -> List<Text> {
+  result = run_command(arguments)
+  expect result.exit_code == 3 and result.stdout.contains(": NOT FINISHED\n")
+  lines = result.stdout.lines().map(line => "{line.trim()}")
+  lines[(lines.find_where(line => line.starts_with("finished")) else panic("it has that line"))..]
+}
+
 // Ann is the only one who chose teal, or was tested on that day.
 pub const traces_of_ann: [Str] = ["Ann", "teal", "2025-11-03"]
 

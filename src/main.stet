@@ -4,8 +4,9 @@ import io
 import system
 import ./backup
 import ./badge { Badge }
-import ./ledger { Number }
+import ./ledger { Ledger, Number }
 import ./problem { Problem }
+import ./receipt { Survey }
 import ./restore
 import ./vault { Vault }
 import ./withdrawal
@@ -17,12 +18,14 @@ type Keeper =
   | list(vault: cli.File)                                           // show the generations
   | restore(vault: cli.File, generation: Number, folder: cli.File)  // restore into a new folder
   | withdraw(vault: cli.File, id: Text, issued: Text)               // withdraw a volunteer
+  | receipt(vault: cli.File, withdrawal: Number?)                   // check one withdrawal, or all
 
 Keeper is cli.Cli
 
-table Outcome | exit_code: u8 {
-  done        | 0
-  failed      | 1
+table Outcome  | exit_code: u8 {
+  done         | 0
+  failed       | 1
+  not_finished | 3
 }
 
 fn main() -> u8 {
@@ -53,9 +56,24 @@ fn run(command: Keeper) -> Outcome {
       var store = vault.open_to_edit(place.path())
       _ = withdrawal.give_notice(edit store, volunteer)
     }
+    :receipt(place, number) => {
+      store = vault.open_to_read(place.path())
+      return print_receipts(store.ledger, store.survey(), number)
+    }
   }
 
   :done
+}
+
+fn print_receipts(ledger: Ledger, survey: Survey, only: Number?) -> Outcome {
+  var outcome = Outcome.done
+  for number in (only else 1)..=(only else ledger.notices.size) {
+    issued = receipt.issue(ledger, number, survey)
+    Console.print(issued.report())
+    if not issued.is_final() { outcome = :not_finished }
+  }
+
+  outcome
 }
 
 fn list_generations(store: Vault) -> Outcome {

@@ -2,8 +2,8 @@
 import sim
 import server/scenarios { read_file, remove_file, run_command, write_file }
 import ./machine {
-  expect_only_ann_is_gone, make_demo_vault, output_of, read_registry, refusal_of, restored,
-  shows_ann, write_registry,
+  expect_only_ann_is_gone, make_demo_vault, output_of, progress_of, read_registry, refusal_of,
+  restored, shows_ann, write_registry,
 }
 import ./samples { demo }
 import ./sheets { Sheet, Sheets }
@@ -162,5 +162,31 @@ test "a later backup never writes Ann, even under yet another identifier" with s
     expect output_of("backup vault live") == "Saved generation 3, without 1 withdrawn volunteer.\n"
     expect not shows_ann(restored(3)) and restored(3) == restored(2)
     expect scenarios.count_writes_containing("teal") == writes_before
+  })
+}
+
+test "a receipt says who withdrew, and which generations still hold them" with scenarios {
+  with_demo_vault(() => {
+    expect output_of("receipt vault") == ""
+    expect refusal_of("receipt vault 1") == "there's no withdrawal 1"
+
+    _ = output_of("withdraw vault V7 2026-05-20")
+    expect run_command("receipt vault 1").stdout.lines()[..3] == [
+      "Withdrawal 1: NOT FINISHED",
+      "  volunteer: V7 issued 2026-05-20",
+      "  not the same person as: V7 issued 2024-03-01",
+    ]
+
+    expect progress_of("receipt vault")
+      == ["finished generations: 1", "generation 2 is waiting for a sweep"]
+
+    write_file("vault/000001.generation", "rot")
+    write_file("vault/copy", "")
+    expect progress_of("receipt vault") == [
+      "finished generations: none",
+      "generation 1 couldn't be read: vault/000001.generation is damaged",
+      "generation 2 is waiting for a sweep",
+      "another file may hold their rows: copy",
+    ]
   })
 }

@@ -7,6 +7,7 @@ import ./badge { Badge }
 import ./checksummed
 import ./ledger { Ledger, Number }
 import ./problem { Problem }
+import ./receipt { Finding, Inspection, Survey }
 import ./scrub { Scrubbed }
 import ./sheets { Sheets }
 
@@ -111,4 +112,28 @@ pub fn Vault.read_generation(self, number: Number) -> Generation {
 pub fn Vault.write_generation(self, number: Number, take generation: Generation) {
   file = GenerationFile { taken: generation.taken, sheets: generation.contents.sheets }
   @folder.save(file_name(number), checksummed.wrap(bytes.encode(file)))
+}
+
+// Reads every generation as it's stored, to see whom it still holds.
+pub fn Vault.survey(self) -> Survey {
+  claim if succeeds { io.Folder.sync returned _ }
+  claim if succeeds {
+    result.inspections.map(each => each.generation) == @ledger.generations
+  }
+
+  // A killed run may have left a rename or a removal that a power cut would undo.
+  @folder.sync()
+
+  var inspections = List<Inspection>()
+  for generation in @ledger.generations {
+    inspections.push(Inspection { generation, finding: @inspect(generation) })
+  }
+
+  other_files = @folder.list_names().filter(name => name != ledger_name and number_in(name) is none)
+  Survey { time: Clock.now(), inspections, other_files }
+}
+
+fn Vault.inspect(self, number: Number) -> Finding {
+  stored = @read_file(number).sheets.parse() catch e { return :unreadable("{e}") }
+  :holds(Set.of(stored.volunteers + stored.former_ids.map(former => former.badge)))
 }
