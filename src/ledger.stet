@@ -9,10 +9,14 @@ pub type Number = Int where it >= 1
 
 pub data Notice { person: Person, given: Moment }
 
+// The generations that the latest sweep couldn't rewrite, and why.
+pub type WriteFailures = Map<Number, Text>
+
 pub type Ledger {
   pub readonly people: People,
   pub readonly notices: List<Notice> = [],
   pub readonly generations: List<Number> = [],  // In order, so that a missing one is noticed.
+  pub readonly write_failures: WriteFailures = Map(),
   highest_generation: Int = 0,
 }
   // Nothing undoes a withdrawal.
@@ -86,3 +90,5 @@ pub fn Ledger.add_generation(edit self, number: Number) {
   @generations.sort()
   @highest_generation = max(@highest_generation, number)
 }
+
+pub fn Ledger.note_sweep(edit self, take failures: WriteFailures) { @write_failures = failures }

@@ -1,4 +1,5 @@
 // Helpers for tests that run the real main on a simulated machine.
+import io
 import server/scenarios { read_file, run_command, write_file }
 import ./samples { demo }
 import ./sheets { Sheet, Sheets }
@@ -45,7 +46,16 @@ pub fn progress_of(arguments: Str) -> List<Text> {
 }
 
 // Ann is the only one who chose teal, or was tested on that day.
-pub const traces_of_ann: [Str] = ["Ann", "teal", "2025-11-03"]
+const traces_of_ann: [Str] = ["Ann", "teal", "2025-11-03"]
+
+// This also counts what a power cut would bring back.
+pub fn is_ann_on_disk() -> Bool {
+  traces_of_ann.any(word => scenarios.count_files_containing(word) > 0)
+}
+
+pub fn remove_tree(folder: Str) {
+  scenarios.main_host().run_function(() => io.remove_tree("./{folder}") catch e { panic("{e}") })
+}
 
 pub fn shows_ann(files: Sheets) -> Bool {
   Sheet.all.any(sheet => traces_of_ann.any(word => files.text_of(sheet).contains(word)))

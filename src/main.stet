@@ -17,8 +17,13 @@ type Keeper =
   | backup(vault: cli.File, registry: cli.File)                     // save the next generation
   | list(vault: cli.File)                                           // show the generations
   | restore(vault: cli.File, generation: Number, folder: cli.File)  // restore into a new folder
-  | withdraw(vault: cli.File, id: Text, issued: Text)               // withdraw a volunteer
+  | withdraw(vault: cli.File, id: Text, issued: Text, Withdraw)     // withdraw a volunteer
+  | sweep(vault: cli.File)                                          // finish all withdrawals
   | receipt(vault: cli.File, withdrawal: Number?)                   // check one withdrawal, or all
+
+data Withdraw {
+  no_sweep: Bool,  // only save the notice, and leave the rewriting for a later sweep
+}
 
 Keeper is cli.Cli
 
@@ -51,10 +56,15 @@ fn run(command: Keeper) -> Outcome {
       if io.is_within(folder.path(), place.path()) { fail Problem("can't restore into the vault") }
       restore.restore(store, number, folder.path())
     }
-    :withdraw(place, id, issued) => {
+    :withdraw(place, id, issued, options) => {
       volunteer = badge.parse(id, issued)
       var store = vault.open_to_edit(place.path())
-      _ = withdrawal.give_notice(edit store, volunteer)
+      number = withdrawal.give_notice(edit store, volunteer)
+      if not options.no_sweep { return sweep(edit store, number) }
+    }
+    :sweep(place) => {
+      var store = vault.open_to_edit(place.path())
+      return sweep(edit store, none)
     }
     :receipt(place, number) => {
       store = vault.open_to_read(place.path())
@@ -63,6 +73,11 @@ fn run(command: Keeper) -> Outcome {
   }
 
   :done
+}
+
+fn sweep(edit store: Vault, only_receipt: Number?) -> Outcome {
+  swept = withdrawal.sweep(edit store)
+  print_receipts(swept, store.survey(), only_receipt)
 }
 
 fn print_receipts(ledger: Ledger, survey: Survey, only: Number?) -> Outcome {

@@ -1,9 +1,12 @@
 // These tests run the real main on a simulated machine.
+import file_details
 import sim
-import server/scenarios { read_file, remove_file, run_command, write_file }
+import server/scenarios {
+  main_host, read_file, read_file_bytes, remove_file, run_command, write_file,
+}
 import ./machine {
-  expect_only_ann_is_gone, make_demo_vault, output_of, progress_of, read_registry, refusal_of,
-  restored, shows_ann, write_registry,
+  expect_only_ann_is_gone, is_ann_on_disk, remove_tree, make_demo_vault, output_of, progress_of,
+  read_registry, refusal_of, restored, shows_ann, write_registry,
 }
 import ./samples { demo }
 import ./sheets { Sheet, Sheets }
@@ -124,18 +127,18 @@ test "whatever fails, a restored folder is whole, empty or marked" with scenario
 test "a notice under any of her identifiers keeps Ann out of every restore" with scenarios {
   with_demo_vault(() => {
     (id, issued) = each(("V7", "2024-03-01"), ("S41", "2026-02-15"))
-    expect output_of("withdraw vault {id} {issued}")
+    expect output_of("withdraw --no-sweep vault {id} {issued}")
       == "Withdrawal 1 is acknowledged, for {id} issued {issued}.\n"
     expect_only_ann_is_gone()
 
     // Asking again finds the same notice.
-    expect output_of("withdraw vault S41 2026-02-15").starts_with("Withdrawal 1 ")
+    expect output_of("withdraw --no-sweep vault S41 2026-02-15").starts_with("Withdrawal 1 ")
   })
 }
 
 test "withdrawing Cleo leaves Ann, who had her identifier before" with scenarios {
   with_demo_vault(() => {
-    _ = output_of("withdraw vault V7 2026-05-20")
+    _ = output_of("withdraw --no-sweep vault V7 2026-05-20")
     expect restored(1) == demo("january")
     expect restored(2).answers == demo("june").answers.replace("V7,A,red,2026-05-21\n", "")
   })
@@ -153,7 +156,7 @@ test "the keeper doesn't guess whom an identifier means" with scenarios {
 
 test "a later backup never writes Ann, even under yet another identifier" with scenarios {
   with_demo_vault(() => {
-    _ = output_of("withdraw vault V7 2024-03-01")
+    _ = output_of("withdraw --no-sweep vault V7 2024-03-01")
     var renumbered = Sheets.filled_by(sheet => demo("june").text_of(sheet).replace("S41", "T2"))
     renumbered.former_ids = "volunteer,former_id,issued\nT2,S41,2026-02-15\n"
     write_registry("live", renumbered)
@@ -170,7 +173,7 @@ test "a receipt says who withdrew, and which generations still hold them" with s
     expect output_of("receipt vault") == ""
     expect refusal_of("receipt vault 1") == "there's no withdrawal 1"
 
-    _ = output_of("withdraw vault V7 2026-05-20")
+    _ = output_of("withdraw --no-sweep vault V7 2026-05-20")
     expect run_command("receipt vault 1").stdout.lines()[..3] == [
       "Withdrawal 1: NOT FINISHED",
       "  volunteer: V7 issued 2026-05-20",
@@ -188,5 +191,73 @@ test "a receipt says who withdrew, and which generations still hold them" with s
       "generation 2 is waiting for a sweep",
       "another file may hold their rows: copy",
     ]
+  })
+}
+
+const withdraw_ann = "withdraw vault V7 2024-03-01"
+
+test "a withdrawal rewrites every generation, and ends with a final receipt" with scenarios {
+  with_demo_vault(() => {
+    for month in ["january", "june"] { remove_tree(month) }
+    listing = output_of("list vault")
+    expect is_ann_on_disk()
+
+    scenarios.wait(1h)
+    lines = output_of(withdraw_ann).lines().map(line => "{line}")
+    expect lines[1] == "Withdrawal 1: FINAL RECEIPT"
+    expect lines[2] == "  volunteer: V7 issued 2024-03-01, S41 issued 2026-02-15"
+    expect lines.last() == "  finished generations: 1, 2"
+
+    expect not is_ann_on_disk()
+    expect_only_ann_is_gone()
+    expect output_of("list vault") == listing
+  })
+}
+
+test "a generation that can't be written is listed, and restored without her" with scenarios {
+  with_demo_vault(() => {
+    main_host().run_function(() => {
+      file_details.make_hard_link("vault/000001.generation", "twin") catch e { panic("{e}") }
+    })
+
+    expect progress_of(withdraw_ann) == [
+      "finished generations: 2",
+      "generation 1 couldn't be written: vault/000001.generation has another hard link, "
+        + "which would keep the old rows",
+    ]
+
+    expect progress_of("receipt vault")[1].starts_with("generation 1 couldn't be written")
+    expect_only_ann_is_gone()
+
+    remove_tree("twin")  // The fake's remove_file only knows a file by its first name.
+    expect output_of("sweep vault").starts_with("Withdrawal 1: FINAL RECEIPT")
+  })
+}
+
+test "a sweep on a full disk still says what it couldn't write" with scenarios {
+  with_demo_vault(() => {
+    _ = output_of("{withdraw_ann} --no-sweep")
+    scenarios.set_disk_fault(:full)
+    expect progress_of("sweep vault").count(line => line.contains("couldn't be written")) == 2
+
+    scenarios.set_disk_fault(:ok)
+    expect_only_ann_is_gone()
+    expect output_of("sweep vault").starts_with("Withdrawal 1: FINAL RECEIPT")
+  })
+}
+
+test "an old file that's put back reopens the receipt, and isn't restored" with scenarios {
+  with_demo_vault(() => {
+    old_file = read_file_bytes("vault/000001.generation") else panic("it was backed up")
+    _ = output_of(withdraw_ann)
+    write_file("vault/000001.generation", old_file)
+    write_file("vault/000001.generation.bak", old_file)
+
+    expect progress_of("receipt vault").has("generation 1 is waiting for a sweep")
+    expect_only_ann_is_gone()
+
+    // The keeper doesn't delete a file that isn't its own.
+    expect progress_of("sweep vault")
+      == ["finished generations: 1, 2", "another file may hold their rows: 000001.generation.bak"]
   })
 }

@@ -11,7 +11,7 @@ pub data Inspection { generation: Number, finding: Finding }
 // `other_files` has every name in the vault that isn't the ledger or a generation.
 pub data Survey { time: Moment, inspections: List<Inspection>, other_files: List<Text> }
 
-type Status = finished | waiting | unreadable(Text)
+type Status = finished | waiting | unwritable(Text) | unreadable(Text)
 data Line { generation: Number, status: Status }
 
 pub type Receipt {
@@ -47,7 +47,10 @@ pub fn issue(ledger: Ledger, number: Number, survey: Survey) -> Receipt {
         == survey.inspections[done].finding.is_free_of(ledger, notice)
     }
 
-    lines.push(Line { generation: inspection.generation, status: status_of(inspection, badges) })
+    lines.push(Line {
+      generation: inspection.generation,
+      status: status_of(inspection, badges, ledger),
+    })
   }
 
   Receipt {
@@ -66,10 +69,11 @@ fn namesakes_of(badges: Set<Badge>, ledger: Ledger) -> List<Badge> {
   ids.flat_map(id => ledger.people.issues_of(id)).filter(held => not badges.has(held))
 }
 
-fn status_of(inspection: Inspection, badges: Set<Badge>) -> Status {
+fn status_of(inspection: Inspection, badges: Set<Badge>, ledger: Ledger) -> Status {
   match inspection.finding {
     :unreadable(reason) => :unreadable(reason)
     :holds(found) if not found.has_any(badges) => :finished
+    :holds(_) if ledger.write_failures.get(inspection.generation) is some(why) => :unwritable(why)
     :holds(_) => :waiting
   }
 }
@@ -97,6 +101,7 @@ pub fn Receipt.report(self) -> Text {
     match status {
       :finished => {}
       :waiting => report.push("generation {generation} is waiting for a sweep")
+      :unwritable(reason) => report.push("generation {generation} couldn't be written: {reason}")
       :unreadable(reason) => report.push("generation {generation} couldn't be read: {reason}")
     }
   }

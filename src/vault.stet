@@ -1,6 +1,7 @@
 // The folder that holds the ledger and a file for each generation. A file is only ever replaced
 // whole, by a synced rename, and each command holds a lock on the folder from start to end.
 import bytes { Bytes }
+import file_details
 import file_trees
 import io
 import ./badge { Badge }
@@ -110,8 +111,23 @@ pub fn Vault.read_generation(self, number: Number) -> Generation {
 }
 
 pub fn Vault.write_generation(self, number: Number, take generation: Generation) {
+  // A rename replaces one name. Any other would keep the old rows, out of the keeper's sight.
+  name = file_name(number)
+  if file_details.metadata_in(@folder, name) is some(existing) and existing.links > 1 {
+    fail Problem("{@folder.name_of(name)} has another hard link, which would keep the old rows")
+  }
+
   file = GenerationFile { taken: generation.taken, sheets: generation.contents.sheets }
-  @folder.save(file_name(number), checksummed.wrap(bytes.encode(file)))
+  @folder.save(name, checksummed.wrap(bytes.encode(file)))
+}
+
+// Removes what killed runs have left. The lock means that no save is under way. A file that can't
+// be removed goes on holding up the final receipt.
+pub fn Vault.remove_temporary_files(self) {
+  for name in @folder.list_names() {
+    if not file_trees.is_unfinished(name) { continue }
+    @folder.remove(name) catch e { Log.line("keeper: a temporary file remains: {e}") }
+  }
 }
 
 // Reads every generation as it's stored, to see whom it still holds.

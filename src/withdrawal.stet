@@ -1,7 +1,8 @@
-// Withdraws a volunteer. The saved notice alone keeps them out of every restore and backup.
+// Withdraws a volunteer. The saved notice alone keeps them out of every restore and backup, and
+// a sweep then takes them out of the stored generations.
 import io
 import ./badge { Badge }
-import ./ledger { Number }
+import ./ledger { Ledger, Number }
 import ./vault { Vault }
 
 // Returns the notice's number.
@@ -22,4 +23,28 @@ pub fn give_notice(edit store: Vault, volunteer: Badge) -> Number {
 // This isn't buffered, so the operator sees it even if the rest of the job is killed.
 fn acknowledge(volunteer: Badge, number: Number) {
   io.write_stdout("Withdrawal {number} is acknowledged, for {volunteer.describe()}.\n")
+}
+
+// Rewrites each generation that holds a withdrawn volunteer, and carries on past any that fails.
+// Returns the ledger with those failures noted, even if the disk is too full to save it.
+pub fn sweep(edit store: Vault) -> Ledger {
+  store.remove_temporary_files()
+
+  var failures = Map<Number, Text>()
+  for number in store.ledger.generations {
+    rewrite(store, number) catch e { failures[number] = "{e}" }
+  }
+
+  var ledger = copy store.ledger
+  if failures != ledger.write_failures {
+    ledger.note_sweep(failures)
+    store.save_ledger(ledger) catch e { Log.line("keeper: the sweep wasn't recorded: {e}") }
+  }
+
+  ledger
+}
+
+fn rewrite(store: Vault, number: Number) {
+  generation = store.read_generation(number)
+  if generation.contents.removed_count > 0 { store.write_generation(number, generation) }
 }
