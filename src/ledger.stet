@@ -91,4 +91,9 @@ pub fn Ledger.add_generation(edit self, number: Number) {
   @highest_generation = max(@highest_generation, number)
 }
 
+// The number is never used again.
+pub fn Ledger.remove_generation(edit self, number: Number) {
+  @generations.retain(listed => listed != number)
+}
+
 pub fn Ledger.note_sweep(edit self, take failures: WriteFailures) { @write_failures = failures }

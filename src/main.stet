@@ -20,6 +20,7 @@ type Keeper =
   | withdraw(vault: cli.File, id: Text, issued: Text, Withdraw)     // withdraw a volunteer
   | sweep(vault: cli.File)                                          // finish all withdrawals
   | receipt(vault: cli.File, withdrawal: Number?)                   // check one withdrawal, or all
+  | discard(vault: cli.File, generation: Number)                    // delete a generation
 
 data Withdraw {
   no_sweep: Bool,  // only save the notice, and leave the rewriting for a later sweep
@@ -69,6 +70,11 @@ fn run(command: Keeper) -> Outcome {
     :receipt(place, number) => {
       store = vault.open_to_read(place.path())
       return print_receipts(store.ledger, store.survey(), number)
+    }
+    :discard(place, number) => {
+      var store = vault.open_to_edit(place.path())
+      store.discard(number)
+      Console.print("Discarded generation {number}.")
     }
   }
 

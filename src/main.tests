@@ -261,3 +261,17 @@ test "an old file that's put back reopens the receipt, and isn't restored" with 
       == ["finished generations: 1, 2", "another file may hold their rows: 000001.generation.bak"]
   })
 }
+
+test "a damaged or missing generation holds up the receipt until it's discarded" with scenarios {
+  with_demo_vault(() => {
+    june = "vault/000002.generation"
+    if each(true, false) { write_file(june, "S41,A,teal") } else { remove_file(june) }
+    expect progress_of(withdraw_ann)[1].starts_with("generation 2 couldn't be read")
+
+    expect output_of("discard vault 2") == "Discarded generation 2.\n"
+    expect read_file(june) is none
+    expect output_of("receipt vault").starts_with("Withdrawal 1: FINAL RECEIPT")
+    expect refusal_of("discard vault 2") == "there's no generation 2"
+    expect output_of("backup vault june").starts_with("Saved generation 3, without 1")
+  })
+}

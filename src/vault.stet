@@ -88,8 +88,12 @@ pub fn Vault.save_ledger(edit self, ledger: Ledger) {
   @ledger = ledger
 }
 
-fn Vault.read_file(self, number: Number) -> GenerationFile {
+fn Vault.check_listed(self, number: Number) {
   if not @ledger.generations.has(number) { fail Problem("there's no generation {number}") }
+}
+
+fn Vault.read_file(self, number: Number) -> GenerationFile {
+  @check_listed(number)
   name = file_name(number)
   decode<GenerationFile>(@folder.read(name)) else fail Problem("{@folder.name_of(name)} is damaged")
 }
@@ -110,15 +114,31 @@ pub fn Vault.read_generation(self, number: Number) -> Generation {
   Generation { taken, contents: scrub.scrub(sheets, @ledger.withdrawn_badges()) }
 }
 
-pub fn Vault.write_generation(self, number: Number, take generation: Generation) {
-  // A rename replaces one name. Any other would keep the old rows, out of the keeper's sight.
-  name = file_name(number)
-  if file_details.metadata_in(@folder, name) is some(existing) and existing.links > 1 {
+// A rename or a removal affects one name. Any other would keep the rows, out of the keeper's sight.
+fn Vault.check_only_name(self, name: Str) {
+  existing = file_details.metadata_in(@folder, name) else return
+  if existing.kind is not :file { fail Problem("{@folder.name_of(name)} isn't a regular file") }
+  if existing.links > 1 {
     fail Problem("{@folder.name_of(name)} has another hard link, which would keep the old rows")
   }
+}
 
+pub fn Vault.write_generation(self, number: Number, take generation: Generation) {
+  @check_only_name(file_name(number))
   file = GenerationFile { taken: generation.taken, sheets: generation.contents.sheets }
-  @folder.save(name, checksummed.wrap(bytes.encode(file)))
+  @folder.save(file_name(number), checksummed.wrap(bytes.encode(file)))
+}
+
+// The file goes first, so this can make room on a full disk. If the ledger then isn't saved, the
+// generation shows as missing until it's discarded again.
+pub fn Vault.discard(edit self, number: Number) {
+  @check_listed(number)
+  @check_only_name(file_name(number))
+  @folder.remove(file_name(number))
+
+  var ledger = copy @ledger
+  ledger.remove_generation(number)
+  @save_ledger(ledger)
 }
 
 // Removes what killed runs have left. The lock means that no save is under way. A file that can't
