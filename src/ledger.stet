@@ -17,7 +17,7 @@ pub type Ledger {
   pub readonly notices: List<Notice> = [],
   pub readonly generations: List<Number> = [],  // In order, so that a missing one is noticed.
   pub readonly write_failures: WriteFailures = Map(),
-  highest_generation: Int = 0,
+  pub readonly highest_generation: Int = 0,
 }
   // Nothing undoes a withdrawal.
   claim every method {

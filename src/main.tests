@@ -1,6 +1,7 @@
 // These tests run the real main on a simulated machine.
 import file_details
 import sim
+import tasks
 import server/scenarios {
   main_host, read_file, read_file_bytes, remove_file, run_command, write_file,
 }
@@ -271,7 +272,88 @@ test "a damaged or missing generation holds up the receipt until it's discarded"
     expect output_of("discard vault 2") == "Discarded generation 2.\n"
     expect read_file(june) is none
     expect output_of("receipt vault").starts_with("Withdrawal 1: FINAL RECEIPT")
-    expect refusal_of("discard vault 2") == "there's no generation 2"
+    expect output_of("discard vault 2") == "Discarded generation 2.\n"
+    expect refusal_of("discard vault 3") == "there's no generation 3"
     expect output_of("backup vault june").starts_with("Saved generation 3, without 1")
+  })
+}
+
+test "whatever fails in a withdrawal, what it printed holds, and a rerun finishes" with scenarios {
+  with_demo_vault(() => {
+    for month in ["january", "june"] { remove_tree(month) }
+    printed = simulate(() => run_command(withdraw_ann)).stdout
+
+    is_final = (printed + run_command("receipt vault").stdout).contains("FINAL RECEIPT")
+    if is_final { expect not is_ann_on_disk() }
+
+    scenarios.power_loss()
+    if is_final or printed.contains("acknowledged") {
+      expect_only_ann_is_gone()
+      for folder in ["restored1", "restored2"] { remove_tree(folder) }
+    }
+
+    expect output_of(withdraw_ann).contains("Withdrawal 1: FINAL RECEIPT")
+    expect not is_ann_on_disk()
+    expect_only_ann_is_gone()
+  })
+}
+
+test "a notice that's acknowledged at the second try survives a power cut" with scenarios {
+  with_demo_vault(() => {
+    _ = simulate(() => run_command("{withdraw_ann} --no-sweep"))
+    _ = output_of("{withdraw_ann} --no-sweep")
+    scenarios.power_loss()
+    expect_only_ann_is_gone()
+  })
+}
+
+test "nothing that an interrupted command left holds Ann after her final receipt" with scenarios {
+  with_demo_vault(() => {
+    command = each("backup vault june", "withdraw vault V8 2024-04-12", "discard vault 1")
+    _ = simulate(() => run_command(command))
+    if command.starts_with("discard") { _ = run_command(command) }
+
+    for month in ["january", "june"] { remove_tree(month) }
+    expect output_of(withdraw_ann).contains("FINAL RECEIPT")
+    expect not is_ann_on_disk()
+  })
+}
+
+test "a restore that's under way writes nothing of Ann's after she's acknowledged" with scenarios {
+  with_demo_vault(() => {
+    operation = each(1..=100)
+    (restore_result, writes_at_acknowledgement) = sim.pause_at_file_operation(
+      operation,
+      1s,
+      () => run_command("restore vault 2 out"),
+      _ => {
+        _ = output_of("{withdraw_ann} --no-sweep")
+        scenarios.count_writes_containing("teal")
+      },
+    )
+
+    expect restore_result.exit_code == 0
+    if writes_at_acknowledgement is some(writes) {
+      expect operation < 100  // So no operation was left out.
+      expect scenarios.count_writes_containing("teal") == writes
+    }
+  })
+}
+
+test "commands at the same time lose no notice and no generation" with scenarios {
+  with_demo_vault(() => {
+    commands: List<Text> = [
+      withdraw_ann,
+      "backup vault june",
+      "withdraw vault V8 2024-04-12",
+      "backup vault june",
+    ]
+    results = simulate(only: [:slow], () => tasks.map(commands, command => run_command(command)))
+    expect results.all(result => result.exit_code == 0)
+
+    expect output_of("receipt vault").count("FINAL RECEIPT") == 2
+    for number in 2..=4 {
+      expect restored(number).answers.lines()[1..] == ["V7,A,red,2026-05-21"]
+    }
   })
 }

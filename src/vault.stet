@@ -88,12 +88,8 @@ pub fn Vault.save_ledger(edit self, ledger: Ledger) {
   @ledger = ledger
 }
 
-fn Vault.check_listed(self, number: Number) {
-  if not @ledger.generations.has(number) { fail Problem("there's no generation {number}") }
-}
-
 fn Vault.read_file(self, number: Number) -> GenerationFile {
-  @check_listed(number)
+  if not @ledger.generations.has(number) { fail Problem("there's no generation {number}") }
   name = file_name(number)
   decode<GenerationFile>(@folder.read(name)) else fail Problem("{@folder.name_of(name)} is damaged")
 }
@@ -129,10 +125,10 @@ pub fn Vault.write_generation(self, number: Number, take generation: Generation)
   @folder.save(file_name(number), checksummed.wrap(bytes.encode(file)))
 }
 
-// The file goes first, so this can make room on a full disk. If the ledger then isn't saved, the
-// generation shows as missing until it's discarded again.
+// The file goes first, so this can make room on a full disk. A generation may be discarded twice,
+// since the first run may have died before the ledger was durable.
 pub fn Vault.discard(edit self, number: Number) {
-  @check_listed(number)
+  if number > @ledger.highest_generation { fail Problem("there's no generation {number}") }
   @check_only_name(file_name(number))
   @folder.remove(file_name(number))
 
