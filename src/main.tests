@@ -9,6 +9,7 @@ import ./machine {
   expect_only_ann_is_gone, is_ann_on_disk, remove_tree, make_demo_vault, output_of, progress_of,
   read_registry, refusal_of, restored, shows_ann, write_registry,
 }
+import ./model { Color, Id, World }
 import ./samples { demo }
 import ./sheets { Sheet, Sheets }
 
@@ -354,6 +355,48 @@ test "commands at the same time lose no notice and no generation" with scenarios
     expect output_of("receipt vault").count("FINAL RECEIPT") == 2
     for number in 2..=4 {
       expect restored(number).answers.lines()[1..] == ["V7,A,red,2026-05-21"]
+    }
+  })
+}
+
+type Step =
+  | enroll(Id, Color, Color)
+  | renumber(Id, Id)
+  | roll_back(generation: u8)
+  | withdraw(generation: u8, pick: u8, sweeps: Bool)
+
+test "every restore matches the model's, through any history" (steps: [Step; 10]) with scenarios {
+  scenarios.run(main, autostart: false, () => {
+    var live = World {}, saved = List<World>(), withdrawn = List<Int>()
+    _ = output_of("init vault")
+    live.enroll(:a, [:red], 0)
+
+    for at, step in steps {
+      write_registry("live", live.files(withdrawn: []))
+      _ = output_of("backup vault live")
+      saved.push(live)
+
+      match step {
+        :enroll(id, first, second) => live.enroll(id, [first, second], year: at + 1)
+        :renumber(from, to) => live.renumber(from, to, year: at + 1)
+        :roll_back(generation) => live = saved[Int(generation) % saved.size]
+        :withdraw(generation, pick, sweeps) => {
+          volunteers = saved[Int(generation) % saved.size].volunteers
+          volunteer = volunteers[Int(pick / 2) % volunteers.size]
+          option = if sweeps { "" } else { "--no-sweep" }
+          _ = output_of("withdraw vault {volunteer.arguments(pick)} {option}")
+          withdrawn.push_unique(volunteer.person)
+        }
+      }
+    }
+
+    remove_tree("live")
+    for at, world in saved { expect restored(at + 1) == world.files(withdrawn) }
+
+    expect output_of("sweep vault").count("FINAL RECEIPT") == withdrawn.size
+    for at, world in saved { expect restored(at + 1) == world.files(withdrawn) }
+    for person in withdrawn {
+      expect scenarios.count_files_containing(model.name_of(person)) == 0
     }
   })
 }
