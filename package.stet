@@ -1,5 +1,6 @@
 stet 55 sha384:26ddffcae810c9e652173bd82c143449b901fbec22662ef3d37be99e9c436ea6b13803723d2f2c6d0cbd96cded67af8a
 
-// The keeper reaches only the folders that its command line names.
+// The keeper changes only the vault and the folder that it restores into.
 limits src/main.stet
-  may edit args
+  may read args
+  may edit $1, $3
