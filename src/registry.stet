@@ -118,6 +118,13 @@ pub fn Registry.without(self, leaving: Set<Text>) -> Registry {
     }
   }
 
+  // No total that still counts something is dropped.
+  claim every total in @totals {
+    if result.true_count(total.measure) > 0 {
+      any kept in result.totals { kept.measure == total.measure }
+    }
+  }
+
   var left = Registry {
     volunteers: @volunteers.filter(volunteer => not leaving.has(volunteer.id)),
     former_ids: @former_ids.filter(former => not leaving.has(former.volunteer)),
