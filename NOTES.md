@@ -11,6 +11,10 @@
   withdrawal doesn't reach into it, or into the live registry.
 - **May the keeper remember who withdrew?** Taken as yes: it keeps their identifiers and when those
   were issued, and nothing else. It couldn't keep them out of later backups otherwise.
+- **What about free text?** A family's note, or an extra column in somebody else's row, is kept as
+  it is, even if it mentions the volunteer.
+- **Does "holds" include a disk's freed blocks and snapshots?** Taken as no. Old files are replaced
+  and not overwritten, so keep the vault on an encrypted disk with no snapshots.
 
 ## Rules that must always hold
 1. Once my withdrawal is acknowledged, no restore brings my records back, under any identifier that
@@ -20,3 +24,26 @@
 4. Every restored total is right for the rows beside it, and no family record points at somebody
    who has gone.
 5. A crash, a full disk or two commands at once never cost us a backup or an acknowledged notice.
+
+## Other rules that a user would notice
+- A backup is refused if a row refers to an unknown volunteer, a total is wrong, or the files change
+  while they're read.
+- A backup is refused if it joins two known people or splits one. Somebody who was enrolled twice is
+  two people to the keeper, and is withdrawn twice.
+- A volunteer whom no backup has seen can't be withdrawn. Make a backup first.
+- A withdrawal can't be undone, and repeating it finds the same notice. Somebody who joins again
+  needs a newly issued identifier, with no link to their old ones.
+- If the notice can't be saved, as on a full disk, nothing is acknowledged.
+- A generation that's damaged or missing holds up every final receipt until it's put back or
+  discarded. So does any file in the vault that isn't the keeper's, which it never deletes.
+- A generation that has a second hard link, or is a symbolic link, isn't rewritten or discarded,
+  since its rows would live on under the other name.
+- A receipt is about the moment of its check. Putting an old generation's file back reopens it.
+- The notices are in the vault's `ledger` file. Nothing is restored if that's missing or damaged.
+  The keeper can't tell if it's replaced by an older copy, which would lose the later notices.
+- A restore makes no temporary files. If it's killed, its folder is empty or has a file named
+  INCOMPLETE, and is the operator's to delete.
+- A command that changes the vault waits for all others, and they wait for it. So a withdrawal is
+  acknowledged only after any restore that's under way has ended.
+- The number of a discarded generation isn't used again.
+- Everything that the keeper creates is private to its user.
