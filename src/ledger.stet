@@ -19,6 +19,8 @@ pub type Ledger {
   pub readonly write_failures: WriteFailures = Map(),
   pub readonly highest_generation: Int = 0,
 }
+  claim every notice in @notices { notice.person < @people.next_person }
+
   // Nothing undoes a withdrawal.
   claim every method {
     every held: Badge {
@@ -75,6 +77,13 @@ pub fn Ledger.learn(edit self, volunteers: [History]) {
 
   claim every known, _ in old @people.owners {
     @is_withdrawn(known) == (old self).is_withdrawn(known)
+  }
+
+  // Nor does it reach a newcomer, such as one who's given a withdrawn volunteer's identifier.
+  claim if succeeds {
+    every badges in volunteers {
+      if (old @people).knows_none_of(badges) { not @is_withdrawn(badges[0]) }
+    }
   }
 
   @people.learn(volunteers) catch conflict { fail Problem("{conflict}") }

@@ -6,7 +6,10 @@ import ./badge { Badge, History }
 // A number that's never changed or given to anybody else.
 pub type Person = Int
 
-pub type People { pub readonly owners: Map<Badge, Person> = Map(), next_person: Person = 0 }
+pub type People {
+  pub readonly owners: Map<Badge, Person> = Map(),
+  pub readonly next_person: Person = 0,
+}
   claim every _, person in @owners { person < @next_person }
 
 pub People is Bytes
@@ -27,6 +30,10 @@ pub Conflict is Shown {
 }
 
 pub fn People.new() -> People { People {} }
+
+pub spec fn People.knows_none_of(self, badges: [Badge]) -> Bool {
+  every held in badges { not @owners.has(held) }
+}
 
 // Takes the badges of each volunteer in one registry. After a failure, some may have been learned.
 pub fn People.learn(edit self, volunteers: [History]) {
@@ -51,8 +58,17 @@ pub fn People.learn(edit self, volunteers: [History]) {
     }
   }
 
+  // A volunteer with no known badge is a new person.
+  claim @next_person >= old @next_person
+  claim if succeeds {
+    every badges in volunteers {
+      if (old self).knows_none_of(badges) { @owners[badges[0]] >= old @next_person }
+    }
+  }
+
   var seen = Map<Person, Badge>()
   for at, badges in volunteers {
+    invariant every held, owner in @owners { (old @owners).has(held) or seen.has(owner) }
     invariant every done in 0..at {
       @owners.get(volunteers[done][0]) is some(owner) and seen.has(owner)
     }
@@ -71,9 +87,12 @@ fn People.identify(edit self, badges: [Badge]) -> Person {
   }
 
   // Nobody is taken for an earlier volunteer unless they share a badge.
-  claim if succeeds and badges.all(held => not (old @owners).has(held)) {
-    every _, person in old @owners { person != result }
+  claim @next_person >= old @next_person
+  claim if succeeds {
+    result == old @next_person or any held in badges { (old @owners).get(held) == result }
   }
+
+  claim every held, _ in @owners { (old @owners).has(held) or badges.has(held) }
 
   var person = @next_person
   if badges.first_where(held => @owners.has(held)) is some(known) {
