@@ -28,12 +28,19 @@ pub type Ledger {
     }
   }
 
+  // A notice keeps its number, which is on the volunteer's receipt.
+  claim every method { (old @notices).is_prefix_of(@notices) }
+
 pub Ledger is Bytes { is_saved = true }
 
 pub fn Ledger.new() -> Ledger { Ledger { people: People() } }
 
 pub spec fn Ledger.is_withdrawn(self, held: Badge) -> Bool {
   any notice in @notices { @people.owners.get(held) == notice.person }
+}
+
+pub spec fn Ledger.is_notice_of(self, number: Int, held: Badge) -> Bool {
+  @notices.get(number - 1) is some(notice) and @people.owners.get(held) == notice.person
 }
 
 pub fn Ledger.withdrawn_badges(self) -> Set<Badge> {
@@ -45,6 +52,7 @@ pub fn Ledger.withdrawn_badges(self) -> Set<Badge> {
 // Returns the number of the volunteer's notice, which is new unless they had one.
 pub fn Ledger.withdraw(edit self, volunteer: Badge, now: Moment) -> Number {
   claim succeeds == @people.owners.has(volunteer)
+  claim if succeeds { @is_notice_of(result, volunteer) }
 
   // It covers all of this person's badges, and nobody else's.
   claim if succeeds {

@@ -1,4 +1,5 @@
 // Helpers for tests that run the real main on a simulated machine.
+import file_details
 import io
 import server/scenarios { read_file, run_command, write_file }
 import ./samples { demo }
@@ -45,6 +46,17 @@ pub fn progress_of(arguments: Str) -> List<Text> {
   lines[(lines.find_where(line => line.starts_with("finished")) else panic("it has that line"))..]
 }
 
+// Returns the first line of each receipt.
+pub fn verdicts_in(output: Str) -> List<Text> {
+  output.lines()
+    .filter(line => line.ends_with(": FINAL RECEIPT") or line.ends_with(": NOT FINISHED"))
+    .map(line => "{line}")
+}
+
+pub fn without_times_of_day(output: Str) -> List<Text> {
+  output.lines().map(line => if line.ends_with("Z") { "{line.cut_last('T').0}" } else { "{line}" })
+}
+
 // Ann is the only one who chose teal, or was tested on that day.
 const traces_of_ann: [Str] = ["Ann", "teal", "2025-11-03"]
 
@@ -55,6 +67,12 @@ pub fn is_ann_on_disk() -> Bool {
 
 pub fn remove_tree(folder: Str) {
   scenarios.main_host().run_function(() => io.remove_tree("./{folder}") catch e { panic("{e}") })
+}
+
+pub fn make_hard_link(existing: Path, new: Path) {
+  scenarios.main_host().run_function(() => {
+    file_details.make_hard_link(existing, new) catch e { panic("{e}") }
+  })
 }
 
 pub fn shows_ann(files: Sheets) -> Bool {

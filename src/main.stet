@@ -45,6 +45,11 @@ fn main() -> u8 {
 }
 
 fn run(command: Keeper) -> Outcome {
+  // Whoever withdraws is handed their own receipt.
+  claim before receipt.issue(ledger, number, _) {
+    every withdrawal.give_notice(_, volunteer) returned _ { ledger.is_notice_of(number, volunteer) }
+  }
+
   match command {
     :init(place) => vault.create(place.path())
     :backup(place, source) => {
@@ -61,6 +66,7 @@ fn run(command: Keeper) -> Outcome {
       volunteer = badge.parse(id, issued)
       var store = vault.open_to_edit(place.path())
       number = withdrawal.give_notice(edit store, volunteer)
+      prove store.ledger.is_notice_of(number, volunteer)
       if not options.no_sweep { return sweep(edit store, number) }
     }
     :sweep(place) => {
@@ -87,6 +93,17 @@ fn sweep(edit store: Vault, only_receipt: Number?) -> Outcome {
 }
 
 fn print_receipts(ledger: Ledger, survey: Survey, only: Number?) -> Outcome {
+  claim before receipt.issue(used, number, _) {
+    identical(used, ledger) and (only is none or only == number)
+  }
+
+  // The exit code is 0 exactly when every withdrawal that was asked about is finished.
+  claim if succeeds {
+    (result is :done) == every at, notice in ledger.notices {
+      if only is none or only == at + 1 { survey.is_free_of(ledger, notice) }
+    }
+  }
+
   var outcome = Outcome.done
   for number in (only else 1)..=(only else ledger.notices.size) {
     issued = receipt.issue(ledger, number, survey)

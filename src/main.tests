@@ -1,13 +1,11 @@
 // These tests run the real main on a simulated machine.
-import file_details
 import sim
 import tasks
-import server/scenarios {
-  main_host, read_file, read_file_bytes, remove_file, run_command, write_file,
-}
+import server/scenarios { read_file, read_file_bytes, remove_file, run_command, write_file }
 import ./machine {
   expect_only_ann_is_gone, is_ann_on_disk, remove_tree, make_demo_vault, output_of, progress_of,
-  read_registry, refusal_of, restored, shows_ann, write_registry,
+  read_registry, refusal_of, restored, shows_ann, write_registry, make_hard_link, verdicts_in,
+  without_times_of_day,
 }
 import ./model { Color, Id, World }
 import ./samples { demo }
@@ -216,12 +214,56 @@ test "a withdrawal rewrites every generation, and ends with a final receipt" wit
   })
 }
 
+test "each volunteer who leaves is handed their own receipt, and no other" with scenarios {
+  with_demo_vault(() => {
+    _ = output_of(withdraw_ann)
+    scenarios.wait(24h)
+    bens = output_of("withdraw vault V8 2024-04-12")
+    expect without_times_of_day(bens) == [
+      "Withdrawal 2 is acknowledged, for V8 issued 2024-04-12.",
+      "Withdrawal 2: FINAL RECEIPT",
+      "  volunteer: V8 issued 2024-04-12",
+      "  notice saved: 2027-03-02",
+      "  vault checked: 2027-03-02",
+      "  finished generations: 1, 2",
+    ]
+
+    // Ann's is no longer the latest notice when she asks again.
+    anns = output_of(each(withdraw_ann, "receipt vault 1"))
+    expect verdicts_in(anns) == ["Withdrawal 1: FINAL RECEIPT"]
+    expect without_times_of_day(anns).last_items(5) == [
+      "  volunteer: V7 issued 2024-03-01, S41 issued 2026-02-15",
+      "  not the same person as: V7 issued 2026-05-20",
+      "  notice saved: 2027-03-01",
+      "  vault checked: 2027-03-02",
+      "  finished generations: 1, 2",
+    ]
+  })
+}
+
+test "the exit code is 3 if any receipt that's printed isn't final" with scenarios {
+  with_demo_vault(() => {
+    // January can't be rewritten. It holds Ann, but not Cleo.
+    make_hard_link("vault/000001.generation", "twin")
+    (ann, cleo) = each((1, 2), (2, 1))
+    for number in 1..=2 {
+      volunteer = if number == ann { "V7 2024-03-01" } else { "V7 2026-05-20" }
+      expect run_command("withdraw vault {volunteer}").exit_code
+        == if number == ann { 3 } else { 0 }
+    }
+
+    all = run_command(each("sweep vault", "receipt vault"))
+    expect all.exit_code == 3
+    expect verdicts_in(all.stdout)
+      == ["Withdrawal {ann}: NOT FINISHED", "Withdrawal {cleo}: FINAL RECEIPT"].sorted()
+    expect run_command("receipt vault {ann}").exit_code == 3
+    expect verdicts_in(output_of("receipt vault {cleo}")) == ["Withdrawal {cleo}: FINAL RECEIPT"]
+  })
+}
+
 test "a generation that can't be written is listed, and restored without her" with scenarios {
   with_demo_vault(() => {
-    main_host().run_function(() => {
-      file_details.make_hard_link("vault/000001.generation", "twin") catch e { panic("{e}") }
-    })
-
+    make_hard_link("vault/000001.generation", "twin")
     expect progress_of(withdraw_ann) == [
       "finished generations: 2",
       "generation 1 couldn't be written: vault/000001.generation has another hard link, "

@@ -28,13 +28,30 @@ spec fn Finding.is_free_of(self, ledger: Ledger, notice: Notice) -> Bool {
   self is :holds(found) and every held in found { ledger.people.owners.get(held) != notice.person }
 }
 
+pub spec fn Survey.is_free_of(self, ledger: Ledger, notice: Notice) -> Bool {
+  @other_files.is_empty()
+    and every inspection in @inspections { inspection.finding.is_free_of(ledger, notice) }
+}
+
 pub fn issue(ledger: Ledger, number: Number, survey: Survey) -> Receipt {
   claim succeeds == (number <= ledger.notices.size)
   claim if succeeds {
-    result.is_final()
-      == (survey.other_files.is_empty() and every inspection in survey.inspections {
-        inspection.finding.is_free_of(ledger, ledger.notices[number - 1])
-      })
+    result.is_final() == survey.is_free_of(ledger, ledger.notices[number - 1])
+  }
+
+  // It names the volunteer who gave this notice, and nobody else.
+  claim if succeeds {
+    result.number == number
+      and every held: Badge { result.badges.has(held) == ledger.is_notice_of(number, held) }
+  }
+
+  // It has a line for each generation, which says whether that one is finished.
+  claim if succeeds {
+    result.lines.size == survey.inspections.size and every at, inspection in survey.inspections {
+      result.lines[at].generation == inspection.generation
+        and (result.lines[at].status is :finished)
+          == inspection.finding.is_free_of(ledger, ledger.notices[number - 1])
+    }
   }
 
   notice = ledger.notices.get(number - 1) else fail Problem("there's no withdrawal {number}")
@@ -42,6 +59,10 @@ pub fn issue(ledger: Ledger, number: Number, survey: Survey) -> Receipt {
   var lines = List<Line>()
   for at, inspection in survey.inspections {
     invariant lines.size == at
+    invariant every done in 0..at {
+      lines[done].generation == survey.inspections[done].generation
+    }
+
     invariant every done in 0..at {
       (lines[done].status is :finished)
         == survey.inspections[done].finding.is_free_of(ledger, notice)

@@ -7,8 +7,14 @@ import ./vault { Vault }
 
 // Returns the notice's number.
 pub fn give_notice(edit store: Vault, volunteer: Badge) -> Number {
-  claim before acknowledge(named, _) {
-    any Vault.save_ledger(_, saved) returned _ { saved.is_withdrawn(named) }
+  claim before acknowledge(named, number) {
+    any Vault.save_ledger(_, saved) returned _ {
+      saved.is_withdrawn(named) and saved.is_notice_of(number, named)
+    }
+  }
+
+  claim if succeeds {
+    acknowledge(volunteer, result) returned _ and store.ledger.is_notice_of(result, volunteer)
   }
 
   var ledger = copy store.ledger
@@ -28,6 +34,11 @@ fn acknowledge(volunteer: Badge, number: Number) {
 // Rewrites each generation that holds a withdrawn volunteer, and carries on past any that fails.
 // Returns the ledger with those failures noted, even if the disk is too full to save it.
 pub fn sweep(edit store: Vault) -> Ledger {
+  claim if succeeds {
+    identical(result.people, old store.ledger.people)
+      and identical(result.notices, old store.ledger.notices)
+  }
+
   store.remove_temporary_files()
 
   var failures = Map<Number, Text>()
