@@ -34,6 +34,11 @@ spec fn Registry.true_count(self, measure: Measure) -> Int {
   }
 }
 
+// The overall totals stay even at zero.
+spec fn Registry.keeps_total(self, measure: Measure) -> Bool {
+  measure is not :answers(_) or measure == :answers(Selection {}) or @true_count(measure) > 0
+}
+
 // Counts the answers of every selection in one pass, since there may be a total for each color.
 fn tally(answers: [Answer]) -> Map<Selection, Int> {
   claim every selection: Selection {
@@ -76,9 +81,29 @@ fn Total.names_unused_answer(self) -> Bool {
 
 fn is_leaving(member: Text?, leaving: Set<Text>) -> Bool { member is some(id) and leaving.has(id) }
 
-// Blanks the references to those who are leaving. Returns none if the record names them and nobody
-// else, since it's then their own row and not a shared one.
+// Such a record is their own row, and not a shared one.
+spec fn Family.names_only(self, ids: Set<Text>) -> Bool {
+  (any member in @members { member is not none }) and every member in @members {
+    if member is some(id) { ids.has(id) }
+  }
+}
+
+// Every other member is in the same place, and nobody is added.
+spec fn Family.is_blanked_copy(self, original: Family, ids: Set<Text>) -> Bool {
+  @members.size == original.members.size and every place, member in original.members {
+    if member is some(id) and ids.has(id) {
+      @members[place] is none
+    } else {
+      @members[place] == member
+    }
+  }
+}
+
+// Blanks the references to those who are leaving. Returns none if the record names nobody else.
 pub fn Family.without(self, leaving: Set<Text>) -> Family? {
+  claim (result is none) == @names_only(leaving)
+  claim if result is some(kept) { kept.is_blanked_copy(self, leaving) }
+
   members = @members.map(member => if is_leaving(member, leaving) { none } else { member })
   is_affected = @members.any(member => is_leaving(member, leaving))
   if is_affected and members.all(member => member is none) { none } else { Family { members } }
@@ -110,6 +135,11 @@ pub fn Registry.without(self, leaving: Set<Text>) -> Registry {
     }
   }
 
+  // A record that names only those who are leaving goes. Each other one stays, once and in order.
+  spec staying = @families.filter(family => not family.names_only(leaving))
+  claim result.families.size == staying.size
+  claim every at, kept in result.families { kept.is_blanked_copy(staying[at], leaving) }
+
   // Each total is right, and none names a stimulus or a color that no remaining answer has.
   claim every total in result.totals { total.count == result.true_count(total.measure) }
   claim every total in result.totals {
@@ -124,6 +154,10 @@ pub fn Registry.without(self, leaving: Set<Text>) -> Registry {
       any kept in result.totals { kept.measure == total.measure }
     }
   }
+
+  // Nor is one added or moved.
+  claim result.totals.map(total => total.measure)
+    == @totals.map(total => total.measure).filter(measure => result.keeps_total(measure))
 
   var left = Registry {
     volunteers: @volunteers.filter(volunteer => not leaving.has(volunteer.id)),

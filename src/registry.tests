@@ -67,3 +67,19 @@ test "a family record that never named anybody stays" {
   nobody = Family { members: [none, none] }
   expect nobody.without(Set.of<Text>(["V1"])) == nobody
 }
+
+test "the family records that stay are in order, and none is doubled" {
+  registry = Registry {
+    ..sample(),
+    families: [
+      Family { members: [none, "V1"] },
+      Family { members: ["V2", "V2"] },
+      Family { members: [none, none] },
+      Family { members: ["V1", "V2"] },
+      Family { members: [none, "V1"] },
+    ],
+  }
+
+  expect registry.without(Set.of<Text>(["V2"])).families.map(family => family.members)
+    == [[none, "V1"], [none, none], ["V1", none], [none, "V1"]]
+}
