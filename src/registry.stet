@@ -22,6 +22,38 @@ pub data Registry {
   totals: List<Total>,
 }
 
+// Each row leads to exactly one volunteer, so it goes when they do.
+pub spec fn Registry.is_traceable(self) -> Bool {
+  have_distinct_ids(@volunteers)
+    and (every former in @former_ids { @has_id(former.volunteer) })
+    and (every answer in @answers { @has_id(answer.volunteer) })
+    and every family in @families {
+      every member in family.members {
+        if member is some(id) { @has_id(id) }
+      }
+    }
+}
+
+pub spec fn have_distinct_ids(volunteers: [Badge]) -> Bool {
+  every later in 0..volunteers.size {
+    every earlier in 0..later { volunteers[earlier].id != volunteers[later].id }
+  }
+}
+
+pub spec fn Family.refers_within(self, ids: Set<Text>) -> Bool {
+  every member in @members {
+    if member is some(id) { ids.has(id) }
+  }
+}
+
+pub spec fn Registry.has_id(self, id: Text) -> Bool {
+  any volunteer in @volunteers { volunteer.id == id }
+}
+
+pub spec fn Registry.has_right_totals(self) -> Bool {
+  every total in @totals { total.count == @true_count(total.measure) }
+}
+
 spec fn Selection.matches(self, answer: Answer) -> Bool {
   (@stimulus == "" or @stimulus == answer.stimulus) and (@color == "" or @color == answer.color)
 }
@@ -171,9 +203,26 @@ pub fn Registry.without(self, leaving: Set<Text>) -> Registry {
   left
 }
 
+pub spec fn Registry.lists(self, held: Badge) -> Bool {
+  @volunteers.has(held) or any former in @former_ids { former.badge == held }
+}
+
 pub fn Registry.histories(self) -> List<History> {
+  // Each volunteer has their present badge, then all their former ones, and nobody else's.
+  claim result.size == @volunteers.size
+  claim every at, volunteer in @volunteers {
+    result[at]
+      == [volunteer]
+        + @former_ids.filter(former => former.volunteer == volunteer.id).map(former => former.badge)
+  }
+
   var former_badges = Map<Text, List<Badge>>()
-  for former in @former_ids {
+  for at, former in @former_ids {
+    invariant every id: Text {
+      (former_badges.get(id) else [])
+        == @former_ids[..at].filter(done => done.volunteer == id).map(done => done.badge)
+    }
+
     former_badges.get_or_insert(former.volunteer, []).push(former.badge)
   }
 

@@ -33,50 +33,102 @@ pub fn Sheets.text_of(self, sheet: Sheet) -> Str {
 }
 
 pub fn Sheets.parse(self) -> Registry {
-  var ids = Set<Text>()
-  volunteers = @read_rows(:volunteers, ["id", "issued"], row => {
-    volunteer = badge.parse(cell(row, "id"), cell(row, "issued"))
-    if not ids.add(volunteer.id) { fail Problem("an earlier row has the same id") }
-    volunteer
-  })
+  claim if succeeds { result.is_traceable() }
+  claim if succeeds { result.has_right_totals() }
 
-  former_ids = @read_rows(:former_ids, ["volunteer", "former_id", "issued"], row => FormerId {
-    volunteer: read_reference(row, "volunteer", ids),
-    badge: badge.parse(cell(row, "former_id"), cell(row, "issued")),
-  })
+  (volunteers, ids) = @read_volunteers()
+  parsed = Registry {
+    volunteers,
+    former_ids: @read_former_ids(ids),
+    answers: @read_answers(ids),
+    families: @read_families(ids),
+    totals: @read_totals(),
+  }
 
-  answers = @read_rows(:answers, ["volunteer", "stimulus", "color"], row => Answer {
-    volunteer: read_reference(row, "volunteer", ids),
-    stimulus: cell(row, "stimulus"),
-    color: cell(row, "color"),
-  })
-
-  families = @read_rows(:families, ["family"], row => read_family(row, ids))
-  totals = @read_rows(:totals, total_columns, read_total)
-
-  parsed = Registry { volunteers, former_ids, answers, families, totals }
   check_totals(parsed)
   parsed
 }
 
-fn Sheets.read_rows<T: Owned>(
-  self,
-  sheet: Sheet,
-  columns: [Str],
-  read_row: fn(csv.Reader) -> T fails Problem,
-) -> List<T> {
-  var rows = List<T>()
+// Also returns their identifiers.
+fn Sheets.read_volunteers(self) -> (List<Badge>, Set<Text>) {
+  claim if succeeds { registry.have_distinct_ids(result.0) }
+  claim if succeeds {
+    every id in result.1 {
+      any volunteer in result.0 { volunteer.id == id }
+    }
+  }
+
+  var volunteers = List<Badge>(), ids = Set<Text>()
+  @for_each_row(:volunteers, ["id", "issued"], row => {
+    invariant registry.have_distinct_ids(volunteers)
+    invariant every volunteer in volunteers { ids.has(volunteer.id) }
+    invariant every id in ids {
+      any volunteer in volunteers { volunteer.id == id }
+    }
+
+    volunteer = badge.parse(cell(row, "id"), cell(row, "issued"))
+    if not ids.add(volunteer.id) { fail Problem("an earlier row has the same id") }
+    volunteers.push(volunteer)
+  })
+
+  (volunteers, ids)
+}
+
+fn Sheets.read_former_ids(self, ids: Set<Text>) -> List<FormerId> {
+  claim if succeeds {
+    every former in result { ids.has(former.volunteer) }
+  }
+
+  var former_ids = List<FormerId>()
+  @for_each_row(:former_ids, ["volunteer", "former_id", "issued"], row => former_ids.push(FormerId {
+    volunteer: read_reference(row, "volunteer", ids),
+    badge: badge.parse(cell(row, "former_id"), cell(row, "issued")),
+  }))
+
+  former_ids
+}
+
+fn Sheets.read_answers(self, ids: Set<Text>) -> List<Answer> {
+  claim if succeeds {
+    every answer in result { ids.has(answer.volunteer) }
+  }
+
+  var answers = List<Answer>()
+  @for_each_row(:answers, ["volunteer", "stimulus", "color"], row => answers.push(Answer {
+    volunteer: read_reference(row, "volunteer", ids),
+    stimulus: cell(row, "stimulus"),
+    color: cell(row, "color"),
+  }))
+
+  answers
+}
+
+fn Sheets.read_families(self, ids: Set<Text>) -> List<Family> {
+  claim if succeeds {
+    every family in result { family.refers_within(ids) }
+  }
+
+  var families = List<Family>()
+  @for_each_row(:families, ["family"], row => families.push(read_family(row, ids)))
+  families
+}
+
+fn Sheets.read_totals(self) -> List<Total> {
+  var totals = List<Total>()
+  @for_each_row(:totals, total_columns, row => totals.push(read_total(row)))
+  totals
+}
+
+fn Sheets.for_each_row(self, sheet: Sheet, columns: [Str], read_row: fn(csv.Reader) fails Problem) {
   {
     var reader = csv.named_reader(@text_of(sheet), ',')
     check_header(reader.names, columns)
     while reader.next() {
-      rows.push(read_row(reader) catch e { fail Problem("line {reader.line}: {e}") })
+      read_row(reader) catch e { fail Problem("line {reader.line}: {e}") }
     }
   } catch e {
     fail Problem("{sheet.file_name()}: {e}")
   }
-
-  rows
 }
 
 fn check_header(names: [Text], required: [Str]) {
@@ -101,6 +153,8 @@ fn read_reference(row: csv.Reader, column: Str, ids: Set<Text>) -> Text {
 pub fn is_member_column(name: Str) -> Bool { name != "family" and not name.starts_with("note") }
 
 fn read_family(row: csv.Reader, ids: Set<Text>) -> Family {
+  claim if succeeds { result.refers_within(ids) }
+
   var members = List<Text?>()
   for column in row.names {
     if not is_member_column(column) { continue }
