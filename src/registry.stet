@@ -207,6 +207,16 @@ pub spec fn Registry.lists(self, held: Badge) -> Bool {
   @volunteers.has(held) or any former in @former_ids { former.badge == held }
 }
 
+pub spec fn Registry.lists_none_of(self, badges: Set<Badge>) -> Bool {
+  every held in badges { not @lists(held) }
+}
+
+// Whether the volunteer who has this identifier now has, or once had, one of these badges.
+pub spec fn Registry.has_had_any(self, id: Text, badges: Set<Badge>) -> Bool {
+  @volunteers.any(volunteer => volunteer.id == id and badges.has(volunteer))
+    or @former_ids.any(former => former.volunteer == id and badges.has(former.badge))
+}
+
 pub fn Registry.histories(self) -> List<History> {
   // Each volunteer has their present badge, then all their former ones, and nobody else's.
   claim result.size == @volunteers.size
@@ -240,10 +250,7 @@ pub fn Registry.holders_of(self, badges: Set<Badge>) -> Set<Text> {
   }
 
   // Having the same identifier isn't enough.
-  claim every id in result {
-    @volunteers.any(volunteer => volunteer.id == id and badges.has(volunteer))
-      or @former_ids.any(former => former.volunteer == id and badges.has(former.badge))
-  }
+  claim every id in result { @has_had_any(id, badges) }
 
   var holders = Set<Text>()
   for volunteer in @volunteers {

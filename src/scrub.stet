@@ -15,6 +15,39 @@ pub fn Scrubbed.remark(self) -> Text {
 
 // Fails if the files aren't a valid registry.
 pub fn scrub(take original: Sheets, withdrawn: Set<Badge>) -> Scrubbed {
+  claim succeeds == (original.parse() succeeds)
+
+  // The files are untouched, or else they read as the registry without those volunteers.
+  claim if original.parse() returns stored {
+    holders = stored.holders_of(withdrawn)
+    succeeds
+      and result.removed_count == holders.size
+      and if holders.is_empty() {
+        result.sheets == original
+      } else {
+        result.sheets.parse() == stored.without(holders)
+      }
+  }
+
+  // No withdrawn badge is left in them, and no row that's left can be a withdrawn volunteer's.
+  claim if succeeds { result.sheets.parse().lists_none_of(withdrawn) }
+  claim if original.parse() returns stored {
+    succeeds and result.sheets.parse().mentions_none_of(stored.holders_of(withdrawn))
+  }
+
+  // Nobody appears who wasn't there, and nobody else loses an answer.
+  claim if original.parse() returns stored {
+    succeeds and every held: Badge {
+      if result.sheets.parse().lists(held) { stored.lists(held) }
+    }
+  }
+
+  claim if original.parse() returns stored {
+    succeeds and every answer in stored.answers {
+      stored.has_had_any(answer.volunteer, withdrawn) or result.sheets.parse().answers.has(answer)
+    }
+  }
+
   was = original.parse()
   leaving = was.holders_of(withdrawn)
   if leaving.is_empty() { return Scrubbed { sheets: original, removed_count: 0 } }
