@@ -13,6 +13,16 @@ import ./vault { Vault }
 const marker_name = "INCOMPLETE"
 
 pub fn restore(store: Vault, number: Number, destination: Path) {
+  claim never uses files except [files.read, file_details.make_folder, write_files, io.remove_tree]
+  claim before write_files(_, contents) {
+    store.is_fit_to_write(contents.sheets)
+      and any Vault.read_generation(_, asked) returned generation {
+        asked == number and generation.contents == contents
+      }
+  }
+
+  claim if succeeds { write_files returned _ }
+
   contents = store.read_generation(number).contents
 
   file_details.make_folder(destination, 0o700, durable: false)
@@ -25,6 +35,29 @@ pub fn restore(store: Vault, number: Number, destination: Path) {
 }
 
 fn write_files(destination: Path, contents: Scrubbed) {
+  claim before write_new(_, name, text) {
+    name == marker_name or any sheet in Sheet.all {
+      name == sheet.file_name() and text == contents.sheets.text_of(sheet)
+    }
+  }
+
+  claim if succeeds {
+    every sheet in Sheet.all {
+      any write_new(_, name, text) returned _ {
+        name == sheet.file_name() and text == contents.sheets.text_of(sheet)
+      }
+    }
+  }
+
+  claim never uses files except [
+    files.read,
+    io.sync_parent,
+    io.Folder.open_to_edit,
+    io.Folder.sync,
+    io.Folder.remove,
+    write_new,
+  ]
+
   io.sync_parent(destination)
   folder = io.Folder.open_to_edit(destination)
   write_new(folder, marker_name, "This restore didn't finish. Delete the folder and try again.\n")
@@ -39,6 +72,11 @@ fn write_files(destination: Path, contents: Scrubbed) {
 }
 
 fn write_new(folder: io.Folder, name: Str, text: Str) {
+  claim before io.File.add(_, bytes) { bytes == text.bytes }
+  claim if succeeds {
+    io.File.add.calls.size == 1 and after io.File.add(_, _) returned _ { io.File.sync returned _ }
+  }
+
   file = folder.create_new(name, replacing: none)
   file.add(text)
   file.sync()

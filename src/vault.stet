@@ -96,13 +96,29 @@ fn Vault.read_file(self, number: Number) -> GenerationFile {
 
 pub fn Vault.time_taken(self, number: Number) -> Moment { @read_file(number).taken }
 
+// The files are a valid registry, and nobody in it has withdrawn.
+pub spec fn Vault.is_fit_to_write(self, files: Sheets) -> Bool {
+  files.parse() returns rows and every held: Badge {
+    if rows.lists(held) { not @ledger.is_withdrawn(held) }
+  }
+}
+
+// `contents` came from scrubbing these files of all who have withdrawn, and of nobody else.
+pub spec fn Vault.has_scrubbed(self, files: Sheets, contents: Scrubbed) -> Bool {
+  any scrub.scrub(original, withdrawn) returned scrubbed {
+    original == files
+      and scrubbed == contents
+      and every held: Badge { withdrawn.has(held) == @ledger.is_withdrawn(held) }
+  }
+}
+
 // This is the only way for rows to leave the vault. It applies every notice, and not only the
 // outstanding ones, in case somebody has put an old copy of the file back.
 pub fn Vault.read_generation(self, number: Number) -> Generation {
+  claim if succeeds { @is_fit_to_write(result.contents.sheets) }
   claim if succeeds {
-    any scrub.scrub(_, withdrawn) returned scrubbed {
-      scrubbed == result.contents
-        and every held: Badge { withdrawn.has(held) == @ledger.is_withdrawn(held) }
+    any Vault.read_file(_, asked) returned file {
+      asked == number and result.taken == file.taken and @has_scrubbed(file.sheets, result.contents)
     }
   }
 
@@ -120,6 +136,8 @@ fn Vault.check_only_name(self, name: Str) {
 }
 
 pub fn Vault.write_generation(self, number: Number, take generation: Generation) {
+  proved require @is_fit_to_write(generation.contents.sheets)
+
   @check_only_name(file_name(number))
   file = GenerationFile { taken: generation.taken, sheets: generation.contents.sheets }
   @folder.save(file_name(number), checksummed.wrap(bytes.encode(file)))

@@ -56,6 +56,14 @@ pub fn sweep(edit store: Vault) -> Ledger {
 }
 
 fn rewrite(store: Vault, number: Number) {
+  // A generation is only ever replaced by its own rows.
+  claim before Vault.write_generation(_, target, written) {
+    target == number
+      and any Vault.read_generation(_, source) returned found {
+        source == number and found == written
+      }
+  }
+
   generation = store.read_generation(number)
   if generation.contents.removed_count > 0 { store.write_generation(number, generation) }
 }
