@@ -1,14 +1,33 @@
 // Copies the live registry into a new generation.
 import io
+import ./badge { Badge }
 import ./problem { Problem }
 import ./scrub
 import ./sheets { Sheet, Sheets }
 import ./vault { Generation, Vault }
 
 pub fn back_up(edit store: Vault, source: Path) {
+  // The identifiers are saved first, so that no generation holds somebody who can't be withdrawn.
+  claim before Vault.write_generation(_, _, generation) {
+    last Vault.save_ledger(_, saved) returned _
+      and generation.contents.sheets.parse() returns rows
+      and every held: Badge {
+        if rows.lists(held) { saved.people.owners.has(held) }
+      }
+  }
+
+  // It writes the registry that it read, under a number that no generation has had.
+  claim before Vault.write_generation(target, number, generation) {
+    number > old store.ledger.highest_generation
+      and any read_registry(_) returned files { target.has_scrubbed(files, generation.contents) }
+  }
+
+  claim if succeeds {
+    any Vault.write_generation(_, number, _) returned _ { store.ledger.generations.has(number) }
+  }
+
   original = read_registry(source)
 
-  // The identifiers are saved first, so that no generation holds somebody who can't be withdrawn.
   var ledger = copy store.ledger
   ledger.learn(original.parse().histories())
   store.save_ledger(ledger)

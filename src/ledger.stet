@@ -21,6 +21,10 @@ pub type Ledger {
 }
   claim every notice in @notices { notice.person < @people.next_person }
 
+  // A new generation never takes the number of an older one, even one that was discarded.
+  claim every number in @generations { number <= @highest_generation }
+  claim every method { @highest_generation >= old @highest_generation }
+
   // Nothing undoes a withdrawal.
   claim every method {
     every held: Badge {
@@ -76,6 +80,12 @@ fn Ledger.unknown_badge(self, asked: Badge) -> Problem {
 }
 
 pub fn Ledger.learn(edit self, volunteers: [History]) {
+  claim if succeeds {
+    every badges in volunteers {
+      every held in badges { @people.owners.has(held) }
+    }
+  }
+
   // A withdrawal follows its volunteer to a new identifier, and spreads to nobody who was known.
   claim if succeeds {
     every badges in volunteers {

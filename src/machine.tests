@@ -29,6 +29,8 @@ pub fn refusal_of(arguments: Str) -> Text {
   result.stderr.trim_prefix("keeper: ").trim()
 }
 
+pub fn is_listed(number: Int) -> Bool { output_of("list vault").contains("Generation {number}:") }
+
 // Restores a generation into a folder that hasn't been used yet, and returns its files.
 pub fn restored(number: Int) -> Sheets {
   var count = 1

@@ -3,12 +3,12 @@ import sim
 import tasks
 import server/scenarios { read_file, read_file_bytes, remove_file, run_command, write_file }
 import ./machine {
-  expect_only_ann_is_gone, is_ann_on_disk, remove_tree, make_demo_vault, output_of, progress_of,
-  read_registry, refusal_of, restored, shows_ann, write_registry, make_hard_link, verdicts_in,
-  without_times_of_day,
+  expect_only_ann_is_gone, is_ann_on_disk, is_listed, remove_tree, make_demo_vault, output_of,
+  progress_of, read_registry, refusal_of, restored, shows_ann, write_registry, make_hard_link,
+  verdicts_in, without_times_of_day,
 }
 import ./model { Color, Id, World }
-import ./samples { demo }
+import ./samples { demo, june_with_ann_as_t2 }
 import ./sheets { Sheet, Sheets }
 
 fn with_demo_vault(scene: fn()) {
@@ -106,9 +106,42 @@ test "whatever fails, a backup is whole or absent, and the older ones are safe" 
     scenarios.power_loss()
 
     expect restored(1) == demo("january") and restored(2) == demo("june")
-    if result.exit_code == 0 or output_of("list vault").contains("Generation 3") {
-      expect restored(3) == demo("june")
+    if result.exit_code == 0 or is_listed(3) { expect restored(3) == demo("june") }
+  })
+}
+
+test "whatever fails in a backup, whoever is in its generation can be withdrawn" with scenarios {
+  with_demo_vault(() => {
+    // Ann is now T2, and Dana is new. No earlier backup has had either identifier.
+    var live = june_with_ann_as_t2()
+    live.volunteers += "T3,2026-09-01,Dana Reyes\n"
+    live.totals = live.totals.replace("volunteers,,,3", "volunteers,,,4")
+    write_registry("live", live)
+
+    result = simulate(() => run_command("backup vault live"))
+    if each(false, true) { scenarios.power_loss() }
+    if result.exit_code != 0 and not is_listed(3) { return }
+
+    for folder in ["january", "june", "live"] { remove_tree(folder) }
+    for volunteer in ["T2 2026-02-15", "T3 2026-09-01"] {
+      expect output_of("withdraw vault {volunteer}").contains("FINAL RECEIPT")
     }
+
+    expect not is_ann_on_disk() and scenarios.count_files_containing("Dana") == 0
+
+    // If the backup failed, a later power cut may still take away a file that it never synced.
+    if result.exit_code == 0 or is_listed(3) { expect restored(3) == restored(2) }
+  })
+}
+
+test "a generation that a killed backup didn't list is found, and not overwritten" with scenarios {
+  with_demo_vault(() => {
+    earlier_ledger = read_file_bytes("vault/ledger") else panic("it's a vault")
+    _ = output_of("backup vault january")
+    write_file("vault/ledger", earlier_ledger)
+
+    expect output_of("backup vault june") == "Saved generation 4.\n"
+    expect restored(3) == demo("january")
   })
 }
 
@@ -157,9 +190,7 @@ test "the keeper doesn't guess whom an identifier means" with scenarios {
 test "a later backup never writes Ann, even under yet another identifier" with scenarios {
   with_demo_vault(() => {
     _ = output_of("withdraw --no-sweep vault V7 2024-03-01")
-    var renumbered = Sheets.filled_by(sheet => demo("june").text_of(sheet).replace("S41", "T2"))
-    renumbered.former_ids = "volunteer,former_id,issued\nT2,S41,2026-02-15\n"
-    write_registry("live", renumbered)
+    write_registry("live", june_with_ann_as_t2())
 
     writes_before = scenarios.count_writes_containing("teal")
     expect output_of("backup vault live") == "Saved generation 3, without 1 withdrawn volunteer.\n"

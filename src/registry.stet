@@ -226,6 +226,14 @@ pub fn Registry.histories(self) -> List<History> {
         + @former_ids.filter(former => former.volunteer == volunteer.id).map(former => former.badge)
   }
 
+  claim if @is_traceable() {
+    every held: Badge {
+      if @lists(held) {
+        any badges in result { badges.has(held) }
+      }
+    }
+  }
+
   var former_badges = Map<Text, List<Badge>>()
   for at, former in @former_ids {
     invariant every id: Text {

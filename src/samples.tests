@@ -12,6 +12,13 @@ pub fn demo(month: Str) -> Sheets {
   })
 }
 
+// It lists only her latest former identifier.
+pub fn june_with_ann_as_t2() -> Sheets {
+  var files = Sheets.filled_by(sheet => demo("june").text_of(sheet).replace("S41", "T2"))
+  files.former_ids = "volunteer,former_id,issued\nT2,S41,2026-02-15\n"
+  files
+}
+
 pub fn badge_of(id: Str, issued: Str) -> Badge {
   badge.parse(id, issued) catch e { panic("{e}") }
 }
