@@ -337,6 +337,34 @@ test "an old file that's put back reopens the receipt, and isn't restored" with 
   })
 }
 
+test "a discarded generation that's put back during a sweep holds up its receipt" with scenarios {
+  with_demo_vault(() => {
+    (january, june) = ("vault/000001.generation", "vault/000002.generation")
+    old_january = read_file_bytes(january) else panic("it was backed up")
+    _ = output_of("discard vault 1")
+    _ = output_of("{withdraw_ann} --no-sweep")
+    old_june = read_file_bytes(june)
+
+    // While June is still to be rewritten, the check for the receipt can't have begun.
+    operation = each(1..=60)
+    (result, is_put_back) = sim.pause_at_file_operation(
+      operation,
+      1m,
+      () => run_command("sweep vault"),
+      _ => {
+        is_early = read_file_bytes(june) == old_june
+        if is_early { write_file(january, old_january) }
+        is_early
+      },
+    )
+
+    if is_put_back == true { expect operation < 60 }  // So no operation was left out.
+    holds_ann = read_file_bytes(january) == old_january
+    expect result.exit_code == if holds_ann { 3 } else { 0 }
+    expect output_of("sweep vault").starts_with("Withdrawal 1: FINAL RECEIPT")
+  })
+}
+
 test "a damaged or missing generation holds up the receipt until it's discarded" with scenarios {
   with_demo_vault(() => {
     june = "vault/000002.generation"

@@ -171,6 +171,15 @@ pub fn Vault.survey(self) -> Survey {
     result.inspections.map(each => each.generation) == @ledger.generations
   }
 
+  // Every file but the ledger is either inspected or reported.
+  claim if succeeds {
+    last io.Folder.list_names returned names and every name in names {
+      name == ledger_name
+        or result.other_files.has(name)
+        or any inspection in result.inspections { file_name(inspection.generation) == name }
+    }
+  }
+
   // A killed run may have left a rename or a removal that a power cut would undo.
   @folder.sync()
 
@@ -179,8 +188,14 @@ pub fn Vault.survey(self) -> Survey {
     inspections.push(Inspection { generation, finding: @inspect(generation) })
   }
 
-  other_files = @folder.list_names().filter(name => name != ledger_name and number_in(name) is none)
+  other_files = @folder.list_names().filter(name => not @is_accounted_for(name))
   Survey { time: Clock.now(), inspections, other_files }
+}
+
+// A generation's name isn't enough, since a file that arrived after the vault was opened isn't
+// read.
+fn Vault.is_accounted_for(self, name: Str) -> Bool {
+  name == ledger_name or (number_in(name) is some(number) and @ledger.generations.has(number))
 }
 
 fn Vault.inspect(self, number: Number) -> Finding {
