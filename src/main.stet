@@ -45,6 +45,14 @@ fn main() -> u8 {
 }
 
 fn run(command: Keeper) -> Outcome {
+  // A receipt rests on a fresh survey, of the vault whose notice it's for.
+  claim before receipt.issue(ledger, _, survey) {
+    last Vault.survey(surveyed) returned latest
+      and identical(latest, survey)
+      and identical(surveyed.ledger.people, ledger.people)
+      and identical(surveyed.ledger.notices, ledger.notices)
+  }
+
   // Whoever withdraws is handed their own receipt.
   claim before receipt.issue(ledger, number, _) {
     every withdrawal.give_notice(_, volunteer) returned _ { ledger.is_notice_of(number, volunteer) }
@@ -93,8 +101,8 @@ fn sweep(edit store: Vault, only_receipt: Number?) -> Outcome {
 }
 
 fn print_receipts(ledger: Ledger, survey: Survey, only: Number?) -> Outcome {
-  claim before receipt.issue(used, number, _) {
-    identical(used, ledger) and (only is none or only == number)
+  claim before receipt.issue(used, number, seen) {
+    identical(used, ledger) and identical(seen, survey) and (only is none or only == number)
   }
 
   // The exit code is 0 exactly when every withdrawal that was asked about is finished.

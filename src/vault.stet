@@ -89,6 +89,12 @@ pub fn Vault.save_ledger(edit self, ledger: Ledger) {
 }
 
 fn Vault.read_file(self, number: Number) -> GenerationFile {
+  claim if succeeds {
+    any io.Folder.read(_, name, _) returned file {
+      name == file_name(number) and decode<GenerationFile>(file) == result
+    }
+  }
+
   if not @ledger.generations.has(number) { fail Problem("there's no generation {number}") }
   name = file_name(number)
   decode<GenerationFile>(@folder.read(name)) else fail Problem("{@folder.name_of(name)} is damaged")
@@ -164,11 +170,28 @@ pub fn Vault.remove_temporary_files(self) {
   }
 }
 
+// A finding that says whom a generation holds has exactly the badges in that generation's file.
+spec fn has_found(number: Number, finding: Finding) -> Bool {
+  if finding is :holds(found) {
+    any Vault.read_file(_, asked) returned file {
+      asked == number
+        and file.sheets.parse() returns rows
+        and every held: Badge { found.has(held) == rows.lists(held) }
+    }
+  } else {
+    true
+  }
+}
+
 // Reads every generation as it's stored, to see whom it still holds.
 pub fn Vault.survey(self) -> Survey {
   claim if succeeds { io.Folder.sync returned _ }
   claim if succeeds {
     result.inspections.map(each => each.generation) == @ledger.generations
+  }
+
+  claim if succeeds {
+    every inspection in result.inspections { has_found(inspection.generation, inspection.finding) }
   }
 
   // Every file but the ledger is either inspected or reported.
@@ -199,6 +222,9 @@ fn Vault.is_accounted_for(self, name: Str) -> Bool {
 }
 
 fn Vault.inspect(self, number: Number) -> Finding {
+  claim has_found(number, result)
+  claim if result is :unreadable(_) { Vault.read_file failed _ or Sheets.parse failed _ }
+
   stored = @read_file(number).sheets.parse() catch e { return :unreadable("{e}") }
   :holds(Set.of(stored.volunteers + stored.former_ids.map(former => former.badge)))
 }

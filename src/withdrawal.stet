@@ -39,6 +39,9 @@ pub fn sweep(edit store: Vault) -> Ledger {
       and identical(result.notices, old store.ledger.notices)
   }
 
+  claim identical(store.ledger.people, old store.ledger.people)
+    and identical(store.ledger.notices, old store.ledger.notices)
+
   store.remove_temporary_files()
 
   var failures = Map<Number, Text>()
