@@ -47,6 +47,13 @@ pub spec fn Ledger.is_notice_of(self, number: Int, held: Badge) -> Bool {
   @notices.get(number - 1) is some(notice) and @people.owners.get(held) == notice.person
 }
 
+// It has all of the earlier ledger's notices and badges, and reuses none of its generation numbers.
+pub spec fn Ledger.remembers(self, earlier: Ledger) -> Bool {
+  earlier.notices.is_prefix_of(@notices)
+    and @highest_generation >= earlier.highest_generation
+    and every held, person in earlier.people.owners { @people.owners.get(held) == person }
+}
+
 pub fn Ledger.withdrawn_badges(self) -> Set<Badge> {
   claim every held: Badge { result.has(held) == @is_withdrawn(held) }
 
@@ -80,6 +87,7 @@ fn Ledger.unknown_badge(self, asked: Badge) -> Problem {
 }
 
 pub fn Ledger.learn(edit self, volunteers: [History]) {
+  claim @remembers(old self)
   claim if succeeds {
     every badges in volunteers {
       every held in badges { @people.owners.has(held) }

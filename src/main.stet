@@ -11,6 +11,20 @@ import ./restore
 import ./vault { Vault }
 import ./withdrawal
 
+// A new command can't change the disk in a way that goes round the claims on these functions.
+claim never uses files except [
+  files.read,
+  io.Folder.sync,
+  vault.create,
+  vault.open_to_edit,
+  vault.open_to_read,
+  Vault.save_ledger,
+  Vault.write_generation,
+  Vault.discard,
+  Vault.remove_temporary_files,
+  restore.restore,
+]
+
 // Keeps numbered backups of a synesthesia registry, and withdraws volunteers from all of them.
 type Keeper =
   | init(vault: cli.File)                                           // make an empty vault
@@ -45,6 +59,8 @@ fn main() -> u8 {
 }
 
 fn run(command: Keeper) -> Outcome {
+  claim before Vault.discard(_, number) { command is :discard(_, asked) and asked == number }
+
   // A receipt rests on a fresh survey, of the vault whose notice it's for.
   claim before receipt.issue(ledger, _, survey) {
     last Vault.survey(surveyed) returned latest

@@ -58,6 +58,14 @@ pub fn open_to_read(path: Path) -> Vault {
 }
 
 fn load(take folder: io.Folder, take lock: io.Lock) -> Vault {
+  claim if succeeds {
+    any decode<Ledger>(_) returned found {
+      found is some(saved)
+        and identical(result.ledger.people, saved.people)
+        and result.ledger.notices == saved.notices
+    }
+  }
+
   file = folder.read(ledger_name) catch io.Error { reason: :missing, .. } {
     fail Problem("{folder.name} isn't a vault: it has no ledger")
   }
@@ -82,7 +90,9 @@ fn write_ledger(folder: io.Folder, ledger: Ledger) {
 
 // The ledger survives a power cut once this returns.
 pub fn Vault.save_ledger(edit self, ledger: Ledger) {
+  proved require ledger.remembers(@ledger)
   claim if succeeds { io.Folder.save(durable: true) returned _ }
+  claim before write_ledger(_, written) { identical(written, ledger) }
 
   write_ledger(@folder, ledger)
   @ledger = ledger
@@ -152,6 +162,9 @@ pub fn Vault.write_generation(self, number: Number, take generation: Generation)
 // The file goes first, so this can make room on a full disk. A generation may be discarded twice,
 // since the first run may have died before the ledger was durable.
 pub fn Vault.discard(edit self, number: Number) {
+  claim before io.Folder.remove(_, name, _) { name == file_name(number) }
+  claim every other in old @ledger.generations { other == number or @ledger.generations.has(other) }
+
   if number > @ledger.highest_generation { fail Problem("there's no generation {number}") }
   @check_only_name(file_name(number))
   @folder.remove(file_name(number))
@@ -164,6 +177,8 @@ pub fn Vault.discard(edit self, number: Number) {
 // Removes what killed runs have left. The lock means that no save is under way. A file that can't
 // be removed goes on holding up the final receipt.
 pub fn Vault.remove_temporary_files(self) {
+  claim before io.Folder.remove(_, name, _) { file_trees.is_unfinished(name) }
+
   for name in @folder.list_names() {
     if not file_trees.is_unfinished(name) { continue }
     @folder.remove(name) catch e { Log.line("keeper: a temporary file remains: {e}") }
