@@ -79,12 +79,12 @@ fn tally(answers: [Answer]) -> Map<Selection, Int> {
 
   var counts = Map<Selection, Int>()
   for Answer { stimulus, color, .. } in answers {
-    counts.increment(Selection {})
     if stimulus != "" { counts.increment(Selection { stimulus }) }
     if color != "" { counts.increment(Selection { color }) }
     if stimulus != "" and color != "" { counts.increment(Selection { stimulus, color }) }
   }
 
+  counts[Selection {}] = answers.size
   counts
 }
 

@@ -1,6 +1,7 @@
 // Takes withdrawn volunteers out of the CSV files, and leaves every other byte as it was.
 import csv
 import ./badge { Badge }
+import ./cell_check
 import ./registry { Measure, Registry }
 import ./sheets { Sheets }
 
@@ -26,6 +27,7 @@ pub fn scrub(take original: Sheets, withdrawn: Set<Badge>) -> Scrubbed {
         result.sheets == original
       } else {
         result.sheets.parse() == stored.without(holders)
+          and cell_check.keeps_other_cells(original, result.sheets, holders)
       }
   }
 
@@ -53,6 +55,7 @@ pub fn scrub(take original: Sheets, withdrawn: Set<Badge>) -> Scrubbed {
   if leaving.is_empty() { return Scrubbed { sheets: original, removed_count: 0 } }
 
   left = was.without(leaving)
+  proof registry.no_withdrawn_badge_remains(was, withdrawn)
   edited = Sheets {
     volunteers: without_rows(original.volunteers, at => leaving.has(was.volunteers[at].id)),
     former_ids: without_rows(original.former_ids, at => leaving.has(was.former_ids[at].volunteer)),
@@ -64,6 +67,10 @@ pub fn scrub(take original: Sheets, withdrawn: Set<Badge>) -> Scrubbed {
   // The proofs are about `left`, so the text is used only if it says exactly that.
   read_back = edited.parse() catch e { panic("the edited files can't be read: {e}") }
   if read_back != left { panic("the edited files don't match the withdrawal") }
+  if not cell_check.keeps_other_cells(original, edited, leaving) {
+    panic("the edited files have lost or changed somebody else's cells")
+  }
+
   Scrubbed { sheets: edited, removed_count: leaving.size }
 }
 
