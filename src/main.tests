@@ -7,7 +7,7 @@ import ./machine {
   progress_of, read_registry, refusal_of, restored, shows_ann, write_registry, make_hard_link,
   verdicts_in, without_times_of_day,
 }
-import ./model { Color, Id, World }
+import ./model { Archive, Color, ExpectedReceipt, Id, World }
 import ./samples { demo, june_with_ann_as_t2 }
 import ./sheets { Sheet, Sheets }
 
@@ -463,41 +463,125 @@ test "commands at the same time lose no notice and no generation" with scenarios
 type Step =
   | enroll(Id, Color, Color)
   | renumber(Id, Id)
-  | roll_back(generation: u8)
+  | roll_back(generation: u8)         // To a copy that the keeper didn't make.
+  | back_up_restored(generation: u8)  // The restored folder becomes the live registry.
   | withdraw(generation: u8, pick: u8, sweeps: Bool)
+  | discard(generation: u8)
+  | sweep
 
-test "every restore matches the model's, through any history" (steps: [Step; 10]) with scenarios {
+fn back_up(folder: Str, world: World, edit archive: Archive) {
+  number = archive.back_up(world)
+  expect output_of("backup vault {folder}").starts_with("Saved generation {number}")
+}
+
+fn expect_receipts(command: Str, expected: [ExpectedReceipt]) {
+  result = run_command(command)
+  expect result.stderr == ""
+  expect result.exit_code == if expected.all(receipt => receipt.is_final) { 0 } else { 3 }
+
+  // The model doesn't know the time.
+  printed = result.stdout.lines().filter(line => not line.ends_with("Z"))
+  expect printed.filter(line => not line.contains("acknowledged")).map(line => "{line}")
+    == expected.flat_map(receipt => receipt.lines)
+}
+
+fn take_step(step: Step, year: Int, edit live: World, edit archive: Archive) {
+  match step {
+    :enroll(id, first, second) => live.enroll(id, [first, second], year)
+    :renumber(from, to) => live.renumber(from, to, year)
+    :roll_back(generation) => live = archive.any_world(generation)
+    :back_up_restored(generation) => {
+      number = archive.any_generation(generation)
+      _ = output_of("restore vault {number} live")
+      live = archive.restored(number)
+      back_up("live", live, edit archive)
+      remove_tree("live")
+    }
+    :withdraw(generation, pick, sweeps) => {
+      volunteers = archive.any_world(generation).volunteers
+      if volunteers.is_empty() { return }
+      volunteer = volunteers[Int(pick / 2) % volunteers.size]
+      command = "withdraw vault {volunteer.arguments(pick)}"
+      number = archive.withdraw(volunteer.person)
+      if sweeps {
+        archive.sweep()
+        expect_receipts(command, [archive.receipts()[number - 1]])
+      } else {
+        expect output_of("{command} --no-sweep").starts_with("Withdrawal {number} is acknowledged")
+      }
+    }
+    :discard(generation) => {
+      number = archive.any_generation(generation)
+      _ = output_of("discard vault {number}")
+      archive.discard(number)
+    }
+    :sweep => {
+      archive.sweep()
+      expect_receipts("sweep vault", archive.receipts())
+    }
+  }
+}
+
+// The receipts are compared after every step, and a final one has to be true of the disk.
+fn expect_same_progress(archive: Archive) {
+  expect_receipts("receipt vault", archive.receipts())
+  for receipt in archive.receipts() {
+    holding = scenarios.count_files_containing(model.name_of(receipt.person))
+    expect (holding == 0) == receipt.is_final
+  }
+}
+
+fn expect_same_restores(archive: Archive) {
+  for number in 1..=archive.worlds.size {
+    if archive.stored.has(number) {
+      expect restored(number) == archive.restored(number).files()
+    } else {
+      expect refusal_of("restore vault {number} out") == "there's no generation {number}"
+    }
+  }
+}
+
+fn compare_with_model(steps: [Step]) {
   scenarios.run(main, autostart: false, () => {
-    var live = World {}, saved = List<World>(), withdrawn = List<Int>()
+    var live = World {}, archive = Archive {}
     _ = output_of("init vault")
     live.enroll(:a, [:red], 0)
 
     for at, step in steps {
-      write_registry("live", live.files(withdrawn: []))
-      _ = output_of("backup vault live")
-      saved.push(live)
+      write_registry("live", live.files())
+      back_up("live", live, edit archive)
+      remove_tree("live")
 
-      match step {
-        :enroll(id, first, second) => live.enroll(id, [first, second], year: at + 1)
-        :renumber(from, to) => live.renumber(from, to, year: at + 1)
-        :roll_back(generation) => live = saved[Int(generation) % saved.size]
-        :withdraw(generation, pick, sweeps) => {
-          volunteers = saved[Int(generation) % saved.size].volunteers
-          volunteer = volunteers[Int(pick / 2) % volunteers.size]
-          option = if sweeps { "" } else { "--no-sweep" }
-          _ = output_of("withdraw vault {volunteer.arguments(pick)} {option}")
-          withdrawn.push_unique(volunteer.person)
-        }
-      }
+      take_step(step, year: at + 1, edit live, edit archive)
+      expect_same_progress(archive)
     }
 
-    remove_tree("live")
-    for at, world in saved { expect restored(at + 1) == world.files(withdrawn) }
-
-    expect output_of("sweep vault").count("FINAL RECEIPT") == withdrawn.size
-    for at, world in saved { expect restored(at + 1) == world.files(withdrawn) }
-    for person in withdrawn {
-      expect scenarios.count_files_containing(model.name_of(person)) == 0
-    }
+    expect_same_restores(archive)
+    take_step(:sweep, year: 0, edit live, edit archive)
+    for count in 1..=archive.stored.size { remove_tree("restored{count}") }
+    expect_same_progress(archive)
+    expect_same_restores(archive)
   })
+}
+
+test "restores and receipts match the model's, through any history" (steps: [Step; 10])
+    with scenarios {
+  compare_with_model(steps)
+}
+
+// Generated histories seldom have a later withdrawal finish first.
+test "discards can finish one withdrawal and leave an earlier one waiting" with scenarios {
+  compare_with_model([
+    :enroll(:b, :teal, :gold),
+    :withdraw(1, 0, false),
+    :back_up_restored(1),
+    :withdraw(1, 2, false),
+    :discard(1),
+    :discard(1),
+    :discard(1),
+    :discard(1),
+    :roll_back(1),
+    :renumber(:a, :b),
+    :discard(0),
+  ])
 }

@@ -15,6 +15,10 @@ pub data World { volunteers: List<Volunteer> = [], families: List<(Int, Int)> = 
 
 fn Issue.date(self) -> Text { "{2000 + @year}-01-01" }
 
+fn describe(issues: [Issue]) -> Text {
+  issues.map(issue => "{issue.id.name} issued {issue.date()}").join(", ")
+}
+
 pub fn Volunteer.arguments(self, pick: u8) -> Text {
   listed = @issues.last_items(2)
   issue = listed[Int(pick) % listed.size]
@@ -41,7 +45,11 @@ pub fn World.renumber(edit self, from: Id, to: Id, year: Int) {
   if other is some(at) and from != to { @volunteers[at].issues.push(Issue { id: from, year }) }
 }
 
-pub fn World.files(self, withdrawn: [Int]) -> Sheets {
+fn World.without(self, withdrawn: [Int]) -> World {
+  World { ..self, volunteers: @volunteers.filter(volunteer => not withdrawn.has(volunteer.person)) }
+}
+
+pub fn World.files(self) -> Sheets {
   var files = Sheets {
     volunteers: "id,issued,name\n",
     former_ids: "volunteer,former_id,issued\n",
@@ -50,9 +58,8 @@ pub fn World.files(self, withdrawn: [Int]) -> Sheets {
     totals: "measure,stimulus,color,count\n",
   }
 
-  staying = @volunteers.filter(volunteer => not withdrawn.has(volunteer.person))
   var ids = Map<Int, Text>()
-  for volunteer in staying {
+  for volunteer in @volunteers {
     id = volunteer.present().id.name
     ids[volunteer.person] = id
     files.volunteers += "{id},{volunteer.present().date()},{name_of(volunteer.person)}\n"
@@ -70,9 +77,9 @@ pub fn World.files(self, withdrawn: [Int]) -> Sheets {
     files.families += "F{second},{ids.get(first) else ""},{ids.get(second) else ""}\n"
   }
 
-  files.totals += "volunteers,,,{staying.size}\nfamilies,,,{families.size}\n"
+  files.totals += "volunteers,,,{@volunteers.size}\nfamilies,,,{families.size}\n"
   for color in Color.all {
-    count = staying.sum(volunteer => volunteer.colors.count(chosen => chosen == color))
+    count = @volunteers.sum(volunteer => volunteer.colors.count(chosen => chosen == color))
     if count > 0 { files.totals += "answers,A,{color.name},{count}\n" }
   }
 
@@ -81,3 +88,71 @@ pub fn World.files(self, withdrawn: [Int]) -> Sheets {
 
 // This is in each of a person's own rows.
 pub fn name_of(person: Int) -> Text { "<person {person}>" }
+
+// What the vault should hold.
+pub data Archive {
+  worlds: List<World> = [],         // All that was ever backed up, as it was handed over.
+  stored: Map<Int, World> = Map(),  // What each generation's file holds now.
+  withdrawn: List<Int> = [],
+}
+
+// The lines leave out the times.
+pub data ExpectedReceipt { person: Int, is_final: Bool, lines: List<Text> }
+
+pub fn Archive.any_world(self, pick: u8) -> World { @worlds[Int(pick) % @worlds.size] }
+
+pub fn Archive.any_generation(self, pick: u8) -> Int { @stored.keys()[Int(pick) % @stored.size] }
+
+pub fn Archive.back_up(edit self, world: World) -> Int {
+  @worlds.push(world)
+  @stored[@worlds.size] = world.without(@withdrawn)
+  @worlds.size
+}
+
+pub fn Archive.restored(self, number: Int) -> World { @worlds[number - 1].without(@withdrawn) }
+
+pub fn Archive.withdraw(edit self, person: Int) -> Int {
+  @withdrawn.push_unique(person)
+  (@withdrawn.find(person) else panic("it was just added")) + 1
+}
+
+pub fn Archive.sweep(edit self) {
+  for number in @stored.keys() { @stored[number] = @restored(number) }
+}
+
+pub fn Archive.discard(edit self, number: Int) { @stored.retain((listed, _) => listed != number) }
+
+// Returns the identifiers that the backups have shown for these people, in order of first sight.
+fn Archive.issues_of(self, is_wanted: fn(Int) -> Bool) -> List<Issue> {
+  volunteers = @worlds.flat_map(world => world.volunteers).filter(each => is_wanted(each.person))
+  Set.of(volunteers.map(volunteer => volunteer.present())).keys()
+}
+
+pub fn Archive.receipts(self) -> List<ExpectedReceipt> {
+  List.filled_by(@withdrawn.size, at => @receipt(at + 1, @withdrawn[at]))
+}
+
+fn Archive.receipt(self, number: Int, person: Int) -> ExpectedReceipt {
+  waiting = @stored.keys()
+    .filter(generation => @stored[generation].volunteers.any(each => each.person == person))
+  finished = @stored.keys().filter(generation => not waiting.has(generation)).map(each => "{each}")
+  own = @issues_of(holder => holder == person)
+  others = @issues_of(holder => holder != person)
+  namesakes =
+    Set.of(own.map(issue => issue.id)).keys().flat_map(id => others.filter(issue => issue.id == id))
+
+  verdict = if waiting.is_empty() { "FINAL RECEIPT" } else { "NOT FINISHED" }
+  var lines: List<Text> = ["Withdrawal {number}: {verdict}", "  volunteer: {describe(own)}"]
+  if not namesakes.is_empty() {
+    lines.push("  not the same person as: {describe(namesakes)}")
+  }
+
+  lines.push(
+    "  finished generations: {if finished.is_empty() { "none" } else { finished.join(", ") }}"
+  )
+  for generation in waiting {
+    lines.push("  generation {generation} is waiting for a sweep")
+  }
+
+  ExpectedReceipt { person, is_final: waiting.is_empty(), lines }
+}
