@@ -1,3 +1,5 @@
+import ./layout { Layout, Row }
+import ./model { Color, Id }
 import ./samples { badge_of, demo }
 
 fn ann() -> Set<Badge> { Set.of([badge_of("V7", "2024-03-01")]) }
@@ -72,4 +74,72 @@ test "a damaged registry is refused or scrubbed, with no panic" (
 
   scrubbed = scrub(edited, ann()) catch _ { return }
   expect scrubbed.sheets.parse().holders_of(ann()).is_empty()
+}
+
+data Study { answers: List<(Id, Color)>, families: List<(Id?, Id?)>, layout: Layout }
+
+// Writes the files as they should be once these volunteers have gone. Everybody used to have the
+// identifier that the next volunteer has now.
+fn Study.files(self, gone: [Id]) -> Sheets {
+  var volunteers: List<Row> = [Row { cells: ["id", "issued"] }]
+  var former_ids: List<Row> = [Row { cells: ["volunteer", "former_id", "issued"] }]
+  for id in Id.all {
+    is_removed = gone.has(id)
+    volunteers.push(Row { cells: [id.name, "2026-01-01"], is_removed })
+    former_ids.push(Row { cells: [id.name, former_id_of(id), "2024-01-01"], is_removed })
+  }
+
+  var answers: List<Row> = [Row { cells: ["volunteer", "stimulus", "color"] }]
+  for (id, color) in @answers {
+    answers.push(Row { cells: [id.name, "A", color.name], is_removed: gone.has(id) })
+  }
+
+  var families: List<Row> = [Row { cells: ["family", "first", "second"] }]
+  for at, (first, second) in @families {
+    shown = [first, second].map(member => if member is some(id) and not gone.has(id) {
+      "{id.name}"
+    } else {
+      ""
+    })
+
+    is_removed = shown == ["", ""] and (first is not none or second is not none)
+    families.push(Row { cells: ["F{at}", shown[0], shown[1]], is_removed })
+  }
+
+  var totals: List<Row> = [
+    Row { cells: ["measure", "stimulus", "color", "count"] },
+    Row { cells: ["families", "", "", "{families.count(row => not row.is_removed) - 1}"] },
+  ]
+  for color in Color.all {
+    count = @answers.count(((id, chosen)) => chosen == color and not gone.has(id))
+    is_removed = count == 0 and not gone.is_empty()
+    totals.push(Row { cells: ["answers", "", color.name, "{count}"], is_removed })
+  }
+
+  Sheets {
+    volunteers: @layout.write(volunteers),
+    former_ids: @layout.write(former_ids),
+    answers: @layout.write(answers),
+    families: @layout.write(families),
+    totals: @layout.write(totals, has_notes: false),
+  }
+}
+
+fn former_id_of(id: Id) -> Text { Id.all[(Int(id) + 1) % Id.all.size].name }
+
+fn former_badges(ids: [Id]) -> Set<Badge> {
+  Set.of(ids.map(id => badge_of(former_id_of(id), "2024-01-01")))
+}
+
+test "every other byte is kept, in one scrub or in two" (
+  study: Study,
+  first: List<Id>,
+  then: List<Id>,
+) {
+  everybody = first + then
+  expect scrub(study.files(gone: []), former_badges(everybody)).sheets == study.files(everybody)
+
+  halfway = scrub(study.files(gone: []), former_badges(first)).sheets
+  expect halfway == study.files(first)
+  expect scrub(halfway, former_badges(everybody)).sheets == study.files(everybody)
 }
