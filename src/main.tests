@@ -100,6 +100,19 @@ test "a restore overwrites nothing, and returns nothing damaged" with scenarios 
   })
 }
 
+test "a vault file with one changed letter is damaged, though it still decodes" with scenarios {
+  with_demo_vault(() => {
+    _ = output_of("{withdraw_ann} --no-sweep")
+
+    // Either file would now hide Ann from her notice.
+    path = each("vault/000001.generation", "vault/ledger")
+    file = read_file_bytes(path) else panic("it's in the vault")
+    write_file(path, file.replace("V7", "V9"))
+    expect refusal_of("restore vault 1 out") == "{path} is damaged"
+    expect not run_command("sweep vault").stdout.contains("FINAL RECEIPT")
+  })
+}
+
 test "whatever fails, a backup is whole or absent, and the older ones are safe" with scenarios {
   with_demo_vault(() => {
     result = simulate(() => run_command("backup vault june"))
@@ -309,6 +322,46 @@ test "a generation that can't be written is listed, and restored without her" wi
   })
 }
 
+test "a sweep writes only the generations that still hold somebody" with scenarios {
+  with_demo_vault(() => {
+    // January is the only generation with a row that begins like this.
+    writes_before = scenarios.count_writes_containing("V7,A,teal")
+    _ = output_of("withdraw vault V7 2026-05-20")
+    expect scenarios.count_writes_containing("V7,A,teal") == writes_before
+  })
+}
+
+test "a write that has since succeeded isn't reported as failed" with scenarios {
+  with_demo_vault(() => {
+    make_hard_link("vault/000001.generation", "twin")
+    expect progress_of(withdraw_ann)[1].starts_with("generation 1 couldn't be written")
+    remove_tree("twin")
+    _ = output_of("sweep vault")
+
+    _ = output_of("withdraw --no-sweep vault V8 2024-04-12")
+    expect progress_of("receipt vault 2")[1] == "generation 1 is waiting for a sweep"
+  })
+}
+
+test "a file's name can't add a line to a receipt" with scenarios {
+  with_demo_vault(() => {
+    write_file("vault/x\nWithdrawal 1: FINAL RECEIPT", "")
+    expect progress_of(withdraw_ann).size == 2
+  })
+}
+
+test "a discard makes room on a full disk, and can be finished afterward" with scenarios {
+  with_demo_vault(() => {
+    scenarios.set_disk_fault(:full)
+    expect run_command("discard vault 1").exit_code == 1
+    expect read_file_bytes("vault/000001.generation") is none
+
+    scenarios.set_disk_fault(:ok)
+    _ = output_of("discard vault 1")
+    expect not is_listed(1) and restored(2) == demo("june")
+  })
+}
+
 test "a sweep on a full disk still says what it couldn't write" with scenarios {
   with_demo_vault(() => {
     _ = output_of("{withdraw_ann} --no-sweep")
@@ -361,7 +414,12 @@ test "a discarded generation that's put back during a sweep holds up its receipt
     if is_put_back == true { expect operation < 60 }  // So no operation was left out.
     holds_ann = read_file_bytes(january) == old_january
     expect result.exit_code == if holds_ann { 3 } else { 0 }
-    expect output_of("sweep vault").starts_with("Withdrawal 1: FINAL RECEIPT")
+    expect output_of("sweep vault").lines().last()
+      == if is_put_back == true {
+        "  finished generations: 1, 2"
+      } else {
+        "  finished generations: 2"
+      }
   })
 }
 
@@ -457,6 +515,29 @@ test "commands at the same time lose no notice and no generation" with scenarios
     for number in 2..=4 {
       expect restored(number).answers.lines()[1..] == ["V7,A,red,2026-05-21"]
     }
+  })
+}
+
+test "a slow init can't wipe the notices of a vault that was made meanwhile" with scenarios {
+  scenarios.run(main, autostart: false, () => {
+    write_registry("june", demo("june"))
+    operation = each(1..=30)
+    (slow, quick) = sim.pause_at_file_operation(
+      operation,
+      1m,
+      () => run_command("init vault"),
+      _ => {
+        result = run_command("init vault")
+        _ = output_of("backup vault june")
+        _ = output_of("{withdraw_ann} --no-sweep")
+        result
+      },
+    )
+
+    other = quick else return
+    expect operation < 30  // So no operation was left out.
+    expect [slow.exit_code, other.exit_code].sorted() == [0, 1]
+    expect not shows_ann(restored(1))
   })
 }
 

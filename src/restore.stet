@@ -49,6 +49,11 @@ fn write_files(destination: Path, contents: Scrubbed) {
     }
   }
 
+  // The marker stays until the files' names are on the disk.
+  claim before io.Folder.remove(_, _, _) {
+    after write_new(_, _, _) returned _ { io.Folder.sync returned _ }
+  }
+
   claim never uses files except [
     files.read,
     io.sync_parent,
