@@ -1,6 +1,7 @@
 // Copies the live registry into a new generation.
 import io
 import ./badge { Badge }
+import ./ledger { Ledger }
 import ./problem { Problem }
 import ./scrub
 import ./sheets { Sheet, Sheets }
@@ -14,6 +15,13 @@ pub fn back_up(edit store: Vault, source: Path) {
       and every held: Badge {
         if rows.lists(held) { saved.people.owners.has(held) }
       }
+  }
+
+  // The ledger is told who is who by the registry's own histories.
+  claim before Ledger.learn(_, volunteers) {
+    any read_registry(_) returned files {
+      files.parse() returns rows and volunteers == rows.histories()
+    }
   }
 
   // It writes the registry that it read, under a number that no generation has had.
