@@ -164,6 +164,9 @@ pub fn Vault.write_generation(self, number: Number, take generation: Generation)
 pub fn Vault.discard(edit self, number: Number) {
   claim before io.Folder.remove(_, name, _) { name == file_name(number) }
   claim every other in old @ledger.generations { other == number or @ledger.generations.has(other) }
+  claim if succeeds {
+    io.Folder.remove returned _ and not @ledger.generations.has(number)
+  }
 
   if number > @ledger.highest_generation { fail Problem("there's no generation {number}") }
   @check_only_name(file_name(number))
