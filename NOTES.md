@@ -35,10 +35,12 @@
   needs a newly issued identifier, with no link to their old ones.
 - If the notice can't be saved, as on a full disk, nothing is acknowledged.
 - A generation that's damaged or missing holds up every final receipt until it's put back or
-  discarded. So does any file in the vault that isn't the keeper's, which it never deletes.
+  discarded. So does any file in the vault that isn't the keeper's, which it never deletes,
+  unless it's named like one of the keeper's own temporary files.
 - A generation that has a second hard link, or is a symbolic link, isn't rewritten or discarded,
   since its rows would live on under the other name.
 - A receipt is about the moment of its check. Putting an old generation's file back reopens it.
+  One that appears while a command is running is listed as another file, until the next command.
 - The notices are in the vault's `ledger` file. Nothing is restored if that's missing or damaged.
   The keeper can't tell if it's replaced by an older copy, which would lose the later notices.
 - A restore makes no temporary files. If it's killed, its folder is empty or has a file named

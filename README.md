@@ -40,8 +40,8 @@ Withdrawal 1: FINAL RECEIPT
 | `receipt VAULT [WITHDRAWAL]` | Rereads the vault, and lists the generations that are finished, are waiting, or couldn't be written or read. |
 | `discard VAULT GENERATION` | Deletes a generation, such as a damaged one that holds up a receipt. |
 
-The exit code is 0 for success, 1 for a failure, 2 for a wrong command line, and 3 if a receipt isn't
-final yet.
+The exit code is 0 for success, 1 for a failure, 2 for a wrong command line, and 3 if any receipt
+that's printed isn't final yet. `withdraw` prints only its own volunteer's.
 
 ## The registry
 A registry is a folder with exactly these five UTF-8 CSV files, each with a header row.
@@ -62,26 +62,49 @@ identifiers can be recycled within a day. That's how Ann's V7 is told from Cleo'
 identifier, former_ids.csv has to list one that the vault already knows, in the next backup at least.
 
 ## What's proved, and what isn't
-**Proved,** of the rows once they're read, and of the vault's ledger:
+**Proved,** of the rows once they're read. Turning CSV text into rows is only tested.
+- A registry is accepted only if each row leads to one volunteer and each total is right.
 - Removing a volunteer leaves no row or family reference of theirs, whether they're found by their
   present identifier or a former one.
-- Everybody else keeps their answers, in order, and their place in each family, even with a
-  recycled identifier.
-- The totals that remain are right, none that still counts something is dropped, and none names a
-  color that only the departed volunteer chose.
-- The identifiers that a backup gives for one volunteer lead to one person, and two volunteers in it
-  never do. A notice covers that person's identifiers, including later ones, and nobody else's. No
-  change to the ledger undoes it.
+- Everybody else keeps their answers, in order, even with a recycled identifier.
+- A family record that named only the departed goes. Each other one stays, once and in order, with
+  everybody else in their place.
+- The totals that remain are right and in order, none that still counts something is dropped, and
+  none names a color that only the departed volunteer chose.
+
+**Proved,** of the ledger. That the next command reads back what was saved is only tested.
+- All the identifiers that a backup gives for one volunteer lead to one person, and two volunteers
+  in it never do. A notice covers that person's identifiers, including later ones, and nobody
+  else's.
+- No save of an open vault's ledger forgets or renumbers a notice, or forgets whose an identifier
+  is.
 - A withdrawal is acknowledged only after the save of a ledger with its notice has succeeded.
-- A receipt is final exactly when every generation was read without finding the volunteer, and no
-  other file was found. Doing that reading and finding is only tested.
+- A backup saves its volunteers' identifiers before it writes their generation, and gives that a
+  higher number than any that the vault knew of.
 
-**Checked on every run:** rewritten CSV is parsed again and has to equal the proved result, before
-it's saved or restored. Each vault file has to match its SHA-256.
+**Proved,** of receipts. Their wording, and the printing of them, are only tested.
+- A receipt is final exactly when every generation's own file was read and had none of the
+  volunteer's identifiers, and no other file was reported. Each name that's then listed in the
+  vault, apart from the ledger, is one of those generations or is reported.
+- A receipt names its own notice's volunteer, and `withdraw` issues only that volunteer's.
+- The receipts count as a success exactly when all that were asked for are final.
 
-**Only tested:** reading and editing CSV, the wording of receipts, and the commands that join the
-proved parts together, which are compared with a plain model over generated histories. So is all
-behavior under kills, power cuts, failing disks, links and simultaneous commands.
+**Checked on every run:** rewritten CSV is parsed again and has to equal the proved result. Every
+other cell, such as a name, a test date or a note, is compared with the original's. If either check
+fails, the command stops before it writes those files. The comparison of cells is itself only
+tested. Each vault file has to match its SHA-256.
+
+**Proved, given those checks:** a restore, a backup and a sweep write the files that they read,
+without everybody who has withdrawn, and without leaving out anybody else. Beyond the functions that
+do that, only those that make a vault, save the ledger, discard a generation or remove temporary
+files can change the disk. Encoding a generation's file, and what the disk does with it, are only
+tested.
+
+**Only tested:** that valid input is accepted, that quotes and line endings are kept byte for byte,
+that a sweep finishes the job, and the reading of the command line. The whole program is compared
+with a plain model over generated histories of backups, renumberings, restores, withdrawals, sweeps
+and discards, with the receipts checked after each step. All behavior under kills, power cuts,
+failing disks, links and simultaneous commands is only tested too.
 
 With 10,000 volunteers and a million answers in each of 37 generations, a withdrawal took about 70
 seconds and 340 MB, and a backup or a restore under 2 seconds. NOTES.md has the open questions, and
