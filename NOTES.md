@@ -43,8 +43,9 @@
   One that appears while a command is running is listed as another file, until the next command.
 - The notices are in the vault's `ledger` file. Nothing is restored if that's missing or damaged.
   The keeper can't tell if it's replaced by an older copy, which would lose the later notices.
-- A restore makes no temporary files. If it's killed, its folder is empty or has a file named
-  INCOMPLETE, and is the operator's to delete.
+- A restore makes no temporary files. If it's killed, its folder is empty, whole, or has a file
+  named INCOMPLETE, and is the operator's to delete. One that fails removes its folder if it can,
+  unless only the removal of INCOMPLETE failed.
 - A command that changes the vault waits for all others, and they wait for it. So a withdrawal is
   acknowledged only after any restore that's under way has ended.
 - The number of a discarded generation isn't used again.

@@ -97,8 +97,8 @@ tested. Each vault file has to match its SHA-256.
 **Proved, given those checks:** a restore, a backup and a sweep write the files that they read,
 without everybody who has withdrawn, and without leaving out anybody else. Beyond the functions that
 do that, only those that make a vault, save the ledger, discard a generation or remove temporary
-files can change the disk. Encoding a generation's file, and what the disk does with it, are only
-tested.
+or unfinished files can change the disk. Encoding a generation's file, and what the disk does with
+it, are only tested.
 
 **Only tested:** that valid input is accepted, that quotes and line endings are kept byte for byte,
 that a sweep finishes the job, and the reading of the command line. The whole program is compared

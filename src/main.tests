@@ -170,6 +170,53 @@ test "whatever fails, a restored folder is whole, empty or marked" with scenario
   })
 }
 
+fn is_whole_empty_or_marked(folder: Str, whole: Sheets) -> Bool {
+  read_file("{folder}/INCOMPLETE") is not none
+    or Sheet.all.all(sheet => read_file("{folder}/{sheet.file_name()}") is none)
+    or Sheet.all.all(sheet => read_file("{folder}/{sheet.file_name()}") == whole.text_of(sheet))
+}
+
+test "a failed restore stays marked while it clears up" with scenarios {
+  with_demo_vault(() => {
+    good_syncs = each(0..=10)
+    var operation = 1
+    loop {
+      // A kill could come at this pause.
+      folder = "out{operation}"
+      scenarios.set_disk_fault(:error_after(good_syncs), optional: true, checks_next_run: false)
+      (result, is_safe) = sim.pause_at_file_operation(
+        operation,
+        1m,
+        () => run_command("restore vault 2 {folder}"),
+        _ => is_whole_empty_or_marked(folder, demo("june")),
+      )
+
+      expect is_whole_empty_or_marked(folder, demo("june"))
+      expect (result.exit_code == 0) == (good_syncs == 10)  // So each of its syncs has failed.
+      if is_safe is none { break }
+      expect is_safe == true
+      operation += 1
+    }
+  })
+}
+
+test "a restore that fills the disk leaves nothing, and can be tried again" with scenarios {
+  with_demo_vault(() => {
+    operation = each(1..=100)
+    (result, paused) = sim.pause_at_file_operation(
+      operation,
+      1m,
+      () => run_command("restore vault 2 out"),
+      _ => scenarios.set_disk_fault(:full, optional: true),
+    )
+
+    if paused is not none { expect operation < 100 }  // So no operation was left out.
+    scenarios.set_disk_fault(:ok, optional: true)
+    if result.exit_code != 0 { _ = output_of("restore vault 2 out") }
+    expect read_registry("out") == demo("june") and read_file("out/INCOMPLETE") is none
+  })
+}
+
 test "a notice under any of her identifiers keeps Ann out of every restore" with scenarios {
   with_demo_vault(() => {
     (id, issued) = each(("V7", "2024-03-01"), ("S41", "2026-02-15"))

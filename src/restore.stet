@@ -13,7 +13,13 @@ import ./vault { Vault }
 const marker_name = "INCOMPLETE"
 
 pub fn restore(store: Vault, number: Number, destination: Path) {
-  claim never uses files except [files.read, file_details.make_folder, write_files, io.remove_tree]
+  claim never uses files except [
+    files.read,
+    file_details.make_folder,
+    write_files,
+    remove_unfinished,
+    io.remove,
+  ]
   claim before write_files(_, contents) {
     store.is_fit_to_write(contents.sheets)
       and any Vault.read_generation(_, asked) returned generation {
@@ -27,10 +33,15 @@ pub fn restore(store: Vault, number: Number, destination: Path) {
 
   file_details.make_folder(destination, 0o700, durable: false)
   write_files(destination, contents) catch failure {
-    io.remove_tree(destination) catch e { Log.line("keeper: an unfinished restore remains: {e}") }
+    remove_unfinished(destination) catch e {
+      Log.line("keeper: an unfinished restore remains: {e}")
+    }
+
     fail failure
   }
 
+  // If this fails, the marker may be gone, so the files have to stay whole.
+  io.remove("{destination}/{marker_name}")
   Console.print("Restored generation {number}{contents.remark()}.")
 }
 
@@ -49,8 +60,8 @@ fn write_files(destination: Path, contents: Scrubbed) {
     }
   }
 
-  // The marker stays until the files' names are on the disk.
-  claim before io.Folder.remove(_, _, _) {
+  // The files' names are on the disk by the time that the marker is removed.
+  claim if succeeds {
     after write_new(_, _, _) returned _ { io.Folder.sync returned _ }
   }
 
@@ -59,7 +70,6 @@ fn write_files(destination: Path, contents: Scrubbed) {
     io.sync_parent,
     io.Folder.open_to_edit,
     io.Folder.sync,
-    io.Folder.remove,
     write_new,
   ]
 
@@ -73,7 +83,16 @@ fn write_files(destination: Path, contents: Scrubbed) {
   }
 
   folder.sync()
-  folder.remove(marker_name)
+}
+
+// The marker goes last, or a kill would leave some of the files looking like a finished restore.
+fn remove_unfinished(destination: Path) {
+  for sheet in Sheet.all {
+    io.remove("{destination}/{sheet.file_name()}", durable: false)
+  }
+
+  io.sync(destination)
+  io.remove_tree(destination)
 }
 
 fn write_new(folder: io.Folder, name: Str, text: Str) {
