@@ -158,6 +158,33 @@ test "a generation that a killed backup didn't list is found, and not overwritte
   })
 }
 
+// Ann is V7, S41 and T2 in generations 1 to 3. The ledger is a copy from before the second.
+fn with_older_ledger(scene: fn()) {
+  scenarios.run(main, autostart: false, () => {
+    _ = output_of("init vault")
+    var older = List<u8>()
+    for at, files in [demo("january"), demo("june"), june_with_ann_as_t2()] {
+      write_registry("live", files)
+      _ = output_of("backup vault live")
+      if at == 0 {
+        older = read_file_bytes("vault/ledger") else panic("it's a vault")
+      }
+    }
+
+    remove_tree("live")
+    write_file("vault/ledger", older)
+    scene()
+  })
+}
+
+test "Ann is followed through generations that are newer than the ledger" with scenarios {
+  with_older_ledger(() => {
+    expect verdicts_in(run_command(withdraw_ann).stdout) == ["Withdrawal 1: FINAL RECEIPT"]
+    expect not is_ann_on_disk()
+    expect restored(3).answers.lines()[1..] == ["V8,A,red,2025-12-09", "V7,A,red,2026-05-21"]
+  })
+}
+
 test "whatever fails, a restored folder is whole, empty or marked" with scenarios {
   with_demo_vault(() => {
     result = simulate(() => run_command("restore vault 2 out"))
