@@ -653,9 +653,7 @@ fn take_step(step: Step, year: Int, edit live: World, edit archive: Archive) {
       remove_tree("live")
     }
     :withdraw(generation, pick, sweeps) => {
-      volunteers = archive.any_world(generation).volunteers
-      if volunteers.is_empty() { return }
-      volunteer = volunteers[Int(pick / 2) % volunteers.size]
+      volunteer = archive.any_volunteer(generation, pick) else return
       command = "withdraw vault {volunteer.arguments(pick)}"
       number = archive.withdraw(volunteer.person)
       if sweeps {
@@ -696,6 +694,16 @@ fn expect_same_restores(archive: Archive) {
   }
 }
 
+// Compares the restores before and after a last sweep.
+fn expect_same_ending(edit archive: Archive) {
+  expect_same_restores(archive)
+  archive.sweep()
+  expect_receipts("sweep vault", archive.receipts())
+  for count in 1..=archive.stored.size { remove_tree("restored{count}") }
+  expect_same_progress(archive)
+  expect_same_restores(archive)
+}
+
 fn compare_with_model(steps: [Step]) {
   scenarios.run(main, autostart: false, () => {
     var live = World {}, archive = Archive {}
@@ -711,11 +719,7 @@ fn compare_with_model(steps: [Step]) {
       expect_same_progress(archive)
     }
 
-    expect_same_restores(archive)
-    take_step(:sweep, year: 0, edit live, edit archive)
-    for count in 1..=archive.stored.size { remove_tree("restored{count}") }
-    expect_same_progress(archive)
-    expect_same_restores(archive)
+    expect_same_ending(edit archive)
   })
 }
 
@@ -739,4 +743,39 @@ test "discards can finish one withdrawal and leave an earlier one waiting" with 
     :renumber(:a, :b),
     :discard(0),
   ])
+}
+
+// Few identifiers are in use at first, so a renumbering picks from those who are there.
+type Change = enroll(Id) | renumber(pick: u8, Id)
+
+test "whichever ledger is put back, a later withdrawal matches the model's" (
+  changes: [Change; 5],
+  age: u8,
+  generation: u8,
+  pick: u8,
+) with scenarios {
+  scenarios.run(main, autostart: false, () => {
+    var live = World {}, archive = Archive {}, ledgers = List<List<u8>>()
+    _ = output_of("init vault")
+    live.enroll(:a, [:red], 0)
+
+    for at, change in changes {
+      ledgers.push(read_file_bytes("vault/ledger") else panic("it's a vault"))
+      write_registry("live", live.files())
+      back_up("live", live, edit archive)
+      match change {
+        :enroll(id) => live.enroll(id, [:teal], at + 1)
+        :renumber(mover, to) => live.renumber(live.any_id(mover), to, at + 1)
+      }
+    }
+
+    remove_tree("live")
+    write_file("vault/ledger", ledgers[Int(age) % ledgers.size])
+
+    volunteer = archive.any_volunteer(generation, pick) else panic("nobody has left")
+    notice = run_command("withdraw --no-sweep vault {volunteer.arguments(pick)}")
+    expect notice.exit_code == 0
+    _ = archive.withdraw(volunteer.person)
+    expect_same_ending(edit archive)
+  })
 }

@@ -27,6 +27,8 @@ pub fn Volunteer.arguments(self, pick: u8) -> Text {
 
 fn Volunteer.present(self) -> Issue { @issues[@issues.size - 1] }
 
+pub fn World.any_id(self, pick: u8) -> Id { @volunteers[Int(pick) % @volunteers.size].present().id }
+
 fn World.position_of(self, id: Id) -> Int? {
   @volunteers.find_where(volunteer => volunteer.present().id == id)
 }
@@ -100,6 +102,11 @@ pub data Archive {
 pub data ExpectedReceipt { person: Int, is_final: Bool, lines: List<Text> }
 
 pub fn Archive.any_world(self, pick: u8) -> World { @worlds[Int(pick) % @worlds.size] }
+
+pub fn Archive.any_volunteer(self, generation: u8, pick: u8) -> Volunteer? {
+  volunteers = @any_world(generation).volunteers
+  if volunteers.is_empty() { none } else { volunteers[Int(pick / 2) % volunteers.size] }
+}
 
 pub fn Archive.any_generation(self, pick: u8) -> Int { @stored.keys()[Int(pick) % @stored.size] }
 

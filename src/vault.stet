@@ -66,6 +66,18 @@ fn load(take folder: io.Folder, take lock: io.Lock) -> Vault {
     }
   }
 
+  // A generation isn't listed until everybody in it can be withdrawn.
+  claim before Ledger.add_generation(target, number) {
+    any io.Folder.read(_, name, _) returned stored {
+      name == file_name(number)
+        and decode<GenerationFile>(stored) is some(found)
+        and found.sheets.parse() returns rows
+        and every held: Badge {
+          if rows.lists(held) { target.people.owners.has(held) }
+        }
+    }
+  }
+
   file = folder.read(ledger_name) catch io.Error { reason: :missing, .. } {
     fail Problem("{folder.name} isn't a vault: it has no ledger")
   }
