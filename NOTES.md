@@ -42,7 +42,10 @@
 - A receipt is about the moment of its check. Putting an old generation's file back reopens it.
   One that appears while a command is running is listed as another file, until the next command.
 - The notices are in the vault's `ledger` file. Nothing is restored if that's missing or damaged.
-  The keeper can't tell if it's replaced by an older copy, which would lose the later notices.
+  An older copy that's put back has lost the later notices, so those have to be given again.
+- A generation that the ledger doesn't list joins it once its identifiers are learned, with a warning
+  if any are new. If it can't be read or contradicts the ledger, it holds up new backups, and the
+  unlisted generations after it, until it's put back or discarded.
 - A restore makes no temporary files. If it's killed, its folder is empty, whole, or has a file
   named INCOMPLETE, and is the operator's to delete. One that fails removes its folder if it can,
   unless only the removal of INCOMPLETE failed.

@@ -34,6 +34,11 @@ pub fn back_up(edit store: Vault, source: Path) {
     any Vault.write_generation(_, number, _) returned _ { store.ledger.generations.has(number) }
   }
 
+  // Without that generation's identifiers, somebody who has a new one could pass for a newcomer.
+  if store.left_out.entry_list().first() is some(unread) {
+    fail Problem("generation {unread.key} has to be put back or discarded first: {unread.value}")
+  }
+
   original = read_registry(source)
 
   var ledger = copy store.ledger

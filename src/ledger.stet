@@ -120,10 +120,14 @@ pub fn Ledger.next_generation(self) -> Number {
   Number(next)
 }
 
+pub fn Ledger.reserve_generation(edit self, number: Number) {
+  @highest_generation = max(@highest_generation, number)
+}
+
 pub fn Ledger.add_generation(edit self, number: Number) {
+  @reserve_generation(number)
   @generations.push_unique(number)
   @generations.sort()
-  @highest_generation = max(@highest_generation, number)
 }
 
 // The number is never used again.

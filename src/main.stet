@@ -140,7 +140,7 @@ fn print_receipts(ledger: Ledger, survey: Survey, only: Number?) -> Outcome {
 
 fn list_generations(store: Vault) -> Outcome {
   var outcome = Outcome.done
-  for number in store.ledger.generations {
+  for number in (store.ledger.generations + store.left_out.keys()).sorted() {
     summary = "taken {store.time_taken(number)}" catch e {
       outcome = :failed
       "can't be read: {e}"

@@ -185,6 +185,72 @@ test "Ann is followed through generations that are newer than the ledger" with s
   })
 }
 
+test "an older ledger is warned of, until it has caught up" with scenarios {
+  with_older_ledger(() => {
+    warning =
+      "keeper: the ledger is older than the backups. Repeat any withdrawal that it has lost\n"
+    expect run_command("restore vault 3 out").stderr == warning
+    expect read_registry("out") == june_with_ann_as_t2()
+    expect run_command("sweep vault").stderr == warning
+    expect output_of("list vault").lines().size == 3
+  })
+}
+
+test "a damaged generation that the ledger doesn't list holds up the later ones" with scenarios {
+  with_older_ledger(() => {
+    june = read_file_bytes("vault/000002.generation") else panic("it was backed up")
+    write_file("vault/000002.generation", "rot")
+    write_registry("live", june_with_ann_as_t2())
+
+    // Only generation 2 says that S41 was V7.
+    advice = "generation 2 has to be put back or discarded first"
+    expect progress_of(withdraw_ann) == [
+      "finished generations: 1",
+      "another file may hold their rows: 000002.generation",
+      "another file may hold their rows: 000003.generation",
+    ]
+
+    expect refusal_of("restore vault 3 out") == advice
+    expect refusal_of("backup vault live") == "{advice}: vault/000002.generation is damaged"
+    listing = run_command("list vault")
+    expect listing.exit_code == 1
+    expect listing.stdout.lines()[1..] == [
+      "Generation 2: can't be read: vault/000002.generation is damaged",
+      "Generation 3: can't be read: {advice}",
+    ]
+
+    write_file("vault/000002.generation", june)
+    expect run_command("sweep vault").exit_code == 0
+    expect output_of("backup vault live") == "Saved generation 4, without 1 withdrawn volunteer.\n"
+    remove_tree("live")
+    expect not is_ann_on_disk()
+  })
+}
+
+test "a generation that contradicts the ledger is left out, and can be discarded" with scenarios {
+  with_demo_vault(() => {
+    write_file("june/former_ids.csv", "volunteer,former_id,issued\nV8,V7,2024-03-01\n")
+    _ = output_of("init other")
+    _ = output_of("backup other june")
+    foreign = read_file_bytes("other/000001.generation") else panic("it was backed up")
+    write_file("vault/000003.generation", foreign)
+
+    expect refusal_of("restore vault 3 out").ends_with("which belong to two people")
+    expect progress_of(withdraw_ann).last() == "another file may hold their rows: 000003.generation"
+    _ = output_of("discard vault 3")
+    expect output_of("backup vault january").starts_with("Saved generation 4, without 1")
+  })
+}
+
+test "whatever fails while an older ledger catches up, Ann can still be followed" with scenarios {
+  with_older_ledger(() => {
+    _ = simulate(() => run_command(withdraw_ann))
+    scenarios.power_loss()
+    expect run_command(withdraw_ann).exit_code == 0
+    expect not is_ann_on_disk()
+  })
+}
+
 test "whatever fails, a restored folder is whole, empty or marked" with scenarios {
   with_demo_vault(() => {
     result = simulate(() => run_command("restore vault 2 out"))

@@ -14,7 +14,13 @@ import ./sheets { Sheets }
 
 const ledger_name = "ledger"
 
-pub type Vault { folder: io.Folder, _lock: io.Lock, pub readonly ledger: Ledger }
+pub type Vault {
+  folder: io.Folder,
+  _lock: io.Lock,
+  pub readonly ledger: Ledger,
+  pub readonly left_out: Map<Number, Text>,  // Generations that couldn't join the ledger, and why.
+  has_unsaved_badges: Bool,
+}
 
 pub data Generation { taken: Moment, contents: Scrubbed }
 
@@ -47,7 +53,11 @@ pub fn create(path: Path) {
 pub fn open_to_edit(path: Path) -> Vault {
   folder = io.Folder.open_to_edit(path)
   lock = folder.lock()
-  load(folder, lock)
+  var store = load(folder, lock)
+
+  // A sweep or a discard could erase the only other record of whose they are.
+  if store.has_unsaved_badges { store.save_ledger(store.ledger) }
+  store
 }
 
 // Waits until no command is changing the vault. It works on a full or a read-only disk.
@@ -61,7 +71,7 @@ fn load(take folder: io.Folder, take lock: io.Lock) -> Vault {
   claim if succeeds {
     any decode<Ledger>(_) returned found {
       found is some(saved)
-        and identical(result.ledger.people, saved.people)
+        and result.ledger.remembers(saved)
         and result.ledger.notices == saved.notices
     }
   }
@@ -82,14 +92,43 @@ fn load(take folder: io.Folder, take lock: io.Lock) -> Vault {
     fail Problem("{folder.name} isn't a vault: it has no ledger")
   }
 
-  var ledger = decode<Ledger>(file) else fail Problem("{folder.name_of(ledger_name)} is damaged")
+  saved = decode<Ledger>(file) else fail Problem("{folder.name_of(ledger_name)} is damaged")
 
-  // A backup may have been killed between saving its generation and listing it.
-  for name in folder.list_names() {
-    if number_in(name) is some(number) { ledger.add_generation(number) }
+  // A generation is unlisted if its backup was killed, or the ledger is an older copy. Such ones
+  // join the ledger in order, since each may be needed to tell who is who in the next.
+  var ledger = copy saved, left_out = Map<Number, Text>()
+  for number in folder.list_names().filter_map(name => number_in(name)).sorted() {
+    if saved.generations.has(number) { continue }
+    ledger.reserve_generation(number)
+    if left_out.keys().first() is some(earlier) {
+      left_out[number] = "generation {earlier} has to be put back or discarded first"
+    } else {
+      ledger = with_generation(ledger, folder, number) catch e {
+        left_out[number] = "{e}"
+        continue
+      }
+    }
   }
 
-  Vault { folder, _lock: lock, ledger }
+  has_unsaved_badges = ledger.people.owners.size > saved.people.owners.size
+  if has_unsaved_badges {
+    Log.line("keeper: the ledger is older than the backups. Repeat any withdrawal that it has lost")
+  }
+
+  Vault { folder, _lock: lock, ledger, left_out, has_unsaved_badges }
+}
+
+// Returns the ledger with this generation listed, and the identifiers in it learned.
+fn with_generation(ledger: Ledger, folder: io.Folder, number: Number) -> Ledger {
+  var joined = copy ledger
+  joined.learn(decode_generation(folder, number).sheets.parse().histories())
+  joined.add_generation(number)
+  joined
+}
+
+fn decode_generation(folder: io.Folder, number: Number) -> GenerationFile {
+  name = file_name(number)
+  decode<GenerationFile>(folder.read(name)) else fail Problem("{folder.name_of(name)} is damaged")
 }
 
 fn decode<T: Bytes<bytes.Anywhere>>(file: [u8]) -> T? {
@@ -117,9 +156,9 @@ fn Vault.read_file(self, number: Number) -> GenerationFile {
     }
   }
 
+  if @left_out.get(number) is some(reason) { fail Problem(reason) }
   if not @ledger.generations.has(number) { fail Problem("there's no generation {number}") }
-  name = file_name(number)
-  decode<GenerationFile>(@folder.read(name)) else fail Problem("{@folder.name_of(name)} is damaged")
+  decode_generation(@folder, number)
 }
 
 pub fn Vault.time_taken(self, number: Number) -> Moment { @read_file(number).taken }
