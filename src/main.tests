@@ -1,7 +1,9 @@
 // These tests run the real main on a simulated machine.
+import bytes
 import sim
 import tasks
 import server/scenarios { read_file, read_file_bytes, remove_file, run_command, write_file }
+import ./checksummed
 import ./machine {
   expect_only_ann_is_gone, is_ann_on_disk, is_listed, remove_tree, make_demo_vault, output_of,
   progress_of, read_registry, refusal_of, restored, shows_ann, write_registry, make_hard_link,
@@ -843,5 +845,40 @@ test "whichever ledger is put back, a later withdrawal matches the model's" (
     expect notice.exit_code == 0
     _ = archive.withdraw(volunteer.person)
     expect_same_ending(edit archive)
+  })
+}
+
+const crowd_size = 30_000
+const leaver_count = 3_000
+
+// Makes a vault in which everybody has been renumbered, and a tenth have given notice.
+fn make_crowded_vault() {
+  var files = World {}.files()
+  files.totals = "measure,stimulus,color,count\nvolunteers,,,{crowd_size}\n"
+  for at in 0..crowd_size {
+    files.volunteers += "S{at},2026-01-01,\n"
+    files.former_ids += "S{at},V{at},2024-01-01\n"
+  }
+
+  write_registry("live", files)
+  _ = output_of("init vault")
+  _ = output_of("backup vault live")
+
+  // It would take too long to run a command for each notice.
+  var ledger = Ledger()
+  ledger.learn(files.parse().histories())
+  for at in 0..leaver_count {
+    _ = ledger.withdraw(samples.badge_of("V{at}", "2024-01-01"), Clock.now())
+  }
+
+  ledger.add_generation(1)
+  write_file("vault/ledger", checksummed.wrap(bytes.encode(ledger)))
+}
+
+// This relies on the limit on a test's work.
+test "thousands of receipts don't each search all of the identifiers" with scenarios {
+  scenarios.run(main, autostart: false, () => {
+    make_crowded_vault()
+    expect verdicts_in(output_of("sweep vault")).size == leaver_count
   })
 }
