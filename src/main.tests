@@ -875,10 +875,21 @@ fn make_crowded_vault() {
   write_file("vault/ledger", checksummed.wrap(bytes.encode(ledger)))
 }
 
-// This relies on the limit on a test's work.
-test "thousands of receipts don't each search all of the identifiers" with scenarios {
+// A command whose work grows with volunteers times withdrawals overruns the test's time limit.
+test "no command is slow in a vault with thousands of withdrawals" with scenarios {
   scenarios.run(main, autostart: false, () => {
     make_crowded_vault()
-    expect verdicts_in(output_of("sweep vault")).size == leaver_count
+    (command, exit_code, receipt_count) = each(
+      ("sweep vault", 0, leaver_count),
+      ("receipt vault", 3, leaver_count),
+      ("withdraw vault S9999 2026-01-01", 0, 1),
+      ("backup vault live", 0, 0),
+      ("restore vault 1 out", 0, 0),
+      ("list vault", 0, 0),
+      ("discard vault 1", 0, 0),
+    )
+
+    result = run_command(command)
+    expect (result.exit_code, verdicts_in(result.stdout).size) == (u8(exit_code), receipt_count)
   })
 }
