@@ -81,7 +81,7 @@ pub fn Ledger.withdraw(edit self, volunteer: Badge, now: Moment) -> Number {
 }
 
 fn Ledger.unknown_badge(self, asked: Badge) -> Problem {
-  issues = @people.issues_of(asked.id).map(issue => issue.describe())
+  issues = @people.directory().issues_of(asked.id).map(issue => issue.describe())
   hint = if issues.is_empty() { "" } else { " (only {issues.join(", ")})" }
   Problem("no backup has had {asked.describe()}{hint}. If it's new, make a backup first")
 }

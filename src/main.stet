@@ -62,7 +62,7 @@ fn run(command: Keeper) -> Outcome {
   claim before Vault.discard(_, number) { command is :discard(_, asked) and asked == number }
 
   // A receipt rests on a fresh survey, of the vault whose notice it's for.
-  claim before receipt.issue(ledger, _, survey) {
+  claim before receipt.issue(ledger, _, survey, _) {
     last Vault.survey(surveyed) returned latest
       and identical(latest, survey)
       and identical(surveyed.ledger.people, ledger.people)
@@ -70,7 +70,7 @@ fn run(command: Keeper) -> Outcome {
   }
 
   // Whoever withdraws is handed their own receipt.
-  claim before receipt.issue(ledger, number, _) {
+  claim before receipt.issue(ledger, number, _, _) {
     every withdrawal.give_notice(_, volunteer) returned _ { ledger.is_notice_of(number, volunteer) }
   }
 
@@ -117,7 +117,7 @@ fn sweep(edit store: Vault, only_receipt: Number?) -> Outcome {
 }
 
 fn print_receipts(ledger: Ledger, survey: Survey, only: Number?) -> Outcome {
-  claim before receipt.issue(used, number, seen) {
+  claim before receipt.issue(used, number, seen, _) {
     identical(used, ledger) and identical(seen, survey) and (only is none or only == number)
   }
 
@@ -128,9 +128,10 @@ fn print_receipts(ledger: Ledger, survey: Survey, only: Number?) -> Outcome {
     }
   }
 
+  directory = ledger.people.directory()
   var outcome = Outcome.done
   for number in (only else 1)..=(only else ledger.notices.size) {
-    issued = receipt.issue(ledger, number, survey)
+    issued = receipt.issue(ledger, number, survey, directory)
     Console.print(issued.report())
     if not issued.is_final() { outcome = :not_finished }
   }

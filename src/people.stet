@@ -120,7 +120,32 @@ pub fn People.badges_of(self, persons: Set<Person>) -> Set<Badge> {
   badges
 }
 
-// Returns each issue of an identifier, whoever it went to.
-pub fn People.issues_of(self, id: Str) -> List<Badge> {
-  @owners.keys().filter(held => held.id == id)
+// The badges arranged for lookup, so that each of many receipts needn't search them all.
+pub type Directory { by_person: Map<Person, Set<Badge>>, by_id: Map<Text, List<Badge>> }
+
+pub spec fn Directory.describes(self, people: People) -> Bool {
+  every person: Person, held: Badge {
+    @badges_of(person).has(held) == (people.owners.get(held) == person)
+  }
 }
+
+pub fn People.directory(self) -> Directory {
+  claim result.describes(self)
+
+  var by_person = Map<Person, Set<Badge>>()
+  for held, person in @owners {
+    invariant every owner: Person, seen: Badge {
+      (by_person.get(owner) is some(badges) and badges.has(seen))
+        == (@owners.get(seen) == owner and not _rest.has(seen))
+    }
+
+    by_person.get_or_insert(person, Set()).add(held)
+  }
+
+  Directory { by_person, by_id: @owners.keys().group_by(held => held.id) }
+}
+
+pub fn Directory.badges_of(self, person: Person) -> Set<Badge> { @by_person.get(person) else Set() }
+
+// Returns each issue of an identifier, whoever it went to.
+pub fn Directory.issues_of(self, id: Str) -> List<Badge> { @by_id.get(id) else [] }

@@ -14,7 +14,7 @@ test "identifiers are followed though each registry lists only the latest change
   people.learn([[ann_third, ann_second], [cleo]])
   expect people.linked_to(each(ann_first, ann_third)) == [ann_first, ann_second, ann_third]
   expect people.linked_to(cleo) == [cleo]
-  expect people.issues_of("V7") == [ann_first, cleo]
+  expect people.directory().issues_of("V7") == [ann_first, cleo]
 }
 
 test "a registry that was restored and then went another way is followed too" {

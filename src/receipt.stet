@@ -3,6 +3,7 @@
 import printf
 import ./badge { Badge }
 import ./ledger { Ledger, Notice, Number }
+import ./people { Directory }
 import ./problem { Problem }
 
 pub type Finding = holds(Set<Badge>) | unreadable(Text)
@@ -33,7 +34,8 @@ pub spec fn Survey.is_free_of(self, ledger: Ledger, notice: Notice) -> Bool {
     and every inspection in @inspections { inspection.finding.is_free_of(ledger, notice) }
 }
 
-pub fn issue(ledger: Ledger, number: Number, survey: Survey) -> Receipt {
+pub fn issue(ledger: Ledger, number: Number, survey: Survey, directory: Directory) -> Receipt {
+  proved require directory.describes(ledger.people)
   claim succeeds == (number <= ledger.notices.size)
   claim if succeeds {
     result.is_final() == survey.is_free_of(ledger, ledger.notices[number - 1])
@@ -55,7 +57,7 @@ pub fn issue(ledger: Ledger, number: Number, survey: Survey) -> Receipt {
   }
 
   notice = ledger.notices.get(number - 1) else fail Problem("there's no withdrawal {number}")
-  badges = ledger.people.badges_of(Set.of([notice.person]))
+  badges = directory.badges_of(notice.person)
   var lines = List<Line>()
   for at, inspection in survey.inspections {
     invariant lines.size == at
@@ -79,15 +81,15 @@ pub fn issue(ledger: Ledger, number: Number, survey: Survey) -> Receipt {
     given: notice.given,
     checked: survey.time,
     badges: badges.keys(),
-    namesakes: namesakes_of(badges, ledger),
+    namesakes: namesakes_of(badges, directory),
     lines,
     other_files: survey.other_files,
   }
 }
 
-fn namesakes_of(badges: Set<Badge>, ledger: Ledger) -> List<Badge> {
+fn namesakes_of(badges: Set<Badge>, directory: Directory) -> List<Badge> {
   ids = Set.of(badges.map(held => held.id)).keys()
-  ids.flat_map(id => ledger.people.issues_of(id)).filter(held => not badges.has(held))
+  ids.flat_map(id => directory.issues_of(id)).filter(held => not badges.has(held))
 }
 
 fn status_of(inspection: Inspection, badges: Set<Badge>, ledger: Ledger) -> Status {
