@@ -25,6 +25,8 @@ claim never uses files except [
   restore.restore,
 ]
 
+claim never uses Vault.write_generation except [backup.back_up, withdrawal.rewrite]
+
 // Keeps numbered backups of a synesthesia registry, and withdraws volunteers from all of them.
 type Keeper =
   | init(vault: cli.File)                                           // make an empty vault
@@ -60,6 +62,11 @@ fn main() -> u8 {
 
 fn run(command: Keeper) -> Outcome {
   claim before Vault.discard(_, number) { command is :discard(_, asked) and asked == number }
+
+  // Nobody is withdrawn but the volunteer whom the operator named.
+  claim before Ledger.withdraw(_, volunteer, _) {
+    command is :withdraw(_, id, issued, _) and badge.parse(id, issued) returns volunteer
+  }
 
   // A receipt rests on a fresh survey, of the vault whose notice it's for.
   claim before receipt.issue(ledger, _, survey, _) {

@@ -204,6 +204,8 @@ fn Vault.check_only_name(self, name: Str) {
 
 pub fn Vault.write_generation(self, number: Number, take generation: Generation) {
   proved require @is_fit_to_write(generation.contents.sheets)
+  claim before io.Folder.save(_, name, _, _, _) { name == file_name(number) }
+  claim if succeeds { io.Folder.save(durable: true) returned _ }
 
   @check_only_name(file_name(number))
   file = GenerationFile { taken: generation.taken, sheets: generation.contents.sheets }
