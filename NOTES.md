@@ -7,8 +7,25 @@
   registry has to say when each identifier was issued, and list a volunteer's former ones. The same
   identifier with another time of issue is taken for somebody else, so that time must never be
   corrected in place: list the wrong one as a former identifier.
+- **May the operator correct who is who?** Taken as no, since a wrong correction would withdraw a
+  bystander. So one backup's mistake is permanent, even if that generation is discarded:
+  - After a missing link, or a time of issue that has changed, Ann is two people. One gets a final
+    receipt while the other's rows stay, even if she had already withdrawn.
+  - After a wrong link, Cleo is taken for Ann, and is left out of the backups if Ann withdraws.
+  - Either way, the corrected registry is refused by every later backup. The alternative is a
+    command that joins or separates two people.
+- **Is the registry at rest during a backup?** Taken as yes. If an export pauses between two files
+  while identifiers are swapped, the backup is accepted, and a withdrawal then removes the wrong
+  answers. To rule that out, the exporter has to take a lock or rename a finished folder into place.
+- **Should notices be kept outside the vault too?** Taken as no. An older ledger that's put back has
+  lost the later notices, so those volunteers return in unswept generations and new backups. There's
+  a warning only if a newer generation has a new identifier. A link that only a lost generation had
+  is lost too. And with no copy of the ledger at all, nothing can be restored.
+- **Can somebody withdraw before their first backup?** Taken as no, so that a mistyped identifier
+  isn't acknowledged. Their rows have to be backed up, and then swept.
 - **Is a restored folder "managed"?** Taken as no. It belongs to whoever asked for it, and a later
-  withdrawal doesn't reach into it, or into the live registry.
+  withdrawal doesn't reach into it, or into the live registry. So a final receipt doesn't cover the
+  INCOMPLETE folder of a killed restore, though the spec's "temporary file" could be read to.
 - **May the keeper remember who withdrew?** Taken as yes: it keeps their identifiers and when those
   were issued, and nothing else. It couldn't keep them out of later backups otherwise.
 - **What about free text?** A family's note, or an extra column in somebody else's row, is kept as
@@ -30,7 +47,6 @@
   while they're read.
 - A backup is refused if it joins two known people or splits one. Somebody who was enrolled twice is
   two people to the keeper, and is withdrawn twice.
-- A volunteer whom no backup has seen can't be withdrawn. Make a backup first.
 - A withdrawal can't be undone, and repeating it finds the same notice. Somebody who joins again
   needs a newly issued identifier, with no link to their old ones.
 - If the notice can't be saved, as on a full disk, nothing is acknowledged.
@@ -42,10 +58,10 @@
 - A receipt is about the moment of its check. Putting an old generation's file back reopens it.
   One that appears while a command is running is listed as another file, until the next command.
 - The notices are in the vault's `ledger` file. Nothing is restored if that's missing or damaged.
-  An older copy that's put back has lost the later notices, so those have to be given again.
-- A generation that the ledger doesn't list joins it once its identifiers are learned, with a warning
-  if any are new. If it can't be read or contradicts the ledger, it holds up new backups, and the
-  unlisted generations after it, until it's put back or discarded.
+  After an older copy is put back, the later withdrawals have to be given again.
+- A generation that the ledger doesn't list joins it once its identifiers are learned, with a
+  warning if any are new. If it can't be read or contradicts the ledger, then until it's put back or
+  discarded, new backups are refused, and so are restores of the unlisted generations after it.
 - A restore makes no temporary files. If it's killed, its folder is empty, whole, or has a file
   named INCOMPLETE, and is the operator's to delete. One that fails removes its folder if it can,
   unless only the removal of INCOMPLETE failed.

@@ -52,16 +52,20 @@ A registry is a folder with exactly these five UTF-8 CSV files, each with a head
 | former_ids.csv | `volunteer`, `former_id`, `issued`, and any others | Removes their rows. |
 | answers.csv | `volunteer`, `stimulus`, `color`, and any others | Removes their rows. |
 | families.csv | `family`, and any that begin with `note`. Every other column holds an id or is blank. | Blanks their id, and removes a record that names nobody else. |
-| totals.csv | `measure` (`volunteers`, `families` or `answers`), `stimulus`, `color`, `count`. A blank stimulus or color means any. | Recounts, and removes a row for a stimulus or color that no answer has any more. |
+| totals.csv | `measure` (`volunteers`, `families` or `answers`), `stimulus`, `color`, `count`. A blank stimulus or color means any. | Recounts, and removes each row for a stimulus or color whose count is then 0. |
 
 The rest of each file is restored byte for byte. Rows refer to a volunteer by their `id` in the same
 folder.
 
 `issued` is when that identifier was given to that volunteer: a date, or an RFC 3339 time if
 identifiers can be recycled within a day. That's how Ann's V7 is told from Cleo's. After a change of
-identifier, former_ids.csv has to list one that the vault already knows, in the next backup at least.
+identifier, former_ids.csv has to list one that the vault already knows, in the next backup at
+least. Otherwise they count as two people from then on, and withdrawing one leaves the other.
 
 ## What's proved, and what isn't
+The proofs take the registry's word for who is who. They can't show that its links and times of
+issue are true, or that its five files were exported at the same moment.
+
 **Proved,** of the rows once they're read. Turning CSV text into rows is only tested.
 - A registry is accepted only if each row leads to one volunteer and each total is right.
 - Removing a volunteer leaves no row or family reference of theirs, whether they're found by their
@@ -75,17 +79,19 @@ identifier, former_ids.csv has to list one that the vault already knows, in the 
 **Proved,** of the ledger. That the next command reads back what was saved is only tested.
 - All the identifiers that a backup gives for one volunteer lead to one person, and two volunteers
   in it never do. A notice covers that person's identifiers, including later ones, and nobody
-  else's.
+  else's. A notice is only ever given for the volunteer named on the command line.
 - No save of an open vault's ledger forgets or renumbers a notice, or forgets whose an identifier
   is.
 - A withdrawal is acknowledged only after the save of a ledger with its notice has succeeded.
 - A backup saves its volunteers' identifiers before it writes their generation, and gives that a
   higher number than any that the vault knew of.
+- A generation that the ledger doesn't list joins it only once every identifier in it is known.
+  That this links them rightly, after an older ledger is put back, is only tested.
 
 **Proved,** of receipts. Their wording, and the printing of them, are only tested.
 - A receipt is final exactly when every generation's own file was read and had none of the
-  volunteer's identifiers, and no other file was reported. Each name that's then listed in the
-  vault, apart from the ledger, is one of those generations or is reported.
+  identifiers that the ledger has for the volunteer, and no other file was reported. Each name in
+  the vault at that check, apart from the ledger, is one of those generations or is reported.
 - A receipt names its own notice's volunteer, and `withdraw` issues only that volunteer's.
 - The receipts count as a success exactly when all that were asked for are final.
 
