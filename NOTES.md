@@ -1,37 +1,7 @@
 # Notes
 
 ## Open questions about the spec
-- **What does the registry look like?** SPEC.md doesn't say. The keeper takes a folder of five CSV
-  files, which README.md describes.
-- **How is a changed identifier told from a recycled one?** Backups alone can't show it, so the
-  registry has to say when each identifier was issued, and list a volunteer's former ones. The same
-  identifier with another time of issue is taken for somebody else, so that time must never be
-  corrected in place: list the wrong one as a former identifier.
-- **May the operator correct who is who?** Taken as no, since a wrong correction would withdraw a
-  bystander. So one backup's mistake is permanent, even if that generation is discarded:
-  - After a missing link, or a time of issue that has changed, Ann is two people. One gets a final
-    receipt while the other's rows stay, even if she had already withdrawn.
-  - After a wrong link, Cleo is taken for Ann, and is left out of the backups if Ann withdraws.
-  - Either way, the corrected registry is refused by every later backup. The alternative is a
-    command that joins or separates two people.
-- **Is the registry at rest during a backup?** Taken as yes. If an export pauses between two files
-  while identifiers are swapped, the backup is accepted, and a withdrawal then removes the wrong
-  answers. To rule that out, the exporter has to take a lock or rename a finished folder into place.
-- **Should notices be kept outside the vault too?** Taken as no. An older ledger that's put back has
-  lost the later notices, so those volunteers return in unswept generations and new backups. There's
-  a warning only if a newer generation has a new identifier. A link that only a lost generation had
-  is lost too. And with no copy of the ledger at all, nothing can be restored.
-- **Can somebody withdraw before their first backup?** Taken as no, so that a mistyped identifier
-  isn't acknowledged. Their rows have to be backed up, and then swept.
-- **Is a restored folder "managed"?** Taken as no. It belongs to whoever asked for it, and a later
-  withdrawal doesn't reach into it, or into the live registry. So a final receipt doesn't cover the
-  INCOMPLETE folder of a killed restore, though the spec's "temporary file" could be read to.
-- **May the keeper remember who withdrew?** Taken as yes: it keeps their identifiers and when those
-  were issued, and nothing else. It couldn't keep them out of later backups otherwise.
-- **What about free text?** A family's note, or an extra column in somebody else's row, is kept as
-  it is, even if it mentions the volunteer.
-- **Does "holds" include a disk's freed blocks and snapshots?** Taken as no. Old files are replaced
-  and not overwritten, so keep the vault on an encrypted disk with no snapshots.
+None.
 
 ## Rules that must always hold
 1. Once my withdrawal is acknowledged, no restore brings my records back, under any identifier that
@@ -40,28 +10,64 @@
 3. I get a final receipt only when no backup or temporary file of the keeper's holds my rows.
 4. Every restored total is right for the rows beside it, and no family record points at somebody
    who has gone.
-5. A crash, a full disk or two commands at once never cost us a backup or an acknowledged notice.
+5. A crash, a full disk or two commands at once never cost us a backup, an acknowledged notice or a
+   correction that was reported.
+6. A correction never withdraws anybody or undoes a withdrawal, and changes nobody but the people
+   named.
+7. After any corrections, my withdrawal removes my rows under every identifier that's now mine, and
+   nobody else's answers.
+8. I get a final receipt only when no generation lists any of those identifiers as issued to me.
 
 ## Other rules that a user would notice
-- A backup is refused if a row refers to an unknown volunteer, a total is wrong, or the files change
-  while they're read.
-- A backup is refused if it joins two known people or splits one. Somebody who was enrolled twice is
-  two people to the keeper, and is withdrawn twice.
+### Who is who
+- The same identifier with another time of issue is somebody else. So a registry corrects that time
+  by listing the wrong one as a former identifier, and never in place.
+- A backup is refused if it joins two known people or splits one, as they are after any corrections.
+  The message names `join` and `separate`. Discarding a generation doesn't change who is who.
+- Somebody who was enrolled twice is two people until they're joined. A withdrawal then removes both
+  volunteers, and a registry that still has both is refused.
+- `join` is refused if exactly one of the two has withdrawn, and says to withdraw the other first.
+  If both have, both notices keep their numbers, each receipt covers all the identifiers, and a
+  repeated withdrawal finds the earlier notice.
+- `separate` is refused if the identifier's owner has withdrawn.
+- Both refuse an identifier that no backup has had. A refusal exits 1 and changes nothing. Asking
+  for what's already so succeeds, unless one of these refusals applies.
+- Once a correction is saved, it prints a line for each resulting person. Identifiers go by time of
+  issue, and by their text at a tie. `separate` prints the named identifier's line first.
+- A correction rewrites no generation. Until somebody withdraws, each restores as it was backed up,
+  mistake included.
+- In a generation with a wrong link, rows belong to whoever owns the volunteer's present identifier
+  there. When the former identifier's owner withdraws, that link's row goes and nothing else does.
+  A link is followed only if the ledger has never seen the present identifier.
+- The count in "without 1 withdrawn volunteer" is of the rows that go from volunteers.csv.
+
+### Withdrawals
+- Nobody can withdraw before their first backup, so that a mistyped identifier isn't acknowledged.
+- The keeper remembers who withdrew by their identifiers and times of issue, and nothing else.
 - A withdrawal can't be undone, and repeating it finds the same notice. Somebody who joins again
   needs a newly issued identifier, with no link to their old ones.
 - If the notice can't be saved, as on a full disk, nothing is acknowledged.
+- A withdrawal doesn't reach the live registry, or the INCOMPLETE folder of a killed restore.
+- Nor does it reach a disk's freed blocks and snapshots. Old files are replaced and not overwritten,
+  so keep the vault on an encrypted disk with no snapshots.
+
+### The vault
+- A backup is refused if a row refers to an unknown volunteer, a total is wrong, or the files change
+  while they're read.
 - A generation that's damaged or missing holds up every final receipt until it's put back or
-  discarded. So does any file in the vault that isn't the keeper's, which it never deletes,
-  unless it's named like one of the keeper's own temporary files.
+  discarded.
+- A sweep deletes only the temporary files of a ledger or a generation. Any other file stays, and
+  holds up every final receipt. `init` refuses a folder that has one.
 - A generation that has a second hard link, or is a symbolic link, isn't rewritten or discarded,
   since its rows would live on under the other name.
 - A receipt is about the moment of its check. Putting an old generation's file back reopens it.
   One that appears while a command is running is listed as another file, until the next command.
-- The notices are in the vault's `ledger` file. Nothing is restored if that's missing or damaged.
-  After an older copy is put back, the later withdrawals have to be given again.
+- Notices and corrections are kept only in the vault's `ledger` file. Nothing is restored if that's
+  missing or damaged. An older copy also loses any link that only a lost generation had.
 - A generation that the ledger doesn't list joins it once its identifiers are learned, with a
-  warning if any are new. If it can't be read or contradicts the ledger, then until it's put back or
-  discarded, new backups are refused, and so are restores of the unlisted generations after it.
+  warning if any are new. If it can't be read or contradicts the ledger, new backups are refused,
+  and so are restores of it and of the unlisted generations after it. That lasts until it's put back
+  or discarded, or a correction ends the contradiction.
 - A restore makes no temporary files. If it's killed, its folder is empty, whole, or has a file
   named INCOMPLETE, and is the operator's to delete. One that fails removes its folder if it can,
   unless only the removal of INCOMPLETE failed.

@@ -62,6 +62,15 @@ identifiers can be recycled within a day. That's how Ann's V7 is told from Cleo'
 identifier, former_ids.csv has to list one that the vault already knows, in the next backup at
 least. Otherwise they count as two people from then on, and withdrawing one leaves the other.
 
+## Limits
+- The export has to be finished before a backup starts. If it's halfway through swapping
+  identifiers, the backup may be accepted, and a withdrawal then removes the wrong answers.
+- A receipt covers only the identifiers that it lists, and no restored folder or free text. A note
+  that mentions the volunteer in somebody else's row is kept as it is.
+- An older ledger, put back, loses later withdrawals and corrections, which have to be given again.
+- A bystander who was taken for somebody who has withdrawn needs a newly issued identifier with no
+  link.
+
 ## What's proved, and what isn't
 The proofs take the registry's word for who is who. They can't show that its links and times of
 issue are true, or that its five files were exported at the same moment.
@@ -113,5 +122,4 @@ and discards, with the receipts checked after each step. All behavior under kill
 failing disks, links and simultaneous commands is only tested too.
 
 With 10,000 volunteers and a million answers in each of 37 generations, a withdrawal took about 70
-seconds and 340 MB, and a backup or a restore under 2 seconds. NOTES.md has the open questions, and
-what a withdrawal can't reach.
+seconds and 340 MB, and a backup or a restore under 2 seconds. NOTES.md has the rest of the rules.
