@@ -492,6 +492,17 @@ test "a file's name can't add a line to a receipt" with scenarios {
   })
 }
 
+test "a sweep keeps a file that only looks like one of the keeper's" with scenarios {
+  with_demo_vault(() => {
+    name = ".notes.0123456789abcdef.saving~"
+    write_file("vault/{name}", "my notes")
+    _ = run_command(withdraw_ann)
+    expect read_file("vault/{name}") == "my notes"
+    expect progress_of("sweep vault")
+      == ["finished generations: 1, 2", "another file may hold their rows: {name}"]
+  })
+}
+
 test "a discard makes room on a full disk, and can be finished afterward" with scenarios {
   with_demo_vault(() => {
     scenarios.set_disk_fault(:full)
