@@ -77,6 +77,12 @@ pub fn make_hard_link(existing: Path, new: Path) {
   })
 }
 
+pub fn make_symlink(target: Path, at: Path) {
+  scenarios.main_host().run_function(() => {
+    file_details.make_symlink(target, at) catch e { panic("{e}") }
+  })
+}
+
 pub fn shows_ann(files: Sheets) -> Bool {
   Sheet.all.any(sheet => traces_of_ann.any(word => files.text_of(sheet).contains(word)))
 }
