@@ -515,7 +515,7 @@ fn each_look_alike() -> (Text, Bool) {
     ("my.ledger", false),
     ("1.generation", false),
     ("000000.generation", false),
-    ("ledger.0123456789abcdef", false),
+    ("ledger.0123456789abcdef.saving~", false),
   )
 
   (pattern, is_own_pattern) = each(

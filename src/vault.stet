@@ -2,7 +2,6 @@
 // whole, by a synced rename, and each command holds a lock on the folder from start to end.
 import bytes { Bytes }
 import file_details
-import file_trees
 import io
 import ./badge { Badge }
 import ./checksummed
@@ -38,11 +37,31 @@ fn number_in(name: Str) -> Number? {
 expect number_in("000012.generation") == 12
 expect number_in(each("12.generation", "000012", "000000.generation", "000012.generation~")) is none
 
+const hex_digits = ascii_set("0123456789abcdef")
+
+// A save of NAME writes to .NAME.TAG.saving~ first, where the tag is 16 hex digits. Returns NAME.
+fn target_of_save(name: Str) -> Str? {
+  (target, tag) = (try (try name.strip_prefix(".")).strip_suffix(".saving~")).cut_last('.')
+  if tag is some(digits) and digits.size == 16 and digits.skip(0, hex_digits) == 16 {
+    target
+  } else {
+    none
+  }
+}
+
+// Whether a killed save of the ledger or a generation could have left it. Other programs' saves
+// leave such files too, so the form of the name isn't enough.
+fn is_own_temporary(folder: io.Folder, name: Str) -> Bool {
+  target = target_of_save(name) else return false
+  (target == ledger_name or number_in(target) is not none)
+    and file_details.metadata_in(folder, name)?.kind == :file
+}
+
 pub fn create(path: Path) {
   io.make_private_folders(path)
   folder = io.Folder.open_to_edit(path)
   _lock = folder.lock()
-  if not folder.list_names().all(name => file_trees.is_unfinished(name)) {
+  if not folder.list_names().all(name => is_own_temporary(folder, name)) {
     fail Problem("{folder.name} isn't empty")
   }
 
@@ -233,11 +252,17 @@ pub fn Vault.discard(edit self, number: Number) {
 // Removes what killed runs have left. The lock means that no save is under way. A file that can't
 // be removed goes on holding up the final receipt.
 pub fn Vault.remove_temporary_files(self) {
-  claim before io.Folder.remove(_, name, _) { file_trees.is_unfinished(name) }
+  claim before io.Folder.remove(_, name, _) {
+    target_of_save(name) is some(target)
+      and (target == ledger_name or number_in(target) is not none)
+  }
 
   for name in @folder.list_names() {
-    if not file_trees.is_unfinished(name) { continue }
-    @folder.remove(name) catch e { Log.line("keeper: a temporary file remains: {e}") }
+    {
+      if is_own_temporary(@folder, name) { @folder.remove(name) }
+    } catch e {
+      Log.line("keeper: a temporary file remains: {e}")
+    }
   }
 }
 
