@@ -10,7 +10,7 @@ import ./machine {
   make_symlink, verdicts_in, without_times_of_day,
 }
 import ./model { Archive, Color, ExpectedReceipt, Id, World }
-import ./samples { demo, june_with_ann_as_t2 }
+import ./samples { demo, june_with_ann_as_t2, june_with_links }
 import ./sheets { Sheet, Sheets }
 
 fn with_demo_vault(scene: fn()) {
@@ -742,6 +742,40 @@ test "a slow init can't wipe the notices of a vault that was made meanwhile" wit
     expect operation < 30  // So no operation was left out.
     expect [slow.exit_code, other.exit_code].sorted() == [0, 1]
     expect not shows_ann(restored(1))
+  })
+}
+
+// Generation 1 is January, and generation 2 is June with a mistake in its links.
+fn with_mistaken_vault(links: Str, scene: fn()) {
+  scenarios.run(main, autostart: false, () => {
+    _ = output_of("init vault")
+    for at, files in [demo("january"), june_with_links(links)] {
+      write_registry("live", files)
+      expect output_of("backup vault live") == "Saved generation {at + 1}.\n"
+    }
+
+    remove_tree("live")
+    scene()
+  })
+}
+
+const missing_link = ""
+const join_ann = "join vault S41 2026-02-15 V7 2024-03-01"
+const ann_line = "One volunteer: V7 issued 2024-03-01, S41 issued 2026-02-15.\n"
+
+test "after a missing link, Ann can be joined, and then withdraws as one" with scenarios {
+  with_mistaken_vault(missing_link, () => {
+    write_registry("june", demo("june"))
+    expect refusal_of("backup vault june").contains("which belong to two people")
+
+    expect output_of(join_ann) == ann_line
+    expect restored(1) == demo("january") and restored(2) == june_with_links(missing_link)
+    expect output_of("backup vault june") == "Saved generation 3.\n"
+
+    for folder in ["june", "restored1", "restored2"] { remove_tree(folder) }
+    expect output_of("withdraw vault S41 2026-02-15").contains("FINAL RECEIPT")
+    expect not is_ann_on_disk()
+    expect_only_ann_is_gone()
   })
 }
 

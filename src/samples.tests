@@ -19,6 +19,11 @@ pub fn june_with_ann_as_t2() -> Sheets {
   files
 }
 
+// June, with these rows in former_ids.csv in place of Ann's link.
+pub fn june_with_links(rows: Str) -> Sheets {
+  Sheets { ..demo("june"), former_ids: "volunteer,former_id,issued\n{rows}" }
+}
+
 pub fn badge_of(id: Str, issued: Str) -> Badge {
   badge.parse(id, issued) catch e { panic("{e}") }
 }
