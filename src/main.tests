@@ -3,13 +3,14 @@ import bytes
 import sim
 import tasks
 import server/scenarios { read_file, read_file_bytes, remove_file, run_command, write_file }
+import ./census { Census, Entry }
 import ./checksummed
 import ./machine {
   expect_only_ann_is_gone, is_ann_on_disk, is_listed, remove_tree, make_demo_vault, output_of,
   progress_of, read_registry, refusal_of, restored, shows_ann, write_registry, make_hard_link,
   make_symlink, verdicts_in, without_times_of_day,
 }
-import ./model { Archive, Color, ExpectedReceipt, Id, World }
+import ./model { Archive, Color, ExpectedReceipt, Id, Issue, World }
 import ./samples { demo, june_with_ann_as_t2, june_with_links }
 import ./sheets { Sheet, Sheets }
 
@@ -941,6 +942,86 @@ test "whichever ledger is put back, a later withdrawal matches the model's" (
     expect notice.exit_code == 0
     _ = archive.withdraw(volunteer.person)
     expect_same_ending(edit archive)
+  })
+}
+
+// Each number picks an identifier.
+type Request = back_up([Entry; 3]) | join(u8, u8) | withdraw(u8) | sweep
+
+fn arguments(issue: Issue) -> Text { "{issue.id.name} {issue.date()}" }
+
+// With no expected output, the command has to be refused, and leave the ledger as it was.
+fn expect_answer(command: Str, expected: Text?) {
+  earlier_ledger = read_file_bytes("vault/ledger")
+  if expected is some(output) {
+    expect output_of(command) == output
+  } else {
+    _ = refusal_of(command)
+    expect read_file_bytes("vault/ledger") == earlier_ledger
+  }
+}
+
+fn remark(listed: World, kept: World) -> Text {
+  match listed.volunteers.size - kept.volunteers.size {
+    0 => ""
+    1 => ", without 1 withdrawn volunteer"
+    count => ", without {count} withdrawn volunteers"
+  }
+}
+
+fn make_request(request: Request, edit expected: Census) {
+  match request {
+    :back_up(entries) => {
+      world = census.world_of(entries)
+      write_registry("live", world.files())
+      if not expected.back_up(world) { return expect_answer("backup vault live", none) }
+      number = expected.stored.size
+      expect output_of("backup vault live")
+        == "Saved generation {number}{remark(world, expected.restored(number))}.\n"
+    }
+    :join(first_pick, second_pick) => {
+      (first, second) = (expected.any_issue(first_pick), expected.any_issue(second_pick))
+      command = "join vault {arguments(first)} {arguments(second)}"
+      expect_answer(command, expected.join(first, second))
+    }
+    :withdraw(pick) => {
+      issue = expected.any_issue(pick)
+      output = expected.withdraw(issue)
+        .map(number => "Withdrawal {number} is acknowledged, for {model.describe([issue])}.\n")
+      expect_answer("withdraw --no-sweep vault {arguments(issue)}", output)
+    }
+    :sweep => {
+      expected.sweep()
+      _ = output_of("sweep vault")
+    }
+  }
+}
+
+fn expect_same_vault(expected: Census) {
+  printed = run_command("receipt vault").stdout.lines().filter(line => not line.ends_with("Z"))
+  expect printed.map(line => "{line}") == expected.receipts()
+
+  for at, stored in expected.stored {
+    kept = expected.restored(at + 1)
+    expect output_of("restore vault {at + 1} out")
+      == "Restored generation {at + 1}{remark(stored, kept)}.\n"
+    expect read_registry("out") == kept.files()
+    remove_tree("out")
+  }
+}
+
+test "whatever the links said, corrections and withdrawals match the model's" (
+  first: [Entry; 3],
+  requests: [Request; 10],
+) with scenarios {
+  scenarios.run(main, autostart: false, () => {
+    var expected = Census {}
+    _ = output_of("init vault")
+    make_request(:back_up(first), edit expected)
+    for request in requests[..] + [Request.sweep] {
+      make_request(request, edit expected)
+      expect_same_vault(expected)
+    }
   })
 }
 

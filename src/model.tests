@@ -6,16 +6,16 @@ import ./sheets { Sheets }
 pub type Id = a | b | c | d
 pub type Color = red | teal | gold
 
-data Issue { id: Id, year: Int }
+pub data Issue { id: Id, year: Int }
 
 // `issues` has the present identifier last. The registry lists only the one before it.
 pub data Volunteer { person: Int, issues: List<Issue>, colors: List<Color> }
 
 pub data World { volunteers: List<Volunteer> = [], families: List<(Int, Int)> = [] }
 
-fn Issue.date(self) -> Text { "{2000 + @year}-01-01" }
+pub fn Issue.date(self) -> Text { "{2000 + @year}-01-01" }
 
-fn describe(issues: [Issue]) -> Text {
+pub fn describe(issues: [Issue]) -> Text {
   issues.map(issue => "{issue.id.name} issued {issue.date()}").join(", ")
 }
 
@@ -25,7 +25,7 @@ pub fn Volunteer.arguments(self, pick: u8) -> Text {
   "{issue.id.name} {issue.date()}"
 }
 
-fn Volunteer.present(self) -> Issue { @issues[@issues.size - 1] }
+pub fn Volunteer.present(self) -> Issue { @issues[@issues.size - 1] }
 
 pub fn World.any_id(self, pick: u8) -> Id { @volunteers[Int(pick) % @volunteers.size].present().id }
 
@@ -142,9 +142,20 @@ pub fn Archive.receipts(self) -> List<ExpectedReceipt> {
 fn Archive.receipt(self, number: Int, person: Int) -> ExpectedReceipt {
   waiting = @stored.keys()
     .filter(generation => @stored[generation].volunteers.any(each => each.person == person))
-  finished = @stored.keys().filter(generation => not waiting.has(generation)).map(each => "{each}")
   own = @issues_of(holder => holder == person)
   others = @issues_of(holder => holder != person)
+  lines = receipt_lines(number, own, others, @stored.keys(), waiting)
+  ExpectedReceipt { person, is_final: waiting.is_empty(), lines }
+}
+
+pub fn receipt_lines(
+  number: Int,
+  own: [Issue],
+  others: [Issue],
+  generations: [Int],
+  waiting: [Int],
+) -> List<Text> {
+  finished = generations.filter(generation => not waiting.has(generation)).map(each => "{each}")
   namesakes =
     Set.of(own.map(issue => issue.id)).keys().flat_map(id => others.filter(issue => issue.id == id))
 
@@ -161,5 +172,5 @@ fn Archive.receipt(self, number: Int, person: Int) -> ExpectedReceipt {
     lines.push("  generation {generation} is waiting for a sweep")
   }
 
-  ExpectedReceipt { person, is_final: waiting.is_empty(), lines }
+  lines
 }
