@@ -22,6 +22,8 @@ pub fn Badge.describe(self) -> Text {
   if day.start_of_day() == @issued { "{@id} issued {day}" } else { "{@id} issued {@issued}" }
 }
 
+pub fn describe_all(badges: [Badge]) -> Text { badges.map(held => held.describe()).join(", ") }
+
 expect parse("V7", "2024-03-01") == parse("V7", "2024-03-01T02:00:00+02:00")
 expect parse("V7", "2024-03-01") != parse("V7", "2024-03-01T09:30:00Z")
 expect parse("V7", each("", "1/3/24", "2024-02-30")) fails Problem { .. }

@@ -33,7 +33,7 @@ pub type Ledger {
   }
 
   // A notice keeps its number, which is on the volunteer's receipt.
-  claim every method { (old @notices).is_prefix_of(@notices) }
+  claim every method except [join] { (old @notices).is_prefix_of(@notices) }
 
 pub Ledger is Bytes { is_saved = true }
 
@@ -54,6 +54,19 @@ pub spec fn Ledger.remembers(self, earlier: Ledger) -> Bool {
     and every held, person in earlier.people.owners { @people.owners.get(held) == person }
 }
 
+// It may differ on who is who, but it has the same badges, and the same ones are withdrawn. Each
+// notice keeps its number and its time, and covers all that it did.
+pub spec fn Ledger.corrects(self, earlier: Ledger) -> Bool {
+  @generations == earlier.generations
+    and @highest_generation == earlier.highest_generation
+    and @notices.map(notice => notice.given) == earlier.notices.map(notice => notice.given)
+    and (every held: Badge { @people.owners.has(held) == earlier.people.owners.has(held) })
+    and (every held: Badge { @is_withdrawn(held) == earlier.is_withdrawn(held) })
+    and every number: Int, held: Badge {
+      if earlier.is_notice_of(number, held) { @is_notice_of(number, held) }
+    }
+}
+
 pub fn Ledger.withdrawn_badges(self) -> Set<Badge> {
   claim every held: Badge { result.has(held) == @is_withdrawn(held) }
 
@@ -65,6 +78,11 @@ pub fn Ledger.withdraw(edit self, volunteer: Badge, now: Moment) -> Number {
   claim succeeds == @people.owners.has(volunteer)
   claim if succeeds { @is_notice_of(result, volunteer) }
 
+  // Somebody who has two, after a join, is given the earlier.
+  claim if succeeds {
+    every earlier in 1..result { not @is_notice_of(earlier, volunteer) }
+  }
+
   // It covers all of this person's badges, and nobody else's.
   claim if succeeds {
     every held: Badge {
@@ -74,10 +92,40 @@ pub fn Ledger.withdraw(edit self, volunteer: Badge, now: Moment) -> Number {
     }
   }
 
-  person = @people.owners.get(volunteer) else fail @unknown_badge(volunteer)
+  person = @owner_of(volunteer)
   if @notices.find_where(notice => notice.person == person) is some(at) { return at + 1 }
   @notices.push(Notice { person, given: now })
   @notices.size
+}
+
+// Makes one person of the two badges' owners. If both have withdrawn, that person has two notices.
+pub fn Ledger.join(edit self, first: Badge, second: Badge) {
+  claim succeeds
+    == ((old @people).owners.has(first)
+      and (old @people).owners.has(second)
+      and (old self).is_withdrawn(first) == (old self).is_withdrawn(second))
+  claim if succeeds { @people.has_joined(old @people, first, second) }
+  claim if fails { identical(self, old self) }
+  claim @corrects(old self)
+
+  (kept, merged) = (@owner_of(first), @owner_of(second))
+  if @has_notice(kept) != @has_notice(merged) {
+    (gone, staying) = if @has_notice(kept) { (first, second) } else { (second, first) }
+    fail Problem("{gone.describe()} has withdrawn, so withdraw {staying.describe()} first")
+  }
+
+  @people.merge(merged, kept)
+  @notices = @notices.map(notice => {
+    if notice.person == merged { Notice { ..notice, person: kept } } else { notice }
+  })
+}
+
+fn Ledger.has_notice(self, person: Person) -> Bool {
+  @notices.any(notice => notice.person == person)
+}
+
+pub fn Ledger.owner_of(self, held: Badge) -> Person {
+  @people.owners.get(held) else fail @unknown_badge(held)
 }
 
 fn Ledger.unknown_badge(self, asked: Badge) -> Problem {

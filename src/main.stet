@@ -4,6 +4,7 @@ import io
 import system
 import ./backup
 import ./badge { Badge }
+import ./correction
 import ./ledger { Ledger, Number }
 import ./problem { Problem }
 import ./receipt { Survey }
@@ -16,9 +17,11 @@ claim never uses files except [
   files.read,
   io.Folder.sync,
   vault.create,
+  vault.open_to_correct,
   vault.open_to_edit,
   vault.open_to_read,
   Vault.save_ledger,
+  Vault.save_correction,
   Vault.write_generation,
   Vault.discard,
   Vault.remove_temporary_files,
@@ -26,6 +29,7 @@ claim never uses files except [
 ]
 
 claim never uses Vault.write_generation except [backup.back_up, withdrawal.rewrite]
+claim never uses Vault.save_correction except [correction.join]
 
 // Keeps numbered backups of a synesthesia registry, and withdraws volunteers from all of them.
 type Keeper =
@@ -37,6 +41,8 @@ type Keeper =
   | sweep(vault: cli.File)                                          // finish all withdrawals
   | receipt(vault: cli.File, withdrawal: Number?)                   // check one withdrawal, or all
   | discard(vault: cli.File, generation: Number)                    // delete a generation
+  // make two people one
+  | join(vault: cli.File, id: Text, issued: Text, other_id: Text, other_issued: Text)
 
 data Withdraw {
   no_sweep: Bool,  // only save the notice, and leave the rewriting for a later sweep
@@ -66,6 +72,13 @@ fn run(command: Keeper) -> Outcome {
   // Nobody is withdrawn but the volunteer whom the operator named.
   claim before Ledger.withdraw(_, volunteer, _) {
     command is :withdraw(_, id, issued, _) and badge.parse(id, issued) returns volunteer
+  }
+
+  // Nor is anybody else corrected.
+  claim before correction.join(_, first, second) {
+    command is :join(_, id, issued, other_id, other_issued)
+      and badge.parse(id, issued) returns first
+      and badge.parse(other_id, other_issued) returns second
   }
 
   // A receipt rests on a fresh survey, of the vault whose notice it's for.
@@ -112,6 +125,11 @@ fn run(command: Keeper) -> Outcome {
       var store = vault.open_to_edit(place.path())
       store.discard(number)
       Console.print("Discarded generation {number}.")
+    }
+    :join(place, id, issued, other_id, other_issued) => {
+      (first, second) = (badge.parse(id, issued), badge.parse(other_id, other_issued))
+      var store = vault.open_to_correct(place.path())
+      correction.join(edit store, first, second)
     }
   }
 

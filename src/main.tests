@@ -780,6 +780,39 @@ test "after a missing link, Ann can be joined, and then withdraws as one" with s
   })
 }
 
+test "a join is refused until both have withdrawn, and then keeps both notices" with scenarios {
+  with_mistaken_vault(missing_link, () => {
+    command = each(join_ann, "join vault V7 2024-03-01 S41 2026-02-15")
+    _ = output_of("withdraw vault S41 2026-02-15")
+    expect refusal_of(command)
+      == "S41 issued 2026-02-15 has withdrawn, so withdraw V7 issued 2024-03-01 first"
+    expect restored(1) == demo("january")
+
+    _ = output_of("{withdraw_ann} --no-sweep")
+    for _ in 1..=2 { expect output_of(command) == ann_line }
+    receipts = run_command("receipt vault").stdout
+    expect verdicts_in(receipts) == ["Withdrawal 1: NOT FINISHED", "Withdrawal 2: NOT FINISHED"]
+    expect receipts.count("  volunteer: V7 issued 2024-03-01, S41 issued 2026-02-15\n") == 2
+
+    expect verdicts_in(output_of(withdraw_ann)) == ["Withdrawal 1: FINAL RECEIPT"]
+    expect_only_ann_is_gone()
+  })
+}
+
+test "somebody who was enrolled twice is joined, and a withdrawal removes both" with scenarios {
+  with_demo_vault(() => {
+    expect output_of("join vault V7 2026-05-20 V8 2024-04-12")
+      == "One volunteer: V8 issued 2024-04-12, V7 issued 2026-05-20.\n"
+    expect restored(2) == demo("june")
+    expect refusal_of("backup vault june").contains("lead back to one person")
+
+    _ = output_of("withdraw --no-sweep vault V8 2024-04-12")
+    expect output_of("restore vault 2 out")
+      == "Restored generation 2, without 2 withdrawn volunteers.\n"
+    expect read_registry("out").volunteers == "id,issued,name\nS41,2026-02-15,Ann Okafor\n"
+  })
+}
+
 type Step =
   | enroll(Id, Color, Color)
   | renumber(Id, Id)

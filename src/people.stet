@@ -1,9 +1,10 @@
 // Which badges belong to the same person. Each backup adds to it, so a chain of identifiers can be
-// followed even if the registry forgets its older links, or is restored to an earlier state.
+// followed even if the registry forgets its older links, or is restored to an earlier state. Only
+// the operator's corrections move a badge from one person to another.
 import bytes { Bytes }
 import ./badge { Badge, History }
 
-// A number that's never changed or given to anybody else.
+// A number that's never given to anybody else.
 pub type Person = Int
 
 pub type People {
@@ -106,6 +107,32 @@ fn People.identify(edit self, badges: [Badge]) -> Person {
 
   for held in badges { @owners[held] = person }
   person
+}
+
+pub spec fn People.are_one(self, first: Badge, second: Badge) -> Bool {
+  @owners.has(first) and @owners.get(first) == @owners.get(second)
+}
+
+// The owners of these two badges have become one person, and everybody else is as they were.
+pub spec fn People.has_joined(self, earlier: People, first: Badge, second: Badge) -> Bool {
+  every one: Badge, other: Badge {
+    @are_one(one, other)
+      == (earlier.are_one(one, other)
+        or (earlier.are_one(one, first) and earlier.are_one(other, second))
+        or (earlier.are_one(one, second) and earlier.are_one(other, first)))
+  }
+}
+
+// Gives all of one person's badges to another.
+pub fn People.merge(edit self, from: Person, to: Person) {
+  proved require to < @next_person
+  claim @next_person == old @next_person
+  claim every held: Badge {
+    @owners.get(held)
+      == (old @owners).get(held).map(owner => if owner == from { to } else { owner })
+  }
+
+  for held in @badges_of(Set.of([from])) { @owners[held] = to }
 }
 
 pub fn People.badges_of(self, persons: Set<Person>) -> Set<Badge> {

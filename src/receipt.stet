@@ -1,7 +1,7 @@
 // Says how far a withdrawal has got. No progress is stored: a receipt rests on what was just read
 // from the disk, so it can't be out of date after a crash or after somebody puts an old file back.
 import printf
-import ./badge { Badge }
+import ./badge { Badge, describe_all }
 import ./ledger { Ledger, Notice, Number }
 import ./people { Directory }
 import ./problem { Problem }
@@ -132,5 +132,3 @@ pub fn Receipt.report(self) -> Text {
   for name in @other_files { report.push("another file may hold their rows: {name}") }
   report.map(line => printf.replace_control_chars(line)).join("\n  ")
 }
-
-fn describe_all(badges: [Badge]) -> Text { badges.map(held => held.describe()).join(", ") }

@@ -70,13 +70,18 @@ pub fn create(path: Path) {
 
 // Waits until no other command is using the vault.
 pub fn open_to_edit(path: Path) -> Vault {
-  folder = io.Folder.open_to_edit(path)
-  lock = folder.lock()
-  var store = load(folder, lock)
+  var store = open_to_correct(path)
 
   // A sweep or a discard could erase the only other record of whose they are.
   if store.has_unsaved_badges { store.save_ledger(store.ledger) }
   store
+}
+
+// Like `open_to_edit`, but it saves nothing, so a correction that's refused changes nothing.
+pub fn open_to_correct(path: Path) -> Vault {
+  folder = io.Folder.open_to_edit(path)
+  lock = folder.lock()
+  load(folder, lock)
 }
 
 // Waits until no command is changing the vault. It works on a full or a read-only disk.
@@ -161,6 +166,16 @@ fn write_ledger(folder: io.Folder, ledger: Ledger) {
 // The ledger survives a power cut once this returns.
 pub fn Vault.save_ledger(edit self, ledger: Ledger) {
   proved require ledger.remembers(@ledger)
+  claim if succeeds { io.Folder.save(durable: true) returned _ }
+  claim before write_ledger(_, written) { identical(written, ledger) }
+
+  write_ledger(@folder, ledger)
+  @ledger = ledger
+}
+
+// Like `save_ledger`, for a ledger that differs on who is who.
+pub fn Vault.save_correction(edit self, ledger: Ledger) {
+  proved require ledger.corrects(@ledger)
   claim if succeeds { io.Folder.save(durable: true) returned _ }
   claim before write_ledger(_, written) { identical(written, ledger) }
 
