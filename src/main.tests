@@ -762,6 +762,8 @@ fn with_mistaken_vault(links: Str, scene: fn()) {
 
 const missing_link = ""
 const join_ann = "join vault S41 2026-02-15 V7 2024-03-01"
+const wrong_link = "V7,V7,2024-03-01\n"  // Ann's link is on Cleo.
+const separate_cleo = "separate vault V7 2026-05-20"
 const ann_line = "One volunteer: V7 issued 2024-03-01, S41 issued 2026-02-15.\n"
 
 test "after a missing link, Ann can be joined, and then withdraws as one" with scenarios {
@@ -810,6 +812,30 @@ test "somebody who was enrolled twice is joined, and a withdrawal removes both" 
     expect output_of("restore vault 2 out")
       == "Restored generation 2, without 2 withdrawn volunteers.\n"
     expect read_registry("out").volunteers == "id,issued,name\nS41,2026-02-15,Ann Okafor\n"
+  })
+}
+
+test "after a wrong link, Cleo can be separated, and stays when Ann withdraws" with scenarios {
+  with_mistaken_vault(wrong_link, () => {
+    expect output_of(separate_cleo)
+      == "One volunteer: V7 issued 2026-05-20.\nOne volunteer: V7 issued 2024-03-01.\n"
+    expect output_of(join_ann) == ann_line
+    write_registry("june", demo("june"))
+    expect output_of("backup vault june") == "Saved generation 3.\n"
+    expect restored(2) == june_with_links(wrong_link)
+
+    expect output_of("{withdraw_ann} --no-sweep")
+      == "Withdrawal 1 is acknowledged, for V7 issued 2024-03-01.\n"
+    expect output_of("restore vault 2 out")
+      == "Restored generation 2, without 1 withdrawn volunteer.\n"
+    out = read_registry("out")
+    expect out.volunteers == "id,issued,name\nV8,2024-04-12,Ben Okafor\nV7,2026-05-20,Cleo Marsh\n"
+    expect out.former_ids == "volunteer,former_id,issued\n"
+    expect_only_ann_is_gone()
+
+    for folder in ["june", "restored1"] { remove_tree(folder) }
+    expect verdicts_in(output_of("sweep vault")) == ["Withdrawal 1: FINAL RECEIPT"]
+    expect not is_ann_on_disk() and restored(2) == out
   })
 }
 
