@@ -54,8 +54,15 @@ fn Census.group(edit self, issues: [Issue]) {
   @people.push(Set.of(issues).keys())
 }
 
+// Rows go with the present identifier. A link goes with either of its ends.
 fn Census.without_withdrawn(self, world: World) -> World {
-  World { ..world, volunteers: world.volunteers.filter(each => not @has_withdrawn(each.present())) }
+  var left = copy world
+  left.volunteers.retain(volunteer => not @has_withdrawn(volunteer.present()))
+  for edit volunteer in left.volunteers {
+    volunteer.issues.retain(issue => not @has_withdrawn(issue))
+  }
+
+  left
 }
 
 pub fn Census.restored(self, number: Int) -> World { @without_withdrawn(@stored[number - 1]) }
@@ -97,6 +104,14 @@ pub fn Census.join(edit self, first: Issue, second: Issue) -> Text? {
   if @has_withdrawn(first) != @has_withdrawn(second) { return none }
   @group(@owner_of(first) + @owner_of(second))
   line_for(@owner_of(first))
+}
+
+// Returns what's printed, or none if it's refused.
+pub fn Census.separate(edit self, issue: Issue) -> Text? {
+  if not @seen.has(issue) or @has_withdrawn(issue) { return none }
+  others = @owner_of(issue).filter(other => other != issue)
+  @group([issue])
+  line_for([issue]) + if others.is_empty() { "" } else { line_for(others) }
 }
 
 // Returns the lines of all the receipts, apart from their times.

@@ -1005,7 +1005,7 @@ test "whichever ledger is put back, a later withdrawal matches the model's" (
 }
 
 // Each number picks an identifier.
-type Request = back_up([Entry; 3]) | join(u8, u8) | withdraw(u8) | sweep
+type Request = back_up([Entry; 3]) | join(u8, u8) | separate(u8) | withdraw(u8) | sweep
 
 fn arguments(issue: Issue) -> Text { "{issue.id.name} {issue.date()}" }
 
@@ -1042,6 +1042,10 @@ fn make_request(request: Request, edit expected: Census) {
       (first, second) = (expected.any_issue(first_pick), expected.any_issue(second_pick))
       command = "join vault {arguments(first)} {arguments(second)}"
       expect_answer(command, expected.join(first, second))
+    }
+    :separate(pick) => {
+      issue = expected.any_issue(pick)
+      expect_answer("separate vault {arguments(issue)}", expected.separate(issue))
     }
     :withdraw(pick) => {
       issue = expected.any_issue(pick)

@@ -211,6 +211,12 @@ pub spec fn Registry.lists_none_of(self, badges: Set<Badge>) -> Bool {
   every held in badges { not @lists(held) }
 }
 
+pub spec fn Registry.keeps_rows_of(self, volunteer: Badge, earlier: Registry) -> Bool {
+  @volunteers.has(volunteer) and every answer in earlier.answers {
+    if answer.volunteer == volunteer.id { @answers.has(answer) }
+  }
+}
+
 // Whether the volunteer who has this identifier now has, or once had, one of these badges.
 pub spec fn Registry.has_had_any(self, id: Text, badges: Set<Badge>) -> Bool {
   @volunteers.any(volunteer => volunteer.id == id and badges.has(volunteer))

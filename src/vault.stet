@@ -223,6 +223,21 @@ pub fn Vault.read_generation(self, number: Number) -> Generation {
     }
   }
 
+  // A volunteer whom the ledger knows, and who hasn't withdrawn, keeps their row and their answers,
+  // whatever the generation's links say.
+  claim if succeeds {
+    any Vault.read_file(_, asked) returned file {
+      asked == number
+        and file.sheets.parse() returns stored
+        and result.contents.sheets.parse() returns kept
+        and every volunteer in stored.volunteers {
+          if @ledger.people.owners.has(volunteer) and not @ledger.is_withdrawn(volunteer) {
+            kept.keeps_rows_of(volunteer, stored)
+          }
+        }
+    }
+  }
+
   GenerationFile { taken, sheets } = @read_file(number)
   Generation { taken, contents: scrub.scrub(sheets, @ledger.withdrawn_badges()) }
 }
