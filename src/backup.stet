@@ -46,7 +46,7 @@ pub fn back_up(edit store: Vault, source: Path) {
   store.save_ledger(ledger)
 
   number = ledger.next_generation()
-  contents = scrub.scrub(original, ledger.withdrawn_badges())
+  contents = scrub.scrub(original, ledger.withdrawn_badges(), ledger.people)
   store.write_generation(number, Generation { taken: Clock.now(), contents })
 
   ledger.add_generation(number)

@@ -1,3 +1,4 @@
+import ./samples { badge_of }
 import ./sheets { Sheet }
 
 fn original() -> Sheets {
@@ -27,10 +28,10 @@ fn passes_with(changed: Sheet, from: Str, to: Str) -> Bool {
     if sheet == changed { right.text_of(sheet).replace(from, to) } else { right.text_of(sheet) }
   })
 
-  keeps_other_cells(original(), edited, Set.of<Text>(["V1"]))
+  keeps_other_cells(original(), edited, Set.of<Text>(["V1"]), Set())
 }
 
-expect keeps_other_cells(original(), without_ann(), Set.of<Text>(["V1"]))
+expect keeps_other_cells(original(), without_ann(), Set.of<Text>(["V1"]), Set())
 
 test "a change to a cell that isn't parsed is caught" {
   expect not passes_with(:volunteers, "Ben", "Ann")
@@ -50,4 +51,12 @@ test "a row that's lost, moved, doubled or left behind is caught" {
   expect not passes_with(:families, "F4,,,empty\n", "")
   expect not passes_with(:families, "F1,,", "F1,V1,")
   expect not passes_with(:families, "F3", "F2,,,hers\nF3")
+}
+
+test "a withdrawn link has to go, and no other" {
+  unlinked = Sheets { ..original(), former_ids: without_ann().former_ids }
+  (first, second) = (Set.of([badge_of("V2", "2023-01-01")]), Set.of([badge_of("V1", "2023-01-02")]))
+  expect keeps_other_cells(original(), unlinked, Set(), first)
+  expect not keeps_other_cells(original(), original(), Set(), first)
+  expect not keeps_other_cells(original(), unlinked, Set(), each(second, Set<Badge>()))
 }

@@ -595,6 +595,23 @@ test "an old file that's put back reopens the receipt, and isn't restored" with 
   })
 }
 
+test "a link is followed in a generation whose identifiers the ledger never saw" with scenarios {
+  with_demo_vault(() => {
+    write_registry("live", Sheets {
+      ..june_with_ann_as_t2(),
+      former_ids: "volunteer,former_id,issued\nT2,V7,2024-03-01\n",
+    })
+
+    _ = output_of("init other")
+    _ = output_of("backup other live")
+    foreign = read_file_bytes("other/000001.generation") else panic("it was backed up")
+    write_file("vault/000002.generation", foreign)
+
+    _ = output_of(withdraw_ann)
+    expect_only_ann_is_gone()
+  })
+}
+
 test "a discarded generation that's put back during a sweep holds up its receipt" with scenarios {
   with_demo_vault(() => {
     (january, june) = ("vault/000001.generation", "vault/000002.generation")

@@ -1,6 +1,7 @@
 // What the registry held at one moment, and what's left of it when volunteers withdraw. It has only
 // the columns that a withdrawal depends on.
 import ./badge { Badge, History }
+import ./people { People }
 
 pub data FormerId { volunteer: Text, badge: Badge }
 pub data Answer { volunteer: Text, stimulus: Text, color: Text }
@@ -211,16 +212,26 @@ pub spec fn Registry.lists_none_of(self, badges: Set<Badge>) -> Bool {
   every held in badges { not @lists(held) }
 }
 
+pub fn Registry.lists_any_of(self, badges: Set<Badge>) -> Bool {
+  claim result == not @lists_none_of(badges)
+
+  @volunteers.any(volunteer => badges.has(volunteer))
+    or @former_ids.any(former => badges.has(former.badge))
+}
+
 pub spec fn Registry.keeps_rows_of(self, volunteer: Badge, earlier: Registry) -> Bool {
   @volunteers.has(volunteer) and every answer in earlier.answers {
     if answer.volunteer == volunteer.id { @answers.has(answer) }
   }
 }
 
-// Whether the volunteer who has this identifier now has, or once had, one of these badges.
-pub spec fn Registry.has_had_any(self, id: Text, badges: Set<Badge>) -> Bool {
-  @volunteers.any(volunteer => volunteer.id == id and badges.has(volunteer))
-    or @former_ids.any(former => former.volunteer == id and badges.has(former.badge))
+// Rows belong to whoever owns the volunteer's present badge. A link may be wrong, so it counts only
+// if that badge has no known owner, as when a file from another copy of the vault is put back.
+pub spec fn Registry.is_holder(self, volunteer: Badge, badges: Set<Badge>, people: People) -> Bool {
+  badges.has(volunteer)
+    or (not people.owners.has(volunteer) and any former in @former_ids {
+      former.volunteer == volunteer.id and badges.has(former.badge)
+    })
 }
 
 pub fn Registry.histories(self) -> List<History> {
@@ -253,51 +264,62 @@ pub fn Registry.histories(self) -> List<History> {
   @volunteers.map(volunteer => History([volunteer] + (former_badges.get(volunteer.id) else [])))
 }
 
-// Returns the present identifiers of the volunteers who have, or once had, one of these badges.
-pub fn Registry.holders_of(self, badges: Set<Badge>) -> Set<Text> {
+// Returns the present identifiers of the volunteers whose rows belong to these badges' owners.
+pub fn Registry.holders_of(self, badges: Set<Badge>, people: People) -> Set<Text> {
   claim every volunteer in @volunteers {
-    if badges.has(volunteer) { result.has(volunteer.id) }
-  }
-
-  claim every former in @former_ids {
-    if badges.has(former.badge) { result.has(former.volunteer) }
+    if @is_holder(volunteer, badges, people) { result.has(volunteer.id) }
   }
 
   // Having the same identifier isn't enough.
-  claim every id in result { @has_had_any(id, badges) }
-
-  var holders = Set<Text>()
-  for volunteer in @volunteers {
-    if badges.has(volunteer) { holders.add(volunteer.id) }
+  claim every id in result {
+    any volunteer in @volunteers { volunteer.id == id and @is_holder(volunteer, badges, people) }
   }
 
+  var linked = Set<Text>(), holders = Set<Text>()
   for former in @former_ids {
-    if badges.has(former.badge) { holders.add(former.volunteer) }
+    if badges.has(former.badge) { linked.add(former.volunteer) }
+  }
+
+  for volunteer in @volunteers {
+    if badges.has(volunteer) or (linked.has(volunteer.id) and not people.owners.has(volunteer)) {
+      holders.add(volunteer.id)
+    }
   }
 
   holders
 }
 
+// Takes out those who are leaving, and any link to a withdrawn badge that somebody else carries.
+pub fn Registry.after_withdrawal(self, leaving: Set<Text>, withdrawn: Set<Badge>) -> Registry {
+  claim result.mentions_none_of(leaving)
+
+  // Whoever carried such a link loses nothing else.
+  claim result.former_ids == @former_ids
+    .filter(former => not leaving.has(former.volunteer))
+    .filter(former => not withdrawn.has(former.badge))
+  claim result == Registry {
+    ..if leaving.is_empty() { self } else { @without(leaving) },
+    former_ids: result.former_ids,
+  }
+
+  var left = if leaving.is_empty() { copy self } else { @without(leaving) }
+  left.former_ids = left.former_ids.filter(former => not withdrawn.has(former.badge))
+  left
+}
+
 // A withdrawn badge is gone, whether it was somebody's present one or a former one.
-pub proof fn no_withdrawn_badge_remains(registry: Registry, withdrawn: Set<Badge>) {
-  spec left = registry.without(registry.holders_of(withdrawn))
+pub proof fn no_withdrawn_badge_remains(registry: Registry, withdrawn: Set<Badge>, people: People) {
+  spec left = registry.after_withdrawal(registry.holders_of(withdrawn, people), withdrawn)
   claim every volunteer in left.volunteers { not withdrawn.has(volunteer) }
   claim every former in left.former_ids { not withdrawn.has(former.badge) }
 }
 
-// A volunteer who never had a withdrawn badge keeps every answer, even if such a badge has the very
-// same identifier.
-pub proof fn bystander_keeps_answers(registry: Registry, withdrawn: Set<Badge>, id: Text) {
-  require every volunteer in registry.volunteers {
-    if volunteer.id == id { not withdrawn.has(volunteer) }
-  }
+// Everybody else keeps every answer, even if a withdrawn badge has the very same identifier.
+pub proof fn bystanders_keep_rows(registry: Registry, withdrawn: Set<Badge>, people: People) {
+  require have_distinct_ids(registry.volunteers)
 
-  require every former in registry.former_ids {
-    if former.volunteer == id { not withdrawn.has(former.badge) }
-  }
-
-  spec left = registry.without(registry.holders_of(withdrawn))
-  claim every answer in registry.answers {
-    if answer.volunteer == id { left.answers.has(answer) }
+  spec left = registry.after_withdrawal(registry.holders_of(withdrawn, people), withdrawn)
+  claim every volunteer in registry.volunteers {
+    registry.is_holder(volunteer, withdrawn, people) or left.keeps_rows_of(volunteer, registry)
   }
 }

@@ -31,9 +31,15 @@ expect sample().recounted_totals() == sample().totals
 expect sample().histories() == [[badge_at("V2", 2), badge_at("V1", 1)], [badge_at("V1", 3)]]
 
 test "a badge leads to the volunteer who had it, and not to the identifier's next holder" {
-  expect sample().holders_of(Set.of([badge_at("V1", 1)])).keys() == ["V2"]
-  expect sample().holders_of(Set.of([badge_at("V1", 3)])).keys() == ["V1"]
-  expect sample().holders_of(Set.of([badge_at("V1", 2)])).is_empty()
+  expect sample().holders_of(Set.of([badge_at("V1", 1)]), People()).keys() == ["V2"]
+  expect sample().holders_of(Set.of([badge_at("V1", 3)]), People()).keys() == ["V1"]
+  expect sample().holders_of(Set.of([badge_at("V1", 2)]), People()).is_empty()
+}
+
+test "a link isn't followed to a volunteer who's known to be somebody else" {
+  var people = People()
+  people.learn([[badge_at("V2", 2)], [badge_at("V1", 1)]])
+  expect sample().holders_of(Set.of([badge_at("V1", 1)]), people).is_empty()
 }
 
 test "a withdrawal removes rows, blanks references and corrects totals" {

@@ -2,11 +2,16 @@
 import csv
 import ./badge { Badge }
 import ./cell_check
+import ./people { People }
 import ./registry { Measure, Registry }
 import ./sheets { Sheets }
 
 // Files that hold nobody who has withdrawn. Only `scrub` can make one.
-pub type Scrubbed { pub readonly sheets: Sheets, pub readonly removed_count: Size }
+pub type Scrubbed {
+  pub readonly sheets: Sheets,
+  pub readonly removed_count: Size,  // The rows that went from volunteers.csv.
+  pub readonly is_changed: Bool,     // A wrong link can go though no volunteer does.
+}
 
 // Returns what a command adds to its report when it has left somebody out.
 pub fn Scrubbed.remark(self) -> Text {
@@ -15,26 +20,27 @@ pub fn Scrubbed.remark(self) -> Text {
 }
 
 // Fails if the files aren't a valid registry.
-pub fn scrub(take original: Sheets, withdrawn: Set<Badge>) -> Scrubbed {
+pub fn scrub(take original: Sheets, withdrawn: Set<Badge>, people: People) -> Scrubbed {
   claim succeeds == (original.parse() succeeds)
 
   // The files are untouched, or else they read as the registry without those volunteers.
   claim if original.parse() returns stored {
-    holders = stored.holders_of(withdrawn)
+    holders = stored.holders_of(withdrawn, people)
     succeeds
       and result.removed_count == holders.size
-      and if holders.is_empty() {
-        result.sheets == original
+      and result.is_changed == not stored.lists_none_of(withdrawn)
+      and if result.is_changed {
+        result.sheets.parse() == stored.after_withdrawal(holders, withdrawn)
+          and cell_check.keeps_other_cells(original, result.sheets, holders, withdrawn)
       } else {
-        result.sheets.parse() == stored.without(holders)
-          and cell_check.keeps_other_cells(original, result.sheets, holders)
+        result.sheets == original
       }
   }
 
   // No withdrawn badge is left in them, and no row that's left can be a withdrawn volunteer's.
   claim if succeeds { result.sheets.parse().lists_none_of(withdrawn) }
   claim if original.parse() returns stored {
-    succeeds and result.sheets.parse().mentions_none_of(stored.holders_of(withdrawn))
+    succeeds and result.sheets.parse().mentions_none_of(stored.holders_of(withdrawn, people))
   }
 
   // Nobody appears who wasn't there, and nobody else loses an answer.
@@ -45,20 +51,26 @@ pub fn scrub(take original: Sheets, withdrawn: Set<Badge>) -> Scrubbed {
   }
 
   claim if original.parse() returns stored {
-    succeeds and every answer in stored.answers {
-      stored.has_had_any(answer.volunteer, withdrawn) or result.sheets.parse().answers.has(answer)
+    succeeds and every volunteer in stored.volunteers {
+      stored.is_holder(volunteer, withdrawn, people)
+        or result.sheets.parse().keeps_rows_of(volunteer, stored)
     }
   }
 
   was = original.parse()
-  leaving = was.holders_of(withdrawn)
-  if leaving.is_empty() { return Scrubbed { sheets: original, removed_count: 0 } }
+  if not was.lists_any_of(withdrawn) {
+    return Scrubbed { sheets: original, removed_count: 0, is_changed: false }
+  }
 
-  left = was.without(leaving)
-  proof registry.no_withdrawn_badge_remains(was, withdrawn)
+  leaving = was.holders_of(withdrawn, people)
+  left = was.after_withdrawal(leaving, withdrawn)
+  proof registry.no_withdrawn_badge_remains(was, withdrawn, people)
+  proof registry.bystanders_keep_rows(was, withdrawn, people)
   edited = Sheets {
     volunteers: without_rows(original.volunteers, at => leaving.has(was.volunteers[at].id)),
-    former_ids: without_rows(original.former_ids, at => leaving.has(was.former_ids[at].volunteer)),
+    former_ids: without_rows(original.former_ids, at => {
+      leaving.has(was.former_ids[at].volunteer) or withdrawn.has(was.former_ids[at].badge)
+    }),
     answers: without_rows(original.answers, at => leaving.has(was.answers[at].volunteer)),
     families: with_members_blanked(original.families, was, leaving),
     totals: with_totals_corrected(original.totals, was, left),
@@ -67,11 +79,11 @@ pub fn scrub(take original: Sheets, withdrawn: Set<Badge>) -> Scrubbed {
   // The proofs are about `left`, so the text is used only if it says exactly that.
   read_back = edited.parse() catch e { panic("the edited files can't be read: {e}") }
   if read_back != left { panic("the edited files don't match the withdrawal") }
-  if not cell_check.keeps_other_cells(original, edited, leaving) {
+  if not cell_check.keeps_other_cells(original, edited, leaving, withdrawn) {
     panic("the edited files have lost or changed somebody else's cells")
   }
 
-  Scrubbed { sheets: edited, removed_count: leaving.size }
+  Scrubbed { sheets: edited, removed_count: leaving.size, is_changed: true }
 }
 
 fn without_rows(text: Str, is_removed: fn(Int) -> Bool) -> Text {

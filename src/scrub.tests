@@ -1,11 +1,11 @@
 import ./layout { Layout, Row }
 import ./model { Color, Id }
-import ./samples { badge_of, demo }
+import ./samples { badge_of, demo, june_with_links }
 
 fn ann() -> Set<Badge> { Set.of([badge_of("V7", "2024-03-01")]) }
 
 test "Ann is found by her former identifier, and Cleo, who has it now, stays" {
-  scrubbed = scrub(demo("june"), ann())
+  scrubbed = scrub(demo("june"), ann(), People())
   expect scrubbed.removed_count == 1
   expect scrubbed.sheets == Sheets {
     volunteers: "id,issued,name\nV8,2024-04-12,Ben Okafor\nV7,2026-05-20,Cleo Marsh\n",
@@ -23,10 +23,21 @@ test "Ann is found by her former identifier, and Cleo, who has it now, stays" {
   }
 }
 
+test "a known volunteer who carries a withdrawn link loses that row, and nothing else" {
+  var people = People(), original = june_with_links("V7,V7,2024-03-01\r\n\"V7\",T1,2025-01-01\n")
+  original.totals += "answers,A,gold,0\n"
+  people.learn(june_with_links("").parse().histories())
+
+  scrubbed = scrub(original, ann(), people)
+  expect scrubbed.is_changed and scrubbed.removed_count == 0
+  expect scrubbed.sheets
+    == Sheets { ..original, former_ids: "volunteer,former_id,issued\n\"V7\",T1,2025-01-01\n" }
+}
+
 test "a second scrub changes nothing" {
-  once = scrub(demo(each("january", "june")), ann()).sheets
-  twice = scrub(once, ann())
-  expect twice.removed_count == 0 and twice.sheets == once
+  once = scrub(demo(each("january", "june")), ann(), People()).sheets
+  twice = scrub(once, ann(), People())
+  expect twice.removed_count == 0 and not twice.is_changed and twice.sheets == once
 }
 
 test "quotes, blank lines, CR LF, a byte-order mark and look-alike cells are kept" {
@@ -38,7 +49,7 @@ test "quotes, blank lines, CR LF, a byte-order mark and look-alike cells are kep
     totals: "count,measure,stimulus,color\n\"3\",answers,,\n01,answers,V7,\n",
   }
 
-  expect scrub(original, ann()).sheets == Sheets {
+  expect scrub(original, ann(), People()).sheets == Sheets {
     volunteers: "\u{feff}issued,id\r\n\r\n2024-04-12,\"V8\"",
     former_ids: "volunteer,former_id,issued",
     // It had no final line break.
@@ -72,8 +83,8 @@ test "a damaged registry is refused or scrubbed, with no panic" (
     "{text[..at]}{damage.text}{text[if removes { at + 1 } else { at }..]}"
   })
 
-  scrubbed = scrub(edited, ann()) catch _ { return }
-  expect scrubbed.sheets.parse().holders_of(ann()).is_empty()
+  scrubbed = scrub(edited, ann(), People()) catch _ { return }
+  expect scrubbed.sheets.parse().holders_of(ann(), People()).is_empty()
 }
 
 data Study { answers: List<(Id, Color)>, families: List<(Id?, Id?)>, layout: Layout }
@@ -137,9 +148,10 @@ test "every other byte is kept, in one scrub or in two" (
   then: List<Id>,
 ) {
   everybody = first + then
-  expect scrub(study.files(gone: []), former_badges(everybody)).sheets == study.files(everybody)
+  expect scrub(study.files(gone: []), former_badges(everybody), People()).sheets
+    == study.files(everybody)
 
-  halfway = scrub(study.files(gone: []), former_badges(first)).sheets
+  halfway = scrub(study.files(gone: []), former_badges(first), People()).sheets
   expect halfway == study.files(first)
-  expect scrub(halfway, former_badges(everybody)).sheets == study.files(everybody)
+  expect scrub(halfway, former_badges(everybody), People()).sheets == study.files(everybody)
 }

@@ -206,8 +206,9 @@ pub spec fn Vault.is_fit_to_write(self, files: Sheets) -> Bool {
 
 // `contents` came from scrubbing these files of all who have withdrawn, and of nobody else.
 pub spec fn Vault.has_scrubbed(self, files: Sheets, contents: Scrubbed) -> Bool {
-  any scrub.scrub(original, withdrawn) returned scrubbed {
+  any scrub.scrub(original, withdrawn, people) returned scrubbed {
     original == files
+      and identical(people, @ledger.people)
       and scrubbed == contents
       and every held: Badge { withdrawn.has(held) == @ledger.is_withdrawn(held) }
   }
@@ -239,7 +240,7 @@ pub fn Vault.read_generation(self, number: Number) -> Generation {
   }
 
   GenerationFile { taken, sheets } = @read_file(number)
-  Generation { taken, contents: scrub.scrub(sheets, @ledger.withdrawn_badges()) }
+  Generation { taken, contents: scrub.scrub(sheets, @ledger.withdrawn_badges(), @ledger.people) }
 }
 
 // A rename or a removal affects one name. Any other would keep the rows, out of the keeper's sight.

@@ -68,5 +68,5 @@ fn rewrite(store: Vault, number: Number) {
   }
 
   generation = store.read_generation(number)
-  if generation.contents.removed_count > 0 { store.write_generation(number, generation) }
+  if generation.contents.is_changed { store.write_generation(number, generation) }
 }
