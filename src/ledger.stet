@@ -120,6 +120,21 @@ pub fn Ledger.join(edit self, first: Badge, second: Badge) {
   })
 }
 
+// Makes the badge a person of its own.
+pub fn Ledger.separate(edit self, held: Badge) {
+  claim succeeds == ((old @people).owners.has(held) and not (old self).is_withdrawn(held))
+  claim if succeeds { @people.has_separated(old @people, held) }
+  claim if fails { identical(self, old self) }
+  claim @corrects(old self)
+
+  if @has_notice(@owner_of(held)) {
+    advice = "A bystander needs a newly issued identifier, with no link"
+    fail Problem("{held.describe()} has withdrawn, which can't be undone. {advice}")
+  }
+
+  @people.detach(held)
+}
+
 fn Ledger.has_notice(self, person: Person) -> Bool {
   @notices.any(notice => notice.person == person)
 }

@@ -29,7 +29,7 @@ claim never uses files except [
 ]
 
 claim never uses Vault.write_generation except [backup.back_up, withdrawal.rewrite]
-claim never uses Vault.save_correction except [correction.join]
+claim never uses Vault.save_correction except [correction.join, correction.separate]
 
 // Keeps numbered backups of a synesthesia registry, and withdraws volunteers from all of them.
 type Keeper =
@@ -41,6 +41,7 @@ type Keeper =
   | sweep(vault: cli.File)                                          // finish all withdrawals
   | receipt(vault: cli.File, withdrawal: Number?)                   // check one withdrawal, or all
   | discard(vault: cli.File, generation: Number)                    // delete a generation
+  | separate(vault: cli.File, id: Text, issued: Text)               // make an id its own person
   // make two people one
   | join(vault: cli.File, id: Text, issued: Text, other_id: Text, other_issued: Text)
 
@@ -79,6 +80,10 @@ fn run(command: Keeper) -> Outcome {
     command is :join(_, id, issued, other_id, other_issued)
       and badge.parse(id, issued) returns first
       and badge.parse(other_id, other_issued) returns second
+  }
+
+  claim before correction.separate(_, held) {
+    command is :separate(_, id, issued) and badge.parse(id, issued) returns held
   }
 
   // A receipt rests on a fresh survey, of the vault whose notice it's for.
@@ -125,6 +130,11 @@ fn run(command: Keeper) -> Outcome {
       var store = vault.open_to_edit(place.path())
       store.discard(number)
       Console.print("Discarded generation {number}.")
+    }
+    :separate(place, id, issued) => {
+      held = badge.parse(id, issued)
+      var store = vault.open_to_correct(place.path())
+      correction.separate(edit store, held)
     }
     :join(place, id, issued, other_id, other_issued) => {
       (first, second) = (badge.parse(id, issued), badge.parse(other_id, other_issued))

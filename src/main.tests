@@ -856,6 +856,49 @@ test "after a wrong link, Cleo can be separated, and stays when Ann withdraws" w
   })
 }
 
+test "a wrong link holds up Ann's receipt until it's swept, and Cleo loses only that"
+    with scenarios {
+  with_mistaken_vault(wrong_link, () => {
+    _ = output_of(separate_cleo)
+    _ = output_of("{withdraw_ann} --no-sweep")
+    expect progress_of("receipt vault").has("generation 2 is waiting for a sweep")
+    expect output_of("restore vault 2 out") == "Restored generation 2.\n"
+    expect read_registry("out") == june_with_links(missing_link)
+
+    expect verdicts_in(output_of("sweep vault")) == ["Withdrawal 1: FINAL RECEIPT"]
+    expect restored(2) == june_with_links(missing_link)
+  })
+}
+
+test "when the carrier of a wrong link withdraws, Ann keeps everything" with scenarios {
+  with_mistaken_vault(wrong_link, () => {
+    for command in [separate_cleo, join_ann, "withdraw vault V7 2026-05-20"] {
+      _ = output_of(command)
+    }
+
+    expect restored(1) == demo("january")
+    expect restored(2).answers == demo("june").answers.replace("V7,A,red,2026-05-21\n", "")
+  })
+}
+
+test "a separation leaves the others together, and can be repeated" with scenarios {
+  with_mistaken_vault(wrong_link, () => {
+    _ = output_of(join_ann)
+    cleo_line = "One volunteer: V7 issued 2026-05-20.\n"
+    expect output_of(separate_cleo) == cleo_line + ann_line
+    expect output_of(separate_cleo) == cleo_line
+  })
+}
+
+test "a separation can't undo a withdrawal, or take an unknown identifier" with scenarios {
+  with_mistaken_vault(wrong_link, () => {
+    _ = output_of("{withdraw_ann} --no-sweep")
+    expect refusal_of(separate_cleo).starts_with("V7 issued 2026-05-20 has withdrawn")
+    expect refusal_of("separate vault V9 2026-05-20").starts_with("no backup has had V9")
+    expect refusal_of("separate vault V8 March").starts_with("issued has to be like")
+  })
+}
+
 type Step =
   | enroll(Id, Color, Color)
   | renumber(Id, Id)

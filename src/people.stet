@@ -135,6 +135,25 @@ pub fn People.merge(edit self, from: Person, to: Person) {
   for held in @badges_of(Set.of([from])) { @owners[held] = to }
 }
 
+// This badge is a person of its own, and all the others are together or apart as they were.
+pub spec fn People.has_separated(self, earlier: People, held: Badge) -> Bool {
+  every one: Badge, other: Badge {
+    @are_one(one, other) == (earlier.are_one(one, other) and (one == held) == (other == held))
+  }
+}
+
+// Gives the badge to a new person.
+pub fn People.detach(edit self, held: Badge) {
+  claim @next_person == old @next_person + 1
+  claim @owners.get(held) == old @next_person
+  claim every other: Badge {
+    other == held or @owners.get(other) == (old @owners).get(other)
+  }
+
+  @owners[held] = @next_person
+  @next_person += 1
+}
+
 pub fn People.badges_of(self, persons: Set<Person>) -> Set<Badge> {
   claim every held, person in @owners { result.has(held) == persons.has(person) }
   claim every held in result { @owners.has(held) }
