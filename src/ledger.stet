@@ -175,7 +175,9 @@ pub fn Ledger.learn(edit self, volunteers: [History]) {
     }
   }
 
-  @people.learn(volunteers) catch conflict { fail Problem("{conflict}") }
+  @people.learn(volunteers) catch conflict {
+    fail Problem("{conflict}. If the registry is right, correct who is who with join or separate")
+  }
 }
 
 pub fn Ledger.next_generation(self) -> Number {

@@ -44,6 +44,8 @@ test "only an empty folder becomes a vault, and only a vault takes backups" with
   })
 }
 
+const how_to_correct = "If the registry is right, correct who is who with join or separate"
+
 test "a registry that a volunteer couldn't be withdrawn from isn't backed up" with scenarios {
   with_demo_vault(() => {
     write_file("january/consent.pdf", "Ann")
@@ -51,7 +53,7 @@ test "a registry that a volunteer couldn't be withdrawn from isn't backed up" wi
       == "january/consent.pdf isn't one of the registry's five files"
 
     write_file("june/former_ids.csv", "volunteer,former_id,issued\nV8,V7,2024-03-01\n")
-    expect refusal_of("backup vault june").ends_with("which belong to two people")
+    expect refusal_of("backup vault june").ends_with("which belong to two people. {how_to_correct}")
     expect output_of("list vault").lines().size == 2
   })
 }
@@ -190,8 +192,8 @@ test "Ann is followed through generations that are newer than the ledger" with s
 
 test "an older ledger is warned of, until it has caught up" with scenarios {
   with_older_ledger(() => {
-    warning =
-      "keeper: the ledger is older than the backups. Repeat any withdrawal that it has lost\n"
+    warning = "keeper: the ledger is older than the backups. Repeat any withdrawal that it has lost"
+      + ", after any correction\n"
     expect run_command("restore vault 3 out").stderr == warning
     expect read_registry("out") == june_with_ann_as_t2()
     expect run_command("sweep vault").stderr == warning
@@ -238,7 +240,8 @@ test "a generation that contradicts the ledger is left out, and can be discarded
     foreign = read_file_bytes("other/000001.generation") else panic("it was backed up")
     write_file("vault/000003.generation", foreign)
 
-    expect refusal_of("restore vault 3 out").ends_with("which belong to two people")
+    expect refusal_of("restore vault 3 out")
+      .ends_with("which belong to two people. {how_to_correct}")
     expect progress_of(withdraw_ann).last() == "another file may hold their rows: 000003.generation"
     _ = output_of("discard vault 3")
     expect output_of("backup vault january").starts_with("Saved generation 4, without 1")
@@ -823,7 +826,7 @@ test "somebody who was enrolled twice is joined, and a withdrawal removes both" 
     expect output_of("join vault V7 2026-05-20 V8 2024-04-12")
       == "One volunteer: V8 issued 2024-04-12, V7 issued 2026-05-20.\n"
     expect restored(2) == demo("june")
-    expect refusal_of("backup vault june").contains("lead back to one person")
+    expect refusal_of("backup vault june").ends_with("lead back to one person. {how_to_correct}")
 
     _ = output_of("withdraw --no-sweep vault V8 2024-04-12")
     expect output_of("restore vault 2 out")
@@ -896,6 +899,37 @@ test "a separation can't undo a withdrawal, or take an unknown identifier" with 
     expect refusal_of(separate_cleo).starts_with("V7 issued 2026-05-20 has withdrawn")
     expect refusal_of("separate vault V9 2026-05-20").starts_with("no backup has had V9")
     expect refusal_of("separate vault V8 March").starts_with("issued has to be like")
+  })
+}
+
+test "corrections that an older ledger has lost can be given again" with scenarios {
+  scenarios.run(main, autostart: false, () => {
+    _ = output_of("init vault")
+    empty_ledger = read_file_bytes("vault/ledger") else panic("it's a vault")
+    for at, files in [demo("january"), june_with_links(wrong_link), demo("june")] {
+      if at == 2 {
+        for command in [separate_cleo, join_ann] { _ = output_of(command) }
+      }
+
+      write_registry("live", files)
+      _ = output_of("backup vault live")
+    }
+
+    write_file("vault/ledger", empty_ledger)
+    expect run_command("restore vault 3 out").stderr.contains(how_to_correct)
+
+    // A refusal doesn't even save what the ledger has caught up on.
+    expect run_command("separate vault V9 2026-05-20").exit_code == 1
+    expect run_command("join vault V9 2026-05-20 V7 2026-05-20").exit_code == 1
+    expect read_file_bytes("vault/ledger") == empty_ledger
+
+    for command in each([separate_cleo, join_ann], [join_ann, separate_cleo]) {
+      expect run_command(command).exit_code == 0
+    }
+
+    expect restored(2) == june_with_links(wrong_link) and restored(3) == demo("june")
+    expect verdicts_in(output_of(withdraw_ann)) == ["Withdrawal 1: FINAL RECEIPT"]
+    expect_only_ann_is_gone()
   })
 }
 

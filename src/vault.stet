@@ -13,6 +13,9 @@ import ./sheets { Sheets }
 
 const ledger_name = "ledger"
 
+// A withdrawal that came first would follow the wrong links again.
+const lost_changes_advice: LogLine = "Repeat any withdrawal that it has lost, after any correction"
+
 pub type Vault {
   folder: io.Folder,
   _lock: io.Lock,
@@ -136,7 +139,7 @@ fn load(take folder: io.Folder, take lock: io.Lock) -> Vault {
 
   has_unsaved_badges = ledger.people.owners.size > saved.people.owners.size
   if has_unsaved_badges {
-    Log.line("keeper: the ledger is older than the backups. Repeat any withdrawal that it has lost")
+    Log.line("keeper: the ledger is older than the backups. {lost_changes_advice}")
   }
 
   Vault { folder, _lock: lock, ledger, left_out, has_unsaved_badges }
