@@ -933,6 +933,64 @@ test "corrections that an older ledger has lost can be given again" with scenari
   })
 }
 
+test "whatever fails, a correction that's reported survives a power cut" with scenarios {
+  (links, command, anns_identifiers) = each(
+    (missing_link, join_ann, "V7 issued 2024-03-01, S41 issued 2026-02-15"),
+    (wrong_link, separate_cleo, "V7 issued 2024-03-01"),
+  )
+
+  with_mistaken_vault(links, () => {
+    var printed = simulate(() => run_command(command)).stdout
+    if each(false, true) { printed = output_of(command) }
+    scenarios.power_loss()
+
+    expect restored(1) == demo("january") and restored(2) == june_with_links(links)
+    if not printed.is_empty() {
+      expect output_of(withdraw_ann).contains("  volunteer: {anns_identifiers}\n")
+    }
+  })
+}
+
+test "whatever fails in a mistaken backup, its generation outlasts the correction" with scenarios {
+  with_mistaken_vault(missing_link, () => {
+    mistaken = june_with_links("V7,T1,2025-01-01\n")
+    write_registry("live", mistaken)
+    _ = simulate(() => run_command("backup vault live"))
+    scenarios.power_loss()
+    if not is_listed(3) { return }
+
+    _ = output_of("separate vault T1 2025-01-01")
+    expect restored(3) == mistaken
+  })
+}
+
+test "corrections at the same time as other commands lose nothing" with scenarios {
+  with_mistaken_vault(wrong_link, () => {
+    write_registry("january", demo("january"))
+    commands: List<Text> = [
+      separate_cleo,
+      "withdraw vault V8 2024-04-12",
+      join_ann,
+      "backup vault january",
+    ]
+    results = simulate(only: [:slow], () => tasks.map(commands, command => run_command(command)))
+    expect results.all(result => result.exit_code == 0)
+
+    _ = output_of(withdraw_ann)
+    expect restored(2).answers.lines()[1..] == ["V7,A,red,2026-05-21"]
+    expect restored(3).answers.lines().size == 1
+  })
+}
+
+test "a join that races a withdrawal comes before it, or is refused" with scenarios {
+  with_mistaken_vault(missing_link, () => {
+    commands: List<Text> = [join_ann, withdraw_ann]
+    results = simulate(only: [:slow], () => tasks.map(commands, command => run_command(command)))
+    expect results[1].exit_code == 0 and not shows_ann(restored(1))
+    expect results[0].exit_code == if shows_ann(restored(2)) { 1 } else { 0 }
+  })
+}
+
 type Step =
   | enroll(Id, Color, Color)
   | renumber(Id, Id)
@@ -1221,6 +1279,8 @@ test "no command is slow in a vault with thousands of withdrawals" with scenario
       ("restore vault 1 out", 0, 0),
       ("list vault", 0, 0),
       ("discard vault 1", 0, 0),
+      ("join vault S1 2026-01-01 S2 2026-01-01", 0, 0),
+      ("separate vault S9999 2026-01-01", 0, 0),
     )
 
     result = run_command(command)
