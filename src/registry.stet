@@ -275,23 +275,23 @@ pub fn Registry.holders_of(self, badges: Set<Badge>, people: People) -> Set<Text
     any volunteer in @volunteers { volunteer.id == id and @is_holder(volunteer, badges, people) }
   }
 
-  var linked = Set<Text>(), holders = Set<Text>()
-  for former in @former_ids {
-    if badges.has(former.badge) { linked.add(former.volunteer) }
-  }
+  claim if @lists_none_of(badges) { result.is_empty() }
 
-  for volunteer in @volunteers {
-    if badges.has(volunteer) or (linked.has(volunteer.id) and not people.owners.has(volunteer)) {
-      holders.add(volunteer.id)
-    }
-  }
+  links = @former_ids.filter(former => badges.has(former.badge))
+  linked = Set.of(links.map(former => former.volunteer))
+  holders = @volunteers.filter(volunteer => {
+    badges.has(volunteer) or (linked.has(volunteer.id) and not people.owners.has(volunteer))
+  })
 
-  holders
+  Set.of(holders.map(volunteer => volunteer.id))
 }
 
 // Takes out those who are leaving, and any link to a withdrawn badge that somebody else carries.
 pub fn Registry.after_withdrawal(self, leaving: Set<Text>, withdrawn: Set<Badge>) -> Registry {
   claim result.mentions_none_of(leaving)
+  claim every held: Badge {
+    if result.lists(held) { @lists(held) }
+  }
 
   // Whoever carried such a link loses nothing else.
   claim result.former_ids == @former_ids
@@ -312,6 +312,7 @@ pub proof fn no_withdrawn_badge_remains(registry: Registry, withdrawn: Set<Badge
   spec left = registry.after_withdrawal(registry.holders_of(withdrawn, people), withdrawn)
   claim every volunteer in left.volunteers { not withdrawn.has(volunteer) }
   claim every former in left.former_ids { not withdrawn.has(former.badge) }
+  claim left.lists_none_of(withdrawn)
 }
 
 // Everybody else keeps every answer, even if a withdrawn badge has the very same identifier.

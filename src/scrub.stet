@@ -58,11 +58,11 @@ pub fn scrub(take original: Sheets, withdrawn: Set<Badge>, people: People) -> Sc
   }
 
   was = original.parse()
+  leaving = was.holders_of(withdrawn, people)
   if not was.lists_any_of(withdrawn) {
     return Scrubbed { sheets: original, removed_count: 0, is_changed: false }
   }
 
-  leaving = was.holders_of(withdrawn, people)
   left = was.after_withdrawal(leaving, withdrawn)
   proof registry.no_withdrawn_badge_remains(was, withdrawn, people)
   proof registry.bystanders_keep_rows(was, withdrawn, people)

@@ -82,6 +82,8 @@ pub fn open_to_edit(path: Path) -> Vault {
 
 // Like `open_to_edit`, but it saves nothing, so a correction that's refused changes nothing.
 pub fn open_to_correct(path: Path) -> Vault {
+  claim never uses files except [files.read, io.Folder.open_to_edit, io.Folder.lock]
+
   folder = io.Folder.open_to_edit(path)
   lock = folder.lock()
   load(folder, lock)
