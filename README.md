@@ -36,9 +36,11 @@ Withdrawal 1: FINAL RECEIPT
 | `list VAULT` | Shows each generation, and verifies its checksum. |
 | `restore VAULT GENERATION FOLDER` | Writes a generation into a new folder, without anybody who has withdrawn. |
 | `withdraw VAULT ID ISSUED` | Saves a notice, prints that it's acknowledged, and then sweeps, unless you add `--no-sweep`. Any identifier that a backup has shown for the volunteer will do. |
-| `sweep VAULT` | Removes leftover temporary files, rewrites the affected generations and prints the receipts. Run it again after a crash or a failed write. |
+| `sweep VAULT` | Removes its own leftover temporary files, rewrites the affected generations and prints the receipts. Run it again after a crash or a failed write. |
 | `receipt VAULT [WITHDRAWAL]` | Rereads the vault, and lists the generations that are finished, are waiting, or couldn't be written or read. |
 | `discard VAULT GENERATION` | Deletes a generation, such as a damaged one that holds up a receipt. |
+| `join VAULT ID ISSUED ID ISSUED` | Makes the two identifiers' owners one person. If one has withdrawn, withdraw the other first. |
+| `separate VAULT ID ISSUED` | Makes that one identifier a person of its own, unless its owner has withdrawn. The others stay together. |
 
 The exit code is 0 for success, 1 for a failure, 2 for a wrong command line, and 3 if any receipt
 that's printed isn't final yet. `withdraw` prints only its own volunteer's.
@@ -49,7 +51,7 @@ A registry is a folder with exactly these five UTF-8 CSV files, each with a head
 | File | Columns | What a withdrawal does |
 |-|-|-|
 | volunteers.csv | `id`, `issued`, and any others | Removes their row. |
-| former_ids.csv | `volunteer`, `former_id`, `issued`, and any others | Removes their rows. |
+| former_ids.csv | `volunteer`, `former_id`, `issued`, and any others | Removes their rows, and any link to them that somebody else carries. |
 | answers.csv | `volunteer`, `stimulus`, `color`, and any others | Removes their rows. |
 | families.csv | `family`, and any that begin with `note`. Every other column holds an id or is blank. | Blanks their id, and removes a record that names nobody else. |
 | totals.csv | `measure` (`volunteers`, `families` or `answers`), `stimulus`, `color`, `count`. A blank stimulus or color means any. | Recounts, and removes each row for a stimulus or color whose count is then 0. |
@@ -60,7 +62,22 @@ folder.
 `issued` is when that identifier was given to that volunteer: a date, or an RFC 3339 time if
 identifiers can be recycled within a day. That's how Ann's V7 is told from Cleo's. After a change of
 identifier, former_ids.csv has to list one that the vault already knows, in the next backup at
-least. Otherwise they count as two people from then on, and withdrawing one leaves the other.
+least. Otherwise they count as two people until they're joined, and withdrawing one leaves the other.
+
+## Correcting who is who
+Suppose that June was backed up with Ann's link on Cleo. The keeper then takes Cleo for Ann, and
+S41 for a newcomer, and refuses the true registry. Correct both before anybody withdraws:
+
+```text
+$ out/keeper separate $work/vault V7 2026-05-20
+One volunteer: V7 issued 2026-05-20.
+One volunteer: V7 issued 2024-03-01.
+$ out/keeper join $work/vault S41 2026-02-15 V7 2024-03-01
+One volunteer: V7 issued 2024-03-01, S41 issued 2026-02-15.
+```
+
+Later backups and withdrawals go by the correction. The stored generation keeps its wrong link until
+Ann or Cleo withdraws.
 
 ## Limits
 - The export has to be finished before a backup starts. If it's halfway through swapping
@@ -68,18 +85,21 @@ least. Otherwise they count as two people from then on, and withdrawing one leav
 - A receipt covers only the identifiers that it lists, and no restored folder or free text. A note
   that mentions the volunteer in somebody else's row is kept as it is.
 - An older ledger, put back, loses later withdrawals and corrections, which have to be given again.
+  Give the corrections first, and check the lines that they print: an identifier that was issued
+  since may need correcting too.
 - A bystander who was taken for somebody who has withdrawn needs a newly issued identifier with no
   link.
 
 ## What's proved, and what isn't
-The proofs take the registry's word for who is who. They can't show that its links and times of
-issue are true, or that its five files were exported at the same moment.
+The proofs take the word of the registry, and of your corrections, for who is who. They can't show
+that either is true, or that the registry's five files were exported at the same moment.
 
 **Proved,** of the rows once they're read. Turning CSV text into rows is only tested.
 - A registry is accepted only if each row leads to one volunteer and each total is right.
-- Removing a volunteer leaves no row or family reference of theirs, whether they're found by their
-  present identifier or a former one.
-- Everybody else keeps their answers, in order, even with a recycled identifier.
+- Removing a volunteer leaves no row or family reference of theirs, and no link to any identifier of
+  theirs. Rows go by the volunteer's present identifier, or by a former one if the ledger has never
+  seen the present one.
+- Everybody else keeps their answers, in order, even with a recycled identifier or a wrong link.
 - A family record that named only the departed goes. Each other one stays, once and in order, with
   everybody else in their place.
 - The totals that remain are right and in order, none that still counts something is dropped, and
@@ -87,10 +107,15 @@ issue are true, or that its five files were exported at the same moment.
 
 **Proved,** of the ledger. That the next command reads back what was saved is only tested.
 - All the identifiers that a backup gives for one volunteer lead to one person, and two volunteers
-  in it never do. A notice covers that person's identifiers, including later ones, and nobody
-  else's. A notice is only ever given for the volunteer named on the command line.
-- No save of an open vault's ledger forgets or renumbers a notice, or forgets whose an identifier
-  is.
+  in it don't, until they're corrected. A notice covers that person's identifiers, including later
+  ones, and nobody else's. A notice is only ever given for the volunteer named on the command line.
+- No save of an open vault's ledger forgets an identifier, or forgets or renumbers a notice. Only
+  `join` and `separate` change whose an identifier is.
+- A correction leaves exactly the same identifiers withdrawn, and each notice covering all that it
+  did. It joins or separates just those named on the command line, and everybody else stays together
+  or apart as they were.
+- A correction is reported only after its save has succeeded. The lines that it prints, and that a
+  refused one leaves the vault's files alone, are only tested.
 - A withdrawal is acknowledged only after the save of a ledger with its notice has succeeded.
 - A backup saves its volunteers' identifiers before it writes their generation, and gives that a
   higher number than any that the vault knew of.
@@ -116,10 +141,12 @@ or unfinished files can change the disk. Encoding a generation's file, and what 
 it, are only tested.
 
 **Only tested:** that valid input is accepted, that quotes and line endings are kept byte for byte,
-that a sweep finishes the job, and the reading of the command line. The whole program is compared
-with a plain model over generated histories of backups, renumberings, restores, withdrawals, sweeps
-and discards, with the receipts checked after each step. All behavior under kills, power cuts,
-failing disks, links and simultaneous commands is only tested too.
+that a sweep finishes the job, which names it takes for its own temporary files, and the reading of
+the command line. The whole program is compared with a plain model over generated histories of
+backups, renumberings, restores, withdrawals, sweeps and discards, with the receipts checked after
+each step. A second model does the same for missing and wrong links and their corrections. All
+behavior under kills, power cuts, failing disks, links and simultaneous commands is only tested too.
 
 With 10,000 volunteers and a million answers in each of 37 generations, a withdrawal took about 70
-seconds and 340 MB, and a backup or a restore under 2 seconds. NOTES.md has the rest of the rules.
+seconds and 340 MB, and a backup or a restore under 2 seconds. A correction among 400,000
+identifiers took 0.2 seconds. NOTES.md has the rest of the rules.
