@@ -62,7 +62,7 @@ folder.
 `issued` is when that identifier was given to that volunteer: a date, or an RFC 3339 time if
 identifiers can be recycled within a day. That's how Ann's V7 is told from Cleo's. After a change of
 identifier, former_ids.csv has to list one that the vault already knows, in the next backup at
-least. Otherwise they count as two people until they're joined, and withdrawing one leaves the other.
+least. Otherwise they're two people until they're joined, and withdrawing one leaves the other.
 
 ## Correcting who is who
 Suppose that June was backed up with Ann's link on Cleo. The keeper then takes Cleo for Ann, and
