@@ -1,13 +1,20 @@
 # Notes
 
 ## Open questions about the spec
-None.
+1. After an older ledger is put back, does a withdrawal or a correction that's given again count as
+   one that the vault knows of? It does, if the same identifiers end up withdrawn or together. The
+   mirror is then updated, and takes the vault's numbers and times for its notices.
+2. Has the old vault "saved" the notices that a promoted mirror got from it? It has, so repeating
+   such a withdrawal is acknowledged, though its receipt stays unfinished. If `promote` can read the
+   old vault's ledger and a notice has gone from it, that one isn't acknowledged.
 
 ## Rules that must always hold
 1. Once my withdrawal is acknowledged, no restore brings my records back, under any identifier that
    I've had, even if the job was cut short or the registry is backed up again with me still in it.
+   That goes for the vault and every mirror, even if the vault is lost the next moment.
 2. When somebody else withdraws, I keep all my answers, even if I have their old identifier.
-3. I get a final receipt only when no backup or temporary file of the keeper's holds my rows.
+3. I get a final receipt only when no backup or temporary file of the keeper's holds my rows, in
+   the vault or in any mirror that hasn't been forgotten.
 4. Every restored total is right for the rows beside it, and no family record points at somebody
    who has gone.
 5. A crash, a full disk or two commands at once never cost us a backup, an acknowledged notice or a
@@ -17,6 +24,8 @@ None.
 7. After any corrections, my withdrawal removes my rows under every identifier that's now mine, and
    nobody else's answers.
 8. I get a final receipt only when no generation lists any of those identifiers as issued to me.
+9. An update of a mirror, even a killed one, never costs either side a notice, a correction or a
+   sound generation that wasn't discarded. It copies no withdrawn row.
 
 ## Other rules that a user would notice
 ### Who is who
@@ -54,16 +63,17 @@ None.
 ### The vault
 - A backup is refused if a row refers to an unknown volunteer, a total is wrong, or the files change
   while they're read.
-- A generation that's damaged or missing holds up every final receipt until it's put back or
-  discarded.
-- A sweep deletes only the temporary files of a ledger or a generation. Any other file stays, and
-  holds up every final receipt. `init` refuses a folder that has one.
+- A generation that's damaged or missing holds up every final receipt until it's put back, mended
+  or discarded.
+- A sweep deletes only the temporary files of a ledger, a roster or a generation. Any other file
+  stays, and holds up every final receipt. `init` refuses a folder that has one.
 - A generation that has a second hard link, or is a symbolic link, isn't rewritten or discarded,
   since its rows would live on under the other name.
 - A receipt is about the moment of its check. Putting an old generation's file back reopens it.
   One that appears while a command is running is listed as another file, until the next command.
-- Notices and corrections are kept only in the vault's `ledger` file. Nothing is restored if that's
-  missing or damaged. An older copy also loses any link that only a lost generation had.
+- Notices and corrections are kept only in the `ledger` file of the vault or a mirror. Nothing is
+  restored from one whose ledger is missing or damaged. An older copy also loses any link that only
+  a lost generation had.
 - A generation that the ledger doesn't list joins it once its identifiers are learned, with a
   warning if any are new. If it can't be read or contradicts the ledger, new backups are refused,
   and so are restores of it and of the unlisted generations after it. That lasts until it's put back
@@ -75,3 +85,27 @@ None.
   acknowledged only after any restore that's under way has ended.
 - The number of a discarded generation isn't used again.
 - Everything that the keeper creates is private to its user.
+
+### Mirrors
+- Mirrors are listed in `mirrors.roster`, so an older ledger, put back, loses none of them. If that
+  file is missing or damaged, only `list` and `restore` work in its folder.
+- A mirror's path has its symbolic links resolved. Another mirror or a vault at that path isn't the
+  mirror, which is away. So is one whose own ledger or roster can't be read.
+- A mirror also counts as away if it knows of an identifier or a mirror that the vault doesn't, and
+  for an old vault, once the promoted one has reached it.
+- A generation is known by its number and the time that it was taken. A mirror loses one only if the
+  vault has a record of discarding it.
+- `withdraw --no-sweep` brings a mirror the notices and corrections, but no generations or discards.
+  `backup`, `discard`, `join`, `separate`, `forget` and `promote` change no other copy.
+- `mirror` tells the other mirrors that aren't away about each other, in case one is promoted. It
+  doesn't sweep the vault.
+- `mirror` also exits 1 if a generation can't be copied, rewritten or discarded there. A sweep
+  reports that on standard error, as it does a mirror that knows more than the vault, and its exit
+  code still goes by the receipts.
+- Somebody who has two notices, after a join, is acknowledged or finished on a mirror only when both
+  are.
+- A restore into a mirror, or to the path of one that's away, is refused.
+- `list`, `restore` and `promote` work on a mirror wherever it's mounted. A promoted mirror's number
+  has no line in receipts.
+- `forget` can be repeated. It's also refused if the path can't be read, or has a ledger or a
+  generation that may be that copy's. A forgotten mirror that turns up again is refused.
