@@ -47,9 +47,10 @@ pub fn back_up(edit store: Vault, source: Path) {
 
   number = ledger.next_generation()
   contents = scrub.scrub(original, ledger.withdrawn_badges(), ledger.people)
-  store.write_generation(number, Generation { taken: Clock.now(), contents })
+  taken = Clock.now()
+  store.write_generation(number, Generation { taken, contents })
 
-  ledger.add_generation(number)
+  ledger.add_generation(number, taken)
   store.save_ledger(ledger) catch e {
     fail Problem("generation {number} was saved, but the ledger wasn't: {e}")
   }

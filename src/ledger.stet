@@ -1,7 +1,7 @@
 // All that a vault knows apart from the backups themselves. It holds no names and no answers.
 import bytes { Bytes }
 import ./badge { Badge, History }
-import ./people { People, Person }
+import ./people { Move, People, Person }
 import ./problem { Problem }
 
 // Generations and notices are numbered from 1.
@@ -18,6 +18,11 @@ pub type Ledger {
   pub readonly generations: List<Number> = [],  // In order, so that a missing one is noticed.
   pub readonly write_failures: WriteFailures = Map(),
   pub readonly highest_generation: Int = 0,
+
+  // These tell a copy that's behind from one that knows more. The first builds didn't record them.
+  pub readonly corrections: List<Move> = [],
+  pub readonly taken: Map<Number, Moment> = Map(),  // A lost generation's number may be used again.
+  pub readonly discarded: Set<Number> = Set(),
 }
   claim every notice in @notices { notice.person < @people.next_person }
 
@@ -114,6 +119,7 @@ pub fn Ledger.join(edit self, first: Badge, second: Badge) {
     fail Problem("{gone.describe()} has withdrawn, so withdraw {staying.describe()} first")
   }
 
+  @corrections.push(Move { badges: @people.badges_of(Set.of([merged])).keys(), from: merged })
   @people.merge(merged, kept)
   @notices = @notices.map(notice => {
     if notice.person == merged { Notice { ..notice, person: kept } } else { notice }
@@ -127,11 +133,13 @@ pub fn Ledger.separate(edit self, held: Badge) {
   claim if fails { identical(self, old self) }
   claim @corrects(old self)
 
-  if @has_notice(@owner_of(held)) {
+  owner = @owner_of(held)
+  if @has_notice(owner) {
     advice = "A bystander needs a newly issued identifier, with no link"
     fail Problem("{held.describe()} has withdrawn, which can't be undone. {advice}")
   }
 
+  @corrections.push(Move { badges: [held], from: owner })
   @people.detach(held)
 }
 
@@ -189,8 +197,10 @@ pub fn Ledger.reserve_generation(edit self, number: Number) {
   @highest_generation = max(@highest_generation, number)
 }
 
-pub fn Ledger.add_generation(edit self, number: Number) {
+pub fn Ledger.add_generation(edit self, number: Number, taken: Moment) {
   @reserve_generation(number)
+  if not @taken.has(number) { @taken[number] = taken }
+  _ = @discarded.swap_remove(number)
   @generations.push_unique(number)
   @generations.sort()
 }
@@ -198,6 +208,35 @@ pub fn Ledger.add_generation(edit self, number: Number) {
 // The number is never used again.
 pub fn Ledger.remove_generation(edit self, number: Number) {
   @generations.retain(listed => listed != number)
+  @discarded.add(number)
 }
 
 pub fn Ledger.note_sweep(edit self, take failures: WriteFailures) { @write_failures = failures }
+
+// What one ledger has and another lacks.
+pub table News | description: Str {
+  notice       | "a notice"
+  identifier   | "an identifier"
+  correction   | "a correction"
+}
+
+// Returns what `other` would lose, about who is who and who has withdrawn, if this one replaced it.
+pub fn Ledger.news_in(self, other: Ledger) -> News? {
+  if not @withdrawn_badges().has_all(other.withdrawn_badges()) { return :notice }
+  if not other.people.owners.all((held, _) => @people.owners.has(held)) { return :identifier }
+  if not @knows_corrections_of(other) { return :correction }
+  none
+}
+
+// It agrees with `other` on who is who, or it did when it had had as many corrections.
+fn Ledger.knows_corrections_of(self, other: Ledger) -> Bool {
+  count = other.corrections.size
+  other.people.agree_with(@people.owners)
+    or (count < @corrections.size
+      and other.people.agree_with(@people.owners_before(@corrections[count..])))
+}
+
+// Whether the number stands for one backup in both, as far as they have recorded.
+pub fn Ledger.means_same_generation(self, other: Ledger, number: Number) -> Bool {
+  not @taken.has(number) or not other.taken.has(number) or @taken[number] == other.taken[number]
+}

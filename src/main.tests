@@ -1263,7 +1263,7 @@ fn make_crowded_vault() {
     _ = ledger.withdraw(samples.badge_of("V{at}", "2024-01-01"), Clock.now())
   }
 
-  ledger.add_generation(1)
+  ledger.add_generation(1, Clock.now())
   write_file("vault/ledger", checksummed.wrap(bytes.encode(ledger)))
 }
 

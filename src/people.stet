@@ -154,6 +154,31 @@ pub fn People.detach(edit self, held: Badge) {
   @next_person += 1
 }
 
+// The badges that a correction gave to somebody else, and whose they had been.
+pub data Move { badges: List<Badge>, from: Person }
+
+// Returns whose each badge was before these moves. One that was learned since keeps its owner.
+pub fn People.owners_before(self, moves: [Move]) -> Map<Badge, Person> {
+  var owners = copy @owners
+  for move in reverse moves {
+    for held in move.badges { owners[held] = move.from }
+  }
+
+  owners
+}
+
+// Whether `owners` has these people's badges together and apart as they do, under any numbers.
+pub fn People.agree_with(self, owners: Map<Badge, Person>) -> Bool {
+  var theirs = Map<Person, Person>(), ours = Map<Person, Person>()
+  for held, person in @owners {
+    other = owners.get(held) else return false
+    if theirs.get_or_insert(person, other) != other { return false }
+    if ours.get_or_insert(other, person) != person { return false }
+  }
+
+  true
+}
+
 pub fn People.badges_of(self, persons: Set<Person>) -> Set<Badge> {
   claim every held, person in @owners { result.has(held) == persons.has(person) }
   claim every held in result { @owners.has(held) }

@@ -106,7 +106,7 @@ fn load(take folder: io.Folder, take lock: io.Lock) -> Vault {
   }
 
   // A generation isn't listed until everybody in it can be withdrawn.
-  claim before Ledger.add_generation(target, number) {
+  claim before Ledger.add_generation(target, number, _) {
     any io.Folder.read(_, name, _) returned stored {
       name == file_name(number)
         and decode<GenerationFile>(stored) is some(found)
@@ -150,8 +150,9 @@ fn load(take folder: io.Folder, take lock: io.Lock) -> Vault {
 // Returns the ledger with this generation listed, and the identifiers in it learned.
 fn with_generation(ledger: Ledger, folder: io.Folder, number: Number) -> Ledger {
   var joined = copy ledger
-  joined.learn(decode_generation(folder, number).sheets.parse().histories())
-  joined.add_generation(number)
+  file = decode_generation(folder, number)
+  joined.learn(file.sheets.parse().histories())
+  joined.add_generation(number, file.taken)
   joined
 }
 
