@@ -1,0 +1,58 @@
+// Says which copy a folder is, and lists the mirrors. It's saved apart from the ledger, since an
+// older ledger that's put back would otherwise forget a mirror that holds somebody's rows.
+import bytes { Bytes }
+import ./ledger { Number }
+import ./place { Place }
+
+// Random bytes that tell one copy from any other that may turn up at its path.
+pub type Tag = List<u8>
+
+pub fn new_tag() -> Tag { Random.bytes(16) }
+
+pub data Home { tag: Tag, place: Place }
+
+pub data Entry { home: Home }
+
+pub type Roster {
+  pub readonly tag: Tag,
+  pub readonly vault: Home? = none,        // Whose mirror this is. It's none in a vault.
+  pub readonly entries: List<Entry> = [],  // Mirror 1 is the first.
+}
+  // A mirror's number is never used again.
+  claim every method {
+    (old @entries).map(entry => entry.home).is_prefix_of(@entries.map(entry => entry.home))
+  }
+
+pub Roster is Bytes { is_saved = true }
+
+pub fn Roster.new(take tag: Tag) -> Roster { Roster { tag } }
+
+pub fn Roster.is_mirror(self) -> Bool { @vault is not none }
+
+pub fn Roster.add(edit self, take home: Home) -> Number {
+  @entries.push(Entry { home })
+  @entries.size
+}
+
+// The numbers of the mirrors that a withdrawal has to reach.
+pub fn Roster.numbers(self) -> List<Number> { List.filled_by(@entries.size, at => Number(at + 1)) }
+
+pub fn Roster.entry(self, number: Number) -> read Entry { @entries[number - 1] }
+
+// Returns the roster that the mirror with this tag should have.
+pub fn Roster.for_mirror(self, tag: Tag, vault_place: Place) -> Roster {
+  Roster { tag, vault: Home { tag: @tag, place: vault_place }, entries: @entries }
+}
+
+fn Roster.has_heard_of(self, tag: Tag) -> Bool { @entries.any(entry => entry.home.tag == tag) }
+
+pub fn Roster.knows_mirrors_of(self, other: Roster) -> Bool {
+  other.entries.all(entry => @has_heard_of(entry.home.tag))
+}
+
+// Whether `found` is a mirror that this vault made at that place, and doesn't list.
+pub fn Roster.has_left_unlisted(self, found: Roster, place: Place) -> Bool {
+  found.vault?.tag == @tag
+    and not @has_heard_of(found.tag)
+    and found.entries.any(entry => entry.home == Home { tag: found.tag, place })
+}
