@@ -23,6 +23,8 @@ pub type Ledger {
   pub readonly corrections: List<Move> = [],
   pub readonly taken: Map<Number, Moment> = Map(),  // A lost generation's number may be used again.
   pub readonly discarded: Set<Number> = Set(),
+
+  pub readonly has_roster: Bool = false,  // So that a missing one is noticed.
 }
   claim every notice in @notices { notice.person < @people.next_person }
 
@@ -212,6 +214,23 @@ pub fn Ledger.remove_generation(edit self, number: Number) {
 }
 
 pub fn Ledger.note_sweep(edit self, take failures: WriteFailures) { @write_failures = failures }
+
+pub fn Ledger.note_roster(edit self) { @has_roster = true }
+
+// Returns what a mirror's ledger becomes. It goes on listing just the generations that it has.
+pub fn Ledger.for_mirror(self, earlier: Ledger) -> Ledger {
+  var taken = copy earlier.taken
+  for number, time in @taken { taken[number] = time }
+
+  Ledger {
+    ..self,
+    generations: earlier.generations,
+    write_failures: earlier.write_failures,
+    highest_generation: max(@highest_generation, earlier.highest_generation),
+    taken,
+    discarded: @discarded.difference(Set.of(earlier.generations)),
+  }
+}
 
 // What one ledger has and another lacks.
 pub table News | description: Str {

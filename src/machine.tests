@@ -71,6 +71,42 @@ pub fn remove_tree(folder: Str) {
   scenarios.main_host().run_function(() => io.remove_tree("./{folder}") catch e { panic("{e}") })
 }
 
+// As when a disk is taken away, or brought back.
+pub fn move_folder(from: Str, to: Str) {
+  scenarios.main_host().run_function(() => io.rename("./{from}", "./{to}") catch e { panic("{e}") })
+}
+
+pub fn make_folder(name: Str) {
+  scenarios.main_host().run_function(() => io.make_folders("./{name}") catch e { panic("{e}") })
+}
+
+// Every file whose path begins like this, with its contents.
+pub fn files_in(prefix: Str) -> Map<Text, List<u8>> {
+  var files = scenarios.main_host().edit_disk(disk => copy disk.files)
+  files.retain((path, _) => path.starts_with(prefix))
+  files
+}
+
+// Like `refusal_of`, and no file may change.
+pub fn clean_refusal_of(arguments: Str) -> Text {
+  earlier = files_in("")
+  message = refusal_of(arguments)
+  expect not earlier.is_empty() and files_in("") == earlier
+  message
+}
+
+pub fn bytes_of(path: Str) -> List<u8> {
+  scenarios.read_file_bytes(path) else panic("{path} is missing")
+}
+
+// Restores a generation from a vault or a mirror, and leaves no folder behind.
+pub fn restored_from(folder: Str, number: Int) -> Sheets {
+  _ = output_of("restore {folder} {number} scratch")
+  files = read_registry("scratch")
+  remove_tree("scratch")
+  files
+}
+
 pub fn make_hard_link(existing: Path, new: Path) {
   scenarios.main_host().run_function(() => {
     file_details.make_hard_link(existing, new) catch e { panic("{e}") }

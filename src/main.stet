@@ -6,6 +6,7 @@ import ./backup
 import ./badge { Badge }
 import ./correction
 import ./ledger { Ledger, Number }
+import ./mirrors
 import ./problem { Problem }
 import ./receipt { Survey }
 import ./restore
@@ -17,18 +18,27 @@ claim never uses files except [
   files.read,
   io.Folder.sync,
   vault.create,
+  vault.open_copy,
   vault.open_to_correct,
   vault.open_to_edit,
   vault.open_to_read,
   Vault.save_ledger,
   Vault.save_correction,
+  Vault.follow,
+  Vault.save_roster,
+  Vault.create_mirror,
   Vault.write_generation,
   Vault.discard,
   Vault.remove_temporary_files,
   restore.restore,
 ]
 
-claim never uses Vault.write_generation except [backup.back_up, withdrawal.rewrite]
+claim never uses Vault.write_generation except [
+  backup.back_up,
+  withdrawal.rewrite,
+  Vault.copy_generation,
+]
+
 claim never uses Vault.save_correction except [correction.join, correction.separate]
 
 // Keeps numbered backups of a synesthesia registry, and withdraws volunteers from all of them.
@@ -42,6 +52,7 @@ type Keeper =
   | receipt(vault: cli.File, withdrawal: Number?)                   // check one withdrawal, or all
   | discard(vault: cli.File, generation: Number)                    // delete a generation
   | separate(vault: cli.File, id: Text, issued: Text)               // make an id its own person
+  | mirror(vault: cli.File, folder: cli.File)                       // make or update a mirror
   // make two people one
   | join(vault: cli.File, id: Text, issued: Text, other_id: Text, other_issued: Text)
 
@@ -109,6 +120,7 @@ fn run(command: Keeper) -> Outcome {
     :restore(place, number, folder) => {
       store = vault.open_to_read(place.path())
       if io.is_within(folder.path(), place.path()) { fail Problem("can't restore into the vault") }
+      if not store.roster.entries.is_empty() { mirrors.check_outside(store, folder.path()) }
       restore.restore(store, number, folder.path())
     }
     :withdraw(place, id, issued, options) => {
@@ -124,6 +136,7 @@ fn run(command: Keeper) -> Outcome {
     }
     :receipt(place, number) => {
       store = vault.open_to_read(place.path())
+      store.check_is_vault()
       return print_receipts(store.ledger, store.survey(), number)
     }
     :discard(place, number) => {
@@ -140,6 +153,10 @@ fn run(command: Keeper) -> Outcome {
       (first, second) = (badge.parse(id, issued), badge.parse(other_id, other_issued))
       var store = vault.open_to_correct(place.path())
       correction.join(edit store, first, second)
+    }
+    :mirror(place, folder) => {
+      var store = vault.open_to_correct(place.path())
+      mirrors.mirror_to(edit store, folder.path())
     }
   }
 
@@ -176,7 +193,7 @@ fn print_receipts(ledger: Ledger, survey: Survey, only: Number?) -> Outcome {
 
 fn list_generations(store: Vault) -> Outcome {
   var outcome = Outcome.done
-  for number in (store.ledger.generations + store.left_out.keys()).sorted() {
+  for number in store.numbers() {
     summary = "taken {store.time_taken(number)}" catch e {
       outcome = :failed
       "can't be read: {e}"

@@ -9,7 +9,7 @@ import ./problem { Problem }
 pub type Finding = holds(Set<Badge>) | unreadable(Text)
 pub data Inspection { generation: Number, finding: Finding }
 
-// `other_files` has every name in the vault that isn't the ledger or an inspected generation.
+// `other_files` has every name in the folder but the ledger, the roster and those generations.
 pub data Survey { time: Moment, inspections: List<Inspection>, other_files: List<Text> }
 
 type Status = finished | waiting | unwritable(Text) | unreadable(Text)

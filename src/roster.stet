@@ -54,5 +54,5 @@ pub fn Roster.knows_mirrors_of(self, other: Roster) -> Bool {
 pub fn Roster.has_left_unlisted(self, found: Roster, place: Place) -> Bool {
   found.vault?.tag == @tag
     and not @has_heard_of(found.tag)
-    and found.entries.any(entry => entry.home == Home { tag: found.tag, place })
+    and found.entries.any(entry => entry.home.tag == found.tag and entry.home.place == place)
 }

@@ -1,17 +1,22 @@
 // The folder that holds the ledger and a file for each generation. A file is only ever replaced
 // whole, by a synced rename, and each command holds a lock on the folder from start to end.
+//
+// A mirror is such a folder too. It has a roster that says so, as does a vault that has mirrors.
 import bytes { Bytes }
 import file_details
 import io
 import ./badge { Badge }
 import ./checksummed
 import ./ledger { Ledger, Number }
+import ./place { Place }
 import ./problem { Problem }
 import ./receipt { Finding, Inspection, Survey }
+import ./roster { Roster, Tag }
 import ./scrub { Scrubbed }
 import ./sheets { Sheets }
 
 const ledger_name = "ledger"
+const roster_name = "mirrors.roster"
 
 // A withdrawal that came first would follow the wrong links again.
 const lost_changes_advice: LogLine = "Repeat any withdrawal that it has lost, after any correction"
@@ -19,9 +24,13 @@ const lost_changes_advice: LogLine = "Repeat any withdrawal that it has lost, af
 pub type Vault {
   folder: io.Folder,
   _lock: io.Lock,
+  pub readonly path: Path,
+  pub readonly roster: Roster,
+  roster_problem: Text?,  // A restore needs no roster, so a lost one doesn't keep the folder shut.
   pub readonly ledger: Ledger,
   pub readonly left_out: Map<Number, Text>,  // Generations that couldn't join the ledger, and why.
   has_unsaved_badges: Bool,
+  has_unsaved_generations: Bool,
 }
 
 pub data Generation { taken: Moment, contents: Scrubbed }
@@ -52,11 +61,11 @@ fn target_of_save(name: Str) -> Str? {
   }
 }
 
-// Whether a killed save of the ledger or a generation could have left it. Other programs' saves
+// Whether a killed save of one of the keeper's files could have left it. Other programs' saves
 // leave such files too, so the form of the name isn't enough.
 fn is_own_temporary(folder: io.Folder, name: Str) -> Bool {
   target = target_of_save(name) else return false
-  (target == ledger_name or number_in(target) is not none)
+  (target == ledger_name or target == roster_name or number_in(target) is not none)
     and file_details.metadata_in(folder, name)?.kind == :file
 }
 
@@ -84,19 +93,60 @@ pub fn open_to_edit(path: Path) -> Vault {
 pub fn open_to_correct(path: Path) -> Vault {
   claim never uses files except [files.read, io.Folder.open_to_edit, io.Folder.lock]
 
+  store = open_copy(path)
+  store.check_is_vault()
+  store
+}
+
+// Like `open_to_correct`, but it may be a mirror.
+pub fn open_copy(path: Path) -> Vault {
+  claim never uses files except [files.read, io.Folder.open_to_edit, io.Folder.lock]
+
   folder = io.Folder.open_to_edit(path)
   lock = folder.lock()
-  load(folder, lock)
+  load(path, folder, lock)
 }
 
 // Waits until no command is changing the vault. It works on a full or a read-only disk.
 pub fn open_to_read(path: Path) -> Vault {
   folder = io.Folder.open_to_read(path)
   lock = folder.lock(shared: true)
-  load(folder, lock)
+  load(path, folder, lock)
 }
 
-fn load(take folder: io.Folder, take lock: io.Lock) -> Vault {
+pub fn Vault.check_roster(self) {
+  if @roster_problem is some(reason) { fail Problem(reason) }
+}
+
+pub fn Vault.check_is_vault(self) {
+  @check_roster()
+  if @roster.is_mirror() {
+    fail Problem("{@folder.name} is a mirror. Use its vault, or promote it if that's lost")
+  }
+}
+
+// Looks without waiting for the lock. Returns none if there's no roster, or no such folder.
+pub fn roster_at(path: Path) -> Roster? {
+  folder = io.Folder.open_to_read(path) catch io.Error { reason: :missing | :not_folder, .. } {
+    return none
+  }
+
+  read_roster(folder)
+}
+
+fn read_roster(folder: io.Folder) -> Roster? {
+  file = folder.read(roster_name) catch io.Error { reason: :missing, .. } { return none }
+  decode<Roster>(file) else fail Problem("{folder.name_of(roster_name)} is damaged")
+}
+
+// Returns a blank roster in place of one that can't be read, along with the reason.
+fn load_roster(folder: io.Folder, ledger: Ledger) -> (Roster, Text?) {
+  blank = Roster(roster.new_tag())
+  if (read_roster(folder) catch e { return (blank, "{e}") }) is some(found) { return (found, none) }
+  (blank, if ledger.has_roster { "{folder.name_of(roster_name)} is missing" } else { none })
+}
+
+fn load(path: Path, take folder: io.Folder, take lock: io.Lock) -> Vault {
   claim if succeeds {
     any decode<Ledger>(_) returned found {
       found is some(saved)
@@ -122,9 +172,11 @@ fn load(take folder: io.Folder, take lock: io.Lock) -> Vault {
   }
 
   saved = decode<Ledger>(file) else fail Problem("{folder.name_of(ledger_name)} is damaged")
+  (own_roster, roster_problem) = load_roster(folder, saved)
 
-  // A generation is unlisted if its backup was killed, or the ledger is an older copy. Such ones
-  // join the ledger in order, since each may be needed to tell who is who in the next.
+  // A generation is unlisted if its backup or its copying was killed, or the ledger is an older
+  // copy. Such ones join the ledger in order, since each may be needed to tell who is who in the
+  // next.
   var ledger = copy saved, left_out = Map<Number, Text>()
   for number in folder.list_names().filter_map(name => number_in(name)).sorted() {
     if saved.generations.has(number) { continue }
@@ -132,7 +184,7 @@ fn load(take folder: io.Folder, take lock: io.Lock) -> Vault {
     if left_out.keys().first() is some(earlier) {
       left_out[number] = "generation {earlier} has to be put back or discarded first"
     } else {
-      ledger = with_generation(ledger, folder, number) catch e {
+      ledger = with_generation(ledger, folder, number, own_roster.is_mirror()) catch e {
         left_out[number] = "{e}"
         continue
       }
@@ -144,14 +196,29 @@ fn load(take folder: io.Folder, take lock: io.Lock) -> Vault {
     Log.line("keeper: the ledger is older than the backups. {lost_changes_advice}")
   }
 
-  Vault { folder, _lock: lock, ledger, left_out, has_unsaved_badges }
+  Vault {
+    folder,
+    _lock: lock,
+    path,
+    roster: own_roster,
+    roster_problem,
+    has_unsaved_generations: ledger.generations.size > saved.generations.size,
+    ledger,
+    left_out,
+    has_unsaved_badges,
+  }
 }
 
 // Returns the ledger with this generation listed, and the identifiers in it learned.
-fn with_generation(ledger: Ledger, folder: io.Folder, number: Number) -> Ledger {
+fn with_generation(ledger: Ledger, folder: io.Folder, number: Number, is_mirror: Bool) -> Ledger {
   var joined = copy ledger
   file = decode_generation(folder, number)
-  joined.learn(file.sheets.parse().histories())
+  histories = file.sheets.parse().histories()
+
+  // A mirror is told who is who before it's sent a generation, whose links may have been corrected.
+  is_told =
+    is_mirror and histories.all(badges => badges.all(held => ledger.people.owners.has(held)))
+  if not is_told { joined.learn(histories) }
   joined.add_generation(number, file.taken)
   joined
 }
@@ -188,6 +255,64 @@ pub fn Vault.save_correction(edit self, ledger: Ledger) {
   write_ledger(@folder, ledger)
   @ledger = ledger
 }
+
+// Gives a mirror its vault's notices and corrections. They survive a power cut once this returns.
+pub fn Vault.follow(edit self, source: Ledger) {
+  ledger = source.for_mirror(@ledger)
+  write_ledger(@folder, ledger)
+  @ledger = ledger
+}
+
+fn write_roster(folder: io.Folder, written: Roster) {
+  folder.save(roster_name, checksummed.wrap(bytes.encode(written)))
+}
+
+pub fn Vault.save_roster(edit self, saved: Roster) {
+  write_roster(@folder, saved)
+  @roster = saved
+}
+
+// Call this before a mirror is sent anything, or a power cut could leave it ahead of its vault. It
+// seldom has to write, so a mirror can still be updated from a full disk.
+pub fn Vault.settle(edit self) {
+  if @ledger.has_roster and not @has_unsaved_generations { return @folder.sync() }
+  var ledger = copy @ledger
+  ledger.note_roster()
+  @save_ledger(ledger)
+}
+
+// Makes a mirror with no generations in a new or empty folder, or finishes a killed run's.
+pub fn Vault.create_mirror(edit self, path: Path, its_roster: Roster) {
+  io.make_private_folders(path)
+  folder = io.Folder.open_to_edit(path)
+
+  // The lock on a folder that isn't empty may be held by a command that's waiting for this vault.
+  check_is_free(folder, its_roster.tag)
+  _lock = folder.lock()
+  check_is_free(folder, its_roster.tag)
+
+  // The vault's tag is saved first, so that a second run can recognize the folder.
+  write_roster(@folder, @roster)
+  @settle()
+  write_roster(folder, its_roster)
+  write_ledger(folder, @ledger.for_mirror(Ledger()))
+}
+
+fn check_is_free(folder: io.Folder, tag: Tag) {
+  for name in folder.list_names() {
+    is_own =
+      is_own_temporary(folder, name) or (name == roster_name and read_roster(folder)?.tag == tag)
+    if not is_own {
+      fail Problem("{folder.name} isn't empty, and isn't a mirror of this vault")
+    }
+  }
+}
+
+pub fn has_ledger(place: Place) -> Bool { io.exists("{place.path()}/{ledger_name}") }
+pub fn has_roster(place: Place) -> Bool { io.exists("{place.path()}/{roster_name}") }
+
+// Every generation that it has, or should have, even one that can't be read.
+pub fn Vault.numbers(self) -> List<Number> { (@ledger.generations + @left_out.keys()).sorted() }
 
 fn Vault.read_file(self, number: Number) -> GenerationFile {
   claim if succeeds {
@@ -268,6 +393,17 @@ pub fn Vault.write_generation(self, number: Number, take generation: Generation)
   @folder.save(file_name(number), checksummed.wrap(bytes.encode(file)))
 }
 
+// Copies a generation from the vault or the mirror that has the same notices as this one.
+pub fn Vault.copy_generation(edit self, source: Vault, number: Number) {
+  generation = source.read_generation(number)
+  taken = generation.taken
+  @write_generation(number, generation)
+
+  var ledger = copy @ledger
+  ledger.add_generation(number, taken)
+  @save_ledger(ledger)
+}
+
 // The file goes first, so this can make room on a full disk. A generation may be discarded twice,
 // since the first run may have died before the ledger was durable.
 pub fn Vault.discard(edit self, number: Number) {
@@ -291,7 +427,7 @@ pub fn Vault.discard(edit self, number: Number) {
 pub fn Vault.remove_temporary_files(self) {
   claim before io.Folder.remove(_, name, _) {
     target_of_save(name) is some(target)
-      and (target == ledger_name or number_in(target) is not none)
+      and (target == ledger_name or target == roster_name or number_in(target) is not none)
   }
 
   for name in @folder.list_names() {
@@ -327,10 +463,11 @@ pub fn Vault.survey(self) -> Survey {
     every inspection in result.inspections { has_found(inspection.generation, inspection.finding) }
   }
 
-  // Every file but the ledger is either inspected or reported.
+  // Every file but the ledger and the roster is either inspected or reported.
   claim if succeeds {
     last io.Folder.list_names returned names and every name in names {
       name == ledger_name
+        or name == roster_name
         or result.other_files.has(name)
         or any inspection in result.inspections { file_name(inspection.generation) == name }
     }
@@ -351,7 +488,9 @@ pub fn Vault.survey(self) -> Survey {
 // A generation's name isn't enough, since a file that arrived after the vault was opened isn't
 // read.
 fn Vault.is_accounted_for(self, name: Str) -> Bool {
-  name == ledger_name or (number_in(name) is some(number) and @ledger.generations.has(number))
+  name == ledger_name
+    or name == roster_name
+    or (number_in(name) is some(number) and @ledger.generations.has(number))
 }
 
 fn Vault.inspect(self, number: Number) -> Finding {

@@ -1,0 +1,145 @@
+// Keeps the mirrors up to date. A command holds the vault's lock throughout, and one mirror's at a
+// time.
+import ./ledger { Number }
+import ./place { Place }
+import ./problem { Problem }
+import ./roster { Home, Roster }
+import ./vault { Vault }
+import ./withdrawal
+
+// Why a mirror can't be used. Nothing is written to one that's away.
+type Away = not_found(Place) | unusable(Text)
+
+Away is Shown {
+  fn text(self) -> Text {
+    match self {
+      :not_found(place) => "it's away, and isn't at {place.text}"
+      :unusable(reason) => "it counts as away: {reason}"
+    }
+  }
+}
+
+// Opens the mirror, if it's at its path and has nothing that an update would cost it.
+fn open(store: Vault, listed: Roster, number: Number) -> Vault fails Away {
+  home = listed.entry(number).home
+  mirror = open_at(home) catch e { fail Away.unusable("{e}") }
+  found = take mirror else fail Away.not_found(home.place)
+  if news_in(found, store, listed) is some(news) {
+    advice = "If the vault has lost it, promote {home.place.text}"
+    fail Away.unusable("it has {news} that the vault doesn't know of. {advice}")
+  }
+
+  found
+}
+
+fn open_at(home: Home) -> Vault? {
+  // Some other folder's lock may be held by a command that's waiting for this vault.
+  if not is_mirror_of(vault.roster_at(home.place.path()), home) { return none }
+  mirror = vault.open_copy(home.place.path())
+  mirror.check_roster()
+  if is_mirror_of(mirror.roster, home) { mirror } else { none }
+}
+
+fn is_mirror_of(found: Roster?, home: Home) -> Bool {
+  found is some(its) and its.tag == home.tag and its.is_mirror()
+}
+
+fn news_in(mirror: Vault, store: Vault, listed: Roster) -> Text? {
+  if store.ledger.news_in(mirror.ledger) is some(news) { return news.description }
+  known = Set.of(store.numbers()).union(store.ledger.discarded)
+  for number in mirror.numbers() {
+    if not known.has(number) or not store.ledger.means_same_generation(mirror.ledger, number) {
+      return "a generation, number {number},"
+    }
+  }
+
+  if listed.knows_mirrors_of(mirror.roster) { none } else { "a record of a mirror" }
+}
+
+// Fails if the path is inside a mirror, or where one would be if it weren't away.
+pub fn check_outside(store: Vault, path: Path) {
+  for folder in place.of(path).and_above() {
+    if number_at(store.roster, folder) is some(number) {
+      fail Problem("{path.display()} is inside mirror {number}")
+    }
+  }
+
+  for folder in place.of(path).and_above()[1..] {
+    if vault.has_roster(folder) {
+      fail Problem("{path.display()} is inside a vault or a mirror")
+    }
+  }
+}
+
+fn number_at(listed: Roster, folder: Place) -> Number? {
+  listed.numbers().first_where(number => listed.entry(number).home.place.resolved() == folder)
+}
+
+// Makes a mirror in the folder, or updates the one that's there.
+pub fn mirror_to(edit store: Vault, path: Path) {
+  target = place.of(path)
+  if target.and_above().has(place.of(store.path)) {
+    fail Problem("{path.display()} is inside the vault")
+  }
+
+  number = number_at(store.roster, target) else enroll(edit store, path)
+  var mirror = open(store, store.roster, number) catch away {
+    fail Problem("mirror {number} wasn't updated: {away}")
+  }
+
+  problems = update(edit store, edit mirror)
+  if not problems.is_empty() {
+    fail Problem("mirror {number} isn't up to date: {problems.join("; ")}")
+  }
+
+  count = mirror.ledger.generations.size.with_noun("generation", "generations")
+  Console.print("Mirror {number} is up to date, with {count}.")
+}
+
+// A mirror is listed once it can be recognized, or a killed run would leave it away for good. It's
+// sent no rows until then.
+fn enroll(edit store: Vault, path: Path) -> Number {
+  check_outside(store, path)
+  target = place.of(path)
+  var tag = roster.new_tag(), is_made = false
+  if vault.roster_at(path) is some(found) and store.roster.has_left_unlisted(found, target) {
+    tag = found.tag
+    is_made = vault.has_ledger(target)
+  }
+
+  var listed = copy store.roster
+  number = listed.add(Home { tag, place: target })
+  if not is_made {
+    store.create_mirror(path, listed.for_mirror(tag, place.of(store.path)))
+  }
+
+  var mirror = open(store, listed, number) catch away {
+    fail Problem("{path.display()} wasn't updated: {away}")
+  }
+
+  store.settle()
+  mirror.follow(store.ledger)
+  store.save_roster(listed)
+  number
+}
+
+fn share_roster(store: Vault, edit mirror: Vault) {
+  latest = store.roster.for_mirror(mirror.roster.tag, place.of(store.path))
+  if latest != mirror.roster { mirror.save_roster(latest) }
+}
+
+// Carries on past a generation that fails, and returns what went wrong with each.
+fn update(edit store: Vault, edit mirror: Vault) -> List<Text> {
+  store.settle()
+  share_roster(store, edit mirror)
+  mirror.follow(store.ledger)
+
+  // Old rows go before any new ones take up the room that's needed to rewrite them.
+  var failures = withdrawal.sweep(edit mirror).write_failures
+  for number in store.numbers() {
+    if mirror.ledger.generations.has(number) { continue }
+    mirror.copy_generation(store, number) catch e { failures[number] = "{e}" }
+  }
+
+  failures.map((number, reason) => "generation {number}: {reason}")
+}
