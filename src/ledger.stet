@@ -203,6 +203,7 @@ pub fn Ledger.add_generation(edit self, number: Number, taken: Moment) {
   @reserve_generation(number)
   if not @taken.has(number) { @taken[number] = taken }
   _ = @discarded.swap_remove(number)
+  _ = @write_failures.swap_remove(number)
   @generations.push_unique(number)
   @generations.sort()
 }

@@ -79,7 +79,10 @@ fn main() -> u8 {
 }
 
 fn run(command: Keeper) -> Outcome {
-  claim before Vault.discard(_, number) { command is :discard(_, asked) and asked == number }
+  // A vault loses only the generation that the operator named.
+  claim before Vault.discard(target, number) {
+    target.roster.is_mirror() or (command is :discard(_, asked) and asked == number)
+  }
 
   // Nobody is withdrawn but the volunteer whom the operator named.
   claim before Ledger.withdraw(_, volunteer, _) {

@@ -131,15 +131,41 @@ fn share_roster(store: Vault, edit mirror: Vault) {
 // Carries on past a generation that fails, and returns what went wrong with each.
 fn update(edit store: Vault, edit mirror: Vault) -> List<Text> {
   store.settle()
+
+  // Discards come first, since they can make room on a full disk.
+  var failures = Map<Number, Text>()
+  for number in mirror.numbers() {
+    if store.ledger.discarded.has(number) {
+      mirror.discard(number) catch e { failures[number] = "couldn't be discarded: {e}" }
+    }
+  }
+
   share_roster(store, edit mirror)
   mirror.follow(store.ledger)
 
   // Old rows go before any new ones take up the room that's needed to rewrite them.
-  var failures = withdrawal.sweep(edit mirror).write_failures
-  for number in store.numbers() {
-    if mirror.ledger.generations.has(number) { continue }
-    mirror.copy_generation(store, number) catch e { failures[number] = "{e}" }
+  for number, reason in withdrawal.sweep(edit mirror).write_failures {
+    if not failures.has(number) { failures[number] = "couldn't be swept: {reason}" }
   }
 
-  failures.map((number, reason) => "generation {number}: {reason}")
+  for number in store.numbers() {
+    {
+      if mend(edit store, edit mirror, number) { _ = failures.swap_remove(number) }
+    } catch e {
+      failures[number] = "couldn't be copied: {e}"
+    }
+  }
+
+  failures.map((number, reason) => "generation {number} {reason}")
+}
+
+// Copies the generation to whichever side can't read it. Returns true if that was the mirror.
+fn mend(edit store: Vault, edit mirror: Vault, number: Number) -> Bool {
+  if not mirror.can_read(number) {
+    mirror.copy_generation(store, number)
+    return true
+  }
+
+  if not store.can_read(number) { store.copy_generation(mirror, number) }
+  false
 }

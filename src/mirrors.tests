@@ -1,8 +1,8 @@
 // These tests run the real main on a simulated machine.
-import server/scenarios { read_file, remove_file, run_command, write_file }
+import server/scenarios { read_file, read_file_bytes, remove_file, run_command, write_file }
 import ./machine {
   bytes_of, clean_refusal_of, files_in, make_demo_vault, make_folder, make_symlink, move_folder,
-  output_of, refusal_of, remove_tree, restored_from, shows_ann, write_registry,
+  output_of, refusal_of, remove_tree, restored_from, shows_ann, write_registry, make_hard_link,
 }
 import ./main as keeper
 import ./samples { demo, june_with_links }
@@ -180,5 +180,133 @@ test "whatever fails in making a mirror, repeating it finishes the job" with sce
     expect restored_from("a", 1) == demo("january") and restored_from("a", 2) == demo("june")
     expect output_of("mirror vault a").starts_with("Mirror 1 ")
     expect files_in("a/").size == 4
+  })
+}
+
+test "an update brings discards, and a generation that's put back returns" with scenarios {
+  with_mirrors(["a"], () => {
+    january = bytes_of("vault/000001.generation")
+    _ = output_of("discard vault 1")
+    expect restored_from("a", 1) == demo("january")
+
+    expect output_of("mirror vault a") == "Mirror 1 is up to date, with 1 generation.\n"
+    expect read_file_bytes("a/000001.generation") is none
+    expect output_of("list a") == output_of("list vault")
+
+    write_file("vault/000001.generation", january)
+    expect output_of("mirror vault a") == "Mirror 1 is up to date, with 2 generations.\n"
+  })
+}
+
+test "a generation that an older ledger has skipped isn't taken for discarded" with scenarios {
+  with_mirrors(["a"], () => {
+    older = bytes_of("vault/ledger")
+    for command in ["backup vault june", "backup vault june", "mirror vault a"] {
+      _ = output_of(command)
+    }
+
+    write_file("vault/ledger", older)
+    remove_file("vault/000003.generation")
+    expect clean_refusal_of("mirror vault a").contains("a generation, number 3, that the vault")
+
+    _ = output_of("discard vault 3")
+    expect output_of("mirror vault a") == "Mirror 1 is up to date, with 3 generations.\n"
+  })
+}
+
+fn spoil(path: Str) {
+  if each(false, true) { remove_file(path) } else { write_file(path, "rot") }
+}
+
+test "a generation that's damaged or missing on one side is mended from the other" with scenarios {
+  with_mirrors(["a"], () => {
+    spoil("vault/000001.generation")
+    spoil("a/000002.generation")
+    expect output_of("mirror vault a") == "Mirror 1 is up to date, with 2 generations.\n"
+    expect restored_from("vault", 1) == demo("january") and restored_from("a", 2) == demo("june")
+    expect output_of("list a") == output_of("list vault")
+  })
+}
+
+test "a damaged generation that the ledger doesn't list is mended too" with scenarios {
+  with_mirrors(["a"], () => {
+    folder = each("vault", "a")
+    older = bytes_of("{folder}/ledger")
+    for command in ["backup vault june", "backup vault january", "mirror vault a"] {
+      _ = output_of(command)
+    }
+
+    write_file("{folder}/ledger", older)
+    write_file("{folder}/000003.generation", "rot")
+    expect output_of("mirror vault a") == "Mirror 1 is up to date, with 4 generations.\n"
+    expect restored_from(folder, 3) == demo("june") and restored_from(folder, 4) == demo("january")
+  })
+}
+
+test "mending never replaces another backup that has the same number" with scenarios {
+  with_mirrors(["a"], () => {
+    write_registry("wrong", june_with_links("V8,V7,2024-03-01\n"))
+    for command in ["init other", "backup other wrong"] { _ = output_of(command) }
+    older = bytes_of("vault/ledger")
+    scenarios.wait(1s)
+    for command in ["backup vault june", "mirror vault a"] { _ = output_of(command) }
+
+    foreign = bytes_of("other/000001.generation")
+    write_file("vault/ledger", older)
+    write_file("vault/000003.generation", foreign)
+    expect refusal_of("mirror vault a").ends_with("vault/000003.generation is another backup")
+    expect bytes_of("vault/000003.generation") == foreign
+  })
+}
+
+test "a generation that neither side has is named, and the rest is done" with scenarios {
+  with_mirrors(["a"], () => {
+    for folder in ["vault", "a"] { write_file("{folder}/000001.generation", "rot") }
+    _ = output_of("backup vault june")
+    expect refusal_of("mirror vault a")
+      == "mirror 1 isn't up to date: generation 1 couldn't be copied: "
+        + "vault/000001.generation is damaged"
+    expect restored_from("a", 3) == demo("june")
+
+    _ = output_of("discard vault 1")
+    expect output_of("mirror vault a") == "Mirror 1 is up to date, with 2 generations.\n"
+  })
+}
+
+test "a discard that a hard link would defeat isn't reported as done" with scenarios {
+  with_mirrors(["a"], () => {
+    make_hard_link("a/000001.generation", "twin")
+    _ = output_of("discard vault 1")
+    expect refusal_of("mirror vault a").contains("generation 1 couldn't be discarded")
+  })
+}
+
+test "whatever fails in an update, neither side loses anything" with scenarios {
+  with_mirrors(["a"], () => {
+    // Generation 4 has a link that's since been corrected, and only the mirror has generation 2.
+    mistaken = june_with_links("V7,T1,2025-01-01\n")
+    write_registry("wrong", mistaken)
+    for command in ["backup vault june", "mirror vault a", "backup vault wrong"] {
+      _ = output_of(command)
+    }
+
+    for command in ["separate vault T1 2025-01-01", "discard vault 3"] { _ = output_of(command) }
+    remove_file("vault/000002.generation")
+    write_file("a/000001.generation", "rot")
+
+    first = simulate(() => run_command("mirror vault a"))
+    if each(false, true) { scenarios.power_loss() }
+    expect restored_from("vault", 1) == demo("january") and restored_from("a", 2) == demo("june")
+    if read_file_bytes("a/000004.generation") is not none {
+      expect restored_from("a", 4) == mistaken
+    }
+
+    if first.exit_code != 0 { _ = output_of("mirror vault a") }
+    scenarios.power_loss()
+    for folder in ["vault", "a"] {
+      expect output_of("list {folder}").lines().size == 3
+      expect [1, 2, 4].map(number => restored_from(folder, number))
+        == [demo("january"), demo("june"), mistaken]
+    }
   })
 }

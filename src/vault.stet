@@ -328,6 +328,11 @@ fn Vault.read_file(self, number: Number) -> GenerationFile {
 
 pub fn Vault.time_taken(self, number: Number) -> Moment { @read_file(number).taken }
 
+pub fn Vault.can_read(self, number: Number) -> Bool {
+  _ = @read_file(number) catch _ { return false }
+  true
+}
+
 // The files are a valid registry, and nobody in it has withdrawn.
 pub spec fn Vault.is_fit_to_write(self, files: Sheets) -> Bool {
   files.parse() returns rows and every held: Badge {
@@ -397,11 +402,18 @@ pub fn Vault.write_generation(self, number: Number, take generation: Generation)
 pub fn Vault.copy_generation(edit self, source: Vault, number: Number) {
   generation = source.read_generation(number)
   taken = generation.taken
+
+  // A file that's left out, or that failed only one read, may be another backup with this number.
+  if (decode_generation(@folder, number).taken catch _ { taken }) != taken {
+    fail Problem("{@folder.name_of(file_name(number))} is another backup")
+  }
+
   @write_generation(number, generation)
 
   var ledger = copy @ledger
   ledger.add_generation(number, taken)
   @save_ledger(ledger)
+  _ = @left_out.swap_remove(number)
 }
 
 // The file goes first, so this can make room on a full disk. A generation may be discarded twice,
@@ -420,6 +432,7 @@ pub fn Vault.discard(edit self, number: Number) {
   var ledger = copy @ledger
   ledger.remove_generation(number)
   @save_ledger(ledger)
+  _ = @left_out.swap_remove(number)
 }
 
 // Removes what killed runs have left. The lock means that no save is under way. A file that can't
