@@ -9,6 +9,9 @@ pub type Number = Int where it >= 1
 
 pub data Notice { person: Person, given: Moment }
 
+// Some of the notices. A number isn't enough, since an older ledger would use it again.
+pub type NoticeTimes = Map<Number, Moment>
+
 // The generations that the latest sweep couldn't rewrite, and why.
 pub type WriteFailures = Map<Number, Text>
 
@@ -78,6 +81,18 @@ pub fn Ledger.withdrawn_badges(self) -> Set<Badge> {
   claim every held: Badge { result.has(held) == @is_withdrawn(held) }
 
   @people.badges_of(Set.of(@notices.map(notice => notice.person)))
+}
+
+pub fn Ledger.notice_times(self) -> NoticeTimes {
+  var times = NoticeTimes()
+  for at, notice in @notices { times[at + 1] = notice.given }
+  times
+}
+
+// Whether all of this person's notices are among these. After a join, one notice isn't enough: a
+// copy that missed the other would still restore the rows under the other identifiers.
+pub fn Ledger.is_covered(self, person: Person, times: NoticeTimes) -> Bool {
+  every at, notice in @notices { notice.person != person or times.get(at + 1) == notice.given }
 }
 
 // Returns the number of the volunteer's notice, which is new unless they had one.

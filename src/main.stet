@@ -8,7 +8,7 @@ import ./correction
 import ./ledger { Ledger, Number }
 import ./mirrors
 import ./problem { Problem }
-import ./receipt { Survey }
+import ./receipt { MirrorCheck, Survey }
 import ./restore
 import ./vault { Vault }
 import ./withdrawal
@@ -26,6 +26,7 @@ claim never uses files except [
   Vault.save_correction,
   Vault.follow,
   Vault.save_roster,
+  Vault.note_progress,
   Vault.create_mirror,
   Vault.write_generation,
   Vault.discard,
@@ -101,7 +102,7 @@ fn run(command: Keeper) -> Outcome {
   }
 
   // A receipt rests on a fresh survey, of the vault whose notice it's for.
-  claim before receipt.issue(ledger, _, survey, _) {
+  claim before receipt.issue(ledger, _, survey, _, _) {
     last Vault.survey(surveyed) returned latest
       and identical(latest, survey)
       and identical(surveyed.ledger.people, ledger.people)
@@ -109,7 +110,7 @@ fn run(command: Keeper) -> Outcome {
   }
 
   // Whoever withdraws is handed their own receipt.
-  claim before receipt.issue(ledger, number, _, _) {
+  claim before receipt.issue(ledger, number, _, _, _) {
     every withdrawal.give_notice(_, volunteer) returned _ { ledger.is_notice_of(number, volunteer) }
   }
 
@@ -129,9 +130,10 @@ fn run(command: Keeper) -> Outcome {
     :withdraw(place, id, issued, options) => {
       volunteer = badge.parse(id, issued)
       var store = vault.open_to_edit(place.path())
-      number = withdrawal.give_notice(edit store, volunteer)
-      prove store.ledger.is_notice_of(number, volunteer)
-      if not options.no_sweep { return sweep(edit store, number) }
+      given = withdrawal.give_notice(edit store, volunteer)
+      prove store.ledger.is_notice_of(given.number, volunteer)
+      outcome = if options.no_sweep { Outcome.done } else { sweep(edit store, given.number) }
+      return if given.is_acknowledged { outcome } else { :not_finished }
     }
     :sweep(place) => {
       var store = vault.open_to_edit(place.path())
@@ -140,7 +142,8 @@ fn run(command: Keeper) -> Outcome {
     :receipt(place, number) => {
       store = vault.open_to_read(place.path())
       store.check_is_vault()
-      return print_receipts(store.ledger, store.survey(), number)
+      checks = mirrors.check_all(store)
+      return print_receipts(store.ledger, store.survey(), checks, number)
     }
     :discard(place, number) => {
       var store = vault.open_to_edit(place.path())
@@ -168,25 +171,32 @@ fn run(command: Keeper) -> Outcome {
 
 fn sweep(edit store: Vault, only_receipt: Number?) -> Outcome {
   swept = withdrawal.sweep(edit store)
-  print_receipts(swept, store.survey(), only_receipt)
+  mirrors.update_all(edit store)
+  checks = mirrors.check_all(store)
+  print_receipts(swept, store.survey(), checks, only_receipt)
 }
 
-fn print_receipts(ledger: Ledger, survey: Survey, only: Number?) -> Outcome {
-  claim before receipt.issue(used, number, seen, _) {
-    identical(used, ledger) and identical(seen, survey) and (only is none or only == number)
+fn print_receipts(ledger: Ledger, survey: Survey, checks: [MirrorCheck], only: Number?) -> Outcome {
+  claim before receipt.issue(used, number, seen, checked, _) {
+    identical(used, ledger)
+      and identical(seen, survey)
+      and identical(checked, checks)
+      and (only is none or only == number)
   }
 
   // The exit code is 0 exactly when every withdrawal that was asked about is finished.
   claim if succeeds {
     (result is :done) == every at, notice in ledger.notices {
-      if only is none or only == at + 1 { survey.is_free_of(ledger, notice) }
+      if only is none or only == at + 1 {
+        survey.is_free_of(ledger, notice) and receipt.are_free_of(checks, ledger, notice)
+      }
     }
   }
 
   directory = ledger.people.directory()
   var outcome = Outcome.done
   for number in (only else 1)..=(only else ledger.notices.size) {
-    issued = receipt.issue(ledger, number, survey, directory)
+    issued = receipt.issue(ledger, number, survey, checks, directory)
     Console.print(issued.report())
     if not issued.is_final() { outcome = :not_finished }
   }

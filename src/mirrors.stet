@@ -1,9 +1,11 @@
 // Keeps the mirrors up to date. A command holds the vault's lock throughout, and one mirror's at a
 // time.
+import system
 import ./ledger { Number }
 import ./place { Place }
 import ./problem { Problem }
-import ./roster { Home, Roster }
+import ./receipt { MirrorCheck, Sighting }
+import ./roster { Home, Progress, Roster, Update }
 import ./vault { Vault }
 import ./withdrawal
 
@@ -19,10 +21,12 @@ Away is Shown {
   }
 }
 
+type Access = to_read | to_edit
+
 // Opens the mirror, if it's at its path and has nothing that an update would cost it.
-fn open(store: Vault, listed: Roster, number: Number) -> Vault fails Away {
+fn open(store: Vault, listed: Roster, number: Number, access: Access) -> Vault fails Away {
   home = listed.entry(number).home
-  mirror = open_at(home) catch e { fail Away.unusable("{e}") }
+  mirror = open_at(home, access) catch e { fail Away.unusable("{e}") }
   found = take mirror else fail Away.not_found(home.place)
   if news_in(found, store, listed) is some(news) {
     advice = "If the vault has lost it, promote {home.place.text}"
@@ -32,10 +36,11 @@ fn open(store: Vault, listed: Roster, number: Number) -> Vault fails Away {
   found
 }
 
-fn open_at(home: Home) -> Vault? {
+fn open_at(home: Home, access: Access) -> Vault? {
   // Some other folder's lock may be held by a command that's waiting for this vault.
-  if not is_mirror_of(vault.roster_at(home.place.path()), home) { return none }
-  mirror = vault.open_copy(home.place.path())
+  path = home.place.path()
+  if not is_mirror_of(vault.roster_at(path), home) { return none }
+  mirror = if access is :to_edit { vault.open_copy(path) } else { vault.open_to_read(path) }
   mirror.check_roster()
   if is_mirror_of(mirror.roster, home) { mirror } else { none }
 }
@@ -83,11 +88,18 @@ pub fn mirror_to(edit store: Vault, path: Path) {
   }
 
   number = number_at(store.roster, target) else enroll(edit store, path)
-  var mirror = open(store, store.roster, number) catch away {
+  found = open(store, store.roster, number, :to_edit) catch away {
     fail Problem("mirror {number} wasn't updated: {away}")
   }
 
-  problems = update(edit store, edit mirror)
+  _ = take found
+
+  // Any mirror may be promoted, so the others hear of this one before it's sent rows.
+  store.settle()
+  share_rosters(store)
+
+  var mirror = open(store, store.roster, number, :to_edit)
+  problems = update(edit store, number, edit mirror)
   if not problems.is_empty() {
     fail Problem("mirror {number} isn't up to date: {problems.join("; ")}")
   }
@@ -113,7 +125,7 @@ fn enroll(edit store: Vault, path: Path) -> Number {
     store.create_mirror(path, listed.for_mirror(tag, place.of(store.path)))
   }
 
-  var mirror = open(store, listed, number) catch away {
+  var mirror = open(store, listed, number, :to_edit) catch away {
     fail Problem("{path.display()} wasn't updated: {away}")
   }
 
@@ -128,8 +140,90 @@ fn share_roster(store: Vault, edit mirror: Vault) {
   if latest != mirror.roster { mirror.save_roster(latest) }
 }
 
+// Tells each mirror that isn't away what the vault knows of the others.
+fn share_rosters(store: Vault) {
+  if store.roster.numbers().size < 2 { return }
+  for number in store.roster.numbers() {
+    var mirror = open(store, store.roster, number, :to_edit) catch _ { continue }
+    share_roster(store, edit mirror) catch e { warn(number, "{e}") }
+  }
+}
+
+fn warn(number: Number, reason: Str) {
+  Log.line("keeper: mirror {number} isn't up to date: {system.unquoted_line(reason)}")
+}
+
+// Says why not, unless the mirror is simply off site.
+fn open_if_present(store: Vault, number: Number) -> Vault? {
+  open(store, store.roster, number, :to_edit) catch away {
+    if away is :unusable(_) { warn(number, "{away}") }
+    return none
+  }
+}
+
+// Sends the notices to each mirror that isn't away, and carries on past any that fails.
+pub fn send_notices(edit store: Vault) {
+  for number in store.roster.numbers() {
+    var mirror = open_if_present(store, number) else continue
+    {
+      store.settle()
+      send_ledger(edit store, number, edit mirror)
+    } catch e {
+      warn(number, "{e}")
+    }
+  }
+
+  share_rosters(store)
+}
+
+// It's sent even if the mirror has it, since an earlier run may have died before the sync.
+fn send_ledger(edit store: Vault, number: Number, edit mirror: Vault) {
+  progress = store.roster.entry(number).progress.limited_to(mirror.ledger.notice_times())
+  store.note_progress(number, progress)
+  mirror.follow(store.ledger)
+  store.note_progress(number, Progress { ..progress, saved: mirror.ledger.notice_times() })
+  share_roster(store, edit mirror)
+}
+
+// Updates each mirror that isn't away, and carries on past any that fails.
+pub fn update_all(edit store: Vault) {
+  var unfinished = List<Number>()
+  for number in store.roster.numbers() {
+    var mirror = open_if_present(store, number) else continue
+    if not update(edit store, number, edit mirror).is_empty() { unfinished.push(number) }
+  }
+
+  // A later mirror may have mended the generation that an earlier one lacks.
+  for number in unfinished {
+    var mirror = open_if_present(store, number) else continue
+    for problem in update(edit store, number, edit mirror) { warn(number, problem) }
+  }
+
+  share_rosters(store)
+}
+
+// Returns what went wrong. However far it gets, the vault records how it has left the mirror.
+fn update(edit store: Vault, number: Number, edit mirror: Vault) -> List<Text> {
+  var problems = exchange(edit store, number, edit mirror) catch e { ["{e}"] }
+  if mirror.ledger.notices.is_empty() { return problems }
+
+  var progress = Progress { ..store.roster.entry(number).progress, last_update: none }
+  {
+    survey = mirror.survey()
+    progress.last_update = Update {
+      time: survey.time,
+      finished: survey.finished_notices(mirror.ledger),
+    }
+  } catch e {
+    problems.push("{e}")
+  }
+
+  store.note_progress(number, progress)
+  problems
+}
+
 // Carries on past a generation that fails, and returns what went wrong with each.
-fn update(edit store: Vault, edit mirror: Vault) -> List<Text> {
+fn exchange(edit store: Vault, mirror_number: Number, edit mirror: Vault) -> List<Text> {
   store.settle()
 
   // Discards come first, since they can make room on a full disk.
@@ -140,8 +234,7 @@ fn update(edit store: Vault, edit mirror: Vault) -> List<Text> {
     }
   }
 
-  share_roster(store, edit mirror)
-  mirror.follow(store.ledger)
+  send_ledger(edit store, mirror_number, edit mirror)
 
   // Old rows go before any new ones take up the room that's needed to rewrite them.
   for number, reason in withdrawal.sweep(edit mirror).write_failures {
@@ -168,4 +261,23 @@ fn mend(edit store: Vault, edit mirror: Vault, number: Number) -> Bool {
 
   if not store.can_read(number) { store.copy_generation(mirror, number) }
   false
+}
+
+// Rereads each mirror that isn't away, for the receipts.
+pub fn check_all(store: Vault) -> List<MirrorCheck> {
+  var checks = List<MirrorCheck>()
+  for number in store.roster.numbers() {
+    checks.push(MirrorCheck { number, sighting: look_at(store, number) })
+  }
+
+  checks
+}
+
+fn look_at(store: Vault, number: Number) -> Sighting {
+  mirror = open(store, store.roster, number, :to_read) catch away {
+    return :away("{away}", store.roster.entry(number).progress.last_update)
+  }
+
+  survey = mirror.survey() catch e { return :away("it couldn't be read: {e}", none) }
+  :present(survey, mirror.ledger.notice_times(), mirror.ledger.write_failures)
 }

@@ -1,8 +1,11 @@
 // These tests run the real main on a simulated machine.
+import file_details
+import sim
 import server/scenarios { read_file, read_file_bytes, remove_file, run_command, write_file }
 import ./machine {
   bytes_of, clean_refusal_of, files_in, make_demo_vault, make_folder, make_symlink, move_folder,
   output_of, refusal_of, remove_tree, restored_from, shows_ann, write_registry, make_hard_link,
+  is_ann_on_disk,
 }
 import ./main as keeper
 import ./samples { demo, june_with_links }
@@ -103,7 +106,7 @@ test "any other folder is refused, as is one inside the vault or a mirror" with 
 
 test "nothing is restored into a mirror, even one that's away" with scenarios {
   with_mirrors(["a", "b"], () => {
-    move_folder("b", "off site")
+    move_folder("b", "away")
     expect clean_refusal_of("restore vault 1 a/out") == "a/out is inside mirror 1"
     expect clean_refusal_of("restore vault 1 b") == "b is inside mirror 2"
     expect clean_refusal_of("restore a 1 vault/out") == "vault/out is inside a vault or a mirror"
@@ -112,7 +115,7 @@ test "nothing is restored into a mirror, even one that's away" with scenarios {
 
 test "a mirror that isn't at its path is away, whatever is there instead" with scenarios {
   with_mirrors(["a", "b"], () => {
-    move_folder("a", "off site")
+    move_folder("a", "away")
     match each(0..4) {
       0 => {}
       1 => make_folder("a")
@@ -124,7 +127,7 @@ test "a mirror that isn't at its path is away, whatever is there instead" with s
       == "mirror 1 wasn't updated: it's away, and isn't at /here/a"
 
     remove_tree("a")
-    move_folder("off site", "a")
+    move_folder("away", "a")
     expect output_of("mirror vault a").starts_with("Mirror 1 ")
   })
 }
@@ -308,5 +311,274 @@ test "whatever fails in an update, neither side loses anything" with scenarios {
       expect [1, 2, 4].map(number => restored_from(folder, number))
         == [demo("january"), demo("june"), mistaken]
     }
+  })
+}
+
+const ann_is_acknowledged = "Withdrawal 1 is acknowledged, for V7 issued 2024-03-01.\n"
+
+// Gives a notice that mustn't be acknowledged, and returns the mirrors that it's waiting for.
+fn awaited_by(withdraw: Str) -> Text {
+  result = run_command("{withdraw} --no-sweep")
+  expect result.exit_code == 3
+  (_, awaited) = result.stdout.cut_text(" is saved, but not acknowledged until it reaches ")
+  (awaited else panic("it printed {result.stdout}")).trim_suffix(".\n")
+}
+
+test "a withdrawal is acknowledged once every mirror has saved it, now or earlier" with scenarios {
+  with_mirrors(["a", "b", "c"], () => {
+    for folder in ["a", "c"] { move_folder(folder, "{folder}-away") }
+    make_folder("a")
+    expect awaited_by(withdraw_ann) == "mirrors 1, 3"
+    expect files_in("a/").is_empty()
+    for folder in ["vault", "b"] { expect not shows_ann(restored_from(folder, 2)) }
+
+    // The disks take turns, and are never all there at once.
+    move_folder("b", "b-away")
+    move_folder("a-away", "a")
+    expect awaited_by(withdraw_ann) == "mirror 3"
+
+    move_folder("c-away", "c")
+    _ = output_of("mirror vault c")
+    move_folder("c", "c-away")
+    expect output_of("{withdraw_ann} --no-sweep") == ann_is_acknowledged
+    expect awaited_by(withdraw_ben) == "mirrors 2, 3"
+  })
+}
+
+test "a notice brings a mirror no generations, and rewrites none" with scenarios {
+  with_mirrors(["a"], () => {
+    (listing, january) = (output_of("list a"), bytes_of("a/000001.generation"))
+    _ = output_of("backup vault june")
+    expect output_of("{withdraw_ann} --no-sweep") == ann_is_acknowledged
+    expect output_of("list a") == listing and bytes_of("a/000001.generation") == january
+  })
+}
+
+// Ann has two identifiers that aren't linked, and mirror 1 has only heard that V7 has withdrawn.
+fn with_half_of_ann_withdrawn(scene: fn()) {
+  scenarios.run(keeper.main, autostart: false, () => {
+    write_registry("january", demo("january"))
+    write_registry("june", june_with_links(""))
+    for command in ["init vault", "backup vault january", "backup vault june", "mirror vault a"] {
+      _ = output_of(command)
+    }
+
+    _ = output_of(withdraw_ann)
+    move_folder("a", "away")
+    expect awaited_by("withdraw vault S41 2026-02-15") == "mirror 1"
+    _ = output_of("join vault S41 2026-02-15 V7 2024-03-01")
+    scene()
+  })
+}
+
+test "after a join, a mirror has to have both notices" with scenarios {
+  with_half_of_ann_withdrawn(() => {
+    expect shows_ann(restored_from("away", 2))
+    expect awaited_by(withdraw_ann) == "mirror 1"
+
+    move_folder("away", "a")
+    expect output_of("{withdraw_ann} --no-sweep") == ann_is_acknowledged
+    expect not shows_ann(restored_from("a", 2))
+  })
+}
+
+test "after an older ledger, a notice isn't taken for the one that had its number" with scenarios {
+  with_mirrors(["a"], () => {
+    older = bytes_of("vault/ledger")
+    _ = output_of("{withdraw_ann} --no-sweep")
+    write_file("vault/ledger", older)
+    scenarios.wait(1s)
+
+    earlier = files_in("a/")
+    expect awaited_by(withdraw_ben) == "mirror 1"
+    expect run_command("{withdraw_ben} --no-sweep").stderr.contains("promote /here/a")
+    expect files_in("a/") == earlier
+
+    // The lost withdrawal is given again.
+    expect output_of("{withdraw_ann} --no-sweep").starts_with("Withdrawal 2 is acknowledged")
+    expect restored_from("a", 2).answers.lines()[1..] == ["V7,A,red,2026-05-21"]
+  })
+}
+
+test "a mirror that has lost a notice isn't trusted to have saved it earlier" with scenarios {
+  with_mirrors(["a"], () => {
+    older = bytes_of("a/ledger")
+    _ = output_of("{withdraw_ann} --no-sweep")
+    write_file("a/ledger", older)
+    scenarios.main_host()
+      .run_function(() => file_details.chmod("a", 0o500) catch e { panic("{e}") })
+    expect awaited_by(withdraw_ann) == "mirror 1"
+  })
+}
+
+test "whatever fails, an acknowledged notice outlasts a power cut and the vault" with scenarios {
+  with_mirrors(["a", "b"], () => {
+    var printed = simulate(() => run_command("{withdraw_ann} --no-sweep")).stdout
+    if each(false, true) {
+      move_folder("b", "away")
+      printed += run_command("{withdraw_ann} --no-sweep").stdout
+      move_folder("away", "b")
+    }
+
+    scenarios.power_loss()
+    if printed.contains(ann_is_acknowledged) {
+      for folder in ["vault", "a", "b"] { expect not shows_ann(restored_from(folder, 2)) }
+    }
+  })
+}
+
+test "a restore from a mirror writes nothing of Ann's after she's acknowledged" with scenarios {
+  with_mirrors(["a"], () => {
+    operation = each(1..=200)
+    (restore_result, writes_at_acknowledgement) = sim.pause_at_file_operation(
+      operation,
+      1s,
+      () => run_command("restore a 2 out"),
+      _ => {
+        expect output_of("{withdraw_ann} --no-sweep") == ann_is_acknowledged
+        scenarios.count_writes_containing("teal")
+      },
+    )
+
+    expect restore_result.exit_code == 0
+    if writes_at_acknowledgement is some(writes) {
+      expect operation < 200  // So no operation was left out.
+      expect scenarios.count_writes_containing("teal") == writes
+    }
+  })
+}
+
+// Returns the receipts' lines about mirrors, without any time of day, and checks the verdict.
+fn mirror_lines(command: Str, is_final: Bool) -> List<Text> {
+  result = run_command(command)
+  expect result.exit_code == if is_final { 0 } else { 3 }
+  expect result.stdout.contains(": NOT FINISHED\n") != is_final
+  expect not result.stdout.contains("up to date")
+  machine.without_times_of_day(result.stdout)
+    .filter_map(line => { line.strip_prefix("  mirror ").map(rest => "{rest}") })
+}
+
+test "a withdrawal sweeps and updates the mirrors, and its receipt names each" with scenarios {
+  with_mirrors(["a", "b"], () => {
+    _ = output_of("backup vault june")
+    for month in ["january", "june"] { remove_tree(month) }
+    expect mirror_lines(withdraw_ann, is_final: true) == ["1: finished", "2: finished"]
+    expect not is_ann_on_disk()
+    for folder in ["a", "b"] { expect restored_from(folder, 3) == restored_from("vault", 2) }
+  })
+}
+
+test "a mirror that's present is reread, and judged as the vault is" with scenarios {
+  with_mirrors(["a"], () => {
+    january = bytes_of("a/000001.generation")
+    _ = output_of(withdraw_ann)
+    write_file("a/000001.generation", january)
+    write_file("a/000002.generation", "rot")
+    write_file("a/.ledger.0123456789abcdef.saving~", "")
+
+    earlier = files_in("")
+    expect mirror_lines("receipt vault", is_final: false) == [
+      "1: not finished: generation 1 is waiting for a sweep; "
+        + "generation 2 couldn't be read: /here/a/000002.generation is damaged; "
+        + "another file may hold their rows: .ledger.0123456789abcdef.saving~",
+    ]
+
+    expect files_in("") == earlier
+    expect mirror_lines("sweep vault", is_final: true) == ["1: finished"]
+  })
+}
+
+test "a mirror that never held the volunteer still has to have the notice" with scenarios {
+  with_mirrors(["a"], () => {
+    for command in ["discard vault 2", "mirror vault a"] { _ = output_of(command) }
+    move_folder("a", "away")
+    expect mirror_lines("withdraw vault V7 2026-05-20", is_final: false)
+      == ["1: not finished: it's away, and isn't at /here/a"]
+
+    move_folder("away", "a")
+    expect mirror_lines("receipt vault", is_final: false)
+      == ["1: not finished: the notice hasn't reached it"]
+  })
+}
+
+test "a mirror that's away is finished only for those whom its last update left so" with scenarios {
+  with_mirrors(["a"], () => {
+    _ = output_of(withdraw_ann)
+    scenarios.wait(24h)
+    _ = output_of("{withdraw_ben} --no-sweep")
+    move_folder("a", "away")
+
+    // A new identifier of Ann's can't be on a disk that has been away since before it was issued.
+    write_registry("live", samples.june_with_ann_as_t2())
+    _ = output_of("backup vault live")
+    expect mirror_lines("sweep vault", is_final: false) == [
+      "1: finished when last seen, at 2027-03-01",
+      "1: not finished: it's away, and isn't at /here/a",
+    ]
+
+    expect output_of("withdraw vault T2 2026-02-15").contains("Withdrawal 1: FINAL RECEIPT")
+  })
+}
+
+test "an update that leaves a mirror unfinished counts while it's away" with scenarios {
+  with_mirrors(["a"], () => {
+    january = bytes_of("a/000001.generation")
+    _ = output_of(withdraw_ann)
+    if each(false, true) {
+      write_file("a/copy", january)
+      _ = output_of("mirror vault a")
+    } else {
+      write_file("a/000001.generation", january)
+      make_hard_link("a/000001.generation", "twin")
+      expect refusal_of("mirror vault a").contains("generation 1 couldn't be swept")
+      expect mirror_lines("receipt vault", is_final: false)[0].contains("1 couldn't be written")
+    }
+
+    move_folder("a", "away")
+    _ = mirror_lines("receipt vault", is_final: false)
+  })
+}
+
+test "after a join, a mirror has to be finished for both notices" with scenarios {
+  with_half_of_ann_withdrawn(() => {
+    expect mirror_lines("sweep vault", is_final: false).all(line => line.starts_with("1: not "))
+    move_folder("away", "a")
+    expect mirror_lines("sweep vault", is_final: true) == ["1: finished", "1: finished"]
+  })
+}
+
+test "a ledger from before there was a mirror doesn't forget it" with scenarios {
+  with_mirrors([], () => {
+    older = bytes_of("vault/ledger")
+    _ = output_of("mirror vault a")
+    write_file("vault/ledger", older)
+    move_folder("a", "away")
+    expect mirror_lines(withdraw_ann, is_final: false).size == 1
+  })
+}
+
+test "one sweep carries a generation from the only mirror that has it to all" with scenarios {
+  with_mirrors(["a", "b"], () => {
+    for folder in ["vault", "a"] { spoil("{folder}/000002.generation") }
+    expect mirror_lines(withdraw_ann, is_final: true) == ["1: finished", "2: finished"]
+    for folder in ["vault", "a"] { expect restored_from(folder, 2) == restored_from("b", 2) }
+  })
+}
+
+test "whatever fails, a final receipt means that no mirror holds Ann" with scenarios {
+  with_mirrors(["a"], () => {
+    _ = output_of("backup vault june")
+    for month in ["january", "june"] { remove_tree(month) }
+    var printed = simulate(() => run_command(withdraw_ann)).stdout
+    if each(false, true) { scenarios.power_loss() }
+
+    move_folder("a", "away")
+    printed += run_command("receipt vault").stdout
+    move_folder("away", "a")
+    printed += run_command("receipt vault").stdout
+    if printed.contains("FINAL RECEIPT") { expect not is_ann_on_disk() }
+
+    expect mirror_lines(withdraw_ann, is_final: true) == ["1: finished"]
+    expect not is_ann_on_disk() and output_of("list a") == output_of("list vault")
   })
 }

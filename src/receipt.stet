@@ -1,16 +1,27 @@
 // Says how far a withdrawal has got. No progress is stored: a receipt rests on what was just read
 // from the disk, so it can't be out of date after a crash or after somebody puts an old file back.
+// The exception is a mirror that's away, whose line says when it was last seen.
 import printf
 import ./badge { Badge, describe_all }
-import ./ledger { Ledger, Notice, Number }
+import ./ledger { Ledger, Notice, NoticeTimes, Number, WriteFailures }
 import ./people { Directory }
 import ./problem { Problem }
+import ./roster { Update }
 
 pub type Finding = holds(Set<Badge>) | unreadable(Text)
 pub data Inspection { generation: Number, finding: Finding }
 
 // `other_files` has every name in the folder but the ledger, the roster and those generations.
 pub data Survey { time: Moment, inspections: List<Inspection>, other_files: List<Text> }
+
+pub type Sighting =
+  | present(survey: Survey, notices: NoticeTimes, failures: WriteFailures)
+  | away(reason: Text, last_update: Update?)
+
+pub data MirrorCheck { number: Number, sighting: Sighting }
+
+type MirrorStatus = finished | finished_when_seen(Moment) | unfinished(Text)
+data MirrorLine { number: Number, status: MirrorStatus }
 
 type Status = finished | waiting | unwritable(Text) | unreadable(Text)
 data Line { generation: Number, status: Status }
@@ -23,6 +34,7 @@ pub type Receipt {
   namesakes: List<Badge>,  // Other people's badges that have one of the same identifiers.
   lines: List<Line>,
   other_files: List<Text>,
+  mirrors: List<MirrorLine>,
 }
 
 spec fn Finding.is_free_of(self, ledger: Ledger, notice: Notice) -> Bool {
@@ -34,11 +46,32 @@ pub spec fn Survey.is_free_of(self, ledger: Ledger, notice: Notice) -> Bool {
     and every inspection in @inspections { inspection.finding.is_free_of(ledger, notice) }
 }
 
-pub fn issue(ledger: Ledger, number: Number, survey: Survey, directory: Directory) -> Receipt {
+spec fn Sighting.is_free_of(self, ledger: Ledger, notice: Notice) -> Bool {
+  match self {
+    :present(survey, notices, _) =>
+      ledger.is_covered(notice.person, notices) and survey.is_free_of(ledger, notice)
+    :away(_, last_update) =>
+      last_update is some(update) and ledger.is_covered(notice.person, update.finished)
+  }
+}
+
+pub spec fn are_free_of(checks: [MirrorCheck], ledger: Ledger, notice: Notice) -> Bool {
+  every check in checks { check.sighting.is_free_of(ledger, notice) }
+}
+
+pub fn issue(
+  ledger: Ledger,
+  number: Number,
+  survey: Survey,
+  checks: [MirrorCheck],
+  directory: Directory,
+) -> Receipt {
   proved require directory.describes(ledger.people)
   claim succeeds == (number <= ledger.notices.size)
   claim if succeeds {
-    result.is_final() == survey.is_free_of(ledger, ledger.notices[number - 1])
+    result.is_final()
+      == (survey.is_free_of(ledger, ledger.notices[number - 1])
+        and are_free_of(checks, ledger, ledger.notices[number - 1]))
   }
 
   // It names the volunteer who gave this notice, and nobody else.
@@ -72,7 +105,7 @@ pub fn issue(ledger: Ledger, number: Number, survey: Survey, directory: Director
 
     lines.push(Line {
       generation: inspection.generation,
-      status: status_of(inspection, badges, ledger),
+      status: status_of(inspection, badges, ledger.write_failures),
     })
   }
 
@@ -84,7 +117,51 @@ pub fn issue(ledger: Ledger, number: Number, survey: Survey, directory: Director
     namesakes: namesakes_of(badges, directory),
     lines,
     other_files: survey.other_files,
+    mirrors: checks.map(check => MirrorLine {
+      number: check.number,
+      status: mirror_status(check.sighting, ledger, notice, badges),
+    }),
   }
+}
+
+fn mirror_status(
+  sighting: Sighting,
+  ledger: Ledger,
+  notice: Notice,
+  badges: Set<Badge>,
+) -> MirrorStatus {
+  match sighting {
+    :present(_, notices, _) if not ledger.is_covered(notice.person, notices) =>
+      :unfinished("the notice hasn't reached it")
+    :present(survey, _, _) if survey.holds_none_of(badges) => :finished
+    :present(survey, _, failures) => {
+      lines = survey.inspections.map(inspection => Line {
+        generation: inspection.generation,
+        status: status_of(inspection, badges, failures),
+      })
+
+      :unfinished(obstacles(lines, survey.other_files).join("; "))
+    }
+    :away(_, some(update)) if ledger.is_covered(notice.person, update.finished) =>
+      :finished_when_seen(update.time)
+    :away(reason, _) => :unfinished(reason)
+  }
+}
+
+fn Survey.holds_none_of(self, badges: Set<Badge>) -> Bool {
+  @other_files.is_empty()
+    and @inspections.all(each => each.finding is :holds(found) and not found.has_any(badges))
+}
+
+// Returns the notices whose volunteers are in none of the surveyed files.
+pub fn Survey.finished_notices(self, ledger: Ledger) -> NoticeTimes {
+  directory = ledger.people.directory()
+  var finished = NoticeTimes()
+  for at, notice in ledger.notices {
+    if @holds_none_of(directory.badges_of(notice.person)) { finished[at + 1] = notice.given }
+  }
+
+  finished
 }
 
 fn namesakes_of(badges: Set<Badge>, directory: Directory) -> List<Badge> {
@@ -92,17 +169,19 @@ fn namesakes_of(badges: Set<Badge>, directory: Directory) -> List<Badge> {
   ids.flat_map(id => directory.issues_of(id)).filter(held => not badges.has(held))
 }
 
-fn status_of(inspection: Inspection, badges: Set<Badge>, ledger: Ledger) -> Status {
+fn status_of(inspection: Inspection, badges: Set<Badge>, failures: WriteFailures) -> Status {
   match inspection.finding {
     :unreadable(reason) => :unreadable(reason)
     :holds(found) if not found.has_any(badges) => :finished
-    :holds(_) if ledger.write_failures.get(inspection.generation) is some(why) => :unwritable(why)
+    :holds(_) if failures.get(inspection.generation) is some(why) => :unwritable(why)
     :holds(_) => :waiting
   }
 }
 
 pub fn Receipt.is_final(self) -> Bool {
-  @other_files.is_empty() and @lines.all(line => line.status is :finished)
+  @other_files.is_empty()
+    and @lines.all(line => line.status is :finished)
+    and @mirrors.all(line => line.status is not :unfinished(_))
 }
 
 pub fn Receipt.report(self) -> Text {
@@ -120,7 +199,26 @@ pub fn Receipt.report(self) -> Text {
   report.push(
     "finished generations: {if finished.is_empty() { "none" } else { finished.join(", ") }}"
   )
-  for Line { generation, status } in @lines {
+  report.append(obstacles(@lines, @other_files))
+  for line in @mirrors {
+    report.push("mirror {line.number}: {line.status.describe()}")
+  }
+
+  report.map(line => printf.replace_control_chars(line)).join("\n  ")
+}
+
+fn MirrorStatus.describe(self) -> Text {
+  match self {
+    :finished => "finished"
+    :finished_when_seen(time) => "finished when last seen, at {time}"
+    :unfinished(reason) => "not finished: {reason}"
+  }
+}
+
+// Says what holds up a receipt in one folder.
+fn obstacles(lines: [Line], other_files: [Text]) -> List<Text> {
+  var report = List<Text>()
+  for Line { generation, status } in lines {
     match status {
       :finished => {}
       :waiting => report.push("generation {generation} is waiting for a sweep")
@@ -129,6 +227,6 @@ pub fn Receipt.report(self) -> Text {
     }
   }
 
-  for name in @other_files { report.push("another file may hold their rows: {name}") }
-  report.map(line => printf.replace_control_chars(line)).join("\n  ")
+  for name in other_files { report.push("another file may hold their rows: {name}") }
+  report
 }

@@ -1,7 +1,8 @@
 // Says which copy a folder is, and lists the mirrors. It's saved apart from the ledger, since an
 // older ledger that's put back would otherwise forget a mirror that holds somebody's rows.
 import bytes { Bytes }
-import ./ledger { Number }
+import ./ledger { Ledger, NoticeTimes, Number }
+import ./people { Person }
 import ./place { Place }
 
 // Random bytes that tell one copy from any other that may turn up at its path.
@@ -11,7 +12,24 @@ pub fn new_tag() -> Tag { Random.bytes(16) }
 
 pub data Home { tag: Tag, place: Place }
 
-pub data Entry { home: Home }
+// What's known of a mirror while it's away.
+pub data Progress { saved: NoticeTimes = Map(), last_update: Update? = none }
+
+// `finished` has the notices whose volunteers were in none of the mirror's files at that time.
+pub data Update { time: Moment, finished: NoticeTimes }
+
+// Takes back any notice that the copy turns out not to have, as when its disk has been rolled back.
+pub fn Progress.limited_to(self, found: NoticeTimes) -> Progress {
+  var limited = copy self
+  limited.saved.retain((number, given) => found.get(number) == given)
+  if edit limited.last_update is some(update) {
+    update.finished.retain((number, given) => found.get(number) == given)
+  }
+
+  limited
+}
+
+pub data Entry { home: Home, progress: Progress = Progress {} }
 
 pub type Roster {
   pub readonly tag: Tag,
@@ -38,6 +56,15 @@ pub fn Roster.add(edit self, take home: Home) -> Number {
 pub fn Roster.numbers(self) -> List<Number> { List.filled_by(@entries.size, at => Number(at + 1)) }
 
 pub fn Roster.entry(self, number: Number) -> read Entry { @entries[number - 1] }
+
+pub fn Roster.note(edit self, number: Number, take progress: Progress) {
+  @entries[number - 1].progress = progress
+}
+
+// Returns the mirrors that this person's withdrawal has yet to reach.
+pub fn Roster.unreached_by(self, ledger: Ledger, person: Person) -> List<Number> {
+  @numbers().filter(number => not ledger.is_covered(person, @entry(number).progress.saved))
+}
 
 // Returns the roster that the mirror with this tag should have.
 pub fn Roster.for_mirror(self, tag: Tag, vault_place: Place) -> Roster {

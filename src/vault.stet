@@ -11,7 +11,7 @@ import ./ledger { Ledger, Number }
 import ./place { Place }
 import ./problem { Problem }
 import ./receipt { Finding, Inspection, Survey }
-import ./roster { Roster, Tag }
+import ./roster { Progress, Roster, Tag }
 import ./scrub { Scrubbed }
 import ./sheets { Sheets }
 
@@ -270,6 +270,15 @@ fn write_roster(folder: io.Folder, written: Roster) {
 pub fn Vault.save_roster(edit self, saved: Roster) {
   write_roster(@folder, saved)
   @roster = saved
+}
+
+// This command goes by the mirror's progress even if the disk is too full to save it.
+pub fn Vault.note_progress(edit self, number: Number, take progress: Progress) {
+  if progress == @roster.entry(number).progress { return }
+  @roster.note(number, progress)
+  write_roster(@folder, @roster) catch e {
+    Log.line("keeper: the progress of mirror {number} wasn't recorded: {e}")
+  }
 }
 
 // Call this before a mirror is sent anything, or a power cut could leave it ahead of its vault. It

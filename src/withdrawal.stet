@@ -3,10 +3,12 @@
 import io
 import ./badge { Badge }
 import ./ledger { Ledger, Number }
+import ./mirrors
 import ./vault { Vault }
 
-// Returns the notice's number.
-pub fn give_notice(edit store: Vault, volunteer: Badge) -> Number {
+pub data Given { number: Number, is_acknowledged: Bool }
+
+pub fn give_notice(edit store: Vault, volunteer: Badge) -> Given {
   claim before acknowledge(named, number) {
     any Vault.save_ledger(_, saved) returned _ {
       saved.is_withdrawn(named) and saved.is_notice_of(number, named)
@@ -14,7 +16,8 @@ pub fn give_notice(edit store: Vault, volunteer: Badge) -> Number {
   }
 
   claim if succeeds {
-    acknowledge(volunteer, result) returned _ and store.ledger.is_notice_of(result, volunteer)
+    store.ledger.is_notice_of(result.number, volunteer)
+      and result.is_acknowledged == (acknowledge(volunteer, result.number) returned _)
   }
 
   var ledger = copy store.ledger
@@ -22,8 +25,19 @@ pub fn give_notice(edit store: Vault, volunteer: Badge) -> Number {
 
   // Save even a notice that was there already, since its run may have died before the sync.
   store.save_ledger(ledger)
-  acknowledge(volunteer, number)
-  number
+  mirrors.send_notices(edit store)
+
+  unreached = store.roster.unreached_by(ledger, ledger.owner_of(volunteer))
+  if unreached.is_empty() { acknowledge(volunteer, number) } else { report_wait(number, unreached) }
+  Given { number, is_acknowledged: unreached.is_empty() }
+}
+
+fn report_wait(number: Number, unreached: [Number]) {
+  noun = if unreached.size == 1 { "mirror" } else { "mirrors" }
+  awaited = "{noun} {unreached.map(each => "{each}").join(", ")}"
+  io.write_stdout(
+    "Withdrawal {number} is saved, but not acknowledged until it reaches {awaited}.\n"
+  )
 }
 
 // This isn't buffered, so the operator sees it even if the rest of the job is killed.
