@@ -266,7 +266,7 @@ fn mend(edit store: Vault, edit mirror: Vault, number: Number) -> Bool {
 // Rereads each mirror that isn't away, for the receipts.
 pub fn check_all(store: Vault) -> List<MirrorCheck> {
   var checks = List<MirrorCheck>()
-  for number in store.roster.numbers() {
+  for number in store.roster.all_numbers() {
     checks.push(MirrorCheck { number, sighting: look_at(store, number) })
   }
 
@@ -274,10 +274,24 @@ pub fn check_all(store: Vault) -> List<MirrorCheck> {
 }
 
 fn look_at(store: Vault, number: Number) -> Sighting {
+  if store.roster.entry(number).is_forgotten { return :forgotten }
   mirror = open(store, store.roster, number, :to_read) catch away {
     return :away("{away}", store.roster.entry(number).progress.last_update)
   }
 
   survey = mirror.survey() catch e { return :away("it couldn't be read: {e}", none) }
   :present(survey, mirror.ledger.notice_times(), mirror.ledger.write_failures)
+}
+
+// One that's forgotten already is saved again, since an earlier run may have died before the sync.
+pub fn forget(edit store: Vault, number: Number) {
+  var listed = copy store.roster
+  listed.forget(number)
+  home = listed.entry(number).home
+  if vault.may_be_at(home) {
+    fail Problem("mirror {number} is still at {home.place.text}")
+  }
+
+  store.save_roster(listed)
+  Console.print("Forgot mirror {number}.")
 }

@@ -73,6 +73,7 @@ test "the other commands are refused on a mirror" with scenarios {
       "join a V7 2026-05-20 V8 2024-04-12",
       "separate a V7 2024-03-01",
       "mirror a b",
+      "forget a 1",
     )
 
     expect clean_refusal_of(command) == "a is a mirror. Use its vault, or promote it if that's lost"
@@ -580,5 +581,47 @@ test "whatever fails, a final receipt means that no mirror holds Ann" with scena
 
     expect mirror_lines(withdraw_ann, is_final: true) == ["1: finished"]
     expect not is_ann_on_disk() and output_of("list a") == output_of("list vault")
+  })
+}
+
+test "a forgotten mirror holds nothing up, and its path is free but not its number" with scenarios {
+  with_mirrors(["a"], () => {
+    move_folder("a", "away")
+    expect awaited_by(withdraw_ann) == "mirror 1"
+    for _ in 1..=2 { expect output_of("forget vault 1") == "Forgot mirror 1.\n" }
+    expect clean_refusal_of("forget vault 2") == "there's no mirror 2"
+
+    forgotten = "1: forgotten, on the operator's word"
+    expect mirror_lines(withdraw_ann, is_final: true) == [forgotten]
+
+    move_folder("away", "a")
+    expect clean_refusal_of("mirror vault a") == "a isn't empty, and isn't a mirror of this vault"
+    remove_tree("a")
+    expect output_of("mirror vault a") == "Mirror 2 is up to date, with 2 generations.\n"
+    expect mirror_lines("receipt vault", is_final: true) == [forgotten, "2: finished"]
+  })
+}
+
+test "a mirror isn't forgotten while it's at its path, however damaged" with scenarios {
+  with_mirrors(["a"], () => {
+    for name in ["ledger", "mirrors.roster"] {
+      if each(false, true) { spoil("a/{name}") }
+    }
+
+    expect clean_refusal_of("forget vault 1") == "mirror 1 is still at /here/a"
+  })
+}
+
+test "a mirror is forgotten once something else is at its path" with scenarios {
+  with_mirrors(["a", "b"], () => {
+    remove_tree("a")
+    match each(0..4) {
+      0 => make_folder("a")
+      1 => move_folder("b", "a")
+      2 => move_folder("june", "a")
+      else => _ = output_of("init a")
+    }
+
+    expect output_of("forget vault 1") == "Forgot mirror 1.\n"
   })
 }

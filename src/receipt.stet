@@ -17,10 +17,11 @@ pub data Survey { time: Moment, inspections: List<Inspection>, other_files: List
 pub type Sighting =
   | present(survey: Survey, notices: NoticeTimes, failures: WriteFailures)
   | away(reason: Text, last_update: Update?)
+  | forgotten
 
 pub data MirrorCheck { number: Number, sighting: Sighting }
 
-type MirrorStatus = finished | finished_when_seen(Moment) | unfinished(Text)
+type MirrorStatus = finished | finished_when_seen(Moment) | unfinished(Text) | forgotten
 data MirrorLine { number: Number, status: MirrorStatus }
 
 type Status = finished | waiting | unwritable(Text) | unreadable(Text)
@@ -52,6 +53,7 @@ spec fn Sighting.is_free_of(self, ledger: Ledger, notice: Notice) -> Bool {
       ledger.is_covered(notice.person, notices) and survey.is_free_of(ledger, notice)
     :away(_, last_update) =>
       last_update is some(update) and ledger.is_covered(notice.person, update.finished)
+    :forgotten => true
   }
 }
 
@@ -145,6 +147,7 @@ fn mirror_status(
     :away(_, some(update)) if ledger.is_covered(notice.person, update.finished) =>
       :finished_when_seen(update.time)
     :away(reason, _) => :unfinished(reason)
+    :forgotten => :forgotten
   }
 }
 
@@ -212,6 +215,7 @@ fn MirrorStatus.describe(self) -> Text {
     :finished => "finished"
     :finished_when_seen(time) => "finished when last seen, at {time}"
     :unfinished(reason) => "not finished: {reason}"
+    :forgotten => "forgotten, on the operator's word"
   }
 }
 

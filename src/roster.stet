@@ -4,6 +4,7 @@ import bytes { Bytes }
 import ./ledger { Ledger, NoticeTimes, Number }
 import ./people { Person }
 import ./place { Place }
+import ./problem { Problem }
 
 // Random bytes that tell one copy from any other that may turn up at its path.
 pub type Tag = List<u8>
@@ -29,7 +30,7 @@ pub fn Progress.limited_to(self, found: NoticeTimes) -> Progress {
   limited
 }
 
-pub data Entry { home: Home, progress: Progress = Progress {} }
+pub data Entry { home: Home, progress: Progress = Progress {}, is_forgotten: Bool = false }
 
 pub type Roster {
   pub readonly tag: Tag,
@@ -52,8 +53,20 @@ pub fn Roster.add(edit self, take home: Home) -> Number {
   @entries.size
 }
 
-// The numbers of the mirrors that a withdrawal has to reach.
-pub fn Roster.numbers(self) -> List<Number> { List.filled_by(@entries.size, at => Number(at + 1)) }
+// The mirrors that have a line in receipts.
+pub fn Roster.all_numbers(self) -> List<Number> {
+  List.filled_by(@entries.size, at => Number(at + 1))
+}
+
+// The mirrors that a withdrawal has to reach.
+pub fn Roster.numbers(self) -> List<Number> {
+  @all_numbers().filter(number => not @entry(number).is_forgotten)
+}
+
+pub fn Roster.forget(edit self, number: Number) {
+  if not @all_numbers().has(number) { fail Problem("there's no mirror {number}") }
+  @entries[number - 1].is_forgotten = true
+}
 
 pub fn Roster.entry(self, number: Number) -> read Entry { @entries[number - 1] }
 
@@ -74,7 +87,7 @@ pub fn Roster.for_mirror(self, tag: Tag, vault_place: Place) -> Roster {
 fn Roster.has_heard_of(self, tag: Tag) -> Bool { @entries.any(entry => entry.home.tag == tag) }
 
 pub fn Roster.knows_mirrors_of(self, other: Roster) -> Bool {
-  other.entries.all(entry => @has_heard_of(entry.home.tag))
+  other.entries.all(entry => entry.is_forgotten or @has_heard_of(entry.home.tag))
 }
 
 // Whether `found` is a mirror that this vault made at that place, and doesn't list.

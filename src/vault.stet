@@ -11,7 +11,7 @@ import ./ledger { Ledger, Number }
 import ./place { Place }
 import ./problem { Problem }
 import ./receipt { Finding, Inspection, Survey }
-import ./roster { Progress, Roster, Tag }
+import ./roster { Home, Progress, Roster, Tag }
 import ./scrub { Scrubbed }
 import ./sheets { Sheets }
 
@@ -126,12 +126,10 @@ pub fn Vault.check_is_vault(self) {
 }
 
 // Looks without waiting for the lock. Returns none if there's no roster, or no such folder.
-pub fn roster_at(path: Path) -> Roster? {
-  folder = io.Folder.open_to_read(path) catch io.Error { reason: :missing | :not_folder, .. } {
-    return none
-  }
+pub fn roster_at(path: Path) -> Roster? { read_roster(try existing_folder(path)) }
 
-  read_roster(folder)
+fn existing_folder(path: Path) -> io.Folder? {
+  io.Folder.open_to_read(path) catch io.Error { reason: :missing | :not_folder, .. } { return none }
 }
 
 fn read_roster(folder: io.Folder) -> Roster? {
@@ -315,6 +313,22 @@ fn check_is_free(folder: io.Folder, tag: Tag) {
       fail Problem("{folder.name} isn't empty, and isn't a mirror of this vault")
     }
   }
+}
+
+// Whether that copy is at its path, or what may be the remains of it.
+pub fn may_be_at(home: Home) -> Bool {
+  folder = existing_folder(home.place.path()) else return false
+  names = folder.list_names().map(name => "{target_of_save(name) else name}")
+  if not names.any(name => name == ledger_name or number_in(name) is not none) { return false }
+  if (read_roster(folder) catch _ { return true }) is some(found) { return found.tag == home.tag }
+
+  // Only a vault that has never had a mirror is plainly another one.
+  ledger_at(home.place)?.has_roster else true
+}
+
+// Looks without waiting for the lock. Returns none if it can't be read.
+pub fn ledger_at(place: Place) -> Ledger? {
+  decode<Ledger>(io.read("{place.path()}/{ledger_name}") catch _ { return none })
 }
 
 pub fn has_ledger(place: Place) -> Bool { io.exists("{place.path()}/{ledger_name}") }
