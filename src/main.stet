@@ -54,6 +54,7 @@ type Keeper =
   | discard(vault: cli.File, generation: Number)                    // delete a generation
   | separate(vault: cli.File, id: Text, issued: Text)               // make an id its own person
   | mirror(vault: cli.File, folder: cli.File)                       // make or update a mirror
+  | promote(folder: cli.File)                                       // make a mirror the vault
   | forget(vault: cli.File, mirror: Number)                         // give up a destroyed mirror
   // make two people one
   | join(vault: cli.File, id: Text, issued: Text, other_id: Text, other_issued: Text)
@@ -164,6 +165,10 @@ fn run(command: Keeper) -> Outcome {
     :mirror(place, folder) => {
       var store = vault.open_to_correct(place.path())
       mirrors.mirror_to(edit store, folder.path())
+    }
+    :promote(folder) => {
+      var mirror = vault.open_copy(folder.path())
+      mirrors.promote(edit mirror)
     }
     :forget(place, number) => {
       var store = vault.open_to_correct(place.path())

@@ -5,17 +5,18 @@ import ./ledger { Number }
 import ./place { Place }
 import ./problem { Problem }
 import ./receipt { MirrorCheck, Sighting }
-import ./roster { Home, Progress, Roster, Update }
+import ./roster { Entry, Home, Progress, Roster, Update }
 import ./vault { Vault }
 import ./withdrawal
 
 // Why a mirror can't be used. Nothing is written to one that's away.
-type Away = not_found(Place) | unusable(Text)
+type Away = not_found(Place) | old_vault(Place) | unusable(Text)
 
 Away is Shown {
   fn text(self) -> Text {
     match self {
       :not_found(place) => "it's away, and isn't at {place.text}"
+      :old_vault(place) => "it's the old vault, at {place.text}, and is away until it's forgotten"
       :unusable(reason) => "it counts as away: {reason}"
     }
   }
@@ -25,9 +26,14 @@ type Access = to_read | to_edit
 
 // Opens the mirror, if it's at its path and has nothing that an update would cost it.
 fn open(store: Vault, listed: Roster, number: Number, access: Access) -> Vault fails Away {
-  home = listed.entry(number).home
+  Entry { home, role, .. } = listed.entry(number)
+  if role is :old_vault { fail Away.old_vault(home.place) }
   mirror = open_at(home, access) catch e { fail Away.unusable("{e}") }
   found = take mirror else fail Away.not_found(home.place)
+  if found.roster.has_replaced(listed.tag) {
+    fail Away.unusable("another mirror has been promoted, so this is the old vault")
+  }
+
   if news_in(found, store, listed) is some(news) {
     advice = "If the vault has lost it, promote {home.place.text}"
     fail Away.unusable("it has {news} that the vault doesn't know of. {advice}")
@@ -39,14 +45,20 @@ fn open(store: Vault, listed: Roster, number: Number, access: Access) -> Vault f
 fn open_at(home: Home, access: Access) -> Vault? {
   // Some other folder's lock may be held by a command that's waiting for this vault.
   path = home.place.path()
-  if not is_mirror_of(vault.roster_at(path), home) { return none }
+  if not is_expected_mirror(vault.roster_at(path), home) { return none }
   mirror = if access is :to_edit { vault.open_copy(path) } else { vault.open_to_read(path) }
   mirror.check_roster()
-  if is_mirror_of(mirror.roster, home) { mirror } else { none }
+  if is_expected_mirror(mirror.roster, home) { mirror } else { none }
 }
 
-fn is_mirror_of(found: Roster?, home: Home) -> Bool {
-  found is some(its) and its.tag == home.tag and its.is_mirror()
+fn is_expected_mirror(found: Roster?, home: Home) -> Bool {
+  its = found else return false
+  if its.tag != home.tag { return false }
+  if not its.is_mirror() {
+    fail Problem("it has been promoted, so this is the old vault")
+  }
+
+  true
 }
 
 fn news_in(mirror: Vault, store: Vault, listed: Roster) -> Text? {
@@ -294,4 +306,24 @@ pub fn forget(edit store: Vault, number: Number) {
 
   store.save_roster(listed)
   Console.print("Forgot mirror {number}.")
+}
+
+// Only the roster's save makes it the vault, so a killed run leaves it a mirror.
+pub fn promote(edit mirror: Vault) {
+  mirror.check_roster()
+  old_vault = mirror.roster.vault else fail Problem("{mirror.path.display()} isn't a mirror")
+
+  // These notices came from the old vault, but an older ledger may have been put back there.
+  var progress = Progress { saved: mirror.ledger.notice_times() }
+  if vault.ledger_at(old_vault.place) is some(found) {
+    progress = progress.limited_to(found.notice_times())
+  }
+
+  var listed = copy mirror.roster
+  (own, former) = listed.promote(progress)
+  mirror.settle()
+  mirror.save_roster(listed)
+  Console.print(
+    "Mirror {own} is now the vault. The old vault is mirror {former}, until you forget it."
+  )
 }

@@ -30,7 +30,15 @@ pub fn Progress.limited_to(self, found: NoticeTimes) -> Progress {
   limited
 }
 
-pub data Entry { home: Home, progress: Progress = Progress {}, is_forgotten: Bool = false }
+// A promoted mirror's entry stays only to keep its number.
+pub type Role = mirror | promoted | old_vault
+
+pub data Entry {
+  home: Home,
+  role: Role = :mirror,
+  progress: Progress = Progress {},
+  is_forgotten: Bool = false,
+}
 
 pub type Roster {
   pub readonly tag: Tag,
@@ -55,7 +63,9 @@ pub fn Roster.add(edit self, take home: Home) -> Number {
 
 // The mirrors that have a line in receipts.
 pub fn Roster.all_numbers(self) -> List<Number> {
-  List.filled_by(@entries.size, at => Number(at + 1))
+  List
+    .filled_by(@entries.size, at => Number(at + 1))
+    .filter(number => @entry(number).role is not :promoted)
 }
 
 // The mirrors that a withdrawal has to reach.
@@ -82,6 +92,21 @@ pub fn Roster.unreached_by(self, ledger: Ledger, person: Person) -> List<Number>
 // Returns the roster that the mirror with this tag should have.
 pub fn Roster.for_mirror(self, tag: Tag, vault_place: Place) -> Roster {
   Roster { tag, vault: Home { tag: @tag, place: vault_place }, entries: @entries }
+}
+
+// Makes this mirror the vault. Returns its own number, and the one that the old vault takes.
+pub fn Roster.promote(edit self, take old_vaults_progress: Progress) -> (Number, Number) {
+  old_vault = @vault else panic("only a mirror is promoted")
+  own = @entries.find_where(entry => entry.home.tag == @tag) else panic("a mirror lists itself")
+  @entries[own].role = :promoted
+  @entries.push(Entry { home: old_vault, role: :old_vault, progress: old_vaults_progress })
+  @vault = none
+  (own + 1, @entries.size)
+}
+
+// Whether a promotion has taken the place of the vault that has this tag.
+pub fn Roster.has_replaced(self, tag: Tag) -> Bool {
+  @entries.any(entry => entry.role is :old_vault and entry.home.tag == tag)
 }
 
 fn Roster.has_heard_of(self, tag: Tag) -> Bool { @entries.any(entry => entry.home.tag == tag) }
