@@ -1,7 +1,9 @@
 // These tests run the real main on a simulated machine.
 import file_details
 import sim
+import tasks
 import server/scenarios { read_file, read_file_bytes, remove_file, run_command, write_file }
+import ./disks { Disks, Volunteer }
 import ./machine {
   bytes_of, clean_refusal_of, files_in, make_demo_vault, make_folder, make_symlink, move_folder,
   output_of, refusal_of, remove_tree, restored_from, shows_ann, write_registry, make_hard_link,
@@ -749,5 +751,181 @@ test "whatever fails, a promotion or a forgetting that's reported lasts" with sc
     expect restored_from("a", 2) == demo("june")
     expect mirror_lines("withdraw a V7 2024-03-01", is_final: true)
       == ["2: forgotten, on the operator's word"]
+  })
+}
+
+test "commands on a vault and its mirrors at the same time lose nothing" with scenarios {
+  with_mirrors(["a"], () => {
+    commands: List<Text> = [
+      "mirror vault b",
+      withdraw_ann,
+      "restore a 2 out",
+      "mirror vault b",
+      "backup vault june",
+      "{withdraw_ben} --no-sweep",
+    ]
+    results = simulate(only: [:slow], () => tasks.map(commands, command => run_command(command)))
+    expect results.all(result => result.exit_code == 0)
+
+    for folder in ["a", "b"] {
+      expect restored_from(folder, 2).answers.lines()[1..] == ["V7,A,red,2026-05-21"]
+    }
+
+    expect mirror_lines("sweep vault", is_final: true).size == 4
+    expect output_of("list b").lines().size == 3
+  })
+}
+
+test "a withdrawal that races a promotion is acknowledged only if it got there" with scenarios {
+  with_mirrors(["a"], () => {
+    commands: List<Text> = ["promote a", "{withdraw_ann} --no-sweep"]
+    results = simulate(only: [:slow], () => tasks.map(commands, command => run_command(command)))
+    expect results[0].exit_code == 0
+    expect results[1].exit_code == if shows_ann(restored_from("a", 2)) { 3 } else { 0 }
+  })
+}
+
+test "two vaults that race for a folder, or name each other, don't hang or share" with scenarios {
+  with_mirrors([], () => {
+    _ = output_of("init other")
+    commands: List<Text> = [
+      "mirror vault other", "mirror other vault", "mirror vault a", "mirror other a",
+    ]
+    results = simulate(only: [:slow], () => tasks.map(commands, command => run_command(command)))
+    expect results.map(result => result.exit_code).sorted() == [0, 1, 1, 1]
+  })
+}
+
+// Each number picks a mirror or a generation.
+type Step =
+  | back_up
+  | withdraw(Volunteer, sweeps: Bool)
+  | update(u8)
+  | travel(u8)
+  | discard(u8)
+  | damage(disk: u8, u8)
+  | replace(u8)
+
+fn add_mirror(edit model: Disks) {
+  model.mirrors.push(disks.Disk { folder: "m{model.mirrors.size + 1}" })
+  expect_update(model.mirrors.size - 1, edit model)
+}
+
+fn expect_update(at: Int, edit model: Disks) {
+  command = "mirror vault {model.mirrors[at].folder}"
+  if model.mirrors[at].is_away {
+    _ = clean_refusal_of(command)
+  } else if model.update(at) {
+    count = model.vault.generations.size.with_noun("generation", "generations")
+    expect output_of(command) == "Mirror {at + 1} is up to date, with {count}.\n"
+  } else {
+    expect refusal_of(command).contains("couldn't be copied")
+  }
+}
+
+fn expect_withdrawal(volunteer: Volunteer, sweeps: Bool, edit model: Disks) {
+  model.give_notice(volunteer)
+  unreached = model.unreached_by(volunteer).map(number => "{number}")
+  if sweeps { model.sweep() }
+
+  result =
+    run_command("withdraw vault {volunteer.arguments}{if sweeps { "" } else { " --no-sweep" }}")
+  line = result.stdout.lines()[0]
+  expect line.contains(" is acknowledged, for ") == unreached.is_empty()
+  if not unreached.is_empty() { expect line.ends_with(" {unreached.join(", ")}.") }
+  is_done = unreached.is_empty() and (not sweeps or model.is_final(volunteer))
+  expect result.exit_code == if is_done { 0 } else { 3 }
+}
+
+fn where_is(disk: disks.Disk) -> Text {
+  if disk.is_away { "{disk.folder}-away" } else { disk.folder }
+}
+
+fn take_step(step: Step, edit model: Disks) {
+  kept =
+    List.filled_by(model.mirrors.size, at => at).filter(at => not model.mirrors[at].is_forgotten)
+  match step {
+    :back_up => {
+      model.back_up()
+      write_registry("june", demo("june"))
+      _ = output_of("backup vault june")
+      remove_tree("june")
+    }
+    :withdraw(volunteer, sweeps) => expect_withdrawal(volunteer, sweeps, edit model)
+    :update(pick) => expect_update(kept[Int(pick) % kept.size], edit model)
+    :travel(pick) => {
+      edit mirror = model.mirrors[kept[Int(pick) % kept.size]]
+      from = where_is(mirror)
+      mirror.is_away = not mirror.is_away
+      move_folder(from, where_is(mirror))
+    }
+    :discard(pick) => {
+      number = Int(pick) % model.backups + 1
+      _ = output_of("discard vault {number}")
+      model.vault.generations.retain((listed, _) => listed != number)
+    }
+    :damage(disk_pick, pick) => {
+      at = kept[Int(disk_pick / 2) % kept.size]
+      edit disk = if disk_pick % 2 == 0 { model.vault } else { model.mirrors[at] }
+      number = Int(pick) % model.backups + 1
+      if not disk.generations.has(number) { return }
+      disk.generations[number] = none
+      write_file("{where_is(disk)}/{number.zero_pad(6)}.generation", "rot")
+    }
+    :replace(pick) => {
+      at = kept[Int(pick) % kept.size]
+      remove_tree(where_is(model.mirrors[at]))
+      model.mirrors[at].is_forgotten = true
+      _ = output_of("forget vault {at + 1}")
+      add_mirror(edit model)
+    }
+  }
+}
+
+fn expect_same_receipts(model: Disks) {
+  printed = run_command("receipt vault").stdout
+    .lines()
+    .filter(line => line.starts_with("Withdrawal") or line.starts_with("  mirror"))
+    .map(line => line.split(':').list().first_items(2).join(":"))
+  expect printed.map(line => "{line.cut(',').0}") == model.receipts()
+
+  for volunteer in model.vault.notices {
+    if model.is_final(volunteer) {
+      expect scenarios.count_files_containing(volunteer.full_name) == 0
+    }
+  }
+}
+
+fn expect_same_restores(disk: disks.Disk, model: Disks) {
+  for number in 1..=model.backups {
+    if disk.restored(number) is some(expected) {
+      names = restored_from(where_is(disk), number).volunteers
+      expect Volunteer.all.filter(volunteer => names.contains(volunteer.full_name)) == expected
+    } else {
+      _ = refusal_of("restore {where_is(disk)} {number} out")
+    }
+  }
+}
+
+test "acknowledgements, receipts and every disk match the model's, through any history" (
+  steps: [Step; 12],
+) with scenarios {
+  scenarios.run(keeper.main, autostart: false, () => {
+    var model = Disks {}
+    _ = output_of("init vault")
+    for _ in 1..=2 { add_mirror(edit model) }
+    for step in [Step.back_up, :update(0)][..] + steps {
+      take_step(step, edit model)
+      expect_same_receipts(model)
+    }
+
+    expect_same_restores(model.vault, model)
+    remove_tree("vault")
+    for mirror in model.mirrors {
+      if mirror.is_forgotten { continue }
+      expect_same_restores(mirror, model)
+      _ = output_of("promote {where_is(mirror)}")
+      expect_same_restores(mirror, model)
+    }
   })
 }

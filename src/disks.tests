@@ -1,0 +1,113 @@
+// A plain model of a vault and its mirrors, from the ticket's words. Every backup is of June, so a
+// generation is just the volunteers who are still in it. It calls none of the keeper's logic.
+
+pub table Volunteer | arguments: Str  | full_name: Str {
+  ann               | "V7 2024-03-01" | "Ann Okafor"
+  ben               | "V8 2024-04-12" | "Ben Okafor"
+  cleo              | "V7 2026-05-20" | "Cleo Marsh"
+}
+
+pub data Disk {
+  folder: Text,
+  notices: List<Volunteer> = [],
+  generations: Map<Int, List<Volunteer>?> = Map(),  // A damaged one is none.
+  is_away: Bool = false,
+  is_forgotten: Bool = false,
+  left_finished: List<Volunteer> = [],
+}
+
+pub data Disks {
+  vault: Disk = Disk { folder: "vault" },
+  mirrors: List<Disk> = [],
+  backups: Int = 0,
+}
+
+// Who is in a restore. It's none if the restore is refused.
+pub fn Disk.restored(self, number: Int) -> List<Volunteer>? {
+  rows = try (try @generations.get(number))
+  rows.filter(volunteer => not @notices.has(volunteer))
+}
+
+pub fn Disk.is_present(self) -> Bool { not @is_away and not @is_forgotten }
+
+fn Disk.sweep(edit self) {
+  for number in @generations.keys() { @generations[number] = @restored(number) }
+}
+
+fn Disk.is_finished(self, volunteer: Volunteer) -> Bool {
+  @notices.has(volunteer)
+    and @generations.all((_, stored) => stored is some(rows) and not rows.has(volunteer))
+}
+
+pub fn Disks.back_up(edit self) {
+  @backups += 1
+  @vault.generations[@backups] = Volunteer.all.filter(each => not @vault.notices.has(each))
+}
+
+pub fn Disks.give_notice(edit self, volunteer: Volunteer) {
+  @vault.notices.push_unique(volunteer)
+  for edit mirror in @mirrors {
+    if mirror.is_present() { mirror.notices = @vault.notices }
+  }
+}
+
+pub fn Disks.unreached_by(self, volunteer: Volunteer) -> List<Int> {
+  List.filled_by(@mirrors.size, at => at + 1).filter(number => {
+    not @mirrors[number - 1].is_forgotten and not @mirrors[number - 1].notices.has(volunteer)
+  })
+}
+
+// Returns false if a generation couldn't be mended.
+pub fn Disks.update(edit self, at: Int) -> Bool {
+  var mirror = copy @mirrors[at]
+  mirror.notices = @vault.notices
+  mirror.generations.retain((number, _) => @vault.generations.has(number))
+  mirror.sweep()
+  for number in @vault.generations.keys() {
+    match (@vault.restored(number), mirror.restored(number)) {
+      (some(rows), none) => mirror.generations[number] = rows
+      (none, some(rows)) => @vault.generations[number] = rows
+      else => {}
+    }
+  }
+
+  mirror.left_finished = Volunteer.all.filter(volunteer => mirror.is_finished(volunteer))
+  @mirrors[at] = mirror
+  @vault.generations.all((_, stored) => stored is not none)
+}
+
+pub fn Disks.sweep(edit self) {
+  @vault.sweep()
+
+  // The second round passes on what the first has mended.
+  for _ in 1..=2 {
+    for at in 0..@mirrors.size {
+      if @mirrors[at].is_present() { _ = @update(at) }
+    }
+  }
+}
+
+fn Disk.status(self, volunteer: Volunteer) -> Str {
+  if @is_forgotten { return "forgotten" }
+  if @is_away and @left_finished.has(volunteer) { return "finished when last seen" }
+  if not @is_away and @is_finished(volunteer) { "finished" } else { "not finished" }
+}
+
+pub fn Disks.is_final(self, volunteer: Volunteer) -> Bool {
+  @vault.is_finished(volunteer)
+    and @mirrors.all(mirror => mirror.status(volunteer) != "not finished")
+}
+
+// Each receipt's verdict, and then its mirrors' lines as far as any reason or time.
+pub fn Disks.receipts(self) -> List<Text> {
+  var lines = List<Text>()
+  for at, volunteer in @vault.notices {
+    verdict = if @is_final(volunteer) { "FINAL RECEIPT" } else { "NOT FINISHED" }
+    lines.push("Withdrawal {at + 1}: {verdict}")
+    for place, mirror in @mirrors {
+      lines.push("  mirror {place + 1}: {mirror.status(volunteer)}")
+    }
+  }
+
+  lines
+}
