@@ -48,16 +48,16 @@ def keeper(*arguments, exit_code=0):
     return run.stdout
 
 
-def check_restores(label):
+def check_restores(label, source="vault"):
     for number, is_renumbered in [(1, False), (GENERATIONS, True)]:
         folder = Path(f"{label}-{number}")
-        keeper("restore", "vault", str(number), folder)
+        keeper("restore", source, str(number), folder)
         restored = {file.name: file.read_text() for file in folder.iterdir()}
         assert restored == registry(is_renumbered, without=LEAVER), folder
 
 
-def files_with_leaver():
-    return [file for file in Path("vault").iterdir() if LEAVERS_COLOR.encode() in file.read_bytes()]
+def files_with_leaver(folder="vault"):
+    return [file for file in Path(folder).iterdir() if LEAVERS_COLOR.encode() in file.read_bytes()]
 
 
 keeper("init", "vault")
@@ -67,6 +67,14 @@ for is_renumbered in [False, True]:
         Path("live", name).write_text(text)
     for _ in range(GENERATIONS // 2):
         keeper("backup", "vault", "live")
+
+with subprocess.Popen([PROGRAM, "mirror", "vault", "spare"]) as job:
+    while not Path("spare/000003.generation").exists() and job.poll() is None:
+        time.sleep(0.001)
+    job.kill()
+
+finished = keeper("mirror", "vault", "spare")
+assert finished == f"Mirror 1 is up to date, with {GENERATIONS} generations.\n"
 
 watched = Path("vault/000003.generation")
 old_inode = watched.stat().st_ino
@@ -80,7 +88,9 @@ with subprocess.Popen(withdraw, stdout=subprocess.PIPE, text=True) as job:
 assert files_with_leaver()
 assert "is waiting for a sweep" in keeper("receipt", "vault", exit_code=3)
 check_restores("halfway")
+assert files_with_leaver("spare")
+check_restores("mirrored", "spare")
 
 assert "FINAL RECEIPT" in keeper("sweep", "vault")
-assert not files_with_leaver()
+assert not files_with_leaver() and not files_with_leaver("spare")
 check_restores("finished")

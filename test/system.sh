@@ -70,3 +70,26 @@ mv moved vault/000002.generation
 expect_exit 0 sweep vault
 expect_printed 'FINAL RECEIPT'
 if grep -l teal vault/*; then exit 1; fi
+
+# A mirror is private too, and is found from another working folder.
+expect_exit 0 mirror vault spare
+[ "$(stat -c %a spare)" = 700 ]
+[ "$(stat -c %a vault/* spare/* | sort -u)" = 600 ]
+expect_exit 0 mirror vault "$PWD/live/../spare/"
+expect_printed 'Mirror 1 is up to date, with 3 generations.'
+
+# Nothing is acknowledged while a reader holds the mirror.
+code=0
+flock --shared spare timeout 1 "$PROGRAM" withdraw vault V8 2024-04-12 > printed || code=$?
+[ "$code" = 124 ]
+[ ! -s printed ]
+
+(cd halfway && expect_exit 0 withdraw ../vault V8 2024-04-12 && expect_printed 'mirror 1: finished')
+if grep -l V8,A vault/* spare/*; then exit 1; fi
+
+# A link to a disk that's away doesn't become a new mirror.
+ln -s spare link
+mv spare away
+expect_exit 1 mirror vault link
+expect_exit 1 mirror vault spare
+[ ! -e spare ]
