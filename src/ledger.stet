@@ -77,6 +77,18 @@ pub spec fn Ledger.corrects(self, earlier: Ledger) -> Bool {
     }
 }
 
+// It knows every badge that the other does, and all that are withdrawn there are withdrawn here.
+pub spec fn Ledger.includes(self, other: Ledger) -> Bool {
+  (every held, _ in other.people.owners { @people.owners.has(held) }) and every held: Badge {
+    if other.is_withdrawn(held) { @is_withdrawn(held) }
+  }
+}
+
+// They say the same of who is who, and who has withdrawn.
+pub spec fn Ledger.matches(self, other: Ledger) -> Bool {
+  identical(@people, other.people) and identical(@notices, other.notices)
+}
+
 pub fn Ledger.withdrawn_badges(self) -> Set<Badge> {
   claim every held: Badge { result.has(held) == @is_withdrawn(held) }
 
@@ -84,6 +96,8 @@ pub fn Ledger.withdrawn_badges(self) -> Set<Badge> {
 }
 
 pub fn Ledger.notice_times(self) -> NoticeTimes {
+  claim every number, given in result { @notices.get(number - 1)?.given == given }
+
   var times = NoticeTimes()
   for at, notice in @notices { times[at + 1] = notice.given }
   times
@@ -235,6 +249,8 @@ pub fn Ledger.note_roster(edit self) { @has_roster = true }
 
 // Returns what a mirror's ledger becomes. It goes on listing just the generations that it has.
 pub fn Ledger.for_mirror(self, earlier: Ledger) -> Ledger {
+  claim result.matches(self) and result.generations == earlier.generations
+
   var taken = copy earlier.taken
   for number, time in @taken { taken[number] = time }
 
@@ -257,6 +273,8 @@ pub table News | description: Str {
 
 // Returns what `other` would lose, about who is who and who has withdrawn, if this one replaced it.
 pub fn Ledger.news_in(self, other: Ledger) -> News? {
+  claim if result is none { @includes(other) }
+
   if not @withdrawn_badges().has_all(other.withdrawn_badges()) { return :notice }
   if not other.people.owners.all((held, _) => @people.owners.has(held)) { return :identifier }
   if not @knows_corrections_of(other) { return :correction }

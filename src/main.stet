@@ -40,6 +40,8 @@ claim never uses Vault.write_generation except [
   Vault.copy_generation,
 ]
 
+claim never uses Vault.copy_generation except [mirrors.mend]
+claim never uses receipt.issue except [check]
 claim never uses Vault.save_correction except [correction.join, correction.separate]
 
 // Keeps numbered backups of a synesthesia registry, and withdraws volunteers from all of them.
@@ -103,14 +105,6 @@ fn run(command: Keeper) -> Outcome {
     command is :separate(_, id, issued) and badge.parse(id, issued) returns held
   }
 
-  // A receipt rests on a fresh survey, of the vault whose notice it's for.
-  claim before receipt.issue(ledger, _, survey, _, _) {
-    last Vault.survey(surveyed) returned latest
-      and identical(latest, survey)
-      and identical(surveyed.ledger.people, ledger.people)
-      and identical(surveyed.ledger.notices, ledger.notices)
-  }
-
   // Whoever withdraws is handed their own receipt.
   claim before receipt.issue(ledger, number, _, _, _) {
     every withdrawal.give_notice(_, volunteer) returned _ { ledger.is_notice_of(number, volunteer) }
@@ -144,8 +138,7 @@ fn run(command: Keeper) -> Outcome {
     :receipt(place, number) => {
       store = vault.open_to_read(place.path())
       store.check_is_vault()
-      checks = mirrors.check_all(store)
-      return print_receipts(store.ledger, store.survey(), checks, number)
+      return check(store, store.ledger, number)
     }
     :discard(place, number) => {
       var store = vault.open_to_edit(place.path())
@@ -182,8 +175,33 @@ fn run(command: Keeper) -> Outcome {
 fn sweep(edit store: Vault, only_receipt: Number?) -> Outcome {
   swept = withdrawal.sweep(edit store)
   mirrors.update_all(edit store)
+  check(store, swept, only_receipt)
+}
+
+// The ledger may have failed writes that the vault's own couldn't record.
+fn check(store: Vault, ledger: Ledger, only: Number?) -> Outcome {
+  proved require store.ledger.matches(ledger)
+  claim before receipt.issue(used, number, _, _, _) {
+    identical(used, ledger) and (only is none or only == number)
+  }
+
+  // A receipt rests on a fresh survey, of the vault whose notice it's for.
+  claim before receipt.issue(used, _, survey, _, _) {
+    last Vault.survey(surveyed) returned latest
+      and identical(latest, survey)
+      and identical(surveyed.ledger.people, used.people)
+      and identical(surveyed.ledger.notices, used.notices)
+  }
+
+  // And on a fresh check of that vault's mirrors.
+  claim before receipt.issue(used, _, _, checks, _) {
+    last mirrors.check_all(checked) returned latest
+      and identical(latest, checks)
+      and checked.ledger.matches(used)
+  }
+
   checks = mirrors.check_all(store)
-  print_receipts(swept, store.survey(), checks, only_receipt)
+  print_receipts(ledger, store.survey(), checks, only)
 }
 
 fn print_receipts(ledger: Ledger, survey: Survey, checks: [MirrorCheck], only: Number?) -> Outcome {

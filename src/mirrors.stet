@@ -26,6 +26,12 @@ type Access = to_read | to_edit
 
 // Opens the mirror, if it's at its path and has nothing that an update would cost it.
 fn open(store: Vault, listed: Roster, number: Number, access: Access) -> Vault fails Away {
+  claim if succeeds {
+    store.ledger.includes(result.ledger)
+      and result.roster.is_mirror()
+      and result.roster.tag == listed.entry(number).home.tag
+  }
+
   Entry { home, role, .. } = listed.entry(number)
   if role is :old_vault { fail Away.old_vault(home.place) }
   mirror = open_at(home, access) catch e { fail Away.unusable("{e}") }
@@ -175,6 +181,8 @@ fn open_if_present(store: Vault, number: Number) -> Vault? {
 
 // Sends the notices to each mirror that isn't away, and carries on past any that fails.
 pub fn send_notices(edit store: Vault) {
+  claim store.ledger.matches(old store.ledger)
+
   for number in store.roster.numbers() {
     var mirror = open_if_present(store, number) else continue
     {
@@ -190,6 +198,18 @@ pub fn send_notices(edit store: Vault) {
 
 // It's sent even if the mirror has it, since an earlier run may have died before the sync.
 fn send_ledger(edit store: Vault, number: Number, edit mirror: Vault) {
+  proved require store.ledger.includes(mirror.ledger) and mirror.roster.is_mirror()
+  claim identical(store.ledger, old store.ledger)
+  claim if succeeds { mirror.ledger.matches(store.ledger) }
+
+  // No notice goes on record as saved until the mirror's save of it has succeeded.
+  claim before Vault.note_progress(_, noted, progress) {
+    noted == number and every at, given in progress.saved {
+      (old store.roster).entry(number).progress.saved.get(at) == given
+        or (Vault.follow returned _ and (old store.ledger).notices.get(at - 1)?.given == given)
+    }
+  }
+
   progress = store.roster.entry(number).progress.limited_to(mirror.ledger.notice_times())
   store.note_progress(number, progress)
   mirror.follow(store.ledger)
@@ -199,6 +219,8 @@ fn send_ledger(edit store: Vault, number: Number, edit mirror: Vault) {
 
 // Updates each mirror that isn't away, and carries on past any that fails.
 pub fn update_all(edit store: Vault) {
+  claim store.ledger.matches(old store.ledger)
+
   var unfinished = List<Number>()
   for number in store.roster.numbers() {
     var mirror = open_if_present(store, number) else continue
@@ -216,6 +238,9 @@ pub fn update_all(edit store: Vault) {
 
 // Returns what went wrong. However far it gets, the vault records how it has left the mirror.
 fn update(edit store: Vault, number: Number, edit mirror: Vault) -> List<Text> {
+  proved require store.ledger.includes(mirror.ledger) and mirror.roster.is_mirror()
+  claim store.ledger.matches(old store.ledger)
+
   var problems = exchange(edit store, number, edit mirror) catch e { ["{e}"] }
   if mirror.ledger.notices.is_empty() { return problems }
 
@@ -236,6 +261,14 @@ fn update(edit store: Vault, number: Number, edit mirror: Vault) -> List<Text> {
 
 // Carries on past a generation that fails, and returns what went wrong with each.
 fn exchange(edit store: Vault, mirror_number: Number, edit mirror: Vault) -> List<Text> {
+  proved require store.ledger.includes(mirror.ledger) and mirror.roster.is_mirror()
+  claim store.ledger.matches(old store.ledger)
+
+  // The vault loses no generation, and the mirror only those that the vault has discarded.
+  claim before Vault.discard(target, number) {
+    target.roster.is_mirror() and (old store.ledger).discarded.has(number)
+  }
+
   store.settle()
 
   // Discards come first, since they can make room on a full disk.
@@ -266,6 +299,16 @@ fn exchange(edit store: Vault, mirror_number: Number, edit mirror: Vault) -> Lis
 
 // Copies the generation to whichever side can't read it. Returns true if that was the mirror.
 fn mend(edit store: Vault, edit mirror: Vault, number: Number) -> Bool {
+  proved require mirror.ledger.matches(store.ledger)
+  claim store.ledger.matches(old store.ledger) and mirror.ledger.matches(old mirror.ledger)
+
+  // A generation that can be read is never replaced by the other side's.
+  claim before Vault.copy_generation(target, _, copied) {
+    any Vault.can_read(side, asked) returned false {
+      identical(side.path, target.path) and asked == copied
+    }
+  }
+
   if not mirror.can_read(number) {
     mirror.copy_generation(store, number)
     return true
@@ -277,6 +320,12 @@ fn mend(edit store: Vault, edit mirror: Vault, number: Number) -> Bool {
 
 // Rereads each mirror that isn't away, for the receipts.
 pub fn check_all(store: Vault) -> List<MirrorCheck> {
+  // Every mirror is checked, and only a forgotten one is said to be.
+  claim result.map(check => check.number) == store.roster.all_numbers()
+  claim every check in result {
+    (check.sighting is :forgotten) == store.roster.entry(check.number).is_forgotten
+  }
+
   var checks = List<MirrorCheck>()
   for number in store.roster.all_numbers() {
     checks.push(MirrorCheck { number, sighting: look_at(store, number) })
@@ -286,6 +335,17 @@ pub fn check_all(store: Vault) -> List<MirrorCheck> {
 }
 
 fn look_at(store: Vault, number: Number) -> Sighting {
+  claim (result is :forgotten) == store.roster.entry(number).is_forgotten
+  claim if result is :present(survey, _, _) {
+    last Vault.survey(surveyed) returned latest
+      and identical(latest, survey)
+      and surveyed.roster.tag == store.roster.entry(number).home.tag
+  }
+
+  claim if result is :away(_, some(update)) {
+    store.roster.entry(number).progress.last_update == update
+  }
+
   if store.roster.entry(number).is_forgotten { return :forgotten }
   mirror = open(store, store.roster, number, :to_read) catch away {
     return :away("{away}", store.roster.entry(number).progress.last_update)

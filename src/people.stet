@@ -169,8 +169,23 @@ pub fn People.owners_before(self, moves: [Move]) -> Map<Badge, Person> {
 
 // Whether `owners` has these people's badges together and apart as they do, under any numbers.
 pub fn People.agree_with(self, owners: Map<Badge, Person>) -> Bool {
+  claim if result {
+    every one, first in @owners {
+      every other, second in @owners {
+        owners.has(one) and (first == second) == (owners.get(one) == owners.get(other))
+      }
+    }
+  }
+
   var theirs = Map<Person, Person>(), ours = Map<Person, Person>()
   for held, person in @owners {
+    invariant every seen, owner in @owners {
+      _rest.has(seen)
+        or (owners.get(seen) is some(twin)
+          and theirs.get(owner) == twin
+          and ours.get(twin) == owner)
+    }
+
     other = owners.get(held) else return false
     if theirs.get_or_insert(person, other) != other { return false }
     if ours.get_or_insert(other, person) != person { return false }

@@ -132,6 +132,12 @@ fn mirror_status(
   notice: Notice,
   badges: Set<Badge>,
 ) -> MirrorStatus {
+  proved require every held: Badge {
+    badges.has(held) == (ledger.people.owners.get(held) == notice.person)
+  }
+
+  claim (result is not :unfinished(_)) == sighting.is_free_of(ledger, notice)
+
   match sighting {
     :present(_, notices, _) if not ledger.is_covered(notice.person, notices) =>
       :unfinished("the notice hasn't reached it")
@@ -158,6 +164,12 @@ fn Survey.holds_none_of(self, badges: Set<Badge>) -> Bool {
 
 // Returns the notices whose volunteers are in none of the surveyed files.
 pub fn Survey.finished_notices(self, ledger: Ledger) -> NoticeTimes {
+  claim every number, given in result {
+    ledger.notices.get(number - 1) is some(notice)
+      and notice.given == given
+      and @is_free_of(ledger, notice)
+  }
+
   directory = ledger.people.directory()
   var finished = NoticeTimes()
   for at, notice in ledger.notices {

@@ -63,6 +63,12 @@ pub fn Roster.add(edit self, take home: Home) -> Number {
 
 // The mirrors that have a line in receipts.
 pub fn Roster.all_numbers(self) -> List<Number> {
+  claim every number in result {
+    number <= @entries.size and @entry(number).role is not :promoted
+  }
+
+  claim every at, entry in @entries { entry.role is :promoted or result.has(at + 1) }
+
   List
     .filled_by(@entries.size, at => Number(at + 1))
     .filter(number => @entry(number).role is not :promoted)
@@ -70,6 +76,10 @@ pub fn Roster.all_numbers(self) -> List<Number> {
 
 // The mirrors that a withdrawal has to reach.
 pub fn Roster.numbers(self) -> List<Number> {
+  claim every at, entry in @entries {
+    result.has(at + 1) == (entry.role is not :promoted and not entry.is_forgotten)
+  }
+
   @all_numbers().filter(number => not @entry(number).is_forgotten)
 }
 
@@ -84,8 +94,18 @@ pub fn Roster.note(edit self, number: Number, take progress: Progress) {
   @entries[number - 1].progress = progress
 }
 
+pub spec fn Roster.have_all_saved(self, ledger: Ledger, person: Person) -> Bool {
+  every entry in @entries {
+    entry.is_forgotten or entry.role is :promoted or every at, notice in ledger.notices {
+      if notice.person == person { entry.progress.saved.get(at + 1) == notice.given }
+    }
+  }
+}
+
 // Returns the mirrors that this person's withdrawal has yet to reach.
 pub fn Roster.unreached_by(self, ledger: Ledger, person: Person) -> List<Number> {
+  claim result.is_empty() == @have_all_saved(ledger, person)
+
   @numbers().filter(number => not ledger.is_covered(person, @entry(number).progress.saved))
 }
 

@@ -211,12 +211,13 @@ fn load(path: Path, take folder: io.Folder, take lock: io.Lock) -> Vault {
 fn with_generation(ledger: Ledger, folder: io.Folder, number: Number, is_mirror: Bool) -> Ledger {
   var joined = copy ledger
   file = decode_generation(folder, number)
-  histories = file.sheets.parse().histories()
+  rows = file.sheets.parse()
 
   // A mirror is told who is who before it's sent a generation, whose links may have been corrected.
-  is_told =
-    is_mirror and histories.all(badges => badges.all(held => ledger.people.owners.has(held)))
-  if not is_told { joined.learn(histories) }
+  is_told = is_mirror
+    and rows.volunteers.all(held => ledger.people.owners.has(held))
+    and rows.former_ids.all(former => ledger.people.owners.has(former.badge))
+  if not is_told { joined.learn(rows.histories()) }
   joined.add_generation(number, file.taken)
   joined
 }
@@ -256,6 +257,15 @@ pub fn Vault.save_correction(edit self, ledger: Ledger) {
 
 // Gives a mirror its vault's notices and corrections. They survive a power cut once this returns.
 pub fn Vault.follow(edit self, source: Ledger) {
+  proved require @roster.is_mirror() and source.includes(@ledger)
+  claim if succeeds {
+    io.Folder.save(durable: true) returned _ and @ledger.matches(source)
+  }
+
+  claim before write_ledger(_, written) {
+    written.matches(source) and written.generations == old @ledger.generations
+  }
+
   ledger = source.for_mirror(@ledger)
   write_ledger(@folder, ledger)
   @ledger = ledger
@@ -282,6 +292,8 @@ pub fn Vault.note_progress(edit self, number: Number, take progress: Progress) {
 // Call this before a mirror is sent anything, or a power cut could leave it ahead of its vault. It
 // seldom has to write, so a mirror can still be updated from a full disk.
 pub fn Vault.settle(edit self) {
+  claim @ledger.matches(old @ledger)
+
   if @ledger.has_roster and not @has_unsaved_generations { return @folder.sync() }
   var ledger = copy @ledger
   ledger.note_roster()
@@ -423,6 +435,18 @@ pub fn Vault.write_generation(self, number: Number, take generation: Generation)
 
 // Copies a generation from the vault or the mirror that has the same notices as this one.
 pub fn Vault.copy_generation(edit self, source: Vault, number: Number) {
+  proved require source.ledger.matches(@ledger)
+  claim @ledger.matches(old @ledger)
+  claim every listed in old @ledger.generations { @ledger.generations.has(listed) }
+
+  // What's written is that generation, as a restore from the source would give it.
+  claim before Vault.write_generation(_, target, written) {
+    target == number
+      and any Vault.read_generation(reader, asked) returned found {
+        identical(reader.ledger, source.ledger) and asked == number and found == written
+      }
+  }
+
   generation = source.read_generation(number)
   taken = generation.taken
 
@@ -443,6 +467,7 @@ pub fn Vault.copy_generation(edit self, source: Vault, number: Number) {
 // since the first run may have died before the ledger was durable.
 pub fn Vault.discard(edit self, number: Number) {
   claim before io.Folder.remove(_, name, _) { name == file_name(number) }
+  claim @ledger.matches(old @ledger)
   claim every other in old @ledger.generations { other == number or @ledger.generations.has(other) }
   claim if succeeds {
     io.Folder.remove returned _ and not @ledger.generations.has(number)

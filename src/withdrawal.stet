@@ -15,6 +15,12 @@ pub fn give_notice(edit store: Vault, volunteer: Badge) -> Given {
     }
   }
 
+  // It's acknowledged exactly when each mirror is on record as having saved it too.
+  claim if succeeds {
+    store.ledger.people.owners.get(volunteer) is some(person)
+      and result.is_acknowledged == store.roster.have_all_saved(store.ledger, person)
+  }
+
   claim if succeeds {
     store.ledger.is_notice_of(result.number, volunteer)
       and result.is_acknowledged == (acknowledge(volunteer, result.number) returned _)
