@@ -1287,3 +1287,12 @@ test "no command is slow in a vault with thousands of withdrawals" with scenario
     expect (result.exit_code, verdicts_in(result.stdout).size) == (u8(exit_code), receipt_count)
   })
 }
+
+test "nor is one slow when that vault has a mirror" with scenarios {
+  scenarios.run(main, autostart: false, () => {
+    make_crowded_vault()
+    for command in ["mirror vault a", "separate vault S9999 2026-01-01"] { _ = output_of(command) }
+    if each(false, true) { machine.move_folder("a", "away") }
+    expect verdicts_in(output_of("sweep vault")).size == leaver_count
+  })
+}

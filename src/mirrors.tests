@@ -929,3 +929,19 @@ test "acknowledgements, receipts and every disk match the model's, through any h
     }
   })
 }
+
+// The build before mirrors backed up the demo into it, and saved Ann's notice without a sweep.
+const earlier_builds_vault = embed "../test/vault_before_mirrors/"
+
+test "a vault from before there were mirrors can have one" with scenarios {
+  scenarios.run(keeper.main, autostart: false, () => {
+    for (name, contents) in earlier_builds_vault { write_file("vault/{name}", contents) }
+    expect mirror_lines("receipt vault", is_final: false).is_empty()
+    expect output_of("mirror vault a") == "Mirror 1 is up to date, with 2 generations.\n"
+
+    remove_file("vault/000001.generation")
+    expect mirror_lines("sweep vault", is_final: true) == ["1: finished"]
+    expect not is_ann_on_disk()
+    machine.expect_only_ann_is_gone()
+  })
+}
