@@ -105,6 +105,8 @@
 - Somebody who has two notices, after a join, is acknowledged or finished on a mirror only when both
   are.
 - A restore into a mirror, or to the path of one that's away, is refused.
+- A killed `mirror` may leave a folder with no rows that isn't listed yet, and holds nothing up. It
+  gets its number when the command is repeated.
 - `list`, `restore` and `promote` work on a mirror wherever it's mounted. A promoted mirror's number
   has no line in receipts.
 - `forget` can be repeated. It's also refused if the path can't be read, or has a ledger or a

@@ -2,7 +2,8 @@
 
 Keeps numbered backups of a synesthesia registry on Linux, and withdraws a volunteer from all of
 them. It saves a withdrawal notice first. From then on every restore and every new backup leaves the
-volunteer out, however far the rewriting of the old generations has got.
+volunteer out, however far the rewriting of the old generations has got. Mirrors on other disks
+get the notice too.
 
 ## Try it
 Build it with `stet release -o out/keeper`. In demo/, Ann is V7 in January. By June she has become
@@ -35,15 +36,19 @@ Withdrawal 1: FINAL RECEIPT
 | `backup VAULT REGISTRY` | Saves the registry's folder as the next generation. |
 | `list VAULT` | Shows each generation, and verifies its checksum. |
 | `restore VAULT GENERATION FOLDER` | Writes a generation into a new folder, without anybody who has withdrawn. |
-| `withdraw VAULT ID ISSUED` | Saves a notice, prints that it's acknowledged, and then sweeps, unless you add `--no-sweep`. Any identifier that a backup has shown for the volunteer will do. |
-| `sweep VAULT` | Removes its own leftover temporary files, rewrites the affected generations and prints the receipts. Run it again after a crash or a failed write. |
-| `receipt VAULT [WITHDRAWAL]` | Rereads the vault, and lists the generations that are finished, are waiting, or couldn't be written or read. |
+| `withdraw VAULT ID ISSUED` | Saves a notice in the vault and its mirrors, prints whether it's acknowledged, and then sweeps, unless you add `--no-sweep`. Any identifier that a backup has shown for the volunteer will do. |
+| `sweep VAULT` | Removes its own leftover temporary files, rewrites the affected generations, updates the mirrors that aren't away and prints the receipts. Run it again after a crash or a failed write. |
+| `receipt VAULT [WITHDRAWAL]` | Rereads the vault, and lists the generations that are finished, are waiting, or couldn't be written or read. Each mirror gets a line. |
 | `discard VAULT GENERATION` | Deletes a generation, such as a damaged one that holds up a receipt. |
 | `join VAULT ID ISSUED ID ISSUED` | Makes the two identifiers' owners one person. If one has withdrawn, withdraw the other first. |
 | `separate VAULT ID ISSUED` | Makes that one identifier a person of its own, unless its owner has withdrawn. The others stay together. |
+| `mirror VAULT FOLDER` | Makes a mirror in a new or empty folder, or updates this vault's mirror there. |
+| `promote FOLDER` | Makes a mirror the vault. The old vault becomes a mirror that's away until it's forgotten. |
+| `forget VAULT MIRROR` | Records that a copy was destroyed. It's refused while that copy is at its path. |
 
 The exit code is 0 for success, 1 for a failure, 2 for a wrong command line, and 3 if any receipt
-that's printed isn't final yet. `withdraw` prints only its own volunteer's.
+that's printed isn't final yet, or a withdrawal isn't acknowledged. `withdraw` prints only its own
+volunteer's receipt.
 
 ## The registry
 A registry is a folder with exactly these five UTF-8 CSV files, each with a header row.
@@ -79,7 +84,62 @@ One volunteer: V7 issued 2024-03-01, S41 issued 2026-02-15.
 Later backups and withdrawals go by the correction. The stored generation keeps its wrong link until
 Ann or Cleo withdraws.
 
+## Mirrors
+```text
+$ out/keeper mirror /srv/vault /mnt/red/mirror
+Mirror 1 is up to date, with 2 generations.
+$ out/keeper mirror /srv/vault /mnt/blue/mirror
+Mirror 2 is up to date, with 2 generations.
+```
+
+A mirror is known by its absolute path, so give each disk a mount point of its own. If it isn't
+found there, it's *away*, and nothing is written there. `list` and `restore` work on a mirror without
+the vault. Apart from `promote`, the other commands are refused.
+
+A backup doesn't reach the mirrors until the next `mirror` or `sweep`. That update brings notices,
+corrections, new generations and discards, sweeps the mirror, and mends a generation that's damaged
+or missing on either side. Repeat one that was killed. A mirror that knows more than the vault, as
+after an older ledger is put back, is left untouched and counts as away. Promote it, or give the
+lost withdrawals and corrections again.
+
+While the blue disk is off site, a withdrawal applies in the vault and on the red one, and says:
+
+```text
+Withdrawal 2 is saved, but not acknowledged until it reaches mirror 2.
+```
+
+Repeat it when the disk is back. A final receipt needs one of the first three lines for each mirror:
+
+| Line | Meaning |
+|-|-|
+| `mirror 1: finished` | It has the notice, and was just reread. |
+| `mirror 1: finished when last seen, at TIME` | It's away, and its last update left it finished for this volunteer. |
+| `mirror 1: forgotten, on the operator's word` | It was destroyed. |
+| `mirror 1: not finished: WHY` | Anything else. |
+
+### When a disk dies
+If it was the vault's, `list` each mirror, and promote the one that has got furthest:
+
+```text
+$ out/keeper restore /mnt/red/mirror 2 /srv/registry    # If the registry has gone too.
+Restored generation 2, without 1 withdrawn volunteer.
+$ out/keeper promote /mnt/red/mirror
+Mirror 1 is now the vault. The old vault is mirror 3, until you forget it.
+$ out/keeper forget /mnt/red/mirror 3                   # Once the dead disk is destroyed.
+Forgot mirror 3.
+$ out/keeper mirror /mnt/red/mirror /srv/vault          # On its replacement.
+Mirror 4 is up to date, with 2 generations.
+```
+
+Then give again any correction that hadn't reached it, and after that any withdrawal that wasn't
+acknowledged. If it was a mirror's disk, destroy it, `forget` it and make another. Do the same with
+a mirror whose `ledger` or `mirrors.roster` is damaged.
+
 ## Limits
+- Copies made by hand aren't covered. No withdrawal reaches them, and no receipt speaks for them.
+- A promoted mirror knows only what had reached it. It has every withdrawal that was acknowledged,
+  but may lack later generations, corrections, discards and other withdrawals. If it was away when
+  another mirror was made, it hasn't heard of that one, which is then like a copy made by hand.
 - The export has to be finished before a backup starts. If it's halfway through swapping
   identifiers, the backup may be accepted, and a withdrawal then removes the wrong answers.
 - A receipt covers only the identifiers that it lists, and no restored folder or free text. A note
@@ -110,7 +170,7 @@ that either is true, or that the registry's five files were exported at the same
   in it don't, until they're corrected. A notice covers that person's identifiers, including later
   ones, and nobody else's. A notice is only ever given for the volunteer named on the command line.
 - No save of an open vault's ledger forgets an identifier, or forgets or renumbers a notice. Only
-  `join` and `separate` change whose an identifier is.
+  `join` and `separate` change whose an identifier is. A mirror takes all that from its vault.
 - A correction leaves exactly the same identifiers withdrawn, and each notice covering all that it
   did. It joins or separates just those named on the command line, and everybody else stays together
   or apart as they were.
@@ -124,10 +184,26 @@ that either is true, or that the registry's five files were exported at the same
 
 **Proved,** of receipts. Their wording, and the printing of them, are only tested.
 - A receipt is final exactly when every generation's own file was read and had none of the
-  identifiers that the ledger has for the volunteer, and no other file was reported. Each name in
-  the vault at that check, apart from the ledger, is one of those generations or is reported.
+  identifiers that the ledger has for the volunteer, no other file was reported, and the mirrors are
+  finished. Each name in the vault at that check, apart from the ledger and the roster, is one of
+  those generations or is reported.
+- Every mirror in the roster is checked. It's finished if it's forgotten, if it has the volunteer's
+  notices and a fresh reading passes the same test, or if it's away and on record as finished for
+  those notices. Which notices it has, and that the record is its last update's, are only tested.
 - A receipt names its own notice's volunteer, and `withdraw` issues only that volunteer's.
 - The receipts count as a success exactly when all that were asked for are final.
+
+**Proved,** of mirrors. Finding one at its path, the saving of the roster, `promote` and `forget` are
+only tested.
+- A withdrawal is acknowledged exactly when every mirror that isn't forgotten is on record as having
+  saved all that volunteer's notices. Sending a notice puts it on record only after the mirror's
+  save has succeeded.
+- A mirror's ledger is replaced only by one that knows all its identifiers, withdraws all that it
+  did, and lists the same generations. An update leaves the vault's notices and its who is who alone.
+  That a mirror with a correction or a generation that the vault lacks is left alone is only tested.
+- An update discards nothing from the vault, and from a mirror only a number that the vault has
+  discarded. It copies a generation only to a side that has failed to read it, and without anybody
+  who has withdrawn.
 
 **Checked on every run:** rewritten CSV is parsed again and has to equal the proved result. Every
 other cell, such as a name, a test date or a note, is compared with the original's. If either check
@@ -136,17 +212,19 @@ tested. Each vault file has to match its SHA-256.
 
 **Proved, given those checks:** a restore, a backup and a sweep write the files that they read,
 without everybody who has withdrawn, and without leaving out anybody else. Beyond the functions that
-do that, only those that make a vault, save the ledger, discard a generation or remove temporary
-or unfinished files can change the disk. Encoding a generation's file, and what the disk does with
-it, are only tested.
+do that, only those that make a vault or a mirror, save a ledger or a roster, discard a generation or
+remove temporary or unfinished files can change the disk. Encoding a generation's file, and what the
+disk does with it, are only tested.
 
 **Only tested:** that valid input is accepted, that quotes and line endings are kept byte for byte,
 that a sweep finishes the job, which names it takes for its own temporary files, and the reading of
 the command line. The whole program is compared with a plain model over generated histories of
 backups, renumberings, restores, withdrawals, sweeps and discards, with the receipts checked after
-each step. A second model does the same for missing and wrong links and their corrections. All
-behavior under kills, power cuts, failing disks, links and simultaneous commands is only tested too.
+each step. A second model does the same for missing and wrong links and their corrections, and a
+third for mirrors that come and go, are damaged and are forgotten. All behavior under kills, power
+cuts, failing disks, links and simultaneous commands is only tested too.
 
 With 10,000 volunteers and a million answers in each of 37 generations, a withdrawal took about 70
 seconds and 340 MB, and a backup or a restore under 2 seconds. A correction among 400,000
-identifiers took 0.2 seconds. NOTES.md has the rest of the rules.
+identifiers took 0.2 seconds. With 12 such generations, making or updating a mirror took 5 seconds,
+and a withdrawal took 44 with one mirror and 18 without. NOTES.md has the rest of the rules.
