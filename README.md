@@ -93,8 +93,8 @@ Mirror 2 is up to date, with 2 generations.
 ```
 
 A mirror is known by its absolute path, so give each disk a mount point of its own. If it isn't
-found there, it's *away*, and nothing is written there. `list` and `restore` work on a mirror without
-the vault. Apart from `promote`, the other commands are refused.
+found there, it's *away*, and nothing is written there. `list` and `restore` work on a mirror
+without the vault. Apart from `promote`, the other commands are refused.
 
 A backup doesn't reach the mirrors until the next `mirror` or `sweep`. That update brings notices,
 corrections, new generations and discards, sweeps the mirror, and mends a generation that's damaged
@@ -193,13 +193,13 @@ that either is true, or that the registry's five files were exported at the same
 - A receipt names its own notice's volunteer, and `withdraw` issues only that volunteer's.
 - The receipts count as a success exactly when all that were asked for are final.
 
-**Proved,** of mirrors. Finding one at its path, the saving of the roster, `promote` and `forget` are
-only tested.
+**Proved,** of mirrors. Finding one at its path, the saving of the roster, `promote` and `forget`
+are only tested.
 - A withdrawal is acknowledged exactly when every mirror that isn't forgotten is on record as having
   saved all that volunteer's notices. Sending a notice puts it on record only after the mirror's
   save has succeeded.
-- A mirror's ledger is replaced only by one that knows all its identifiers, withdraws all that it
-  did, and lists the same generations. An update leaves the vault's notices and its who is who alone.
+- A mirror is only sent a ledger that knows all its identifiers, withdraws all that it did, and
+  still lists its generations. An update leaves the vault's notices and its who is who alone.
   That a mirror with a correction or a generation that the vault lacks is left alone is only tested.
 - An update discards nothing from the vault, and from a mirror only a number that the vault has
   discarded. It copies a generation only to a side that has failed to read it, and without anybody
@@ -212,9 +212,9 @@ tested. Each vault file has to match its SHA-256.
 
 **Proved, given those checks:** a restore, a backup and a sweep write the files that they read,
 without everybody who has withdrawn, and without leaving out anybody else. Beyond the functions that
-do that, only those that make a vault or a mirror, save a ledger or a roster, discard a generation or
-remove temporary or unfinished files can change the disk. Encoding a generation's file, and what the
-disk does with it, are only tested.
+do that, only those that make a vault or a mirror, save a ledger or a roster, discard a generation
+or remove temporary or unfinished files can change the disk. Encoding a generation's file, and what
+the disk does with it, are only tested.
 
 **Only tested:** that valid input is accepted, that quotes and line endings are kept byte for byte,
 that a sweep finishes the job, which names it takes for its own temporary files, and the reading of
