@@ -1,12 +1,11 @@
 # Notes
 
 ## Open questions about the spec
-1. After an older ledger is put back, does a withdrawal or a correction that's given again count as
-   one that the vault knows of? It does, if the same identifiers end up withdrawn or together. The
-   mirror is then updated, and takes the vault's numbers and times for its notices.
-2. Has the old vault "saved" the notices that a promoted mirror got from it? It has, so repeating
-   such a withdrawal is acknowledged, though its receipt stays unfinished. If `promote` can read the
-   old vault's ledger and a notice has gone from it, that one isn't acknowledged.
+1. Should a receipt name the generation that's set aside? It's swept and checked like any other, but
+   it's named only while it holds the receipt up. `finished generations` has just the listed ones.
+2. After an older ledger is put back, `list` may say that an intact generation "can't be read",
+   since it contradicts the ledger or waits for an earlier one. Is that one sound? It isn't taken
+   to be, so a plain discard deletes it at once.
 
 ## Rules that must always hold
 1. Once my withdrawal is acknowledged, no restore brings my records back, under any identifier that
@@ -14,7 +13,7 @@
    That goes for the vault and every mirror, even if the vault is lost the next moment.
 2. When somebody else withdraws, I keep all my answers, even if I have their old identifier.
 3. I get a final receipt only when no backup or temporary file of the keeper's holds my rows, in
-   the vault or in any mirror that hasn't been forgotten.
+   the vault or in any mirror that hasn't been forgotten. One that's set aside counts too.
 4. Every restored total is right for the rows beside it, and no family record points at somebody
    who has gone.
 5. A crash, a full disk or two commands at once never cost us a backup, an acknowledged notice or a
@@ -26,6 +25,9 @@
 8. I get a final receipt only when no generation lists any of those identifiers as issued to me.
 9. An update of a mirror, even a killed one, never costs either side a notice, a correction or a
    sound generation that wasn't discarded. It copies no withdrawn row.
+10. A generation that I take back restores just as it would have if I had never discarded it.
+11. A plain discard of a sound generation, or an undiscard, even a killed one, leaves that
+    generation either listed or set aside.
 
 ## Other rules that a user would notice
 ### Who is who
@@ -65,8 +67,9 @@
   while they're read.
 - A generation that's damaged or missing holds up every final receipt until it's put back, mended
   or discarded.
-- A sweep deletes only the temporary files of a ledger, a roster or a generation. Any other file
-  stays, and holds up every final receipt. `init` refuses a folder that has one.
+- A sweep deletes only the temporary files of a ledger, a roster or a generation, and a generation
+  that a killed discard was about to delete. Any other file stays, and holds up every final receipt.
+  `init` refuses a folder that has one.
 - A generation that has a second hard link, or is a symbolic link, isn't rewritten or discarded,
   since its rows would live on under the other name.
 - A receipt is about the moment of its check. Putting an old generation's file back reopens it.
@@ -86,6 +89,16 @@
 - The number of a discarded generation isn't used again.
 - Everything that the keeper creates is private to its user.
 
+### Discards
+- The generation that's set aside is deleted only once the next one has taken its place. So on a
+  full disk a plain discard fails and deletes nothing. It's refused if either has a second link.
+- If the one that's set aside is damaged, it holds up every final receipt until it's discarded for
+  good. It can still be taken back, and then mended from a mirror that hasn't lost it yet. If its
+  file has gone, nothing is set aside.
+- A generation whose read fails is read once more before it counts as one that can't be read.
+- An older ledger, put back, also brings back what it said was listed and set aside, as far as the
+  files are still there.
+
 ### Mirrors
 - Mirrors are listed in `mirrors.roster`, so an older ledger, put back, loses none of them. If that
   file is missing or damaged, only `list` and `restore` work in its folder.
@@ -93,10 +106,18 @@
   mirror, which is away. So is one whose own ledger or roster can't be read.
 - A mirror also counts as away if it knows of an identifier or a mirror that the vault doesn't, and
   for an old vault, once the promoted one has reached it.
+- After an older ledger is put back, a withdrawal or a correction that's given again counts as one
+  that the vault knows of, if the same identifiers end up withdrawn or together. The mirror is then
+  updated, and takes the vault's numbers and times for its notices.
+- The old vault has "saved" the notices that a promoted mirror got from it, so repeating such a
+  withdrawal is acknowledged, though its receipt stays unfinished. If `promote` can read the old
+  vault's ledger and a notice has gone from it, that one isn't acknowledged.
 - A generation is known by its number and the time that it was taken. A mirror loses one only if the
-  vault has a record of discarding it.
+  vault has a record of discarding it. If the mirror has heard that it was taken back since, and the
+  vault hasn't, the mirror counts as away until the vault takes it back or discards it again.
+- A mirror sets nothing aside, so a promoted one has nothing to take back.
 - `withdraw --no-sweep` brings a mirror the notices and corrections, but no generations or discards.
-  `backup`, `discard`, `join`, `separate`, `forget` and `promote` change no other copy.
+  `backup`, `discard`, `undiscard`, `join`, `separate`, `forget` and `promote` change no other copy.
 - `mirror` tells the other mirrors that aren't away about each other, in case one is promoted. It
   doesn't sweep the vault.
 - `mirror` also exits 1 if a generation can't be copied, rewritten or discarded there. A sweep
