@@ -29,7 +29,7 @@ claim never uses files except [
   Vault.note_progress,
   Vault.create_mirror,
   Vault.write_generation,
-  Vault.discard,
+  Vault.delete_generation,
   Vault.remove_temporary_files,
   restore.restore,
 ]
@@ -53,7 +53,7 @@ type Keeper =
   | withdraw(vault: cli.File, id: Text, issued: Text, Withdraw)     // withdraw a volunteer
   | sweep(vault: cli.File)                                          // finish all withdrawals
   | receipt(vault: cli.File, withdrawal: Number?)                   // check one withdrawal, or all
-  | discard(vault: cli.File, generation: Number)                    // delete a generation
+  | discard(vault: cli.File, generation: Number, Discard)           // delete a generation
   | separate(vault: cli.File, id: Text, issued: Text)               // make an id its own person
   | mirror(vault: cli.File, folder: cli.File)                       // make or update a mirror
   | promote(folder: cli.File)                                       // make a mirror the vault
@@ -63,6 +63,10 @@ type Keeper =
 
 data Withdraw {
   no_sweep: Bool,  // only save the notice, and leave the rewriting for a later sweep
+}
+
+data Discard {
+  for_good: Bool,  // delete it at once
 }
 
 Keeper is cli.Cli
@@ -85,8 +89,8 @@ fn main() -> u8 {
 
 fn run(command: Keeper) -> Outcome {
   // A vault loses only the generation that the operator named.
-  claim before Vault.discard(target, number) {
-    target.roster.is_mirror() or (command is :discard(_, asked) and asked == number)
+  claim before Vault.delete_generation(target, number) {
+    target.roster.is_mirror() or (command is :discard(_, asked, _) and asked == number)
   }
 
   // Nobody is withdrawn but the volunteer whom the operator named.
@@ -140,9 +144,9 @@ fn run(command: Keeper) -> Outcome {
       store.check_is_vault()
       return check(store, store.ledger, number)
     }
-    :discard(place, number) => {
+    :discard(place, number, _) => {
       var store = vault.open_to_edit(place.path())
-      store.discard(number)
+      store.delete_generation(number)
       Console.print("Discarded generation {number}.")
     }
     :separate(place, id, issued) => {

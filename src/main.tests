@@ -558,10 +558,10 @@ test "a link with a temporary file's name stays, since its rows are elsewhere" w
   })
 }
 
-test "a discard makes room on a full disk, and can be finished afterward" with scenarios {
+test "a discard for good makes room on a full disk, and can be finished afterward" with scenarios {
   with_demo_vault(() => {
     scenarios.set_disk_fault(:full)
-    expect run_command("discard vault 1").exit_code == 1
+    expect run_command("discard vault 1 --for-good").exit_code == 1
     expect read_file_bytes("vault/000001.generation") is none
 
     scenarios.set_disk_fault(:ok)
@@ -619,7 +619,7 @@ test "a discarded generation that's put back during a sweep holds up its receipt
   with_demo_vault(() => {
     (january, june) = ("vault/000001.generation", "vault/000002.generation")
     old_january = read_file_bytes(january) else panic("it was backed up")
-    _ = output_of("discard vault 1")
+    expect output_of("discard vault 1 --for-good") == "Discarded generation 1.\n"
     _ = output_of("{withdraw_ann} --no-sweep")
     old_june = read_file_bytes(june)
 

@@ -265,7 +265,7 @@ fn exchange(edit store: Vault, mirror_number: Number, edit mirror: Vault) -> Lis
   claim store.ledger.matches(old store.ledger)
 
   // The vault loses no generation, and the mirror only those that the vault has discarded.
-  claim before Vault.discard(target, number) {
+  claim before Vault.delete_generation(target, number) {
     target.roster.is_mirror() and (old store.ledger).discarded.has(number)
   }
 
@@ -275,7 +275,7 @@ fn exchange(edit store: Vault, mirror_number: Number, edit mirror: Vault) -> Lis
   var failures = Map<Number, Text>()
   for number in mirror.numbers() {
     if store.ledger.discarded.has(number) {
-      mirror.discard(number) catch e { failures[number] = "couldn't be discarded: {e}" }
+      mirror.delete_generation(number) catch e { failures[number] = "couldn't be discarded: {e}" }
     }
   }
 

@@ -192,7 +192,7 @@ test "whatever fails in making a mirror, repeating it finishes the job" with sce
 test "an update brings discards, and a generation that's put back returns" with scenarios {
   with_mirrors(["a"], () => {
     january = bytes_of("vault/000001.generation")
-    _ = output_of("discard vault 1")
+    _ = output_of("discard vault 1 --for-good")
     expect restored_from("a", 1) == demo("january")
 
     expect output_of("mirror vault a") == "Mirror 1 is up to date, with 1 generation.\n"

@@ -465,7 +465,7 @@ pub fn Vault.copy_generation(edit self, source: Vault, number: Number) {
 
 // The file goes first, so this can make room on a full disk. A generation may be discarded twice,
 // since the first run may have died before the ledger was durable.
-pub fn Vault.discard(edit self, number: Number) {
+pub fn Vault.delete_generation(edit self, number: Number) {
   claim before io.Folder.remove(_, name, _) { name == file_name(number) }
   claim @ledger.matches(old @ledger)
   claim every other in old @ledger.generations { other == number or @ledger.generations.has(other) }
