@@ -6,6 +6,9 @@
 2. After an older ledger is put back, `list` may say that an intact generation "can't be read",
    since it contradicts the ledger or waits for an earlier one. Is that one sound? It isn't taken
    to be, so a plain discard deletes it at once.
+3. Does a disk error, such as EIO, make a generation one that "can't be read"? It may pass, and rule
+   11 comes first, so a plain discard is refused, and names `--for-good`. A generation that's
+   damaged, missing or forbidden to the keeper is deleted at once.
 
 ## Rules that must always hold
 1. Once my withdrawal is acknowledged, no restore brings my records back, under any identifier that
@@ -95,7 +98,6 @@
 - If the one that's set aside is damaged, it holds up every final receipt until it's discarded for
   good. It can still be taken back, and then mended from a mirror that hasn't lost it yet. If its
   file has gone, nothing is set aside.
-- A generation whose read fails is read once more before it counts as one that can't be read.
 - An older ledger, put back, also brings back what it said was listed and set aside, as far as the
   files are still there.
 

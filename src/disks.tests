@@ -20,6 +20,7 @@ pub data Disks {
   vault: Disk = Disk { folder: "vault" },
   mirrors: List<Disk> = [],
   backups: Int = 0,
+  aside: Disk = Disk { folder: "vault" },  // It has one generation at most.
 }
 
 // Who is in a restore. It's none if the restore is refused.
@@ -44,8 +45,19 @@ pub fn Disks.back_up(edit self) {
   @vault.generations[@backups] = Volunteer.all.filter(each => not @vault.notices.has(each))
 }
 
+pub fn Disks.discard(edit self, number: Int, is_for_good: Bool) {
+  if is_for_good {
+    @aside.generations.retain((kept, _) => kept != number)
+  } else if @vault.restored(number) is not none {
+    @aside.generations = Map.of_pairs([(number, @vault.generations[number])])
+  }
+
+  @vault.generations.retain((listed, _) => listed != number)
+}
+
 pub fn Disks.give_notice(edit self, volunteer: Volunteer) {
   @vault.notices.push_unique(volunteer)
+  @aside.notices = @vault.notices
   for edit mirror in @mirrors {
     if mirror.is_present() { mirror.notices = @vault.notices }
   }
@@ -78,6 +90,7 @@ pub fn Disks.update(edit self, at: Int) -> Bool {
 
 pub fn Disks.sweep(edit self) {
   @vault.sweep()
+  @aside.sweep()
 
   // The second round passes on what the first has mended.
   for _ in 1..=2 {
@@ -95,6 +108,7 @@ fn Disk.status(self, volunteer: Volunteer) -> Str {
 
 pub fn Disks.is_final(self, volunteer: Volunteer) -> Bool {
   @vault.is_finished(volunteer)
+    and @aside.is_finished(volunteer)
     and @mirrors.all(mirror => mirror.status(volunteer) != "not finished")
 }
 

@@ -28,6 +28,9 @@ pub type Ledger {
   pub readonly discarded: Set<Number> = Set(),
 
   pub readonly has_roster: Bool = false,  // So that a missing one is noticed.
+
+  // A discarded generation stays in `generations` until it's deleted. This one can be taken back.
+  pub readonly set_aside: Number? = none,
 }
   claim every notice in @notices { notice.person < @people.next_person }
 
@@ -232,6 +235,7 @@ pub fn Ledger.add_generation(edit self, number: Number, taken: Moment) {
   @reserve_generation(number)
   if not @taken.has(number) { @taken[number] = taken }
   _ = @discarded.swap_remove(number)
+  if @set_aside == number { @set_aside = none }
   _ = @write_failures.swap_remove(number)
   @generations.push_unique(number)
   @generations.sort()
@@ -241,6 +245,20 @@ pub fn Ledger.add_generation(edit self, number: Number, taken: Moment) {
 pub fn Ledger.remove_generation(edit self, number: Number) {
   @generations.retain(listed => listed != number)
   @discarded.add(number)
+  if @set_aside == number { @set_aside = none }
+}
+
+// Any other that was set aside is displaced.
+pub fn Ledger.put_aside(edit self, number: Number) {
+  proved require @generations.has(number)
+
+  @discarded.add(number)
+  @set_aside = number
+}
+
+// The discarded generations that can no longer be taken back, and have yet to be deleted.
+pub fn Ledger.displaced(self) -> List<Number> {
+  @generations.filter(number => @discarded.has(number) and @set_aside != number)
 }
 
 pub fn Ledger.note_sweep(edit self, take failures: WriteFailures) { @write_failures = failures }
@@ -261,6 +279,7 @@ pub fn Ledger.for_mirror(self, earlier: Ledger) -> Ledger {
     highest_generation: max(@highest_generation, earlier.highest_generation),
     taken,
     discarded: @discarded.difference(Set.of(earlier.generations)),
+    set_aside: none,
   }
 }
 

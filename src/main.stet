@@ -5,6 +5,7 @@ import system
 import ./backup
 import ./badge { Badge }
 import ./correction
+import ./discard
 import ./ledger { Ledger, Number }
 import ./mirrors
 import ./problem { Problem }
@@ -53,7 +54,7 @@ type Keeper =
   | withdraw(vault: cli.File, id: Text, issued: Text, Withdraw)     // withdraw a volunteer
   | sweep(vault: cli.File)                                          // finish all withdrawals
   | receipt(vault: cli.File, withdrawal: Number?)                   // check one withdrawal, or all
-  | discard(vault: cli.File, generation: Number, Discard)           // delete a generation
+  | discard(vault: cli.File, generation: Number, Discard)           // set a generation aside
   | separate(vault: cli.File, id: Text, issued: Text)               // make an id its own person
   | mirror(vault: cli.File, folder: cli.File)                       // make or update a mirror
   | promote(folder: cli.File)                                       // make a mirror the vault
@@ -66,7 +67,7 @@ data Withdraw {
 }
 
 data Discard {
-  for_good: Bool,  // delete it at once
+  for_good: Bool,  // delete it at once, even if it's set aside
 }
 
 Keeper is cli.Cli
@@ -144,10 +145,9 @@ fn run(command: Keeper) -> Outcome {
       store.check_is_vault()
       return check(store, store.ledger, number)
     }
-    :discard(place, number, _) => {
+    :discard(place, number, options) => {
       var store = vault.open_to_edit(place.path())
-      store.delete_generation(number)
-      Console.print("Discarded generation {number}.")
+      discard.discard(edit store, number, options.for_good)
     }
     :separate(place, id, issued) => {
       held = badge.parse(id, issued)
@@ -177,6 +177,10 @@ fn run(command: Keeper) -> Outcome {
 }
 
 fn sweep(edit store: Vault, only_receipt: Number?) -> Outcome {
+  discard.delete_displaced(edit store) catch e {
+    Log.line("keeper: a discarded generation wasn't deleted: {e}")
+  }
+
   swept = withdrawal.sweep(edit store)
   mirrors.update_all(edit store)
   check(store, swept, only_receipt)
@@ -246,6 +250,8 @@ fn list_generations(store: Vault) -> Outcome {
 
     Console.print("Generation {number}: {summary}")
   }
+
+  if store.ledger.set_aside is some(number) { Console.print("Set aside: generation {number}.") }
 
   outcome
 }

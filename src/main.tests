@@ -997,7 +997,8 @@ type Step =
   | roll_back(generation: u8)         // To a copy that the keeper didn't make.
   | back_up_restored(generation: u8)  // The restored folder becomes the live registry.
   | withdraw(generation: u8, pick: u8, sweeps: Bool)
-  | discard(generation: u8)
+  | discard(generation: u8, is_for_good: Bool)
+  | discard_again(generation: u8, is_for_good: Bool)  // Any number that was ever used.
   | sweep
 
 fn back_up(folder: Str, world: World, edit archive: Archive) {
@@ -1014,6 +1015,11 @@ fn expect_receipts(command: Str, expected: [ExpectedReceipt]) {
   printed = result.stdout.lines().filter(line => not line.ends_with("Z"))
   expect printed.filter(line => not line.contains("acknowledged")).map(line => "{line}")
     == expected.flat_map(receipt => receipt.lines)
+}
+
+fn take_discard(number: Int, is_for_good: Bool, edit archive: Archive) {
+  _ = output_of("discard vault {number}{if is_for_good { " --for-good" } else { "" }}")
+  archive.discard(number, is_for_good)
 }
 
 fn take_step(step: Step, year: Int, edit live: World, edit archive: Archive) {
@@ -1039,11 +1045,10 @@ fn take_step(step: Step, year: Int, edit live: World, edit archive: Archive) {
         expect output_of("{command} --no-sweep").starts_with("Withdrawal {number} is acknowledged")
       }
     }
-    :discard(generation) => {
-      number = archive.any_generation(generation)
-      _ = output_of("discard vault {number}")
-      archive.discard(number)
-    }
+    :discard(generation, is_for_good) =>
+      take_discard(archive.any_generation(generation), is_for_good, edit archive)
+    :discard_again(generation, is_for_good) =>
+      take_discard(Int(generation) % archive.worlds.size + 1, is_for_good, edit archive)
     :sweep => {
       archive.sweep()
       expect_receipts("sweep vault", archive.receipts())
@@ -1062,8 +1067,10 @@ fn expect_same_progress(archive: Archive) {
 
 fn expect_same_restores(archive: Archive) {
   for number in 1..=archive.worlds.size {
-    if archive.stored.has(number) {
+    if archive.listed().has(number) {
       expect restored(number) == archive.restored(number).files()
+    } else if archive.set_aside == number {
+      expect refusal_of("restore vault {number} out") == "generation {number} is set aside"
     } else {
       expect refusal_of("restore vault {number} out") == "there's no generation {number}"
     }
@@ -1111,13 +1118,13 @@ test "discards can finish one withdrawal and leave an earlier one waiting" with 
     :withdraw(1, 0, false),
     :back_up_restored(1),
     :withdraw(1, 2, false),
-    :discard(1),
-    :discard(1),
-    :discard(1),
-    :discard(1),
+    :discard(1, true),
+    :discard(1, true),
+    :discard(1, true),
+    :discard(1, true),
     :roll_back(1),
     :renumber(:a, :b),
-    :discard(0),
+    :discard(0, true),
   ])
 }
 

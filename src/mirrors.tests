@@ -310,7 +310,7 @@ test "whatever fails in an update, neither side loses anything" with scenarios {
     if first.exit_code != 0 { _ = output_of("mirror vault a") }
     scenarios.power_loss()
     for folder in ["vault", "a"] {
-      expect output_of("list {folder}").lines().size == 3
+      expect output_of("list {folder}").count("Generation ") == 3
       expect [1, 2, 4].map(number => restored_from(folder, number))
         == [demo("january"), demo("june"), mistaken]
     }
@@ -802,7 +802,7 @@ type Step =
   | withdraw(Volunteer, sweeps: Bool)
   | update(u8)
   | travel(u8)
-  | discard(u8)
+  | discard(u8, is_for_good: Bool)
   | damage(disk: u8, u8)
   | replace(u8)
 
@@ -859,10 +859,10 @@ fn take_step(step: Step, edit model: Disks) {
       mirror.is_away = not mirror.is_away
       move_folder(from, where_is(mirror))
     }
-    :discard(pick) => {
+    :discard(pick, is_for_good) => {
       number = Int(pick) % model.backups + 1
-      _ = output_of("discard vault {number}")
-      model.vault.generations.retain((listed, _) => listed != number)
+      _ = output_of("discard vault {number}{if is_for_good { " --for-good" } else { "" }}")
+      model.discard(number, is_for_good)
     }
     :damage(disk_pick, pick) => {
       at = kept[Int(disk_pick / 2) % kept.size]

@@ -96,6 +96,7 @@ pub data Archive {
   worlds: List<World> = [],         // All that was ever backed up, as it was handed over.
   stored: Map<Int, World> = Map(),  // What each generation's file holds now.
   withdrawn: List<Int> = [],
+  set_aside: Int? = none,  // It's still stored.
 }
 
 // The lines leave out the times.
@@ -108,7 +109,9 @@ pub fn Archive.any_volunteer(self, generation: u8, pick: u8) -> Volunteer? {
   if volunteers.is_empty() { none } else { volunteers[Int(pick / 2) % volunteers.size] }
 }
 
-pub fn Archive.any_generation(self, pick: u8) -> Int { @stored.keys()[Int(pick) % @stored.size] }
+pub fn Archive.listed(self) -> List<Int> { @stored.keys().filter(number => @set_aside != number) }
+
+pub fn Archive.any_generation(self, pick: u8) -> Int { @listed()[Int(pick) % @listed().size] }
 
 pub fn Archive.back_up(edit self, world: World) -> Int {
   @worlds.push(world)
@@ -127,7 +130,15 @@ pub fn Archive.sweep(edit self) {
   for number in @stored.keys() { @stored[number] = @restored(number) }
 }
 
-pub fn Archive.discard(edit self, number: Int) { @stored.retain((listed, _) => listed != number) }
+pub fn Archive.discard(edit self, number: Int, is_for_good: Bool) {
+  if is_for_good {
+    @stored.retain((stored, _) => stored != number)
+    if @set_aside == number { @set_aside = none }
+  } else if @listed().has(number) {
+    @stored.retain((stored, _) => @set_aside != stored)
+    @set_aside = number
+  }
+}
 
 // Returns the identifiers that the backups have shown for these people, in order of first sight.
 fn Archive.issues_of(self, is_wanted: fn(Int) -> Bool) -> List<Issue> {
@@ -144,7 +155,7 @@ fn Archive.receipt(self, number: Int, person: Int) -> ExpectedReceipt {
     .filter(generation => @stored[generation].volunteers.any(each => each.person == person))
   own = @issues_of(holder => holder == person)
   others = @issues_of(holder => holder != person)
-  lines = receipt_lines(number, own, others, @stored.keys(), waiting)
+  lines = receipt_lines(number, own, others, @listed(), waiting)
   ExpectedReceipt { person, is_final: waiting.is_empty(), lines }
 }
 
@@ -169,7 +180,8 @@ pub fn receipt_lines(
     "  finished generations: {if finished.is_empty() { "none" } else { finished.join(", ") }}"
   )
   for generation in waiting {
-    lines.push("  generation {generation} is waiting for a sweep")
+    kind = if generations.has(generation) { "generation" } else { "set-aside generation" }
+    lines.push("  {kind} {generation} is waiting for a sweep")
   }
 
   lines

@@ -34,6 +34,7 @@ pub type Receipt {
   badges: List<Badge>,
   namesakes: List<Badge>,  // Other people's badges that have one of the same identifiers.
   lines: List<Line>,
+  set_aside: Number?,
   other_files: List<Text>,
   mirrors: List<MirrorLine>,
 }
@@ -118,6 +119,7 @@ pub fn issue(
     badges: badges.keys(),
     namesakes: namesakes_of(badges, directory),
     lines,
+    set_aside: ledger.set_aside,
     other_files: survey.other_files,
     mirrors: checks.map(check => MirrorLine {
       number: check.number,
@@ -148,7 +150,7 @@ fn mirror_status(
         status: status_of(inspection, badges, failures),
       })
 
-      :unfinished(obstacles(lines, survey.other_files).join("; "))
+      :unfinished(obstacles(lines, none, survey.other_files).join("; "))
     }
     :away(_, some(update)) if ledger.is_covered(notice.person, update.finished) =>
       :finished_when_seen(update.time)
@@ -210,11 +212,13 @@ pub fn Receipt.report(self) -> Text {
   report.push("notice saved: {@given}")
   report.push("vault checked: {@checked}")
 
-  finished = @lines.filter(line => line.status is :finished).map(line => "{line.generation}")
+  finished = @lines
+    .filter(line => line.status is :finished and @set_aside != line.generation)
+    .map(line => "{line.generation}")
   report.push(
     "finished generations: {if finished.is_empty() { "none" } else { finished.join(", ") }}"
   )
-  report.append(obstacles(@lines, @other_files))
+  report.append(obstacles(@lines, @set_aside, @other_files))
   for line in @mirrors {
     report.push("mirror {line.number}: {line.status.describe()}")
   }
@@ -232,14 +236,15 @@ fn MirrorStatus.describe(self) -> Text {
 }
 
 // Says what holds up a receipt in one folder.
-fn obstacles(lines: [Line], other_files: [Text]) -> List<Text> {
+fn obstacles(lines: [Line], set_aside: Number?, other_files: [Text]) -> List<Text> {
   var report = List<Text>()
   for Line { generation, status } in lines {
+    subject = "{if set_aside == generation { "set-aside " } else { "" }}generation {generation}"
     match status {
       :finished => {}
-      :waiting => report.push("generation {generation} is waiting for a sweep")
-      :unwritable(reason) => report.push("generation {generation} couldn't be written: {reason}")
-      :unreadable(reason) => report.push("generation {generation} couldn't be read: {reason}")
+      :waiting => report.push("{subject} is waiting for a sweep")
+      :unwritable(reason) => report.push("{subject} couldn't be written: {reason}")
+      :unreadable(reason) => report.push("{subject} couldn't be read: {reason}")
     }
   }
 

@@ -6,6 +6,7 @@
 import file_details
 import io
 import ./ledger { Number }
+import ./problem { Problem }
 import ./scrub { Scrubbed }
 import ./sheets { Sheet }
 import ./vault { Vault }
@@ -29,6 +30,8 @@ pub fn restore(store: Vault, number: Number, destination: Path) {
 
   claim if succeeds { write_files returned _ }
 
+  if store.ledger.set_aside == number { fail Problem("generation {number} is set aside") }
+  if store.is_withheld(number) { fail Problem("there's no generation {number}") }
   contents = store.read_generation(number).contents
 
   file_details.make_folder(destination, 0o700, durable: false)

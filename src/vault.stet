@@ -29,6 +29,7 @@ pub type Vault {
   roster_problem: Text?,  // A restore needs no roster, so a lost one doesn't keep the folder shut.
   pub readonly ledger: Ledger,
   pub readonly left_out: Map<Number, Text>,  // Generations that couldn't join the ledger, and why.
+  is_left_out_by_disk_error: Bool,
   has_unsaved_badges: Bool,
   has_unsaved_generations: Bool,
 }
@@ -172,11 +173,19 @@ fn load(path: Path, take folder: io.Folder, take lock: io.Lock) -> Vault {
   saved = decode<Ledger>(file) else fail Problem("{folder.name_of(ledger_name)} is damaged")
   (own_roster, roster_problem) = load_roster(folder, saved)
 
+  present = Set.of(folder.list_names().filter_map(name => number_in(name)))
+
+  // A deletion that was killed, or that met a full disk, has removed only the file.
+  var ledger = copy saved
+  for number in saved.generations {
+    if saved.discarded.has(number) and not present.has(number) { ledger.remove_generation(number) }
+  }
+
   // A generation is unlisted if its backup or its copying was killed, or the ledger is an older
   // copy. Such ones join the ledger in order, since each may be needed to tell who is who in the
   // next.
-  var ledger = copy saved, left_out = Map<Number, Text>()
-  for number in folder.list_names().filter_map(name => number_in(name)).sorted() {
+  var left_out = Map<Number, Text>(), is_left_out_by_disk_error = false
+  for number in present.keys().sorted() {
     if saved.generations.has(number) { continue }
     ledger.reserve_generation(number)
     if left_out.keys().first() is some(earlier) {
@@ -184,6 +193,7 @@ fn load(path: Path, take folder: io.Folder, take lock: io.Lock) -> Vault {
     } else {
       ledger = with_generation(ledger, folder, number, own_roster.is_mirror()) catch e {
         left_out[number] = "{e}"
+        is_left_out_by_disk_error = e is io.Error(failure) and is_disk_error(failure)
         continue
       }
     }
@@ -200,9 +210,10 @@ fn load(path: Path, take folder: io.Folder, take lock: io.Lock) -> Vault {
     path,
     roster: own_roster,
     roster_problem,
-    has_unsaved_generations: ledger.generations.size > saved.generations.size,
+    has_unsaved_generations: ledger.generations != saved.generations,
     ledger,
     left_out,
+    is_left_out_by_disk_error,
     has_unsaved_badges,
   }
 }
@@ -347,7 +358,14 @@ pub fn has_ledger(place: Place) -> Bool { io.exists("{place.path()}/{ledger_name
 pub fn has_roster(place: Place) -> Bool { io.exists("{place.path()}/{roster_name}") }
 
 // Every generation that it has, or should have, even one that can't be read.
-pub fn Vault.numbers(self) -> List<Number> { (@ledger.generations + @left_out.keys()).sorted() }
+pub fn Vault.numbers(self) -> List<Number> {
+  (@ledger.generations + @left_out.keys()).filter(number => not @is_withheld(number)).sorted()
+}
+
+// Whether it's discarded but not yet deleted. Only sweeps and receipts have any use for it.
+pub fn Vault.is_withheld(self, number: Number) -> Bool {
+  @ledger.generations.has(number) and @ledger.discarded.has(number)
+}
 
 fn Vault.read_file(self, number: Number) -> GenerationFile {
   claim if succeeds {
@@ -366,6 +384,21 @@ pub fn Vault.time_taken(self, number: Number) -> Moment { @read_file(number).tak
 pub fn Vault.can_read(self, number: Number) -> Bool {
   _ = @read_file(number) catch _ { return false }
   true
+}
+
+// Like `can_read`, but it's none after a disk error, which may pass.
+pub fn Vault.is_sound(self, number: Number) -> Bool? {
+  if @left_out.has(number) and @is_left_out_by_disk_error { return none }
+  _ = @read_file(number) catch e {
+    return if e is io.Error(failure) and is_disk_error(failure) { none } else { false }
+  }
+
+  true
+}
+
+// Whether the failure says nothing about the file itself.
+fn is_disk_error(failure: io.Error) -> Bool {
+  failure.reason is not :missing | :denied | :link | :is_folder | :not_file
 }
 
 // The files are a valid registry, and nobody in it has withdrawn.
@@ -461,6 +494,20 @@ pub fn Vault.copy_generation(edit self, source: Vault, number: Number) {
   ledger.add_generation(number, taken)
   @save_ledger(ledger)
   _ = @left_out.swap_remove(number)
+}
+
+// One save sets it aside and displaces the one before, so a kill leaves just one to be taken back.
+pub fn Vault.set_aside(edit self, number: Number) {
+  proved require @ledger.generations.has(number)
+
+  if @ledger.set_aside != number {
+    @check_only_name(file_name(number))
+    if @ledger.set_aside is some(earlier) { @check_only_name(file_name(earlier)) }
+  }
+
+  var ledger = copy @ledger
+  ledger.put_aside(number)
+  @save_ledger(ledger)
 }
 
 // The file goes first, so this can make room on a full disk. A generation may be discarded twice,

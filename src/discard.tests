@@ -1,0 +1,181 @@
+// These tests run the real main on a simulated machine.
+import file_details
+import server/scenarios { read_file_bytes, remove_file, run_command, write_file }
+import ./machine {
+  bytes_of, clean_refusal_of, files_in, is_ann_on_disk, make_demo_vault, make_hard_link, output_of,
+  progress_of, refusal_of, remove_tree, restored_from,
+}
+import ./main as keeper
+import ./samples { demo }
+
+const withdraw_ann = "withdraw vault V7 2024-03-01"
+
+// Makes the demo's vault, runs these commands, and removes the live registries.
+fn after_commands(commands: [Str], scene: fn()) {
+  scenarios.run(keeper.main, autostart: false, () => {
+    make_demo_vault()
+    for command in commands { _ = output_of(command) }
+    for month in ["january", "june"] { remove_tree(month) }
+    scene()
+  })
+}
+
+// The lines of `list`, without the times.
+fn listing(folder: Str = "vault") -> List<Text> {
+  output_of("list {folder}").lines().map(line => "{line.cut_text(": taken ").0}")
+}
+
+fn stored_numbers(folder: Str = "vault") -> List<Int> {
+  [1, 2, 3].filter(number => {
+    read_file_bytes("{folder}/{number.zero_pad(6)}.generation") is not none
+  })
+}
+
+test "a discarded generation is set aside, through backups and sweeps" with scenarios {
+  after_commands(["discard vault 1", "backup vault june", "sweep vault"], () => {
+    expect listing() == ["Generation 2", "Generation 3", "Set aside: generation 1."]
+    expect clean_refusal_of("restore vault 1 out") == "generation 1 is set aside"
+    expect stored_numbers() == [1, 2, 3]
+  })
+}
+
+test "setting another aside deletes it, and repeating either changes nothing" with scenarios {
+  after_commands(["discard vault 1"], () => {
+    for number in [2, 1, 2] {
+      expect output_of("discard vault {number}") == "Discarded generation {number}.\n"
+      expect listing() == ["Set aside: generation 2."] and stored_numbers() == [2]
+    }
+
+    expect clean_refusal_of("restore vault 1 out") == "there's no generation 1"
+    expect clean_refusal_of("discard vault 3") == "there's no generation 3"
+  })
+}
+
+test "one that's discarded for good, or can't be read, goes without disturbing it" with scenarios {
+  after_commands(["discard vault 1"], () => {
+    way = each("for good", "damaged", "missing", "forbidden")
+    if way == "forbidden" {
+      scenarios.main_host().run_function(() => {
+        file_details.chmod("vault/000002.generation", 0) catch e { panic("{e}") }
+      })
+    }
+
+    if way == "damaged" { write_file("vault/000002.generation", "rot") }
+    if way == "missing" { remove_file("vault/000002.generation") }
+    expect output_of("discard vault 2{if way == "for good" { " --for-good" } else { "" }}")
+      == "Discarded generation 2.\n"
+    expect listing() == ["Set aside: generation 1."] and stored_numbers() == [1]
+
+    expect output_of("discard vault 1 --for-good") == "Discarded generation 1.\n"
+    expect listing().is_empty() and stored_numbers().is_empty()
+  })
+}
+
+test "on a full disk, only a discard for good deletes anything" with scenarios {
+  after_commands(["discard vault 1"], () => {
+    scenarios.set_disk_fault(:full)
+    _ = clean_refusal_of("discard vault 2")
+    _ = refusal_of("discard vault 1 --for-good")
+    expect listing() == ["Generation 2"] and stored_numbers() == [2]
+
+    scenarios.set_disk_fault(:ok)
+    expect output_of(withdraw_ann).contains("FINAL RECEIPT")
+  })
+}
+
+test "a discard is refused if a hard link would defeat it, now or later" with scenarios {
+  after_commands(["discard vault 1"], () => {
+    make_hard_link(each("vault/000001.generation", "vault/000002.generation"), "twin")
+    expect clean_refusal_of("discard vault 2").contains("has another hard link")
+    expect output_of("discard vault 1") == "Discarded generation 1.\n"
+  })
+}
+
+test "what's set aside holds up Ann's receipt until it's swept" with scenarios {
+  after_commands(["discard vault 2", "discard vault 1 --for-good"], () => {
+    _ = output_of("{withdraw_ann} --no-sweep")
+    expect progress_of("receipt vault")
+      == ["finished generations: none", "set-aside generation 2 is waiting for a sweep"]
+
+    make_hard_link("vault/000002.generation", "twin")
+    expect progress_of("sweep vault")[1].starts_with("set-aside generation 2 couldn't be written")
+    remove_tree("twin")
+
+    expect output_of("sweep vault").ends_with("finished generations: none\n")
+    expect not is_ann_on_disk() and listing() == ["Set aside: generation 2."]
+  })
+}
+
+test "if it's damaged, it holds up her receipt until it's discarded for good" with scenarios {
+  after_commands(["discard vault 2"], () => {
+    write_file("vault/000002.generation", "S41,A,teal")
+    _ = output_of("discard vault 2")
+    expect progress_of(withdraw_ann)[1].starts_with("set-aside generation 2 couldn't be read")
+
+    _ = output_of("discard vault 2 --for-good")
+    expect output_of("receipt vault").contains("FINAL RECEIPT") and not is_ann_on_disk()
+  })
+}
+
+test "no mirror keeps or is sent what's set aside, and none sets anything aside" with scenarios {
+  after_commands(["mirror vault a", "discard vault 1"], () => {
+    expect restored_from("a", 1) == demo("january")
+    for at, folder in ["a", "b"] {
+      expect output_of("mirror vault {folder}")
+        == "Mirror {at + 1} is up to date, with 1 generation.\n"
+      expect listing(folder) == ["Generation 2"] and stored_numbers(folder) == [2]
+    }
+
+    expect listing() == ["Generation 2", "Set aside: generation 1."]
+  })
+}
+
+test "whatever fails in a discard, its generation is listed or set aside" with scenarios {
+  after_commands(["discard vault 1"], () => {
+    (january, june) = (bytes_of("vault/000001.generation"), bytes_of("vault/000002.generation"))
+    result = simulate(() => run_command("discard vault 2"))
+    scenarios.power_loss()
+
+    expect bytes_of("vault/000002.generation") == june
+    if result.exit_code != 0 and listing() == ["Generation 2", "Set aside: generation 1."] {
+      expect bytes_of("vault/000001.generation") == january
+      return
+    }
+
+    expect listing() == ["Set aside: generation 2."]
+    expect clean_refusal_of("restore vault 1 out") == "there's no generation 1"
+    if result.exit_code != 0 {
+      _ = output_of(each("discard vault 2", "discard vault 1", "sweep vault"))
+    }
+
+    expect listing() == ["Set aside: generation 2."] and stored_numbers() == [2]
+  })
+}
+
+test "whatever fails in a discard, repeating it finishes the job" with scenarios {
+  after_commands(["discard vault 1"], () => {
+    scenarios.check_all_or_nothing("discard vault 2", reads: ["list vault"])
+  })
+}
+
+test "a disk error isn't taken for damage, even if the ledger lacks the generation" with scenarios {
+  after_commands([], () => {
+    older = bytes_of("vault/ledger")
+    machine.write_registry("live", demo("june"))
+    for _ in 3..=4 { _ = output_of("backup vault live") }
+    write_file("vault/ledger", older)
+
+    number = each(2, 3, 4)
+    _ = simulate(() => run_command("discard vault {number}"))
+    lines = listing()
+    expect lines.has("Generation {number}") or lines.has("Set aside: generation {number}.")
+  })
+}
+
+test "whatever fails in a discard, nothing holds Ann after her final receipt" with scenarios {
+  after_commands(["discard vault 1", "{withdraw_ann} --no-sweep"], () => {
+    _ = simulate(() => run_command(each("discard vault 2", "discard vault 1 --for-good")))
+    expect is_ann_on_disk() and run_command("receipt vault").exit_code == 3
+    expect output_of("sweep vault").contains("FINAL RECEIPT") and not is_ann_on_disk()
+  })
+}
