@@ -1,5 +1,5 @@
-// Discards generations. One that's set aside keeps its file and its place in the ledger, so sweeps
-// and receipts reach it as they do any other.
+// Discards generations, and takes them back. One that's set aside keeps its file and its place in
+// the ledger, so sweeps and receipts reach it as they do any other.
 import ./ledger { Number }
 import ./problem { Problem }
 import ./vault { Vault }
@@ -27,4 +27,17 @@ fn is_worth_keeping(store: Vault, number: Number) -> Bool {
 // Deletes what was set aside until another took its place. A killed discard may have left that.
 pub fn delete_displaced(edit store: Vault) {
   for number in store.ledger.displaced() { store.delete_generation(number) }
+}
+
+// Even one that's listed already is saved, since an earlier run may have died before the sync.
+pub fn undiscard(edit store: Vault, number: Number) {
+  var ledger = copy store.ledger
+  if ledger.set_aside == number {
+    ledger.take_back(number)
+  } else if not store.numbers().has(number) {
+    fail Problem("generation {number} isn't set aside")
+  }
+
+  store.save_ledger(ledger)
+  Console.print("Generation {number} is back.")
 }

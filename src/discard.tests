@@ -1,5 +1,6 @@
 // These tests run the real main on a simulated machine.
 import file_details
+import tasks
 import server/scenarios { read_file_bytes, remove_file, run_command, write_file }
 import ./machine {
   bytes_of, clean_refusal_of, files_in, is_ann_on_disk, make_demo_vault, make_hard_link, output_of,
@@ -177,5 +178,113 @@ test "whatever fails in a discard, nothing holds Ann after her final receipt" wi
     _ = simulate(() => run_command(each("discard vault 2", "discard vault 1 --for-good")))
     expect is_ann_on_disk() and run_command("receipt vault").exit_code == 3
     expect output_of("sweep vault").contains("FINAL RECEIPT") and not is_ann_on_disk()
+  })
+}
+
+test "the ticket's cases: the later of two discards is taken back" with scenarios {
+  after_commands([], () => {
+    for number in 1..=2 {
+      expect output_of("discard vault {number}") == "Discarded generation {number}.\n"
+    }
+
+    expect output_of("list vault") == "Set aside: generation 2.\n"
+    expect output_of("undiscard vault 2") == "Generation 2 is back.\n"
+    expect output_of("restore vault 2 out") == "Restored generation 2.\n"
+    expect machine.read_registry("out") == demo("june") and files_in("out/").size == 5
+  })
+}
+
+test "it comes back with its number and its time, and reaches the mirrors again" with scenarios {
+  after_commands(["mirror vault a"], () => {
+    earlier = output_of("list vault")
+    scenarios.wait(1h)
+    for command in ["discard vault 1", "sweep vault", "undiscard vault 1"] {
+      _ = output_of(command)
+    }
+
+    expect output_of("list vault") == earlier and listing("a") == ["Generation 2"]
+
+    expect output_of("mirror vault a") == "Mirror 1 is up to date, with 2 generations.\n"
+    expect output_of("list a") == earlier and restored_from("a", 1) == demo("january")
+  })
+}
+
+test "naming a listed generation succeeds, and any other number is refused" with scenarios {
+  after_commands(["backup vault june", "discard vault 1", "discard vault 2"], () => {
+    expect output_of("undiscard vault 3") == "Generation 3 is back.\n"
+    expect listing() == ["Generation 3", "Set aside: generation 2."]
+    for number in [1, 4] {
+      expect clean_refusal_of("undiscard vault {number}") == "generation {number} isn't set aside"
+    }
+
+    _ = output_of("discard vault 2 --for-good")
+    expect clean_refusal_of("undiscard vault 2") == "generation 2 isn't set aside"
+  })
+}
+
+test "a refused undiscard doesn't even save what an older ledger has caught up on" with scenarios {
+  after_commands([], () => {
+    older = bytes_of("vault/ledger")
+    machine.write_registry("live", samples.june_with_ann_as_t2())
+    _ = output_of("backup vault live")
+    write_file("vault/ledger", older)
+    expect clean_refusal_of("undiscard vault 4").ends_with("generation 4 isn't set aside")
+  })
+}
+
+test "Ann doesn't come back with a generation that was aside when she withdrew" with scenarios {
+  withdraw = each(withdraw_ann, "{withdraw_ann} --no-sweep")
+  after_commands(["discard vault 2", withdraw, "undiscard vault 2", "mirror vault a"], () => {
+    machine.expect_only_ann_is_gone()
+    expect restored_from("a", 2) == restored_from("vault", 2)
+  })
+}
+
+test "one that was damaged while it was aside comes back, and can be mended" with scenarios {
+  after_commands(["mirror vault a", "discard vault 1"], () => {
+    write_file("vault/000001.generation", "rot")
+    for command in ["undiscard vault 1", "sweep vault"] { _ = output_of(command) }
+    expect restored_from("vault", 1) == demo("january")
+  })
+}
+
+test "whatever fails in an undiscard, its generation is listed or set aside" with scenarios {
+  after_commands(["discard vault 2"], () => {
+    var result = simulate(() => run_command("undiscard vault 2"))
+    if each(false, true) { result = run_command("undiscard vault 2") }
+    scenarios.power_loss()
+
+    if result.exit_code != 0 and listing() == ["Generation 1", "Set aside: generation 2."] {
+      _ = output_of("undiscard vault 2")
+    }
+
+    expect listing() == ["Generation 1", "Generation 2"]
+    expect restored_from("vault", 2) == demo("june")
+  })
+}
+
+test "an undiscard that races a discard comes before it, or is refused" with scenarios {
+  after_commands(["mirror vault a", "discard vault 1"], () => {
+    commands: List<Text> = ["undiscard vault 1", "discard vault 2", withdraw_ann, "mirror vault a"]
+    results = simulate(only: [:slow], () => tasks.map(commands, command => run_command(command)))
+    expect results[1..].all(result => result.exit_code == 0) and not is_ann_on_disk()
+
+    _ = output_of("undiscard vault 2")
+    kept: List<Int> = if results[0].exit_code == 0 { [1, 2] } else { [2] }
+    expect listing() == kept.map(number => "Generation {number}") and stored_numbers() == kept
+  })
+}
+
+// The build before undiscard backed up the demo into it, and discarded generation 1.
+const earlier_builds_vault = embed "../test/vault_before_undiscard/"
+
+test "a vault from before there was an undiscard has nothing set aside" with scenarios {
+  scenarios.run(keeper.main, autostart: false, () => {
+    for (name, contents) in earlier_builds_vault { write_file("vault/{name}", contents) }
+    expect listing() == ["Generation 2"]
+    expect clean_refusal_of("undiscard vault 1") == "generation 1 isn't set aside"
+
+    for command in ["discard vault 2", "undiscard vault 2"] { _ = output_of(command) }
+    expect restored_from("vault", 2) == demo("june")
   })
 }

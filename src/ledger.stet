@@ -256,6 +256,13 @@ pub fn Ledger.put_aside(edit self, number: Number) {
   @set_aside = number
 }
 
+pub fn Ledger.take_back(edit self, number: Number) {
+  proved require @set_aside == number
+
+  _ = @discarded.swap_remove(number)
+  @set_aside = none
+}
+
 // The discarded generations that can no longer be taken back, and have yet to be deleted.
 pub fn Ledger.displaced(self) -> List<Number> {
   @generations.filter(number => @discarded.has(number) and @set_aside != number)

@@ -55,6 +55,7 @@ type Keeper =
   | sweep(vault: cli.File)                                          // finish all withdrawals
   | receipt(vault: cli.File, withdrawal: Number?)                   // check one withdrawal, or all
   | discard(vault: cli.File, generation: Number, Discard)           // set a generation aside
+  | undiscard(vault: cli.File, generation: Number)                  // bring that one back
   | separate(vault: cli.File, id: Text, issued: Text)               // make an id its own person
   | mirror(vault: cli.File, folder: cli.File)                       // make or update a mirror
   | promote(folder: cli.File)                                       // make a mirror the vault
@@ -148,6 +149,10 @@ fn run(command: Keeper) -> Outcome {
     :discard(place, number, options) => {
       var store = vault.open_to_edit(place.path())
       discard.discard(edit store, number, options.for_good)
+    }
+    :undiscard(place, number) => {
+      var store = vault.open_to_correct(place.path())
+      discard.undiscard(edit store, number)
     }
     :separate(place, id, issued) => {
       held = badge.parse(id, issued)

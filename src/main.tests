@@ -1286,6 +1286,7 @@ test "no command is slow in a vault with thousands of withdrawals" with scenario
       ("restore vault 1 out", 0, 0),
       ("list vault", 0, 0),
       ("discard vault 1", 0, 0),
+      ("undiscard vault 1", 0, 0),
       ("join vault S1 2026-01-01 S2 2026-01-01", 0, 0),
       ("separate vault S9999 2026-01-01", 0, 0),
     )

@@ -72,6 +72,8 @@ test "the other commands are refused on a mirror" with scenarios {
       "sweep a",
       "receipt a",
       "discard a 1",
+      "discard a 1 --for-good",
+      "undiscard a 1",
       "join a V7 2026-05-20 V8 2024-04-12",
       "separate a V7 2024-03-01",
       "mirror a b",
