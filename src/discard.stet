@@ -11,7 +11,7 @@ pub fn discard(edit store: Vault, number: Number, is_for_good: Bool) {
       fail Problem("generation {number} is set aside, but the one before it wasn't deleted: {e}")
     }
   } else {
-    store.delete_generation(number)
+    store.delete_generation(number, is_named: true)
   }
 
   Console.print("Discarded generation {number}.")
@@ -33,7 +33,7 @@ pub fn delete_displaced(edit store: Vault) {
 pub fn undiscard(edit store: Vault, number: Number) {
   var ledger = copy store.ledger
   if ledger.set_aside == number {
-    ledger.take_back(number)
+    ledger.take_back(number, Clock.now())
   } else if not store.numbers().has(number) {
     fail Problem("generation {number} isn't set aside")
   }

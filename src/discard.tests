@@ -288,3 +288,57 @@ test "a vault from before there was an undiscard has nothing set aside" with sce
     expect restored_from("vault", 2) == demo("june")
   })
 }
+
+const heard_of_undiscard = "it has an undiscard of generation 1 that the vault doesn't know of"
+
+test "a promoted mirror that missed an undiscard doesn't cost another the generation"
+    with scenarios {
+  after_commands(["mirror vault a", "mirror vault b", "discard vault 1", "sweep vault"], () => {
+    for command in ["undiscard vault 1", "mirror vault b", "promote a"] { _ = output_of(command) }
+    _ = run_command("sweep a")
+    expect clean_refusal_of("mirror a b").contains(heard_of_undiscard)
+    expect restored_from("b", 1) == demo("january")
+
+    _ = output_of("discard a 1")
+    expect output_of("mirror a b") == "Mirror 2 is up to date, with 1 generation.\n"
+  })
+}
+
+test "nor does an older ledger, until it's told again what to do with it" with scenarios {
+  after_commands(["mirror vault a", "discard vault 1"], () => {
+    older = bytes_of("vault/ledger")
+    for command in ["undiscard vault 1", "mirror vault a"] { _ = output_of(command) }
+    write_file("vault/ledger", older)
+    (command, kept) = each(
+      ("undiscard vault 1", "2 generations"),
+      ("discard vault 1", "1 generation"),
+      ("discard vault 1 --for-good", "1 generation"),
+    )
+
+    expect clean_refusal_of("mirror vault a").contains(heard_of_undiscard)
+    _ = output_of(command)
+    expect output_of("mirror vault a") == "Mirror 1 is up to date, with {kept}.\n"
+  })
+}
+
+test "setting another aside isn't taken for being told again" with scenarios {
+  after_commands(["mirror vault a", "discard vault 1"], () => {
+    older = bytes_of("vault/ledger")
+    for command in ["undiscard vault 1", "mirror vault a"] { _ = output_of(command) }
+    write_file("vault/ledger", older)
+    _ = output_of("discard vault 2")
+    expect clean_refusal_of("mirror vault a").contains(heard_of_undiscard)
+  })
+}
+
+test "a promoted mirror passes on a discard that came after the undiscard" with scenarios {
+  after_commands(["mirror vault a", "mirror vault b", "discard vault 1"], () => {
+    for command in ["undiscard vault 1", "sweep vault", "discard vault 1", "mirror vault a"] {
+      _ = output_of(command)
+    }
+
+    _ = output_of("promote a")
+    expect clean_refusal_of("undiscard a 1") == "generation 1 isn't set aside"
+    expect output_of("mirror a b") == "Mirror 2 is up to date, with 1 generation.\n"
+  })
+}

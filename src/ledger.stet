@@ -31,6 +31,10 @@ pub type Ledger {
 
   // A discarded generation stays in `generations` until it's deleted. This one can be taken back.
   pub readonly set_aside: Number? = none,
+
+  // When the operator last asked for each, so that a discard can't outlast its undiscard.
+  discard_times: Map<Number, Moment> = Map(),
+  undiscard_times: Map<Number, Moment> = Map(),
 }
   claim every notice in @notices { notice.person < @people.next_person }
 
@@ -249,18 +253,37 @@ pub fn Ledger.remove_generation(edit self, number: Number) {
 }
 
 // Any other that was set aside is displaced.
-pub fn Ledger.put_aside(edit self, number: Number) {
+pub fn Ledger.put_aside(edit self, number: Number, now: Moment) {
   proved require @generations.has(number)
 
+  @note_discard(number, now)
   @discarded.add(number)
   @set_aside = number
 }
 
-pub fn Ledger.take_back(edit self, number: Number) {
+pub fn Ledger.take_back(edit self, number: Number, now: Moment) {
   proved require @set_aside == number
 
+  @undiscard_times[number] = max(now, @last_decision(number) + 1us)
   _ = @discarded.swap_remove(number)
   @set_aside = none
+}
+
+pub fn Ledger.note_discard(edit self, number: Number, now: Moment) {
+  @discard_times[number] = max(now, @last_decision(number))
+}
+
+// This never goes back, even if the clock does.
+fn Ledger.last_decision(self, number: Number) -> Moment {
+  max(
+    @discard_times.get(number) else Moment.epoch(),
+    @undiscard_times.get(number) else Moment.epoch(),
+  )
+}
+
+// Whether `other` has heard that the generation was taken back, since this one's last word on it.
+pub fn Ledger.has_missed_undiscard(self, other: Ledger, number: Number) -> Bool {
+  other.undiscard_times.get(number) is some(time) and time > @last_decision(number)
 }
 
 // The discarded generations that can no longer be taken back, and have yet to be deleted.

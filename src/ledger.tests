@@ -78,3 +78,22 @@ test "a number that was used twice stands for two generations" {
   second.remove_generation(1)
   expect not second.means_same_generation(first, 1)
 }
+
+test "an undiscard is news to just the ledgers before it, whatever the clock says" (
+  seconds: [u8; 6],
+) {
+  var ledger = Ledger(), history = List<Ledger>()
+  ledger.add_generation(1, Moment.epoch())
+  for second in seconds {
+    now = Moment.from_seconds(second)
+    if ledger.set_aside == 1 { ledger.take_back(1, now) } else { ledger.put_aside(1, now) }
+    history.push(ledger)
+  }
+
+  // The second, fourth and sixth changes are the undiscards.
+  for first, earlier in history {
+    for second, other in history {
+      expect earlier.has_missed_undiscard(other, 1) == ((first + 1) / 2 < (second + 1) / 2)
+    }
+  }
+}

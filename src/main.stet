@@ -91,7 +91,7 @@ fn main() -> u8 {
 
 fn run(command: Keeper) -> Outcome {
   // A vault loses only the generation that the operator named.
-  claim before Vault.delete_generation(target, number) {
+  claim before Vault.delete_generation(target, number, _) {
     target.roster.is_mirror() or (command is :discard(_, asked, _) and asked == number)
   }
 

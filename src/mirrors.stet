@@ -74,6 +74,11 @@ fn news_in(mirror: Vault, store: Vault, listed: Roster) -> Text? {
     if not known.has(number) or not store.ledger.means_same_generation(mirror.ledger, number) {
       return "a generation, number {number},"
     }
+
+    is_discarded = store.ledger.discarded.has(number)
+    if is_discarded and store.ledger.has_missed_undiscard(mirror.ledger, number) {
+      return "an undiscard of generation {number}"
+    }
   }
 
   if listed.knows_mirrors_of(mirror.roster) { none } else { "a record of a mirror" }
@@ -265,7 +270,7 @@ fn exchange(edit store: Vault, mirror_number: Number, edit mirror: Vault) -> Lis
   claim store.ledger.matches(old store.ledger)
 
   // The vault loses no generation, and the mirror only those that the vault has discarded.
-  claim before Vault.delete_generation(target, number) {
+  claim before Vault.delete_generation(target, number, _) {
     target.roster.is_mirror() and (old store.ledger).discarded.has(number)
   }
 

@@ -506,13 +506,14 @@ pub fn Vault.set_aside(edit self, number: Number) {
   }
 
   var ledger = copy @ledger
-  ledger.put_aside(number)
+  ledger.put_aside(number, Clock.now())
   @save_ledger(ledger)
 }
 
 // The file goes first, so this can make room on a full disk. A generation may be discarded twice,
-// since the first run may have died before the ledger was durable.
-pub fn Vault.delete_generation(edit self, number: Number) {
+// since the first run may have died before the ledger was durable. `is_named` says that the
+// operator has just asked for it, and that it doesn't merely follow from an earlier discard.
+pub fn Vault.delete_generation(edit self, number: Number, is_named: Bool = false) {
   claim before io.Folder.remove(_, name, _) { name == file_name(number) }
   claim @ledger.matches(old @ledger)
   claim every other in old @ledger.generations { other == number or @ledger.generations.has(other) }
@@ -526,6 +527,7 @@ pub fn Vault.delete_generation(edit self, number: Number) {
 
   var ledger = copy @ledger
   ledger.remove_generation(number)
+  if is_named { ledger.note_discard(number, Clock.now()) }
   @save_ledger(ledger)
   _ = @left_out.swap_remove(number)
 }
