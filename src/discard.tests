@@ -3,8 +3,8 @@ import file_details
 import tasks
 import server/scenarios { read_file_bytes, remove_file, run_command, write_file }
 import ./machine {
-  bytes_of, clean_refusal_of, files_in, is_ann_on_disk, make_demo_vault, make_hard_link, output_of,
-  progress_of, refusal_of, remove_tree, restored_from,
+  bytes_of, clean_refusal_of, files_in, is_ann_on_disk, listing, make_demo_vault, make_hard_link,
+  output_of, progress_of, refusal_of, remove_tree, restored_from,
 }
 import ./main as keeper
 import ./samples { demo }
@@ -19,11 +19,6 @@ fn after_commands(commands: [Str], scene: fn()) {
     for month in ["january", "june"] { remove_tree(month) }
     scene()
   })
-}
-
-// The lines of `list`, without the times.
-fn listing(folder: Str = "vault") -> List<Text> {
-  output_of("list {folder}").lines().map(line => "{line.cut_text(": taken ").0}")
 }
 
 fn stored_numbers(folder: Str = "vault") -> List<Int> {

@@ -55,6 +55,12 @@ pub fn Disks.discard(edit self, number: Int, is_for_good: Bool) {
   @vault.generations.retain((listed, _) => listed != number)
 }
 
+// Returns false if it's refused.
+pub fn Disks.undiscard(edit self, number: Int) -> Bool {
+  if @aside.generations.swap_remove(number) is some(stored) { @vault.generations[number] = stored }
+  @vault.generations.has(number)
+}
+
 pub fn Disks.give_notice(edit self, volunteer: Volunteer) {
   @vault.notices.push_unique(volunteer)
   @aside.notices = @vault.notices

@@ -31,6 +31,11 @@ pub fn refusal_of(arguments: Str) -> Text {
 
 pub fn is_listed(number: Int) -> Bool { output_of("list vault").contains("Generation {number}:") }
 
+// The lines of `list`, without the times.
+pub fn listing(folder: Str = "vault") -> List<Text> {
+  output_of("list {folder}").lines().map(line => "{line.cut_text(": taken ").0}")
+}
+
 // Restores a generation into a folder that hasn't been used yet, and returns its files.
 pub fn restored(number: Int) -> Sheets {
   var count = 1

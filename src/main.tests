@@ -999,6 +999,7 @@ type Step =
   | withdraw(generation: u8, pick: u8, sweeps: Bool)
   | discard(generation: u8, is_for_good: Bool)
   | discard_again(generation: u8, is_for_good: Bool)  // Any number that was ever used.
+  | undiscard(generation: u8?)                        // That, or else the one that's set aside.
   | sweep
 
 fn back_up(folder: Str, world: World, edit archive: Archive) {
@@ -1049,6 +1050,12 @@ fn take_step(step: Step, year: Int, edit live: World, edit archive: Archive) {
       take_discard(archive.any_generation(generation), is_for_good, edit archive)
     :discard_again(generation, is_for_good) =>
       take_discard(Int(generation) % archive.worlds.size + 1, is_for_good, edit archive)
+    :undiscard(generation) => {
+      number =
+        generation.map(pick => Int(pick) % archive.worlds.size + 1) else archive.set_aside else 1
+      line: Text? = if archive.undiscard(number) { "Generation {number} is back.\n" } else { none }
+      expect_answer("undiscard vault {number}", line)
+    }
     :sweep => {
       archive.sweep()
       expect_receipts("sweep vault", archive.receipts())
@@ -1058,6 +1065,10 @@ fn take_step(step: Step, year: Int, edit live: World, edit archive: Archive) {
 
 // The receipts are compared after every step, and a final one has to be true of the disk.
 fn expect_same_progress(archive: Archive) {
+  var listing: List<Text> = archive.listed().map(number => "Generation {number}")
+  if archive.set_aside is some(number) { listing.push("Set aside: generation {number}.") }
+  expect machine.listing() == listing
+
   expect_receipts("receipt vault", archive.receipts())
   for receipt in archive.receipts() {
     holding = scenarios.count_files_containing(model.name_of(receipt.person))
@@ -1244,6 +1255,27 @@ test "whatever the links said, corrections and withdrawals match the model's" (
       make_request(request, edit expected)
       expect_same_vault(expected)
     }
+  })
+}
+
+// The model is never told of the discard.
+test "whatever happens while it's aside, a generation comes back as if it had never gone" (
+  first: [Entry; 3],
+  earlier: [Request; 3],
+  pick: u8,
+  meanwhile: [Request; 7],
+) with scenarios {
+  scenarios.run(main, autostart: false, () => {
+    var expected = Census {}
+    _ = output_of("init vault")
+    for request in [Request.back_up(first)][..] + earlier { make_request(request, edit expected) }
+    if expected.stored.is_empty() { return }
+
+    number = Int(pick) % expected.stored.size + 1
+    _ = output_of("discard vault {number}")
+    for request in meanwhile { make_request(request, edit expected) }
+    _ = output_of("undiscard vault {number}")
+    expect_same_vault(expected)
   })
 }
 

@@ -805,6 +805,7 @@ type Step =
   | update(u8)
   | travel(u8)
   | discard(u8, is_for_good: Bool)
+  | undiscard
   | damage(disk: u8, u8)
   | replace(u8)
 
@@ -866,10 +867,22 @@ fn take_step(step: Step, edit model: Disks) {
       _ = output_of("discard vault {number}{if is_for_good { " --for-good" } else { "" }}")
       model.discard(number, is_for_good)
     }
+    :undiscard => {
+      number = model.aside.generations.keys().first() else 1
+      expect run_command("undiscard vault {number}").exit_code
+        == if model.undiscard(number) { 0 } else { 1 }
+    }
     :damage(disk_pick, pick) => {
       at = kept[Int(disk_pick / 2) % kept.size]
-      edit disk = if disk_pick % 2 == 0 { model.vault } else { model.mirrors[at] }
       number = Int(pick) % model.backups + 1
+      edit disk = if disk_pick % 2 != 0 {
+        model.mirrors[at]
+      } else if model.aside.generations.has(number) {
+        model.aside
+      } else {
+        model.vault
+      }
+
       if not disk.generations.has(number) { return }
       disk.generations[number] = none
       write_file("{where_is(disk)}/{number.zero_pad(6)}.generation", "rot")

@@ -140,6 +140,12 @@ pub fn Archive.discard(edit self, number: Int, is_for_good: Bool) {
   }
 }
 
+// Returns false if it's refused.
+pub fn Archive.undiscard(edit self, number: Int) -> Bool {
+  if @set_aside == number { @set_aside = none }
+  @stored.has(number)
+}
+
 // Returns the identifiers that the backups have shown for these people, in order of first sight.
 fn Archive.issues_of(self, is_wanted: fn(Int) -> Bool) -> List<Issue> {
   volunteers = @worlds.flat_map(world => world.volunteers).filter(each => is_wanted(each.person))

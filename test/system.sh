@@ -61,6 +61,7 @@ expect_printed "generation 2 couldn't be read"
 expect_printed 'finished generations: 3'
 expect_exit 1 discard vault 1
 expect_exit 1 discard vault 2
+expect_printed "isn't a regular file"
 
 expect_exit 0 restore vault 1 halfway
 printf 'volunteer,stimulus,color\nV8,A,red\n' | diff - halfway/answers.csv
@@ -78,6 +79,14 @@ expect_exit 0 mirror vault spare
 expect_exit 0 mirror vault "$PWD/live/../spare/"
 expect_printed 'Mirror 1 is up to date, with 3 generations.'
 
+# A plain discard that can't be saved deletes nothing.
+expect_exit 0 discard vault 1
+without_writes discard vault 2
+expect_printed 'exit code 1'
+expect_exit 0 list vault
+expect_printed 'Generation 2: taken'
+expect_printed 'Set aside: generation 1.'
+
 # Nothing is acknowledged while a reader holds the mirror.
 code=0
 flock --shared spare timeout 1 "$PROGRAM" withdraw vault V8 2024-04-12 > printed || code=$?
@@ -86,6 +95,11 @@ flock --shared spare timeout 1 "$PROGRAM" withdraw vault V8 2024-04-12 > printed
 
 (cd halfway && expect_exit 0 withdraw ../vault V8 2024-04-12 && expect_printed 'mirror 1: finished')
 if grep -l V8,A vault/* spare/*; then exit 1; fi
+
+# The withdrawal has reached the generation that was set aside.
+expect_exit 0 undiscard vault 1
+expect_exit 0 restore vault 1 back
+echo volunteer,stimulus,color | diff - back/answers.csv
 
 # A link to a disk that's away doesn't become a new mirror.
 ln -s spare link
