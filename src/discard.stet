@@ -1,10 +1,39 @@
 // Discards generations, and takes them back. One that's set aside keeps its file and its place in
 // the ledger, so sweeps and receipts reach it as they do any other.
-import ./ledger { Number }
+import ./ledger { Ledger, Number }
 import ./problem { Problem }
 import ./vault { Vault }
 
 pub fn discard(edit store: Vault, number: Number, is_for_good: Bool) {
+  // A plain discard never deletes its own generation, unless that's unsound or was discarded
+  // before.
+  claim before Vault.delete_generation(_, deleted, _) {
+    if deleted == number and not is_for_good {
+      (old store.ledger).set_aside != number
+        and ((old store.ledger).discarded.has(number)
+          or any Vault.is_sound(_, asked) returned some(false) { asked == number })
+    }
+  }
+
+  // Any other that it deletes had been discarded, and goes only after this one's place is saved.
+  claim before Vault.delete_generation(target, deleted, _) {
+    if deleted != number {
+      (old store.ledger).discarded.has(deleted)
+        and Vault.save_ledger returned _
+        and target.ledger.set_aside == number
+    }
+  }
+
+  // A sound one ends up set aside.
+  claim if succeeds and not is_for_good and Vault.is_sound returned some(true) {
+    store.ledger.set_aside == number and store.ledger.generations.has(number)
+  }
+
+  // No other discard disturbs what's set aside.
+  claim if (old store.ledger).set_aside is some(kept) and not (is_for_good and kept == number) {
+    store.ledger.set_aside == kept or (not is_for_good and Vault.is_sound returned some(true))
+  }
+
   if not is_for_good and is_worth_keeping(store, number) {
     store.set_aside(number)
     delete_displaced(edit store) catch e {
@@ -18,6 +47,8 @@ pub fn discard(edit store: Vault, number: Number, is_for_good: Bool) {
 }
 
 fn is_worth_keeping(store: Vault, number: Number) -> Bool {
+  claim if succeeds and result { store.ledger.generations.has(number) }
+
   if store.ledger.set_aside == number { return true }
   if store.is_withheld(number) { return false }
   advice = "Try again, or discard it with --for-good"
@@ -26,18 +57,54 @@ fn is_worth_keeping(store: Vault, number: Number) -> Bool {
 
 // Deletes what was set aside until another took its place. A killed discard may have left that.
 pub fn delete_displaced(edit store: Vault) {
-  for number in store.ledger.displaced() { store.delete_generation(number) }
+  claim store.ledger.matches(old store.ledger)
+  claim store.ledger.set_aside == old store.ledger.set_aside
+  claim before Vault.delete_generation(target, number, _) {
+    (old store.ledger).discarded.has(number)
+      and target.ledger.discarded.has(number)
+      and target.ledger.set_aside == old store.ledger.set_aside
+      and target.ledger.set_aside != number
+  }
+
+  for number in store.ledger.displaced() {
+    invariant store.ledger.matches(old store.ledger)
+    invariant store.ledger.set_aside == old store.ledger.set_aside
+    invariant every gone in old store.ledger.discarded { store.ledger.discarded.has(gone) }
+
+    store.delete_generation(number)
+  }
 }
 
 // Even one that's listed already is saved, since an earlier run may have died before the sync.
 pub fn undiscard(edit store: Vault, number: Number) {
+  claim never uses files except [files.read, Vault.save_ledger]
+  claim if succeeds { Vault.save_ledger returned _ and store.is_listed(number) }
+
+  // It's refused only for a number that's neither set aside nor listed, and then saves nothing.
+  claim (Vault.save_ledger called)
+    == ((old store.ledger).set_aside == number or (old store).is_listed(number))
+
+  // Nothing else that a restore goes by changes, and nor does another that's set aside.
+  claim before Vault.save_ledger(_, saved) {
+    saved.matches(old store.ledger)
+      and saved.generations == old store.ledger.generations
+      and every other: Number {
+        if other != number {
+          saved.discarded.has(other) == (old store.ledger).discarded.has(other)
+            and (saved.set_aside == other) == ((old store.ledger).set_aside == other)
+        }
+      }
+  }
+
   var ledger = copy store.ledger
   if ledger.set_aside == number {
     ledger.take_back(number, Clock.now())
-  } else if not store.numbers().has(number) {
+  } else if not store.is_listed(number) {
     fail Problem("generation {number} isn't set aside")
   }
 
+  prove ledger.generations.has(number) or store.left_out.has(number)
+  prove not (ledger.generations.has(number) and ledger.discarded.has(number))
   store.save_ledger(ledger)
   Console.print("Generation {number} is back.")
 }

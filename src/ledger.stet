@@ -42,6 +42,9 @@ pub type Ledger {
   claim every number in @generations { number <= @highest_generation }
   claim every method { @highest_generation >= old @highest_generation }
 
+  // Sweeps and receipts go through `generations`, so they can't miss the one that's set aside.
+  claim if @set_aside is some(number) { @generations.has(number) and @discarded.has(number) }
+
   // Nothing undoes a withdrawal.
   claim every method {
     every held: Badge {

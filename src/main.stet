@@ -90,9 +90,21 @@ fn main() -> u8 {
 }
 
 fn run(command: Keeper) -> Outcome {
-  // A vault loses only the generation that the operator named.
+  // A vault loses only the generation that the operator named, or a discarded one that's no longer
+  // set aside.
   claim before Vault.delete_generation(target, number, _) {
-    target.roster.is_mirror() or (command is :discard(_, asked, _) and asked == number)
+    target.roster.is_mirror()
+      or (command is :discard(_, asked, _) and asked == number)
+      or (target.ledger.discarded.has(number) and target.ledger.set_aside != number)
+  }
+
+  // Only a plain discard sets anything aside, and only an undiscard takes it back.
+  claim before Ledger.put_aside(_, number, _) {
+    command is :discard(_, asked, options) and asked == number and not options.for_good
+  }
+
+  claim before Ledger.take_back(_, number, _) {
+    command is :undiscard(_, asked) and asked == number
   }
 
   // Nobody is withdrawn but the volunteer whom the operator named.

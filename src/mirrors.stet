@@ -274,6 +274,9 @@ fn exchange(edit store: Vault, mirror_number: Number, edit mirror: Vault) -> Lis
     target.roster.is_mirror() and (old store.ledger).discarded.has(number)
   }
 
+  // What's set aside isn't copied.
+  claim before Vault.copy_generation(_, _, number) { (old store.ledger).set_aside != number }
+
   store.settle()
 
   // Discards come first, since they can make room on a full disk.

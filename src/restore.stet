@@ -28,6 +28,7 @@ pub fn restore(store: Vault, number: Number, destination: Path) {
       }
   }
 
+  claim before write_files(_, _) { store.ledger.set_aside != number }
   claim if succeeds { write_files returned _ }
 
   if store.ledger.set_aside == number { fail Problem("generation {number} is set aside") }

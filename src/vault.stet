@@ -210,7 +210,7 @@ fn load(path: Path, take folder: io.Folder, take lock: io.Lock) -> Vault {
     path,
     roster: own_roster,
     roster_problem,
-    has_unsaved_generations: ledger.generations != saved.generations,
+    has_unsaved_generations: ledger.generations.any(number => not saved.generations.has(number)),
     ledger,
     left_out,
     is_left_out_by_disk_error,
@@ -229,6 +229,10 @@ fn with_generation(ledger: Ledger, folder: io.Folder, number: Number, is_mirror:
     and rows.volunteers.all(held => ledger.people.owners.has(held))
     and rows.former_ids.all(former => ledger.people.owners.has(former.badge))
   if not is_told { joined.learn(rows.histories()) }
+  prove every held: Badge {
+    if rows.lists(held) { joined.people.owners.has(held) }
+  }
+
   joined.add_generation(number, file.taken)
   joined
 }
@@ -359,7 +363,13 @@ pub fn has_roster(place: Place) -> Bool { io.exists("{place.path()}/{roster_name
 
 // Every generation that it has, or should have, even one that can't be read.
 pub fn Vault.numbers(self) -> List<Number> {
+  claim every number: Number { result.has(number) == @is_listed(number) }
+
   (@ledger.generations + @left_out.keys()).filter(number => not @is_withheld(number)).sorted()
+}
+
+pub fn Vault.is_listed(self, number: Number) -> Bool {
+  (@ledger.generations.has(number) or @left_out.has(number)) and not @is_withheld(number)
 }
 
 // Whether it's discarded but not yet deleted. Only sweeps and receipts have any use for it.
@@ -388,6 +398,9 @@ pub fn Vault.can_read(self, number: Number) -> Bool {
 
 // Like `can_read`, but it's none after a disk error, which may pass.
 pub fn Vault.is_sound(self, number: Number) -> Bool? {
+  claim (result == true) == (Vault.read_file(_, number) returned _)
+  claim if result == true { @ledger.generations.has(number) }
+
   if @left_out.has(number) and @is_left_out_by_disk_error { return none }
   _ = @read_file(number) catch e {
     return if e is io.Error(failure) and is_disk_error(failure) { none } else { false }
@@ -516,6 +529,8 @@ pub fn Vault.set_aside(edit self, number: Number) {
 pub fn Vault.delete_generation(edit self, number: Number, is_named: Bool = false) {
   claim before io.Folder.remove(_, name, _) { name == file_name(number) }
   claim @ledger.matches(old @ledger)
+  claim every gone in old @ledger.discarded { @ledger.discarded.has(gone) }
+  claim @ledger.set_aside == old @ledger.set_aside or old @ledger.set_aside == number
   claim every other in old @ledger.generations { other == number or @ledger.generations.has(other) }
   claim if succeeds {
     io.Folder.remove returned _ and not @ledger.generations.has(number)
