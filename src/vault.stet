@@ -229,6 +229,8 @@ fn with_generation(ledger: Ledger, folder: io.Folder, number: Number, is_mirror:
     and rows.volunteers.all(held => ledger.people.owners.has(held))
     and rows.former_ids.all(former => ledger.people.owners.has(former.badge))
   if not is_told { joined.learn(rows.histories()) }
+
+  // This step is for the claim on `load`.
   prove every held: Badge {
     if rows.lists(held) { joined.people.owners.has(held) }
   }
