@@ -34,12 +34,13 @@ Withdrawal 1: FINAL RECEIPT
 |-|-|
 | `init VAULT` | Makes a vault in a new or empty folder. |
 | `backup VAULT REGISTRY` | Saves the registry's folder as the next generation. |
-| `list VAULT` | Shows each generation, and verifies its checksum. |
+| `list VAULT` | Shows each generation, and verifies its checksum. Then it names any that's set aside. |
 | `restore VAULT GENERATION FOLDER` | Writes a generation into a new folder, without anybody who has withdrawn. |
 | `withdraw VAULT ID ISSUED` | Saves a notice in the vault and its mirrors, prints whether it's acknowledged, and then sweeps, unless you add `--no-sweep`. Any identifier that a backup has shown for the volunteer will do. |
 | `sweep VAULT` | Removes its own leftover temporary files, rewrites the affected generations, updates the mirrors that aren't away and prints the receipts. Run it again after a crash or a failed write. |
 | `receipt VAULT [WITHDRAWAL]` | Rereads the vault, and lists the generations that are finished, are waiting, or couldn't be written or read. Each mirror gets a line. |
-| `discard VAULT GENERATION` | Deletes a generation, such as a damaged one that holds up a receipt. |
+| `discard VAULT GENERATION` | Sets a generation aside, and deletes the one that was aside before. One that can't be read is deleted at once instead. So is any with `--for-good`, whether it's listed or set aside. |
+| `undiscard VAULT GENERATION` | Brings back the generation that's set aside, with its number and its time. |
 | `join VAULT ID ISSUED ID ISSUED` | Makes the two identifiers' owners one person. If one has withdrawn, withdraw the other first. |
 | `separate VAULT ID ISSUED` | Makes that one identifier a person of its own, unless its owner has withdrawn. The others stay together. |
 | `mirror VAULT FOLDER` | Makes a mirror in a new or empty folder, or updates this vault's mirror there. |
@@ -83,6 +84,22 @@ One volunteer: V7 issued 2024-03-01, S41 issued 2026-02-15.
 
 Later backups and withdrawals go by the correction. The stored generation keeps its wrong link until
 Ann or Cleo withdraws.
+
+## Taking back a discard
+```text
+$ out/keeper discard $work/vault 2
+Discarded generation 2.
+$ out/keeper list $work/vault
+Generation 1: taken 2027-01-08T10:27:13.512203Z
+Set aside: generation 2.
+$ out/keeper undiscard $work/vault 2
+Generation 2 is back.
+```
+
+Only one is kept, until another is set aside. Repeating a discard leaves it where it is. While it's
+aside it can't be restored, and mirrors lose it at their next update. They get it again after an
+undiscard. Withdrawals still reach it: sweeps rewrite it, and it holds up a receipt as any other
+generation would. It also still takes up room, so on a full disk use `--for-good`.
 
 ## Mirrors
 ```text
@@ -140,13 +157,16 @@ a mirror whose `ledger` or `mirrors.roster` is damaged.
 - A promoted mirror knows only what had reached it. It has every withdrawal that was acknowledged,
   but may lack later generations, corrections, discards and other withdrawals. If it was away when
   another mirror was made, it hasn't heard of that one, which is then like a copy made by hand.
+  If it has heard of a discard and no mirror has heard of the undiscard, the discard stands, so
+  update the mirrors after an undiscard.
 - The export has to be finished before a backup starts. If it's halfway through swapping
   identifiers, the backup may be accepted, and a withdrawal then removes the wrong answers.
 - A receipt covers only the identifiers that it lists, and no restored folder or free text. A note
   that mentions the volunteer in somebody else's row is kept as it is.
 - An older ledger, put back, loses later withdrawals and corrections, which have to be given again.
   Give the corrections first, and check the lines that they print: an identifier that was issued
-  since may need correcting too.
+  since may need correcting too. Check `list` as well, before the next discard or sweep: a
+  generation that was taken back may be set aside again.
 - A bystander who was taken for somebody who has withdrawn needs a newly issued identifier with no
   link.
 
@@ -205,6 +225,18 @@ are only tested.
   discarded. It copies a generation only to a side that has failed to read it, and without anybody
   who has withdrawn.
 
+**Proved,** of discards. Telling a generation that can't be read from a disk error, noticing that a
+discarded file has gone, and leaving alone a mirror that has heard of an undiscard are only tested.
+- A vault loses only the generation that `discard` names, or a discarded one that isn't set aside.
+- A plain discard doesn't delete a listed generation that it could read, and if it succeeds, that
+  one is set aside. It deletes the one before only after the ledger's save has succeeded. A discard
+  for good of another, or a discard of one that can't be read, leaves what's set aside in place.
+- What's set aside is among the generations that a receipt reads. It's neither restored nor copied.
+- An undiscard is refused, and saves nothing, exactly when its number is neither set aside nor
+  listed. It writes only the ledger, and leaves the notices, who is who and the other generations as
+  they were. If it succeeds, the generation is listed. That this then restores as if it had never
+  been discarded is only tested.
+
 **Checked on every run:** rewritten CSV is parsed again and has to equal the proved result. Every
 other cell, such as a name, a test date or a note, is compared with the original's. If either check
 fails, the command stops before it writes those files. The comparison of cells is itself only
@@ -212,19 +244,20 @@ tested. Each vault file has to match its SHA-256.
 
 **Proved, given those checks:** a restore, a backup and a sweep write the files that they read,
 without everybody who has withdrawn, and without leaving out anybody else. Beyond the functions that
-do that, only those that make a vault or a mirror, save a ledger or a roster, discard a generation
+do that, only those that make a vault or a mirror, save a ledger or a roster, delete a generation
 or remove temporary or unfinished files can change the disk. Encoding a generation's file, and what
 the disk does with it, are only tested.
 
 **Only tested:** that valid input is accepted, that quotes and line endings are kept byte for byte,
 that a sweep finishes the job, which names it takes for its own temporary files, and the reading of
 the command line. The whole program is compared with a plain model over generated histories of
-backups, renumberings, restores, withdrawals, sweeps and discards, with the receipts checked after
-each step. A second model does the same for missing and wrong links and their corrections, and a
-third for mirrors that come and go, are damaged and are forgotten. All behavior under kills, power
-cuts, failing disks, links and simultaneous commands is only tested too.
+backups, renumberings, restores, withdrawals, sweeps, discards and undiscards, with the receipts
+checked after each step. A second model does the same for missing and wrong links and their
+corrections, and a third for mirrors that come and go, are damaged and are forgotten. All behavior
+under kills, power cuts, failing disks, links and simultaneous commands is only tested too.
 
 With 10,000 volunteers and a million answers in each of 37 generations, a withdrawal took about 70
 seconds and 340 MB, and a backup or a restore under 2 seconds. A correction among 400,000
 identifiers took 0.2 seconds. With 12 such generations, making or updating a mirror took 5 seconds,
-and a withdrawal took 44 with one mirror and 18 without. NOTES.md has the rest of the rules.
+and a withdrawal took 44 with one mirror and 18 without. A discard or an undiscard took under 0.2
+seconds. NOTES.md has the rest of the rules.
