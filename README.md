@@ -157,8 +157,8 @@ a mirror whose `ledger` or `mirrors.roster` is damaged.
 - A promoted mirror knows only what had reached it. It has every withdrawal that was acknowledged,
   but may lack later generations, corrections, discards and other withdrawals. If it was away when
   another mirror was made, it hasn't heard of that one, which is then like a copy made by hand.
-  If it has heard of a discard and no mirror has heard of the undiscard, the discard stands, so
-  update the mirrors after an undiscard.
+  If it missed an undiscard, it passes the discard on to any mirror that missed it too, so update
+  the mirrors after an undiscard.
 - The export has to be finished before a backup starts. If it's halfway through swapping
   identifiers, the backup may be accepted, and a withdrawal then removes the wrong answers.
 - A receipt covers only the identifiers that it lists, and no restored folder or free text. A note

@@ -1,6 +1,6 @@
 // Discards generations, and takes them back. One that's set aside keeps its file and its place in
 // the ledger, so sweeps and receipts reach it as they do any other.
-import ./ledger { Ledger, Number }
+import ./ledger { Number }
 import ./problem { Problem }
 import ./vault { Vault }
 
