@@ -172,7 +172,19 @@ a mirror whose `ledger` or `mirrors.roster` is damaged.
 
 ## What's proved, and what isn't
 The proofs take the word of the registry, and of your corrections, for who is who. They can't show
-that either is true, or that the registry's five files were exported at the same moment.
+that either is true, or that the registry's five files were exported at the same moment. They also
+take the word of a file's name for which generation it is. Nothing checks that, so a file that's put
+back under the wrong number, or from another vault, is restored without a warning.
+
+**It isn't proved that a mirror that's away is free of the volunteer,** even after an
+acknowledgement or a final receipt. Those go by the vault's record of the mirror, which can mislead:
+- After a promotion, or an older ledger, the mirror may hold the volunteer under an identifier that
+  it doesn't know to be theirs.
+- Old files may have been put back on it since its last update. The record stays as it was, even if
+  `receipt` has seen them.
+
+A mirror that's plugged in counts as away too, if its ledger or its list of mirrors is damaged, or
+if it knows more than the vault. REVIEWS.md has examples.
 
 **Proved,** of the rows once they're read. Turning CSV text into rows is only tested.
 - A registry is accepted only if each row leads to one volunteer and each total is right.
@@ -185,7 +197,8 @@ that either is true, or that the registry's five files were exported at the same
 - The totals that remain are right and in order, none that still counts something is dropped, and
   none names a color that only the departed volunteer chose.
 
-**Proved,** of the ledger. That the next command reads back what was saved is only tested.
+**Proved,** of the ledger, the vault's file that says who is who, who has withdrawn and which
+generations there are. That the next command reads back what was saved is only tested.
 - All the identifiers that a backup gives for one volunteer lead to one person, and two volunteers
   in it don't, until they're corrected. A notice covers that person's identifiers, including later
   ones, and nobody else's. A notice is only ever given for the volunteer named on the command line.
@@ -202,14 +215,15 @@ that either is true, or that the registry's five files were exported at the same
 - A generation that the ledger doesn't list joins it only once every identifier in it is known.
   That this links them rightly, after an older ledger is put back, is only tested.
 
-**Proved,** of receipts. Their wording, and the printing of them, are only tested.
-- A receipt is final exactly when every generation's own file was read and had none of the
-  identifiers that the ledger has for the volunteer, no other file was reported, and the mirrors are
-  finished. Each name in the vault at that check, apart from the ledger and the roster, is one of
-  those generations or is reported.
-- Every mirror in the roster is checked. It's finished if it's forgotten, if it has the volunteer's
-  notices and a fresh reading passes the same test, or if it's away and on record as finished for
-  those notices. Which notices it has, and that the record is its last update's, are only tested.
+**Proved,** of receipts. Their wording, their printing and the exit code are only tested.
+- A receipt is final exactly when every generation was read and had none of the volunteer's known
+  identifiers, no stray file was reported, and every mirror is finished.
+- Every file in the vault is read as a generation or reported as a stray, apart from the ledger and
+  the roster, which is the list of mirrors.
+- Every mirror in the roster is checked. One that's present is finished if it has the volunteer's
+  notices, and a fresh reading finds neither their identifiers nor a stray file. One that's away is
+  finished if the vault's record says so, and a forgotten one always is. Finding which notices a
+  mirror has, and keeping that record, are only tested.
 - A receipt names its own notice's volunteer, and `withdraw` issues only that volunteer's.
 - The receipts count as a success exactly when all that were asked for are final.
 
@@ -218,19 +232,22 @@ are only tested.
 - A withdrawal is acknowledged exactly when every mirror that isn't forgotten is on record as having
   saved all that volunteer's notices. Sending a notice puts it on record only after the mirror's
   save has succeeded.
-- A mirror is only sent a ledger that knows all its identifiers, withdraws all that it did, and
-  still lists its generations. An update leaves the vault's notices and its who is who alone.
+- Sending a mirror the ledger never makes it forget an identifier, a withdrawal or a generation.
   That a mirror with a correction or a generation that the vault lacks is left alone is only tested.
+- An update doesn't change the vault's notices, or who is who there.
 - An update discards nothing from the vault, and from a mirror only a number that the vault has
   discarded. It copies a generation only to a side that has failed to read it, and without anybody
   who has withdrawn.
 
 **Proved,** of discards. Telling a generation that can't be read from a disk error, noticing that a
 discarded file has gone, and leaving alone a mirror that has heard of an undiscard are only tested.
-- A vault loses only the generation that `discard` names, or a discarded one that isn't set aside.
+- A vault deletes only the generation that `discard` names, or one that the ledger marks as
+  discarded and that isn't set aside. That no other gets this mark is only tested.
 - A plain discard doesn't delete a listed generation that it could read, and if it succeeds, that
-  one is set aside. It deletes the one before only after the ledger's save has succeeded. A discard
-  for good of another, or a discard of one that can't be read, leaves what's set aside in place.
+  one is set aside. But after an older ledger is put back, even an intact generation may count as
+  one that can't be read, and is then deleted at once. `list` shows which those are.
+- A plain discard deletes the one that was aside before only after the new one's place is saved.
+- What's set aside stays there when another is discarded for good, or because it can't be read.
 - What's set aside is among the generations that a receipt reads. It's neither restored nor copied.
 - An undiscard is refused, and saves nothing, exactly when its number is neither set aside nor
   listed. It writes only the ledger, and leaves the notices, who is who and the other generations as
