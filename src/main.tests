@@ -1142,6 +1142,13 @@ test "discards can finish one withdrawal and leave an earlier one waiting" with 
 // Few identifiers are in use at first, so a renumbering picks from those who are there.
 type Change = enroll(Id) | renumber(pick: u8, Id)
 
+fn World.make(edit self, change: Change, year: Int) {
+  match change {
+    :enroll(id) => @enroll(id, [:teal], year)
+    :renumber(mover, to) => @renumber(@any_id(mover), to, year)
+  }
+}
+
 test "whichever ledger is put back, a later withdrawal matches the model's" (
   changes: [Change; 5],
   age: u8,
@@ -1157,10 +1164,7 @@ test "whichever ledger is put back, a later withdrawal matches the model's" (
       ledgers.push(read_file_bytes("vault/ledger") else panic("it's a vault"))
       write_registry("live", live.files())
       back_up("live", live, edit archive)
-      match change {
-        :enroll(id) => live.enroll(id, [:teal], at + 1)
-        :renumber(mover, to) => live.renumber(live.any_id(mover), to, at + 1)
-      }
+      live.make(change, year: at + 1)
     }
 
     remove_tree("live")
@@ -1170,6 +1174,55 @@ test "whichever ledger is put back, a later withdrawal matches the model's" (
     notice = run_command("withdraw --no-sweep vault {volunteer.arguments(pick)}")
     expect notice.exit_code == 0
     _ = archive.withdraw(volunteer.person)
+    expect_same_ending(edit archive)
+  })
+}
+
+// A generation with a second hard link is left as a killed sweep would leave it.
+fn withdraw_sparing(command: Str, is_spared: [Bool]) {
+  machine.make_folder("twins")
+  for at, is_linked in is_spared {
+    name = "{(at + 1).zero_pad(6)}.generation"
+    if is_linked { make_hard_link("vault/{name}", "twins/{name}") }
+  }
+
+  expect run_command(command).stdout.contains(" is acknowledged")
+  remove_tree("twins")
+}
+
+// Each link is in just one backup, which may come before the withdrawal or after it.
+test "however far a sweep got, and whichever ledger is put back, a withdrawal can be given again" (
+  changes: [Change; 5],
+  is_spared: [Bool; 5],
+  when: u8,
+  age: u8,
+  pick: u8,
+) with scenarios {
+  scenarios.run(main, autostart: false, () => {
+    var live = World {}, archive = Archive {}, ledgers = List<List<u8>>(), command = ""
+    _ = output_of("init vault")
+    live.enroll(:a, [:red], 0)
+
+    for at, change in changes {
+      ledgers.push(machine.bytes_of("vault/ledger"))
+      write_registry("live", live.files())
+      back_up("live", live, edit archive)
+      if at == Int(when) % changes.size {
+        volunteer = archive.any_volunteer(pick, pick) else panic("nobody has left")
+        command = "withdraw vault {volunteer.arguments(0)}"
+        withdraw_sparing(command, is_spared[..at + 1])
+        _ = archive.withdraw(volunteer.person)
+      }
+
+      for edit volunteer in live.volunteers { volunteer.issues = [volunteer.present()] }
+      live.make(change, year: at + 1)
+    }
+
+    write_file("vault/ledger", ledgers[Int(age) % ledgers.size])
+    expect run_command("{command} --no-sweep").exit_code == 0
+    write_registry("live", live.files())
+    back_up("live", live, edit archive)
+    remove_tree("live")
     expect_same_ending(edit archive)
   })
 }
