@@ -25,12 +25,15 @@
    named.
 7. After any corrections, my withdrawal removes my rows under every identifier that's now mine, and
    nobody else's answers.
-8. I get a final receipt only when no generation lists any of those identifiers as issued to me.
+8. I get a final receipt only when no generation's rows list any of those identifiers as issued to
+   me.
 9. An update of a mirror, even a killed one, never costs either side a notice, a correction or a
    sound generation that wasn't discarded. It copies no withdrawn row.
 10. A generation that I take back restores just as it would have if I had never discarded it.
 11. A plain discard of a sound generation, or an undiscard, even a killed one, leaves that
     generation either listed or set aside.
+12. If my withdrawal is given again after an older ledger is put back, it covers every identifier
+    that the remaining backups showed for me, however far the first sweep got.
 
 ## Other rules that a user would notice
 ### Who is who
@@ -57,7 +60,9 @@
 
 ### Withdrawals
 - Nobody can withdraw before their first backup, so that a mistyped identifier isn't acknowledged.
-- The keeper remembers who withdrew by their identifiers and times of issue, and nothing else.
+- The keeper remembers who withdrew by their identifiers and times of issue, and nothing else. They're
+  in the ledger, and each generation keeps those that it showed for them, apart from a link that
+  had been corrected. No restore includes them.
 - A withdrawal can't be undone, and repeating it finds the same notice. Somebody who joins again
   needs a newly issued identifier, with no link to their old ones.
 - If the notice can't be saved, as on a full disk, nothing is acknowledged.
@@ -78,8 +83,8 @@
 - A receipt is about the moment of its check. Putting an old generation's file back reopens it.
   One that appears while a command is running is listed as another file, until the next command.
 - Notices and corrections are kept only in the `ledger` file of the vault or a mirror. Nothing is
-  restored from one whose ledger is missing or damaged. An older copy also loses any link that only
-  a lost generation had.
+  restored from one whose ledger is missing or damaged. An older copy learns the links again from the
+  generations, however far they've been swept.
 - A generation that the ledger doesn't list joins it once its identifiers are learned, with a
   warning if any are new. If it can't be read or contradicts the ledger, new backups are refused,
   and so are restores of it and of the unlisted generations after it. That lasts until it's put back

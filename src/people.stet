@@ -194,6 +194,12 @@ pub fn People.agree_with(self, owners: Map<Badge, Person>) -> Bool {
   true
 }
 
+// Leaves out each former badge that a correction has given to somebody else.
+pub fn People.without_wrong_links(self, badges: History) -> History {
+  owner = @owners.get(badges[0]) else return badges
+  History([badges[0]] + badges[1..].filter(former => @owners.get(former) == owner))
+}
+
 pub fn People.badges_of(self, persons: Set<Person>) -> Set<Badge> {
   claim every held, person in @owners { result.has(held) == persons.has(person) }
   claim every held in result { @owners.has(held) }

@@ -1,6 +1,6 @@
 // Takes withdrawn volunteers out of the CSV files, and leaves every other byte as it was.
 import csv
-import ./badge { Badge }
+import ./badge { Badge, History }
 import ./cell_check
 import ./people { People }
 import ./registry { Measure, Registry }
@@ -9,8 +9,9 @@ import ./sheets { Sheets }
 // Files that hold nobody who has withdrawn. Only `scrub` can make one.
 pub type Scrubbed {
   pub readonly sheets: Sheets,
-  pub readonly removed_count: Size,  // The rows that went from volunteers.csv.
-  pub readonly is_changed: Bool,     // A wrong link can go though no volunteer does.
+  pub readonly removed_count: Size,      // The rows that went from volunteers.csv.
+  pub readonly departed: List<History>,  // The badges that the files gave for those volunteers.
+  pub readonly is_changed: Bool,         // A wrong link can go though no volunteer does.
 }
 
 // Returns what a command adds to its report when it has left somebody out.
@@ -60,7 +61,7 @@ pub fn scrub(take original: Sheets, withdrawn: Set<Badge>, people: People) -> Sc
   was = original.parse()
   leaving = was.holders_of(withdrawn, people)
   if not was.lists_any_of(withdrawn) {
-    return Scrubbed { sheets: original, removed_count: 0, is_changed: false }
+    return Scrubbed { sheets: original, removed_count: 0, departed: [], is_changed: false }
   }
 
   left = was.after_withdrawal(leaving, withdrawn)
@@ -83,7 +84,10 @@ pub fn scrub(take original: Sheets, withdrawn: Set<Badge>, people: People) -> Sc
     panic("the edited files have lost or changed somebody else's cells")
   }
 
-  Scrubbed { sheets: edited, removed_count: leaving.size, is_changed: true }
+  departed = was.histories()
+    .filter(badges => leaving.has(badges[0].id))
+    .map(badges => people.without_wrong_links(badges))
+  Scrubbed { sheets: edited, removed_count: leaving.size, departed, is_changed: true }
 }
 
 fn without_rows(text: Str, is_removed: fn(Int) -> Bool) -> Text {

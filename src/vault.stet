@@ -5,7 +5,7 @@
 import bytes { Bytes }
 import file_details
 import io
-import ./badge { Badge }
+import ./badge { Badge, History }
 import ./checksummed
 import ./ledger { Ledger, Number }
 import ./place { Place }
@@ -34,9 +34,16 @@ pub type Vault {
   has_unsaved_generations: Bool,
 }
 
-pub data Generation { taken: Moment, contents: Scrubbed }
+pub data Generation { taken: Moment, contents: Scrubbed, departed_earlier: List<History> = [] }
 
-data GenerationFile { taken: Moment, sheets: Sheets }
+data GenerationFile {
+  taken: Moment,
+  sheets: Sheets,
+
+  // The badges of the volunteers who have been taken out, and nothing else of theirs. An older
+  // ledger would otherwise have no way to learn their links.
+  departed: List<History> = [],
+}
 
 GenerationFile is Bytes { is_saved = true }
 
@@ -228,7 +235,8 @@ fn with_generation(ledger: Ledger, folder: io.Folder, number: Number, is_mirror:
   is_told = is_mirror
     and rows.volunteers.all(held => ledger.people.owners.has(held))
     and rows.former_ids.all(former => ledger.people.owners.has(former.badge))
-  if not is_told { joined.learn(rows.histories()) }
+    and file.departed.all(badges => badges.all(held => ledger.people.owners.has(held)))
+  if not is_told { joined.learn(rows.histories() + file.departed) }
 
   // This step is for the claim on `load`.
   prove every held: Badge {
@@ -458,8 +466,9 @@ pub fn Vault.read_generation(self, number: Number) -> Generation {
     }
   }
 
-  GenerationFile { taken, sheets } = @read_file(number)
-  Generation { taken, contents: scrub.scrub(sheets, @ledger.withdrawn_badges(), @ledger.people) }
+  GenerationFile { taken, sheets, departed } = @read_file(number)
+  contents = scrub.scrub(sheets, @ledger.withdrawn_badges(), @ledger.people)
+  Generation { taken, contents, departed_earlier: departed }
 }
 
 // A rename or a removal affects one name. Any other would keep the rows, out of the keeper's sight.
@@ -477,7 +486,8 @@ pub fn Vault.write_generation(self, number: Number, take generation: Generation)
   claim if succeeds { io.Folder.save(durable: true) returned _ }
 
   @check_only_name(file_name(number))
-  file = GenerationFile { taken: generation.taken, sheets: generation.contents.sheets }
+  departed = generation.departed_earlier + generation.contents.departed
+  file = GenerationFile { taken: generation.taken, sheets: generation.contents.sheets, departed }
   @folder.save(file_name(number), checksummed.wrap(bytes.encode(file)))
 }
 

@@ -38,3 +38,39 @@ test "after half a sweep and an older ledger, Ann's withdrawal still covers S41"
     expect_only_ann_is_gone()
   })
 }
+
+test "her link outlasts a later sweep, and a trip to a mirror and back" with scenarios {
+  with_january(() => {
+    older = bytes_of("vault/ledger")
+    back_up(demo("june"))
+    for command in ["{withdraw_ann} --no-sweep", "mirror vault a", "withdraw vault V8 2024-04-12"] {
+      _ = output_of(command)
+    }
+
+    write_file("vault/000002.generation", "rot")
+    _ = output_of("sweep vault")
+    write_file("vault/ledger", older)
+
+    // The mirror is updated again once both lost withdrawals have been given.
+    _ = run_command("withdraw vault V8 2024-04-12")
+    expect output_of("withdraw vault S41 2026-02-15").contains("FINAL RECEIPT")
+    back_up(june_with_links(""))
+    expect not is_ann_on_disk()
+  })
+}
+
+test "a link that was corrected doesn't come back with an older ledger" with scenarios {
+  with_january(() => {
+    older = bytes_of("vault/ledger")
+    back_up(june_with_links("V7,V7,2024-03-01\n"))  // Ann's link is on Cleo.
+    (ann, cleo) = ("V7 2024-03-01", "V7 2026-05-20")
+    (leaver, bystander) = each((ann, cleo), (cleo, ann))
+    for command in ["separate vault {cleo}", "withdraw vault {leaver}"] { _ = output_of(command) }
+    swept = (restored(1), restored(2))
+    write_file("vault/ledger", older)
+
+    expect run_command("withdraw vault {leaver}").exit_code == 0
+    expect (restored(1), restored(2)) == swept
+    expect output_of("withdraw vault {bystander}").starts_with("Withdrawal 2 ")
+  })
+}
