@@ -798,6 +798,29 @@ test "two vaults that race for a folder, or name each other, don't hang or share
   })
 }
 
+// The vault and its mirrors have only January, and Ann has withdrawn. `nolink` is June without her
+// former identifier.
+fn with_ann_gone_since_january(folders: [Str], scene: fn()) {
+  scenarios.run(keeper.main, autostart: false, () => {
+    for month in ["january", "june"] { write_registry(month, demo(month)) }
+    write_registry("nolink", june_with_links(""))
+    for command in ["init vault", "backup vault january"] { _ = output_of(command) }
+    for folder in folders { _ = output_of("mirror vault {folder}") }
+    _ = output_of(withdraw_ann)
+    scene()
+  })
+}
+
+test "after a promotion, a backup leaves out Ann under her new identifier" with scenarios {
+  with_ann_gone_since_january(["red"], () => {
+    expect output_of("backup vault june") == "Saved generation 2, without 1 withdrawn volunteer.\n"
+    expect machine.listing("red") == ["Generation 1"]
+    _ = output_of("promote red")
+    expect output_of("backup red nolink") == "Saved generation 3, without 1 withdrawn volunteer.\n"
+    expect not shows_ann(restored_from("red", 3))
+  })
+}
+
 // Each number picks a mirror or a generation.
 type Step =
   | back_up
