@@ -11,6 +11,7 @@ import ./machine {
 }
 import ./main as keeper
 import ./samples { demo, june_with_links }
+import ./sheets { Sheets }
 
 const withdraw_ann = "withdraw vault V7 2024-03-01"
 const withdraw_ben = "withdraw vault V8 2024-04-12"
@@ -823,7 +824,7 @@ test "after a promotion, a backup leaves out Ann under her new identifier" with 
 
 // Each number picks a mirror or a generation.
 type Step =
-  | back_up
+  | back_up(renumbered: Volunteer?)
   | withdraw(Volunteer, sweeps: Bool)
   | update(u8)
   | travel(u8)
@@ -863,6 +864,46 @@ fn expect_withdrawal(volunteer: Volunteer, sweeps: Bool, edit model: Disks) {
   expect result.exit_code == if is_done { 0 } else { 3 }
 }
 
+// Writes June with the latest identifiers, and a link only for somebody who has just been given
+// one.
+fn write_live_registry(model: Disks, renumbered: Volunteer?) {
+  var files = june_with_links("")
+  for volunteer in Volunteer.all {
+    id = model.vault.id_of(volunteer)
+    files = Sheets.filled_by(sheet => files.text_of(sheet).replace(volunteer.id_in_june, id))
+  }
+
+  if renumbered is some(volunteer) {
+    files.former_ids += "{model.vault.id_of(volunteer)},{volunteer.arguments.replace(" ", ",")}\n"
+  }
+
+  write_registry("live", files)
+}
+
+fn expect_backup(renumbered: Volunteer?, edit model: Disks) {
+  unreached = model.back_up(renumbered)
+  write_live_registry(model, renumbered)
+  result = run_command("backup vault live")
+  remove_tree("live")
+  expect result.exit_code == 0
+  expect result.stderr.lines().map(line => "{line.cut_text(" hasn't been told ").0}")
+    == unreached.map(number => "keeper: mirror {number}")
+}
+
+// Whoever has withdrawn stays out of its next backup, if it was told all their identifiers.
+fn expect_promotion(mirror: disks.Disk, model: Disks) {
+  folder = where_is(mirror)
+  _ = output_of("promote {folder}")
+  expect_same_restores(mirror, model)
+
+  write_live_registry(model, none)
+  expect output_of("backup {folder} live").starts_with("Saved generation {mirror.backups + 1}")
+  names = restored_from(folder, mirror.backups + 1).volunteers
+  for volunteer in Volunteer.all {
+    expect names.contains(volunteer.full_name) != model.has_told(mirror, volunteer)
+  }
+}
+
 fn where_is(disk: disks.Disk) -> Text {
   if disk.is_away { "{disk.folder}-away" } else { disk.folder }
 }
@@ -871,12 +912,7 @@ fn take_step(step: Step, edit model: Disks) {
   kept =
     List.filled_by(model.mirrors.size, at => at).filter(at => not model.mirrors[at].is_forgotten)
   match step {
-    :back_up => {
-      model.back_up()
-      write_registry("june", demo("june"))
-      _ = output_of("backup vault june")
-      remove_tree("june")
-    }
+    :back_up(renumbered) => expect_backup(renumbered, edit model)
     :withdraw(volunteer, sweeps) => expect_withdrawal(volunteer, sweeps, edit model)
     :update(pick) => expect_update(kept[Int(pick) % kept.size], edit model)
     :travel(pick) => {
@@ -886,7 +922,7 @@ fn take_step(step: Step, edit model: Disks) {
       move_folder(from, where_is(mirror))
     }
     :discard(pick, is_for_good) => {
-      number = Int(pick) % model.backups + 1
+      number = Int(pick) % model.vault.backups + 1
       _ = output_of("discard vault {number}{if is_for_good { " --for-good" } else { "" }}")
       model.discard(number, is_for_good)
     }
@@ -897,7 +933,7 @@ fn take_step(step: Step, edit model: Disks) {
     }
     :damage(disk_pick, pick) => {
       at = kept[Int(disk_pick / 2) % kept.size]
-      number = Int(pick) % model.backups + 1
+      number = Int(pick) % model.vault.backups + 1
       edit disk = if disk_pick % 2 != 0 {
         model.mirrors[at]
       } else if model.aside.generations.has(number) {
@@ -935,7 +971,7 @@ fn expect_same_receipts(model: Disks) {
 }
 
 fn expect_same_restores(disk: disks.Disk, model: Disks) {
-  for number in 1..=model.backups {
+  for number in 1..=model.vault.backups {
     if disk.restored(number) is some(expected) {
       names = restored_from(where_is(disk), number).volunteers
       expect Volunteer.all.filter(volunteer => names.contains(volunteer.full_name)) == expected
@@ -945,14 +981,12 @@ fn expect_same_restores(disk: disks.Disk, model: Disks) {
   }
 }
 
-test "acknowledgements, receipts and every disk match the model's, through any history" (
-  steps: [Step; 12],
-) with scenarios {
+fn compare_with_model(steps: [Step]) {
   scenarios.run(keeper.main, autostart: false, () => {
     var model = Disks {}
     _ = output_of("init vault")
     for _ in 1..=2 { add_mirror(edit model) }
-    for step in [Step.back_up, :update(0)][..] + steps {
+    for step in [Step.back_up(Volunteer.ann), :update(0)][..] + steps {
       take_step(step, edit model)
       expect_same_receipts(model)
     }
@@ -962,10 +996,21 @@ test "acknowledgements, receipts and every disk match the model's, through any h
     for mirror in model.mirrors {
       if mirror.is_forgotten { continue }
       expect_same_restores(mirror, model)
-      _ = output_of("promote {where_is(mirror)}")
-      expect_same_restores(mirror, model)
+      expect_promotion(mirror, model)
     }
   })
+}
+
+test "acknowledgements, receipts and every disk match the model's, through any history" (
+  steps: [Step; 12],
+) with scenarios {
+  compare_with_model(steps)
+}
+
+// Few histories get as far as a final receipt in time to put it at risk.
+test "they also match through any history that follows final receipts" (steps: [Step; 8])
+    with scenarios {
+  compare_with_model([Step.withdraw(:ann, true), :withdraw(:ben, true)][..] + steps)
 }
 
 // The build before mirrors backed up the demo into it, and saved Ann's notice without a sweep.
