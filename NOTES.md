@@ -34,6 +34,8 @@
     generation either listed or set aside.
 12. If my withdrawal is given again after an older ledger is put back, it covers every identifier
     that the remaining backups showed for me, however far the first sweep got.
+13. A mirror counts towards my final receipt only if it's forgotten, or was told all my identifiers
+    and was finished when last seen.
 
 ## Other rules that a user would notice
 ### Who is who
@@ -117,14 +119,17 @@
   that the vault knows of, if the same identifiers end up withdrawn or together. The mirror is then
   updated, and takes the vault's numbers and times for its notices.
 - The old vault has "saved" the notices that a promoted mirror got from it, so repeating such a
-  withdrawal is acknowledged, though its receipt stays unfinished. If `promote` can read the old
-  vault's ledger and a notice has gone from it, that one isn't acknowledged.
+  withdrawal is acknowledged, though its receipt stays unfinished. It isn't once the volunteer has a
+  new identifier, or if `promote` can read the old vault's ledger and finds that it has lost the
+  notice or an identifier.
 - A generation is known by its number and the time that it was taken. A mirror loses one only if the
   vault has a record of discarding it. If the mirror has heard that it was taken back since, and the
   vault hasn't, the mirror counts as away until the vault takes it back or discards it again.
 - A mirror sets nothing aside, so a promoted one has nothing to take back.
 - `withdraw --no-sweep` brings a mirror the notices and corrections, but no generations or discards.
-  `backup`, `discard`, `undiscard`, `join`, `separate`, `forget` and `promote` change no other copy.
+  So does a backup that shows a new identifier for somebody who has withdrawn, or the next one if
+  that failed or was killed. Other backups, `discard`, `undiscard`, `join`, `separate`, `forget` and
+  `promote` change no other copy.
 - `mirror` tells the other mirrors that aren't away about each other, in case one is promoted. It
   doesn't sweep the vault.
 - `mirror` also exits 1 if a generation can't be copied, rewritten or discarded there. A sweep

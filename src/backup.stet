@@ -2,6 +2,7 @@
 import io
 import ./badge { Badge }
 import ./ledger { Ledger }
+import ./mirrors
 import ./problem { Problem }
 import ./scrub
 import ./sheets { Sheet, Sheets }
@@ -43,10 +44,15 @@ pub fn back_up(edit store: Vault, source: Path) {
 
   var ledger = copy store.ledger
   ledger.learn(original.parse().histories())
+  withdrawn = ledger.withdrawn_badges()
+  if not store.roster.numbers().is_empty() and withdrawn != store.ledger.withdrawn_badges() {
+    ledger.note_news_for_mirrors(true)
+  }
+
   store.save_ledger(ledger)
 
   number = ledger.next_generation()
-  contents = scrub.scrub(original, ledger.withdrawn_badges(), ledger.people)
+  contents = scrub.scrub(original, withdrawn, ledger.people)
   taken = Clock.now()
   store.write_generation(number, Generation { taken, contents })
 
@@ -55,7 +61,25 @@ pub fn back_up(edit store: Vault, source: Path) {
     fail Problem("generation {number} was saved, but the ledger wasn't: {e}")
   }
 
+  if ledger.has_news_for_mirrors { tell_mirrors(edit store) }
   Console.print("Saved generation {number}{contents.remark()}.")
+}
+
+// A mirror that's promoted would otherwise take a withdrawn volunteer's new badge for a newcomer's.
+// The backup is saved by now, so nothing here fails it.
+fn tell_mirrors(edit store: Vault) {
+  claim store.ledger.generations == old store.ledger.generations
+
+  reached = mirrors.send_notices(edit store)
+  for number in store.roster.numbers().filter(each => not reached.has(each)) {
+    Log.line("keeper: mirror {number} hasn't been told a withdrawn volunteer's new identifier")
+  }
+
+  var ledger = copy store.ledger
+  ledger.note_news_for_mirrors(false)
+  store.save_ledger(ledger) catch e {
+    Log.line("keeper: the next backup will tell the mirrors again: {e}")
+  }
 }
 
 fn read_registry(source: Path) -> Sheets {

@@ -35,6 +35,10 @@ pub type Ledger {
   // When the operator last asked for each, so that a discard can't outlast its undiscard.
   discard_times: Map<Number, Moment> = Map(),
   undiscard_times: Map<Number, Moment> = Map(),
+
+  // A backup has shown a new badge of somebody who has withdrawn, and has yet to try the mirrors.
+  // It's saved with the badge, which would no longer be new if that backup had to be repeated.
+  pub readonly has_news_for_mirrors: Bool = false,
 }
   claim every notice in @notices { notice.person < @people.next_person }
 
@@ -117,6 +121,10 @@ pub fn Ledger.notice_times(self) -> NoticeTimes {
 // copy that missed the other would still restore the rows under the other identifiers.
 pub fn Ledger.is_covered(self, person: Person, times: NoticeTimes) -> Bool {
   every at, notice in @notices { notice.person != person or times.get(at + 1) == notice.given }
+}
+
+pub spec fn Ledger.has_badges_among(self, person: Person, badges: Set<Badge>) -> Bool {
+  every held, owner in @people.owners { owner != person or badges.has(held) }
 }
 
 // Returns the number of the volunteer's notice, which is new unless they had one.
@@ -298,6 +306,8 @@ pub fn Ledger.note_sweep(edit self, take failures: WriteFailures) { @write_failu
 
 pub fn Ledger.note_roster(edit self) { @has_roster = true }
 
+pub fn Ledger.note_news_for_mirrors(edit self, has_news: Bool) { @has_news_for_mirrors = has_news }
+
 // Returns what a mirror's ledger becomes. It goes on listing just the generations that it has.
 pub fn Ledger.for_mirror(self, earlier: Ledger) -> Ledger {
   claim result.matches(self) and result.generations == earlier.generations
@@ -313,6 +323,7 @@ pub fn Ledger.for_mirror(self, earlier: Ledger) -> Ledger {
     taken,
     discarded: @discarded.difference(Set.of(earlier.generations)),
     set_aside: none,
+    has_news_for_mirrors: false,
   }
 }
 

@@ -118,6 +118,10 @@ pub fn make_hard_link(existing: Path, new: Path) {
   })
 }
 
+pub fn set_mode(path: Path, mode: u32) {
+  scenarios.main_host().run_function(() => file_details.chmod(path, mode) catch e { panic("{e}") })
+}
+
 pub fn make_symlink(target: Path, at: Path) {
   scenarios.main_host().run_function(() => {
     file_details.make_symlink(target, at) catch e { panic("{e}") }

@@ -5,7 +5,7 @@ import ./ledger { Number }
 import ./place { Place }
 import ./problem { Problem }
 import ./receipt { MirrorCheck, Sighting }
-import ./roster { Entry, Home, Progress, Roster, Update }
+import ./roster { Entry, Home, Progress, Roster, Update, progress_in }
 import ./vault { Vault }
 import ./withdrawal
 
@@ -184,21 +184,26 @@ fn open_if_present(store: Vault, number: Number) -> Vault? {
   }
 }
 
-// Sends the notices to each mirror that isn't away, and carries on past any that fails.
-pub fn send_notices(edit store: Vault) {
+// Sends the notices to each mirror that isn't away, and carries on past any that fails. Returns
+// those that it has reached.
+pub fn send_notices(edit store: Vault) -> Set<Number> {
   claim store.ledger.matches(old store.ledger)
+  claim store.ledger.generations == old store.ledger.generations
 
+  var reached = Set<Number>()
   for number in store.roster.numbers() {
     var mirror = open_if_present(store, number) else continue
     {
       store.settle()
       send_ledger(edit store, number, edit mirror)
+      reached.add(number)
     } catch e {
       warn(number, "{e}")
     }
   }
 
   share_rosters(store)
+  reached
 }
 
 // It's sent even if the mirror has it, since an earlier run may have died before the sync.
@@ -215,10 +220,22 @@ fn send_ledger(edit store: Vault, number: Number, edit mirror: Vault) {
     }
   }
 
-  progress = store.roster.entry(number).progress.limited_to(mirror.ledger.notice_times())
+  // Nor does a badge go on record as told.
+  claim before Vault.note_progress(_, _, progress) {
+    every held in progress.told {
+      (old store.roster).entry(number).progress.told.has(held)
+        or (Vault.follow returned _ and (old store.ledger).is_withdrawn(held))
+    }
+  }
+
+  progress = store.roster.entry(number).progress.limited_to(progress_in(mirror.ledger))
   store.note_progress(number, progress)
   mirror.follow(store.ledger)
-  store.note_progress(number, Progress { ..progress, saved: mirror.ledger.notice_times() })
+  store.note_progress(number, Progress {
+    ..progress_in(mirror.ledger),
+    last_update: progress.last_update,
+  })
+
   share_roster(store, edit mirror)
 }
 
@@ -350,17 +367,23 @@ fn look_at(store: Vault, number: Number) -> Sighting {
       and surveyed.roster.tag == store.roster.entry(number).home.tag
   }
 
-  claim if result is :away(_, some(update)) {
-    store.roster.entry(number).progress.last_update == update
+  claim if result is :away(_, recorded) {
+    recorded.told == store.roster.entry(number).progress.told
+      and (recorded.last_update is none
+        or recorded.last_update == store.roster.entry(number).progress.last_update)
   }
 
   if store.roster.entry(number).is_forgotten { return :forgotten }
+  recorded = store.roster.entry(number).progress
   mirror = open(store, store.roster, number, :to_read) catch away {
-    return :away("{away}", store.roster.entry(number).progress.last_update)
+    return :away("{away}", recorded)
   }
 
-  survey = mirror.survey() catch e { return :away("it couldn't be read: {e}", none) }
-  :present(survey, mirror.ledger.notice_times(), mirror.ledger.write_failures)
+  survey = mirror.survey() catch e {
+    return :away("it couldn't be read: {e}", Progress { ..recorded, last_update: none })
+  }
+
+  :present(survey, progress_in(mirror.ledger), mirror.ledger.write_failures)
 }
 
 // One that's forgotten already is saved again, since an earlier run may have died before the sync.
@@ -382,9 +405,9 @@ pub fn promote(edit mirror: Vault) {
   old_vault = mirror.roster.vault else fail Problem("{mirror.path.display()} isn't a mirror")
 
   // These notices came from the old vault, but an older ledger may have been put back there.
-  var progress = Progress { saved: mirror.ledger.notice_times() }
+  var progress = progress_in(mirror.ledger)
   if vault.ledger_at(old_vault.place) is some(found) {
-    progress = progress.limited_to(found.notice_times())
+    progress = progress.limited_to(progress_in(found))
   }
 
   var listed = copy mirror.roster

@@ -1,5 +1,4 @@
 // These tests run the real main on a simulated machine.
-import file_details
 import sim
 import tasks
 import server/scenarios { read_file, read_file_bytes, remove_file, run_command, write_file }
@@ -411,8 +410,7 @@ test "a mirror that has lost a notice isn't trusted to have saved it earlier" wi
     older = bytes_of("a/ledger")
     _ = output_of("{withdraw_ann} --no-sweep")
     write_file("a/ledger", older)
-    scenarios.main_host()
-      .run_function(() => file_details.chmod("a", 0o500) catch e { panic("{e}") })
+    machine.set_mode("a", 0o500)
     expect awaited_by(withdraw_ann) == "mirror 1"
   })
 }
@@ -514,15 +512,13 @@ test "a mirror that's away is finished only for those whom its last update left 
     _ = output_of("{withdraw_ben} --no-sweep")
     move_folder("a", "away")
 
-    // A new identifier of Ann's can't be on a disk that has been away since before it was issued.
-    write_registry("live", samples.june_with_ann_as_t2())
-    _ = output_of("backup vault live")
+    _ = output_of("backup vault june")
     expect mirror_lines("sweep vault", is_final: false) == [
       "1: finished when last seen, at 2027-03-01",
       "1: not finished: it's away, and isn't at /here/a",
     ]
 
-    expect output_of("withdraw vault T2 2026-02-15").contains("Withdrawal 1: FINAL RECEIPT")
+    expect output_of("withdraw vault S41 2026-02-15").contains("Withdrawal 1: FINAL RECEIPT")
   })
 }
 
@@ -819,6 +815,76 @@ test "after a promotion, a backup leaves out Ann under her new identifier" with 
     _ = output_of("promote red")
     expect output_of("backup red nolink") == "Saved generation 3, without 1 withdrawn volunteer.\n"
     expect not shows_ann(restored_from("red", 3))
+  })
+}
+
+const red_is_untold = "keeper: mirror 1 hasn't been told a withdrawn volunteer's new identifier\n"
+
+test "a mirror that misses her new identifier holds her up until it's told" with scenarios {
+  with_ann_gone_since_january(["red", "blue"], () => {
+    move_folder("red", "away")
+    expect run_command("backup vault june") == scenarios.CommandResult {
+      stdout: "Saved generation 2, without 1 withdrawn volunteer.\n",
+      stderr: red_is_untold,
+    }
+
+    expect awaited_by(withdraw_ann) == "mirror 1"
+    expect mirror_lines("receipt vault", is_final: false)
+      == ["1: not finished: it's away, and isn't at /here/red", "2: finished"]
+
+    // A backup with no such news leaves the mirrors alone.
+    move_folder("away", "red")
+    earlier = (files_in("red/"), files_in("blue/"))
+    _ = output_of("backup vault june")
+    expect (files_in("red/"), files_in("blue/")) == earlier
+    expect mirror_lines("receipt vault", is_final: false)[0]
+      == "1: not finished: it hasn't been told all their identifiers"
+
+    expect output_of("{withdraw_ann} --no-sweep") == ann_is_acknowledged
+    move_folder("red", "away")
+    expect mirror_lines("receipt vault", is_final: true)[0].starts_with("1: finished when last")
+  })
+}
+
+test "a backup succeeds, and names a mirror that's there but can't be told" with scenarios {
+  with_ann_gone_since_january(["red"], () => {
+    if each(false, true) { write_file("red/ledger", "rot") } else { machine.set_mode("red", 0o500) }
+    result = run_command("backup vault june")
+    expect result.exit_code == 0 and result.stderr.ends_with(red_is_untold)
+    expect awaited_by(withdraw_ann) == "mirror 1"
+  })
+}
+
+test "whatever fails in her backup, a mirror is told by the time that one succeeds" with scenarios {
+  with_ann_gone_since_january(["red"], () => {
+    var result = simulate(() => run_command("backup vault june"))
+    if each(false, true) { scenarios.power_loss() }
+    if result.exit_code != 0 { result = run_command("backup vault june") }
+    expect result.exit_code == 0
+    if result.stderr.contains(red_is_untold) { _ = output_of("{withdraw_ann} --no-sweep") }
+
+    scenarios.power_loss()
+    _ = output_of("promote red")
+
+    // Generation 2 showed the identifier. If a repeat made a third, that may have had no news.
+    printed = output_of("backup red nolink")
+    expect printed.ends_with(", without 1 withdrawn volunteer.\n")
+    expect not printed.starts_with("Saved generation 2,")
+  })
+}
+
+test "an identifier that a promoted mirror learns has to reach the others" with scenarios {
+  with_ann_gone_since_january(["red", "blue"], () => {
+    // Only blue gets the backup in which S41 passes for a newcomer.
+    move_folder("red", "away")
+    for command in ["backup vault nolink", "mirror vault blue"] { _ = output_of(command) }
+    move_folder("away", "red")
+    if each(false, true) { move_folder("blue", "away") }
+    _ = output_of("promote red")
+
+    expect run_command("backup red june").stderr.count("hasn't been told") == 2
+    expect awaited_by("withdraw red S41 2026-02-15") == "mirrors 2, 3"
+    expect mirror_lines("receipt red", is_final: false)[0].starts_with("2: not finished")
   })
 }
 

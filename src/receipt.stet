@@ -6,7 +6,7 @@ import ./badge { Badge, describe_all }
 import ./ledger { Ledger, Notice, NoticeTimes, Number, WriteFailures }
 import ./people { Directory }
 import ./problem { Problem }
-import ./roster { Update }
+import ./roster { Progress }
 
 pub type Finding = holds(Set<Badge>) | unreadable(Text)
 pub data Inspection { generation: Number, finding: Finding }
@@ -15,8 +15,8 @@ pub data Inspection { generation: Number, finding: Finding }
 pub data Survey { time: Moment, inspections: List<Inspection>, other_files: List<Text> }
 
 pub type Sighting =
-  | present(survey: Survey, notices: NoticeTimes, failures: WriteFailures)
-  | away(reason: Text, last_update: Update?)
+  | present(survey: Survey, found: Progress, failures: WriteFailures)
+  | away(reason: Text, recorded: Progress)
   | forgotten
 
 pub data MirrorCheck { number: Number, sighting: Sighting }
@@ -50,10 +50,12 @@ pub spec fn Survey.is_free_of(self, ledger: Ledger, notice: Notice) -> Bool {
 
 spec fn Sighting.is_free_of(self, ledger: Ledger, notice: Notice) -> Bool {
   match self {
-    :present(survey, notices, _) =>
-      ledger.is_covered(notice.person, notices) and survey.is_free_of(ledger, notice)
-    :away(_, last_update) =>
-      last_update is some(update) and ledger.is_covered(notice.person, update.finished)
+    :present(survey, found, _) => ledger.has_badges_among(notice.person, found.told)
+      and ledger.is_covered(notice.person, found.saved)
+      and survey.is_free_of(ledger, notice)
+    :away(_, recorded) => ledger.has_badges_among(notice.person, recorded.told)
+      and recorded.last_update is some(update)
+      and ledger.is_covered(notice.person, update.finished)
     :forgotten => true
   }
 }
@@ -141,8 +143,10 @@ fn mirror_status(
   claim (result is not :unfinished(_)) == sighting.is_free_of(ledger, notice)
 
   match sighting {
-    :present(_, notices, _) if not ledger.is_covered(notice.person, notices) =>
+    :present(_, found, _) if not ledger.is_covered(notice.person, found.saved) =>
       :unfinished("the notice hasn't reached it")
+    :present(_, found, _) if not found.told.has_all(badges) =>
+      :unfinished("it hasn't been told all their identifiers")
     :present(survey, _, _) if survey.holds_none_of(badges) => :finished
     :present(survey, _, failures) => {
       lines = survey.inspections.map(inspection => Line {
@@ -152,8 +156,9 @@ fn mirror_status(
 
       :unfinished(obstacles(lines, none, survey.other_files).join("; "))
     }
-    :away(_, some(update)) if ledger.is_covered(notice.person, update.finished) =>
-      :finished_when_seen(update.time)
+    :away(_, Progress { last_update: some(update), told, .. })
+      if told.has_all(badges) and ledger.is_covered(notice.person, update.finished) =>
+        :finished_when_seen(update.time)
     :away(reason, _) => :unfinished(reason)
     :forgotten => :forgotten
   }

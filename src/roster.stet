@@ -1,6 +1,7 @@
 // Says which copy a folder is, and lists the mirrors. It's saved apart from the ledger, since an
 // older ledger that's put back would otherwise forget a mirror that holds somebody's rows.
 import bytes { Bytes }
+import ./badge { Badge }
 import ./ledger { Ledger, NoticeTimes, Number }
 import ./people { Person }
 import ./place { Place }
@@ -14,17 +15,27 @@ pub fn new_tag() -> Tag { Random.bytes(16) }
 pub data Home { tag: Tag, place: Place }
 
 // What's known of a mirror while it's away.
-pub data Progress { saved: NoticeTimes = Map(), last_update: Update? = none }
+pub data Progress {
+  saved: NoticeTimes = Map(),
+  last_update: Update? = none,
+  told: Set<Badge> = Set(),  // The badges that it knows to be withdrawn.
+}
 
 // `finished` has the notices whose volunteers were in none of the mirror's files at that time.
 pub data Update { time: Moment, finished: NoticeTimes }
 
-// Takes back any notice that the copy turns out not to have, as when its disk has been rolled back.
-pub fn Progress.limited_to(self, found: NoticeTimes) -> Progress {
+// What a copy's own ledger shows.
+pub fn progress_in(ledger: Ledger) -> Progress {
+  Progress { saved: ledger.notice_times(), told: ledger.withdrawn_badges() }
+}
+
+// Takes back whatever the copy turns out not to have, as when its disk has been rolled back.
+pub fn Progress.limited_to(self, found: Progress) -> Progress {
   var limited = copy self
-  limited.saved.retain((number, given) => found.get(number) == given)
+  limited.saved.retain((number, given) => found.saved.get(number) == given)
+  limited.told = @told.intersection(found.told)
   if edit limited.last_update is some(update) {
-    update.finished.retain((number, given) => found.get(number) == given)
+    update.finished.retain((number, given) => found.saved.get(number) == given)
   }
 
   limited
@@ -96,8 +107,10 @@ pub fn Roster.note(edit self, number: Number, take progress: Progress) {
 
 pub spec fn Roster.have_all_saved(self, ledger: Ledger, person: Person) -> Bool {
   every entry in @entries {
-    entry.is_forgotten or entry.role is :promoted or every at, notice in ledger.notices {
-      if notice.person == person { entry.progress.saved.get(at + 1) == notice.given }
+    if not entry.is_forgotten and entry.role is not :promoted {
+      ledger.has_badges_among(person, entry.progress.told) and every at, notice in ledger.notices {
+        if notice.person == person { entry.progress.saved.get(at + 1) == notice.given }
+      }
     }
   }
 }
@@ -106,7 +119,11 @@ pub spec fn Roster.have_all_saved(self, ledger: Ledger, person: Person) -> Bool 
 pub fn Roster.unreached_by(self, ledger: Ledger, person: Person) -> List<Number> {
   claim result.is_empty() == @have_all_saved(ledger, person)
 
-  @numbers().filter(number => not ledger.is_covered(person, @entry(number).progress.saved))
+  badges = ledger.people.badges_of(Set.of([person]))
+  @numbers().filter(number => {
+    progress = @entry(number).progress
+    not (ledger.is_covered(person, progress.saved) and progress.told.has_all(badges))
+  })
 }
 
 // Returns the roster that the mirror with this tag should have.

@@ -15,7 +15,8 @@ pub fn give_notice(edit store: Vault, volunteer: Badge) -> Given {
     }
   }
 
-  // It's acknowledged exactly when each mirror is on record as having saved it too.
+  // It's acknowledged exactly when each mirror is on record as having saved it too, with all the
+  // volunteer's badges.
   claim if succeeds {
     store.ledger.people.owners.get(volunteer) is some(person)
       and result.is_acknowledged == store.roster.have_all_saved(store.ledger, person)
@@ -31,7 +32,7 @@ pub fn give_notice(edit store: Vault, volunteer: Badge) -> Given {
 
   // Save even a notice that was there already, since its run may have died before the sync.
   store.save_ledger(ledger)
-  mirrors.send_notices(edit store)
+  _ = mirrors.send_notices(edit store)
 
   unreached = store.roster.unreached_by(ledger, ledger.owner_of(volunteer))
   if unreached.is_empty() { acknowledge(volunteer, number) } else { report_wait(number, unreached) }
