@@ -888,6 +888,22 @@ test "an identifier that a promoted mirror learns has to reach the others" with 
   })
 }
 
+test "a mirror that a receipt has found holding Ann stays unfinished while it's away"
+    with scenarios {
+  with_mirrors(["red"], () => {
+    january = bytes_of("red/000001.generation")
+    _ = output_of(withdraw_ann)
+    write_file("red/000001.generation", january)
+    expect mirror_lines("receipt vault", is_final: false)
+      == ["1: not finished: generation 1 is waiting for a sweep"]
+
+    move_folder("red", "away")
+    expect mirror_lines("receipt vault", is_final: false)
+      == ["1: not finished: it's away, and isn't at /here/red"]
+    expect output_of("{withdraw_ann} --no-sweep") == ann_is_acknowledged
+  })
+}
+
 // Each number picks a mirror or a generation.
 type Step =
   | back_up(renumbered: Volunteer?)
