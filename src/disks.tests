@@ -16,7 +16,7 @@ pub data Disk {
   generations: Map<Int, List<Volunteer>?> = Map(),  // A damaged one is none.
   is_away: Bool = false,
   is_forgotten: Bool = false,
-  left_finished: List<Volunteer> = [],
+  left_finished: List<Volunteer> = [],  // By its last update, and never found otherwise since.
 }
 
 pub data Disks {
@@ -131,6 +131,15 @@ pub fn Disks.sweep(edit self) {
   for _ in 1..=2 {
     for at in 0..@mirrors.size {
       if @mirrors[at].is_present() { _ = @update(at) }
+    }
+  }
+}
+
+// A receipt rereads each mirror that's present.
+pub fn Disks.reread(edit self) {
+  for edit mirror in @mirrors {
+    if mirror.is_present() {
+      mirror.left_finished = mirror.left_finished.filter(volunteer => mirror.is_finished(volunteer))
     }
   }
 }

@@ -914,6 +914,11 @@ type Step =
   | undiscard
   | damage(disk: u8, u8)
   | replace(u8)
+  | put_back_generation(u8)
+  | roll_back_first_mirror
+
+// The first mirror, when it had just been sent the first generation.
+data Snapshot { disk: disks.Disk, files: Map<Text, List<u8>> }
 
 fn add_mirror(edit model: Disks) {
   model.mirrors.push(disks.Disk { folder: "m{model.mirrors.size + 1}" })
@@ -990,7 +995,7 @@ fn where_is(disk: disks.Disk) -> Text {
   if disk.is_away { "{disk.folder}-away" } else { disk.folder }
 }
 
-fn take_step(step: Step, edit model: Disks) {
+fn take_step(step: Step, snapshot: Snapshot, edit model: Disks) {
   kept =
     List.filled_by(model.mirrors.size, at => at).filter(at => not model.mirrors[at].is_forgotten)
   match step {
@@ -1035,6 +1040,20 @@ fn take_step(step: Step, edit model: Disks) {
       _ = output_of("forget vault {at + 1}")
       add_mirror(edit model)
     }
+
+    // No program could tell if these happened to a mirror that's away.
+    :put_back_generation(pick) => {
+      edit mirror = model.mirrors[kept[Int(pick) % kept.size]]
+      if not mirror.is_present() or not mirror.generations.has(1) { return }
+      mirror.generations[1] = snapshot.disk.generations[1]
+      write_file("{mirror.folder}/000001.generation", snapshot.files["m1/000001.generation"])
+    }
+    :roll_back_first_mirror => {
+      if not model.mirrors[0].is_present() { return }
+      model.mirrors[0] = snapshot.disk
+      remove_tree("m1")
+      for path, contents in snapshot.files { write_file(path, contents) }
+    }
   }
 }
 
@@ -1068,8 +1087,12 @@ fn compare_with_model(steps: [Step]) {
     var model = Disks {}
     _ = output_of("init vault")
     for _ in 1..=2 { add_mirror(edit model) }
-    for step in [Step.back_up(Volunteer.ann), :update(0)][..] + steps {
-      take_step(step, edit model)
+    expect_backup(Volunteer.ann, edit model)
+    expect_update(0, edit model)
+    snapshot = Snapshot { disk: model.mirrors[0], files: files_in("m1/") }
+    for step in steps {
+      take_step(step, snapshot, edit model)
+      model.reread()
       expect_same_receipts(model)
     }
 
@@ -1087,6 +1110,19 @@ test "acknowledgements, receipts and every disk match the model's, through any h
   steps: [Step; 12],
 ) with scenarios {
   compare_with_model(steps)
+}
+
+test "they match when any mishap is seen, and the mirror then goes away" (between: [Step; 2])
+    with scenarios {
+  mishap = each(Step.put_back_generation(0), :roll_back_first_mirror, :damage(1, 0))
+  compare_with_model([
+    :withdraw(:ann, true),
+    mishap,
+    between[0],
+    :travel(0),
+    between[1],
+    :withdraw(:ann, false),
+  ])
 }
 
 // Few histories get as far as a final receipt in time to put it at risk.
