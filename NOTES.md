@@ -132,6 +132,10 @@
   `promote` change no other copy.
 - `mirror` tells the other mirrors that aren't away about each other, in case one is promoted. It
   doesn't sweep the vault.
+- When a command on the vault finds that a mirror has lost a notice or an identifier, or is no longer
+  finished, it records that and tells the other mirrors that aren't away. Only an update makes that
+  mirror "finished when last seen" again. `list` and `restore` record nothing.
+- `receipt` writes only when it has such a finding, and then waits for any restore that's under way.
 - `mirror` also exits 1 if a generation can't be copied, rewritten or discarded there. A sweep
   reports that on standard error, as it does a mirror that knows more than the vault, and its exit
   code still goes by the receipts.

@@ -146,17 +146,15 @@ fn run(command: Keeper) -> Outcome {
       var store = vault.open_to_edit(place.path())
       given = withdrawal.give_notice(edit store, volunteer)
       prove store.ledger.is_notice_of(given.number, volunteer)
-      outcome = if options.no_sweep { Outcome.done } else { sweep(edit store, given.number) }
+      outcome = if options.no_sweep { Outcome.done } else { sweep(store, given.number) }
       return if given.is_acknowledged { outcome } else { :not_finished }
     }
-    :sweep(place) => {
-      var store = vault.open_to_edit(place.path())
-      return sweep(edit store, none)
-    }
+    :sweep(place) => return sweep(vault.open_to_edit(place.path()), none)
     :receipt(place, number) => {
       store = vault.open_to_read(place.path())
       store.check_is_vault()
-      return check(store, store.ledger, number)
+      ledger = copy store.ledger
+      return check(store, ledger, number)
     }
     :discard(place, number, options) => {
       var store = vault.open_to_edit(place.path())
@@ -193,7 +191,7 @@ fn run(command: Keeper) -> Outcome {
   :done
 }
 
-fn sweep(edit store: Vault, only_receipt: Number?) -> Outcome {
+fn sweep(take store: Vault, only_receipt: Number?) -> Outcome {
   discard.delete_displaced(edit store) catch e {
     Log.line("keeper: a discarded generation wasn't deleted: {e}")
   }
@@ -204,7 +202,7 @@ fn sweep(edit store: Vault, only_receipt: Number?) -> Outcome {
 }
 
 // The ledger may have failed writes that the vault's own couldn't record.
-fn check(store: Vault, ledger: Ledger, only: Number?) -> Outcome {
+fn check(take store: Vault, ledger: Ledger, only: Number?) -> Outcome {
   proved require store.ledger.matches(ledger)
   claim before receipt.issue(used, number, _, _, _) {
     identical(used, ledger) and (only is none or only == number)
@@ -225,8 +223,15 @@ fn check(store: Vault, ledger: Ledger, only: Number?) -> Outcome {
       and checked.ledger.matches(used)
   }
 
+  // What that check found is put on record before any receipt reports it.
+  claim before receipt.issue(_, _, _, checks, _) {
+    any mirrors.record_findings(_, recorded) returned _ { identical(recorded, checks) }
+  }
+
+  survey = store.survey()
   checks = mirrors.check_all(store)
-  print_receipts(ledger, store.survey(), checks, only)
+  mirrors.record_findings(store, checks)
+  print_receipts(ledger, survey, checks, only)
 }
 
 fn print_receipts(ledger: Ledger, survey: Survey, checks: [MirrorCheck], only: Number?) -> Outcome {

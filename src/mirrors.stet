@@ -5,19 +5,22 @@ import ./ledger { Number }
 import ./place { Place }
 import ./problem { Problem }
 import ./receipt { MirrorCheck, Sighting }
-import ./roster { Entry, Home, Progress, Roster, Update, progress_in }
+import ./roster { Entry, Home, Progress, Roster, Tag, Update, progress_in }
 import ./vault { Vault }
 import ./withdrawal
 
 // Why a mirror can't be used. Nothing is written to one that's away.
-type Away = not_found(Place) | old_vault(Place) | unusable(Text)
+type Away =
+  | not_found(Place)
+  | old_vault(Place)
+  | unusable(Text, found: Progress?)  // `found` is what its ledger shows, if that could be read.
 
 Away is Shown {
   fn text(self) -> Text {
     match self {
       :not_found(place) => "it's away, and isn't at {place.text}"
       :old_vault(place) => "it's the old vault, at {place.text}, and is away until it's forgotten"
-      :unusable(reason) => "it counts as away: {reason}"
+      :unusable(reason, _) => "it counts as away: {reason}"
     }
   }
 }
@@ -34,18 +37,37 @@ fn open(store: Vault, listed: Roster, number: Number, access: Access) -> Vault f
 
   Entry { home, role, .. } = listed.entry(number)
   if role is :old_vault { fail Away.old_vault(home.place) }
-  mirror = open_at(home, access) catch e { fail Away.unusable("{e}") }
+  mirror = open_at(home, access) catch e { fail Away.unusable("{e}", none) }
   found = take mirror else fail Away.not_found(home.place)
   if found.roster.has_replaced(listed.tag) {
-    fail Away.unusable("another mirror has been promoted, so this is the old vault")
+    reason = "another mirror has been promoted, so this is the old vault"
+    fail Away.unusable(reason, progress_in(found.ledger))
   }
 
   if news_in(found, store, listed) is some(news) {
     advice = "If the vault has lost it, promote {home.place.text}"
-    fail Away.unusable("it has {news} that the vault doesn't know of. {advice}")
+    reason = "it has {news} that the vault doesn't know of. {advice}"
+    fail Away.unusable(reason, progress_in(found.ledger))
   }
 
   found
+}
+
+// Like `open`, and the vault's record of the mirror loses whatever the mirror turns out to lack.
+fn open_to_edit(edit store: Vault, number: Number) -> Vault fails Away {
+  claim identical(store.ledger, old store.ledger)
+  claim if succeeds {
+    store.ledger.includes(result.ledger) and result.roster.is_mirror()
+  }
+
+  recorded = store.roster.entry(number).progress
+  mirror = open(store, store.roster, number, :to_edit) catch away {
+    if away is :unusable(_, some(found)) { store.note_progress(number, recorded.limited_to(found)) }
+    fail away
+  }
+
+  store.note_progress(number, recorded.limited_to(progress_in(mirror.ledger)))
+  mirror
 }
 
 fn open_at(home: Home, access: Access) -> Vault? {
@@ -111,7 +133,9 @@ pub fn mirror_to(edit store: Vault, path: Path) {
   }
 
   number = number_at(store.roster, target) else enroll(edit store, path)
-  found = open(store, store.roster, number, :to_edit) catch away {
+  earlier = store.roster
+  found = open_to_edit(edit store, number) catch away {
+    share_changes(edit store, earlier)
     fail Problem("mirror {number} wasn't updated: {away}")
   }
 
@@ -119,15 +143,19 @@ pub fn mirror_to(edit store: Vault, path: Path) {
 
   // Any mirror may be promoted, so the others hear of this one before it's sent rows.
   store.settle()
-  share_rosters(store)
+  share_rosters(edit store)
 
-  var mirror = open(store, store.roster, number, :to_edit)
+  as_shared = store.roster
+  var mirror = open_to_edit(edit store, number)
   problems = update(edit store, number, edit mirror)
+  count = mirror.ledger.generations.size.with_noun("generation", "generations")
+  _ = take mirror
+  share_changes(edit store, as_shared)
+
   if not problems.is_empty() {
     fail Problem("mirror {number} isn't up to date: {problems.join("; ")}")
   }
 
-  count = mirror.ledger.generations.size.with_noun("generation", "generations")
   Console.print("Mirror {number} is up to date, with {count}.")
 }
 
@@ -164,12 +192,24 @@ fn share_roster(store: Vault, edit mirror: Vault) {
 }
 
 // Tells each mirror that isn't away what the vault knows of the others.
-fn share_rosters(store: Vault) {
+fn share_rosters(edit store: Vault) {
+  claim identical(store.ledger, old store.ledger)
+
   if store.roster.numbers().size < 2 { return }
+  earlier = store.roster
   for number in store.roster.numbers() {
-    var mirror = open(store, store.roster, number, :to_edit) catch _ { continue }
+    var mirror = open_to_edit(edit store, number) catch _ { continue }
     share_roster(store, edit mirror) catch e { warn(number, "{e}") }
   }
+
+  // A later mirror may have turned out to lack something, which the earlier ones haven't heard.
+  share_changes(edit store, earlier)
+}
+
+fn share_changes(edit store: Vault, earlier: Roster) {
+  claim identical(store.ledger, old store.ledger)
+
+  if store.roster != earlier { share_rosters(edit store) }
 }
 
 fn warn(number: Number, reason: Str) {
@@ -177,9 +217,9 @@ fn warn(number: Number, reason: Str) {
 }
 
 // Says why not, unless the mirror is simply off site.
-fn open_if_present(store: Vault, number: Number) -> Vault? {
-  open(store, store.roster, number, :to_edit) catch away {
-    if away is :unusable(_) { warn(number, "{away}") }
+fn open_if_present(edit store: Vault, number: Number) -> Vault? {
+  open_to_edit(edit store, number) catch away {
+    if away is :unusable(_, _) { warn(number, "{away}") }
     return none
   }
 }
@@ -192,7 +232,7 @@ pub fn send_notices(edit store: Vault) -> Set<Number> {
 
   var reached = Set<Number>()
   for number in store.roster.numbers() {
-    var mirror = open_if_present(store, number) else continue
+    var mirror = open_if_present(edit store, number) else continue
     {
       store.settle()
       send_ledger(edit store, number, edit mirror)
@@ -202,7 +242,7 @@ pub fn send_notices(edit store: Vault) -> Set<Number> {
     }
   }
 
-  share_rosters(store)
+  share_rosters(edit store)
   reached
 }
 
@@ -212,30 +252,19 @@ fn send_ledger(edit store: Vault, number: Number, edit mirror: Vault) {
   claim identical(store.ledger, old store.ledger)
   claim if succeeds { mirror.ledger.matches(store.ledger) }
 
-  // No notice goes on record as saved until the mirror's save of it has succeeded.
+  // No notice or badge goes on record until the mirror's save of it has succeeded.
   claim before Vault.note_progress(_, noted, progress) {
-    noted == number and every at, given in progress.saved {
-      (old store.roster).entry(number).progress.saved.get(at) == given
-        or (Vault.follow returned _ and (old store.ledger).notices.get(at - 1)?.given == given)
-    }
+    noted == number
+      and Vault.follow returned _
+      and (every held in progress.told { (old store.ledger).is_withdrawn(held) })
+      and every at, given in progress.saved {
+        (old store.ledger).notices.get(at - 1)?.given == given
+      }
   }
 
-  // Nor does a badge go on record as told.
-  claim before Vault.note_progress(_, _, progress) {
-    every held in progress.told {
-      (old store.roster).entry(number).progress.told.has(held)
-        or (Vault.follow returned _ and (old store.ledger).is_withdrawn(held))
-    }
-  }
-
-  progress = store.roster.entry(number).progress.limited_to(progress_in(mirror.ledger))
-  store.note_progress(number, progress)
   mirror.follow(store.ledger)
-  store.note_progress(number, Progress {
-    ..progress_in(mirror.ledger),
-    last_update: progress.last_update,
-  })
-
+  last_update = store.roster.entry(number).progress.last_update
+  store.note_progress(number, Progress { ..progress_in(mirror.ledger), last_update })
   share_roster(store, edit mirror)
 }
 
@@ -245,17 +274,17 @@ pub fn update_all(edit store: Vault) {
 
   var unfinished = List<Number>()
   for number in store.roster.numbers() {
-    var mirror = open_if_present(store, number) else continue
+    var mirror = open_if_present(edit store, number) else continue
     if not update(edit store, number, edit mirror).is_empty() { unfinished.push(number) }
   }
 
   // A later mirror may have mended the generation that an earlier one lacks.
   for number in unfinished {
-    var mirror = open_if_present(store, number) else continue
+    var mirror = open_if_present(edit store, number) else continue
     for problem in update(edit store, number, edit mirror) { warn(number, problem) }
   }
 
-  share_rosters(store)
+  share_rosters(edit store)
 }
 
 // Returns what went wrong. However far it gets, the vault records how it has left the mirror.
@@ -367,23 +396,45 @@ fn look_at(store: Vault, number: Number) -> Sighting {
       and surveyed.roster.tag == store.roster.entry(number).home.tag
   }
 
-  claim if result is :away(_, recorded) {
-    recorded.told == store.roster.entry(number).progress.told
-      and (recorded.last_update is none
-        or recorded.last_update == store.roster.entry(number).progress.last_update)
-  }
+  claim if result is :away(_, kept) { kept.is_within(store.roster.entry(number).progress) }
 
   if store.roster.entry(number).is_forgotten { return :forgotten }
   recorded = store.roster.entry(number).progress
   mirror = open(store, store.roster, number, :to_read) catch away {
+    if away is :unusable(_, some(found)) { return :away("{away}", recorded.limited_to(found)) }
     return :away("{away}", recorded)
   }
 
+  found = progress_in(mirror.ledger)
   survey = mirror.survey() catch e {
-    return :away("it couldn't be read: {e}", Progress { ..recorded, last_update: none })
+    return :away("it couldn't be read: {e}", recorded.limited_to(found).finished_only_for(Map()))
   }
 
-  :present(survey, progress_in(mirror.ledger), mirror.ledger.write_failures)
+  :present(survey, found, mirror.ledger.write_failures)
+}
+
+// Records what the checks have found against the mirrors, so that it still counts once they're
+// away. If that's nothing, nothing is written, and no reader is waited for.
+pub fn record_findings(take store: Vault, checks: [MirrorCheck]) {
+  var findings = Map<Tag, Progress>()
+  for MirrorCheck { number, sighting } in checks {
+    Entry { home, progress, .. } = store.roster.entry(number)
+    left = sighting.leaves_of(progress, store.ledger)
+    if left != progress { findings[home.tag] = left }
+  }
+
+  if findings.is_empty() { return }
+  var editor = vault.reopen_to_edit(store) catch e {
+    return Log.line("keeper: the progress of the mirrors wasn't recorded: {e}")
+  }
+
+  for number in editor.roster.numbers() {
+    Entry { home, progress, .. } = editor.roster.entry(number)
+    finding = findings.get(home.tag) else continue
+    editor.note_progress(number, progress.with_finding(finding))
+  }
+
+  share_rosters(edit editor)
 }
 
 // One that's forgotten already is saved again, since an earlier run may have died before the sync.

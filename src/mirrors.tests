@@ -487,7 +487,8 @@ test "a mirror that's present is reread, and judged as the vault is" with scenar
         + "another file may hold their rows: .ledger.0123456789abcdef.saving~",
     ]
 
-    expect files_in("") == earlier
+    changed = files_in("").filter((path, contents) => earlier.get(path) != contents)
+    expect changed.keys() == ["vault/mirrors.roster"] and files_in("").size == earlier.size
     expect mirror_lines("sweep vault", is_final: true) == ["1: finished"]
   })
 }
@@ -901,6 +902,108 @@ test "a mirror that a receipt has found holding Ann stays unfinished while it's 
     expect mirror_lines("receipt vault", is_final: false)
       == ["1: not finished: it's away, and isn't at /here/red"]
     expect output_of("{withdraw_ann} --no-sweep") == ann_is_acknowledged
+  })
+}
+
+// Ann's receipt was final. Then the last of these mirrors got back its old January.
+fn with_ann_put_back(folders: [Str], scene: fn()) {
+  with_mirrors(folders, () => {
+    path = "{folders[folders.size - 1]}/000001.generation"
+    january = bytes_of(path)
+    _ = output_of(withdraw_ann)
+    write_file(path, january)
+    scene()
+  })
+}
+
+test "whichever command sees that a mirror has lost the notice, that counts" with scenarios {
+  with_mirrors(["a", "b"], () => {
+    older = files_in("b/")
+    _ = output_of(withdraw_ann)
+    for path, contents in older { write_file(path, contents) }
+
+    // It can't be sent the notice again, since it's read-only or knows more than the vault.
+    if each(false, true) {
+      machine.set_mode("b", 0o500)
+    } else {
+      write_file("b/000009.generation", "rot")
+    }
+
+    write_registry("live", samples.june_with_ann_as_t2())
+    _ = run_command(
+      each(
+        "receipt vault",
+        "sweep vault",
+        "mirror vault a",
+        "mirror vault b",
+        "backup vault live",
+        "{withdraw_ben} --no-sweep",
+      )
+    )
+
+    machine.set_mode("b", 0o700)
+    move_folder("b", "away")
+    if each(false, true) {
+      expect awaited_by(withdraw_ann) == "mirror 2"
+      expect mirror_lines("receipt vault 1", is_final: false)[1].starts_with("2: not finished")
+    } else {
+      _ = output_of("promote a")
+      expect awaited_by("withdraw a V7 2024-03-01") == "mirror 2"
+    }
+  })
+}
+
+test "the other mirrors hear of a finding, in case one is promoted" with scenarios {
+  with_ann_put_back(["a", "b"], () => {
+    make_hard_link("b/000001.generation", "twin")
+    _ = run_command(each("receipt vault", "mirror vault b", "sweep vault"))
+    move_folder("b", "away")
+    remove_tree("vault")
+    for command in ["promote a", "forget a 3"] { _ = output_of(command) }
+    expect mirror_lines("receipt a", is_final: false)[0].starts_with("2: not finished")
+  })
+}
+
+test "a receipt that can't record its finding warns, and one with none needn't write"
+    with scenarios {
+  with_ann_put_back(["a"], () => {
+    if each(false, true) {
+      scenarios.set_disk_fault(:full)
+    } else {
+      machine.set_mode("vault", 0o500)
+    }
+
+    result = run_command("receipt vault")
+    expect result.exit_code == 3 and result.stdout.contains("generation 1 is waiting for a sweep")
+    expect result.stderr.starts_with("keeper: the progress of mirror 1 wasn't recorded: ")
+
+    write_file("a/000001.generation", bytes_of("vault/000001.generation"))
+    expect output_of("receipt vault").contains("FINAL RECEIPT")
+  })
+}
+
+test "whatever fails, a finding that's reported with no warning lasts" with scenarios {
+  with_ann_put_back(["a"], () => {
+    var result = simulate(() => run_command("receipt vault"))
+    if each(false, true) { result = run_command("receipt vault") }
+    scenarios.power_loss()
+    move_folder("a", "away")
+    if result.stdout.contains("not finished") and not result.stderr.contains("wasn't recorded") {
+      expect mirror_lines("receipt vault", is_final: false)[0].starts_with("1: not finished")
+    }
+  })
+}
+
+test "receipts at the same time as other commands lose no finding, and undo no sweep"
+    with scenarios {
+  with_ann_put_back(["a"], () => {
+    (other, is_swept) = each(("mirror vault b", false), ("sweep vault", true))
+    commands: List<Text> = ["receipt vault", other, "receipt vault", "restore vault 1 out"]
+    results = simulate(only: [:slow], () => tasks.map(commands, command => run_command(command)))
+    expect results.all(result => result.stderr == "")
+
+    move_folder("a", "away")
+    expect mirror_lines("receipt vault", is_final: is_swept).size == if is_swept { 1 } else { 2 }
   })
 }
 

@@ -64,6 +64,21 @@ pub spec fn are_free_of(checks: [MirrorCheck], ledger: Ledger, notice: Notice) -
   every check in checks { check.sighting.is_free_of(ledger, notice) }
 }
 
+// Returns what's left of the vault's record of a mirror, once it has been seen like this.
+pub fn Sighting.leaves_of(self, recorded: Progress, ledger: Ledger) -> Progress {
+  // If it's unfinished for somebody now, that record won't make it finished once it's away.
+  claim every notice in ledger.notices {
+    if Sighting.away("", result).is_free_of(ledger, notice) { @is_free_of(ledger, notice) }
+  }
+
+  match self {
+    :present(survey, found, _) =>
+      recorded.limited_to(found).finished_only_for(survey.finished_notices(ledger))
+    :away(_, kept) => kept
+    :forgotten => recorded
+  }
+}
+
 pub fn issue(
   ledger: Ledger,
   number: Number,

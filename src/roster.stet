@@ -29,16 +29,50 @@ pub fn progress_in(ledger: Ledger) -> Progress {
   Progress { saved: ledger.notice_times(), told: ledger.withdrawn_badges() }
 }
 
+pub spec fn Progress.is_finished(self, number: Number, given: Moment) -> Bool {
+  @last_update is some(update) and update.finished.get(number) == given
+}
+
+// It says nothing in the mirror's favor that the other doesn't.
+pub spec fn Progress.is_within(self, other: Progress) -> Bool {
+  (every held in @told { other.told.has(held) })
+    and (every number, given in @saved { other.saved.get(number) == given })
+    and every number: Number, given: Moment {
+      if @is_finished(number, given) { other.is_finished(number, given) }
+    }
+}
+
 // Takes back whatever the copy turns out not to have, as when its disk has been rolled back.
 pub fn Progress.limited_to(self, found: Progress) -> Progress {
-  var limited = copy self
+  claim result.is_within(self)
+  claim every held in result.told { found.told.has(held) }
+  claim every number, given in result.saved { found.saved.get(number) == given }
+
+  var limited = @finished_only_for(found.saved)
   limited.saved.retain((number, given) => found.saved.get(number) == given)
-  limited.told = @told.intersection(found.told)
+  limited.told.retain(held => found.told.has(held))
+  limited
+}
+
+pub fn Progress.finished_only_for(self, notices: NoticeTimes) -> Progress {
+  claim result.is_within(self)
+  claim every number: Number, given: Moment {
+    if result.is_finished(number, given) { notices.get(number) == given }
+  }
+
+  var limited = copy self
   if edit limited.last_update is some(update) {
-    update.finished.retain((number, given) => found.saved.get(number) == given)
+    update.finished.retain((number, given) => notices.get(number) == given)
   }
 
   limited
+}
+
+// Adds what a check found, to a record that another command may have changed since. An update in
+// between has reread the mirror, so its word is the later one.
+pub fn Progress.with_finding(self, finding: Progress) -> Progress {
+  if @last_update?.time != finding.last_update?.time { return self }
+  @limited_to(finding).finished_only_for(finding.last_update?.finished else Map())
 }
 
 // A promoted mirror's entry stays only to keep its number.

@@ -24,6 +24,7 @@ const lost_changes_advice: LogLine = "Repeat any withdrawal that it has lost, af
 pub type Vault {
   folder: io.Folder,
   _lock: io.Lock,
+  is_open_to_edit: Bool,
   pub readonly path: Path,
   pub readonly roster: Roster,
   roster_problem: Text?,  // A restore needs no roster, so a lost one doesn't keep the folder shut.
@@ -112,14 +113,22 @@ pub fn open_copy(path: Path) -> Vault {
 
   folder = io.Folder.open_to_edit(path)
   lock = folder.lock()
-  load(path, folder, lock)
+  load(path, folder, lock, is_open_to_edit: true)
 }
 
 // Waits until no command is changing the vault. It works on a full or a read-only disk.
 pub fn open_to_read(path: Path) -> Vault {
   folder = io.Folder.open_to_read(path)
   lock = folder.lock(shared: true)
-  load(path, folder, lock)
+  load(path, folder, lock, is_open_to_edit: false)
+}
+
+// If it was only open to read, this waits for the other readers, and other commands may come first.
+pub fn reopen_to_edit(take store: Vault) -> Vault {
+  if store.is_open_to_edit { return store }
+  path = copy store.path
+  _ = take store
+  open_to_correct(path)
 }
 
 pub fn Vault.check_roster(self) {
@@ -152,7 +161,7 @@ fn load_roster(folder: io.Folder, ledger: Ledger) -> (Roster, Text?) {
   (blank, if ledger.has_roster { "{folder.name_of(roster_name)} is missing" } else { none })
 }
 
-fn load(path: Path, take folder: io.Folder, take lock: io.Lock) -> Vault {
+fn load(path: Path, take folder: io.Folder, take lock: io.Lock, is_open_to_edit: Bool) -> Vault {
   claim if succeeds {
     any decode<Ledger>(_) returned found {
       found is some(saved)
@@ -214,6 +223,7 @@ fn load(path: Path, take folder: io.Folder, take lock: io.Lock) -> Vault {
   Vault {
     folder,
     _lock: lock,
+    is_open_to_edit,
     path,
     roster: own_roster,
     roster_problem,
