@@ -67,6 +67,43 @@ test "one that's discarded for good, or can't be read, goes without disturbing i
   })
 }
 
+test "a plain discard doesn't delete an intact backup that waits for a damaged one" with scenarios {
+  after_commands([], () => {
+    older = bytes_of("vault/ledger")
+    machine.write_registry("live", demo("june"))
+    for _ in 3..=4 { _ = output_of("backup vault live") }
+    third = bytes_of("vault/000003.generation")
+    write_file("vault/ledger", older)
+    write_file("vault/000003.generation", third[..third.size - 1])
+
+    expect clean_refusal_of("discard vault 4").contains("--for-good")
+    expect output_of("discard vault 3 --for-good") == "Discarded generation 3.\n"
+    expect restored_from("vault", 4) == demo("june")
+  })
+}
+
+test "nor does it discard one that hadn't reached a promoted mirror" with scenarios {
+  after_commands(
+    [
+      "mirror vault a",
+      "mirror vault b",
+      "backup vault june",
+      "mirror vault b",
+      "{withdraw_ann} --no-sweep",
+      "promote a",
+    ],
+    () => {
+      expect clean_refusal_of("discard a 3").contains("--for-good")
+      _ = run_command("sweep a")
+      expect stored_numbers("b") == [1, 2, 3]
+
+      expect output_of("discard a 3 --for-good") == "Discarded generation 3.\n"
+      _ = run_command("sweep a")
+      expect stored_numbers("b") == [1, 2]
+    },
+  )
+}
+
 test "on a full disk, only a discard for good deletes anything" with scenarios {
   after_commands(["discard vault 1"], () => {
     scenarios.set_disk_fault(:full)
