@@ -5,14 +5,12 @@ import ./problem { Problem }
 import ./vault { Vault }
 
 pub fn discard(edit store: Vault, number: Number, is_for_good: Bool) {
-  // A plain discard never deletes its own generation, unless that's unsound or was discarded
-  // before.
-  claim before Vault.delete_generation(_, deleted, _) {
-    if deleted == number and not is_for_good {
-      (old store.ledger).set_aside != number
-        and ((old store.ledger).discarded.has(number)
-          or any Vault.is_sound(_, asked) returned some(false) { asked == number })
-    }
+  // A plain discard never deletes its own generation.
+  claim before Vault.delete_generation(_, deleted, _) { deleted != number or is_for_good }
+
+  // Nor does it mark one as discarded, which the mirrors would act on, unless it can be taken back.
+  claim if not is_for_good and store.ledger.discarded.has(number) {
+    store.ledger.set_aside == number or (old store.ledger).discarded.has(number)
   }
 
   // Any other that it deletes had been discarded, and goes only after this one's place is saved.

@@ -90,6 +90,11 @@ fn main() -> u8 {
 }
 
 fn run(command: Keeper) -> Outcome {
+  // A plain discard never deletes the generation that it names.
+  claim before Vault.delete_generation(_, number, _) {
+    if command is :discard(_, asked, options) and asked == number { options.for_good }
+  }
+
   // A vault loses only the generation that the operator named, or a discarded one that's no longer
   // set aside.
   claim before Vault.delete_generation(target, number, _) {
