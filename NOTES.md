@@ -1,14 +1,7 @@
 # Notes
 
 ## Open questions about the spec
-1. Should a receipt name the generation that's set aside? It's swept and checked like any other, but
-   it's named only while it holds the receipt up. `finished generations` has just the listed ones.
-2. After an older ledger is put back, `list` may say that an intact generation "can't be read",
-   since it contradicts the ledger or waits for an earlier one. Is that one sound? It isn't taken
-   to be, so a plain discard deletes it at once.
-3. Does a disk error, such as EIO, make a generation one that "can't be read"? It may pass, and rule
-   11 comes first, so a plain discard is refused, and names `--for-good`. A generation that's
-   damaged, missing or forbidden to the keeper is deleted at once.
+None.
 
 ## Rules that must always hold
 1. Once my withdrawal is acknowledged, no restore brings my records back, under any identifier that
@@ -30,8 +23,8 @@
 9. An update of a mirror, even a killed one, never costs either side a notice, a correction or a
    sound generation that wasn't discarded. It copies no withdrawn row.
 10. A generation that I take back restores just as it would have if I had never discarded it.
-11. A plain discard of a sound generation, or an undiscard, even a killed one, leaves that
-    generation either listed or set aside.
+11. A plain discard never deletes from the vault the generation that it names. If that was listed or
+    set aside, it's still one or the other after a plain discard or an undiscard, even a killed one.
 12. If my withdrawal is given again after an older ledger is put back, it covers every identifier
     that the remaining backups showed for me, however far the first sweep got.
 13. A mirror counts towards my final receipt only if it's forgotten, or was told all my identifiers
@@ -76,7 +69,7 @@
 - A backup is refused if a row refers to an unknown volunteer, a total is wrong, or the files change
   while they're read.
 - A generation that's damaged or missing holds up every final receipt until it's put back, mended
-  or discarded.
+  or discarded for good.
 - A sweep deletes only the temporary files of a ledger, a roster or a generation, and a generation
   that a killed discard was about to delete. Any other file stays, and holds up every final receipt.
   `init` refuses a folder that has one.
@@ -90,7 +83,7 @@
 - A generation that the ledger doesn't list joins it once its identifiers are learned, with a
   warning if any are new. If it can't be read or contradicts the ledger, new backups are refused,
   and so are restores of it and of the unlisted generations after it. That lasts until it's put back
-  or discarded, or a correction ends the contradiction.
+  or discarded for good, or a correction ends the contradiction.
 - A restore makes no temporary files. If it's killed, its folder is empty, whole, or has a file
   named INCOMPLETE, and is the operator's to delete. One that fails removes its folder if it can,
   unless only the removal of INCOMPLETE failed.
@@ -100,6 +93,11 @@
 - Everything that the keeper creates is private to its user.
 
 ### Discards
+- A receipt names the generation that's set aside only while it holds the receipt up. `finished
+  generations` has just the listed ones.
+- A plain discard is refused for any generation that `list` says can't be read, even an intact one
+  that contradicts the ledger or waits for an earlier one. So it is for a number that has been used,
+  but is neither listed nor discarded here. A `--for-good` that was cut short is repeated with the flag.
 - The generation that's set aside is deleted only once the next one has taken its place. So on a
   full disk a plain discard fails and deletes nothing. It's refused if either has a second link.
 - If the one that's set aside is damaged, it holds up every final receipt until it's discarded for

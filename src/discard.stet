@@ -22,35 +22,60 @@ pub fn discard(edit store: Vault, number: Number, is_for_good: Bool) {
     }
   }
 
-  // A sound one ends up set aside.
-  claim if succeeds and not is_for_good and Vault.is_sound returned some(true) {
-    store.ledger.set_aside == number and store.ledger.generations.has(number)
+  // One that was listed ends up set aside, and only if it could be read.
+  claim if succeeds and not is_for_good and (old store).is_listed(number) {
+    Vault.time_taken(_, number) returned _
+      and store.ledger.set_aside == number
+      and store.ledger.generations.has(number)
+  }
+
+  // It saves nothing for one that can't be read, or that it has neither listed nor discarded.
+  claim before Vault.save_ledger(_, _) {
+    is_for_good
+      or if (old store).is_listed(number) {
+        Vault.time_taken(_, number) returned _
+      } else {
+        (old store.ledger).discarded.has(number)
+      }
   }
 
   // No other discard disturbs what's set aside.
   claim if (old store.ledger).set_aside is some(kept) and not (is_for_good and kept == number) {
-    store.ledger.set_aside == kept or (not is_for_good and Vault.is_sound returned some(true))
+    store.ledger.set_aside == kept or (not is_for_good and (old store).is_listed(number))
   }
 
-  if not is_for_good and is_worth_keeping(store, number) {
-    store.set_aside(number)
-    delete_displaced(edit store) catch e {
-      fail Problem("generation {number} is set aside, but the one before it wasn't deleted: {e}")
-    }
-  } else {
+  if is_for_good {
     store.delete_generation(number, is_named: true)
+  } else if store.is_listed(number) {
+    _ = store.time_taken(number) catch e { fail refusal(number, "can't be read: {e}") }
+    set_aside(edit store, number)
+  } else if store.ledger.set_aside == number {
+    set_aside(edit store, number)
+  } else if store.ledger.discarded.has(number) {
+    // It's saved again, since the first run may have died before the sync.
+    var ledger = copy store.ledger
+    ledger.note_discard(number, Clock.now())
+    store.save_ledger(ledger)
+  } else if number <= store.ledger.highest_generation {
+    fail refusal(number, "isn't in this vault, though a mirror may have it")
+  } else {
+    fail Problem("there's no generation {number}")
   }
 
   Console.print("Discarded generation {number}.")
 }
 
-fn is_worth_keeping(store: Vault, number: Number) -> Bool {
-  claim if succeeds and result { store.ledger.generations.has(number) }
+fn refusal(number: Number, reason: Str) -> Problem {
+  Problem("generation {number} {reason}. It can't be set aside, so only --for-good discards it")
+}
 
-  if store.ledger.set_aside == number { return true }
-  if store.is_withheld(number) { return false }
-  advice = "Try again, or discard it with --for-good"
-  store.is_sound(number) else fail Problem("the disk failed to read generation {number}. {advice}")
+fn set_aside(edit store: Vault, number: Number) {
+  proved require store.ledger.generations.has(number)
+
+  store.set_aside(number)
+  delete_displaced(edit store) catch e {
+    fail Problem("generation {number} is set aside, but the one before it wasn't deleted: {e}")
+  }
 }
 
 // Deletes what was set aside until another took its place. A killed discard may have left that.

@@ -1,5 +1,4 @@
 // These tests run the real main on a simulated machine.
-import file_details
 import tasks
 import server/scenarios { read_file_bytes, remove_file, run_command, write_file }
 import ./machine {
@@ -47,19 +46,19 @@ test "setting another aside deletes it, and repeating either changes nothing" wi
   })
 }
 
-test "one that's discarded for good, or can't be read, goes without disturbing it" with scenarios {
+test "one that can't be read goes only for good, which doesn't disturb what's aside"
+    with scenarios {
   after_commands(["discard vault 1"], () => {
-    way = each("for good", "damaged", "missing", "forbidden")
-    if way == "forbidden" {
-      scenarios.main_host().run_function(() => {
-        file_details.chmod("vault/000002.generation", 0) catch e { panic("{e}") }
-      })
+    state = each("sound", "damaged", "missing", "forbidden")
+    if state == "forbidden" { machine.set_mode("vault/000002.generation", 0) }
+    if state == "damaged" { write_file("vault/000002.generation", "rot") }
+    if state == "missing" { remove_file("vault/000002.generation") }
+    if state != "sound" {
+      message = clean_refusal_of("discard vault 2")
+      expect message.starts_with("generation 2 can't be read: ") and message.contains("--for-good")
     }
 
-    if way == "damaged" { write_file("vault/000002.generation", "rot") }
-    if way == "missing" { remove_file("vault/000002.generation") }
-    expect output_of("discard vault 2{if way == "for good" { " --for-good" } else { "" }}")
-      == "Discarded generation 2.\n"
+    expect output_of("discard vault 2 --for-good") == "Discarded generation 2.\n"
     expect listing() == ["Set aside: generation 1."] and stored_numbers() == [1]
 
     expect output_of("discard vault 1 --for-good") == "Discarded generation 1.\n"
@@ -178,7 +177,11 @@ test "whatever fails in a discard, its generation is listed or set aside" with s
     expect listing() == ["Set aside: generation 2."]
     expect clean_refusal_of("restore vault 1 out") == "there's no generation 1"
     if result.exit_code != 0 {
-      _ = output_of(each("discard vault 2", "discard vault 1", "sweep vault"))
+      // A plain discard of the first succeeds, but it's for another command to delete it.
+      earlier = stored_numbers()
+      if each(false, true) { _ = output_of("discard vault 1") }
+      expect stored_numbers() == earlier
+      _ = output_of(each("discard vault 2", "discard vault 1 --for-good", "sweep vault"))
     }
 
     expect listing() == ["Set aside: generation 2."] and stored_numbers() == [2]
@@ -254,13 +257,16 @@ test "naming a listed generation succeeds, and any other number is refused" with
   })
 }
 
-test "a refused undiscard doesn't even save what an older ledger has caught up on" with scenarios {
+test "a refusal doesn't even save what an older ledger has caught up on" with scenarios {
   after_commands([], () => {
     older = bytes_of("vault/ledger")
     machine.write_registry("live", samples.june_with_ann_as_t2())
     _ = output_of("backup vault live")
     write_file("vault/ledger", older)
     expect clean_refusal_of("undiscard vault 4").ends_with("generation 4 isn't set aside")
+
+    write_file("vault/000001.generation", "rot")
+    expect clean_refusal_of("discard vault 1").contains("--for-good")
   })
 }
 

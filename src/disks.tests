@@ -76,14 +76,17 @@ pub fn Disks.back_up(edit self, renumbered: Volunteer?) -> List<Int> {
   @unreached_by(volunteer)
 }
 
-pub fn Disks.discard(edit self, number: Int, is_for_good: Bool) {
+// Returns false if it's refused.
+pub fn Disks.discard(edit self, number: Int, is_for_good: Bool) -> Bool {
   if is_for_good {
     @aside.generations.retain((kept, _) => kept != number)
-  } else if @vault.restored(number) is not none {
+  } else if @vault.generations.has(number) {
+    if @vault.restored(number) is none { return false }
     @aside.generations = Map.of_pairs([(number, @vault.generations[number])])
   }
 
   @vault.generations.retain((listed, _) => listed != number)
+  true
 }
 
 // Returns false if it's refused.

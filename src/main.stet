@@ -68,7 +68,7 @@ data Withdraw {
 }
 
 data Discard {
-  for_good: Bool,  // delete it at once, even if it's set aside
+  for_good: Bool,  // delete it at once, even if it's set aside or can't be read
 }
 
 Keeper is cli.Cli
@@ -162,7 +162,13 @@ fn run(command: Keeper) -> Outcome {
       return check(store, ledger, number)
     }
     :discard(place, number, options) => {
-      var store = vault.open_to_edit(place.path())
+      path = place.path()
+      var store = if options.for_good {
+        vault.open_to_edit(path)
+      } else {
+        vault.open_to_correct(path)
+      }
+
       discard.discard(edit store, number, options.for_good)
     }
     :undiscard(place, number) => {

@@ -243,7 +243,7 @@ test "a generation that contradicts the ledger is left out, and can be discarded
     expect refusal_of("restore vault 3 out")
       .ends_with("which belong to two people. {how_to_correct}")
     expect progress_of(withdraw_ann).last() == "another file may hold their rows: 000003.generation"
-    _ = output_of("discard vault 3")
+    _ = output_of("discard vault 3 --for-good")
     expect output_of("backup vault january").starts_with("Saved generation 4, without 1")
   })
 }
@@ -565,7 +565,7 @@ test "a discard for good makes room on a full disk, and can be finished afterwar
     expect read_file_bytes("vault/000001.generation") is none
 
     scenarios.set_disk_fault(:ok)
-    _ = output_of("discard vault 1")
+    _ = output_of("discard vault 1 --for-good")
     expect not is_listed(1) and restored(2) == demo("june")
   })
 }
@@ -654,7 +654,7 @@ test "a damaged or missing generation holds up the receipt until it's discarded"
     if each(true, false) { write_file(june, "S41,A,teal") } else { remove_file(june) }
     expect progress_of(withdraw_ann)[1].starts_with("generation 2 couldn't be read")
 
-    expect output_of("discard vault 2") == "Discarded generation 2.\n"
+    expect output_of("discard vault 2 --for-good") == "Discarded generation 2.\n"
     expect read_file(june) is none
     expect output_of("receipt vault").starts_with("Withdrawal 1: FINAL RECEIPT")
     expect output_of("discard vault 2") == "Discarded generation 2.\n"

@@ -155,7 +155,7 @@ test "a mirror that knows more than an older ledger is left untouched" with scen
     remove_file("vault/000003.generation")
     scenarios.wait(1s)
     if each(false, true) { _ = run_command(instead) }
-    if each(false, true) { _ = run_command("discard vault 3") }
+    if each(false, true) { _ = run_command("discard vault 3 --for-good") }
 
     expect clean_refusal_of("mirror vault a")
       == "mirror 1 wasn't updated: it counts as away: it has {news} that the vault doesn't know of."
@@ -217,7 +217,8 @@ test "a generation that an older ledger has skipped isn't taken for discarded" w
     remove_file("vault/000003.generation")
     expect clean_refusal_of("mirror vault a").contains("a generation, number 3, that the vault")
 
-    _ = output_of("discard vault 3")
+    expect clean_refusal_of("discard vault 3").contains("--for-good")
+    _ = output_of("discard vault 3 --for-good")
     expect output_of("mirror vault a") == "Mirror 1 is up to date, with 3 generations.\n"
   })
 }
@@ -276,7 +277,7 @@ test "a generation that neither side has is named, and the rest is done" with sc
         + "vault/000001.generation is damaged"
     expect restored_from("a", 3) == demo("june")
 
-    _ = output_of("discard vault 1")
+    _ = output_of("discard vault 1 --for-good")
     expect output_of("mirror vault a") == "Mirror 1 is up to date, with 2 generations.\n"
   })
 }
@@ -809,6 +810,30 @@ fn with_ann_gone_since_january(folders: [Str], scene: fn()) {
   })
 }
 
+test "the ticket's cases: Ann stays out after a promotion, and damage isn't discarded"
+    with scenarios {
+  scenarios.run(keeper.main, autostart: false, () => {
+    for month in ["january", "june"] { write_registry(month, demo(month)) }
+    write_registry("nolink", june_with_links(""))
+    cases: List<(Text, Text)> = [
+      ("init vault", ""),
+      ("backup vault january", "Saved generation 1.\n"),
+      ("mirror vault red", "Mirror 1 is up to date, with 1 generation.\n"),
+      ("{withdraw_ann} --no-sweep", ann_is_acknowledged),
+      ("backup vault june", "Saved generation 2, without 1 withdrawn volunteer.\n"),
+      (
+        "promote red",
+        "Mirror 1 is now the vault. The old vault is mirror 2, until you forget it.\n",
+      ),
+      ("backup red nolink", "Saved generation 3, without 1 withdrawn volunteer.\n"),
+    ]
+
+    for (command, output) in cases { expect output_of(command) == output }
+    write_file("red/000001.generation", "damaged\n")
+    expect clean_refusal_of("discard red 1").contains("--for-good")
+  })
+}
+
 test "after a promotion, a backup leaves out Ann under her new identifier" with scenarios {
   with_ann_gone_since_january(["red"], () => {
     expect output_of("backup vault june") == "Saved generation 2, without 1 withdrawn volunteer.\n"
@@ -1113,8 +1138,12 @@ fn take_step(step: Step, snapshot: Snapshot, edit model: Disks) {
     }
     :discard(pick, is_for_good) => {
       number = Int(pick) % model.vault.backups + 1
-      _ = output_of("discard vault {number}{if is_for_good { " --for-good" } else { "" }}")
-      model.discard(number, is_for_good)
+      command = "discard vault {number}{if is_for_good { " --for-good" } else { "" }}"
+      if model.discard(number, is_for_good) {
+        _ = output_of(command)
+      } else {
+        expect clean_refusal_of(command).contains("--for-good")
+      }
     }
     :undiscard => {
       number = model.aside.generations.keys().first() else 1

@@ -30,7 +30,6 @@ pub type Vault {
   roster_problem: Text?,  // A restore needs no roster, so a lost one doesn't keep the folder shut.
   pub readonly ledger: Ledger,
   pub readonly left_out: Map<Number, Text>,  // Generations that couldn't join the ledger, and why.
-  is_left_out_by_disk_error: Bool,
   has_unsaved_badges: Bool,
   has_unsaved_generations: Bool,
 }
@@ -98,7 +97,7 @@ pub fn open_to_edit(path: Path) -> Vault {
   store
 }
 
-// Like `open_to_edit`, but it saves nothing, so a correction that's refused changes nothing.
+// Like `open_to_edit`, but it saves nothing, so a command that's refused changes nothing.
 pub fn open_to_correct(path: Path) -> Vault {
   claim never uses files except [files.read, io.Folder.open_to_edit, io.Folder.lock]
 
@@ -200,7 +199,7 @@ fn load(path: Path, take folder: io.Folder, take lock: io.Lock, is_open_to_edit:
   // A generation is unlisted if its backup or its copying was killed, or the ledger is an older
   // copy. Such ones join the ledger in order, since each may be needed to tell who is who in the
   // next.
-  var left_out = Map<Number, Text>(), is_left_out_by_disk_error = false
+  var left_out = Map<Number, Text>()
   for number in present.keys().sorted() {
     if saved.generations.has(number) { continue }
     ledger.reserve_generation(number)
@@ -209,7 +208,6 @@ fn load(path: Path, take folder: io.Folder, take lock: io.Lock, is_open_to_edit:
     } else {
       ledger = with_generation(ledger, folder, number, own_roster.is_mirror()) catch e {
         left_out[number] = "{e}"
-        is_left_out_by_disk_error = e is io.Error(failure) and is_disk_error(failure)
         continue
       }
     }
@@ -230,7 +228,6 @@ fn load(path: Path, take folder: io.Folder, take lock: io.Lock, is_open_to_edit:
     has_unsaved_generations: ledger.generations.any(number => not saved.generations.has(number)),
     ledger,
     left_out,
-    is_left_out_by_disk_error,
     has_unsaved_badges,
   }
 }
@@ -409,29 +406,15 @@ fn Vault.read_file(self, number: Number) -> GenerationFile {
   decode_generation(@folder, number)
 }
 
-pub fn Vault.time_taken(self, number: Number) -> Moment { @read_file(number).taken }
+pub fn Vault.time_taken(self, number: Number) -> Moment {
+  claim if succeeds { @ledger.generations.has(number) }
+
+  @read_file(number).taken
+}
 
 pub fn Vault.can_read(self, number: Number) -> Bool {
   _ = @read_file(number) catch _ { return false }
   true
-}
-
-// Like `can_read`, but it's none after a disk error, which may pass.
-pub fn Vault.is_sound(self, number: Number) -> Bool? {
-  claim (result == true) == (Vault.read_file(_, number) returned _)
-  claim if result == true { @ledger.generations.has(number) }
-
-  if @left_out.has(number) and @is_left_out_by_disk_error { return none }
-  _ = @read_file(number) catch e {
-    return if e is io.Error(failure) and is_disk_error(failure) { none } else { false }
-  }
-
-  true
-}
-
-// Whether the failure says nothing about the file itself.
-fn is_disk_error(failure: io.Error) -> Bool {
-  failure.reason is not :missing | :denied | :link | :is_folder | :not_file
 }
 
 // The files are a valid registry, and nobody in it has withdrawn.

@@ -61,6 +61,8 @@ expect_printed "generation 2 couldn't be read"
 expect_printed 'finished generations: 3'
 expect_exit 1 discard vault 1
 expect_exit 1 discard vault 2
+expect_printed '--for-good'
+expect_exit 1 discard vault 2 --for-good
 expect_printed "isn't a regular file"
 
 expect_exit 0 restore vault 1 halfway
