@@ -74,3 +74,16 @@ test "a link that was corrected doesn't come back with an older ledger" with sce
     expect output_of("withdraw vault {bystander}").starts_with("Withdrawal 2 ")
   })
 }
+
+test "January's file in June's place is damaged, and is mended from a mirror" with scenarios {
+  with_january(() => {
+    back_up(demo("june"))
+    _ = output_of("mirror vault red")
+    write_file("vault/000002.generation", bytes_of("vault/000001.generation"))
+
+    expect machine.refusal_of("restore vault 2 out")
+      .starts_with("vault/000002.generation is damaged")
+    expect output_of("mirror vault red") == "Mirror 1 is up to date, with 2 generations.\n"
+    expect restored(2) == demo("june")
+  })
+}
