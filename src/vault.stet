@@ -401,6 +401,9 @@ fn Vault.read_file(self, number: Number) -> GenerationFile {
     }
   }
 
+  // It's the backup that the ledger has on record under that number.
+  claim if succeeds and @ledger.taken.get(number) is some(time) { result.taken == time }
+
   if @left_out.get(number) is some(reason) { fail Problem(reason) }
   if not @ledger.generations.has(number) { fail Problem("there's no generation {number}") }
   decode_generation(@folder, number)

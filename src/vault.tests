@@ -87,3 +87,56 @@ test "January's file in June's place is damaged, and is mended from a mirror" wi
     expect restored(2) == demo("june")
   })
 }
+
+fn file_in(folder: Str, number: Int) -> Text { "{folder}/{number.zero_pad(6)}.generation" }
+
+// No two of these are alike.
+fn registry_for(folder: Str, number: Int) -> Sheets {
+  files = demo("january")
+  Sheets { ..files, families: files.families.replace("F1", "{folder}{number}") }
+}
+
+// Makes `vault`, its mirror `red`, and `other`, with three generations each. Returns each ledger
+// that the vault and the mirror had on the way, by folder.
+fn make_two_vaults() -> Map<Text, List<List<u8>>> {
+  var ledgers = Map<Text, List<List<u8>>>()
+  for command in ["init vault", "init other", "mirror vault red"] { _ = output_of(command) }
+  for number in 0..=3 {
+    if number > 0 {
+      for folder in ["vault", "other"] { back_up(registry_for(folder, number), folder) }
+      _ = output_of("mirror vault red")
+    }
+
+    for folder in ["vault", "red"] {
+      ledgers.get_or_insert(folder, []).push(bytes_of("{folder}/ledger"))
+    }
+  }
+
+  ledgers
+}
+
+test "whichever file is put wherever, a restore gives that number's backup or is refused"
+    with scenarios {
+  scenarios.run(keeper.main, autostart: false, () => {
+    ledgers = make_two_vaults()
+    (source, from) = (each("vault", "red", "other"), each(1..=3))
+    (target, to) = (each("vault", "red"), each(1..=3))
+    write_file(file_in(target, to), bytes_of(file_in(source, from)))
+    write_file("{target}/ledger", ledgers[target][each(0..=3)])
+
+    is_right = source != "other" and from == to
+    expect run_command("list {target}").exit_code == if is_right { 0 } else { 1 }
+    if run_command("restore {target} {to} out").exit_code == 0 {
+      expect is_right and machine.read_registry("out") == registry_for("vault", to)
+    } else {
+      expect not is_right
+    }
+
+    _ = run_command("mirror vault red")
+    for folder in ["vault", "red"] {
+      for number in 1..=3 {
+        expect machine.restored_from(folder, number) == registry_for("vault", number)
+      }
+    }
+  })
+}
