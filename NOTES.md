@@ -1,7 +1,9 @@
 # Notes
 
 ## Open questions about the spec
-None.
+1. Should a mirror that's away count as told, if its record is from a build that kept no
+   identifiers? It doesn't, since rule 13 can't be vouched for. So after the upgrade, earlier
+   receipts are `not finished` while such a mirror is away, until it has been updated once.
 
 ## Rules that must always hold
 1. Once my withdrawal is acknowledged, no restore brings my records back, under any identifier that
@@ -29,6 +31,8 @@ None.
     that the remaining backups showed for me, however far the first sweep got.
 13. A mirror counts towards my final receipt only if it's forgotten, or was told all my identifiers
     and was finished when last seen.
+14. A restore gives the backup that was saved under that number, less those who have withdrawn, or is
+    refused.
 
 ## Other rules that a user would notice
 ### Who is who
@@ -70,6 +74,9 @@ None.
   while they're read.
 - A generation that's damaged or missing holds up every final receipt until it's put back, mended
   or discarded for good.
+- A file from another number or another vault is damaged, and a mend overwrites it. So is one whose
+  time isn't the one that the ledger lists for that number, as when a lost number was used again. If
+  the number isn't listed, such a file is "another backup", which is neither restored nor overwritten.
 - A sweep deletes only the temporary files of a ledger, a roster or a generation, and a generation
   that a killed discard was about to delete. Any other file stays, and holds up every final receipt.
   `init` refuses a folder that has one.

@@ -234,11 +234,12 @@ test "a damaged generation that the ledger doesn't list holds up the later ones"
 
 test "a generation that contradicts the ledger is left out, and can be discarded" with scenarios {
   with_demo_vault(() => {
+    older = machine.bytes_of("vault/ledger")
+    _ = output_of("separate vault V7 2024-03-01")
+    _ = output_of("join vault V8 2024-04-12 V7 2024-03-01")
     write_file("june/former_ids.csv", "volunteer,former_id,issued\nV8,V7,2024-03-01\n")
-    _ = output_of("init other")
-    _ = output_of("backup other june")
-    foreign = read_file_bytes("other/000001.generation") else panic("it was backed up")
-    write_file("vault/000003.generation", foreign)
+    _ = output_of("backup vault june")
+    write_file("vault/ledger", older)
 
     expect refusal_of("restore vault 3 out")
       .ends_with("which belong to two people. {how_to_correct}")
@@ -595,23 +596,6 @@ test "an old file that's put back reopens the receipt, and isn't restored" with 
     // The keeper doesn't delete a file that isn't its own.
     expect progress_of("sweep vault")
       == ["finished generations: 1, 2", "another file may hold their rows: 000001.generation.bak"]
-  })
-}
-
-test "a link is followed in a generation whose identifiers the ledger never saw" with scenarios {
-  with_demo_vault(() => {
-    write_registry("live", Sheets {
-      ..june_with_ann_as_t2(),
-      former_ids: "volunteer,former_id,issued\nT2,V7,2024-03-01\n",
-    })
-
-    _ = output_of("init other")
-    _ = output_of("backup other live")
-    foreign = read_file_bytes("other/000001.generation") else panic("it was backed up")
-    write_file("vault/000002.generation", foreign)
-
-    _ = output_of(withdraw_ann)
-    expect_only_ann_is_gone()
   })
 }
 
@@ -1349,13 +1333,12 @@ fn make_crowded_vault() {
   _ = output_of("backup vault live")
 
   // It would take too long to run a command for each notice.
-  var ledger = Ledger()
-  ledger.learn(files.parse().histories())
+  saved = machine.bytes_of("vault/ledger")
+  var ledger = bytes.try_decode<Ledger>(checksummed.unwrap(saved) else []) else panic("it's sound")
   for at in 0..leaver_count {
     _ = ledger.withdraw(samples.badge_of("V{at}", "2024-01-01"), Clock.now())
   }
 
-  ledger.add_generation(1, Clock.now())
   write_file("vault/ledger", checksummed.wrap(bytes.encode(ledger)))
 }
 

@@ -254,17 +254,24 @@ test "a damaged generation that the ledger doesn't list is mended too" with scen
 
 test "mending never replaces another backup that has the same number" with scenarios {
   with_mirrors(["a"], () => {
-    write_registry("wrong", june_with_links("V8,V7,2024-03-01\n"))
-    for command in ["init other", "backup other wrong"] { _ = output_of(command) }
+    // The first to have the number contradicts the older ledger, and is lost for a while.
     older = bytes_of("vault/ledger")
+    write_registry("wrong", june_with_links("V8,V7,2024-03-01\n"))
+    _ = output_of("separate vault V7 2024-03-01")
+    for command in ["join vault V8 2024-04-12 V7 2024-03-01", "backup vault wrong"] {
+      _ = output_of(command)
+    }
+
+    first = bytes_of("vault/000003.generation")
+    write_file("vault/ledger", older)
+    remove_file("vault/000003.generation")
     scenarios.wait(1s)
     for command in ["backup vault june", "mirror vault a"] { _ = output_of(command) }
 
-    foreign = bytes_of("other/000001.generation")
     write_file("vault/ledger", older)
-    write_file("vault/000003.generation", foreign)
+    write_file("vault/000003.generation", first)
     expect refusal_of("mirror vault a").ends_with("vault/000003.generation is another backup")
-    expect bytes_of("vault/000003.generation") == foreign
+    expect bytes_of("vault/000003.generation") == first
   })
 }
 

@@ -7,7 +7,7 @@ import file_details
 import io
 import ./badge { Badge, History }
 import ./checksummed
-import ./ledger { Ledger, Number }
+import ./ledger { Ledger, Number, Stamp }
 import ./place { Place }
 import ./problem { Problem }
 import ./receipt { Finding, Inspection, Survey }
@@ -43,6 +43,8 @@ data GenerationFile {
   // The badges of the volunteers who have been taken out, and nothing else of theirs. An older
   // ledger would otherwise have no way to learn their links.
   departed: List<History> = [],
+
+  stamp: Stamp? = none,
 }
 
 GenerationFile is Bytes { is_saved = true }
@@ -85,7 +87,7 @@ pub fn create(path: Path) {
     fail Problem("{folder.name} isn't empty")
   }
 
-  write_ledger(folder, Ledger())
+  write_ledger(folder, Ledger(roster.new_tag()))
 }
 
 // Waits until no other command is using the vault.
@@ -235,7 +237,11 @@ fn load(path: Path, take folder: io.Folder, take lock: io.Lock, is_open_to_edit:
 // Returns the ledger with this generation listed, and the identifiers in it learned.
 fn with_generation(ledger: Ledger, folder: io.Folder, number: Number, is_mirror: Bool) -> Ledger {
   var joined = copy ledger
-  file = decode_generation(folder, number)
+  file = decode_generation(folder, ledger, number)
+  if (ledger.taken.get(number) else file.taken) != file.taken {
+    fail another_backup(folder, number)
+  }
+
   rows = file.sheets.parse()
 
   // A mirror is told who is who before it's sent a generation, whose links may have been corrected.
@@ -254,9 +260,20 @@ fn with_generation(ledger: Ledger, folder: io.Folder, number: Number, is_mirror:
   joined
 }
 
-fn decode_generation(folder: io.Folder, number: Number) -> GenerationFile {
+fn decode_generation(folder: io.Folder, ledger: Ledger, number: Number) -> GenerationFile {
   name = file_name(number)
-  decode<GenerationFile>(folder.read(name)) else fail Problem("{folder.name_of(name)} is damaged")
+  damage = "{folder.name_of(name)} is damaged"
+  file = decode<GenerationFile>(folder.read(name)) else fail Problem(damage)
+  if ledger.is_misplaced(number, file.taken, file.stamp) {
+    fail Problem("{damage}: it's the file of another generation, or of another vault")
+  }
+
+  file
+}
+
+// A number can be used twice if its generation was lost, along with the ledger that listed it.
+fn another_backup(folder: io.Folder, number: Number) -> Problem {
+  Problem("{folder.name_of(file_name(number))} is another backup")
 }
 
 fn decode<T: Bytes<bytes.Anywhere>>(file: [u8]) -> T? {
@@ -404,9 +421,14 @@ fn Vault.read_file(self, number: Number) -> GenerationFile {
   // It's the backup that the ledger has on record under that number.
   claim if succeeds and @ledger.taken.get(number) is some(time) { result.taken == time }
 
+  // It was written under that number, for this vault or a mirror of it.
+  claim if succeeds and @ledger.vault_tag is not none {
+    result.stamp is some(stamp) and stamp.number == number and stamp.vault == @ledger.vault_tag
+  }
+
   if @left_out.get(number) is some(reason) { fail Problem(reason) }
   if not @ledger.generations.has(number) { fail Problem("there's no generation {number}") }
-  decode_generation(@folder, number)
+  decode_generation(@folder, @ledger, number)
 }
 
 pub fn Vault.time_taken(self, number: Number) -> Moment {
@@ -462,7 +484,7 @@ pub fn Vault.read_generation(self, number: Number) -> Generation {
     }
   }
 
-  GenerationFile { taken, sheets, departed } = @read_file(number)
+  GenerationFile { taken, sheets, departed, .. } = @read_file(number)
   contents = scrub.scrub(sheets, @ledger.withdrawn_badges(), @ledger.people)
   Generation { taken, contents, departed_earlier: departed }
 }
@@ -482,8 +504,13 @@ pub fn Vault.write_generation(self, number: Number, take generation: Generation)
   claim if succeeds { io.Folder.save(durable: true) returned _ }
 
   @check_only_name(file_name(number))
-  departed = generation.departed_earlier + generation.contents.departed
-  file = GenerationFile { taken: generation.taken, sheets: generation.contents.sheets, departed }
+  file = GenerationFile {
+    taken: generation.taken,
+    sheets: generation.contents.sheets,
+    departed: generation.departed_earlier + generation.contents.departed,
+    stamp: @ledger.stamp_for(number),
+  }
+
   @folder.save(file_name(number), checksummed.wrap(bytes.encode(file)))
 }
 
@@ -505,8 +532,8 @@ pub fn Vault.copy_generation(edit self, source: Vault, number: Number) {
   taken = generation.taken
 
   // A file that's left out, or that failed only one read, may be another backup with this number.
-  if (decode_generation(@folder, number).taken catch _ { taken }) != taken {
-    fail Problem("{@folder.name_of(file_name(number))} is another backup")
+  if (decode_generation(@folder, @ledger, number).taken catch _ { taken }) != taken {
+    fail another_backup(@folder, number)
   }
 
   @write_generation(number, generation)
