@@ -9,6 +9,13 @@ import ./sheets { Sheet, Sheets }
 import ./vault { Generation, Vault }
 
 pub fn back_up(edit store: Vault, source: Path) {
+  report = save_generation(edit store, source)
+  if store.ledger.has_news_for_mirrors { tell_mirrors(edit store) }
+  Console.print(report)
+}
+
+// Returns the line to print.
+fn save_generation(edit store: Vault, source: Path) -> Text {
   // The identifiers are saved first, so that no generation holds somebody who can't be withdrawn.
   claim before Vault.write_generation(_, _, generation) {
     last Vault.save_ledger(_, saved) returned _
@@ -61,8 +68,7 @@ pub fn back_up(edit store: Vault, source: Path) {
     fail Problem("generation {number} was saved, but the ledger wasn't: {e}")
   }
 
-  if ledger.has_news_for_mirrors { tell_mirrors(edit store) }
-  Console.print("Saved generation {number}{contents.remark()}.")
+  "Saved generation {number}{contents.remark()}."
 }
 
 // A mirror that's promoted would otherwise take a withdrawn volunteer's new badge for a newcomer's.

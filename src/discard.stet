@@ -17,6 +17,7 @@ pub fn discard(edit store: Vault, number: Number, is_for_good: Bool) {
   claim before Vault.delete_generation(target, deleted, _) {
     if deleted != number {
       (old store.ledger).discarded.has(deleted)
+        and target.ledger.discarded.has(deleted)
         and Vault.save_ledger returned _
         and target.ledger.set_aside == number
     }

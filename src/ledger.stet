@@ -129,7 +129,15 @@ pub fn Ledger.notice_times(self) -> NoticeTimes {
 // Whether all of this person's notices are among these. After a join, one notice isn't enough: a
 // copy that missed the other would still restore the rows under the other identifiers.
 pub fn Ledger.is_covered(self, person: Person, times: NoticeTimes) -> Bool {
+  claim result == @has_notices_among(person, times)
+
   every at, notice in @notices { notice.person != person or times.get(at + 1) == notice.given }
+}
+
+pub spec fn Ledger.has_notices_among(self, person: Person, times: NoticeTimes) -> Bool {
+  every at, notice in @notices {
+    if notice.person == person { times.get(at + 1) == notice.given }
+  }
 }
 
 pub spec fn Ledger.has_badges_among(self, person: Person, badges: Set<Badge>) -> Bool {

@@ -36,7 +36,7 @@ claim never uses files except [
 ]
 
 claim never uses Vault.write_generation except [
-  backup.back_up,
+  backup.save_generation,
   withdrawal.rewrite,
   Vault.copy_generation,
 ]
@@ -239,8 +239,8 @@ fn check(take store: Vault, ledger: Ledger, only: Number?) -> Outcome {
     any mirrors.record_findings(_, recorded) returned _ { identical(recorded, checks) }
   }
 
-  survey = store.survey()
   checks = mirrors.check_all(store)
+  survey = store.survey()
   mirrors.record_findings(store, checks)
   print_receipts(ledger, survey, checks, only)
 }

@@ -139,13 +139,20 @@ pub fn Roster.note(edit self, number: Number, take progress: Progress) {
   @entries[number - 1].progress = progress
 }
 
+// It has each of this person's notices, and has been told all their badges.
+pub spec fn Progress.has_saved(self, ledger: Ledger, person: Person) -> Bool {
+  ledger.has_badges_among(person, @told) and ledger.has_notices_among(person, @saved)
+}
+
+fn Progress.covers(self, ledger: Ledger, person: Person) -> Bool {
+  claim result == @has_saved(ledger, person)
+
+  ledger.is_covered(person, @saved) and @told.has_all(ledger.people.badges_of(Set.of([person])))
+}
+
 pub spec fn Roster.have_all_saved(self, ledger: Ledger, person: Person) -> Bool {
   every entry in @entries {
-    if not entry.is_forgotten and entry.role is not :promoted {
-      ledger.has_badges_among(person, entry.progress.told) and every at, notice in ledger.notices {
-        if notice.person == person { entry.progress.saved.get(at + 1) == notice.given }
-      }
-    }
+    entry.is_forgotten or entry.role is :promoted or entry.progress.has_saved(ledger, person)
   }
 }
 
@@ -153,11 +160,7 @@ pub spec fn Roster.have_all_saved(self, ledger: Ledger, person: Person) -> Bool 
 pub fn Roster.unreached_by(self, ledger: Ledger, person: Person) -> List<Number> {
   claim result.is_empty() == @have_all_saved(ledger, person)
 
-  badges = ledger.people.badges_of(Set.of([person]))
-  @numbers().filter(number => {
-    progress = @entry(number).progress
-    not (ledger.is_covered(person, progress.saved) and progress.told.has_all(badges))
-  })
+  @numbers().filter(number => not @entry(number).progress.covers(ledger, person))
 }
 
 // Returns the roster that the mirror with this tag should have.
