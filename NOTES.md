@@ -31,8 +31,8 @@
     that the remaining backups showed for me, however far the first sweep got.
 13. A mirror counts towards my final receipt only if it's forgotten, or was told all my identifiers
     and was finished when last seen.
-14. A restore gives the backup that was saved under that number, less those who have withdrawn, or is
-    refused.
+14. A restore gives the backup that was saved under that number, less those who have withdrawn, or
+    is refused.
 
 ## Other rules that a user would notice
 ### Who is who
@@ -59,9 +59,9 @@
 
 ### Withdrawals
 - Nobody can withdraw before their first backup, so that a mistyped identifier isn't acknowledged.
-- The keeper remembers who withdrew by their identifiers and times of issue, and nothing else. They're
-  in the ledger, and each generation keeps those that it showed for them, apart from a link that
-  had been corrected. No restore includes them.
+- The keeper remembers who withdrew by their identifiers and times of issue, and nothing else.
+  They're in the ledger, and each generation keeps those that it showed for them, apart from a link
+  that had been corrected. No restore includes them.
 - A withdrawal can't be undone, and repeating it finds the same notice. Somebody who joins again
   needs a newly issued identifier, with no link to their old ones.
 - If the notice can't be saved, as on a full disk, nothing is acknowledged.
@@ -76,7 +76,8 @@
   or discarded for good.
 - A file from another number or another vault is damaged, and a mend overwrites it. So is one whose
   time isn't the one that the ledger lists for that number, as when a lost number was used again. If
-  the number isn't listed, such a file is "another backup", which is neither restored nor overwritten.
+  the number isn't listed, such a file is "another backup", which is neither restored nor
+  overwritten.
 - A sweep deletes only the temporary files of a ledger, a roster or a generation, and a generation
   that a killed discard was about to delete. Any other file stays, and holds up every final receipt.
   `init` refuses a folder that has one.
@@ -85,8 +86,8 @@
 - A receipt is about the moment of its check. Putting an old generation's file back reopens it.
   One that appears while a command is running is listed as another file, until the next command.
 - Notices and corrections are kept only in the `ledger` file of the vault or a mirror. Nothing is
-  restored from one whose ledger is missing or damaged. An older copy learns the links again from the
-  generations, however far they've been swept.
+  restored from one whose ledger is missing or damaged. An older copy learns the links again from
+  the generations, however far they've been swept.
 - A generation that the ledger doesn't list joins it once its identifiers are learned, with a
   warning if any are new. If it can't be read or contradicts the ledger, new backups are refused,
   and so are restores of it and of the unlisted generations after it. That lasts until it's put back
@@ -104,7 +105,8 @@
   generations` has just the listed ones.
 - A plain discard is refused for any generation that `list` says can't be read, even an intact one
   that contradicts the ledger or waits for an earlier one. So it is for a number that has been used,
-  but is neither listed nor discarded here. A `--for-good` that was cut short is repeated with the flag.
+  but is neither listed nor discarded here. A `--for-good` that was cut short is repeated with the
+  flag.
 - The generation that's set aside is deleted only once the next one has taken its place. So on a
   full disk a plain discard fails and deletes nothing. It's refused if either has a second link.
 - If the one that's set aside is damaged, it holds up every final receipt until it's discarded for
@@ -137,9 +139,9 @@
   `promote` change no other copy.
 - `mirror` tells the other mirrors that aren't away about each other, in case one is promoted. It
   doesn't sweep the vault.
-- When a command on the vault finds that a mirror has lost a notice or an identifier, or is no longer
-  finished, it records that and tells the other mirrors that aren't away. Only an update makes that
-  mirror "finished when last seen" again. `list` and `restore` record nothing.
+- When a command on the vault finds that a mirror has lost a notice or an identifier, or is no
+  longer finished, it records that and tells the other mirrors that aren't away. Only an update
+  makes that mirror "finished when last seen" again. `list` and `restore` record nothing.
 - `receipt` writes only when it has such a finding, and then waits for any restore that's under way.
 - `mirror` also exits 1 if a generation can't be copied, rewritten or discarded there. A sweep
   reports that on standard error, as it does a mirror that knows more than the vault, and its exit

@@ -33,13 +33,13 @@ Withdrawal 1: FINAL RECEIPT
 | Command | What it does |
 |-|-|
 | `init VAULT` | Makes a vault in a new or empty folder. |
-| `backup VAULT REGISTRY` | Saves the registry's folder as the next generation. |
+| `backup VAULT REGISTRY` | Saves the registry's folder as the next generation. If it shows a new identifier for somebody who has withdrawn, it tells the mirrors. |
 | `list VAULT` | Shows each generation, and verifies its checksum. Then it names any that's set aside. |
 | `restore VAULT GENERATION FOLDER` | Writes a generation into a new folder, without anybody who has withdrawn. |
 | `withdraw VAULT ID ISSUED` | Saves a notice in the vault and its mirrors, prints whether it's acknowledged, and then sweeps, unless you add `--no-sweep`. Any identifier that a backup has shown for the volunteer will do. |
 | `sweep VAULT` | Removes its own leftover temporary files, rewrites the affected generations, updates the mirrors that aren't away and prints the receipts. Run it again after a crash or a failed write. |
-| `receipt VAULT [WITHDRAWAL]` | Rereads the vault, and lists the generations that are finished, are waiting, or couldn't be written or read. Each mirror gets a line. |
-| `discard VAULT GENERATION` | Sets a generation aside, and deletes the one that was aside before. One that can't be read is deleted at once instead. So is any with `--for-good`, whether it's listed or set aside. |
+| `receipt VAULT [WITHDRAWAL]` | Rereads the vault, and lists the generations that are finished, are waiting, or couldn't be written or read. Each mirror gets a line, and one that's found unfinished is recorded as such. |
+| `discard VAULT GENERATION` | Sets a generation aside, and deletes the one that was aside before. It's refused if the generation can't be read, or hadn't reached a promoted mirror. `--for-good` deletes any generation at once, even those, or one that's set aside. |
 | `undiscard VAULT GENERATION` | Brings back the generation that's set aside, with its number and its time. |
 | `join VAULT ID ISSUED ID ISSUED` | Makes the two identifiers' owners one person. If one has withdrawn, withdraw the other first. |
 | `separate VAULT ID ISSUED` | Makes that one identifier a person of its own, unless its owner has withdrawn. The others stay together. |
@@ -113,11 +113,12 @@ A mirror is known by its absolute path, so give each disk a mount point of its o
 found there, it's *away*, and nothing is written there. `list` and `restore` work on a mirror
 without the vault. Apart from `promote`, the other commands are refused.
 
-A backup doesn't reach the mirrors until the next `mirror` or `sweep`. That update brings notices,
-corrections, new generations and discards, sweeps the mirror, and mends a generation that's damaged
-or missing on either side. Repeat one that was killed. A mirror that knows more than the vault, as
-after an older ledger is put back, is left untouched and counts as away. Promote it, or give the
-lost withdrawals and corrections again.
+A generation doesn't reach the mirrors until the next `mirror` or `sweep`. That update brings
+notices, corrections, new generations and discards, sweeps the mirror, and mends a generation that's
+damaged or missing on either side. A file from another number or another vault counts as damaged.
+Repeat an update that was killed. A mirror that knows more than the vault, as after an older ledger
+is put back, is left untouched and counts as away. Promote it, or give the lost withdrawals and
+corrections again.
 
 While the blue disk is off site, a withdrawal applies in the vault and on the red one, and says:
 
@@ -125,12 +126,20 @@ While the blue disk is off site, a withdrawal applies in the vault and on the re
 Withdrawal 2 is saved, but not acknowledged until it reaches mirror 2.
 ```
 
-Repeat it when the disk is back. A final receipt needs one of the first three lines for each mirror:
+Repeat it when the disk is back. Do the same if a backup says:
+
+```text
+keeper: mirror 2 hasn't been told a withdrawn volunteer's new identifier
+```
+
+That backup has succeeded, but until the mirror is told, it holds up the volunteer's receipt, and a
+repeated withdrawal isn't acknowledged. A final receipt needs one of the first three lines for each
+mirror:
 
 | Line | Meaning |
 |-|-|
-| `mirror 1: finished` | It has the notice, and was just reread. |
-| `mirror 1: finished when last seen, at TIME` | It's away, and its last update left it finished for this volunteer. |
+| `mirror 1: finished` | It has the notice and all the volunteer's identifiers, and was just reread. |
+| `mirror 1: finished when last seen, at TIME` | It's away. It was told all their identifiers, its last update left it finished for them, and no command has found otherwise since. |
 | `mirror 1: forgotten, on the operator's word` | It was destroyed. |
 | `mirror 1: not finished: WHY` | Anything else. |
 
@@ -158,7 +167,11 @@ a mirror whose `ledger` or `mirrors.roster` is damaged.
   but may lack later generations, corrections, discards and other withdrawals. If it was away when
   another mirror was made, it hasn't heard of that one, which is then like a copy made by hand.
   If it missed an undiscard, it passes the discard on to any mirror that missed it too, so update
-  the mirrors after an undiscard.
+  the mirrors after an undiscard. If it missed the finding that another mirror is unfinished, it may
+  count that one as finished while it's away.
+- If you promote a mirror that wasn't told a withdrawn volunteer's new identifier, it takes them for
+  a newcomer unless the registry still lists the link, and it may use that backup's number again.
+  Put the link back in former_ids.csv before its first backup, or withdraw the new identifier after.
 - The export has to be finished before a backup starts. If it's halfway through swapping
   identifiers, the backup may be accepted, and a withdrawal then removes the wrong answers.
 - A receipt covers only the identifiers that it lists, and no restored folder or free text. A note
@@ -167,24 +180,33 @@ a mirror whose `ledger` or `mirrors.roster` is damaged.
   Give the corrections first, and check the lines that they print: an identifier that was issued
   since may need correcting too. Check `list` as well, before the next discard or sweep: a
   generation that was taken back may be set aside again.
+- An older ledger can't learn a link that only a lost or discarded generation showed. The two
+  identifiers are then two people, so withdraw both.
 - A bystander who was taken for somebody who has withdrawn needs a newly issued identifier with no
   link.
 
+### Vaults and mirrors from earlier builds
+They open and restore, but an earlier build can't read the files that this one writes.
+- A generation from which an earlier build removed a volunteer has lost their links. Only the ledger
+  has those, so an older ledger loses them.
+- An earlier build didn't record which identifiers a mirror was told. So a mirror that's away holds
+  up receipts, even ones that were final, until you plug it in and run `sweep`.
+- A generation's file doesn't give its number until this build rewrites or copies it. Such a file is
+  known only by its time, so a misplaced one goes unnoticed if the ledger has a time neither for
+  that number nor for that file. A vault from before there were mirrors has none for its early
+  generations.
+- Such a vault is told from another one like it by the time of its first backup. If either lacks
+  that, the other's file is accepted under its own number, where the ledger has no time for it.
+
 ## What's proved, and what isn't
 The proofs take the word of the registry, and of your corrections, for who is who. They can't show
-that either is true, or that the registry's five files were exported at the same moment. They also
-take the word of a file's name for which generation it is. Nothing checks that, so a file that's put
-back under the wrong number, or from another vault, is restored without a warning.
+that either is true, or that the registry's five files were exported at the same moment.
 
 **It isn't proved that a mirror that's away is free of the volunteer,** even after an
-acknowledgement or a final receipt. Those go by the vault's record of the mirror, which can mislead:
-- After a promotion, or an older ledger, the mirror may hold the volunteer under an identifier that
-  it doesn't know to be theirs.
-- Old files may have been put back on it since its last update. The record stays as it was, even if
-  `receipt` has seen them.
-
-A mirror that's plugged in counts as away too, if its ledger or its list of mirrors is damaged, or
-if it knows more than the vault. REVIEWS.md has examples.
+acknowledgement or a final receipt. Those go by the vault's record of the mirror, which misleads if
+old files have been put back on it since a command last looked. A mirror that's plugged in counts as
+away too, and its generations aren't reread, if its ledger or its list of mirrors is damaged, or if
+it knows more than the vault.
 
 **Proved,** of the rows once they're read. Turning CSV text into rows is only tested.
 - A registry is accepted only if each row leads to one volunteer and each total is right.
@@ -213,7 +235,11 @@ generations there are. That the next command reads back what was saved is only t
 - A backup saves its volunteers' identifiers before it writes their generation, and gives that a
   higher number than any that the vault knew of.
 - A generation that the ledger doesn't list joins it only once every identifier in it is known.
-  That this links them rightly, after an older ledger is put back, is only tested.
+  That this links them rightly, after an older ledger is put back, is only tested. So is keeping the
+  identifiers of those who were taken out of it.
+- A generation is read only if its file has the time that the ledger has on record for that number,
+  if any. In a vault that this build made, the file also has to give that number and that vault.
+  Telling a misplaced file in an earlier build's vault, beyond that, is only tested.
 
 **Proved,** of receipts. Their wording, their printing and the exit code are only tested.
 - A receipt is final exactly when every generation was read and had none of the volunteer's known
@@ -221,17 +247,20 @@ generations there are. That the next command reads back what was saved is only t
 - Every file in the vault is read as a generation or reported as a stray, apart from the ledger and
   the roster, which is the list of mirrors.
 - Every mirror in the roster is checked. One that's present is finished if it has the volunteer's
-  notices, and a fresh reading finds neither their identifiers nor a stray file. One that's away is
-  finished if the vault's record says so, and a forgotten one always is. Finding which notices a
-  mirror has, and keeping that record, are only tested.
+  notices and identifiers, and a fresh reading finds neither their identifiers nor a stray file. One
+  that's away is finished if the vault's record says that it was, and was told all their
+  identifiers. A forgotten one always is. Finding what a mirror's ledger has is only tested.
+- Before a receipt is issued, each mirror's record is worked out again, and the new one can't make a
+  mirror that's unfinished now count as finished once it's away. Saving it, passing it to the other
+  mirrors, and what commands with no receipt record, are only tested.
 - A receipt names its own notice's volunteer, and `withdraw` issues only that volunteer's.
 - The receipts count as a success exactly when all that were asked for are final.
 
 **Proved,** of mirrors. Finding one at its path, the saving of the roster, `promote` and `forget`
 are only tested.
 - A withdrawal is acknowledged exactly when every mirror that isn't forgotten is on record as having
-  saved all that volunteer's notices. Sending a notice puts it on record only after the mirror's
-  save has succeeded.
+  saved all that volunteer's notices and identifiers. Sending those puts them on record only after
+  the mirror's save has succeeded. That a backup sends a new identifier is only tested.
 - Sending a mirror the ledger never makes it forget an identifier, a withdrawal or a generation.
   That a mirror with a correction or a generation that the vault lacks is left alone is only tested.
 - An update doesn't change the vault's notices, or who is who there.
@@ -239,15 +268,16 @@ are only tested.
   discarded. It copies a generation only to a side that has failed to read it, and without anybody
   who has withdrawn.
 
-**Proved,** of discards. Telling a generation that can't be read from a disk error, noticing that a
-discarded file has gone, and leaving alone a mirror that has heard of an undiscard are only tested.
+**Proved,** of discards. Noticing that a discarded file has gone, leaving alone a mirror that has
+heard of an undiscard, and that repeating a discard succeeds are only tested.
 - A vault deletes only the generation that `discard` names, or one that the ledger marks as
   discarded and that isn't set aside. That no other gets this mark is only tested.
-- A plain discard doesn't delete a listed generation that it could read, and if it succeeds, that
-  one is set aside. But after an older ledger is put back, even an intact generation may count as
-  one that can't be read, and is then deleted at once. `list` shows which those are.
+- A plain discard never deletes the generation that it names. If that's listed and the discard
+  succeeds, it was read and is set aside.
+- A plain discard saves nothing for a listed generation that it couldn't read, or for a number
+  that's neither listed nor discarded. The wording of that refusal is only tested.
 - A plain discard deletes the one that was aside before only after the new one's place is saved.
-- What's set aside stays there when another is discarded for good, or because it can't be read.
+- What's set aside stays there when another is discarded for good.
 - What's set aside is among the generations that a receipt reads. It's neither restored nor copied.
 - An undiscard is refused, and saves nothing, exactly when its number is neither set aside nor
   listed. It writes only the ledger, and leaves the notices, who is who and the other generations as
@@ -270,8 +300,9 @@ that a sweep finishes the job, which names it takes for its own temporary files,
 the command line. The whole program is compared with a plain model over generated histories of
 backups, renumberings, restores, withdrawals, sweeps, discards and undiscards, with the receipts
 checked after each step. A second model does the same for missing and wrong links and their
-corrections, and a third for mirrors that come and go, are damaged and are forgotten. All behavior
-under kills, power cuts, failing disks, links and simultaneous commands is only tested too.
+corrections, and a third for mirrors that come and go, miss new identifiers, are damaged, rolled
+back, forgotten and promoted. All behavior under kills, power cuts, failing disks, links and
+simultaneous commands is only tested too.
 
 With 10,000 volunteers and a million answers in each of 37 generations, a withdrawal took about 70
 seconds and 340 MB, and a backup or a restore under 2 seconds. A correction among 400,000
