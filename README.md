@@ -275,7 +275,8 @@ heard of an undiscard, and that repeating a discard succeeds are only tested.
 - A plain discard never deletes the generation that it names. If that's listed and the discard
   succeeds, it was read and is set aside.
 - A plain discard saves nothing for a listed generation that it couldn't read, or for a number
-  that's neither listed nor discarded. The wording of that refusal is only tested.
+  that's neither listed nor discarded. That the rest of the command then changes nothing, and the
+  wording of its refusal, are only tested.
 - A plain discard deletes the one that was aside before only after the new one's place is saved.
 - What's set aside stays there when another is discarded for good.
 - What's set aside is among the generations that a receipt reads. It's neither restored nor copied.

@@ -109,3 +109,15 @@ mv spare away
 expect_exit 1 mirror vault link
 expect_exit 1 mirror vault spare
 [ ! -e spare ]
+mv away spare
+
+# A receipt runs beside a reader, unless it has a finding to record.
+flock --shared vault timeout 60 "$PROGRAM" receipt vault > printed
+touch spare/stray
+without_writes receipt vault
+expect_printed "the progress of mirror 1 wasn't recorded"
+expect_printed 'exit code 3'
+expect_exit 3 receipt vault
+mv spare away
+expect_exit 3 receipt vault
+expect_printed "mirror 1: not finished: it's away"
