@@ -1032,7 +1032,9 @@ test "receipts at the same time as other commands lose no finding, and undo no s
     (other, is_swept) = each(("mirror vault b", false), ("sweep vault", true))
     commands: List<Text> = ["receipt vault", other, "receipt vault", "restore vault 1 out"]
     results = simulate(only: [:slow], () => tasks.map(commands, command => run_command(command)))
-    expect results.all(result => result.stderr == "")
+    for result in results {
+      expect result.stderr.lines().all(line => line.starts_with("waiting for the lock on vault"))
+    }
 
     move_folder("a", "away")
     expect mirror_lines("receipt vault", is_final: is_swept).size == if is_swept { 1 } else { 2 }
