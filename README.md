@@ -182,6 +182,15 @@ a mirror whose `ledger` or `mirrors.roster` is damaged.
   generation that was taken back may be set aside again.
 - An older ledger can't learn a link that only a lost or discarded generation showed. The two
   identifiers are then two people, so withdraw both.
+- Don't put back an older `mirrors.roster`. It hides the mirrors that were made later from
+  acknowledgements and receipts, though they still restore the volunteer. So does a mirror's roster
+  that's copied into the vault and promoted, or a lost roster together with a ledger from before the
+  first mirror. If the vault's roster is lost or damaged, promote a mirror instead.
+- A killed update can leave the keeper's own temporary file on a mirror. If that disk is full, the
+  file stays, no message names it, and a notice can't reach the mirror. Look in the mirror's folder
+  with `ls -A` for a name like `.000002.generation.7540cea5d65714b9.saving~`: a dot, then a
+  generation's file name, `ledger` or `mirrors.roster`, then a dot, 16 hex digits and `.saving~`.
+  Delete it with `rm` while no command is running, and repeat the withdrawal.
 - A bystander who was taken for somebody who has withdrawn needs a newly issued identifier with no
   link.
 
