@@ -2,13 +2,12 @@
 import tasks
 import server/scenarios { read_file_bytes, remove_file, run_command, write_file }
 import ./machine {
-  bytes_of, clean_refusal_of, files_in, is_ann_on_disk, listing, make_demo_vault, make_hard_link,
-  output_of, progress_of, refusal_of, remove_tree, restored_from,
+  bytes_of, clean_refusal_of, expect_only_ann_is_gone, file_in, files_in, is_ann_on_disk, listing,
+  make_demo_vault, make_hard_link, output_of, progress_of, read_registry, refusal_of, remove_tree,
+  restored, set_mode, withdraw_ann, write_registry,
 }
 import ./main as keeper
-import ./samples { demo }
-
-const withdraw_ann = "withdraw vault V7 2024-03-01"
+import ./samples { demo, june_with_ann_as_t2 }
 
 // Makes the demo's vault, runs these commands, and removes the live registries.
 fn after_commands(commands: [Str], scene: fn()) {
@@ -21,9 +20,7 @@ fn after_commands(commands: [Str], scene: fn()) {
 }
 
 fn stored_numbers(folder: Str = "vault") -> List<Int> {
-  [1, 2, 3].filter(number => {
-    read_file_bytes("{folder}/{number.zero_pad(6)}.generation") is not none
-  })
+  [1, 2, 3].filter(number => read_file_bytes(file_in(folder, number)) is not none)
 }
 
 test "a discarded generation is set aside, through backups and sweeps" with scenarios {
@@ -50,7 +47,7 @@ test "one that can't be read goes only for good, which doesn't disturb what's as
     with scenarios {
   after_commands(["discard vault 1"], () => {
     state = each("sound", "damaged", "missing", "forbidden")
-    if state == "forbidden" { machine.set_mode("vault/000002.generation", 0) }
+    if state == "forbidden" { set_mode("vault/000002.generation", 0) }
     if state == "damaged" { write_file("vault/000002.generation", "rot") }
     if state == "missing" { remove_file("vault/000002.generation") }
     if state != "sound" {
@@ -69,7 +66,7 @@ test "one that can't be read goes only for good, which doesn't disturb what's as
 test "a plain discard doesn't delete an intact backup that waits for a damaged one" with scenarios {
   after_commands([], () => {
     older = bytes_of("vault/ledger")
-    machine.write_registry("live", demo("june"))
+    write_registry("live", demo("june"))
     for _ in 3..=4 { _ = output_of("backup vault live") }
     third = bytes_of("vault/000003.generation")
     write_file("vault/ledger", older)
@@ -77,7 +74,7 @@ test "a plain discard doesn't delete an intact backup that waits for a damaged o
 
     expect clean_refusal_of("discard vault 4").contains("--for-good")
     expect output_of("discard vault 3 --for-good") == "Discarded generation 3.\n"
-    expect restored_from("vault", 4) == demo("june")
+    expect restored(4) == demo("june")
   })
 }
 
@@ -151,7 +148,7 @@ test "if it's damaged, it holds up her receipt until it's discarded for good" wi
 
 test "no mirror keeps or is sent what's set aside, and none sets anything aside" with scenarios {
   after_commands(["mirror vault a", "discard vault 1"], () => {
-    expect restored_from("a", 1) == demo("january")
+    expect restored(1, from: "a") == demo("january")
     for at, folder in ["a", "b"] {
       expect output_of("mirror vault {folder}")
         == "Mirror {at + 1} is up to date, with 1 generation.\n"
@@ -197,7 +194,7 @@ test "whatever fails in a discard, repeating it finishes the job" with scenarios
 test "a disk error isn't taken for damage, even if the ledger lacks the generation" with scenarios {
   after_commands([], () => {
     older = bytes_of("vault/ledger")
-    machine.write_registry("live", demo("june"))
+    write_registry("live", demo("june"))
     for _ in 3..=4 { _ = output_of("backup vault live") }
     write_file("vault/ledger", older)
 
@@ -225,7 +222,7 @@ test "the ticket's cases: the later of two discards is taken back" with scenario
     expect output_of("list vault") == "Set aside: generation 2.\n"
     expect output_of("undiscard vault 2") == "Generation 2 is back.\n"
     expect output_of("restore vault 2 out") == "Restored generation 2.\n"
-    expect machine.read_registry("out") == demo("june") and files_in("out/").size == 5
+    expect read_registry("out") == demo("june") and files_in("out/").size == 5
   })
 }
 
@@ -240,7 +237,7 @@ test "it comes back with its number and its time, and reaches the mirrors again"
     expect output_of("list vault") == earlier and listing("a") == ["Generation 2"]
 
     expect output_of("mirror vault a") == "Mirror 1 is up to date, with 2 generations.\n"
-    expect output_of("list a") == earlier and restored_from("a", 1) == demo("january")
+    expect output_of("list a") == earlier and restored(1, from: "a") == demo("january")
   })
 }
 
@@ -260,7 +257,7 @@ test "naming a listed generation succeeds, and any other number is refused" with
 test "a refusal doesn't even save what an older ledger has caught up on" with scenarios {
   after_commands([], () => {
     older = bytes_of("vault/ledger")
-    machine.write_registry("live", samples.june_with_ann_as_t2())
+    write_registry("live", june_with_ann_as_t2())
     _ = output_of("backup vault live")
     write_file("vault/ledger", older)
     expect clean_refusal_of("undiscard vault 4").ends_with("generation 4 isn't set aside")
@@ -273,8 +270,8 @@ test "a refusal doesn't even save what an older ledger has caught up on" with sc
 test "Ann doesn't come back with a generation that was aside when she withdrew" with scenarios {
   withdraw = each(withdraw_ann, "{withdraw_ann} --no-sweep")
   after_commands(["discard vault 2", withdraw, "undiscard vault 2", "mirror vault a"], () => {
-    machine.expect_only_ann_is_gone()
-    expect restored_from("a", 2) == restored_from("vault", 2)
+    expect_only_ann_is_gone()
+    expect restored(2, from: "a") == restored(2)
   })
 }
 
@@ -282,7 +279,7 @@ test "one that was damaged while it was aside comes back, and can be mended" wit
   after_commands(["mirror vault a", "discard vault 1"], () => {
     write_file("vault/000001.generation", "rot")
     for command in ["undiscard vault 1", "sweep vault"] { _ = output_of(command) }
-    expect restored_from("vault", 1) == demo("january")
+    expect restored(1) == demo("january")
   })
 }
 
@@ -297,7 +294,7 @@ test "whatever fails in an undiscard, its generation is listed or set aside" wit
     }
 
     expect listing() == ["Generation 1", "Generation 2"]
-    expect restored_from("vault", 2) == demo("june")
+    expect restored(2) == demo("june")
   })
 }
 
@@ -323,7 +320,7 @@ test "a vault from before there was an undiscard has nothing set aside" with sce
     expect clean_refusal_of("undiscard vault 1") == "generation 1 isn't set aside"
 
     for command in ["discard vault 2", "undiscard vault 2"] { _ = output_of(command) }
-    expect restored_from("vault", 2) == demo("june")
+    expect restored(2) == demo("june")
   })
 }
 
@@ -335,7 +332,7 @@ test "a promoted mirror that missed an undiscard doesn't cost another the genera
     for command in ["undiscard vault 1", "mirror vault b", "promote a"] { _ = output_of(command) }
     _ = run_command("sweep a")
     expect clean_refusal_of("mirror a b").contains(heard_of_undiscard)
-    expect restored_from("b", 1) == demo("january")
+    expect restored(1, from: "b") == demo("january")
 
     _ = output_of("discard a 1")
     expect output_of("mirror a b") == "Mirror 2 is up to date, with 1 generation.\n"

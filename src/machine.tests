@@ -5,6 +5,9 @@ import server/scenarios { read_file, run_command, write_file }
 import ./samples { demo }
 import ./sheets { Sheet, Sheets }
 
+pub const withdraw_ann = "withdraw vault V7 2024-03-01"
+pub const withdraw_ben = "withdraw vault V8 2024-04-12"
+
 pub fn write_registry(folder: Str, files: Sheets) {
   for sheet in Sheet.all {
     write_file("{folder}/{sheet.file_name()}", files.text_of(sheet))
@@ -36,13 +39,12 @@ pub fn listing(folder: Str = "vault") -> List<Text> {
   output_of("list {folder}").lines().map(line => "{line.cut_text(": taken ").0}")
 }
 
-// Restores a generation into a folder that hasn't been used yet, and returns its files.
-pub fn restored(number: Int) -> Sheets {
-  var count = 1
-  while read_file("restored{count}/volunteers.csv") is not none { count += 1 }
-  output = output_of("restore vault {number} restored{count}")
-  expect output.starts_with("Restored generation {number}")
-  read_registry("restored{count}")
+// Restores a generation from a vault or a mirror, and leaves no folder behind.
+pub fn restored(number: Int, from: Str = "vault") -> Sheets {
+  expect output_of("restore {from} {number} scratch").starts_with("Restored generation {number}")
+  files = read_registry("scratch")
+  remove_tree("scratch")
+  files
 }
 
 // Runs a command that has to end with an unfinished receipt, and returns the lines about progress.
@@ -100,16 +102,10 @@ pub fn clean_refusal_of(arguments: Str) -> Text {
   message
 }
 
+pub fn file_in(folder: Str, number: Int) -> Text { "{folder}/{number.zero_pad(6)}.generation" }
+
 pub fn bytes_of(path: Str) -> List<u8> {
   scenarios.read_file_bytes(path) else panic("{path} is missing")
-}
-
-// Restores a generation from a vault or a mirror, and leaves no folder behind.
-pub fn restored_from(folder: Str, number: Int) -> Sheets {
-  _ = output_of("restore {folder} {number} scratch")
-  files = read_registry("scratch")
-  remove_tree("scratch")
-  files
 }
 
 pub fn make_hard_link(existing: Path, new: Path) {

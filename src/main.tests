@@ -6,12 +6,13 @@ import server/scenarios { read_file, read_file_bytes, remove_file, run_command, 
 import ./census { Census, Entry }
 import ./checksummed
 import ./machine {
-  expect_only_ann_is_gone, is_ann_on_disk, is_listed, remove_tree, make_demo_vault, output_of,
-  progress_of, read_registry, refusal_of, restored, shows_ann, write_registry, make_hard_link,
-  make_symlink, verdicts_in, without_times_of_day,
+  bytes_of, expect_only_ann_is_gone, is_ann_on_disk, is_listed, listing, make_demo_vault,
+  make_folder, make_hard_link, make_symlink, move_folder, output_of, progress_of, read_registry,
+  refusal_of, remove_tree, restored, shows_ann, verdicts_in, withdraw_ann, without_times_of_day,
+  write_registry,
 }
 import ./model { Archive, Color, ExpectedReceipt, Id, Issue, World }
-import ./samples { demo, june_with_ann_as_t2, june_with_links }
+import ./samples { badge_of, demo, june_with_ann_as_t2, june_with_links }
 import ./sheets { Sheet, Sheets }
 
 fn with_demo_vault(scene: fn()) {
@@ -27,9 +28,9 @@ test "generations are listed, and so are those that are damaged or missing" with
 
     write_file("vault/000001.generation", "rot")
     remove_file("vault/000002.generation")
-    listing = run_command("list vault")
-    expect listing.exit_code == 1
-    expect listing.stdout.lines() == [
+    result = run_command("list vault")
+    expect result.exit_code == 1
+    expect result.stdout.lines() == [
       "Generation 1: can't be read: vault/000001.generation is damaged",
       `Generation 2: can't be read: "vault/000002.generation": no such file or folder`,
     ]
@@ -111,7 +112,7 @@ test "a vault file with one changed letter is damaged, though it still decodes" 
 
     // Either file would now hide Ann from her notice.
     path = each("vault/000001.generation", "vault/ledger")
-    file = read_file_bytes(path) else panic("it's in the vault")
+    file = bytes_of(path)
     write_file(path, file.replace("V7", "V9"))
     expect refusal_of("restore vault 1 out") == "{path} is damaged"
     expect not run_command("sweep vault").stdout.contains("FINAL RECEIPT")
@@ -154,7 +155,7 @@ test "whatever fails in a backup, whoever is in its generation can be withdrawn"
 
 test "a generation that a killed backup didn't list is found, and not overwritten" with scenarios {
   with_demo_vault(() => {
-    earlier_ledger = read_file_bytes("vault/ledger") else panic("it's a vault")
+    earlier_ledger = bytes_of("vault/ledger")
     _ = output_of("backup vault january")
     write_file("vault/ledger", earlier_ledger)
 
@@ -171,9 +172,7 @@ fn with_older_ledger(scene: fn()) {
     for at, files in [demo("january"), demo("june"), june_with_ann_as_t2()] {
       write_registry("live", files)
       _ = output_of("backup vault live")
-      if at == 0 {
-        older = read_file_bytes("vault/ledger") else panic("it's a vault")
-      }
+      if at == 0 { older = bytes_of("vault/ledger") }
     }
 
     remove_tree("live")
@@ -203,7 +202,7 @@ test "an older ledger is warned of, until it has caught up" with scenarios {
 
 test "a damaged generation that the ledger doesn't list holds up the later ones" with scenarios {
   with_older_ledger(() => {
-    june = read_file_bytes("vault/000002.generation") else panic("it was backed up")
+    june = bytes_of("vault/000002.generation")
     write_file("vault/000002.generation", "rot")
     write_registry("live", june_with_ann_as_t2())
 
@@ -217,9 +216,9 @@ test "a damaged generation that the ledger doesn't list holds up the later ones"
 
     expect refusal_of("restore vault 3 out") == advice
     expect refusal_of("backup vault live") == "{advice}: vault/000002.generation is damaged"
-    listing = run_command("list vault")
-    expect listing.exit_code == 1
-    expect listing.stdout.lines()[1..] == [
+    result = run_command("list vault")
+    expect result.exit_code == 1
+    expect result.stdout.lines()[1..] == [
       "Generation 2: can't be read: vault/000002.generation is damaged",
       "Generation 3: can't be read: {advice}",
     ]
@@ -234,7 +233,7 @@ test "a damaged generation that the ledger doesn't list holds up the later ones"
 
 test "a generation that contradicts the ledger is left out, and can be discarded" with scenarios {
   with_demo_vault(() => {
-    older = machine.bytes_of("vault/ledger")
+    older = bytes_of("vault/ledger")
     _ = output_of("separate vault V7 2024-03-01")
     _ = output_of("join vault V8 2024-04-12 V7 2024-03-01")
     write_file("june/former_ids.csv", "volunteer,former_id,issued\nV8,V7,2024-03-01\n")
@@ -385,12 +384,10 @@ test "a receipt says who withdrew, and which generations still hold them" with s
   })
 }
 
-const withdraw_ann = "withdraw vault V7 2024-03-01"
-
 test "a withdrawal rewrites every generation, and ends with a final receipt" with scenarios {
   with_demo_vault(() => {
     for month in ["january", "june"] { remove_tree(month) }
-    listing = output_of("list vault")
+    earlier = output_of("list vault")
     expect is_ann_on_disk()
 
     scenarios.wait(1h)
@@ -401,7 +398,7 @@ test "a withdrawal rewrites every generation, and ends with a final receipt" wit
 
     expect not is_ann_on_disk()
     expect_only_ann_is_gone()
-    expect output_of("list vault") == listing
+    expect output_of("list vault") == earlier
   })
 }
 
@@ -585,7 +582,7 @@ test "a sweep on a full disk still says what it couldn't write" with scenarios {
 
 test "an old file that's put back reopens the receipt, and isn't restored" with scenarios {
   with_demo_vault(() => {
-    old_file = read_file_bytes("vault/000001.generation") else panic("it was backed up")
+    old_file = bytes_of("vault/000001.generation")
     _ = output_of(withdraw_ann)
     write_file("vault/000001.generation", old_file)
     write_file("vault/000001.generation.bak", old_file)
@@ -602,7 +599,7 @@ test "an old file that's put back reopens the receipt, and isn't restored" with 
 test "a discarded generation that's put back during a sweep holds up its receipt" with scenarios {
   with_demo_vault(() => {
     (january, june) = ("vault/000001.generation", "vault/000002.generation")
-    old_january = read_file_bytes(january) else panic("it was backed up")
+    old_january = bytes_of(january)
     expect output_of("discard vault 1 --for-good") == "Discarded generation 1.\n"
     _ = output_of("{withdraw_ann} --no-sweep")
     old_june = read_file_bytes(june)
@@ -656,10 +653,7 @@ test "whatever fails in a withdrawal, what it printed holds, and a rerun finishe
     if is_final { expect not is_ann_on_disk() }
 
     scenarios.power_loss()
-    if is_final or printed.contains("acknowledged") {
-      expect_only_ann_is_gone()
-      for folder in ["restored1", "restored2"] { remove_tree(folder) }
-    }
+    if is_final or printed.contains("acknowledged") { expect_only_ann_is_gone() }
 
     expect output_of(withdraw_ann).contains("Withdrawal 1: FINAL RECEIPT")
     expect not is_ann_on_disk()
@@ -779,7 +773,7 @@ test "after a missing link, Ann can be joined, and then withdraws as one" with s
     expect restored(1) == demo("january") and restored(2) == june_with_links(missing_link)
     expect output_of("backup vault june") == "Saved generation 3.\n"
 
-    for folder in ["june", "restored1", "restored2"] { remove_tree(folder) }
+    remove_tree("june")
     expect output_of("withdraw vault S41 2026-02-15").contains("FINAL RECEIPT")
     expect not is_ann_on_disk()
     expect_only_ann_is_gone()
@@ -837,7 +831,7 @@ test "after a wrong link, Cleo can be separated, and stays when Ann withdraws" w
     expect out.former_ids == "volunteer,former_id,issued\n"
     expect_only_ann_is_gone()
 
-    for folder in ["june", "restored1"] { remove_tree(folder) }
+    remove_tree("june")
     expect verdicts_in(output_of("sweep vault")) == ["Withdrawal 1: FINAL RECEIPT"]
     expect not is_ann_on_disk() and restored(2) == out
   })
@@ -889,7 +883,7 @@ test "a separation can't undo a withdrawal, or take an unknown identifier" with 
 test "corrections that an older ledger has lost can be given again" with scenarios {
   scenarios.run(main, autostart: false, () => {
     _ = output_of("init vault")
-    empty_ledger = read_file_bytes("vault/ledger") else panic("it's a vault")
+    empty_ledger = bytes_of("vault/ledger")
     for at, files in [demo("january"), june_with_links(wrong_link), demo("june")] {
       if at == 2 {
         for command in [separate_cleo, join_ann] { _ = output_of(command) }
@@ -1049,9 +1043,9 @@ fn take_step(step: Step, year: Int, edit live: World, edit archive: Archive) {
 
 // The receipts are compared after every step, and a final one has to be true of the disk.
 fn expect_same_progress(archive: Archive) {
-  var listing: List<Text> = archive.listed().map(number => "Generation {number}")
-  if archive.set_aside is some(number) { listing.push("Set aside: generation {number}.") }
-  expect machine.listing() == listing
+  var lines: List<Text> = archive.listed().map(number => "Generation {number}")
+  if archive.set_aside is some(number) { lines.push("Set aside: generation {number}.") }
+  expect listing() == lines
 
   expect_receipts("receipt vault", archive.receipts())
   for receipt in archive.receipts() {
@@ -1077,7 +1071,6 @@ fn expect_same_ending(edit archive: Archive) {
   expect_same_restores(archive)
   archive.sweep()
   expect_receipts("sweep vault", archive.receipts())
-  for count in 1..=archive.stored.size { remove_tree("restored{count}") }
   expect_same_progress(archive)
   expect_same_restores(archive)
 }
@@ -1145,7 +1138,7 @@ test "whichever ledger is put back, a later withdrawal matches the model's" (
     live.enroll(:a, [:red], 0)
 
     for at, change in changes {
-      ledgers.push(read_file_bytes("vault/ledger") else panic("it's a vault"))
+      ledgers.push(bytes_of("vault/ledger"))
       write_registry("live", live.files())
       back_up("live", live, edit archive)
       live.make(change, year: at + 1)
@@ -1164,7 +1157,7 @@ test "whichever ledger is put back, a later withdrawal matches the model's" (
 
 // A generation with a second hard link is left as a killed sweep would leave it.
 fn withdraw_sparing(command: Str, is_spared: [Bool]) {
-  machine.make_folder("twins")
+  make_folder("twins")
   for at, is_linked in is_spared {
     name = "{(at + 1).zero_pad(6)}.generation"
     if is_linked { make_hard_link("vault/{name}", "twins/{name}") }
@@ -1188,7 +1181,7 @@ test "however far a sweep got, and whichever ledger is put back, a withdrawal ca
     live.enroll(:a, [:red], 0)
 
     for at, change in changes {
-      ledgers.push(machine.bytes_of("vault/ledger"))
+      ledgers.push(bytes_of("vault/ledger"))
       write_registry("live", live.files())
       back_up("live", live, edit archive)
       if at == Int(when) % changes.size {
@@ -1333,10 +1326,10 @@ fn make_crowded_vault() {
   _ = output_of("backup vault live")
 
   // It would take too long to run a command for each notice.
-  saved = machine.bytes_of("vault/ledger")
+  saved = bytes_of("vault/ledger")
   var ledger = bytes.try_decode<Ledger>(checksummed.unwrap(saved) else []) else panic("it's sound")
   for at in 0..leaver_count {
-    _ = ledger.withdraw(samples.badge_of("V{at}", "2024-01-01"), Clock.now())
+    _ = ledger.withdraw(badge_of("V{at}", "2024-01-01"), Clock.now())
   }
 
   write_file("vault/ledger", checksummed.wrap(bytes.encode(ledger)))
@@ -1368,7 +1361,7 @@ test "nor is one slow when that vault has a mirror" with scenarios {
   scenarios.run(main, autostart: false, () => {
     make_crowded_vault()
     for command in ["mirror vault a", "separate vault S9999 2026-01-01"] { _ = output_of(command) }
-    if each(false, true) { machine.move_folder("a", "away") }
+    if each(false, true) { move_folder("a", "away") }
     expect verdicts_in(output_of("sweep vault")).size == leaver_count
   })
 }

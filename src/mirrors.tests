@@ -4,16 +4,14 @@ import tasks
 import server/scenarios { read_file, read_file_bytes, remove_file, run_command, write_file }
 import ./disks { Disks, Volunteer }
 import ./machine {
-  bytes_of, clean_refusal_of, files_in, make_demo_vault, make_folder, make_symlink, move_folder,
-  output_of, refusal_of, remove_tree, restored_from, shows_ann, write_registry, make_hard_link,
-  is_ann_on_disk,
+  bytes_of, clean_refusal_of, expect_only_ann_is_gone, file_in, files_in, is_ann_on_disk, listing,
+  make_demo_vault, make_folder, make_hard_link, make_symlink, move_folder, output_of, refusal_of,
+  remove_tree, restored, set_mode, shows_ann, withdraw_ann, withdraw_ben, without_times_of_day,
+  write_registry,
 }
 import ./main as keeper
-import ./samples { demo, june_with_links }
+import ./samples { demo, june_with_ann_as_t2, june_with_links }
 import ./sheets { Sheets }
-
-const withdraw_ann = "withdraw vault V7 2024-03-01"
-const withdraw_ben = "withdraw vault V8 2024-04-12"
 
 // Makes the demo's vault, with a mirror in each of these folders.
 fn with_mirrors(folders: [Str], scene: fn()) {
@@ -30,14 +28,14 @@ fn with_mirrors(folders: [Str], scene: fn()) {
 
 test "a mirror lists and restores what has reached it, without the vault" with scenarios {
   with_mirrors(["a"], () => {
-    listing = output_of("list vault")
+    earlier = output_of("list vault")
     _ = output_of("backup vault june")
     remove_tree("vault")
     move_folder("a", "elsewhere")
 
-    expect output_of("list elsewhere") == listing
-    expect restored_from("elsewhere", 1) == demo("january")
-    expect restored_from("elsewhere", 2) == demo("june")
+    expect output_of("list elsewhere") == earlier
+    expect restored(1, from: "elsewhere") == demo("january")
+    expect restored(2, from: "elsewhere") == demo("june")
     expect refusal_of("restore elsewhere 3 out") == "there's no generation 3"
   })
 }
@@ -48,7 +46,7 @@ test "an update brings new generations, however the path is spelled" with scenar
     _ = output_of("backup vault january")
     expect output_of("mirror vault {each("deep/b/", "/here/deep/b", "link/b", "a/../deep/b")}")
       == "Mirror 2 is up to date, with 3 generations.\n"
-    expect restored_from("deep/b", 3) == demo("january")
+    expect restored(3, from: "deep/b") == demo("january")
   })
 }
 
@@ -58,9 +56,7 @@ test "no withdrawn row is copied, even before the vault is swept" with scenarios
     writes_before = scenarios.count_writes_containing("teal")
     _ = output_of("mirror vault a")
     expect scenarios.count_writes_containing("teal") == writes_before
-    for number in 1..=2 {
-      expect restored_from("a", number) == restored_from("vault", number)
-    }
+    for number in 1..=2 { expect restored(number, from: "a") == restored(number) }
   })
 }
 
@@ -172,7 +168,7 @@ test "a vault or a mirror that has lost its roster only lists and restores" with
 
     expect clean_refusal_of("withdraw {folder} V7 2024-03-01") == "{path} is {fate}"
     _ = clean_refusal_of("mirror vault a")
-    expect restored_from(folder, 2) == demo("june")
+    expect restored(2, from: folder) == demo("june")
   })
 }
 
@@ -185,7 +181,7 @@ test "whatever fails in making a mirror, repeating it finishes the job" with sce
     }
 
     scenarios.power_loss()
-    expect restored_from("a", 1) == demo("january") and restored_from("a", 2) == demo("june")
+    expect restored(1, from: "a") == demo("january") and restored(2, from: "a") == demo("june")
     expect output_of("mirror vault a").starts_with("Mirror 1 ")
     expect files_in("a/").size == 4
   })
@@ -195,7 +191,7 @@ test "an update brings discards, and a generation that's put back returns" with 
   with_mirrors(["a"], () => {
     january = bytes_of("vault/000001.generation")
     _ = output_of("discard vault 1 --for-good")
-    expect restored_from("a", 1) == demo("january")
+    expect restored(1, from: "a") == demo("january")
 
     expect output_of("mirror vault a") == "Mirror 1 is up to date, with 1 generation.\n"
     expect read_file_bytes("a/000001.generation") is none
@@ -232,7 +228,7 @@ test "a generation that's damaged or missing on one side is mended from the othe
     spoil("vault/000001.generation")
     spoil("a/000002.generation")
     expect output_of("mirror vault a") == "Mirror 1 is up to date, with 2 generations.\n"
-    expect restored_from("vault", 1) == demo("january") and restored_from("a", 2) == demo("june")
+    expect restored(1) == demo("january") and restored(2, from: "a") == demo("june")
     expect output_of("list a") == output_of("list vault")
   })
 }
@@ -248,7 +244,8 @@ test "a damaged generation that the ledger doesn't list is mended too" with scen
     write_file("{folder}/ledger", older)
     write_file("{folder}/000003.generation", "rot")
     expect output_of("mirror vault a") == "Mirror 1 is up to date, with 4 generations.\n"
-    expect restored_from(folder, 3) == demo("june") and restored_from(folder, 4) == demo("january")
+    expect restored(3, from: folder) == demo("june")
+      and restored(4, from: folder) == demo("january")
   })
 }
 
@@ -282,7 +279,7 @@ test "a generation that neither side has is named, and the rest is done" with sc
     expect refusal_of("mirror vault a")
       == "mirror 1 isn't up to date: generation 1 couldn't be copied: "
         + "vault/000001.generation is damaged"
-    expect restored_from("a", 3) == demo("june")
+    expect restored(3, from: "a") == demo("june")
 
     _ = output_of("discard vault 1 --for-good")
     expect output_of("mirror vault a") == "Mirror 1 is up to date, with 2 generations.\n"
@@ -312,16 +309,16 @@ test "whatever fails in an update, neither side loses anything" with scenarios {
 
     first = simulate(() => run_command("mirror vault a"))
     if each(false, true) { scenarios.power_loss() }
-    expect restored_from("vault", 1) == demo("january") and restored_from("a", 2) == demo("june")
+    expect restored(1) == demo("january") and restored(2, from: "a") == demo("june")
     if read_file_bytes("a/000004.generation") is not none {
-      expect restored_from("a", 4) == mistaken
+      expect restored(4, from: "a") == mistaken
     }
 
     if first.exit_code != 0 { _ = output_of("mirror vault a") }
     scenarios.power_loss()
     for folder in ["vault", "a"] {
       expect output_of("list {folder}").count("Generation ") == 3
-      expect [1, 2, 4].map(number => restored_from(folder, number))
+      expect [1, 2, 4].map(number => restored(number, from: folder))
         == [demo("january"), demo("june"), mistaken]
     }
   })
@@ -343,7 +340,7 @@ test "a withdrawal is acknowledged once every mirror has saved it, now or earlie
     make_folder("a")
     expect awaited_by(withdraw_ann) == "mirrors 1, 3"
     expect files_in("a/").is_empty()
-    for folder in ["vault", "b"] { expect not shows_ann(restored_from(folder, 2)) }
+    for folder in ["vault", "b"] { expect not shows_ann(restored(2, from: folder)) }
 
     // The disks take turns, and are never all there at once.
     move_folder("b", "b-away")
@@ -360,10 +357,10 @@ test "a withdrawal is acknowledged once every mirror has saved it, now or earlie
 
 test "a notice brings a mirror no generations, and rewrites none" with scenarios {
   with_mirrors(["a"], () => {
-    (listing, january) = (output_of("list a"), bytes_of("a/000001.generation"))
+    (earlier, january) = (output_of("list a"), bytes_of("a/000001.generation"))
     _ = output_of("backup vault june")
     expect output_of("{withdraw_ann} --no-sweep") == ann_is_acknowledged
-    expect output_of("list a") == listing and bytes_of("a/000001.generation") == january
+    expect output_of("list a") == earlier and bytes_of("a/000001.generation") == january
   })
 }
 
@@ -386,12 +383,12 @@ fn with_half_of_ann_withdrawn(scene: fn()) {
 
 test "after a join, a mirror has to have both notices" with scenarios {
   with_half_of_ann_withdrawn(() => {
-    expect shows_ann(restored_from("away", 2))
+    expect shows_ann(restored(2, from: "away"))
     expect awaited_by(withdraw_ann) == "mirror 1"
 
     move_folder("away", "a")
     expect output_of("{withdraw_ann} --no-sweep") == ann_is_acknowledged
-    expect not shows_ann(restored_from("a", 2))
+    expect not shows_ann(restored(2, from: "a"))
   })
 }
 
@@ -409,7 +406,7 @@ test "after an older ledger, a notice isn't taken for the one that had its numbe
 
     // The lost withdrawal is given again.
     expect output_of("{withdraw_ann} --no-sweep").starts_with("Withdrawal 2 is acknowledged")
-    expect restored_from("a", 2).answers.lines()[1..] == ["V7,A,red,2026-05-21"]
+    expect restored(2, from: "a").answers.lines()[1..] == ["V7,A,red,2026-05-21"]
   })
 }
 
@@ -418,7 +415,7 @@ test "a mirror that has lost a notice isn't trusted to have saved it earlier" wi
     older = bytes_of("a/ledger")
     _ = output_of("{withdraw_ann} --no-sweep")
     write_file("a/ledger", older)
-    machine.set_mode("a", 0o500)
+    set_mode("a", 0o500)
     expect awaited_by(withdraw_ann) == "mirror 1"
   })
 }
@@ -434,7 +431,7 @@ test "whatever fails, an acknowledged notice outlasts a power cut and the vault"
 
     scenarios.power_loss()
     if printed.contains(ann_is_acknowledged) {
-      for folder in ["vault", "a", "b"] { expect not shows_ann(restored_from(folder, 2)) }
+      for folder in ["vault", "a", "b"] { expect not shows_ann(restored(2, from: folder)) }
     }
   })
 }
@@ -466,7 +463,7 @@ fn mirror_lines(command: Str, is_final: Bool) -> List<Text> {
   expect result.exit_code == if is_final { 0 } else { 3 }
   expect result.stdout.contains(": NOT FINISHED\n") != is_final
   expect not result.stdout.contains("up to date")
-  machine.without_times_of_day(result.stdout)
+  without_times_of_day(result.stdout)
     .filter_map(line => { line.strip_prefix("  mirror ").map(rest => "{rest}") })
 }
 
@@ -476,7 +473,7 @@ test "a withdrawal sweeps and updates the mirrors, and its receipt names each" w
     for month in ["january", "june"] { remove_tree(month) }
     expect mirror_lines(withdraw_ann, is_final: true) == ["1: finished", "2: finished"]
     expect not is_ann_on_disk()
-    for folder in ["a", "b"] { expect restored_from(folder, 3) == restored_from("vault", 2) }
+    for folder in ["a", "b"] { expect restored(3, from: folder) == restored(2) }
   })
 }
 
@@ -572,7 +569,7 @@ test "one sweep carries a generation from the only mirror that has it to all" wi
   with_mirrors(["a", "b"], () => {
     for folder in ["vault", "a"] { spoil("{folder}/000002.generation") }
     expect mirror_lines(withdraw_ann, is_final: true) == ["1: finished", "2: finished"]
-    for folder in ["vault", "a"] { expect restored_from(folder, 2) == restored_from("b", 2) }
+    for folder in ["vault", "a"] { expect restored(2, from: folder) == restored(2, from: "b") }
   })
 }
 
@@ -717,7 +714,7 @@ test "an old vault that has lost a notice holds up its acknowledgement" with sce
     _ = output_of("{withdraw_ann} --no-sweep")
     write_file("vault/ledger", older)
     _ = output_of("promote a")
-    expect not shows_ann(restored_from("a", 2)) and shows_ann(restored_from("vault", 2))
+    expect not shows_ann(restored(2, from: "a")) and shows_ann(restored(2))
     expect awaited_by("withdraw a V7 2024-03-01") == "mirror 2"
   })
 }
@@ -756,7 +753,7 @@ test "whatever fails, a promotion or a forgetting that's reported lasts" with sc
 
     if simulate(() => run_command("forget a 2")).exit_code != 0 { _ = output_of("forget a 2") }
     scenarios.power_loss()
-    expect restored_from("a", 2) == demo("june")
+    expect restored(2, from: "a") == demo("june")
     expect mirror_lines("withdraw a V7 2024-03-01", is_final: true)
       == ["2: forgotten, on the operator's word"]
   })
@@ -776,7 +773,7 @@ test "commands on a vault and its mirrors at the same time lose nothing" with sc
     expect results.all(result => result.exit_code == 0)
 
     for folder in ["a", "b"] {
-      expect restored_from(folder, 2).answers.lines()[1..] == ["V7,A,red,2026-05-21"]
+      expect restored(2, from: folder).answers.lines()[1..] == ["V7,A,red,2026-05-21"]
     }
 
     expect mirror_lines("sweep vault", is_final: true).size == 4
@@ -789,7 +786,7 @@ test "a withdrawal that races a promotion is acknowledged only if it got there" 
     commands: List<Text> = ["promote a", "{withdraw_ann} --no-sweep"]
     results = simulate(only: [:slow], () => tasks.map(commands, command => run_command(command)))
     expect results[0].exit_code == 0
-    expect results[1].exit_code == if shows_ann(restored_from("a", 2)) { 3 } else { 0 }
+    expect results[1].exit_code == if shows_ann(restored(2, from: "a")) { 3 } else { 0 }
   })
 }
 
@@ -844,10 +841,10 @@ test "the ticket's cases: Ann stays out after a promotion, and damage isn't disc
 test "after a promotion, a backup leaves out Ann under her new identifier" with scenarios {
   with_ann_gone_since_january(["red"], () => {
     expect output_of("backup vault june") == "Saved generation 2, without 1 withdrawn volunteer.\n"
-    expect machine.listing("red") == ["Generation 1"]
+    expect listing("red") == ["Generation 1"]
     _ = output_of("promote red")
     expect output_of("backup red nolink") == "Saved generation 3, without 1 withdrawn volunteer.\n"
-    expect not shows_ann(restored_from("red", 3))
+    expect not shows_ann(restored(3, from: "red"))
   })
 }
 
@@ -881,7 +878,7 @@ test "a mirror that misses her new identifier holds her up until it's told" with
 
 test "a backup succeeds, and names a mirror that's there but can't be told" with scenarios {
   with_ann_gone_since_january(["red"], () => {
-    if each(false, true) { write_file("red/ledger", "rot") } else { machine.set_mode("red", 0o500) }
+    if each(false, true) { write_file("red/ledger", "rot") } else { set_mode("red", 0o500) }
     result = run_command("backup vault june")
     expect result.exit_code == 0 and result.stderr.ends_with(red_is_untold)
     expect awaited_by(withdraw_ann) == "mirror 1"
@@ -955,13 +952,9 @@ test "whichever command sees that a mirror has lost the notice, that counts" wit
     for path, contents in older { write_file(path, contents) }
 
     // It can't be sent the notice again, since it's read-only or knows more than the vault.
-    if each(false, true) {
-      machine.set_mode("b", 0o500)
-    } else {
-      write_file("b/000009.generation", "rot")
-    }
+    if each(false, true) { set_mode("b", 0o500) } else { write_file("b/000009.generation", "rot") }
 
-    write_registry("live", samples.june_with_ann_as_t2())
+    write_registry("live", june_with_ann_as_t2())
     _ = run_command(
       each(
         "receipt vault",
@@ -973,7 +966,7 @@ test "whichever command sees that a mirror has lost the notice, that counts" wit
       )
     )
 
-    machine.set_mode("b", 0o700)
+    set_mode("b", 0o700)
     move_folder("b", "away")
     if each(false, true) {
       expect awaited_by(withdraw_ann) == "mirror 2"
@@ -999,11 +992,7 @@ test "the other mirrors hear of a finding, in case one is promoted" with scenari
 test "a receipt that can't record its finding warns, and one with none needn't write"
     with scenarios {
   with_ann_put_back(["a"], () => {
-    if each(false, true) {
-      scenarios.set_disk_fault(:full)
-    } else {
-      machine.set_mode("vault", 0o500)
-    }
+    if each(false, true) { scenarios.set_disk_fault(:full) } else { set_mode("vault", 0o500) }
 
     result = run_command("receipt vault")
     expect result.exit_code == 3 and result.stdout.contains("generation 1 is waiting for a sweep")
@@ -1122,7 +1111,7 @@ fn expect_promotion(mirror: disks.Disk, model: Disks) {
 
   write_live_registry(model, none)
   expect output_of("backup {folder} live").starts_with("Saved generation {mirror.backups + 1}")
-  names = restored_from(folder, mirror.backups + 1).volunteers
+  names = restored(mirror.backups + 1, from: folder).volunteers
   for volunteer in Volunteer.all {
     expect names.contains(volunteer.full_name) != model.has_told(mirror, volunteer)
   }
@@ -1172,7 +1161,7 @@ fn take_step(step: Step, snapshot: Snapshot, edit model: Disks) {
 
       if not disk.generations.has(number) { return }
       disk.generations[number] = none
-      write_file("{where_is(disk)}/{number.zero_pad(6)}.generation", "rot")
+      write_file(file_in(where_is(disk), number), "rot")
     }
     :replace(pick) => {
       at = kept[Int(pick) % kept.size]
@@ -1215,7 +1204,7 @@ fn expect_same_receipts(model: Disks) {
 fn expect_same_restores(disk: disks.Disk, model: Disks) {
   for number in 1..=model.vault.backups {
     if disk.restored(number) is some(expected) {
-      names = restored_from(where_is(disk), number).volunteers
+      names = restored(number, from: where_is(disk)).volunteers
       expect Volunteer.all.filter(volunteer => names.contains(volunteer.full_name)) == expected
     } else {
       _ = refusal_of("restore {where_is(disk)} {number} out")
@@ -1284,6 +1273,6 @@ test "a vault from before there were mirrors can have one" with scenarios {
     remove_file("vault/000001.generation")
     expect mirror_lines("sweep vault", is_final: true) == ["1: finished"]
     expect not is_ann_on_disk()
-    machine.expect_only_ann_is_gone()
+    expect_only_ann_is_gone()
   })
 }

@@ -1,13 +1,12 @@
 // These tests put old and misplaced files in a vault, and run the real main on a simulated machine.
 import server/scenarios { remove_file, run_command, write_file }
 import ./machine {
-  bytes_of, expect_only_ann_is_gone, is_ann_on_disk, make_hard_link, output_of, progress_of,
-  remove_tree, restored, write_registry,
+  bytes_of, expect_only_ann_is_gone, file_in, is_ann_on_disk, make_hard_link, move_folder,
+  output_of, progress_of, read_registry, refusal_of, remove_tree, restored, withdraw_ann,
+  write_registry,
 }
 import ./main as keeper
-import ./samples { demo, june_with_links }
-
-const withdraw_ann = "withdraw vault V7 2024-03-01"
+import ./samples { demo, june_with_ann_as_t2, june_with_links }
 
 fn back_up(files: Sheets, folder: Str = "vault") {
   write_registry("live", files)
@@ -81,14 +80,11 @@ test "January's file in June's place is damaged, and is mended from a mirror" wi
     _ = output_of("mirror vault red")
     write_file("vault/000002.generation", bytes_of("vault/000001.generation"))
 
-    expect machine.refusal_of("restore vault 2 out")
-      .starts_with("vault/000002.generation is damaged")
+    expect refusal_of("restore vault 2 out").starts_with("vault/000002.generation is damaged")
     expect output_of("mirror vault red") == "Mirror 1 is up to date, with 2 generations.\n"
     expect restored(2) == demo("june")
   })
 }
-
-fn file_in(folder: Str, number: Int) -> Text { "{folder}/{number.zero_pad(6)}.generation" }
 
 // No two of these are alike.
 fn registry_for(folder: Str, number: Int) -> Sheets {
@@ -128,21 +124,21 @@ test "whichever file is put wherever, a restore gives that number's backup or is
     is_right = source != "other" and from == to
     expect run_command("list {target}").exit_code == if is_right { 0 } else { 1 }
     if run_command("restore {target} {to} out").exit_code == 0 {
-      expect is_right and machine.read_registry("out") == registry_for("vault", to)
+      expect is_right and read_registry("out") == registry_for("vault", to)
     } else {
       expect not is_right
     }
 
     // As after any damage there, the vault has then learned nobody, so the mirror knows more.
     if not is_right and (target, to, listed_count) == ("vault", 1, 0) {
-      expect machine.refusal_of("mirror vault red").contains("it has an identifier that the vault")
+      expect refusal_of("mirror vault red").contains("it has an identifier that the vault")
       return
     }
 
     expect run_command("mirror vault red").stdout == "Mirror 1 is up to date, with 3 generations.\n"
     for folder in ["vault", "red"] {
       for number in 1..=3 {
-        expect machine.restored_from(folder, number) == registry_for("vault", number)
+        expect restored(number, from: folder) == registry_for("vault", number)
       }
     }
   })
@@ -160,7 +156,7 @@ test "a backup whose number was used again isn't restored as the later one" with
     is_discarded = each(false, true)
     if is_discarded { _ = output_of("discard vault 2 --for-good") }
     write_file(file_in("vault", 2), lost)
-    expect machine.refusal_of("restore vault 2 out")
+    expect refusal_of("restore vault 2 out")
       .contains(if is_discarded { "is another backup" } else { "is damaged" })
   })
 }
@@ -183,15 +179,15 @@ fn with_earlier_builds_vaults(scene: fn()) {
 
 test "an earlier build's mirror restores, and counts once it has been seen" with scenarios {
   with_earlier_builds_vaults(() => {
-    expect machine.restored_from("red", 1) == restored(1)
+    expect restored(1, from: "red") == restored(1)
     expect_only_ann_is_gone()
-    machine.move_folder("red", "away")
+    move_folder("red", "away")
     expect progress_of("receipt vault").last()
       == "mirror 1: not finished: it's away, and isn't at /here/red"
 
-    machine.move_folder("away", "red")
+    move_folder("away", "red")
     _ = output_of("sweep vault")
-    machine.move_folder("red", "away")
+    move_folder("red", "away")
     expect output_of("receipt vault").contains("mirror 1: finished when last seen")
   })
 }
@@ -216,7 +212,7 @@ test "a misplaced file is damaged in an earlier build's vault too" with scenario
     )
 
     write_file(file_in("vault", to), bytes_of(file_in(source, from)))
-    expect machine.refusal_of("restore vault {to} out").contains("is damaged")
+    expect refusal_of("restore vault {to} out").contains("is damaged")
     if to == 3 { _ = output_of("discard vault 3 --for-good") }
     _ = output_of("mirror vault red")
     expect [1, 2].map(number => restored(number)) == saved
@@ -234,7 +230,7 @@ test "two vaults from earlier builds tell their new backups apart" with scenario
     expect restored(3) == restored(2)
 
     write_file(file_in("vault", 3), bytes_of(file_in("other", 3)))
-    expect machine.refusal_of("restore vault 3 out").contains("is damaged")
+    expect refusal_of("restore vault 3 out").contains("is damaged")
   })
 }
 
@@ -243,7 +239,7 @@ test "a link is followed in a generation whose identifiers the ledger never saw"
   scenarios.run(keeper.main, autostart: false, () => {
     for (name, contents) in first_builds_vault { write_file("vault/{name}", contents) }
     sheets = Sheets {
-      ..samples.june_with_ann_as_t2(),
+      ..june_with_ann_as_t2(),
       former_ids: "volunteer,former_id,issued\nT2,V7,2024-03-01\n",
     }
 
