@@ -2,29 +2,18 @@
 import tasks
 import server/scenarios { read_file_bytes, remove_file, run_command, write_file }
 import ./machine {
-  bytes_of, clean_refusal_of, expect_only_ann_is_gone, file_in, files_in, is_ann_on_disk, listing,
-  make_demo_vault, make_hard_link, output_of, progress_of, read_registry, refusal_of, remove_tree,
-  restored, set_mode, withdraw_ann, write_registry,
+  back_up, bytes_of, clean_refusal_of, expect_only_ann_is_gone, file_in, files_in, is_ann_on_disk,
+  listing, make_hard_link, output_of, progress_of, read_registry, refusal_of,
+  remove_demo_registries, remove_tree, restored, set_mode, with_machine, with_vault, withdraw_ann,
 }
-import ./main as keeper
 import ./samples { demo, june_with_ann_as_t2 }
-
-// Makes the demo's vault, runs these commands, and removes the live registries.
-fn after_commands(commands: [Str], scene: fn()) {
-  scenarios.run(keeper.main, autostart: false, () => {
-    make_demo_vault()
-    for command in commands { _ = output_of(command) }
-    for month in ["january", "june"] { remove_tree(month) }
-    scene()
-  })
-}
 
 fn stored_numbers(folder: Str = "vault") -> List<Int> {
   [1, 2, 3].filter(number => read_file_bytes(file_in(folder, number)) is not none)
 }
 
 test "a discarded generation is set aside, through backups and sweeps" with scenarios {
-  after_commands(["discard vault 1", "backup vault june", "sweep vault"], () => {
+  with_vault(commands: ["discard vault 1", "backup vault june", "sweep vault"], () => {
     expect listing() == ["Generation 2", "Generation 3", "Set aside: generation 1."]
     expect clean_refusal_of("restore vault 1 out") == "generation 1 is set aside"
     expect stored_numbers() == [1, 2, 3]
@@ -32,7 +21,7 @@ test "a discarded generation is set aside, through backups and sweeps" with scen
 }
 
 test "setting another aside deletes it, and repeating either changes nothing" with scenarios {
-  after_commands(["discard vault 1"], () => {
+  with_vault(commands: ["discard vault 1"], () => {
     for number in [2, 1, 2] {
       expect output_of("discard vault {number}") == "Discarded generation {number}.\n"
       expect listing() == ["Set aside: generation 2."] and stored_numbers() == [2]
@@ -45,7 +34,7 @@ test "setting another aside deletes it, and repeating either changes nothing" wi
 
 test "one that can't be read goes only for good, which doesn't disturb what's aside"
     with scenarios {
-  after_commands(["discard vault 1"], () => {
+  with_vault(commands: ["discard vault 1"], () => {
     state = each("sound", "damaged", "missing", "forbidden")
     if state == "forbidden" { set_mode("vault/000002.generation", 0) }
     if state == "damaged" { write_file("vault/000002.generation", "rot") }
@@ -64,10 +53,9 @@ test "one that can't be read goes only for good, which doesn't disturb what's as
 }
 
 test "a plain discard doesn't delete an intact backup that waits for a damaged one" with scenarios {
-  after_commands([], () => {
+  with_vault(() => {
     older = bytes_of("vault/ledger")
-    write_registry("live", demo("june"))
-    for _ in 3..=4 { _ = output_of("backup vault live") }
+    for _ in 3..=4 { _ = output_of("backup vault june") }
     third = bytes_of("vault/000003.generation")
     write_file("vault/ledger", older)
     write_file("vault/000003.generation", third[..third.size - 1])
@@ -79,8 +67,8 @@ test "a plain discard doesn't delete an intact backup that waits for a damaged o
 }
 
 test "nor does it discard one that hadn't reached a promoted mirror" with scenarios {
-  after_commands(
-    [
+  with_vault(
+    commands: [
       "mirror vault a",
       "mirror vault b",
       "backup vault june",
@@ -101,7 +89,7 @@ test "nor does it discard one that hadn't reached a promoted mirror" with scenar
 }
 
 test "on a full disk, only a discard for good deletes anything" with scenarios {
-  after_commands(["discard vault 1"], () => {
+  with_vault(commands: ["discard vault 1"], () => {
     scenarios.set_disk_fault(:full)
     _ = clean_refusal_of("discard vault 2")
     _ = refusal_of("discard vault 1 --for-good")
@@ -113,7 +101,7 @@ test "on a full disk, only a discard for good deletes anything" with scenarios {
 }
 
 test "a discard is refused if a hard link would defeat it, now or later" with scenarios {
-  after_commands(["discard vault 1"], () => {
+  with_vault(commands: ["discard vault 1"], () => {
     make_hard_link(each("vault/000001.generation", "vault/000002.generation"), "twin")
     expect clean_refusal_of("discard vault 2").contains("has another hard link")
     expect output_of("discard vault 1") == "Discarded generation 1.\n"
@@ -121,7 +109,8 @@ test "a discard is refused if a hard link would defeat it, now or later" with sc
 }
 
 test "what's set aside holds up Ann's receipt until it's swept" with scenarios {
-  after_commands(["discard vault 2", "discard vault 1 --for-good"], () => {
+  with_vault(commands: ["discard vault 2", "discard vault 1 --for-good"], () => {
+    remove_demo_registries()
     _ = output_of("{withdraw_ann} --no-sweep")
     expect progress_of("receipt vault")
       == ["finished generations: none", "set-aside generation 2 is waiting for a sweep"]
@@ -136,7 +125,8 @@ test "what's set aside holds up Ann's receipt until it's swept" with scenarios {
 }
 
 test "if it's damaged, it holds up her receipt until it's discarded for good" with scenarios {
-  after_commands(["discard vault 2"], () => {
+  with_vault(commands: ["discard vault 2"], () => {
+    remove_demo_registries()
     write_file("vault/000002.generation", "S41,A,teal")
     _ = output_of("discard vault 2")
     expect progress_of(withdraw_ann)[1].starts_with("set-aside generation 2 couldn't be read")
@@ -147,7 +137,7 @@ test "if it's damaged, it holds up her receipt until it's discarded for good" wi
 }
 
 test "no mirror keeps or is sent what's set aside, and none sets anything aside" with scenarios {
-  after_commands(["mirror vault a", "discard vault 1"], () => {
+  with_vault(commands: ["mirror vault a", "discard vault 1"], () => {
     expect restored(1, from: "a") == demo("january")
     for at, folder in ["a", "b"] {
       expect output_of("mirror vault {folder}")
@@ -160,7 +150,7 @@ test "no mirror keeps or is sent what's set aside, and none sets anything aside"
 }
 
 test "whatever fails in a discard, its generation is listed or set aside" with scenarios {
-  after_commands(["discard vault 1"], () => {
+  with_vault(commands: ["discard vault 1"], () => {
     (january, june) = (bytes_of("vault/000001.generation"), bytes_of("vault/000002.generation"))
     result = simulate(() => run_command("discard vault 2"))
     scenarios.power_loss()
@@ -186,16 +176,15 @@ test "whatever fails in a discard, its generation is listed or set aside" with s
 }
 
 test "whatever fails in a discard, repeating it finishes the job" with scenarios {
-  after_commands(["discard vault 1"], () => {
+  with_vault(commands: ["discard vault 1"], () => {
     scenarios.check_all_or_nothing("discard vault 2", reads: ["list vault"])
   })
 }
 
 test "a disk error isn't taken for damage, even if the ledger lacks the generation" with scenarios {
-  after_commands([], () => {
+  with_vault(() => {
     older = bytes_of("vault/ledger")
-    write_registry("live", demo("june"))
-    for _ in 3..=4 { _ = output_of("backup vault live") }
+    for _ in 3..=4 { _ = output_of("backup vault june") }
     write_file("vault/ledger", older)
 
     number = each(2, 3, 4)
@@ -206,7 +195,8 @@ test "a disk error isn't taken for damage, even if the ledger lacks the generati
 }
 
 test "whatever fails in a discard, nothing holds Ann after her final receipt" with scenarios {
-  after_commands(["discard vault 1", "{withdraw_ann} --no-sweep"], () => {
+  with_vault(commands: ["discard vault 1", "{withdraw_ann} --no-sweep"], () => {
+    remove_demo_registries()
     _ = simulate(() => run_command(each("discard vault 2", "discard vault 1 --for-good")))
     expect is_ann_on_disk() and run_command("receipt vault").exit_code == 3
     expect output_of("sweep vault").contains("FINAL RECEIPT") and not is_ann_on_disk()
@@ -214,7 +204,7 @@ test "whatever fails in a discard, nothing holds Ann after her final receipt" wi
 }
 
 test "the ticket's cases: the later of two discards is taken back" with scenarios {
-  after_commands([], () => {
+  with_vault(() => {
     for number in 1..=2 {
       expect output_of("discard vault {number}") == "Discarded generation {number}.\n"
     }
@@ -227,7 +217,7 @@ test "the ticket's cases: the later of two discards is taken back" with scenario
 }
 
 test "it comes back with its number and its time, and reaches the mirrors again" with scenarios {
-  after_commands(["mirror vault a"], () => {
+  with_vault(commands: ["mirror vault a"], () => {
     earlier = output_of("list vault")
     scenarios.wait(1h)
     for command in ["discard vault 1", "sweep vault", "undiscard vault 1"] {
@@ -242,7 +232,7 @@ test "it comes back with its number and its time, and reaches the mirrors again"
 }
 
 test "naming a listed generation succeeds, and any other number is refused" with scenarios {
-  after_commands(["backup vault june", "discard vault 1", "discard vault 2"], () => {
+  with_vault(commands: ["backup vault june", "discard vault 1", "discard vault 2"], () => {
     expect output_of("undiscard vault 3") == "Generation 3 is back.\n"
     expect listing() == ["Generation 3", "Set aside: generation 2."]
     for number in [1, 4] {
@@ -255,10 +245,9 @@ test "naming a listed generation succeeds, and any other number is refused" with
 }
 
 test "a refusal doesn't even save what an older ledger has caught up on" with scenarios {
-  after_commands([], () => {
+  with_vault(() => {
     older = bytes_of("vault/ledger")
-    write_registry("live", june_with_ann_as_t2())
-    _ = output_of("backup vault live")
+    _ = back_up(june_with_ann_as_t2())
     write_file("vault/ledger", older)
     expect clean_refusal_of("undiscard vault 4").ends_with("generation 4 isn't set aside")
 
@@ -269,14 +258,14 @@ test "a refusal doesn't even save what an older ledger has caught up on" with sc
 
 test "Ann doesn't come back with a generation that was aside when she withdrew" with scenarios {
   withdraw = each(withdraw_ann, "{withdraw_ann} --no-sweep")
-  after_commands(["discard vault 2", withdraw, "undiscard vault 2", "mirror vault a"], () => {
+  with_vault(commands: ["discard vault 2", withdraw, "undiscard vault 2", "mirror vault a"], () => {
     expect_only_ann_is_gone()
     expect restored(2, from: "a") == restored(2)
   })
 }
 
 test "one that was damaged while it was aside comes back, and can be mended" with scenarios {
-  after_commands(["mirror vault a", "discard vault 1"], () => {
+  with_vault(commands: ["mirror vault a", "discard vault 1"], () => {
     write_file("vault/000001.generation", "rot")
     for command in ["undiscard vault 1", "sweep vault"] { _ = output_of(command) }
     expect restored(1) == demo("january")
@@ -284,7 +273,7 @@ test "one that was damaged while it was aside comes back, and can be mended" wit
 }
 
 test "whatever fails in an undiscard, its generation is listed or set aside" with scenarios {
-  after_commands(["discard vault 2"], () => {
+  with_vault(commands: ["discard vault 2"], () => {
     var result = simulate(() => run_command("undiscard vault 2"))
     if each(false, true) { result = run_command("undiscard vault 2") }
     scenarios.power_loss()
@@ -299,7 +288,8 @@ test "whatever fails in an undiscard, its generation is listed or set aside" wit
 }
 
 test "an undiscard that races a discard comes before it, or is refused" with scenarios {
-  after_commands(["mirror vault a", "discard vault 1"], () => {
+  with_vault(commands: ["mirror vault a", "discard vault 1"], () => {
+    remove_demo_registries()
     commands: List<Text> = ["undiscard vault 1", "discard vault 2", withdraw_ann, "mirror vault a"]
     results = simulate(only: [:slow], () => tasks.map(commands, command => run_command(command)))
     expect results[1..].all(result => result.exit_code == 0) and not is_ann_on_disk()
@@ -314,7 +304,7 @@ test "an undiscard that races a discard comes before it, or is refused" with sce
 const earlier_builds_vault = embed "../test/vault_before_undiscard/"
 
 test "a vault from before there was an undiscard has nothing set aside" with scenarios {
-  scenarios.run(keeper.main, autostart: false, () => {
+  with_machine(() => {
     for (name, contents) in earlier_builds_vault { write_file("vault/{name}", contents) }
     expect listing() == ["Generation 2"]
     expect clean_refusal_of("undiscard vault 1") == "generation 1 isn't set aside"
@@ -328,19 +318,22 @@ const heard_of_undiscard = "it has an undiscard of generation 1 that the vault d
 
 test "a promoted mirror that missed an undiscard doesn't cost another the generation"
     with scenarios {
-  after_commands(["mirror vault a", "mirror vault b", "discard vault 1", "sweep vault"], () => {
-    for command in ["undiscard vault 1", "mirror vault b", "promote a"] { _ = output_of(command) }
-    _ = run_command("sweep a")
-    expect clean_refusal_of("mirror a b").contains(heard_of_undiscard)
-    expect restored(1, from: "b") == demo("january")
+  with_vault(
+    commands: ["mirror vault a", "mirror vault b", "discard vault 1", "sweep vault"],
+    () => {
+      for command in ["undiscard vault 1", "mirror vault b", "promote a"] { _ = output_of(command) }
+      _ = run_command("sweep a")
+      expect clean_refusal_of("mirror a b").contains(heard_of_undiscard)
+      expect restored(1, from: "b") == demo("january")
 
-    _ = output_of("discard a 1")
-    expect output_of("mirror a b") == "Mirror 2 is up to date, with 1 generation.\n"
-  })
+      _ = output_of("discard a 1")
+      expect output_of("mirror a b") == "Mirror 2 is up to date, with 1 generation.\n"
+    },
+  )
 }
 
 test "nor does an older ledger, until it's told again what to do with it" with scenarios {
-  after_commands(["mirror vault a", "discard vault 1"], () => {
+  with_vault(commands: ["mirror vault a", "discard vault 1"], () => {
     older = bytes_of("vault/ledger")
     for command in ["undiscard vault 1", "mirror vault a"] { _ = output_of(command) }
     write_file("vault/ledger", older)
@@ -357,7 +350,7 @@ test "nor does an older ledger, until it's told again what to do with it" with s
 }
 
 test "setting another aside isn't taken for being told again" with scenarios {
-  after_commands(["mirror vault a", "discard vault 1"], () => {
+  with_vault(commands: ["mirror vault a", "discard vault 1"], () => {
     older = bytes_of("vault/ledger")
     for command in ["undiscard vault 1", "mirror vault a"] { _ = output_of(command) }
     write_file("vault/ledger", older)
@@ -367,7 +360,7 @@ test "setting another aside isn't taken for being told again" with scenarios {
 }
 
 test "a promoted mirror passes on a discard that came after the undiscard" with scenarios {
-  after_commands(["mirror vault a", "mirror vault b", "discard vault 1"], () => {
+  with_vault(commands: ["mirror vault a", "mirror vault b", "discard vault 1"], () => {
     for command in ["undiscard vault 1", "sweep vault", "discard vault 1", "mirror vault a"] {
       _ = output_of(command)
     }

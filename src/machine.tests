@@ -2,11 +2,52 @@
 import file_details
 import io
 import server/scenarios { read_file, run_command, write_file }
-import ./samples { demo }
+import ./main as keeper
+import ./samples { demo, demo_backups }
 import ./sheets { Sheet, Sheets }
 
 pub const withdraw_ann = "withdraw vault V7 2024-03-01"
 pub const withdraw_ben = "withdraw vault V8 2024-04-12"
+
+// Runs the scene on a machine whose disk is empty.
+pub fn with_machine(scene: fn()) { scenarios.run(keeper.main, autostart: false, scene) }
+
+// Makes `vault` with a generation for each of the backups, gives it a mirror in each of those
+// folders, runs the commands, and then runs the scene. Whatever is backed up, the demo's registries
+// are in the folders `january` and `june`.
+pub fn with_vault(
+  backups: [Sheets] = demo_backups,
+  mirrors: [Str] = [],
+  commands: [Str] = [],
+  scene: fn(),
+) {
+  with_machine(() => {
+    for month in ["january", "june"] { write_registry(month, demo(month)) }
+    expect output_of("init vault") == ""
+    for at, files in backups { expect back_up(files) == "Saved generation {at + 1}.\n" }
+
+    count = backups.size.with_noun("generation", "generations")
+    for at, folder in mirrors {
+      expect output_of("mirror vault {folder}") == "Mirror {at + 1} is up to date, with {count}.\n"
+    }
+
+    for command in commands { _ = output_of(command) }
+    scene()
+  })
+}
+
+// They hold Ann, so remove them before looking for her on the disk.
+pub fn remove_demo_registries() {
+  for month in ["january", "june"] { remove_tree(month) }
+}
+
+// Backs up a registry that's then removed, and returns what was printed.
+pub fn back_up(files: Sheets, to: Str = "vault") -> Text {
+  write_registry("live", files)
+  output = output_of("backup {to} live")
+  remove_tree("live")
+  output
+}
 
 pub fn write_registry(folder: Str, files: Sheets) {
   for sheet in Sheet.all {
@@ -133,13 +174,4 @@ pub fn expect_only_ann_is_gone() {
   expect not shows_ann(january) and not shows_ann(june)
   expect january.answers.lines()[1..] == ["V8,A,red,2025-12-09"]
   expect june.answers.lines()[1..] == ["V8,A,red,2025-12-09", "V7,A,red,2026-05-21"]
-}
-
-// Makes `vault`, with January as generation 1 and June as generation 2.
-pub fn make_demo_vault() {
-  expect output_of("init vault") == ""
-  for at, month in ["january", "june"] {
-    write_registry(month, demo(month))
-    expect output_of("backup vault {month}") == "Saved generation {at + 1}.\n"
-  }
 }

@@ -6,24 +6,17 @@ import server/scenarios { read_file, read_file_bytes, remove_file, run_command, 
 import ./census { Census, Entry }
 import ./checksummed
 import ./machine {
-  bytes_of, expect_only_ann_is_gone, is_ann_on_disk, is_listed, listing, make_demo_vault,
-  make_folder, make_hard_link, make_symlink, move_folder, output_of, progress_of, read_registry,
-  refusal_of, remove_tree, restored, shows_ann, verdicts_in, withdraw_ann, without_times_of_day,
-  write_registry,
+  back_up, bytes_of, expect_only_ann_is_gone, is_ann_on_disk, is_listed, listing, make_folder,
+  make_hard_link, make_symlink, move_folder, output_of, progress_of, read_registry, refusal_of,
+  remove_demo_registries, remove_tree, restored, shows_ann, verdicts_in, with_machine, with_vault,
+  withdraw_ann, without_times_of_day, write_registry,
 }
 import ./model { Archive, Color, ExpectedReceipt, Id, Issue, World }
-import ./samples { badge_of, demo, june_with_ann_as_t2, june_with_links }
+import ./samples { badge_of, demo, june_with_ann_as_t2, june_with_links, missing_link, wrong_link }
 import ./sheets { Sheet, Sheets }
 
-fn with_demo_vault(scene: fn()) {
-  scenarios.run(main, autostart: false, () => {
-    make_demo_vault()
-    scene()
-  })
-}
-
 test "generations are listed, and so are those that are damaged or missing" with scenarios {
-  with_demo_vault(() => {
+  with_vault(() => {
     expect output_of("list vault").count(": taken 20") == 2
 
     write_file("vault/000001.generation", "rot")
@@ -38,7 +31,7 @@ test "generations are listed, and so are those that are damaged or missing" with
 }
 
 test "only an empty folder becomes a vault, and only a vault takes backups" with scenarios {
-  with_demo_vault(() => {
+  with_vault(() => {
     expect refusal_of("init vault") == "vault isn't empty"
     expect refusal_of("backup june vault") == "june isn't a vault: it has no ledger"
     expect run_command("backup vault").exit_code == 2
@@ -48,7 +41,7 @@ test "only an empty folder becomes a vault, and only a vault takes backups" with
 const how_to_correct = "If the registry is right, correct who is who with join or separate"
 
 test "a registry that a volunteer couldn't be withdrawn from isn't backed up" with scenarios {
-  with_demo_vault(() => {
+  with_vault(() => {
     write_file("january/consent.pdf", "Ann")
     expect refusal_of("backup vault january")
       == "january/consent.pdf isn't one of the registry's five files"
@@ -60,7 +53,7 @@ test "a registry that a volunteer couldn't be withdrawn from isn't backed up" wi
 }
 
 test "a registry that changes while it's read isn't backed up" with scenarios {
-  with_demo_vault(() => {
+  with_vault(() => {
     var refusals = 0
     for operation in 1..60 {
       write_registry("live", demo("january"))
@@ -80,14 +73,14 @@ test "a registry that changes while it's read isn't backed up" with scenarios {
 }
 
 test "each generation is restored byte for byte" with scenarios {
-  with_demo_vault(() => {
+  with_vault(() => {
     expect restored(1) == demo("january")
     expect restored(2) == demo("june")
   })
 }
 
 test "a restore overwrites nothing, and returns nothing damaged" with scenarios {
-  with_demo_vault(() => {
+  with_vault(() => {
     expect refusal_of("restore vault 1 june").contains("exists")
     expect read_file("june/answers.csv") == demo("june").answers
     expect refusal_of("restore vault 1 vault/out") == "can't restore into the vault"
@@ -107,7 +100,7 @@ test "a restore overwrites nothing, and returns nothing damaged" with scenarios 
 }
 
 test "a vault file with one changed letter is damaged, though it still decodes" with scenarios {
-  with_demo_vault(() => {
+  with_vault(() => {
     _ = output_of("{withdraw_ann} --no-sweep")
 
     // Either file would now hide Ann from her notice.
@@ -120,7 +113,7 @@ test "a vault file with one changed letter is damaged, though it still decodes" 
 }
 
 test "whatever fails, a backup is whole or absent, and the older ones are safe" with scenarios {
-  with_demo_vault(() => {
+  with_vault(() => {
     result = simulate(() => run_command("backup vault june"))
     scenarios.power_loss()
 
@@ -130,7 +123,7 @@ test "whatever fails, a backup is whole or absent, and the older ones are safe" 
 }
 
 test "whatever fails in a backup, whoever is in its generation can be withdrawn" with scenarios {
-  with_demo_vault(() => {
+  with_vault(() => {
     // Ann is now T2, and Dana is new. No earlier backup has had either identifier.
     var live = june_with_ann_as_t2()
     live.volunteers += "T3,2026-09-01,Dana Reyes\n"
@@ -141,7 +134,8 @@ test "whatever fails in a backup, whoever is in its generation can be withdrawn"
     if each(false, true) { scenarios.power_loss() }
     if result.exit_code != 0 and not is_listed(3) { return }
 
-    for folder in ["january", "june", "live"] { remove_tree(folder) }
+    remove_demo_registries()
+    remove_tree("live")
     for volunteer in ["T2 2026-02-15", "T3 2026-09-01"] {
       expect output_of("withdraw vault {volunteer}").contains("FINAL RECEIPT")
     }
@@ -154,7 +148,7 @@ test "whatever fails in a backup, whoever is in its generation can be withdrawn"
 }
 
 test "a generation that a killed backup didn't list is found, and not overwritten" with scenarios {
-  with_demo_vault(() => {
+  with_vault(() => {
     earlier_ledger = bytes_of("vault/ledger")
     _ = output_of("backup vault january")
     write_file("vault/ledger", earlier_ledger)
@@ -164,25 +158,17 @@ test "a generation that a killed backup didn't list is found, and not overwritte
   })
 }
 
-// Ann is V7, S41 and T2 in generations 1 to 3. The ledger is a copy from before the second.
-fn with_older_ledger(scene: fn()) {
-  scenarios.run(main, autostart: false, () => {
-    _ = output_of("init vault")
-    var older = List<u8>()
-    for at, files in [demo("january"), demo("june"), june_with_ann_as_t2()] {
-      write_registry("live", files)
-      _ = output_of("backup vault live")
-      if at == 0 { older = bytes_of("vault/ledger") }
-    }
-
-    remove_tree("live")
-    write_file("vault/ledger", older)
-    scene()
-  })
+// Ann becomes S41 and then T2, in generations 2 and 3. The ledger is then a copy from before those.
+fn fall_behind_two_backups() {
+  remove_demo_registries()
+  older = bytes_of("vault/ledger")
+  for files in [demo("june"), june_with_ann_as_t2()] { _ = back_up(files) }
+  write_file("vault/ledger", older)
 }
 
 test "Ann is followed through generations that are newer than the ledger" with scenarios {
-  with_older_ledger(() => {
+  with_vault([demo("january")], () => {
+    fall_behind_two_backups()
     expect verdicts_in(run_command(withdraw_ann).stdout) == ["Withdrawal 1: FINAL RECEIPT"]
     expect not is_ann_on_disk()
     expect restored(3).answers.lines()[1..] == ["V8,A,red,2025-12-09", "V7,A,red,2026-05-21"]
@@ -190,7 +176,8 @@ test "Ann is followed through generations that are newer than the ledger" with s
 }
 
 test "an older ledger is warned of, until it has caught up" with scenarios {
-  with_older_ledger(() => {
+  with_vault([demo("january")], () => {
+    fall_behind_two_backups()
     warning = "keeper: the ledger is older than the backups. Repeat any withdrawal that it has lost"
       + ", after any correction\n"
     expect run_command("restore vault 3 out").stderr == warning
@@ -201,7 +188,8 @@ test "an older ledger is warned of, until it has caught up" with scenarios {
 }
 
 test "a damaged generation that the ledger doesn't list holds up the later ones" with scenarios {
-  with_older_ledger(() => {
+  with_vault([demo("january")], () => {
+    fall_behind_two_backups()
     june = bytes_of("vault/000002.generation")
     write_file("vault/000002.generation", "rot")
     write_registry("live", june_with_ann_as_t2())
@@ -232,7 +220,7 @@ test "a damaged generation that the ledger doesn't list holds up the later ones"
 }
 
 test "a generation that contradicts the ledger is left out, and can be discarded" with scenarios {
-  with_demo_vault(() => {
+  with_vault(() => {
     older = bytes_of("vault/ledger")
     _ = output_of("separate vault V7 2024-03-01")
     _ = output_of("join vault V8 2024-04-12 V7 2024-03-01")
@@ -249,7 +237,8 @@ test "a generation that contradicts the ledger is left out, and can be discarded
 }
 
 test "whatever fails while an older ledger catches up, Ann can still be followed" with scenarios {
-  with_older_ledger(() => {
+  with_vault([demo("january")], () => {
+    fall_behind_two_backups()
     _ = simulate(() => run_command(withdraw_ann))
     scenarios.power_loss()
     expect run_command(withdraw_ann).exit_code == 0
@@ -258,7 +247,7 @@ test "whatever fails while an older ledger catches up, Ann can still be followed
 }
 
 test "whatever fails, a restored folder is whole, empty or marked" with scenarios {
-  with_demo_vault(() => {
+  with_vault(() => {
     result = simulate(() => run_command("restore vault 2 out"))
     scenarios.power_loss()
 
@@ -276,7 +265,7 @@ fn is_whole_empty_or_marked(folder: Str, whole: Sheets) -> Bool {
 }
 
 test "a failed restore stays marked while it clears up" with scenarios {
-  with_demo_vault(() => {
+  with_vault(() => {
     good_syncs = each(0..=10)
     var operation = 1
     loop {
@@ -300,7 +289,7 @@ test "a failed restore stays marked while it clears up" with scenarios {
 }
 
 test "a restore that fills the disk leaves nothing, and can be tried again" with scenarios {
-  with_demo_vault(() => {
+  with_vault(() => {
     operation = each(1..=100)
     (result, paused) = sim.pause_at_file_operation(
       operation,
@@ -317,7 +306,7 @@ test "a restore that fills the disk leaves nothing, and can be tried again" with
 }
 
 test "a notice under any of her identifiers keeps Ann out of every restore" with scenarios {
-  with_demo_vault(() => {
+  with_vault(() => {
     (id, issued) = each(("V7", "2024-03-01"), ("S41", "2026-02-15"))
     expect output_of("withdraw --no-sweep vault {id} {issued}")
       == "Withdrawal 1 is acknowledged, for {id} issued {issued}.\n"
@@ -329,7 +318,7 @@ test "a notice under any of her identifiers keeps Ann out of every restore" with
 }
 
 test "withdrawing Cleo leaves Ann, who had her identifier before" with scenarios {
-  with_demo_vault(() => {
+  with_vault(() => {
     _ = output_of("withdraw --no-sweep vault V7 2026-05-20")
     expect restored(1) == demo("january")
     expect restored(2).answers == demo("june").answers.replace("V7,A,red,2026-05-21\n", "")
@@ -337,7 +326,7 @@ test "withdrawing Cleo leaves Ann, who had her identifier before" with scenarios
 }
 
 test "the keeper doesn't guess whom an identifier means" with scenarios {
-  with_demo_vault(() => {
+  with_vault(() => {
     expect refusal_of("withdraw vault V7 2026-12-01")
       == "no backup has had V7 issued 2026-12-01 (only V7 issued 2024-03-01, V7 issued 2026-05-20)"
         + ". If it's new, make a backup first"
@@ -347,7 +336,7 @@ test "the keeper doesn't guess whom an identifier means" with scenarios {
 }
 
 test "a later backup never writes Ann, even under yet another identifier" with scenarios {
-  with_demo_vault(() => {
+  with_vault(() => {
     _ = output_of("withdraw --no-sweep vault V7 2024-03-01")
     write_registry("live", june_with_ann_as_t2())
 
@@ -359,7 +348,7 @@ test "a later backup never writes Ann, even under yet another identifier" with s
 }
 
 test "a receipt says who withdrew, and which generations still hold them" with scenarios {
-  with_demo_vault(() => {
+  with_vault(() => {
     expect output_of("receipt vault") == ""
     expect refusal_of("receipt vault 1") == "there's no withdrawal 1"
 
@@ -385,8 +374,8 @@ test "a receipt says who withdrew, and which generations still hold them" with s
 }
 
 test "a withdrawal rewrites every generation, and ends with a final receipt" with scenarios {
-  with_demo_vault(() => {
-    for month in ["january", "june"] { remove_tree(month) }
+  with_vault(() => {
+    remove_demo_registries()
     earlier = output_of("list vault")
     expect is_ann_on_disk()
 
@@ -403,7 +392,7 @@ test "a withdrawal rewrites every generation, and ends with a final receipt" wit
 }
 
 test "each volunteer who leaves is handed their own receipt, and no other" with scenarios {
-  with_demo_vault(() => {
+  with_vault(() => {
     _ = output_of(withdraw_ann)
     scenarios.wait(24h)
     bens = output_of("withdraw vault V8 2024-04-12")
@@ -430,7 +419,7 @@ test "each volunteer who leaves is handed their own receipt, and no other" with 
 }
 
 test "the exit code is 3 if any receipt that's printed isn't final" with scenarios {
-  with_demo_vault(() => {
+  with_vault(() => {
     // January can't be rewritten. It holds Ann, but not Cleo.
     make_hard_link("vault/000001.generation", "twin")
     (ann, cleo) = each((1, 2), (2, 1))
@@ -450,7 +439,7 @@ test "the exit code is 3 if any receipt that's printed isn't final" with scenari
 }
 
 test "a generation that can't be written is listed, and restored without her" with scenarios {
-  with_demo_vault(() => {
+  with_vault(() => {
     make_hard_link("vault/000001.generation", "twin")
     expect progress_of(withdraw_ann) == [
       "finished generations: 2",
@@ -467,7 +456,7 @@ test "a generation that can't be written is listed, and restored without her" wi
 }
 
 test "a sweep writes only the generations that still hold somebody" with scenarios {
-  with_demo_vault(() => {
+  with_vault(() => {
     // January is the only generation with a row that begins like this.
     writes_before = scenarios.count_writes_containing("V7,A,teal")
     _ = output_of("withdraw vault V7 2026-05-20")
@@ -476,7 +465,7 @@ test "a sweep writes only the generations that still hold somebody" with scenari
 }
 
 test "a write that has since succeeded isn't reported as failed" with scenarios {
-  with_demo_vault(() => {
+  with_vault(() => {
     make_hard_link("vault/000001.generation", "twin")
     expect progress_of(withdraw_ann)[1].starts_with("generation 1 couldn't be written")
     remove_tree("twin")
@@ -488,14 +477,14 @@ test "a write that has since succeeded isn't reported as failed" with scenarios 
 }
 
 test "a file's name can't add a line to a receipt" with scenarios {
-  with_demo_vault(() => {
+  with_vault(() => {
     write_file("vault/x\nWithdrawal 1: FINAL RECEIPT", "")
     expect progress_of(withdraw_ann).size == 2
   })
 }
 
 test "a sweep keeps a file that only looks like one of the keeper's" with scenarios {
-  with_demo_vault(() => {
+  with_vault(() => {
     name = ".notes.0123456789abcdef.saving~"
     write_file("vault/{name}", "my notes")
     _ = run_command(withdraw_ann)
@@ -537,7 +526,7 @@ fn each_look_alike() -> (Text, Bool) {
 }
 
 test "only a ledger's or a generation's temporary file is taken for the keeper's" with scenarios {
-  with_demo_vault(() => {
+  with_vault(() => {
     (name, is_own) = each_look_alike()
     write_file("vault/{name}", "rows")
     expect run_command(withdraw_ann).exit_code == if is_own { 0 } else { 3 }
@@ -549,7 +538,7 @@ test "only a ledger's or a generation's temporary file is taken for the keeper's
 }
 
 test "a link with a temporary file's name stays, since its rows are elsewhere" with scenarios {
-  with_demo_vault(() => {
+  with_vault(() => {
     make_symlink("../june/answers.csv", "vault/.ledger.0123456789abcdef.saving~")
     expect progress_of(withdraw_ann).last()
       == "another file may hold their rows: .ledger.0123456789abcdef.saving~"
@@ -557,7 +546,7 @@ test "a link with a temporary file's name stays, since its rows are elsewhere" w
 }
 
 test "a discard for good makes room on a full disk, and can be finished afterward" with scenarios {
-  with_demo_vault(() => {
+  with_vault(() => {
     scenarios.set_disk_fault(:full)
     expect run_command("discard vault 1 --for-good").exit_code == 1
     expect read_file_bytes("vault/000001.generation") is none
@@ -569,7 +558,7 @@ test "a discard for good makes room on a full disk, and can be finished afterwar
 }
 
 test "a sweep on a full disk still says what it couldn't write" with scenarios {
-  with_demo_vault(() => {
+  with_vault(() => {
     _ = output_of("{withdraw_ann} --no-sweep")
     scenarios.set_disk_fault(:full)
     expect progress_of("sweep vault").count(line => line.contains("couldn't be written")) == 2
@@ -581,7 +570,7 @@ test "a sweep on a full disk still says what it couldn't write" with scenarios {
 }
 
 test "an old file that's put back reopens the receipt, and isn't restored" with scenarios {
-  with_demo_vault(() => {
+  with_vault(() => {
     old_file = bytes_of("vault/000001.generation")
     _ = output_of(withdraw_ann)
     write_file("vault/000001.generation", old_file)
@@ -597,7 +586,7 @@ test "an old file that's put back reopens the receipt, and isn't restored" with 
 }
 
 test "a discarded generation that's put back during a sweep holds up its receipt" with scenarios {
-  with_demo_vault(() => {
+  with_vault(() => {
     (january, june) = ("vault/000001.generation", "vault/000002.generation")
     old_january = bytes_of(january)
     expect output_of("discard vault 1 --for-good") == "Discarded generation 1.\n"
@@ -630,7 +619,7 @@ test "a discarded generation that's put back during a sweep holds up its receipt
 }
 
 test "a damaged or missing generation holds up the receipt until it's discarded" with scenarios {
-  with_demo_vault(() => {
+  with_vault(() => {
     june = "vault/000002.generation"
     if each(true, false) { write_file(june, "S41,A,teal") } else { remove_file(june) }
     expect progress_of(withdraw_ann)[1].starts_with("generation 2 couldn't be read")
@@ -645,8 +634,8 @@ test "a damaged or missing generation holds up the receipt until it's discarded"
 }
 
 test "whatever fails in a withdrawal, what it printed holds, and a rerun finishes" with scenarios {
-  with_demo_vault(() => {
-    for month in ["january", "june"] { remove_tree(month) }
+  with_vault(() => {
+    remove_demo_registries()
     printed = simulate(() => run_command(withdraw_ann)).stdout
 
     is_final = (printed + run_command("receipt vault").stdout).contains("FINAL RECEIPT")
@@ -662,7 +651,7 @@ test "whatever fails in a withdrawal, what it printed holds, and a rerun finishe
 }
 
 test "a notice that's acknowledged at the second try survives a power cut" with scenarios {
-  with_demo_vault(() => {
+  with_vault(() => {
     _ = simulate(() => run_command("{withdraw_ann} --no-sweep"))
     _ = output_of("{withdraw_ann} --no-sweep")
     scenarios.power_loss()
@@ -671,19 +660,19 @@ test "a notice that's acknowledged at the second try survives a power cut" with 
 }
 
 test "nothing that an interrupted command left holds Ann after her final receipt" with scenarios {
-  with_demo_vault(() => {
+  with_vault(() => {
     command = each("backup vault june", "withdraw vault V8 2024-04-12", "discard vault 1")
     _ = simulate(() => run_command(command))
     if command.starts_with("discard") { _ = run_command(command) }
 
-    for month in ["january", "june"] { remove_tree(month) }
+    remove_demo_registries()
     expect output_of(withdraw_ann).contains("FINAL RECEIPT")
     expect not is_ann_on_disk()
   })
 }
 
 test "a restore that's under way writes nothing of Ann's after she's acknowledged" with scenarios {
-  with_demo_vault(() => {
+  with_vault(() => {
     operation = each(1..=100)
     (restore_result, writes_at_acknowledgement) = sim.pause_at_file_operation(
       operation,
@@ -704,7 +693,7 @@ test "a restore that's under way writes nothing of Ann's after she's acknowledge
 }
 
 test "commands at the same time lose no notice and no generation" with scenarios {
-  with_demo_vault(() => {
+  with_vault(() => {
     commands: List<Text> = [
       withdraw_ann,
       "backup vault june",
@@ -722,7 +711,7 @@ test "commands at the same time lose no notice and no generation" with scenarios
 }
 
 test "a slow init can't wipe the notices of a vault that was made meanwhile" with scenarios {
-  scenarios.run(main, autostart: false, () => {
+  with_machine(() => {
     write_registry("june", demo("june"))
     operation = each(1..=30)
     (slow, quick) = sim.pause_at_file_operation(
@@ -745,35 +734,21 @@ test "a slow init can't wipe the notices of a vault that was made meanwhile" wit
 }
 
 // Generation 1 is January, and generation 2 is June with a mistake in its links.
-fn with_mistaken_vault(links: Str, scene: fn()) {
-  scenarios.run(main, autostart: false, () => {
-    _ = output_of("init vault")
-    for at, files in [demo("january"), june_with_links(links)] {
-      write_registry("live", files)
-      expect output_of("backup vault live") == "Saved generation {at + 1}.\n"
-    }
+fn mistaken_backups(links: Str) -> List<Sheets> { [demo("january"), june_with_links(links)] }
 
-    remove_tree("live")
-    scene()
-  })
-}
-
-const missing_link = ""
 const join_ann = "join vault S41 2026-02-15 V7 2024-03-01"
-const wrong_link = "V7,V7,2024-03-01\n"  // Ann's link is on Cleo.
 const separate_cleo = "separate vault V7 2026-05-20"
 const ann_line = "One volunteer: V7 issued 2024-03-01, S41 issued 2026-02-15.\n"
 
 test "after a missing link, Ann can be joined, and then withdraws as one" with scenarios {
-  with_mistaken_vault(missing_link, () => {
-    write_registry("june", demo("june"))
+  with_vault(mistaken_backups(missing_link), () => {
     expect refusal_of("backup vault june").contains("which belong to two people")
 
     expect output_of(join_ann) == ann_line
     expect restored(1) == demo("january") and restored(2) == june_with_links(missing_link)
     expect output_of("backup vault june") == "Saved generation 3.\n"
 
-    remove_tree("june")
+    remove_demo_registries()
     expect output_of("withdraw vault S41 2026-02-15").contains("FINAL RECEIPT")
     expect not is_ann_on_disk()
     expect_only_ann_is_gone()
@@ -781,7 +756,7 @@ test "after a missing link, Ann can be joined, and then withdraws as one" with s
 }
 
 test "a join is refused until both have withdrawn, and then keeps both notices" with scenarios {
-  with_mistaken_vault(missing_link, () => {
+  with_vault(mistaken_backups(missing_link), () => {
     command = each(join_ann, "join vault V7 2024-03-01 S41 2026-02-15")
     _ = output_of("withdraw vault S41 2026-02-15")
     expect refusal_of(command)
@@ -800,7 +775,7 @@ test "a join is refused until both have withdrawn, and then keeps both notices" 
 }
 
 test "somebody who was enrolled twice is joined, and a withdrawal removes both" with scenarios {
-  with_demo_vault(() => {
+  with_vault(() => {
     expect output_of("join vault V7 2026-05-20 V8 2024-04-12")
       == "One volunteer: V8 issued 2024-04-12, V7 issued 2026-05-20.\n"
     expect restored(2) == demo("june")
@@ -814,11 +789,10 @@ test "somebody who was enrolled twice is joined, and a withdrawal removes both" 
 }
 
 test "after a wrong link, Cleo can be separated, and stays when Ann withdraws" with scenarios {
-  with_mistaken_vault(wrong_link, () => {
+  with_vault(mistaken_backups(wrong_link), () => {
     expect output_of(separate_cleo)
       == "One volunteer: V7 issued 2026-05-20.\nOne volunteer: V7 issued 2024-03-01.\n"
     expect output_of(join_ann) == ann_line
-    write_registry("june", demo("june"))
     expect output_of("backup vault june") == "Saved generation 3.\n"
     expect restored(2) == june_with_links(wrong_link)
 
@@ -831,7 +805,7 @@ test "after a wrong link, Cleo can be separated, and stays when Ann withdraws" w
     expect out.former_ids == "volunteer,former_id,issued\n"
     expect_only_ann_is_gone()
 
-    remove_tree("june")
+    remove_demo_registries()
     expect verdicts_in(output_of("sweep vault")) == ["Withdrawal 1: FINAL RECEIPT"]
     expect not is_ann_on_disk() and restored(2) == out
   })
@@ -839,7 +813,7 @@ test "after a wrong link, Cleo can be separated, and stays when Ann withdraws" w
 
 test "a wrong link holds up Ann's receipt until it's swept, and Cleo loses only that"
     with scenarios {
-  with_mistaken_vault(wrong_link, () => {
+  with_vault(mistaken_backups(wrong_link), () => {
     _ = output_of(separate_cleo)
     _ = output_of("{withdraw_ann} --no-sweep")
     expect progress_of("receipt vault").has("generation 2 is waiting for a sweep")
@@ -852,7 +826,7 @@ test "a wrong link holds up Ann's receipt until it's swept, and Cleo loses only 
 }
 
 test "when the carrier of a wrong link withdraws, Ann keeps everything" with scenarios {
-  with_mistaken_vault(wrong_link, () => {
+  with_vault(mistaken_backups(wrong_link), () => {
     for command in [separate_cleo, join_ann, "withdraw vault V7 2026-05-20"] {
       _ = output_of(command)
     }
@@ -863,7 +837,7 @@ test "when the carrier of a wrong link withdraws, Ann keeps everything" with sce
 }
 
 test "a separation leaves the others together, and can be repeated" with scenarios {
-  with_mistaken_vault(wrong_link, () => {
+  with_vault(mistaken_backups(wrong_link), () => {
     _ = output_of(join_ann)
     cleo_line = "One volunteer: V7 issued 2026-05-20.\n"
     expect output_of(separate_cleo) == cleo_line + ann_line
@@ -872,7 +846,7 @@ test "a separation leaves the others together, and can be repeated" with scenari
 }
 
 test "a separation can't undo a withdrawal, or take an unknown identifier" with scenarios {
-  with_mistaken_vault(wrong_link, () => {
+  with_vault(mistaken_backups(wrong_link), () => {
     _ = output_of("{withdraw_ann} --no-sweep")
     expect refusal_of(separate_cleo).starts_with("V7 issued 2026-05-20 has withdrawn")
     expect refusal_of("separate vault V9 2026-05-20").starts_with("no backup has had V9")
@@ -881,7 +855,7 @@ test "a separation can't undo a withdrawal, or take an unknown identifier" with 
 }
 
 test "corrections that an older ledger has lost can be given again" with scenarios {
-  scenarios.run(main, autostart: false, () => {
+  with_machine(() => {
     _ = output_of("init vault")
     empty_ledger = bytes_of("vault/ledger")
     for at, files in [demo("january"), june_with_links(wrong_link), demo("june")] {
@@ -889,8 +863,7 @@ test "corrections that an older ledger has lost can be given again" with scenari
         for command in [separate_cleo, join_ann] { _ = output_of(command) }
       }
 
-      write_registry("live", files)
-      _ = output_of("backup vault live")
+      _ = back_up(files)
     }
 
     write_file("vault/ledger", empty_ledger)
@@ -917,7 +890,7 @@ test "whatever fails, a correction that's reported survives a power cut" with sc
     (wrong_link, separate_cleo, "V7 issued 2024-03-01"),
   )
 
-  with_mistaken_vault(links, () => {
+  with_vault(mistaken_backups(links), () => {
     var printed = simulate(() => run_command(command)).stdout
     if each(false, true) { printed = output_of(command) }
     scenarios.power_loss()
@@ -930,7 +903,7 @@ test "whatever fails, a correction that's reported survives a power cut" with sc
 }
 
 test "whatever fails in a mistaken backup, its generation outlasts the correction" with scenarios {
-  with_mistaken_vault(missing_link, () => {
+  with_vault(mistaken_backups(missing_link), () => {
     mistaken = june_with_links("V7,T1,2025-01-01\n")
     write_registry("live", mistaken)
     _ = simulate(() => run_command("backup vault live"))
@@ -943,8 +916,7 @@ test "whatever fails in a mistaken backup, its generation outlasts the correctio
 }
 
 test "corrections at the same time as other commands lose nothing" with scenarios {
-  with_mistaken_vault(wrong_link, () => {
-    write_registry("january", demo("january"))
+  with_vault(mistaken_backups(wrong_link), () => {
     commands: List<Text> = [
       separate_cleo,
       "withdraw vault V8 2024-04-12",
@@ -961,7 +933,7 @@ test "corrections at the same time as other commands lose nothing" with scenario
 }
 
 test "a join that races a withdrawal comes before it, or is refused" with scenarios {
-  with_mistaken_vault(missing_link, () => {
+  with_vault(mistaken_backups(missing_link), () => {
     commands: List<Text> = [join_ann, withdraw_ann]
     results = simulate(only: [:slow], () => tasks.map(commands, command => run_command(command)))
     expect results[1].exit_code == 0 and not shows_ann(restored(1))
@@ -980,7 +952,7 @@ type Step =
   | undiscard(generation: u8?)                        // That, or else the one that's set aside.
   | sweep
 
-fn back_up(folder: Str, world: World, edit archive: Archive) {
+fn expect_backup(folder: Str, world: World, edit archive: Archive) {
   number = archive.back_up(world)
   expect output_of("backup vault {folder}").starts_with("Saved generation {number}")
 }
@@ -1010,7 +982,7 @@ fn take_step(step: Step, year: Int, edit live: World, edit archive: Archive) {
       number = archive.any_generation(generation)
       _ = output_of("restore vault {number} live")
       live = archive.restored(number)
-      back_up("live", live, edit archive)
+      expect_backup("live", live, edit archive)
       remove_tree("live")
     }
     :withdraw(generation, pick, sweeps) => {
@@ -1076,14 +1048,14 @@ fn expect_same_ending(edit archive: Archive) {
 }
 
 fn compare_with_model(steps: [Step]) {
-  scenarios.run(main, autostart: false, () => {
+  with_machine(() => {
     var live = World {}, archive = Archive {}
     _ = output_of("init vault")
     live.enroll(:a, [:red], 0)
 
     for at, step in steps {
       write_registry("live", live.files())
-      back_up("live", live, edit archive)
+      expect_backup("live", live, edit archive)
       remove_tree("live")
 
       take_step(step, year: at + 1, edit live, edit archive)
@@ -1132,7 +1104,7 @@ test "whichever ledger is put back, a later withdrawal matches the model's" (
   generation: u8,
   pick: u8,
 ) with scenarios {
-  scenarios.run(main, autostart: false, () => {
+  with_machine(() => {
     var live = World {}, archive = Archive {}, ledgers = List<List<u8>>()
     _ = output_of("init vault")
     live.enroll(:a, [:red], 0)
@@ -1140,7 +1112,7 @@ test "whichever ledger is put back, a later withdrawal matches the model's" (
     for at, change in changes {
       ledgers.push(bytes_of("vault/ledger"))
       write_registry("live", live.files())
-      back_up("live", live, edit archive)
+      expect_backup("live", live, edit archive)
       live.make(change, year: at + 1)
     }
 
@@ -1175,7 +1147,7 @@ test "however far a sweep got, and whichever ledger is put back, a withdrawal ca
   age: u8,
   pick: u8,
 ) with scenarios {
-  scenarios.run(main, autostart: false, () => {
+  with_machine(() => {
     var live = World {}, archive = Archive {}, ledgers = List<List<u8>>(), command = ""
     _ = output_of("init vault")
     live.enroll(:a, [:red], 0)
@@ -1183,7 +1155,7 @@ test "however far a sweep got, and whichever ledger is put back, a withdrawal ca
     for at, change in changes {
       ledgers.push(bytes_of("vault/ledger"))
       write_registry("live", live.files())
-      back_up("live", live, edit archive)
+      expect_backup("live", live, edit archive)
       if at == Int(when) % changes.size {
         volunteer = archive.any_volunteer(pick, pick) else panic("nobody has left")
         command = "withdraw vault {volunteer.arguments(0)}"
@@ -1198,7 +1170,7 @@ test "however far a sweep got, and whichever ledger is put back, a withdrawal ca
     write_file("vault/ledger", ledgers[Int(age) % ledgers.size])
     expect run_command("{command} --no-sweep").exit_code == 0
     write_registry("live", live.files())
-    back_up("live", live, edit archive)
+    expect_backup("live", live, edit archive)
     remove_tree("live")
     expect_same_ending(edit archive)
   })
@@ -1277,7 +1249,7 @@ test "whatever the links said, corrections and withdrawals match the model's" (
   first: [Entry; 3],
   requests: [Request; 10],
 ) with scenarios {
-  scenarios.run(main, autostart: false, () => {
+  with_machine(() => {
     var expected = Census {}
     _ = output_of("init vault")
     make_request(:back_up(first), edit expected)
@@ -1295,7 +1267,7 @@ test "whatever happens while it's aside, a generation comes back as if it had ne
   pick: u8,
   meanwhile: [Request; 7],
 ) with scenarios {
-  scenarios.run(main, autostart: false, () => {
+  with_machine(() => {
     var expected = Census {}
     _ = output_of("init vault")
     for request in [Request.back_up(first)][..] + earlier { make_request(request, edit expected) }
@@ -1337,7 +1309,7 @@ fn make_crowded_vault() {
 
 // A command whose work grows with volunteers times withdrawals overruns the test's time limit.
 test "no command is slow in a vault with thousands of withdrawals" with scenarios {
-  scenarios.run(main, autostart: false, () => {
+  with_machine(() => {
     make_crowded_vault()
     (command, exit_code, receipt_count) = each(
       ("sweep vault", 0, leaver_count),
@@ -1358,7 +1330,7 @@ test "no command is slow in a vault with thousands of withdrawals" with scenario
 }
 
 test "nor is one slow when that vault has a mirror" with scenarios {
-  scenarios.run(main, autostart: false, () => {
+  with_machine(() => {
     make_crowded_vault()
     for command in ["mirror vault a", "separate vault S9999 2026-01-01"] { _ = output_of(command) }
     if each(false, true) { move_folder("a", "away") }

@@ -4,30 +4,16 @@ import tasks
 import server/scenarios { read_file, read_file_bytes, remove_file, run_command, write_file }
 import ./disks { Disks, Volunteer }
 import ./machine {
-  bytes_of, clean_refusal_of, expect_only_ann_is_gone, file_in, files_in, is_ann_on_disk, listing,
-  make_demo_vault, make_folder, make_hard_link, make_symlink, move_folder, output_of, refusal_of,
-  remove_tree, restored, set_mode, shows_ann, withdraw_ann, withdraw_ben, without_times_of_day,
-  write_registry,
+  back_up, bytes_of, clean_refusal_of, expect_only_ann_is_gone, file_in, files_in, is_ann_on_disk,
+  listing, make_folder, make_hard_link, make_symlink, move_folder, output_of, refusal_of,
+  remove_demo_registries, remove_tree, restored, set_mode, shows_ann, with_machine, with_vault,
+  withdraw_ann, withdraw_ben, without_times_of_day, write_registry,
 }
-import ./main as keeper
-import ./samples { demo, june_with_ann_as_t2, june_with_links }
+import ./samples { demo, june_with_ann_as_t2, june_with_links, missing_link }
 import ./sheets { Sheets }
 
-// Makes the demo's vault, with a mirror in each of these folders.
-fn with_mirrors(folders: [Str], scene: fn()) {
-  scenarios.run(keeper.main, autostart: false, () => {
-    make_demo_vault()
-    for at, folder in folders {
-      expect output_of("mirror vault {folder}")
-        == "Mirror {at + 1} is up to date, with 2 generations.\n"
-    }
-
-    scene()
-  })
-}
-
 test "a mirror lists and restores what has reached it, without the vault" with scenarios {
-  with_mirrors(["a"], () => {
+  with_vault(mirrors: ["a"], () => {
     earlier = output_of("list vault")
     _ = output_of("backup vault june")
     remove_tree("vault")
@@ -41,7 +27,7 @@ test "a mirror lists and restores what has reached it, without the vault" with s
 }
 
 test "an update brings new generations, however the path is spelled" with scenarios {
-  with_mirrors(["a", "deep/b"], () => {
+  with_vault(mirrors: ["a", "deep/b"], () => {
     make_symlink("deep", "link")
     _ = output_of("backup vault january")
     expect output_of("mirror vault {each("deep/b/", "/here/deep/b", "link/b", "a/../deep/b")}")
@@ -51,7 +37,7 @@ test "an update brings new generations, however the path is spelled" with scenar
 }
 
 test "no withdrawn row is copied, even before the vault is swept" with scenarios {
-  with_mirrors([], () => {
+  with_vault(() => {
     _ = output_of("{withdraw_ann} --no-sweep")
     writes_before = scenarios.count_writes_containing("teal")
     _ = output_of("mirror vault a")
@@ -61,7 +47,7 @@ test "no withdrawn row is copied, even before the vault is swept" with scenarios
 }
 
 test "the other commands are refused on a mirror" with scenarios {
-  with_mirrors(["a"], () => {
+  with_vault(mirrors: ["a"], () => {
     command = each(
       "backup a june",
       "withdraw a V7 2024-03-01",
@@ -82,7 +68,7 @@ test "the other commands are refused on a mirror" with scenarios {
 }
 
 test "any other folder is refused, as is one inside the vault or a mirror" with scenarios {
-  with_mirrors(["a", "b", "c"], () => {
+  with_vault(mirrors: ["a", "b", "c"], () => {
     for command in ["init other", "mirror other theirs", "init plain"] { _ = output_of(command) }
     move_folder("b", "moved")
     make_symlink("vault", "link")
@@ -106,7 +92,7 @@ test "any other folder is refused, as is one inside the vault or a mirror" with 
 }
 
 test "nothing is restored into a mirror, even one that's away" with scenarios {
-  with_mirrors(["a", "b"], () => {
+  with_vault(mirrors: ["a", "b"], () => {
     move_folder("b", "away")
     expect clean_refusal_of("restore vault 1 a/out") == "a/out is inside mirror 1"
     expect clean_refusal_of("restore vault 1 b") == "b is inside mirror 2"
@@ -115,7 +101,7 @@ test "nothing is restored into a mirror, even one that's away" with scenarios {
 }
 
 test "a mirror that isn't at its path is away, whatever is there instead" with scenarios {
-  with_mirrors(["a", "b"], () => {
+  with_vault(mirrors: ["a", "b"], () => {
     move_folder("a", "away")
     match each(0..4) {
       0 => {}
@@ -134,7 +120,7 @@ test "a mirror that isn't at its path is away, whatever is there instead" with s
 }
 
 test "a mirror that knows more than an older ledger is left untouched" with scenarios {
-  with_mirrors([], () => {
+  with_vault(() => {
     before_mirror = bytes_of("vault/ledger")
     _ = output_of("mirror vault a")
     older = each(before_mirror, bytes_of("vault/ledger"))
@@ -160,7 +146,7 @@ test "a mirror that knows more than an older ledger is left untouched" with scen
 }
 
 test "a vault or a mirror that has lost its roster only lists and restores" with scenarios {
-  with_mirrors(["a"], () => {
+  with_vault(mirrors: ["a"], () => {
     folder = each("vault", "a")
     path = "{folder}/mirrors.roster"
     fate = each("missing", "damaged")
@@ -173,7 +159,7 @@ test "a vault or a mirror that has lost its roster only lists and restores" with
 }
 
 test "whatever fails in making a mirror, repeating it finishes the job" with scenarios {
-  with_mirrors([], () => {
+  with_vault(() => {
     first = simulate(() => run_command("mirror vault a"))
     if each(false, true) { scenarios.power_loss() }
     if first.exit_code != 0 {
@@ -188,7 +174,7 @@ test "whatever fails in making a mirror, repeating it finishes the job" with sce
 }
 
 test "an update brings discards, and a generation that's put back returns" with scenarios {
-  with_mirrors(["a"], () => {
+  with_vault(mirrors: ["a"], () => {
     january = bytes_of("vault/000001.generation")
     _ = output_of("discard vault 1 --for-good")
     expect restored(1, from: "a") == demo("january")
@@ -203,7 +189,7 @@ test "an update brings discards, and a generation that's put back returns" with 
 }
 
 test "a generation that an older ledger has skipped isn't taken for discarded" with scenarios {
-  with_mirrors(["a"], () => {
+  with_vault(mirrors: ["a"], () => {
     older = bytes_of("vault/ledger")
     for command in ["backup vault june", "backup vault june", "mirror vault a"] {
       _ = output_of(command)
@@ -224,7 +210,7 @@ fn spoil(path: Str) {
 }
 
 test "a generation that's damaged or missing on one side is mended from the other" with scenarios {
-  with_mirrors(["a"], () => {
+  with_vault(mirrors: ["a"], () => {
     spoil("vault/000001.generation")
     spoil("a/000002.generation")
     expect output_of("mirror vault a") == "Mirror 1 is up to date, with 2 generations.\n"
@@ -234,7 +220,7 @@ test "a generation that's damaged or missing on one side is mended from the othe
 }
 
 test "a damaged generation that the ledger doesn't list is mended too" with scenarios {
-  with_mirrors(["a"], () => {
+  with_vault(mirrors: ["a"], () => {
     folder = each("vault", "a")
     older = bytes_of("{folder}/ledger")
     for command in ["backup vault june", "backup vault january", "mirror vault a"] {
@@ -250,7 +236,7 @@ test "a damaged generation that the ledger doesn't list is mended too" with scen
 }
 
 test "mending never replaces another backup that has the same number" with scenarios {
-  with_mirrors(["a"], () => {
+  with_vault(mirrors: ["a"], () => {
     // The first to have the number contradicts the older ledger, and is lost for a while.
     older = bytes_of("vault/ledger")
     write_registry("wrong", june_with_links("V8,V7,2024-03-01\n"))
@@ -273,7 +259,7 @@ test "mending never replaces another backup that has the same number" with scena
 }
 
 test "a generation that neither side has is named, and the rest is done" with scenarios {
-  with_mirrors(["a"], () => {
+  with_vault(mirrors: ["a"], () => {
     for folder in ["vault", "a"] { write_file("{folder}/000001.generation", "rot") }
     _ = output_of("backup vault june")
     expect refusal_of("mirror vault a")
@@ -287,7 +273,7 @@ test "a generation that neither side has is named, and the rest is done" with sc
 }
 
 test "a discard that a hard link would defeat isn't reported as done" with scenarios {
-  with_mirrors(["a"], () => {
+  with_vault(mirrors: ["a"], () => {
     make_hard_link("a/000001.generation", "twin")
     _ = output_of("discard vault 1")
     expect refusal_of("mirror vault a").contains("generation 1 couldn't be discarded")
@@ -295,7 +281,7 @@ test "a discard that a hard link would defeat isn't reported as done" with scena
 }
 
 test "whatever fails in an update, neither side loses anything" with scenarios {
-  with_mirrors(["a"], () => {
+  with_vault(mirrors: ["a"], () => {
     // Generation 4 has a link that's since been corrected, and only the mirror has generation 2.
     mistaken = june_with_links("V7,T1,2025-01-01\n")
     write_registry("wrong", mistaken)
@@ -335,7 +321,7 @@ fn awaited_by(withdraw: Str) -> Text {
 }
 
 test "a withdrawal is acknowledged once every mirror has saved it, now or earlier" with scenarios {
-  with_mirrors(["a", "b", "c"], () => {
+  with_vault(mirrors: ["a", "b", "c"], () => {
     for folder in ["a", "c"] { move_folder(folder, "{folder}-away") }
     make_folder("a")
     expect awaited_by(withdraw_ann) == "mirrors 1, 3"
@@ -356,7 +342,7 @@ test "a withdrawal is acknowledged once every mirror has saved it, now or earlie
 }
 
 test "a notice brings a mirror no generations, and rewrites none" with scenarios {
-  with_mirrors(["a"], () => {
+  with_vault(mirrors: ["a"], () => {
     (earlier, january) = (output_of("list a"), bytes_of("a/000001.generation"))
     _ = output_of("backup vault june")
     expect output_of("{withdraw_ann} --no-sweep") == ann_is_acknowledged
@@ -365,24 +351,16 @@ test "a notice brings a mirror no generations, and rewrites none" with scenarios
 }
 
 // Ann has two identifiers that aren't linked, and mirror 1 has only heard that V7 has withdrawn.
-fn with_half_of_ann_withdrawn(scene: fn()) {
-  scenarios.run(keeper.main, autostart: false, () => {
-    write_registry("january", demo("january"))
-    write_registry("june", june_with_links(""))
-    for command in ["init vault", "backup vault january", "backup vault june", "mirror vault a"] {
-      _ = output_of(command)
-    }
-
-    _ = output_of(withdraw_ann)
-    move_folder("a", "away")
-    expect awaited_by("withdraw vault S41 2026-02-15") == "mirror 1"
-    _ = output_of("join vault S41 2026-02-15 V7 2024-03-01")
-    scene()
-  })
+fn withdraw_and_join_while_away() {
+  for command in ["mirror vault a", withdraw_ann] { _ = output_of(command) }
+  move_folder("a", "away")
+  expect awaited_by("withdraw vault S41 2026-02-15") == "mirror 1"
+  _ = output_of("join vault S41 2026-02-15 V7 2024-03-01")
 }
 
 test "after a join, a mirror has to have both notices" with scenarios {
-  with_half_of_ann_withdrawn(() => {
+  with_vault([demo("january"), june_with_links(missing_link)], () => {
+    withdraw_and_join_while_away()
     expect shows_ann(restored(2, from: "away"))
     expect awaited_by(withdraw_ann) == "mirror 1"
 
@@ -393,7 +371,7 @@ test "after a join, a mirror has to have both notices" with scenarios {
 }
 
 test "after an older ledger, a notice isn't taken for the one that had its number" with scenarios {
-  with_mirrors(["a"], () => {
+  with_vault(mirrors: ["a"], () => {
     older = bytes_of("vault/ledger")
     _ = output_of("{withdraw_ann} --no-sweep")
     write_file("vault/ledger", older)
@@ -411,7 +389,7 @@ test "after an older ledger, a notice isn't taken for the one that had its numbe
 }
 
 test "a mirror that has lost a notice isn't trusted to have saved it earlier" with scenarios {
-  with_mirrors(["a"], () => {
+  with_vault(mirrors: ["a"], () => {
     older = bytes_of("a/ledger")
     _ = output_of("{withdraw_ann} --no-sweep")
     write_file("a/ledger", older)
@@ -421,7 +399,7 @@ test "a mirror that has lost a notice isn't trusted to have saved it earlier" wi
 }
 
 test "whatever fails, an acknowledged notice outlasts a power cut and the vault" with scenarios {
-  with_mirrors(["a", "b"], () => {
+  with_vault(mirrors: ["a", "b"], () => {
     var printed = simulate(() => run_command("{withdraw_ann} --no-sweep")).stdout
     if each(false, true) {
       move_folder("b", "away")
@@ -437,7 +415,7 @@ test "whatever fails, an acknowledged notice outlasts a power cut and the vault"
 }
 
 test "a restore from a mirror writes nothing of Ann's after she's acknowledged" with scenarios {
-  with_mirrors(["a"], () => {
+  with_vault(mirrors: ["a"], () => {
     operation = each(1..=200)
     (restore_result, writes_at_acknowledgement) = sim.pause_at_file_operation(
       operation,
@@ -468,9 +446,9 @@ fn mirror_lines(command: Str, is_final: Bool) -> List<Text> {
 }
 
 test "a withdrawal sweeps and updates the mirrors, and its receipt names each" with scenarios {
-  with_mirrors(["a", "b"], () => {
+  with_vault(mirrors: ["a", "b"], () => {
     _ = output_of("backup vault june")
-    for month in ["january", "june"] { remove_tree(month) }
+    remove_demo_registries()
     expect mirror_lines(withdraw_ann, is_final: true) == ["1: finished", "2: finished"]
     expect not is_ann_on_disk()
     for folder in ["a", "b"] { expect restored(3, from: folder) == restored(2) }
@@ -478,7 +456,7 @@ test "a withdrawal sweeps and updates the mirrors, and its receipt names each" w
 }
 
 test "a mirror that's present is reread, and judged as the vault is" with scenarios {
-  with_mirrors(["a"], () => {
+  with_vault(mirrors: ["a"], () => {
     january = bytes_of("a/000001.generation")
     _ = output_of(withdraw_ann)
     write_file("a/000001.generation", january)
@@ -499,7 +477,7 @@ test "a mirror that's present is reread, and judged as the vault is" with scenar
 }
 
 test "a mirror that never held the volunteer still has to have the notice" with scenarios {
-  with_mirrors(["a"], () => {
+  with_vault(mirrors: ["a"], () => {
     for command in ["discard vault 2", "mirror vault a"] { _ = output_of(command) }
     move_folder("a", "away")
     expect mirror_lines("withdraw vault V7 2026-05-20", is_final: false)
@@ -512,7 +490,7 @@ test "a mirror that never held the volunteer still has to have the notice" with 
 }
 
 test "a mirror that's away is finished only for those whom its last update left so" with scenarios {
-  with_mirrors(["a"], () => {
+  with_vault(mirrors: ["a"], () => {
     _ = output_of(withdraw_ann)
     scenarios.wait(24h)
     _ = output_of("{withdraw_ben} --no-sweep")
@@ -529,7 +507,7 @@ test "a mirror that's away is finished only for those whom its last update left 
 }
 
 test "an update that leaves a mirror unfinished counts while it's away" with scenarios {
-  with_mirrors(["a"], () => {
+  with_vault(mirrors: ["a"], () => {
     january = bytes_of("a/000001.generation")
     _ = output_of(withdraw_ann)
     if each(false, true) {
@@ -548,7 +526,8 @@ test "an update that leaves a mirror unfinished counts while it's away" with sce
 }
 
 test "after a join, a mirror has to be finished for both notices" with scenarios {
-  with_half_of_ann_withdrawn(() => {
+  with_vault([demo("january"), june_with_links(missing_link)], () => {
+    withdraw_and_join_while_away()
     expect mirror_lines("sweep vault", is_final: false).all(line => line.starts_with("1: not "))
     move_folder("away", "a")
     expect mirror_lines("sweep vault", is_final: true) == ["1: finished", "1: finished"]
@@ -556,7 +535,7 @@ test "after a join, a mirror has to be finished for both notices" with scenarios
 }
 
 test "a ledger from before there was a mirror doesn't forget it" with scenarios {
-  with_mirrors([], () => {
+  with_vault(() => {
     older = bytes_of("vault/ledger")
     _ = output_of("mirror vault a")
     write_file("vault/ledger", older)
@@ -566,7 +545,7 @@ test "a ledger from before there was a mirror doesn't forget it" with scenarios 
 }
 
 test "one sweep carries a generation from the only mirror that has it to all" with scenarios {
-  with_mirrors(["a", "b"], () => {
+  with_vault(mirrors: ["a", "b"], () => {
     for folder in ["vault", "a"] { spoil("{folder}/000002.generation") }
     expect mirror_lines(withdraw_ann, is_final: true) == ["1: finished", "2: finished"]
     for folder in ["vault", "a"] { expect restored(2, from: folder) == restored(2, from: "b") }
@@ -574,9 +553,9 @@ test "one sweep carries a generation from the only mirror that has it to all" wi
 }
 
 test "whatever fails, a final receipt means that no mirror holds Ann" with scenarios {
-  with_mirrors(["a"], () => {
+  with_vault(mirrors: ["a"], () => {
     _ = output_of("backup vault june")
-    for month in ["january", "june"] { remove_tree(month) }
+    remove_demo_registries()
     var printed = simulate(() => run_command(withdraw_ann)).stdout
     if each(false, true) { scenarios.power_loss() }
 
@@ -592,7 +571,7 @@ test "whatever fails, a final receipt means that no mirror holds Ann" with scena
 }
 
 test "a forgotten mirror holds nothing up, and its path is free but not its number" with scenarios {
-  with_mirrors(["a"], () => {
+  with_vault(mirrors: ["a"], () => {
     move_folder("a", "away")
     expect awaited_by(withdraw_ann) == "mirror 1"
     for _ in 1..=2 { expect output_of("forget vault 1") == "Forgot mirror 1.\n" }
@@ -610,7 +589,7 @@ test "a forgotten mirror holds nothing up, and its path is free but not its numb
 }
 
 test "a mirror isn't forgotten while it's at its path, however damaged" with scenarios {
-  with_mirrors(["a"], () => {
+  with_vault(mirrors: ["a"], () => {
     for name in ["ledger", "mirrors.roster"] {
       if each(false, true) { spoil("a/{name}") }
     }
@@ -620,7 +599,7 @@ test "a mirror isn't forgotten while it's at its path, however damaged" with sce
 }
 
 test "a mirror is forgotten once something else is at its path" with scenarios {
-  with_mirrors(["a", "b"], () => {
+  with_vault(mirrors: ["a", "b"], () => {
     remove_tree("a")
     match each(0..4) {
       0 => make_folder("a")
@@ -634,7 +613,7 @@ test "a mirror is forgotten once something else is at its path" with scenarios {
 }
 
 test "the ticket's cases: Ann stays out of a mirror, which is then promoted" with scenarios {
-  scenarios.run(keeper.main, autostart: false, () => {
+  with_machine(() => {
     write_registry("june", demo("june"))
     expect output_of("init vault") == ""
     expect output_of("backup vault june") == "Saved generation 1.\n"
@@ -657,7 +636,7 @@ test "the ticket's cases: Ann stays out of a mirror, which is then promoted" wit
 }
 
 test "after a dead disk, a promoted mirror carries on with the other mirrors" with scenarios {
-  with_mirrors(["a", "b"], () => {
+  with_vault(mirrors: ["a", "b"], () => {
     _ = output_of("backup vault june")
     _ = output_of("{withdraw_ann} --no-sweep")
     for folder in ["vault", "january"] { remove_tree(folder) }
@@ -685,7 +664,7 @@ test "after a dead disk, a promoted mirror carries on with the other mirrors" wi
 }
 
 test "a mirror has heard of one that was made after its last update" with scenarios {
-  with_mirrors(["a", "b"], () => {
+  with_vault(mirrors: ["a", "b"], () => {
     remove_tree("vault")
     move_folder("b", "away")
     _ = output_of("promote a")
@@ -694,7 +673,7 @@ test "a mirror has heard of one that was made after its last update" with scenar
 }
 
 test "a promoted mirror takes nothing from one that had got further" with scenarios {
-  with_mirrors(["a", "b"], () => {
+  with_vault(mirrors: ["a", "b"], () => {
     move_folder("a", "away")
     commands = each(
       ["backup vault june", "mirror vault b"],
@@ -709,7 +688,7 @@ test "a promoted mirror takes nothing from one that had got further" with scenar
 }
 
 test "an old vault that has lost a notice holds up its acknowledgement" with scenarios {
-  with_mirrors(["a"], () => {
+  with_vault(mirrors: ["a"], () => {
     older = bytes_of("vault/ledger")
     _ = output_of("{withdraw_ann} --no-sweep")
     write_file("vault/ledger", older)
@@ -720,7 +699,7 @@ test "an old vault that has lost a notice holds up its acknowledgement" with sce
 }
 
 test "an old vault that's still in use can't touch the new one or its mirrors" with scenarios {
-  with_mirrors(["a", "b"], () => {
+  with_vault(mirrors: ["a", "b"], () => {
     for command in ["promote a", "sweep a", "discard vault 1"] { _ = output_of(command) }
     earlier = (files_in("a/"), files_in("b/"))
     expect mirror_lines(withdraw_ann, is_final: false).size == 2
@@ -735,7 +714,7 @@ test "an old vault that's still in use can't touch the new one or its mirrors" w
 }
 
 test "a vault that was promoted can be replaced in its turn" with scenarios {
-  with_mirrors(["a", "b"], () => {
+  with_vault(mirrors: ["a", "b"], () => {
     for command in ["promote a", "sweep a"] { _ = output_of(command) }
     expect output_of("promote b")
       == "Mirror 2 is now the vault. The old vault is mirror 4, until you forget it.\n"
@@ -744,7 +723,7 @@ test "a vault that was promoted can be replaced in its turn" with scenarios {
 }
 
 test "whatever fails, a promotion or a forgetting that's reported lasts" with scenarios {
-  with_mirrors(["a"], () => {
+  with_vault(mirrors: ["a"], () => {
     remove_tree("vault")
     promotion = simulate(() => run_command("promote a"))
     scenarios.power_loss()
@@ -760,7 +739,7 @@ test "whatever fails, a promotion or a forgetting that's reported lasts" with sc
 }
 
 test "commands on a vault and its mirrors at the same time lose nothing" with scenarios {
-  with_mirrors(["a"], () => {
+  with_vault(mirrors: ["a"], () => {
     commands: List<Text> = [
       "mirror vault b",
       withdraw_ann,
@@ -782,7 +761,7 @@ test "commands on a vault and its mirrors at the same time lose nothing" with sc
 }
 
 test "a withdrawal that races a promotion is acknowledged only if it got there" with scenarios {
-  with_mirrors(["a"], () => {
+  with_vault(mirrors: ["a"], () => {
     commands: List<Text> = ["promote a", "{withdraw_ann} --no-sweep"]
     results = simulate(only: [:slow], () => tasks.map(commands, command => run_command(command)))
     expect results[0].exit_code == 0
@@ -791,7 +770,7 @@ test "a withdrawal that races a promotion is acknowledged only if it got there" 
 }
 
 test "two vaults that race for a folder, or name each other, don't hang or share" with scenarios {
-  with_mirrors([], () => {
+  with_vault(() => {
     _ = output_of("init other")
     commands: List<Text> = [
       "mirror vault other", "mirror other vault", "mirror vault a", "mirror other a",
@@ -801,24 +780,11 @@ test "two vaults that race for a folder, or name each other, don't hang or share
   })
 }
 
-// The vault and its mirrors have only January, and Ann has withdrawn. `nolink` is June without her
-// former identifier.
-fn with_ann_gone_since_january(folders: [Str], scene: fn()) {
-  scenarios.run(keeper.main, autostart: false, () => {
-    for month in ["january", "june"] { write_registry(month, demo(month)) }
-    write_registry("nolink", june_with_links(""))
-    for command in ["init vault", "backup vault january"] { _ = output_of(command) }
-    for folder in folders { _ = output_of("mirror vault {folder}") }
-    _ = output_of(withdraw_ann)
-    scene()
-  })
-}
-
 test "the ticket's cases: Ann stays out after a promotion, and damage isn't discarded"
     with scenarios {
-  scenarios.run(keeper.main, autostart: false, () => {
+  with_machine(() => {
     for month in ["january", "june"] { write_registry(month, demo(month)) }
-    write_registry("nolink", june_with_links(""))
+    write_registry("nolink", june_with_links(missing_link))
     cases: List<(Text, Text)> = [
       ("init vault", ""),
       ("backup vault january", "Saved generation 1.\n"),
@@ -839,11 +805,12 @@ test "the ticket's cases: Ann stays out after a promotion, and damage isn't disc
 }
 
 test "after a promotion, a backup leaves out Ann under her new identifier" with scenarios {
-  with_ann_gone_since_january(["red"], () => {
+  with_vault([demo("january")], mirrors: ["red"], commands: [withdraw_ann], () => {
     expect output_of("backup vault june") == "Saved generation 2, without 1 withdrawn volunteer.\n"
     expect listing("red") == ["Generation 1"]
     _ = output_of("promote red")
-    expect output_of("backup red nolink") == "Saved generation 3, without 1 withdrawn volunteer.\n"
+    expect back_up(june_with_links(missing_link), to: "red")
+      == "Saved generation 3, without 1 withdrawn volunteer.\n"
     expect not shows_ann(restored(3, from: "red"))
   })
 }
@@ -851,7 +818,7 @@ test "after a promotion, a backup leaves out Ann under her new identifier" with 
 const red_is_untold = "keeper: mirror 1 hasn't been told a withdrawn volunteer's new identifier\n"
 
 test "a mirror that misses her new identifier holds her up until it's told" with scenarios {
-  with_ann_gone_since_january(["red", "blue"], () => {
+  with_vault([demo("january")], mirrors: ["red", "blue"], commands: [withdraw_ann], () => {
     move_folder("red", "away")
     expect run_command("backup vault june") == scenarios.CommandResult {
       stdout: "Saved generation 2, without 1 withdrawn volunteer.\n",
@@ -877,7 +844,7 @@ test "a mirror that misses her new identifier holds her up until it's told" with
 }
 
 test "a backup succeeds, and names a mirror that's there but can't be told" with scenarios {
-  with_ann_gone_since_january(["red"], () => {
+  with_vault([demo("january")], mirrors: ["red"], commands: [withdraw_ann], () => {
     if each(false, true) { write_file("red/ledger", "rot") } else { set_mode("red", 0o500) }
     result = run_command("backup vault june")
     expect result.exit_code == 0 and result.stderr.ends_with(red_is_untold)
@@ -886,7 +853,7 @@ test "a backup succeeds, and names a mirror that's there but can't be told" with
 }
 
 test "whatever fails in her backup, a mirror is told by the time that one succeeds" with scenarios {
-  with_ann_gone_since_january(["red"], () => {
+  with_vault([demo("january")], mirrors: ["red"], commands: [withdraw_ann], () => {
     var result = simulate(() => run_command("backup vault june"))
     if each(false, true) { scenarios.power_loss() }
     if result.exit_code != 0 { result = run_command("backup vault june") }
@@ -897,17 +864,18 @@ test "whatever fails in her backup, a mirror is told by the time that one succee
     _ = output_of("promote red")
 
     // Generation 2 showed the identifier. If a repeat made a third, that may have had no news.
-    printed = output_of("backup red nolink")
+    printed = back_up(june_with_links(missing_link), to: "red")
     expect printed.ends_with(", without 1 withdrawn volunteer.\n")
     expect not printed.starts_with("Saved generation 2,")
   })
 }
 
 test "an identifier that a promoted mirror learns has to reach the others" with scenarios {
-  with_ann_gone_since_january(["red", "blue"], () => {
+  with_vault([demo("january")], mirrors: ["red", "blue"], commands: [withdraw_ann], () => {
     // Only blue gets the backup in which S41 passes for a newcomer.
     move_folder("red", "away")
-    for command in ["backup vault nolink", "mirror vault blue"] { _ = output_of(command) }
+    _ = back_up(june_with_links(missing_link))
+    _ = output_of("mirror vault blue")
     move_folder("away", "red")
     if each(false, true) { move_folder("blue", "away") }
     _ = output_of("promote red")
@@ -920,10 +888,8 @@ test "an identifier that a promoted mirror learns has to reach the others" with 
 
 test "a mirror that a receipt has found holding Ann stays unfinished while it's away"
     with scenarios {
-  with_mirrors(["red"], () => {
-    january = bytes_of("red/000001.generation")
-    _ = output_of(withdraw_ann)
-    write_file("red/000001.generation", january)
+  with_vault(mirrors: ["red"], () => {
+    put_ann_back_on("red")
     expect mirror_lines("receipt vault", is_final: false)
       == ["1: not finished: generation 1 is waiting for a sweep"]
 
@@ -934,19 +900,15 @@ test "a mirror that a receipt has found holding Ann stays unfinished while it's 
   })
 }
 
-// Ann's receipt was final. Then the last of these mirrors got back its old January.
-fn with_ann_put_back(folders: [Str], scene: fn()) {
-  with_mirrors(folders, () => {
-    path = "{folders[folders.size - 1]}/000001.generation"
-    january = bytes_of(path)
-    _ = output_of(withdraw_ann)
-    write_file(path, january)
-    scene()
-  })
+// Ann gets a final receipt, and the mirror then gets back its old January.
+fn put_ann_back_on(mirror: Str) {
+  january = bytes_of(file_in(mirror, 1))
+  _ = output_of(withdraw_ann)
+  write_file(file_in(mirror, 1), january)
 }
 
 test "whichever command sees that a mirror has lost the notice, that counts" with scenarios {
-  with_mirrors(["a", "b"], () => {
+  with_vault(mirrors: ["a", "b"], () => {
     older = files_in("b/")
     _ = output_of(withdraw_ann)
     for path, contents in older { write_file(path, contents) }
@@ -979,7 +941,8 @@ test "whichever command sees that a mirror has lost the notice, that counts" wit
 }
 
 test "the other mirrors hear of a finding, in case one is promoted" with scenarios {
-  with_ann_put_back(["a", "b"], () => {
+  with_vault(mirrors: ["a", "b"], () => {
+    put_ann_back_on("b")
     make_hard_link("b/000001.generation", "twin")
     _ = run_command(each("receipt vault", "mirror vault b", "sweep vault"))
     move_folder("b", "away")
@@ -991,7 +954,8 @@ test "the other mirrors hear of a finding, in case one is promoted" with scenari
 
 test "a receipt that can't record its finding warns, and one with none needn't write"
     with scenarios {
-  with_ann_put_back(["a"], () => {
+  with_vault(mirrors: ["a"], () => {
+    put_ann_back_on("a")
     if each(false, true) { scenarios.set_disk_fault(:full) } else { set_mode("vault", 0o500) }
 
     result = run_command("receipt vault")
@@ -1004,7 +968,8 @@ test "a receipt that can't record its finding warns, and one with none needn't w
 }
 
 test "whatever fails, a finding that's reported with no warning lasts" with scenarios {
-  with_ann_put_back(["a"], () => {
+  with_vault(mirrors: ["a"], () => {
+    put_ann_back_on("a")
     var result = simulate(() => run_command("receipt vault"))
     if each(false, true) { result = run_command("receipt vault") }
     scenarios.power_loss()
@@ -1017,7 +982,8 @@ test "whatever fails, a finding that's reported with no warning lasts" with scen
 
 test "receipts at the same time as other commands lose no finding, and undo no sweep"
     with scenarios {
-  with_ann_put_back(["a"], () => {
+  with_vault(mirrors: ["a"], () => {
+    put_ann_back_on("a")
     (other, is_swept) = each(("mirror vault b", false), ("sweep vault", true))
     commands: List<Text> = ["receipt vault", other, "receipt vault", "restore vault 1 out"]
     results = simulate(only: [:slow], () => tasks.map(commands, command => run_command(command)))
@@ -1080,7 +1046,7 @@ fn expect_withdrawal(volunteer: Volunteer, sweeps: Bool, edit model: Disks) {
 // Writes June with the latest identifiers, and a link only for somebody who has just been given
 // one.
 fn write_live_registry(model: Disks, renumbered: Volunteer?) {
-  var files = june_with_links("")
+  var files = june_with_links(missing_link)
   for volunteer in Volunteer.all {
     id = model.vault.id_of(volunteer)
     files = Sheets.filled_by(sheet => files.text_of(sheet).replace(volunteer.id_in_june, id))
@@ -1213,7 +1179,7 @@ fn expect_same_restores(disk: disks.Disk, model: Disks) {
 }
 
 fn compare_with_model(steps: [Step]) {
-  scenarios.run(keeper.main, autostart: false, () => {
+  with_machine(() => {
     var model = Disks {}
     _ = output_of("init vault")
     for _ in 1..=2 { add_mirror(edit model) }
@@ -1265,7 +1231,7 @@ test "they also match through any history that follows final receipts" (steps: [
 const earlier_builds_vault = embed "../test/vault_before_mirrors/"
 
 test "a vault from before there were mirrors can have one" with scenarios {
-  scenarios.run(keeper.main, autostart: false, () => {
+  with_machine(() => {
     for (name, contents) in earlier_builds_vault { write_file("vault/{name}", contents) }
     expect mirror_lines("receipt vault", is_final: false).is_empty()
     expect output_of("mirror vault a") == "Mirror 1 is up to date, with 2 generations.\n"

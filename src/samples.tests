@@ -12,6 +12,8 @@ pub fn demo(month: Str) -> Sheets {
   })
 }
 
+pub const demo_backups = [demo("january"), demo("june")]
+
 // It lists only her latest former identifier.
 pub fn june_with_ann_as_t2() -> Sheets {
   var files = Sheets.filled_by(sheet => demo("june").text_of(sheet).replace("S41", "T2"))
@@ -23,6 +25,10 @@ pub fn june_with_ann_as_t2() -> Sheets {
 pub fn june_with_links(rows: Str) -> Sheets {
   Sheets { ..demo("june"), former_ids: "volunteer,former_id,issued\n{rows}" }
 }
+
+// These are mistakes to put in place of Ann's link.
+pub const missing_link = ""
+pub const wrong_link = "V7,V7,2024-03-01\n"  // Ann's link is on Cleo.
 
 pub fn badge_of(id: Str, issued: Str) -> Badge {
   badge.parse(id, issued) catch e { panic("{e}") }

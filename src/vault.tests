@@ -1,31 +1,17 @@
 // These tests put old and misplaced files in a vault, and run the real main on a simulated machine.
 import server/scenarios { remove_file, run_command, write_file }
 import ./machine {
-  bytes_of, expect_only_ann_is_gone, file_in, is_ann_on_disk, make_hard_link, move_folder,
-  output_of, progress_of, read_registry, refusal_of, remove_tree, restored, withdraw_ann,
-  write_registry,
+  back_up, bytes_of, expect_only_ann_is_gone, file_in, is_ann_on_disk, make_hard_link, move_folder,
+  output_of, progress_of, read_registry, refusal_of, remove_demo_registries, remove_tree, restored,
+  with_machine, with_vault, withdraw_ann,
 }
-import ./main as keeper
-import ./samples { demo, june_with_ann_as_t2, june_with_links }
-
-fn back_up(files: Sheets, folder: Str = "vault") {
-  write_registry("live", files)
-  _ = output_of("backup {folder} live")
-  remove_tree("live")
-}
-
-fn with_january(scene: fn()) {
-  scenarios.run(keeper.main, autostart: false, () => {
-    _ = output_of("init vault")
-    back_up(demo("january"))
-    scene()
-  })
-}
+import ./samples { demo, june_with_ann_as_t2, june_with_links, missing_link, wrong_link }
 
 test "after half a sweep and an older ledger, Ann's withdrawal still covers S41" with scenarios {
-  with_january(() => {
+  with_vault([demo("january")], () => {
+    remove_demo_registries()
     older = bytes_of("vault/ledger")
-    for files in [demo("june"), june_with_links("")] { back_up(files) }
+    for files in [demo("june"), june_with_links(missing_link)] { _ = back_up(files) }
     make_hard_link("vault/000003.generation", "twin")
     expect progress_of(withdraw_ann)[0] == "finished generations: 1, 2"
     remove_tree("twin")
@@ -39,9 +25,10 @@ test "after half a sweep and an older ledger, Ann's withdrawal still covers S41"
 }
 
 test "her link outlasts a later sweep, and a trip to a mirror and back" with scenarios {
-  with_january(() => {
+  with_vault([demo("january")], () => {
+    remove_demo_registries()
     older = bytes_of("vault/ledger")
-    back_up(demo("june"))
+    _ = back_up(demo("june"))
     for command in ["{withdraw_ann} --no-sweep", "mirror vault a", "withdraw vault V8 2024-04-12"] {
       _ = output_of(command)
     }
@@ -53,15 +40,15 @@ test "her link outlasts a later sweep, and a trip to a mirror and back" with sce
     // The mirror is updated again once both lost withdrawals have been given.
     _ = run_command("withdraw vault V8 2024-04-12")
     expect output_of("withdraw vault S41 2026-02-15").contains("FINAL RECEIPT")
-    back_up(june_with_links(""))
+    _ = back_up(june_with_links(missing_link))
     expect not is_ann_on_disk()
   })
 }
 
 test "a link that was corrected doesn't come back with an older ledger" with scenarios {
-  with_january(() => {
+  with_vault([demo("january")], () => {
     older = bytes_of("vault/ledger")
-    back_up(june_with_links("V7,V7,2024-03-01\n"))  // Ann's link is on Cleo.
+    _ = back_up(june_with_links(wrong_link))
     (ann, cleo) = ("V7 2024-03-01", "V7 2026-05-20")
     (leaver, bystander) = each((ann, cleo), (cleo, ann))
     for command in ["separate vault {cleo}", "withdraw vault {leaver}"] { _ = output_of(command) }
@@ -75,8 +62,8 @@ test "a link that was corrected doesn't come back with an older ledger" with sce
 }
 
 test "January's file in June's place is damaged, and is mended from a mirror" with scenarios {
-  with_january(() => {
-    back_up(demo("june"))
+  with_vault([demo("january")], () => {
+    _ = back_up(demo("june"))
     _ = output_of("mirror vault red")
     write_file("vault/000002.generation", bytes_of("vault/000001.generation"))
 
@@ -99,7 +86,7 @@ fn make_two_vaults() -> Map<Text, List<List<u8>>> {
   for command in ["init vault", "init other", "mirror vault red"] { _ = output_of(command) }
   for number in 0..=3 {
     if number > 0 {
-      for folder in ["vault", "other"] { back_up(registry_for(folder, number), folder) }
+      for folder in ["vault", "other"] { _ = back_up(registry_for(folder, number), to: folder) }
       _ = output_of("mirror vault red")
     }
 
@@ -113,7 +100,7 @@ fn make_two_vaults() -> Map<Text, List<List<u8>>> {
 
 test "whichever file is put wherever, a restore gives that number's backup or is refused"
     with scenarios {
-  scenarios.run(keeper.main, autostart: false, () => {
+  with_machine(() => {
     ledgers = make_two_vaults()
     (source, from) = (each("vault", "red", "other"), each(1..=3))
     (target, to) = (each("vault", "red"), each(1..=3))
@@ -145,13 +132,13 @@ test "whichever file is put wherever, a restore gives that number's backup or is
 }
 
 test "a backup whose number was used again isn't restored as the later one" with scenarios {
-  with_january(() => {
+  with_vault([demo("january")], () => {
     older = bytes_of("vault/ledger")
-    back_up(demo("june"))
+    _ = back_up(demo("june"))
     lost = bytes_of(file_in("vault", 2))
     write_file("vault/ledger", older)
     remove_file(file_in("vault", 2))
-    back_up(demo("january"))
+    _ = back_up(demo("january"))
 
     is_discarded = each(false, true)
     if is_discarded { _ = output_of("discard vault 2 --for-good") }
@@ -168,17 +155,16 @@ const earlier_builds_folders = embed "../test/vault_before_stamps/"
 // This is another vault, whose ledger is too old to have its generations' times.
 const first_builds_vault = embed "../test/vault_before_mirrors/"
 
-fn with_earlier_builds_vaults(scene: fn()) {
-  scenarios.run(keeper.main, autostart: false, () => {
-    for (name, contents) in earlier_builds_folders { write_file(name, contents) }
-    for (name, contents) in first_builds_vault { write_file("first/{name}", contents) }
-    scenarios.wait(1h)
-    scene()
-  })
+// Writes the vault from before stamps, its mirror `red`, and `first`, which is from before mirrors.
+fn write_earlier_builds_vaults() {
+  for (name, contents) in earlier_builds_folders { write_file(name, contents) }
+  for (name, contents) in first_builds_vault { write_file("first/{name}", contents) }
+  scenarios.wait(1h)
 }
 
 test "an earlier build's mirror restores, and counts once it has been seen" with scenarios {
-  with_earlier_builds_vaults(() => {
+  with_machine(() => {
+    write_earlier_builds_vaults()
     expect restored(1, from: "red") == restored(1)
     expect_only_ann_is_gone()
     move_folder("red", "away")
@@ -193,9 +179,10 @@ test "an earlier build's mirror restores, and counts once it has been seen" with
 }
 
 test "a misplaced file is damaged in an earlier build's vault too" with scenarios {
-  with_earlier_builds_vaults(() => {
+  with_machine(() => {
+    write_earlier_builds_vaults()
     _ = output_of("init other")
-    for _ in 1..=3 { back_up(demo("june"), "other") }
+    for _ in 1..=3 { _ = back_up(demo("june"), to: "other") }
     for command in ["mirror vault red", "withdraw vault V7 2026-05-20"] { _ = output_of(command) }
     saved = [1, 2].map(number => restored(number))
 
@@ -220,12 +207,14 @@ test "a misplaced file is damaged in an earlier build's vault too" with scenario
 }
 
 test "two vaults from earlier builds tell their new backups apart" with scenarios {
-  with_earlier_builds_vaults(() => {
+  with_machine(() => {
+    write_earlier_builds_vaults()
+
     // It's as if the earlier build had just made it.
     write_file("other/ledger", checksummed.wrap(bytes.encode(Ledger())))
-    for _ in 1..=3 { back_up(demo("june"), "other") }
+    for _ in 1..=3 { _ = back_up(demo("june"), to: "other") }
     older = bytes_of("vault/ledger")
-    back_up(demo("june"))
+    _ = back_up(demo("june"))
     write_file("vault/ledger", older)
     expect restored(3) == restored(2)
 
@@ -236,7 +225,7 @@ test "two vaults from earlier builds tell their new backups apart" with scenario
 
 // Only a ledger with no times accepts such a file.
 test "a link is followed in a generation whose identifiers the ledger never saw" with scenarios {
-  scenarios.run(keeper.main, autostart: false, () => {
+  with_machine(() => {
     for (name, contents) in first_builds_vault { write_file("vault/{name}", contents) }
     sheets = Sheets {
       ..june_with_ann_as_t2(),
