@@ -1,7 +1,7 @@
 // Helpers for tests that run the real main on a simulated machine.
 import file_details
 import io
-import server/scenarios { read_file, run_command, write_file }
+import server/scenarios { read_file, read_file_bytes, run_command, write_file }
 import ./main as keeper
 import ./samples { demo, demo_backups }
 import ./sheets { Sheet, Sheets }
@@ -145,9 +145,7 @@ pub fn clean_refusal_of(arguments: Str) -> Text {
 
 pub fn file_in(folder: Str, number: Int) -> Text { "{folder}/{number.zero_pad(6)}.generation" }
 
-pub fn bytes_of(path: Str) -> List<u8> {
-  scenarios.read_file_bytes(path) else panic("{path} is missing")
-}
+pub fn bytes_of(path: Str) -> List<u8> { read_file_bytes(path) else panic("{path} is missing") }
 
 pub fn make_hard_link(existing: Path, new: Path) {
   scenarios.main_host().run_function(() => {
@@ -174,4 +172,15 @@ pub fn expect_only_ann_is_gone() {
   expect not shows_ann(january) and not shows_ann(june)
   expect january.answers.lines()[1..] == ["V8,A,red,2025-12-09"]
   expect june.answers.lines()[1..] == ["V8,A,red,2025-12-09", "V7,A,red,2026-05-21"]
+}
+
+// With no expected output, the command has to be refused, and leave the ledger as it was.
+pub fn expect_answer(command: Str, expected: Text?) {
+  earlier_ledger = read_file_bytes("vault/ledger")
+  if expected is some(output) {
+    expect output_of(command) == output
+  } else {
+    _ = refusal_of(command)
+    expect read_file_bytes("vault/ledger") == earlier_ledger
+  }
 }

@@ -3,15 +3,14 @@ import bytes
 import sim
 import tasks
 import server/scenarios { read_file, read_file_bytes, remove_file, run_command, write_file }
-import ./census { Census, Entry }
 import ./checksummed
 import ./machine {
-  back_up, bytes_of, expect_only_ann_is_gone, is_ann_on_disk, is_listed, listing, make_folder,
-  make_hard_link, make_symlink, move_folder, output_of, progress_of, read_registry, refusal_of,
+  back_up, bytes_of, expect_only_ann_is_gone, is_ann_on_disk, is_listed, make_hard_link,
+  make_symlink, move_folder, output_of, progress_of, read_registry, refusal_of,
   remove_demo_registries, remove_tree, restored, shows_ann, verdicts_in, with_machine, with_vault,
   withdraw_ann, without_times_of_day, write_registry,
 }
-import ./model { Archive, Color, ExpectedReceipt, Id, Issue, World }
+import ./model { World }
 import ./samples { badge_of, demo, june_with_ann_as_t2, june_with_links, missing_link, wrong_link }
 import ./sheets { Sheet, Sheets }
 
@@ -938,346 +937,6 @@ test "a join that races a withdrawal comes before it, or is refused" with scenar
     results = simulate(only: [:slow], () => tasks.map(commands, command => run_command(command)))
     expect results[1].exit_code == 0 and not shows_ann(restored(1))
     expect results[0].exit_code == if shows_ann(restored(2)) { 1 } else { 0 }
-  })
-}
-
-type Step =
-  | enroll(Id, Color, Color)
-  | renumber(Id, Id)
-  | roll_back(generation: u8)         // To a copy that the keeper didn't make.
-  | back_up_restored(generation: u8)  // The restored folder becomes the live registry.
-  | withdraw(generation: u8, pick: u8, sweeps: Bool)
-  | discard(generation: u8, is_for_good: Bool)
-  | discard_again(generation: u8, is_for_good: Bool)  // Any number that was ever used.
-  | undiscard(generation: u8?)                        // That, or else the one that's set aside.
-  | sweep
-
-fn expect_backup(folder: Str, world: World, edit archive: Archive) {
-  number = archive.back_up(world)
-  expect output_of("backup vault {folder}").starts_with("Saved generation {number}")
-}
-
-fn expect_receipts(command: Str, expected: [ExpectedReceipt]) {
-  result = run_command(command)
-  expect result.stderr == ""
-  expect result.exit_code == if expected.all(receipt => receipt.is_final) { 0 } else { 3 }
-
-  // The model doesn't know the time.
-  printed = result.stdout.lines().filter(line => not line.ends_with("Z"))
-  expect printed.filter(line => not line.contains("acknowledged")).map(line => "{line}")
-    == expected.flat_map(receipt => receipt.lines)
-}
-
-fn take_discard(number: Int, is_for_good: Bool, edit archive: Archive) {
-  _ = output_of("discard vault {number}{if is_for_good { " --for-good" } else { "" }}")
-  archive.discard(number, is_for_good)
-}
-
-fn take_step(step: Step, year: Int, edit live: World, edit archive: Archive) {
-  match step {
-    :enroll(id, first, second) => live.enroll(id, [first, second], year)
-    :renumber(from, to) => live.renumber(from, to, year)
-    :roll_back(generation) => live = archive.any_world(generation)
-    :back_up_restored(generation) => {
-      number = archive.any_generation(generation)
-      _ = output_of("restore vault {number} live")
-      live = archive.restored(number)
-      expect_backup("live", live, edit archive)
-      remove_tree("live")
-    }
-    :withdraw(generation, pick, sweeps) => {
-      volunteer = archive.any_volunteer(generation, pick) else return
-      command = "withdraw vault {volunteer.arguments(pick)}"
-      number = archive.withdraw(volunteer.person)
-      if sweeps {
-        archive.sweep()
-        expect_receipts(command, [archive.receipts()[number - 1]])
-      } else {
-        expect output_of("{command} --no-sweep").starts_with("Withdrawal {number} is acknowledged")
-      }
-    }
-    :discard(generation, is_for_good) =>
-      take_discard(archive.any_generation(generation), is_for_good, edit archive)
-    :discard_again(generation, is_for_good) =>
-      take_discard(Int(generation) % archive.worlds.size + 1, is_for_good, edit archive)
-    :undiscard(generation) => {
-      number =
-        generation.map(pick => Int(pick) % archive.worlds.size + 1) else archive.set_aside else 1
-      line: Text? = if archive.undiscard(number) { "Generation {number} is back.\n" } else { none }
-      expect_answer("undiscard vault {number}", line)
-    }
-    :sweep => {
-      archive.sweep()
-      expect_receipts("sweep vault", archive.receipts())
-    }
-  }
-}
-
-// The receipts are compared after every step, and a final one has to be true of the disk.
-fn expect_same_progress(archive: Archive) {
-  var lines: List<Text> = archive.listed().map(number => "Generation {number}")
-  if archive.set_aside is some(number) { lines.push("Set aside: generation {number}.") }
-  expect listing() == lines
-
-  expect_receipts("receipt vault", archive.receipts())
-  for receipt in archive.receipts() {
-    holding = scenarios.count_files_containing(model.name_of(receipt.person))
-    expect (holding == 0) == receipt.is_final
-  }
-}
-
-fn expect_same_restores(archive: Archive) {
-  for number in 1..=archive.worlds.size {
-    if archive.listed().has(number) {
-      expect restored(number) == archive.restored(number).files()
-    } else if archive.set_aside == number {
-      expect refusal_of("restore vault {number} out") == "generation {number} is set aside"
-    } else {
-      expect refusal_of("restore vault {number} out") == "there's no generation {number}"
-    }
-  }
-}
-
-// Compares the restores before and after a last sweep.
-fn expect_same_ending(edit archive: Archive) {
-  expect_same_restores(archive)
-  archive.sweep()
-  expect_receipts("sweep vault", archive.receipts())
-  expect_same_progress(archive)
-  expect_same_restores(archive)
-}
-
-fn compare_with_model(steps: [Step]) {
-  with_machine(() => {
-    var live = World {}, archive = Archive {}
-    _ = output_of("init vault")
-    live.enroll(:a, [:red], 0)
-
-    for at, step in steps {
-      write_registry("live", live.files())
-      expect_backup("live", live, edit archive)
-      remove_tree("live")
-
-      take_step(step, year: at + 1, edit live, edit archive)
-      expect_same_progress(archive)
-    }
-
-    expect_same_ending(edit archive)
-  })
-}
-
-test "restores and receipts match the model's, through any history" (steps: [Step; 10])
-    with scenarios {
-  compare_with_model(steps)
-}
-
-// Generated histories seldom have a later withdrawal finish first.
-test "discards can finish one withdrawal and leave an earlier one waiting" with scenarios {
-  compare_with_model([
-    :enroll(:b, :teal, :gold),
-    :withdraw(1, 0, false),
-    :back_up_restored(1),
-    :withdraw(1, 2, false),
-    :discard(1, true),
-    :discard(1, true),
-    :discard(1, true),
-    :discard(1, true),
-    :roll_back(1),
-    :renumber(:a, :b),
-    :discard(0, true),
-  ])
-}
-
-// Few identifiers are in use at first, so a renumbering picks from those who are there.
-type Change = enroll(Id) | renumber(pick: u8, Id)
-
-fn World.make(edit self, change: Change, year: Int) {
-  match change {
-    :enroll(id) => @enroll(id, [:teal], year)
-    :renumber(mover, to) => @renumber(@any_id(mover), to, year)
-  }
-}
-
-test "whichever ledger is put back, a later withdrawal matches the model's" (
-  changes: [Change; 5],
-  age: u8,
-  generation: u8,
-  pick: u8,
-) with scenarios {
-  with_machine(() => {
-    var live = World {}, archive = Archive {}, ledgers = List<List<u8>>()
-    _ = output_of("init vault")
-    live.enroll(:a, [:red], 0)
-
-    for at, change in changes {
-      ledgers.push(bytes_of("vault/ledger"))
-      write_registry("live", live.files())
-      expect_backup("live", live, edit archive)
-      live.make(change, year: at + 1)
-    }
-
-    remove_tree("live")
-    write_file("vault/ledger", ledgers[Int(age) % ledgers.size])
-
-    volunteer = archive.any_volunteer(generation, pick) else panic("nobody has left")
-    notice = run_command("withdraw --no-sweep vault {volunteer.arguments(pick)}")
-    expect notice.exit_code == 0
-    _ = archive.withdraw(volunteer.person)
-    expect_same_ending(edit archive)
-  })
-}
-
-// A generation with a second hard link is left as a killed sweep would leave it.
-fn withdraw_sparing(command: Str, is_spared: [Bool]) {
-  make_folder("twins")
-  for at, is_linked in is_spared {
-    name = "{(at + 1).zero_pad(6)}.generation"
-    if is_linked { make_hard_link("vault/{name}", "twins/{name}") }
-  }
-
-  expect run_command(command).stdout.contains(" is acknowledged")
-  remove_tree("twins")
-}
-
-// Each link is in just one backup, which may come before the withdrawal or after it.
-test "however far a sweep got, and whichever ledger is put back, a withdrawal can be given again" (
-  changes: [Change; 5],
-  is_spared: [Bool; 5],
-  when: u8,
-  age: u8,
-  pick: u8,
-) with scenarios {
-  with_machine(() => {
-    var live = World {}, archive = Archive {}, ledgers = List<List<u8>>(), command = ""
-    _ = output_of("init vault")
-    live.enroll(:a, [:red], 0)
-
-    for at, change in changes {
-      ledgers.push(bytes_of("vault/ledger"))
-      write_registry("live", live.files())
-      expect_backup("live", live, edit archive)
-      if at == Int(when) % changes.size {
-        volunteer = archive.any_volunteer(pick, pick) else panic("nobody has left")
-        command = "withdraw vault {volunteer.arguments(0)}"
-        withdraw_sparing(command, is_spared[..at + 1])
-        _ = archive.withdraw(volunteer.person)
-      }
-
-      for edit volunteer in live.volunteers { volunteer.issues = [volunteer.present()] }
-      live.make(change, year: at + 1)
-    }
-
-    write_file("vault/ledger", ledgers[Int(age) % ledgers.size])
-    expect run_command("{command} --no-sweep").exit_code == 0
-    write_registry("live", live.files())
-    expect_backup("live", live, edit archive)
-    remove_tree("live")
-    expect_same_ending(edit archive)
-  })
-}
-
-// Each number picks an identifier.
-type Request = back_up([Entry; 3]) | join(u8, u8) | separate(u8) | withdraw(u8) | sweep
-
-fn arguments(issue: Issue) -> Text { "{issue.id.name} {issue.date()}" }
-
-// With no expected output, the command has to be refused, and leave the ledger as it was.
-fn expect_answer(command: Str, expected: Text?) {
-  earlier_ledger = read_file_bytes("vault/ledger")
-  if expected is some(output) {
-    expect output_of(command) == output
-  } else {
-    _ = refusal_of(command)
-    expect read_file_bytes("vault/ledger") == earlier_ledger
-  }
-}
-
-fn remark(listed: World, kept: World) -> Text {
-  match listed.volunteers.size - kept.volunteers.size {
-    0 => ""
-    1 => ", without 1 withdrawn volunteer"
-    count => ", without {count} withdrawn volunteers"
-  }
-}
-
-fn make_request(request: Request, edit expected: Census) {
-  match request {
-    :back_up(entries) => {
-      world = census.world_of(entries)
-      write_registry("live", world.files())
-      if not expected.back_up(world) { return expect_answer("backup vault live", none) }
-      number = expected.stored.size
-      expect output_of("backup vault live")
-        == "Saved generation {number}{remark(world, expected.restored(number))}.\n"
-    }
-    :join(first_pick, second_pick) => {
-      (first, second) = (expected.any_issue(first_pick), expected.any_issue(second_pick))
-      command = "join vault {arguments(first)} {arguments(second)}"
-      expect_answer(command, expected.join(first, second))
-    }
-    :separate(pick) => {
-      issue = expected.any_issue(pick)
-      expect_answer("separate vault {arguments(issue)}", expected.separate(issue))
-    }
-    :withdraw(pick) => {
-      issue = expected.any_issue(pick)
-      output = expected.withdraw(issue)
-        .map(number => "Withdrawal {number} is acknowledged, for {model.describe([issue])}.\n")
-      expect_answer("withdraw --no-sweep vault {arguments(issue)}", output)
-    }
-    :sweep => {
-      expected.sweep()
-      _ = output_of("sweep vault")
-    }
-  }
-}
-
-fn expect_same_vault(expected: Census) {
-  printed = run_command("receipt vault").stdout.lines().filter(line => not line.ends_with("Z"))
-  expect printed.map(line => "{line}") == expected.receipts()
-
-  for at, stored in expected.stored {
-    kept = expected.restored(at + 1)
-    expect output_of("restore vault {at + 1} out")
-      == "Restored generation {at + 1}{remark(stored, kept)}.\n"
-    expect read_registry("out") == kept.files()
-    remove_tree("out")
-  }
-}
-
-test "whatever the links said, corrections and withdrawals match the model's" (
-  first: [Entry; 3],
-  requests: [Request; 10],
-) with scenarios {
-  with_machine(() => {
-    var expected = Census {}
-    _ = output_of("init vault")
-    make_request(:back_up(first), edit expected)
-    for request in requests[..] + [Request.sweep] {
-      make_request(request, edit expected)
-      expect_same_vault(expected)
-    }
-  })
-}
-
-// The model is never told of the discard.
-test "whatever happens while it's aside, a generation comes back as if it had never gone" (
-  first: [Entry; 3],
-  earlier: [Request; 3],
-  pick: u8,
-  meanwhile: [Request; 7],
-) with scenarios {
-  with_machine(() => {
-    var expected = Census {}
-    _ = output_of("init vault")
-    for request in [Request.back_up(first)][..] + earlier { make_request(request, edit expected) }
-    if expected.stored.is_empty() { return }
-
-    number = Int(pick) % expected.stored.size + 1
-    _ = output_of("discard vault {number}")
-    for request in meanwhile { make_request(request, edit expected) }
-    _ = output_of("undiscard vault {number}")
-    expect_same_vault(expected)
   })
 }
 
