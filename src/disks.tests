@@ -1,6 +1,5 @@
-// A plain model of a vault and its mirrors, from the ticket's words. Every backup is of June, apart
-// from its identifiers, so a generation is just the volunteers who are still in it. It calls none
-// of the keeper's logic.
+// A plain model of a vault and its mirrors. Every backup is of June, apart from its identifiers, so
+// a generation is just the volunteers who are still in it. It calls none of the keeper's logic.
 
 pub table Volunteer | arguments: Str  | full_name: Str | id_in_june: Str {
   ann               | "V7 2024-03-01" | "Ann Okafor"   | "S41"
