@@ -184,3 +184,5 @@ pub fn expect_answer(command: Str, expected: Text?) {
     expect read_file_bytes("vault/ledger") == earlier_ledger
   }
 }
+
+pub const how_to_correct = "If the registry is right, correct who is who with join or separate"

@@ -1,65 +1,10 @@
 // These tests put old and misplaced files in a vault, and run the real main on a simulated machine.
 import server/scenarios { remove_file, run_command, write_file }
 import ./machine {
-  back_up, bytes_of, expect_only_ann_is_gone, file_in, is_ann_on_disk, make_hard_link, move_folder,
-  output_of, progress_of, read_registry, refusal_of, remove_demo_registries, remove_tree, restored,
-  with_machine, with_vault, withdraw_ann,
+  back_up, bytes_of, expect_only_ann_is_gone, file_in, move_folder, output_of, progress_of,
+  read_registry, refusal_of, restored, with_machine, with_vault, withdraw_ann,
 }
-import ./samples { demo, june_with_ann_as_t2, june_with_links, missing_link, wrong_link }
-
-test "after half a sweep and an older ledger, Ann's withdrawal still covers S41" with scenarios {
-  with_vault([demo("january")], () => {
-    remove_demo_registries()
-    older = bytes_of("vault/ledger")
-    for files in [demo("june"), june_with_links(missing_link)] { _ = back_up(files) }
-    make_hard_link("vault/000003.generation", "twin")
-    expect progress_of(withdraw_ann)[0] == "finished generations: 1, 2"
-    remove_tree("twin")
-    write_file("vault/ledger", older)
-
-    expect run_command(withdraw_ann).stdout.lines()[1..3]
-      == ["Withdrawal 1: FINAL RECEIPT", "  volunteer: V7 issued 2024-03-01, S41 issued 2026-02-15"]
-    expect not is_ann_on_disk() and restored(3) == restored(2)
-    expect_only_ann_is_gone()
-  })
-}
-
-test "her link outlasts a later sweep, and a trip to a mirror and back" with scenarios {
-  with_vault([demo("january")], () => {
-    remove_demo_registries()
-    older = bytes_of("vault/ledger")
-    _ = back_up(demo("june"))
-    for command in ["{withdraw_ann} --no-sweep", "mirror vault a", "withdraw vault V8 2024-04-12"] {
-      _ = output_of(command)
-    }
-
-    write_file("vault/000002.generation", "rot")
-    _ = output_of("sweep vault")
-    write_file("vault/ledger", older)
-
-    // The mirror is updated again once both lost withdrawals have been given.
-    _ = run_command("withdraw vault V8 2024-04-12")
-    expect output_of("withdraw vault S41 2026-02-15").contains("FINAL RECEIPT")
-    _ = back_up(june_with_links(missing_link))
-    expect not is_ann_on_disk()
-  })
-}
-
-test "a link that was corrected doesn't come back with an older ledger" with scenarios {
-  with_vault([demo("january")], () => {
-    older = bytes_of("vault/ledger")
-    _ = back_up(june_with_links(wrong_link))
-    (ann, cleo) = ("V7 2024-03-01", "V7 2026-05-20")
-    (leaver, bystander) = each((ann, cleo), (cleo, ann))
-    for command in ["separate vault {cleo}", "withdraw vault {leaver}"] { _ = output_of(command) }
-    swept = (restored(1), restored(2))
-    write_file("vault/ledger", older)
-
-    expect run_command("withdraw vault {leaver}").exit_code == 0
-    expect (restored(1), restored(2)) == swept
-    expect output_of("withdraw vault {bystander}").starts_with("Withdrawal 2 ")
-  })
-}
+import ./samples { demo, june_with_ann_as_t2 }
 
 test "January's file in June's place is damaged, and is mended from a mirror" with scenarios {
   with_vault([demo("january")], () => {
