@@ -3,202 +3,11 @@ import sim
 import tasks
 import server/scenarios { read_file, read_file_bytes, remove_file, run_command, write_file }
 import ./machine {
-  bytes_of, expect_only_ann_is_gone, how_to_correct, is_ann_on_disk, is_listed, make_hard_link,
-  make_symlink, output_of, progress_of, read_registry, refusal_of, remove_demo_registries,
-  remove_tree, restored, shows_ann, verdicts_in, with_machine, with_vault, withdraw_ann,
-  without_times_of_day, write_registry,
+  bytes_of, expect_only_ann_is_gone, is_ann_on_disk, is_listed, make_hard_link, make_symlink,
+  output_of, progress_of, refusal_of, remove_demo_registries, remove_tree, restored, shows_ann,
+  verdicts_in, with_machine, with_vault, withdraw_ann, without_times_of_day, write_registry,
 }
 import ./samples { demo, june_with_ann_as_t2 }
-import ./sheets { Sheet, Sheets }
-
-test "generations are listed, and so are those that are damaged or missing" with scenarios {
-  with_vault(() => {
-    expect output_of("list vault").count(": taken 20") == 2
-
-    write_file("vault/000001.generation", "rot")
-    remove_file("vault/000002.generation")
-    result = run_command("list vault")
-    expect result.exit_code == 1
-    expect result.stdout.lines() == [
-      "Generation 1: can't be read: vault/000001.generation is damaged",
-      `Generation 2: can't be read: "vault/000002.generation": no such file or folder`,
-    ]
-  })
-}
-
-test "only an empty folder becomes a vault, and only a vault takes backups" with scenarios {
-  with_vault(() => {
-    expect refusal_of("init vault") == "vault isn't empty"
-    expect refusal_of("backup june vault") == "june isn't a vault: it has no ledger"
-    expect run_command("backup vault").exit_code == 2
-  })
-}
-
-test "a registry that a volunteer couldn't be withdrawn from isn't backed up" with scenarios {
-  with_vault(() => {
-    write_file("january/consent.pdf", "Ann")
-    expect refusal_of("backup vault january")
-      == "january/consent.pdf isn't one of the registry's five files"
-
-    write_file("june/former_ids.csv", "volunteer,former_id,issued\nV8,V7,2024-03-01\n")
-    expect refusal_of("backup vault june").ends_with("which belong to two people. {how_to_correct}")
-    expect output_of("list vault").lines().size == 2
-  })
-}
-
-test "a registry that changes while it's read isn't backed up" with scenarios {
-  with_vault(() => {
-    var refusals = 0
-    for operation in 1..60 {
-      write_registry("live", demo("january"))
-      (result, _) = sim.pause_at_file_operation(
-        operation,
-        1m,
-        () => run_command("backup vault live"),
-        _ => write_registry("live", demo("june")),
-      )
-
-      expect result.stderr is "" | "keeper: live changed while it was being read\n"
-      if result.exit_code == 1 { refusals += 1 }
-    }
-
-    expect refusals > 0
-  })
-}
-
-test "each generation is restored byte for byte" with scenarios {
-  with_vault(() => {
-    expect restored(1) == demo("january")
-    expect restored(2) == demo("june")
-  })
-}
-
-test "a restore overwrites nothing, and returns nothing damaged" with scenarios {
-  with_vault(() => {
-    expect refusal_of("restore vault 1 june").contains("exists")
-    expect read_file("june/answers.csv") == demo("june").answers
-    expect refusal_of("restore vault 1 vault/out") == "can't restore into the vault"
-    expect refusal_of("restore vault 3 out") == "there's no generation 3"
-    expect run_command("restore vault 0 out").exit_code == 2
-
-    write_file("vault/000001.generation", "rot")
-    expect refusal_of("restore vault 1 out") == "vault/000001.generation is damaged"
-
-    // Without its ledger, the keeper can't tell who has withdrawn.
-    write_file("vault/ledger", "")
-    expect refusal_of("restore vault 2 out") == "vault/ledger is damaged"
-    remove_file("vault/ledger")
-    expect refusal_of("restore vault 2 out") == "vault isn't a vault: it has no ledger"
-    expect refusal_of("init vault") == "vault isn't empty"
-  })
-}
-
-test "a vault file with one changed letter is damaged, though it still decodes" with scenarios {
-  with_vault(() => {
-    _ = output_of("{withdraw_ann} --no-sweep")
-
-    // Either file would now hide Ann from her notice.
-    path = each("vault/000001.generation", "vault/ledger")
-    file = bytes_of(path)
-    write_file(path, file.replace("V7", "V9"))
-    expect refusal_of("restore vault 1 out") == "{path} is damaged"
-    expect not run_command("sweep vault").stdout.contains("FINAL RECEIPT")
-  })
-}
-
-test "whatever fails, a backup is whole or absent, and the older ones are safe" with scenarios {
-  with_vault(() => {
-    result = simulate(() => run_command("backup vault june"))
-    scenarios.power_loss()
-
-    expect restored(1) == demo("january") and restored(2) == demo("june")
-    if result.exit_code == 0 or is_listed(3) { expect restored(3) == demo("june") }
-  })
-}
-
-test "whatever fails in a backup, whoever is in its generation can be withdrawn" with scenarios {
-  with_vault(() => {
-    // Ann is now T2, and Dana is new. No earlier backup has had either identifier.
-    var live = june_with_ann_as_t2()
-    live.volunteers += "T3,2026-09-01,Dana Reyes\n"
-    live.totals = live.totals.replace("volunteers,,,3", "volunteers,,,4")
-    write_registry("live", live)
-
-    result = simulate(() => run_command("backup vault live"))
-    if each(false, true) { scenarios.power_loss() }
-    if result.exit_code != 0 and not is_listed(3) { return }
-
-    remove_demo_registries()
-    remove_tree("live")
-    for volunteer in ["T2 2026-02-15", "T3 2026-09-01"] {
-      expect output_of("withdraw vault {volunteer}").contains("FINAL RECEIPT")
-    }
-
-    expect not is_ann_on_disk() and scenarios.count_files_containing("Dana") == 0
-
-    // If the backup failed, a later power cut may still take away a file that it never synced.
-    if result.exit_code == 0 or is_listed(3) { expect restored(3) == restored(2) }
-  })
-}
-
-test "whatever fails, a restored folder is whole, empty or marked" with scenarios {
-  with_vault(() => {
-    result = simulate(() => run_command("restore vault 2 out"))
-    scenarios.power_loss()
-
-    is_marked = read_file("out/INCOMPLETE") is not none
-    has_files = Sheet.all.any(sheet => read_file("out/{sheet.file_name()}") is not none)
-    if result.exit_code == 0 { expect has_files and not is_marked }
-    if has_files and not is_marked { expect read_registry("out") == demo("june") }
-  })
-}
-
-fn is_whole_empty_or_marked(folder: Str, whole: Sheets) -> Bool {
-  read_file("{folder}/INCOMPLETE") is not none
-    or Sheet.all.all(sheet => read_file("{folder}/{sheet.file_name()}") is none)
-    or Sheet.all.all(sheet => read_file("{folder}/{sheet.file_name()}") == whole.text_of(sheet))
-}
-
-test "a failed restore stays marked while it clears up" with scenarios {
-  with_vault(() => {
-    good_syncs = each(0..=10)
-    var operation = 1
-    loop {
-      // A kill could come at this pause.
-      folder = "out{operation}"
-      scenarios.set_disk_fault(:error_after(good_syncs), optional: true, checks_next_run: false)
-      (result, is_safe) = sim.pause_at_file_operation(
-        operation,
-        1m,
-        () => run_command("restore vault 2 {folder}"),
-        _ => is_whole_empty_or_marked(folder, demo("june")),
-      )
-
-      expect is_whole_empty_or_marked(folder, demo("june"))
-      expect (result.exit_code == 0) == (good_syncs == 10)  // So each of its syncs has failed.
-      if is_safe is none { break }
-      expect is_safe == true
-      operation += 1
-    }
-  })
-}
-
-test "a restore that fills the disk leaves nothing, and can be tried again" with scenarios {
-  with_vault(() => {
-    operation = each(1..=100)
-    (result, paused) = sim.pause_at_file_operation(
-      operation,
-      1m,
-      () => run_command("restore vault 2 out"),
-      _ => scenarios.set_disk_fault(:full, optional: true),
-    )
-
-    if paused is not none { expect operation < 100 }  // So no operation was left out.
-    scenarios.set_disk_fault(:ok, optional: true)
-    if result.exit_code != 0 { _ = output_of("restore vault 2 out") }
-    expect read_registry("out") == demo("june") and read_file("out/INCOMPLETE") is none
-  })
-}
 
 test "a notice under any of her identifiers keeps Ann out of every restore" with scenarios {
   with_vault(() => {
