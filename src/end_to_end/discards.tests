@@ -1,12 +1,12 @@
-// These tests run the real main on a simulated machine.
+// Tests `discard` and `undiscard`.
 import tasks
 import server/scenarios { read_file_bytes, remove_file, run_command, write_file }
-import ./machine {
+import ../machine {
   back_up, bytes_of, clean_refusal_of, expect_only_ann_is_gone, file_in, files_in, is_ann_on_disk,
-  listing, make_hard_link, output_of, progress_of, read_registry, refusal_of,
+  is_listed, listing, make_hard_link, output_of, progress_of, read_registry, refusal_of,
   remove_demo_registries, remove_tree, restored, set_mode, with_machine, with_vault, withdraw_ann,
 }
-import ./samples { demo, june_with_ann_as_t2 }
+import ../samples { demo, june_with_ann_as_t2 }
 
 fn stored_numbers(folder: Str = "vault") -> List<Int> {
   [1, 2, 3].filter(number => read_file_bytes(file_in(folder, number)) is not none)
@@ -97,6 +97,18 @@ test "on a full disk, only a discard for good deletes anything" with scenarios {
 
     scenarios.set_disk_fault(:ok)
     expect output_of(withdraw_ann).contains("FINAL RECEIPT")
+  })
+}
+
+test "a discard for good makes room on a full disk, and can be finished afterward" with scenarios {
+  with_vault(() => {
+    scenarios.set_disk_fault(:full)
+    expect run_command("discard vault 1 --for-good").exit_code == 1
+    expect read_file_bytes("vault/000001.generation") is none
+
+    scenarios.set_disk_fault(:ok)
+    _ = output_of("discard vault 1 --for-good")
+    expect not is_listed(1) and restored(2) == demo("june")
   })
 }
 
@@ -301,7 +313,7 @@ test "an undiscard that races a discard comes before it, or is refused" with sce
 }
 
 // The build before undiscard backed up the demo into it, and discarded generation 1.
-const earlier_builds_vault = embed "../test/vault_before_undiscard/"
+const earlier_builds_vault = embed "../../test/vault_before_undiscard/"
 
 test "a vault from before there was an undiscard has nothing set aside" with scenarios {
   with_machine(() => {
