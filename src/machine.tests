@@ -1,13 +1,14 @@
 // Helpers for tests that run the real main on a simulated machine.
 import file_details
 import io
-import server/scenarios { read_file, read_file_bytes, run_command, write_file }
+import server/scenarios { read_file, read_file_bytes, remove_file, run_command, write_file }
 import ./main as keeper
 import ./samples { demo, demo_backups }
 import ./sheets { Sheet, Sheets }
 
 pub const withdraw_ann = "withdraw vault V7 2024-03-01"
 pub const withdraw_ben = "withdraw vault V8 2024-04-12"
+pub const ann_is_acknowledged = "Withdrawal 1 is acknowledged, for V7 issued 2024-03-01.\n"
 
 // Runs the scene on a machine whose disk is empty.
 pub fn with_machine(scene: fn()) { scenarios.run(keeper.main, autostart: false, scene) }
@@ -186,3 +187,26 @@ pub fn expect_answer(command: Str, expected: Text?) {
 }
 
 pub const how_to_correct = "If the registry is right, correct who is who with join or separate"
+
+// Tries the file both missing and damaged.
+pub fn spoil(path: Str) {
+  if each(false, true) { remove_file(path) } else { write_file(path, "rot") }
+}
+
+// Gives a notice that mustn't be acknowledged, and returns the mirrors that it's waiting for.
+pub fn awaited_by(withdraw: Str) -> Text {
+  result = run_command("{withdraw} --no-sweep")
+  expect result.exit_code == 3
+  (_, awaited) = result.stdout.cut_text(" is saved, but not acknowledged until it reaches ")
+  (awaited else panic("it printed {result.stdout}")).trim_suffix(".\n")
+}
+
+// Returns the receipts' lines about mirrors, without any time of day, and checks the verdict.
+pub fn mirror_lines(command: Str, is_final: Bool) -> List<Text> {
+  result = run_command(command)
+  expect result.exit_code == if is_final { 0 } else { 3 }
+  expect result.stdout.contains(": NOT FINISHED\n") != is_final
+  expect not result.stdout.contains("up to date")
+  without_times_of_day(result.stdout)
+    .filter_map(line => { line.strip_prefix("  mirror ").map(rest => "{rest}") })
+}

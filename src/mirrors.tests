@@ -1,14 +1,13 @@
 // These tests run the real main on a simulated machine.
-import sim
 import tasks
 import server/scenarios { read_file, read_file_bytes, remove_file, run_command, write_file }
 import ./machine {
-  back_up, bytes_of, clean_refusal_of, expect_only_ann_is_gone, file_in, files_in, is_ann_on_disk,
-  listing, make_folder, make_hard_link, make_symlink, move_folder, output_of, refusal_of,
-  remove_demo_registries, remove_tree, restored, set_mode, shows_ann, with_machine, with_vault,
-  withdraw_ann, withdraw_ben, without_times_of_day, write_registry,
+  ann_is_acknowledged, awaited_by, bytes_of, clean_refusal_of, expect_only_ann_is_gone, files_in,
+  is_ann_on_disk, make_folder, make_hard_link, make_symlink, mirror_lines, move_folder, output_of,
+  refusal_of, remove_tree, restored, shows_ann, spoil, with_machine, with_vault, withdraw_ann,
+  withdraw_ben, write_registry,
 }
-import ./samples { demo, june_with_ann_as_t2, june_with_links, missing_link }
+import ./samples { demo, june_with_links, missing_link }
 
 test "a mirror lists and restores what has reached it, without the vault" with scenarios {
   with_vault(mirrors: ["a"], () => {
@@ -203,10 +202,6 @@ test "a generation that an older ledger has skipped isn't taken for discarded" w
   })
 }
 
-fn spoil(path: Str) {
-  if each(false, true) { remove_file(path) } else { write_file(path, "rot") }
-}
-
 test "a generation that's damaged or missing on one side is mended from the other" with scenarios {
   with_vault(mirrors: ["a"], () => {
     spoil("vault/000001.generation")
@@ -305,266 +300,6 @@ test "whatever fails in an update, neither side loses anything" with scenarios {
       expect [1, 2, 4].map(number => restored(number, from: folder))
         == [demo("january"), demo("june"), mistaken]
     }
-  })
-}
-
-const ann_is_acknowledged = "Withdrawal 1 is acknowledged, for V7 issued 2024-03-01.\n"
-
-// Gives a notice that mustn't be acknowledged, and returns the mirrors that it's waiting for.
-fn awaited_by(withdraw: Str) -> Text {
-  result = run_command("{withdraw} --no-sweep")
-  expect result.exit_code == 3
-  (_, awaited) = result.stdout.cut_text(" is saved, but not acknowledged until it reaches ")
-  (awaited else panic("it printed {result.stdout}")).trim_suffix(".\n")
-}
-
-test "a withdrawal is acknowledged once every mirror has saved it, now or earlier" with scenarios {
-  with_vault(mirrors: ["a", "b", "c"], () => {
-    for folder in ["a", "c"] { move_folder(folder, "{folder}-away") }
-    make_folder("a")
-    expect awaited_by(withdraw_ann) == "mirrors 1, 3"
-    expect files_in("a/").is_empty()
-    for folder in ["vault", "b"] { expect not shows_ann(restored(2, from: folder)) }
-
-    // The disks take turns, and are never all there at once.
-    move_folder("b", "b-away")
-    move_folder("a-away", "a")
-    expect awaited_by(withdraw_ann) == "mirror 3"
-
-    move_folder("c-away", "c")
-    _ = output_of("mirror vault c")
-    move_folder("c", "c-away")
-    expect output_of("{withdraw_ann} --no-sweep") == ann_is_acknowledged
-    expect awaited_by(withdraw_ben) == "mirrors 2, 3"
-  })
-}
-
-test "a notice brings a mirror no generations, and rewrites none" with scenarios {
-  with_vault(mirrors: ["a"], () => {
-    (earlier, january) = (output_of("list a"), bytes_of("a/000001.generation"))
-    _ = output_of("backup vault june")
-    expect output_of("{withdraw_ann} --no-sweep") == ann_is_acknowledged
-    expect output_of("list a") == earlier and bytes_of("a/000001.generation") == january
-  })
-}
-
-// Ann has two identifiers that aren't linked, and mirror 1 has only heard that V7 has withdrawn.
-fn withdraw_and_join_while_away() {
-  for command in ["mirror vault a", withdraw_ann] { _ = output_of(command) }
-  move_folder("a", "away")
-  expect awaited_by("withdraw vault S41 2026-02-15") == "mirror 1"
-  _ = output_of("join vault S41 2026-02-15 V7 2024-03-01")
-}
-
-test "after a join, a mirror has to have both notices" with scenarios {
-  with_vault([demo("january"), june_with_links(missing_link)], () => {
-    withdraw_and_join_while_away()
-    expect shows_ann(restored(2, from: "away"))
-    expect awaited_by(withdraw_ann) == "mirror 1"
-
-    move_folder("away", "a")
-    expect output_of("{withdraw_ann} --no-sweep") == ann_is_acknowledged
-    expect not shows_ann(restored(2, from: "a"))
-  })
-}
-
-test "after an older ledger, a notice isn't taken for the one that had its number" with scenarios {
-  with_vault(mirrors: ["a"], () => {
-    older = bytes_of("vault/ledger")
-    _ = output_of("{withdraw_ann} --no-sweep")
-    write_file("vault/ledger", older)
-    scenarios.wait(1s)
-
-    earlier = files_in("a/")
-    expect awaited_by(withdraw_ben) == "mirror 1"
-    expect run_command("{withdraw_ben} --no-sweep").stderr.contains("promote /here/a")
-    expect files_in("a/") == earlier
-
-    // The lost withdrawal is given again.
-    expect output_of("{withdraw_ann} --no-sweep").starts_with("Withdrawal 2 is acknowledged")
-    expect restored(2, from: "a").answers.lines()[1..] == ["V7,A,red,2026-05-21"]
-  })
-}
-
-test "a mirror that has lost a notice isn't trusted to have saved it earlier" with scenarios {
-  with_vault(mirrors: ["a"], () => {
-    older = bytes_of("a/ledger")
-    _ = output_of("{withdraw_ann} --no-sweep")
-    write_file("a/ledger", older)
-    set_mode("a", 0o500)
-    expect awaited_by(withdraw_ann) == "mirror 1"
-  })
-}
-
-test "whatever fails, an acknowledged notice outlasts a power cut and the vault" with scenarios {
-  with_vault(mirrors: ["a", "b"], () => {
-    var printed = simulate(() => run_command("{withdraw_ann} --no-sweep")).stdout
-    if each(false, true) {
-      move_folder("b", "away")
-      printed += run_command("{withdraw_ann} --no-sweep").stdout
-      move_folder("away", "b")
-    }
-
-    scenarios.power_loss()
-    if printed.contains(ann_is_acknowledged) {
-      for folder in ["vault", "a", "b"] { expect not shows_ann(restored(2, from: folder)) }
-    }
-  })
-}
-
-test "a restore from a mirror writes nothing of Ann's after she's acknowledged" with scenarios {
-  with_vault(mirrors: ["a"], () => {
-    operation = each(1..=200)
-    (restore_result, writes_at_acknowledgement) = sim.pause_at_file_operation(
-      operation,
-      1s,
-      () => run_command("restore a 2 out"),
-      _ => {
-        expect output_of("{withdraw_ann} --no-sweep") == ann_is_acknowledged
-        scenarios.count_writes_containing("teal")
-      },
-    )
-
-    expect restore_result.exit_code == 0
-    if writes_at_acknowledgement is some(writes) {
-      expect operation < 200  // So no operation was left out.
-      expect scenarios.count_writes_containing("teal") == writes
-    }
-  })
-}
-
-// Returns the receipts' lines about mirrors, without any time of day, and checks the verdict.
-fn mirror_lines(command: Str, is_final: Bool) -> List<Text> {
-  result = run_command(command)
-  expect result.exit_code == if is_final { 0 } else { 3 }
-  expect result.stdout.contains(": NOT FINISHED\n") != is_final
-  expect not result.stdout.contains("up to date")
-  without_times_of_day(result.stdout)
-    .filter_map(line => { line.strip_prefix("  mirror ").map(rest => "{rest}") })
-}
-
-test "a withdrawal sweeps and updates the mirrors, and its receipt names each" with scenarios {
-  with_vault(mirrors: ["a", "b"], () => {
-    _ = output_of("backup vault june")
-    remove_demo_registries()
-    expect mirror_lines(withdraw_ann, is_final: true) == ["1: finished", "2: finished"]
-    expect not is_ann_on_disk()
-    for folder in ["a", "b"] { expect restored(3, from: folder) == restored(2) }
-  })
-}
-
-test "a mirror that's present is reread, and judged as the vault is" with scenarios {
-  with_vault(mirrors: ["a"], () => {
-    january = bytes_of("a/000001.generation")
-    _ = output_of(withdraw_ann)
-    write_file("a/000001.generation", january)
-    write_file("a/000002.generation", "rot")
-    write_file("a/.ledger.0123456789abcdef.saving~", "")
-
-    earlier = files_in("")
-    expect mirror_lines("receipt vault", is_final: false) == [
-      "1: not finished: generation 1 is waiting for a sweep; "
-        + "generation 2 couldn't be read: /here/a/000002.generation is damaged; "
-        + "another file may hold their rows: .ledger.0123456789abcdef.saving~",
-    ]
-
-    changed = files_in("").filter((path, contents) => earlier.get(path) != contents)
-    expect changed.keys() == ["vault/mirrors.roster"] and files_in("").size == earlier.size
-    expect mirror_lines("sweep vault", is_final: true) == ["1: finished"]
-  })
-}
-
-test "a mirror that never held the volunteer still has to have the notice" with scenarios {
-  with_vault(mirrors: ["a"], () => {
-    for command in ["discard vault 2", "mirror vault a"] { _ = output_of(command) }
-    move_folder("a", "away")
-    expect mirror_lines("withdraw vault V7 2026-05-20", is_final: false)
-      == ["1: not finished: it's away, and isn't at /here/a"]
-
-    move_folder("away", "a")
-    expect mirror_lines("receipt vault", is_final: false)
-      == ["1: not finished: the notice hasn't reached it"]
-  })
-}
-
-test "a mirror that's away is finished only for those whom its last update left so" with scenarios {
-  with_vault(mirrors: ["a"], () => {
-    _ = output_of(withdraw_ann)
-    scenarios.wait(24h)
-    _ = output_of("{withdraw_ben} --no-sweep")
-    move_folder("a", "away")
-
-    _ = output_of("backup vault june")
-    expect mirror_lines("sweep vault", is_final: false) == [
-      "1: finished when last seen, at 2027-03-01",
-      "1: not finished: it's away, and isn't at /here/a",
-    ]
-
-    expect output_of("withdraw vault S41 2026-02-15").contains("Withdrawal 1: FINAL RECEIPT")
-  })
-}
-
-test "an update that leaves a mirror unfinished counts while it's away" with scenarios {
-  with_vault(mirrors: ["a"], () => {
-    january = bytes_of("a/000001.generation")
-    _ = output_of(withdraw_ann)
-    if each(false, true) {
-      write_file("a/copy", january)
-      _ = output_of("mirror vault a")
-    } else {
-      write_file("a/000001.generation", january)
-      make_hard_link("a/000001.generation", "twin")
-      expect refusal_of("mirror vault a").contains("generation 1 couldn't be swept")
-      expect mirror_lines("receipt vault", is_final: false)[0].contains("1 couldn't be written")
-    }
-
-    move_folder("a", "away")
-    _ = mirror_lines("receipt vault", is_final: false)
-  })
-}
-
-test "after a join, a mirror has to be finished for both notices" with scenarios {
-  with_vault([demo("january"), june_with_links(missing_link)], () => {
-    withdraw_and_join_while_away()
-    expect mirror_lines("sweep vault", is_final: false).all(line => line.starts_with("1: not "))
-    move_folder("away", "a")
-    expect mirror_lines("sweep vault", is_final: true) == ["1: finished", "1: finished"]
-  })
-}
-
-test "a ledger from before there was a mirror doesn't forget it" with scenarios {
-  with_vault(() => {
-    older = bytes_of("vault/ledger")
-    _ = output_of("mirror vault a")
-    write_file("vault/ledger", older)
-    move_folder("a", "away")
-    expect mirror_lines(withdraw_ann, is_final: false).size == 1
-  })
-}
-
-test "one sweep carries a generation from the only mirror that has it to all" with scenarios {
-  with_vault(mirrors: ["a", "b"], () => {
-    for folder in ["vault", "a"] { spoil("{folder}/000002.generation") }
-    expect mirror_lines(withdraw_ann, is_final: true) == ["1: finished", "2: finished"]
-    for folder in ["vault", "a"] { expect restored(2, from: folder) == restored(2, from: "b") }
-  })
-}
-
-test "whatever fails, a final receipt means that no mirror holds Ann" with scenarios {
-  with_vault(mirrors: ["a"], () => {
-    _ = output_of("backup vault june")
-    remove_demo_registries()
-    var printed = simulate(() => run_command(withdraw_ann)).stdout
-    if each(false, true) { scenarios.power_loss() }
-
-    move_folder("a", "away")
-    printed += run_command("receipt vault").stdout
-    move_folder("away", "a")
-    printed += run_command("receipt vault").stdout
-    if printed.contains("FINAL RECEIPT") { expect not is_ann_on_disk() }
-
-    expect mirror_lines(withdraw_ann, is_final: true) == ["1: finished"]
-    expect not is_ann_on_disk() and output_of("list a") == output_of("list vault")
   })
 }
 
@@ -799,198 +534,6 @@ test "the ticket's cases: Ann stays out after a promotion, and damage isn't disc
     for (command, output) in cases { expect output_of(command) == output }
     write_file("red/000001.generation", "damaged\n")
     expect clean_refusal_of("discard red 1").contains("--for-good")
-  })
-}
-
-test "after a promotion, a backup leaves out Ann under her new identifier" with scenarios {
-  with_vault([demo("january")], mirrors: ["red"], commands: [withdraw_ann], () => {
-    expect output_of("backup vault june") == "Saved generation 2, without 1 withdrawn volunteer.\n"
-    expect listing("red") == ["Generation 1"]
-    _ = output_of("promote red")
-    expect back_up(june_with_links(missing_link), to: "red")
-      == "Saved generation 3, without 1 withdrawn volunteer.\n"
-    expect not shows_ann(restored(3, from: "red"))
-  })
-}
-
-const red_is_untold = "keeper: mirror 1 hasn't been told a withdrawn volunteer's new identifier\n"
-
-test "a mirror that misses her new identifier holds her up until it's told" with scenarios {
-  with_vault([demo("january")], mirrors: ["red", "blue"], commands: [withdraw_ann], () => {
-    move_folder("red", "away")
-    expect run_command("backup vault june") == scenarios.CommandResult {
-      stdout: "Saved generation 2, without 1 withdrawn volunteer.\n",
-      stderr: red_is_untold,
-    }
-
-    expect awaited_by(withdraw_ann) == "mirror 1"
-    expect mirror_lines("receipt vault", is_final: false)
-      == ["1: not finished: it's away, and isn't at /here/red", "2: finished"]
-
-    // A backup with no such news leaves the mirrors alone.
-    move_folder("away", "red")
-    earlier = (files_in("red/"), files_in("blue/"))
-    _ = output_of("backup vault june")
-    expect (files_in("red/"), files_in("blue/")) == earlier
-    expect mirror_lines("receipt vault", is_final: false)[0]
-      == "1: not finished: it hasn't been told all their identifiers"
-
-    expect output_of("{withdraw_ann} --no-sweep") == ann_is_acknowledged
-    move_folder("red", "away")
-    expect mirror_lines("receipt vault", is_final: true)[0].starts_with("1: finished when last")
-  })
-}
-
-test "a backup succeeds, and names a mirror that's there but can't be told" with scenarios {
-  with_vault([demo("january")], mirrors: ["red"], commands: [withdraw_ann], () => {
-    if each(false, true) { write_file("red/ledger", "rot") } else { set_mode("red", 0o500) }
-    result = run_command("backup vault june")
-    expect result.exit_code == 0 and result.stderr.ends_with(red_is_untold)
-    expect awaited_by(withdraw_ann) == "mirror 1"
-  })
-}
-
-test "whatever fails in her backup, a mirror is told by the time that one succeeds" with scenarios {
-  with_vault([demo("january")], mirrors: ["red"], commands: [withdraw_ann], () => {
-    var result = simulate(() => run_command("backup vault june"))
-    if each(false, true) { scenarios.power_loss() }
-    if result.exit_code != 0 { result = run_command("backup vault june") }
-    expect result.exit_code == 0
-    if result.stderr.contains(red_is_untold) { _ = output_of("{withdraw_ann} --no-sweep") }
-
-    scenarios.power_loss()
-    _ = output_of("promote red")
-
-    // Generation 2 showed the identifier. If a repeat made a third, that may have had no news.
-    printed = back_up(june_with_links(missing_link), to: "red")
-    expect printed.ends_with(", without 1 withdrawn volunteer.\n")
-    expect not printed.starts_with("Saved generation 2,")
-  })
-}
-
-test "an identifier that a promoted mirror learns has to reach the others" with scenarios {
-  with_vault([demo("january")], mirrors: ["red", "blue"], commands: [withdraw_ann], () => {
-    // Only blue gets the backup in which S41 passes for a newcomer.
-    move_folder("red", "away")
-    _ = back_up(june_with_links(missing_link))
-    _ = output_of("mirror vault blue")
-    move_folder("away", "red")
-    if each(false, true) { move_folder("blue", "away") }
-    _ = output_of("promote red")
-
-    expect run_command("backup red june").stderr.count("hasn't been told") == 2
-    expect awaited_by("withdraw red S41 2026-02-15") == "mirrors 2, 3"
-    expect mirror_lines("receipt red", is_final: false)[0].starts_with("2: not finished")
-  })
-}
-
-test "a mirror that a receipt has found holding Ann stays unfinished while it's away"
-    with scenarios {
-  with_vault(mirrors: ["red"], () => {
-    put_ann_back_on("red")
-    expect mirror_lines("receipt vault", is_final: false)
-      == ["1: not finished: generation 1 is waiting for a sweep"]
-
-    move_folder("red", "away")
-    expect mirror_lines("receipt vault", is_final: false)
-      == ["1: not finished: it's away, and isn't at /here/red"]
-    expect output_of("{withdraw_ann} --no-sweep") == ann_is_acknowledged
-  })
-}
-
-// Ann gets a final receipt, and the mirror then gets back its old January.
-fn put_ann_back_on(mirror: Str) {
-  january = bytes_of(file_in(mirror, 1))
-  _ = output_of(withdraw_ann)
-  write_file(file_in(mirror, 1), january)
-}
-
-test "whichever command sees that a mirror has lost the notice, that counts" with scenarios {
-  with_vault(mirrors: ["a", "b"], () => {
-    older = files_in("b/")
-    _ = output_of(withdraw_ann)
-    for path, contents in older { write_file(path, contents) }
-
-    // It can't be sent the notice again, since it's read-only or knows more than the vault.
-    if each(false, true) { set_mode("b", 0o500) } else { write_file("b/000009.generation", "rot") }
-
-    write_registry("live", june_with_ann_as_t2())
-    _ = run_command(
-      each(
-        "receipt vault",
-        "sweep vault",
-        "mirror vault a",
-        "mirror vault b",
-        "backup vault live",
-        "{withdraw_ben} --no-sweep",
-      )
-    )
-
-    set_mode("b", 0o700)
-    move_folder("b", "away")
-    if each(false, true) {
-      expect awaited_by(withdraw_ann) == "mirror 2"
-      expect mirror_lines("receipt vault 1", is_final: false)[1].starts_with("2: not finished")
-    } else {
-      _ = output_of("promote a")
-      expect awaited_by("withdraw a V7 2024-03-01") == "mirror 2"
-    }
-  })
-}
-
-test "the other mirrors hear of a finding, in case one is promoted" with scenarios {
-  with_vault(mirrors: ["a", "b"], () => {
-    put_ann_back_on("b")
-    make_hard_link("b/000001.generation", "twin")
-    _ = run_command(each("receipt vault", "mirror vault b", "sweep vault"))
-    move_folder("b", "away")
-    remove_tree("vault")
-    for command in ["promote a", "forget a 3"] { _ = output_of(command) }
-    expect mirror_lines("receipt a", is_final: false)[0].starts_with("2: not finished")
-  })
-}
-
-test "a receipt that can't record its finding warns, and one with none needn't write"
-    with scenarios {
-  with_vault(mirrors: ["a"], () => {
-    put_ann_back_on("a")
-    if each(false, true) { scenarios.set_disk_fault(:full) } else { set_mode("vault", 0o500) }
-
-    result = run_command("receipt vault")
-    expect result.exit_code == 3 and result.stdout.contains("generation 1 is waiting for a sweep")
-    expect result.stderr.starts_with("keeper: the progress of mirror 1 wasn't recorded: ")
-
-    write_file("a/000001.generation", bytes_of("vault/000001.generation"))
-    expect output_of("receipt vault").contains("FINAL RECEIPT")
-  })
-}
-
-test "whatever fails, a finding that's reported with no warning lasts" with scenarios {
-  with_vault(mirrors: ["a"], () => {
-    put_ann_back_on("a")
-    var result = simulate(() => run_command("receipt vault"))
-    if each(false, true) { result = run_command("receipt vault") }
-    scenarios.power_loss()
-    move_folder("a", "away")
-    if result.stdout.contains("not finished") and not result.stderr.contains("wasn't recorded") {
-      expect mirror_lines("receipt vault", is_final: false)[0].starts_with("1: not finished")
-    }
-  })
-}
-
-test "receipts at the same time as other commands lose no finding, and undo no sweep"
-    with scenarios {
-  with_vault(mirrors: ["a"], () => {
-    put_ann_back_on("a")
-    (other, is_swept) = each(("mirror vault b", false), ("sweep vault", true))
-    commands: List<Text> = ["receipt vault", other, "receipt vault", "restore vault 1 out"]
-    results = simulate(only: [:slow], () => tasks.map(commands, command => run_command(command)))
-    for result in results {
-      expect result.stderr.lines().all(line => line.starts_with("waiting for the lock on vault"))
-    }
-
-    move_folder("a", "away")
-    expect mirror_lines("receipt vault", is_final: is_swept).size == if is_swept { 1 } else { 2 }
   })
 }
 
