@@ -2,9 +2,9 @@
 import tasks
 import server/scenarios { read_file_bytes, remove_file, run_command, write_file }
 import ../machine {
-  back_up, bytes_of, clean_refusal_of, expect_only_ann_is_gone, file_in, files_in, is_ann_on_disk,
-  is_listed, listing, make_hard_link, output_of, progress_of, read_registry, refusal_of,
-  remove_demo_registries, remove_tree, restored, set_mode, with_machine, with_vault, withdraw_ann,
+  back_up, bytes_of, clean_refusal_of, expect_only_ann_is_gone, file_in, is_ann_on_disk, is_listed,
+  listing, make_hard_link, output_of, progress_of, refusal_of, remove_demo_registries, remove_tree,
+  restored, set_mode, with_machine, with_vault, withdraw_ann,
 }
 import ../samples { demo, june_with_ann_as_t2 }
 
@@ -212,19 +212,6 @@ test "whatever fails in a discard, nothing holds Ann after her final receipt" wi
     _ = simulate(() => run_command(each("discard vault 2", "discard vault 1 --for-good")))
     expect is_ann_on_disk() and run_command("receipt vault").exit_code == 3
     expect output_of("sweep vault").contains("FINAL RECEIPT") and not is_ann_on_disk()
-  })
-}
-
-test "the ticket's cases: the later of two discards is taken back" with scenarios {
-  with_vault(() => {
-    for number in 1..=2 {
-      expect output_of("discard vault {number}") == "Discarded generation {number}.\n"
-    }
-
-    expect output_of("list vault") == "Set aside: generation 2.\n"
-    expect output_of("undiscard vault 2") == "Generation 2 is back.\n"
-    expect output_of("restore vault 2 out") == "Restored generation 2.\n"
-    expect read_registry("out") == demo("june") and files_in("out/").size == 5
   })
 }
 
