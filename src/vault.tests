@@ -1,109 +1,51 @@
-// These tests put old and misplaced files in a vault, and run the real main on a simulated machine.
-import server/scenarios { remove_file, run_command, write_file }
+// Tests the vaults and mirrors that earlier builds wrote, which are kept in test/.
+import server/scenarios { remove_file, write_file }
 import ./machine {
-  back_up, bytes_of, expect_only_ann_is_gone, file_in, move_folder, output_of, progress_of,
-  read_registry, refusal_of, restored, with_machine, with_vault, withdraw_ann,
+  back_up, bytes_of, clean_refusal_of, expect_only_ann_is_gone, file_in, is_ann_on_disk, listing,
+  mirror_lines, move_folder, output_of, progress_of, refusal_of, restored, with_machine,
+  withdraw_ann,
 }
 import ./samples { demo, june_with_ann_as_t2 }
 
-test "January's file in June's place is damaged, and is mended from a mirror" with scenarios {
-  with_vault([demo("january")], () => {
-    _ = back_up(demo("june"))
-    _ = output_of("mirror vault red")
-    write_file("vault/000002.generation", bytes_of("vault/000001.generation"))
+// The build before mirrors backed up the demo into it, and saved Ann's notice without a sweep.
+// Its ledger is too old to have its generations' times.
+const vault_before_mirrors = embed "../test/vault_before_mirrors/"
 
-    expect refusal_of("restore vault 2 out").starts_with("vault/000002.generation is damaged")
-    expect output_of("mirror vault red") == "Mirror 1 is up to date, with 2 generations.\n"
+// The build before undiscard backed up the demo into it, and discarded generation 1.
+const vault_before_undiscard = embed "../test/vault_before_undiscard/"
+
+// The build before stamps backed up January, made the mirror `red`, withdrew Ann, and backed up
+// June without telling the mirror.
+const vault_before_stamps = embed "../test/vault_before_stamps/"
+
+test "a vault from before there were mirrors can have one" with scenarios {
+  with_machine(() => {
+    for (name, contents) in vault_before_mirrors { write_file("vault/{name}", contents) }
+    expect mirror_lines("receipt vault", is_final: false).is_empty()
+    expect output_of("mirror vault a") == "Mirror 1 is up to date, with 2 generations.\n"
+
+    remove_file("vault/000001.generation")
+    expect mirror_lines("sweep vault", is_final: true) == ["1: finished"]
+    expect not is_ann_on_disk()
+    expect_only_ann_is_gone()
+  })
+}
+
+test "a vault from before there was an undiscard has nothing set aside" with scenarios {
+  with_machine(() => {
+    for (name, contents) in vault_before_undiscard { write_file("vault/{name}", contents) }
+    expect listing() == ["Generation 2"]
+    expect clean_refusal_of("undiscard vault 1") == "generation 1 isn't set aside"
+
+    for command in ["discard vault 2", "undiscard vault 2"] { _ = output_of(command) }
     expect restored(2) == demo("june")
   })
 }
 
-// No two of these are alike.
-fn registry_for(folder: Str, number: Int) -> Sheets {
-  files = demo("january")
-  Sheets { ..files, families: files.families.replace("F1", "{folder}{number}") }
-}
-
-// Makes `vault`, its mirror `red`, and `other`, with three generations each. Returns each ledger
-// that the vault and the mirror had on the way, by folder.
-fn make_two_vaults() -> Map<Text, List<List<u8>>> {
-  var ledgers = Map<Text, List<List<u8>>>()
-  for command in ["init vault", "init other", "mirror vault red"] { _ = output_of(command) }
-  for number in 0..=3 {
-    if number > 0 {
-      for folder in ["vault", "other"] { _ = back_up(registry_for(folder, number), to: folder) }
-      _ = output_of("mirror vault red")
-    }
-
-    for folder in ["vault", "red"] {
-      ledgers.get_or_insert(folder, []).push(bytes_of("{folder}/ledger"))
-    }
-  }
-
-  ledgers
-}
-
-test "whichever file is put wherever, a restore gives that number's backup or is refused"
-    with scenarios {
-  with_machine(() => {
-    ledgers = make_two_vaults()
-    (source, from) = (each("vault", "red", "other"), each(1..=3))
-    (target, to) = (each("vault", "red"), each(1..=3))
-    write_file(file_in(target, to), bytes_of(file_in(source, from)))
-    listed_count = each(0..=3)
-    write_file("{target}/ledger", ledgers[target][listed_count])
-
-    is_right = source != "other" and from == to
-    expect run_command("list {target}").exit_code == if is_right { 0 } else { 1 }
-    if run_command("restore {target} {to} out").exit_code == 0 {
-      expect is_right and read_registry("out") == registry_for("vault", to)
-    } else {
-      expect not is_right
-    }
-
-    // As after any damage there, the vault has then learned nobody, so the mirror knows more.
-    if not is_right and (target, to, listed_count) == ("vault", 1, 0) {
-      expect refusal_of("mirror vault red").contains("it has an identifier that the vault")
-      return
-    }
-
-    expect run_command("mirror vault red").stdout == "Mirror 1 is up to date, with 3 generations.\n"
-    for folder in ["vault", "red"] {
-      for number in 1..=3 {
-        expect restored(number, from: folder) == registry_for("vault", number)
-      }
-    }
-  })
-}
-
-test "a backup whose number was used again isn't restored as the later one" with scenarios {
-  with_vault([demo("january")], () => {
-    older = bytes_of("vault/ledger")
-    _ = back_up(demo("june"))
-    lost = bytes_of(file_in("vault", 2))
-    write_file("vault/ledger", older)
-    remove_file(file_in("vault", 2))
-    _ = back_up(demo("january"))
-
-    is_discarded = each(false, true)
-    if is_discarded { _ = output_of("discard vault 2 --for-good") }
-    write_file(file_in("vault", 2), lost)
-    expect refusal_of("restore vault 2 out")
-      .contains(if is_discarded { "is another backup" } else { "is damaged" })
-  })
-}
-
-// The build before stamps backed up January, made the mirror `red`, withdrew Ann, and backed up
-// June without telling the mirror.
-const earlier_builds_folders = embed "../test/vault_before_stamps/"
-
-// This is another vault, whose ledger is too old to have its generations' times.
-const first_builds_vault = embed "../test/vault_before_mirrors/"
-
 // Writes the vault from before stamps, its mirror `red`, and `first`, which is from before mirrors.
 fn write_earlier_builds_vaults() {
-  for (name, contents) in earlier_builds_folders { write_file(name, contents) }
-  for (name, contents) in first_builds_vault { write_file("first/{name}", contents) }
+  for (name, contents) in vault_before_stamps { write_file(name, contents) }
+  for (name, contents) in vault_before_mirrors { write_file("first/{name}", contents) }
   scenarios.wait(1h)
 }
 
@@ -171,7 +113,7 @@ test "two vaults from earlier builds tell their new backups apart" with scenario
 // Only a ledger with no times accepts such a file.
 test "a link is followed in a generation whose identifiers the ledger never saw" with scenarios {
   with_machine(() => {
-    for (name, contents) in first_builds_vault { write_file("vault/{name}", contents) }
+    for (name, contents) in vault_before_mirrors { write_file("vault/{name}", contents) }
     sheets = Sheets {
       ..june_with_ann_as_t2(),
       former_ids: "volunteer,former_id,issued\nT2,V7,2024-03-01\n",

@@ -4,7 +4,7 @@ import server/scenarios { read_file_bytes, remove_file, run_command, write_file 
 import ../machine {
   back_up, bytes_of, clean_refusal_of, expect_only_ann_is_gone, file_in, is_ann_on_disk, is_listed,
   listing, make_hard_link, output_of, progress_of, refusal_of, remove_demo_registries, remove_tree,
-  restored, set_mode, with_machine, with_vault, withdraw_ann,
+  restored, set_mode, with_vault, withdraw_ann,
 }
 import ../samples { demo, june_with_ann_as_t2 }
 
@@ -296,20 +296,6 @@ test "an undiscard that races a discard comes before it, or is refused" with sce
     _ = output_of("undiscard vault 2")
     kept: List<Int> = if results[0].exit_code == 0 { [1, 2] } else { [2] }
     expect listing() == kept.map(number => "Generation {number}") and stored_numbers() == kept
-  })
-}
-
-// The build before undiscard backed up the demo into it, and discarded generation 1.
-const earlier_builds_vault = embed "../../test/vault_before_undiscard/"
-
-test "a vault from before there was an undiscard has nothing set aside" with scenarios {
-  with_machine(() => {
-    for (name, contents) in earlier_builds_vault { write_file("vault/{name}", contents) }
-    expect listing() == ["Generation 2"]
-    expect clean_refusal_of("undiscard vault 1") == "generation 1 isn't set aside"
-
-    for command in ["discard vault 2", "undiscard vault 2"] { _ = output_of(command) }
-    expect restored(2) == demo("june")
   })
 }
 

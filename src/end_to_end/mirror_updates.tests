@@ -2,9 +2,9 @@
 import tasks
 import server/scenarios { read_file_bytes, remove_file, run_command, write_file }
 import ../machine {
-  bytes_of, clean_refusal_of, expect_only_ann_is_gone, files_in, is_ann_on_disk, make_folder,
-  make_hard_link, make_symlink, mirror_lines, move_folder, output_of, refusal_of, remove_tree,
-  restored, spoil, with_machine, with_vault, withdraw_ann, withdraw_ben, write_registry,
+  bytes_of, clean_refusal_of, files_in, make_folder, make_hard_link, make_symlink, move_folder,
+  output_of, refusal_of, remove_tree, restored, spoil, with_vault, withdraw_ann, withdraw_ben,
+  write_registry,
 }
 import ../samples { demo, june_with_links }
 
@@ -310,21 +310,5 @@ test "two vaults that race for a folder, or name each other, don't hang or share
     ]
     results = simulate(only: [:slow], () => tasks.map(commands, command => run_command(command)))
     expect results.map(result => result.exit_code).sorted() == [0, 1, 1, 1]
-  })
-}
-
-// The build before mirrors backed up the demo into it, and saved Ann's notice without a sweep.
-const earlier_builds_vault = embed "../../test/vault_before_mirrors/"
-
-test "a vault from before there were mirrors can have one" with scenarios {
-  with_machine(() => {
-    for (name, contents) in earlier_builds_vault { write_file("vault/{name}", contents) }
-    expect mirror_lines("receipt vault", is_final: false).is_empty()
-    expect output_of("mirror vault a") == "Mirror 1 is up to date, with 2 generations.\n"
-
-    remove_file("vault/000001.generation")
-    expect mirror_lines("sweep vault", is_final: true) == ["1: finished"]
-    expect not is_ann_on_disk()
-    expect_only_ann_is_gone()
   })
 }
