@@ -4,8 +4,9 @@ import sim
 import tasks
 import server/scenarios { read_file, run_command, write_file }
 import ./machine {
-  ann_is_acknowledged, clean_refusal_of, files_in, mirror_lines, output_of, read_registry, restored,
-  shows_ann, with_machine, with_vault, withdraw_ann, withdraw_ben, write_registry,
+  ann_is_acknowledged, clean_refusal_of, files_in, mirror_lines, output_of, read_registry,
+  refusal_of, restored, shows_ann, with_machine, with_vault, withdraw_ann, withdraw_ben,
+  write_registry,
 }
 import ./samples { demo, june_with_links, missing_link }
 
@@ -128,5 +129,28 @@ test "the later of two discards is taken back" with scenarios {
     expect output_of("undiscard vault 2") == "Generation 2 is back.\n"
     expect output_of("restore vault 2 out") == "Restored generation 2.\n"
     expect read_registry("out") == demo("june") and files_in("out/").size == 5
+  })
+}
+
+test "a refused backup uses no number, a sweep mends the vault, and a discard for good is final"
+    with scenarios {
+  with_machine(() => {
+    january = demo("january")
+    write_registry("january", january)
+    write_registry("stale", january)
+    write_file("stale/totals.csv", january.totals.replace("answers,,,3", "answers,,,4"))
+
+    expect output_of("init vault") == ""
+    expect refusal_of("backup vault stale").contains("totals.csv")
+    expect output_of("backup vault january") == "Saved generation 1.\n"
+    expect output_of("mirror vault red") == "Mirror 1 is up to date, with 1 generation.\n"
+
+    write_file("vault/000001.generation", "damaged\n")
+    expect output_of("sweep vault") == ""
+    expect output_of("restore vault 1 out") == "Restored generation 1.\n"
+    expect read_registry("out") == january and files_in("out/").size == 5
+
+    expect output_of("discard vault 1 --for-good") == "Discarded generation 1.\n"
+    expect refusal_of("undiscard vault 1") == "generation 1 isn't set aside"
   })
 }

@@ -193,7 +193,8 @@ test "whatever fails in a discard, repeating it finishes the job" with scenarios
   })
 }
 
-test "a disk error isn't taken for damage, even if the ledger lacks the generation" with scenarios {
+test "whatever fails in a discard, it loses no generation that an older ledger lacks"
+    with scenarios {
   with_vault(() => {
     older = bytes_of("vault/ledger")
     for _ in 3..=4 { _ = output_of("backup vault june") }

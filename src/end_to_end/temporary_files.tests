@@ -17,6 +17,7 @@ test "a sweep keeps a file that only looks like one of the keeper's" with scenar
 fn each_look_alike() -> (Text, Bool) {
   (target, is_own_target) = each(
     ("ledger", true),
+    ("mirrors.roster", true),
     ("000001.generation", true),
     ("1234567.generation", true),
     ("", false),
@@ -44,7 +45,8 @@ fn each_look_alike() -> (Text, Bool) {
   (pattern.replace("*", target), is_own_target and is_own_pattern)
 }
 
-test "only a ledger's or a generation's temporary file is taken for the keeper's" with scenarios {
+test "a temporary file is the keeper's only if it's a ledger's, a roster's or a generation's"
+    with scenarios {
   with_vault(() => {
     (name, is_own) = each_look_alike()
     write_file("vault/{name}", "rows")
