@@ -6,7 +6,10 @@ import bytes { Bytes }
 import file_details
 import io
 import ./badge { Badge, History }
-import ./checksummed
+import ./checksummed { decode, encode }
+import ./file_names {
+  file_name, is_own_temporary, ledger_name, number_in, roster_name, target_of_save,
+}
 import ./ledger { Ledger, Number, Stamp }
 import ./place { Place }
 import ./problem { Problem }
@@ -14,9 +17,6 @@ import ./receipt { Finding, Inspection, Survey }
 import ./roster { Home, Progress, Roster, Tag }
 import ./scrub { Scrubbed }
 import ./sheets { Sheets }
-
-const ledger_name = "ledger"
-const roster_name = "mirrors.roster"
 
 // A withdrawal that came first would follow the wrong links again.
 const lost_changes_advice: LogLine = "Repeat any withdrawal that it has lost, after any correction"
@@ -48,36 +48,6 @@ data GenerationFile {
 }
 
 GenerationFile is Bytes { is_saved = true }
-
-fn file_name(number: Number) -> Text { "{number.zero_pad(6)}.generation" }
-
-fn number_in(name: Str) -> Number? {
-  number = try Number.of(try name.trim_suffix(".generation").to_int())
-  if file_name(number) == name { number } else { none }
-}
-
-expect number_in("000012.generation") == 12
-expect number_in(each("12.generation", "000012", "000000.generation", "000012.generation~")) is none
-
-const hex_digits = ascii_set("0123456789abcdef")
-
-// A save of NAME writes to .NAME.TAG.saving~ first, where the tag is 16 hex digits. Returns NAME.
-fn target_of_save(name: Str) -> Str? {
-  (target, tag) = (try (try name.strip_prefix(".")).strip_suffix(".saving~")).cut_last('.')
-  if tag is some(digits) and digits.size == 16 and digits.skip(0, hex_digits) == 16 {
-    target
-  } else {
-    none
-  }
-}
-
-// Whether a killed save of one of the keeper's files could have left it. Other programs' saves
-// leave such files too, so the form of the name isn't enough.
-fn is_own_temporary(folder: io.Folder, name: Str) -> Bool {
-  target = target_of_save(name) else return false
-  (target == ledger_name or target == roster_name or number_in(target) is not none)
-    and file_details.metadata_in(folder, name)?.kind == :file
-}
 
 pub fn create(path: Path) {
   io.make_private_folders(path)
@@ -276,13 +246,7 @@ fn another_backup(folder: io.Folder, number: Number) -> Problem {
   Problem("{folder.name_of(file_name(number))} is another backup")
 }
 
-fn decode<T: Bytes<bytes.Anywhere>>(file: [u8]) -> T? {
-  bytes.try_decode<T>(try checksummed.unwrap(file))
-}
-
-fn write_ledger(folder: io.Folder, ledger: Ledger) {
-  folder.save(ledger_name, checksummed.wrap(bytes.encode(ledger)))
-}
+fn write_ledger(folder: io.Folder, ledger: Ledger) { folder.save(ledger_name, encode(ledger)) }
 
 // The ledger survives a power cut once this returns.
 pub fn Vault.save_ledger(edit self, ledger: Ledger) {
@@ -320,9 +284,7 @@ pub fn Vault.follow(edit self, source: Ledger) {
   @ledger = ledger
 }
 
-fn write_roster(folder: io.Folder, written: Roster) {
-  folder.save(roster_name, checksummed.wrap(bytes.encode(written)))
-}
+fn write_roster(folder: io.Folder, written: Roster) { folder.save(roster_name, encode(written)) }
 
 pub fn Vault.save_roster(edit self, saved: Roster) {
   write_roster(@folder, saved)
@@ -511,7 +473,7 @@ pub fn Vault.write_generation(self, number: Number, take generation: Generation)
     stamp: @ledger.stamp_for(number),
   }
 
-  @folder.save(file_name(number), checksummed.wrap(bytes.encode(file)))
+  @folder.save(file_name(number), encode(file))
 }
 
 // Copies a generation from the vault or the mirror that has the same notices as this one.

@@ -98,7 +98,7 @@ test "two vaults from earlier builds tell their new backups apart" with scenario
     write_earlier_builds_vaults()
 
     // It's as if the earlier build had just made it.
-    write_file("other/ledger", checksummed.wrap(bytes.encode(Ledger())))
+    write_file("other/ledger", checksummed.encode(Ledger()))
     for _ in 1..=3 { _ = back_up(demo("june"), to: "other") }
     older = bytes_of("vault/ledger")
     _ = back_up(demo("june"))
@@ -120,7 +120,7 @@ test "a link is followed in a generation whose identifiers the ledger never saw"
     }
 
     foreign = GenerationFile { taken: Clock.now(), sheets }
-    write_file(file_in("vault", 2), checksummed.wrap(bytes.encode(foreign)))
+    write_file(file_in("vault", 2), checksummed.encode(foreign))
     _ = output_of(withdraw_ann)
     expect_only_ann_is_gone()
   })

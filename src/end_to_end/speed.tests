@@ -1,5 +1,4 @@
 // Runs the commands on a vault with many volunteers and many withdrawals.
-import bytes
 import server/scenarios { run_command, write_file }
 import ../checksummed
 import ../ledger { Ledger }
@@ -24,13 +23,12 @@ fn make_crowded_vault() {
   _ = output_of("backup vault live")
 
   // It would take too long to run a command for each notice.
-  saved = bytes_of("vault/ledger")
-  var ledger = bytes.try_decode<Ledger>(checksummed.unwrap(saved) else []) else panic("it's sound")
+  var ledger = checksummed.decode<Ledger>(bytes_of("vault/ledger")) else panic("it's sound")
   for at in 0..leaver_count {
     _ = ledger.withdraw(badge_of("V{at}", "2024-01-01"), Clock.now())
   }
 
-  write_file("vault/ledger", checksummed.wrap(bytes.encode(ledger)))
+  write_file("vault/ledger", checksummed.encode(ledger))
 }
 
 // A command whose work grows with volunteers times withdrawals overruns the test's time limit.
