@@ -2,6 +2,7 @@
 // time.
 import system
 import ./ledger { Number }
+import ./peek
 import ./place { Place }
 import ./problem { Problem }
 import ./receipt { MirrorCheck, Sighting }
@@ -73,7 +74,7 @@ fn open_to_edit(edit store: Vault, number: Number) -> Vault fails Away {
 fn open_at(home: Home, access: Access) -> Vault? {
   // Some other folder's lock may be held by a command that's waiting for this vault.
   path = home.place.path()
-  if not is_expected_mirror(vault.roster_at(path), home) { return none }
+  if not is_expected_mirror(peek.roster_at(path), home) { return none }
   mirror = if access is :to_edit { vault.open_copy(path) } else { vault.open_to_read(path) }
   mirror.check_roster()
   if is_expected_mirror(mirror.roster, home) { mirror } else { none }
@@ -115,7 +116,7 @@ pub fn check_outside(store: Vault, path: Path) {
   }
 
   for folder in place.of(path).and_above()[1..] {
-    if vault.has_roster(folder) {
+    if peek.has_roster(folder) {
       fail Problem("{path.display()} is inside a vault or a mirror")
     }
   }
@@ -165,9 +166,9 @@ fn enroll(edit store: Vault, path: Path) -> Number {
   check_outside(store, path)
   target = place.of(path)
   var tag = roster.new_tag(), is_made = false
-  if vault.roster_at(path) is some(found) and store.roster.has_left_unlisted(found, target) {
+  if peek.roster_at(path) is some(found) and store.roster.has_left_unlisted(found, target) {
     tag = found.tag
-    is_made = vault.has_ledger(target)
+    is_made = peek.has_ledger(target)
   }
 
   var listed = copy store.roster
@@ -442,7 +443,7 @@ pub fn forget(edit store: Vault, number: Number) {
   var listed = copy store.roster
   listed.forget(number)
   home = listed.entry(number).home
-  if vault.may_be_at(home) {
+  if peek.may_be_at(home) {
     fail Problem("mirror {number} is still at {home.place.text}")
   }
 
@@ -457,7 +458,7 @@ pub fn promote(edit mirror: Vault) {
 
   // These notices came from the old vault, but an older ledger may have been put back there.
   var progress = progress_in(mirror.ledger)
-  if vault.ledger_at(old_vault.place) is some(found) {
+  if peek.ledger_at(old_vault.place) is some(found) {
     progress = progress.limited_to(progress_in(found))
   }
 

@@ -11,7 +11,7 @@ import ./file_names {
   file_name, is_own_temporary, ledger_name, number_in, roster_name, target_of_save,
 }
 import ./ledger { Ledger, Number, Stamp }
-import ./place { Place }
+import ./peek
 import ./problem { Problem }
 import ./receipt { Finding, Inspection, Survey }
 import ./roster { Home, Progress, Roster, Tag }
@@ -113,22 +113,13 @@ pub fn Vault.check_is_vault(self) {
   }
 }
 
-// Looks without waiting for the lock. Returns none if there's no roster, or no such folder.
-pub fn roster_at(path: Path) -> Roster? { read_roster(try existing_folder(path)) }
-
-fn existing_folder(path: Path) -> io.Folder? {
-  io.Folder.open_to_read(path) catch io.Error { reason: :missing | :not_folder, .. } { return none }
-}
-
-fn read_roster(folder: io.Folder) -> Roster? {
-  file = folder.read(roster_name) catch io.Error { reason: :missing, .. } { return none }
-  decode<Roster>(file) else fail Problem("{folder.name_of(roster_name)} is damaged")
-}
-
 // Returns a blank roster in place of one that can't be read, along with the reason.
 fn load_roster(folder: io.Folder, ledger: Ledger) -> (Roster, Text?) {
   blank = Roster(roster.new_tag())
-  if (read_roster(folder) catch e { return (blank, "{e}") }) is some(found) { return (found, none) }
+  if (peek.roster_in(folder) catch e { return (blank, "{e}") }) is some(found) {
+    return (found, none)
+  }
+
   (blank, if ledger.has_roster { "{folder.name_of(roster_name)} is missing" } else { none })
 }
 
@@ -331,31 +322,12 @@ pub fn Vault.create_mirror(edit self, path: Path, its_roster: Roster) {
 fn check_is_free(folder: io.Folder, tag: Tag) {
   for name in folder.list_names() {
     is_own =
-      is_own_temporary(folder, name) or (name == roster_name and read_roster(folder)?.tag == tag)
+      is_own_temporary(folder, name) or (name == roster_name and peek.roster_in(folder)?.tag == tag)
     if not is_own {
       fail Problem("{folder.name} isn't empty, and isn't a mirror of this vault")
     }
   }
 }
-
-// Whether that copy is at its path, or what may be the remains of it.
-pub fn may_be_at(home: Home) -> Bool {
-  folder = existing_folder(home.place.path()) else return false
-  names = folder.list_names().map(name => "{target_of_save(name) else name}")
-  if not names.any(name => name == ledger_name or number_in(name) is not none) { return false }
-  if (read_roster(folder) catch _ { return true }) is some(found) { return found.tag == home.tag }
-
-  // Only a vault that has never had a mirror is plainly another one.
-  ledger_at(home.place)?.has_roster else true
-}
-
-// Looks without waiting for the lock. Returns none if it can't be read.
-pub fn ledger_at(place: Place) -> Ledger? {
-  decode<Ledger>(io.read("{place.path()}/{ledger_name}") catch _ { return none })
-}
-
-pub fn has_ledger(place: Place) -> Bool { io.exists("{place.path()}/{ledger_name}") }
-pub fn has_roster(place: Place) -> Bool { io.exists("{place.path()}/{roster_name}") }
 
 // Every generation that it has, or should have, even one that can't be read.
 pub fn Vault.numbers(self) -> List<Number> {
