@@ -16,10 +16,6 @@ pub type NoticeTimes = Map<Number, Moment>
 // The generations that the latest sweep couldn't rewrite, and why.
 pub type WriteFailures = Map<Number, Text>
 
-// Says which generation a file is, and whose. A vault that was made with no tag is known by the
-// time of its first backup, which is the same in all its ledgers that have it.
-pub data Stamp { number: Number, vault: Tag?, first_taken: Moment? }
-
 pub type Ledger {
   pub readonly people: People,
   pub readonly notices: List<Notice> = [],
@@ -367,35 +363,6 @@ fn Ledger.knows_corrections_of(self, other: Ledger) -> Bool {
   other.people.agree_with(@people.owners)
     or (count < @corrections.size
       and other.people.agree_with(@people.owners_before(@corrections[count..])))
-}
-
-pub fn Ledger.stamp_for(self, number: Number) -> Stamp {
-  Stamp {
-    number,
-    vault: @vault_tag,
-    first_taken: if @vault_tag is none { @taken.get(1) } else { none },
-  }
-}
-
-// Whether a file that says this of itself is out of place under that number. One that an earlier
-// build wrote has no stamp.
-pub fn Ledger.is_misplaced(self, number: Number, taken: Moment, stamp: Stamp?) -> Bool {
-  // Whatever was written for this vault is accepted under its own number, until that has another
-  // time.
-  claim if stamp == @stamp_for(number) and (@taken.get(number) else taken) == taken { not result }
-
-  // Only that is, in a vault that has a tag.
-  claim if @vault_tag is not none and not result {
-    stamp is some(own) and own.number == number and own.vault == @vault_tag
-  }
-
-  if stamp?.vault != @vault_tag or (stamp?.number else number) != number { return true }
-  if @taken.get(number) == taken { return false }
-  if @taken.has(number) and @generations.has(number) { return true }
-  match stamp {
-    some(found) => found.first_taken is some(time) and (@taken.get(1) else time) != time
-    none => @taken.any((_, time) => time == taken)
-  }
 }
 
 // Whether the number stands for one backup in both, as far as they have recorded.

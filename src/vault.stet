@@ -2,7 +2,6 @@
 // whole, by a synced rename, and each command holds a lock on the folder from start to end.
 //
 // A mirror is such a folder too. It has a roster that says so, as does a vault that has mirrors.
-import bytes { Bytes }
 import file_details
 import io
 import ./badge { Badge, History }
@@ -10,7 +9,8 @@ import ./checksummed { decode, encode }
 import ./file_names {
   file_name, is_own_temporary, ledger_name, number_in, roster_name, target_of_save,
 }
-import ./ledger { Ledger, Number, Stamp }
+import ./generation_file { GenerationFile }
+import ./ledger { Ledger, Number }
 import ./peek
 import ./problem { Problem }
 import ./receipt { Finding, Inspection, Survey }
@@ -35,19 +35,6 @@ pub type Vault {
 }
 
 pub data Generation { taken: Moment, contents: Scrubbed, departed_earlier: List<History> = [] }
-
-data GenerationFile {
-  taken: Moment,
-  sheets: Sheets,
-
-  // The badges of the volunteers who have been taken out, and nothing else of theirs. An older
-  // ledger would otherwise have no way to learn their links.
-  departed: List<History> = [],
-
-  stamp: Stamp? = none,
-}
-
-GenerationFile is Bytes { is_saved = true }
 
 pub fn create(path: Path) {
   io.make_private_folders(path)
@@ -198,11 +185,7 @@ fn load(path: Path, take folder: io.Folder, take lock: io.Lock, is_open_to_edit:
 // Returns the ledger with this generation listed, and the identifiers in it learned.
 fn with_generation(ledger: Ledger, folder: io.Folder, number: Number, is_mirror: Bool) -> Ledger {
   var joined = copy ledger
-  file = decode_generation(folder, ledger, number)
-  if (ledger.taken.get(number) else file.taken) != file.taken {
-    fail another_backup(folder, number)
-  }
-
+  file = generation_file.load(folder, ledger, number)
   rows = file.sheets.parse()
 
   // A mirror is told who is who before it's sent a generation, whose links may have been corrected.
@@ -219,22 +202,6 @@ fn with_generation(ledger: Ledger, folder: io.Folder, number: Number, is_mirror:
 
   joined.add_generation(number, file.taken)
   joined
-}
-
-fn decode_generation(folder: io.Folder, ledger: Ledger, number: Number) -> GenerationFile {
-  name = file_name(number)
-  damage = "{folder.name_of(name)} is damaged"
-  file = decode<GenerationFile>(folder.read(name)) else fail Problem(damage)
-  if ledger.is_misplaced(number, file.taken, file.stamp) {
-    fail Problem("{damage}: it's the file of another generation, or of another vault")
-  }
-
-  file
-}
-
-// A number can be used twice if its generation was lost, along with the ledger that listed it.
-fn another_backup(folder: io.Folder, number: Number) -> Problem {
-  Problem("{folder.name_of(file_name(number))} is another backup")
 }
 
 fn write_ledger(folder: io.Folder, ledger: Ledger) { folder.save(ledger_name, encode(ledger)) }
@@ -362,7 +329,7 @@ fn Vault.read_file(self, number: Number) -> GenerationFile {
 
   if @left_out.get(number) is some(reason) { fail Problem(reason) }
   if not @ledger.generations.has(number) { fail Problem("there's no generation {number}") }
-  decode_generation(@folder, @ledger, number)
+  generation_file.load(@folder, @ledger, number)
 }
 
 pub fn Vault.time_taken(self, number: Number) -> Moment {
@@ -442,7 +409,7 @@ pub fn Vault.write_generation(self, number: Number, take generation: Generation)
     taken: generation.taken,
     sheets: generation.contents.sheets,
     departed: generation.departed_earlier + generation.contents.departed,
-    stamp: @ledger.stamp_for(number),
+    stamp: generation_file.stamp_for(@ledger, number),
   }
 
   @folder.save(file_name(number), encode(file))
@@ -466,10 +433,7 @@ pub fn Vault.copy_generation(edit self, source: Vault, number: Number) {
   taken = generation.taken
 
   // A file that's left out, or that failed only one read, may be another backup with this number.
-  if (decode_generation(@folder, @ledger, number).taken catch _ { taken }) != taken {
-    fail another_backup(@folder, number)
-  }
-
+  generation_file.check_can_replace(@folder, @ledger, number, taken)
   @write_generation(number, generation)
 
   var ledger = copy @ledger

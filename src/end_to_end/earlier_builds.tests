@@ -1,22 +1,26 @@
 // Tests the vaults and mirrors that earlier builds wrote, which are kept in test/.
 import server/scenarios { remove_file, write_file }
-import ./machine {
+import ../checksummed
+import ../generation_file { GenerationFile }
+import ../ledger { Ledger }
+import ../machine {
   back_up, bytes_of, clean_refusal_of, expect_only_ann_is_gone, file_in, is_ann_on_disk, listing,
   mirror_lines, move_folder, output_of, progress_of, refusal_of, restored, with_machine,
   withdraw_ann,
 }
-import ./samples { demo, june_with_ann_as_t2 }
+import ../samples { demo, june_with_ann_as_t2 }
+import ../sheets { Sheets }
 
 // The build before mirrors backed up the demo into it, and saved Ann's notice without a sweep.
 // Its ledger is too old to have its generations' times.
-const vault_before_mirrors = embed "../test/vault_before_mirrors/"
+const vault_before_mirrors = embed "../../test/vault_before_mirrors/"
 
 // The build before undiscard backed up the demo into it, and discarded generation 1.
-const vault_before_undiscard = embed "../test/vault_before_undiscard/"
+const vault_before_undiscard = embed "../../test/vault_before_undiscard/"
 
 // The build before stamps backed up January, made the mirror `red`, withdrew Ann, and backed up
 // June without telling the mirror.
-const vault_before_stamps = embed "../test/vault_before_stamps/"
+const vault_before_stamps = embed "../../test/vault_before_stamps/"
 
 test "a vault from before there were mirrors can have one" with scenarios {
   with_machine(() => {
