@@ -19,8 +19,8 @@ claim never uses files except [
   files.read,
   io.Folder.sync,
   vault.create,
-  vault.open_copy,
-  vault.open_to_correct,
+  vault.open_vault_or_mirror_to_edit,
+  vault.open_to_edit_without_saving,
   vault.open_to_edit,
   vault.open_to_read,
   Vault.save_ledger,
@@ -166,35 +166,35 @@ fn run(command: Keeper) -> Outcome {
       var store = if options.for_good {
         vault.open_to_edit(path)
       } else {
-        vault.open_to_correct(path)
+        vault.open_to_edit_without_saving(path)
       }
 
       discard.discard(edit store, number, options.for_good)
     }
     :undiscard(place, number) => {
-      var store = vault.open_to_correct(place.path())
+      var store = vault.open_to_edit_without_saving(place.path())
       discard.undiscard(edit store, number)
     }
     :separate(place, id, issued) => {
       held = badge.parse(id, issued)
-      var store = vault.open_to_correct(place.path())
+      var store = vault.open_to_edit_without_saving(place.path())
       correction.separate(edit store, held)
     }
     :join(place, id, issued, other_id, other_issued) => {
       (first, second) = (badge.parse(id, issued), badge.parse(other_id, other_issued))
-      var store = vault.open_to_correct(place.path())
+      var store = vault.open_to_edit_without_saving(place.path())
       correction.join(edit store, first, second)
     }
     :mirror(place, folder) => {
-      var store = vault.open_to_correct(place.path())
+      var store = vault.open_to_edit_without_saving(place.path())
       mirrors.mirror_to(edit store, folder.path())
     }
     :promote(folder) => {
-      var mirror = vault.open_copy(folder.path())
+      var mirror = vault.open_vault_or_mirror_to_edit(folder.path())
       mirrors.promote(edit mirror)
     }
     :forget(place, number) => {
-      var store = vault.open_to_correct(place.path())
+      var store = vault.open_to_edit_without_saving(place.path())
       mirrors.forget(edit store, number)
     }
   }

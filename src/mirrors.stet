@@ -75,7 +75,12 @@ fn open_at(home: Home, access: Access) -> Vault? {
   // Some other folder's lock may be held by a command that's waiting for this vault.
   path = home.place.path()
   if not is_expected_mirror(peek.roster_at(path), home) { return none }
-  mirror = if access is :to_edit { vault.open_copy(path) } else { vault.open_to_read(path) }
+  mirror = if access is :to_edit {
+    vault.open_vault_or_mirror_to_edit(path)
+  } else {
+    vault.open_to_read(path)
+  }
+
   mirror.check_roster()
   if is_expected_mirror(mirror.roster, home) { mirror } else { none }
 }

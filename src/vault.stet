@@ -2,9 +2,12 @@
 // whole, by a synced rename, and each command holds a lock on the folder from start to end.
 //
 // A mirror is such a folder too. It has a roster that says so, as does a vault that has mirrors.
+part vault/opening
+
 import file_details
 import io
 import ./badge { Badge, History }
+import ./catching_up
 import ./checksummed { decode, encode }
 import ./file_names {
   file_name, is_own_temporary, ledger_name, number_in, roster_name, target_of_save,
@@ -17,9 +20,6 @@ import ./receipt { Finding, Inspection, Survey }
 import ./roster { Home, Progress, Roster, Tag }
 import ./scrub { Scrubbed }
 import ./sheets { Sheets }
-
-// A withdrawal that came first would follow the wrong links again.
-const lost_changes_advice: LogLine = "Repeat any withdrawal that it has lost, after any correction"
 
 pub type Vault {
   folder: io.Folder,
@@ -45,163 +45,6 @@ pub fn create(path: Path) {
   }
 
   write_ledger(folder, Ledger(roster.new_tag()))
-}
-
-// Waits until no other command is using the vault.
-pub fn open_to_edit(path: Path) -> Vault {
-  var store = open_to_correct(path)
-
-  // A sweep or a discard could erase the only other record of whose they are.
-  if store.has_unsaved_badges { store.save_ledger(store.ledger) }
-  store
-}
-
-// Like `open_to_edit`, but it saves nothing, so a command that's refused changes nothing.
-pub fn open_to_correct(path: Path) -> Vault {
-  claim never uses files except [files.read, io.Folder.open_to_edit, io.Folder.lock]
-
-  store = open_copy(path)
-  store.check_is_vault()
-  store
-}
-
-// Like `open_to_correct`, but it may be a mirror.
-pub fn open_copy(path: Path) -> Vault {
-  claim never uses files except [files.read, io.Folder.open_to_edit, io.Folder.lock]
-
-  folder = io.Folder.open_to_edit(path)
-  lock = folder.lock()
-  load(path, folder, lock, is_open_to_edit: true)
-}
-
-// Waits until no command is changing the vault. It works on a full or a read-only disk.
-pub fn open_to_read(path: Path) -> Vault {
-  folder = io.Folder.open_to_read(path)
-  lock = folder.lock(shared: true)
-  load(path, folder, lock, is_open_to_edit: false)
-}
-
-// If it was only open to read, this waits for the other readers, and other commands may come first.
-pub fn reopen_to_edit(take store: Vault) -> Vault {
-  if store.is_open_to_edit { return store }
-  path = copy store.path
-  _ = take store
-  open_to_correct(path)
-}
-
-pub fn Vault.check_roster(self) {
-  if @roster_problem is some(reason) { fail Problem(reason) }
-}
-
-pub fn Vault.check_is_vault(self) {
-  @check_roster()
-  if @roster.is_mirror() {
-    fail Problem("{@folder.name} is a mirror. Use its vault, or promote it if that's lost")
-  }
-}
-
-// Returns a blank roster in place of one that can't be read, along with the reason.
-fn load_roster(folder: io.Folder, ledger: Ledger) -> (Roster, Text?) {
-  blank = Roster(roster.new_tag())
-  if (peek.roster_in(folder) catch e { return (blank, "{e}") }) is some(found) {
-    return (found, none)
-  }
-
-  (blank, if ledger.has_roster { "{folder.name_of(roster_name)} is missing" } else { none })
-}
-
-fn load(path: Path, take folder: io.Folder, take lock: io.Lock, is_open_to_edit: Bool) -> Vault {
-  claim if succeeds {
-    any decode<Ledger>(_) returned found {
-      found is some(saved)
-        and result.ledger.remembers(saved)
-        and result.ledger.notices == saved.notices
-    }
-  }
-
-  // A generation isn't listed until everybody in it can be withdrawn.
-  claim before Ledger.add_generation(target, number, _) {
-    any io.Folder.read(_, name, _) returned stored {
-      name == file_name(number)
-        and decode<GenerationFile>(stored) is some(found)
-        and found.sheets.parse() returns rows
-        and every held: Badge {
-          if rows.lists(held) { target.people.owners.has(held) }
-        }
-    }
-  }
-
-  file = folder.read(ledger_name) catch io.Error { reason: :missing, .. } {
-    fail Problem("{folder.name} isn't a vault: it has no ledger")
-  }
-
-  saved = decode<Ledger>(file) else fail Problem("{folder.name_of(ledger_name)} is damaged")
-  (own_roster, roster_problem) = load_roster(folder, saved)
-
-  present = Set.of(folder.list_names().filter_map(name => number_in(name)))
-
-  // A deletion that was killed, or that met a full disk, has removed only the file.
-  var ledger = copy saved
-  for number in saved.generations {
-    if saved.discarded.has(number) and not present.has(number) { ledger.remove_generation(number) }
-  }
-
-  // A generation is unlisted if its backup or its copying was killed, or the ledger is an older
-  // copy. Such ones join the ledger in order, since each may be needed to tell who is who in the
-  // next.
-  var left_out = Map<Number, Text>()
-  for number in present.keys().sorted() {
-    if saved.generations.has(number) { continue }
-    ledger.reserve_generation(number)
-    if left_out.keys().first() is some(earlier) {
-      left_out[number] = "generation {earlier} has to be put back or discarded first"
-    } else {
-      ledger = with_generation(ledger, folder, number, own_roster.is_mirror()) catch e {
-        left_out[number] = "{e}"
-        continue
-      }
-    }
-  }
-
-  has_unsaved_badges = ledger.people.owners.size > saved.people.owners.size
-  if has_unsaved_badges {
-    Log.line("keeper: the ledger is older than the backups. {lost_changes_advice}")
-  }
-
-  Vault {
-    folder,
-    _lock: lock,
-    is_open_to_edit,
-    path,
-    roster: own_roster,
-    roster_problem,
-    has_unsaved_generations: ledger.generations.any(number => not saved.generations.has(number)),
-    ledger,
-    left_out,
-    has_unsaved_badges,
-  }
-}
-
-// Returns the ledger with this generation listed, and the identifiers in it learned.
-fn with_generation(ledger: Ledger, folder: io.Folder, number: Number, is_mirror: Bool) -> Ledger {
-  var joined = copy ledger
-  file = generation_file.load(folder, ledger, number)
-  rows = file.sheets.parse()
-
-  // A mirror is told who is who before it's sent a generation, whose links may have been corrected.
-  is_told = is_mirror
-    and rows.volunteers.all(held => ledger.people.owners.has(held))
-    and rows.former_ids.all(former => ledger.people.owners.has(former.badge))
-    and file.departed.all(badges => badges.all(held => ledger.people.owners.has(held)))
-  if not is_told { joined.learn(rows.histories() + file.departed) }
-
-  // This step is for the claim on `load`.
-  prove every held: Badge {
-    if rows.lists(held) { joined.people.owners.has(held) }
-  }
-
-  joined.add_generation(number, file.taken)
-  joined
 }
 
 fn write_ledger(folder: io.Folder, ledger: Ledger) { folder.save(ledger_name, encode(ledger)) }
