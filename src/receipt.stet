@@ -8,8 +8,9 @@ import ./people { Directory }
 import ./problem { Problem }
 import ./roster { Progress }
 
-pub type Finding = holds(Set<Badge>) | unreadable(Text)
-pub data Inspection { generation: Number, finding: Finding }
+// Whom a generation's file holds.
+pub type Holdings = holds(Set<Badge>) | unreadable(Text)
+pub data Inspection { generation: Number, holdings: Holdings }
 
 // `other_files` has every name in the folder but the ledger, the roster and those generations.
 pub data Survey { time: Moment, inspections: List<Inspection>, other_files: List<Text> }
@@ -39,13 +40,13 @@ pub type Receipt {
   mirrors: List<MirrorLine>,
 }
 
-spec fn Finding.is_free_of(self, ledger: Ledger, notice: Notice) -> Bool {
+spec fn Holdings.is_free_of(self, ledger: Ledger, notice: Notice) -> Bool {
   self is :holds(found) and every held in found { ledger.people.owners.get(held) != notice.person }
 }
 
 pub spec fn Survey.is_free_of(self, ledger: Ledger, notice: Notice) -> Bool {
   @other_files.is_empty()
-    and every inspection in @inspections { inspection.finding.is_free_of(ledger, notice) }
+    and every inspection in @inspections { inspection.holdings.is_free_of(ledger, notice) }
 }
 
 spec fn Sighting.is_free_of(self, ledger: Ledger, notice: Notice) -> Bool {
@@ -105,7 +106,7 @@ pub fn issue(
     result.lines.size == survey.inspections.size and every at, inspection in survey.inspections {
       result.lines[at].generation == inspection.generation
         and (result.lines[at].status is :finished)
-          == inspection.finding.is_free_of(ledger, ledger.notices[number - 1])
+          == inspection.holdings.is_free_of(ledger, ledger.notices[number - 1])
     }
   }
 
@@ -120,7 +121,7 @@ pub fn issue(
 
     invariant every done in 0..at {
       (lines[done].status is :finished)
-        == survey.inspections[done].finding.is_free_of(ledger, notice)
+        == survey.inspections[done].holdings.is_free_of(ledger, notice)
     }
 
     lines.push(Line {
@@ -181,7 +182,7 @@ fn mirror_status(
 
 fn Survey.holds_none_of(self, badges: Set<Badge>) -> Bool {
   @other_files.is_empty()
-    and @inspections.all(each => each.finding is :holds(found) and not found.has_any(badges))
+    and @inspections.all(each => each.holdings is :holds(found) and not found.has_any(badges))
 }
 
 // Returns the notices whose volunteers are in none of the surveyed files.
@@ -207,7 +208,7 @@ fn namesakes_of(badges: Set<Badge>, directory: Directory) -> List<Badge> {
 }
 
 fn status_of(inspection: Inspection, badges: Set<Badge>, failures: WriteFailures) -> Status {
-  match inspection.finding {
+  match inspection.holdings {
     :unreadable(reason) => :unreadable(reason)
     :holds(found) if not found.has_any(badges) => :finished
     :holds(_) if failures.get(inspection.generation) is some(why) => :unwritable(why)
