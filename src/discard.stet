@@ -47,20 +47,22 @@ pub fn discard(edit store: Vault, number: Number, is_for_good: Bool) {
 
   if is_for_good {
     store.delete_generation(number, is_named: true)
-  } else if store.is_listed(number) {
-    _ = store.time_taken(number) catch e { fail refusal(number, "can't be read: {e}") }
-    set_aside(edit store, number)
-  } else if store.ledger.set_aside == number {
-    set_aside(edit store, number)
-  } else if store.ledger.discarded.has(number) {
-    // It's saved again, since the first run may have died before the sync.
-    var ledger = copy store.ledger
-    ledger.note_discard(number, Clock.now())
-    store.save_ledger(ledger)
-  } else if number <= store.ledger.highest_generation {
-    fail refusal(number, "isn't in this vault, though a mirror may have it")
   } else {
-    fail Problem("there's no generation {number}")
+    match store.state_of(number) {
+      :listed | :left_out(_) => {
+        _ = store.time_taken(number) catch e { fail refusal(number, "can't be read: {e}") }
+        set_aside(edit store, number)
+      }
+      :set_aside => set_aside(edit store, number)
+      :displaced | :deleted => {
+        // It's saved again, since the first run may have died before the sync.
+        var ledger = copy store.ledger
+        ledger.note_discard(number, Clock.now())
+        store.save_ledger(ledger)
+      }
+      :absent => fail refusal(number, "isn't in this vault, though a mirror may have it")
+      :unused => fail Problem("there's no generation {number}")
+    }
   }
 
   Console.print("Discarded generation {number}.")
@@ -70,10 +72,19 @@ fn refusal(number: Number, reason: Str) -> Problem {
   Problem("generation {number} {reason}. It can't be set aside, so only --for-good discards it")
 }
 
+// One save sets it aside and displaces the one before, so a kill leaves just one to be taken back.
 fn set_aside(edit store: Vault, number: Number) {
   proved require store.ledger.generations.has(number)
 
-  store.set_aside(number)
+  if store.ledger.set_aside != number {
+    store.check_only_name(number)
+    if store.ledger.set_aside is some(earlier) { store.check_only_name(earlier) }
+  }
+
+  var ledger = copy store.ledger
+  ledger.mark_set_aside(number, Clock.now())
+  store.save_ledger(ledger)
+
   delete_displaced(edit store) catch e {
     fail Problem("generation {number} is set aside, but the one before it wasn't deleted: {e}")
   }
@@ -90,7 +101,7 @@ pub fn delete_displaced(edit store: Vault) {
       and target.ledger.set_aside != number
   }
 
-  for number in store.ledger.displaced() {
+  for number in store.displaced() {
     invariant store.ledger.matches(old store.ledger)
     invariant store.ledger.set_aside == old store.ledger.set_aside
     invariant every gone in old store.ledger.discarded { store.ledger.discarded.has(gone) }
@@ -121,10 +132,10 @@ pub fn undiscard(edit store: Vault, number: Number) {
   }
 
   var ledger = copy store.ledger
-  if ledger.set_aside == number {
-    ledger.take_back(number, Clock.now())
-  } else if not store.is_listed(number) {
-    fail Problem("generation {number} isn't set aside")
+  match store.state_of(number) {
+    :set_aside => ledger.take_back(number, Clock.now())
+    :listed | :left_out(_) => {}
+    :displaced | :deleted | :absent | :unused => fail Problem("generation {number} isn't set aside")
   }
 
   prove ledger.generations.has(number) or store.left_out.has(number)

@@ -1,4 +1,5 @@
-// All that a vault knows apart from the backups themselves. It holds no names and no answers.
+// A vault's record of who is who, who has withdrawn and which generations there are. It holds no
+// names and no answers. What a vault knows of its mirrors is in the roster.
 import bytes { Bytes }
 import ./badge { Badge, History }
 import ./people { Move, People, Person }
@@ -31,6 +32,7 @@ pub type Ledger {
   pub readonly has_roster: Bool = false,  // So that a missing one is noticed.
 
   // A discarded generation stays in `generations` until it's deleted. This one can be taken back.
+  // To learn where a number stands, ask `Vault.state_of`.
   pub readonly set_aside: Number? = none,
 
   // When the operator last asked for each, so that a discard can't outlast its undiscard.
@@ -277,7 +279,7 @@ pub fn Ledger.remove_generation(edit self, number: Number) {
 }
 
 // Any other that was set aside is displaced.
-pub fn Ledger.put_aside(edit self, number: Number, now: Moment) {
+pub fn Ledger.mark_set_aside(edit self, number: Number, now: Moment) {
   proved require @generations.has(number)
 
   @note_discard(number, now)
@@ -308,11 +310,6 @@ fn Ledger.last_decision(self, number: Number) -> Moment {
 // Whether `other` has heard that the generation was taken back, since this one's last word on it.
 pub fn Ledger.has_missed_undiscard(self, other: Ledger, number: Number) -> Bool {
   other.undiscard_times.get(number) is some(time) and time > @last_decision(number)
-}
-
-// The discarded generations that can no longer be taken back, and have yet to be deleted.
-pub fn Ledger.displaced(self) -> List<Number> {
-  @generations.filter(number => @discarded.has(number) and @set_aside != number)
 }
 
 pub fn Ledger.note_sweep(edit self, take failures: WriteFailures) { @write_failures = failures }

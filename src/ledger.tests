@@ -86,7 +86,7 @@ test "an undiscard is news to just the ledgers before it, whatever the clock say
   ledger.add_generation(1, Moment.epoch())
   for second in seconds {
     now = Moment.from_seconds(second)
-    if ledger.set_aside == 1 { ledger.take_back(1, now) } else { ledger.put_aside(1, now) }
+    if ledger.set_aside == 1 { ledger.take_back(1, now) } else { ledger.mark_set_aside(1, now) }
     history.push(ledger)
   }
 

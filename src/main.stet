@@ -104,7 +104,7 @@ fn run(command: Keeper) -> Outcome {
   }
 
   // Only a plain discard sets anything aside, and only an undiscard takes it back.
-  claim before Ledger.put_aside(_, number, _) {
+  claim before Ledger.mark_set_aside(_, number, _) {
     command is :discard(_, asked, options) and asked == number and not options.for_good
   }
 

@@ -31,9 +31,11 @@ pub fn restore(store: Vault, number: Number, destination: Path) {
   claim before write_files(_, _) { store.ledger.set_aside != number }
   claim if succeeds { write_files returned _ }
 
-  if store.ledger.set_aside == number { fail Problem("generation {number} is set aside") }
-  if store.is_withheld(number) { fail Problem("there's no generation {number}") }
-  contents = store.read_generation(number).contents
+  contents = match store.state_of(number) {
+    :listed | :left_out(_) => store.read_generation(number).contents
+    :set_aside => fail Problem("generation {number} is set aside")
+    :displaced | :deleted | :absent | :unused => fail Problem("there's no generation {number}")
+  }
 
   file_details.make_folder(destination, 0o700, durable: false)
   write_files(destination, contents) catch failure {

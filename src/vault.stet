@@ -5,7 +5,7 @@
 // A mirror is such a folder too. It has a roster that says so, as does a vault that has mirrors.
 //
 // This file saves the ledger and the roster, and clears up after saves that were killed.
-part vault/opening, vault/generations, vault/surveys, vault/new_mirrors
+part vault/opening, vault/states, vault/generations, vault/surveys, vault/new_mirrors
 
 import file_details
 import io

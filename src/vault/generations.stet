@@ -3,22 +3,6 @@ part of vault
 
 pub data Generation { taken: Moment, contents: Scrubbed, departed_earlier: List<History> = [] }
 
-// Every generation that it has, or should have, even one that can't be read.
-pub fn Vault.numbers(self) -> List<Number> {
-  claim every number: Number { result.has(number) == @is_listed(number) }
-
-  (@ledger.generations + @left_out.keys()).filter(number => not @is_withheld(number)).sorted()
-}
-
-pub fn Vault.is_listed(self, number: Number) -> Bool {
-  (@ledger.generations.has(number) or @left_out.has(number)) and not @is_withheld(number)
-}
-
-// Whether it's discarded but not yet deleted. Only sweeps and receipts have any use for it.
-pub fn Vault.is_withheld(self, number: Number) -> Bool {
-  @ledger.generations.has(number) and @ledger.discarded.has(number)
-}
-
 fn Vault.read_file(self, number: Number) -> GenerationFile {
   claim if succeeds {
     any io.Folder.read(_, name, _) returned file {
@@ -34,9 +18,11 @@ fn Vault.read_file(self, number: Number) -> GenerationFile {
     result.stamp is some(stamp) and stamp.number == number and stamp.vault == @ledger.vault_tag
   }
 
-  if @left_out.get(number) is some(reason) { fail Problem(reason) }
-  if not @ledger.generations.has(number) { fail Problem("there's no generation {number}") }
-  generation_file.load(@folder, @ledger, number)
+  match @state_of(number) {
+    :listed | :set_aside | :displaced => generation_file.load(@folder, @ledger, number)
+    :left_out(reason) => fail Problem(reason)
+    :deleted | :absent | :unused => fail Problem("there's no generation {number}")
+  }
 }
 
 pub fn Vault.time_taken(self, number: Number) -> Moment {
@@ -98,7 +84,8 @@ pub fn Vault.read_generation(self, number: Number) -> Generation {
 }
 
 // A rename or a removal affects one name. Any other would keep the rows, out of the keeper's sight.
-fn Vault.check_only_name(self, name: Str) {
+pub fn Vault.check_only_name(self, number: Number) {
+  name = file_name(number)
   existing = file_details.metadata_in(@folder, name) else return
   if existing.kind is not :file { fail Problem("{@folder.name_of(name)} isn't a regular file") }
   if existing.links > 1 {
@@ -111,7 +98,7 @@ pub fn Vault.write_generation(self, number: Number, take generation: Generation)
   claim before io.Folder.save(_, name, _, _, _) { name == file_name(number) }
   claim if succeeds { io.Folder.save(durable: true) returned _ }
 
-  @check_only_name(file_name(number))
+  @check_only_name(number)
   file = GenerationFile {
     taken: generation.taken,
     sheets: generation.contents.sheets,
@@ -149,20 +136,6 @@ pub fn Vault.copy_generation(edit self, source: Vault, number: Number) {
   _ = @left_out.swap_remove(number)
 }
 
-// One save sets it aside and displaces the one before, so a kill leaves just one to be taken back.
-pub fn Vault.set_aside(edit self, number: Number) {
-  proved require @ledger.generations.has(number)
-
-  if @ledger.set_aside != number {
-    @check_only_name(file_name(number))
-    if @ledger.set_aside is some(earlier) { @check_only_name(file_name(earlier)) }
-  }
-
-  var ledger = copy @ledger
-  ledger.put_aside(number, Clock.now())
-  @save_ledger(ledger)
-}
-
 // The file goes first, so this can make room on a full disk. A generation may be discarded twice,
 // since the first run may have died before the ledger was durable. `is_named` says that the
 // operator has just asked for it, and that it doesn't merely follow from an earlier discard.
@@ -177,7 +150,7 @@ pub fn Vault.delete_generation(edit self, number: Number, is_named: Bool = false
   }
 
   if number > @ledger.highest_generation { fail Problem("there's no generation {number}") }
-  @check_only_name(file_name(number))
+  @check_only_name(number)
   @folder.remove(file_name(number))
 
   var ledger = copy @ledger
