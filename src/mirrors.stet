@@ -1,7 +1,7 @@
-// Keeps the mirrors up to date. A command holds the vault's lock throughout, and one mirror's at a
-// time.
-import system
+// Makes mirrors and keeps them up to date. They're opened one at a time, and only while the vault
+// is open.
 import ./ledger { Number }
+import ./mirror_access { Away, warn }
 import ./peek
 import ./place { Place }
 import ./problem { Problem }
@@ -9,50 +9,6 @@ import ./receipt { MirrorCheck, Sighting }
 import ./roster { Entry, Home, Progress, Roster, Tag, Update, progress_in }
 import ./vault { Vault }
 import ./withdrawal
-
-// Why a mirror can't be used. Nothing is written to one that's away.
-type Away =
-  | not_found(Place)
-  | old_vault(Place)
-  | unusable(Text, found: Progress?)  // `found` is what its ledger shows, if that could be read.
-
-Away is Shown {
-  fn text(self) -> Text {
-    match self {
-      :not_found(place) => "it's away, and isn't at {place.text}"
-      :old_vault(place) => "it's the old vault, at {place.text}, and is away until it's forgotten"
-      :unusable(reason, _) => "it counts as away: {reason}"
-    }
-  }
-}
-
-type Access = to_read | to_edit
-
-// Opens the mirror, if it's at its path and has nothing that an update would cost it.
-fn open(store: Vault, listed: Roster, number: Number, access: Access) -> Vault fails Away {
-  claim if succeeds {
-    store.ledger.includes(result.ledger)
-      and result.roster.is_mirror()
-      and result.roster.tag == listed.entry(number).home.tag
-  }
-
-  Entry { home, role, .. } = listed.entry(number)
-  if role is :old_vault { fail Away.old_vault(home.place) }
-  mirror = open_at(home, access) catch e { fail Away.unusable("{e}", none) }
-  found = take mirror else fail Away.not_found(home.place)
-  if found.roster.has_replaced(listed.tag) {
-    reason = "another mirror has been promoted, so this is the old vault"
-    fail Away.unusable(reason, progress_in(found.ledger))
-  }
-
-  if news_in(found, store, listed) is some(news) {
-    advice = "If the vault has lost it, promote {home.place.text}"
-    reason = "it has {news} that the vault doesn't know of. {advice}"
-    fail Away.unusable(reason, progress_in(found.ledger))
-  }
-
-  found
-}
 
 // Like `open`, and the vault's record of the mirror loses whatever the mirror turns out to lack.
 fn open_to_edit(edit store: Vault, number: Number) -> Vault fails Away {
@@ -62,54 +18,13 @@ fn open_to_edit(edit store: Vault, number: Number) -> Vault fails Away {
   }
 
   recorded = store.roster.entry(number).progress
-  mirror = open(store, store.roster, number, :to_edit) catch away {
+  mirror = mirror_access.open(store, store.roster, number, :to_edit) catch away {
     if away is :unusable(_, some(found)) { store.note_progress(number, recorded.limited_to(found)) }
     fail away
   }
 
   store.note_progress(number, recorded.limited_to(progress_in(mirror.ledger)))
   mirror
-}
-
-fn open_at(home: Home, access: Access) -> Vault? {
-  // Some other folder's lock may be held by a command that's waiting for this vault.
-  path = home.place.path()
-  if not is_expected_mirror(peek.roster_at(path), home) { return none }
-  mirror = if access is :to_edit {
-    vault.open_vault_or_mirror_to_edit(path)
-  } else {
-    vault.open_to_read(path)
-  }
-
-  mirror.check_roster()
-  if is_expected_mirror(mirror.roster, home) { mirror } else { none }
-}
-
-fn is_expected_mirror(found: Roster?, home: Home) -> Bool {
-  its = found else return false
-  if its.tag != home.tag { return false }
-  if not its.is_mirror() {
-    fail Problem("it has been promoted, so this is the old vault")
-  }
-
-  true
-}
-
-fn news_in(mirror: Vault, store: Vault, listed: Roster) -> Text? {
-  if store.ledger.news_in(mirror.ledger) is some(news) { return news.description }
-  known = Set.of(store.numbers()).union(store.ledger.discarded)
-  for number in mirror.numbers() {
-    if not known.has(number) or not store.ledger.means_same_generation(mirror.ledger, number) {
-      return "a generation, number {number},"
-    }
-
-    is_discarded = store.ledger.discarded.has(number)
-    if is_discarded and store.ledger.has_missed_undiscard(mirror.ledger, number) {
-      return "an undiscard of generation {number}"
-    }
-  }
-
-  if listed.knows_mirrors_of(mirror.roster) { none } else { "a record of a mirror" }
 }
 
 // Fails if the path is inside a mirror, or where one would be if it weren't away.
@@ -141,22 +56,23 @@ pub fn mirror_to(edit store: Vault, path: Path) {
   number = number_at(store.roster, target) else enroll(edit store, path)
   earlier = store.roster
   found = open_to_edit(edit store, number) catch away {
-    share_changes(edit store, earlier)
+    if store.roster != earlier { send_roster_to_all(edit store) }
     fail Problem("mirror {number} wasn't updated: {away}")
   }
 
-  _ = take found
+  // It's opened again below, along with the others, and would wait forever for its own lock.
+  found.close()
 
   // Any mirror may be promoted, so the others hear of this one before it's sent rows.
   store.settle()
-  share_rosters(edit store)
+  send_roster_to_all(edit store)
 
-  as_shared = store.roster
+  as_sent = store.roster
   var mirror = open_to_edit(edit store, number)
   problems = update(edit store, number, edit mirror)
   count = mirror.ledger.generations.size.with_noun("generation", "generations")
-  _ = take mirror
-  share_changes(edit store, as_shared)
+  mirror.close()
+  if store.roster != as_sent { send_roster_to_all(edit store) }
 
   if not problems.is_empty() {
     fail Problem("mirror {number} isn't up to date: {problems.join("; ")}")
@@ -182,7 +98,7 @@ fn enroll(edit store: Vault, path: Path) -> Number {
     store.create_mirror(path, listed.for_mirror(tag, place.of(store.path)))
   }
 
-  var mirror = open(store, listed, number, :to_edit) catch away {
+  var mirror = mirror_access.open(store, listed, number, :to_edit) catch away {
     fail Problem("{path.display()} wasn't updated: {away}")
   }
 
@@ -192,34 +108,28 @@ fn enroll(edit store: Vault, path: Path) -> Number {
   number
 }
 
-fn share_roster(store: Vault, edit mirror: Vault) {
+fn send_roster(store: Vault, edit mirror: Vault) {
   latest = store.roster.for_mirror(mirror.roster.tag, place.of(store.path))
   if latest != mirror.roster { mirror.save_roster(latest) }
 }
 
-// Tells each mirror that isn't away what the vault knows of the others.
-fn share_rosters(edit store: Vault) {
+// Sends the roster to each mirror that isn't away, so that they hear of each other.
+fn send_roster_to_all(edit store: Vault) {
   claim identical(store.ledger, old store.ledger)
 
   if store.roster.numbers().size < 2 { return }
-  earlier = store.roster
-  for number in store.roster.numbers() {
-    var mirror = open_to_edit(edit store, number) catch _ { continue }
-    share_roster(store, edit mirror) catch e { warn(number, "{e}") }
+
+  // Opening a later mirror may show that it lacks something, which the earlier ones haven't heard,
+  // so that takes another round. The rounds end because they only ever take from the records.
+  loop {
+    earlier = store.roster
+    for number in store.roster.numbers() {
+      var mirror = open_to_edit(edit store, number) catch _ { continue }
+      send_roster(store, edit mirror) catch e { warn(number, "{e}") }
+    }
+
+    if store.roster == earlier { return }
   }
-
-  // A later mirror may have turned out to lack something, which the earlier ones haven't heard.
-  share_changes(edit store, earlier)
-}
-
-fn share_changes(edit store: Vault, earlier: Roster) {
-  claim identical(store.ledger, old store.ledger)
-
-  if store.roster != earlier { share_rosters(edit store) }
-}
-
-fn warn(number: Number, reason: Str) {
-  Log.line("keeper: mirror {number} isn't up to date: {system.unquoted_line(reason)}")
 }
 
 // Says why not, unless the mirror is simply off site.
@@ -248,7 +158,7 @@ pub fn send_notices(edit store: Vault) -> Set<Number> {
     }
   }
 
-  share_rosters(edit store)
+  send_roster_to_all(edit store)
   reached
 }
 
@@ -271,7 +181,7 @@ fn send_ledger(edit store: Vault, number: Number, edit mirror: Vault) {
   mirror.follow(store.ledger)
   last_update = store.roster.entry(number).progress.last_update
   store.note_progress(number, Progress { ..progress_in(mirror.ledger), last_update })
-  share_roster(store, edit mirror)
+  send_roster(store, edit mirror)
 }
 
 // Updates each mirror that isn't away, and carries on past any that fails.
@@ -290,7 +200,7 @@ pub fn update_all(edit store: Vault) {
     for problem in update(edit store, number, edit mirror) { warn(number, problem) }
   }
 
-  share_rosters(edit store)
+  send_roster_to_all(edit store)
 }
 
 // Returns what went wrong. However far it gets, the vault records how it has left the mirror.
@@ -406,7 +316,7 @@ fn look_at(store: Vault, number: Number) -> Sighting {
 
   if store.roster.entry(number).is_forgotten { return :forgotten }
   recorded = store.roster.entry(number).progress
-  mirror = open(store, store.roster, number, :to_read) catch away {
+  mirror = mirror_access.open(store, store.roster, number, :to_read) catch away {
     if away is :unusable(_, some(found)) { return :away("{away}", recorded.limited_to(found)) }
     return :away("{away}", recorded)
   }
@@ -440,7 +350,7 @@ pub fn record_findings(take store: Vault, checks: [MirrorCheck]) {
     editor.note_progress(number, progress.with_finding(finding))
   }
 
-  share_rosters(edit editor)
+  send_roster_to_all(edit editor)
 }
 
 // One that's forgotten already is saved again, since an earlier run may have died before the sync.

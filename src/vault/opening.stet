@@ -38,11 +38,14 @@ pub fn open_to_read(path: Path) -> Vault {
   load(path, folder, lock, is_open_to_edit: false)
 }
 
+// Releases the lock now. Otherwise that happens when the vault is dropped.
+pub fn Vault.close(take self) { _ = take self }
+
 // If it was only open to read, this waits for the other readers, and other commands may come first.
 pub fn reopen_to_edit(take store: Vault) -> Vault {
   if store.is_open_to_edit { return store }
   path = copy store.path
-  _ = take store
+  store.close()
   open_to_edit_without_saving(path)
 }
 
