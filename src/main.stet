@@ -6,6 +6,7 @@ import ./backup
 import ./badge { Badge }
 import ./correction
 import ./discard
+import ./findings
 import ./ledger { Ledger, Number }
 import ./mirrors
 import ./problem { Problem }
@@ -229,19 +230,22 @@ fn check(take store: Vault, ledger: Ledger, only: Number?) -> Outcome {
 
   // And on a fresh check of that vault's mirrors.
   claim before receipt.issue(used, _, _, checks, _) {
-    last mirrors.check_all(checked) returned latest
+    last findings.check_all(checked) returned latest
       and identical(latest, checks)
       and checked.ledger.matches(used)
   }
 
   // What that check found is put on record before any receipt reports it.
   claim before receipt.issue(_, _, _, checks, _) {
-    any mirrors.record_findings(_, recorded) returned _ { identical(recorded, checks) }
+    any findings.record_and_close(_, recorded) returned _ { identical(recorded, checks) }
   }
 
-  checks = mirrors.check_all(store)
+  checks = findings.check_all(store)
   survey = store.survey()
-  mirrors.record_findings(store, checks)
+
+  // The lock goes before anything is printed. Otherwise a slow reader of the receipts would hold up
+  // every other command, and one that runs a sweep would hang.
+  findings.record_and_close(store, checks)
   print_receipts(ledger, survey, checks, only)
 }
 

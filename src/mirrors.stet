@@ -1,31 +1,14 @@
 // Makes mirrors and keeps them up to date. They're opened one at a time, and only while the vault
 // is open.
+import ./findings { open_and_record, send_roster, send_roster_to_all }
 import ./ledger { Number }
-import ./mirror_access { Away, warn }
+import ./mirror_access { warn }
 import ./peek
 import ./place { Place }
 import ./problem { Problem }
-import ./receipt { MirrorCheck, Sighting }
-import ./roster { Entry, Home, Progress, Roster, Tag, Update, progress_in }
+import ./roster { Home, Progress, Roster, Update, progress_in }
 import ./vault { Vault }
 import ./withdrawal
-
-// Like `open`, and the vault's record of the mirror loses whatever the mirror turns out to lack.
-fn open_to_edit(edit store: Vault, number: Number) -> Vault fails Away {
-  claim identical(store.ledger, old store.ledger)
-  claim if succeeds {
-    store.ledger.includes(result.ledger) and result.roster.is_mirror()
-  }
-
-  recorded = store.roster.entry(number).progress
-  mirror = mirror_access.open(store, store.roster, number, :to_edit) catch away {
-    if away is :unusable(_, some(found)) { store.note_progress(number, recorded.limited_to(found)) }
-    fail away
-  }
-
-  store.note_progress(number, recorded.limited_to(progress_in(mirror.ledger)))
-  mirror
-}
 
 // Fails if the path is inside a mirror, or where one would be if it weren't away.
 pub fn check_outside(store: Vault, path: Path) {
@@ -55,7 +38,7 @@ pub fn mirror_to(edit store: Vault, path: Path) {
 
   number = number_at(store.roster, target) else enroll(edit store, path)
   earlier = store.roster
-  found = open_to_edit(edit store, number) catch away {
+  found = open_and_record(edit store, number) catch away {
     if store.roster != earlier { send_roster_to_all(edit store) }
     fail Problem("mirror {number} wasn't updated: {away}")
   }
@@ -68,7 +51,7 @@ pub fn mirror_to(edit store: Vault, path: Path) {
   send_roster_to_all(edit store)
 
   as_sent = store.roster
-  var mirror = open_to_edit(edit store, number)
+  var mirror = open_and_record(edit store, number)
   problems = update(edit store, number, edit mirror)
   count = mirror.ledger.generations.size.with_noun("generation", "generations")
   mirror.close()
@@ -108,33 +91,9 @@ fn enroll(edit store: Vault, path: Path) -> Number {
   number
 }
 
-fn send_roster(store: Vault, edit mirror: Vault) {
-  latest = store.roster.for_mirror(mirror.roster.tag, place.of(store.path))
-  if latest != mirror.roster { mirror.save_roster(latest) }
-}
-
-// Sends the roster to each mirror that isn't away, so that they hear of each other.
-fn send_roster_to_all(edit store: Vault) {
-  claim identical(store.ledger, old store.ledger)
-
-  if store.roster.numbers().size < 2 { return }
-
-  // Opening a later mirror may show that it lacks something, which the earlier ones haven't heard,
-  // so that takes another round. The rounds end because they only ever take from the records.
-  loop {
-    earlier = store.roster
-    for number in store.roster.numbers() {
-      var mirror = open_to_edit(edit store, number) catch _ { continue }
-      send_roster(store, edit mirror) catch e { warn(number, "{e}") }
-    }
-
-    if store.roster == earlier { return }
-  }
-}
-
 // Says why not, unless the mirror is simply off site.
 fn open_if_present(edit store: Vault, number: Number) -> Vault? {
-  open_to_edit(edit store, number) catch away {
+  open_and_record(edit store, number) catch away {
     if away is :unusable(_, _) { warn(number, "{away}") }
     return none
   }
@@ -286,71 +245,6 @@ fn mend(edit store: Vault, edit mirror: Vault, number: Number) -> Bool {
 
   if not store.can_read(number) { store.copy_generation(mirror, number) }
   false
-}
-
-// Rereads each mirror that isn't away, for the receipts.
-pub fn check_all(store: Vault) -> List<MirrorCheck> {
-  // Every mirror is checked, and only a forgotten one is said to be.
-  claim result.map(check => check.number) == store.roster.all_numbers()
-  claim every check in result {
-    (check.sighting is :forgotten) == store.roster.entry(check.number).is_forgotten
-  }
-
-  var checks = List<MirrorCheck>()
-  for number in store.roster.all_numbers() {
-    checks.push(MirrorCheck { number, sighting: look_at(store, number) })
-  }
-
-  checks
-}
-
-fn look_at(store: Vault, number: Number) -> Sighting {
-  claim (result is :forgotten) == store.roster.entry(number).is_forgotten
-  claim if result is :present(survey, _, _) {
-    last Vault.survey(surveyed) returned latest
-      and identical(latest, survey)
-      and surveyed.roster.tag == store.roster.entry(number).home.tag
-  }
-
-  claim if result is :away(_, kept) { kept.is_within(store.roster.entry(number).progress) }
-
-  if store.roster.entry(number).is_forgotten { return :forgotten }
-  recorded = store.roster.entry(number).progress
-  mirror = mirror_access.open(store, store.roster, number, :to_read) catch away {
-    if away is :unusable(_, some(found)) { return :away("{away}", recorded.limited_to(found)) }
-    return :away("{away}", recorded)
-  }
-
-  found = progress_in(mirror.ledger)
-  survey = mirror.survey() catch e {
-    return :away("it couldn't be read: {e}", recorded.limited_to(found).finished_only_for(Map()))
-  }
-
-  :present(survey, found, mirror.ledger.write_failures)
-}
-
-// Records what the checks have found against the mirrors, so that it still counts once they're
-// away. If that's nothing, nothing is written, and no reader is waited for.
-pub fn record_findings(take store: Vault, checks: [MirrorCheck]) {
-  var findings = Map<Tag, Progress>()
-  for MirrorCheck { number, sighting } in checks {
-    Entry { home, progress, .. } = store.roster.entry(number)
-    left = sighting.leaves_of(progress, store.ledger)
-    if left != progress { findings[home.tag] = left }
-  }
-
-  if findings.is_empty() { return }
-  var editor = vault.reopen_to_edit(store) catch e {
-    return Log.line("keeper: the progress of the mirrors wasn't recorded: {e}")
-  }
-
-  for number in editor.roster.numbers() {
-    Entry { home, progress, .. } = editor.roster.entry(number)
-    finding = findings.get(home.tag) else continue
-    editor.note_progress(number, progress.with_finding(finding))
-  }
-
-  send_roster_to_all(edit editor)
 }
 
 // One that's forgotten already is saved again, since an earlier run may have died before the sync.

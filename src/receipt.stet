@@ -20,7 +20,8 @@ pub type Sighting =
   | away(reason: Text, recorded: Progress)
   | forgotten
 
-pub data MirrorCheck { number: Number, sighting: Sighting }
+// `record` is what this sighting leaves of the vault's record of the mirror (findings.stet).
+pub data MirrorCheck { number: Number, sighting: Sighting, record: Progress }
 
 type MirrorStatus = finished | finished_when_seen(Moment) | unfinished(Text) | forgotten
 data MirrorLine { number: Number, status: MirrorStatus }
@@ -49,7 +50,7 @@ pub spec fn Survey.is_free_of(self, ledger: Ledger, notice: Notice) -> Bool {
     and every inspection in @inspections { inspection.holdings.is_free_of(ledger, notice) }
 }
 
-spec fn Sighting.is_free_of(self, ledger: Ledger, notice: Notice) -> Bool {
+pub spec fn Sighting.is_free_of(self, ledger: Ledger, notice: Notice) -> Bool {
   match self {
     :present(survey, found, _) => ledger.has_badges_among(notice.person, found.told)
       and ledger.is_covered(notice.person, found.saved)
@@ -63,21 +64,6 @@ spec fn Sighting.is_free_of(self, ledger: Ledger, notice: Notice) -> Bool {
 
 pub spec fn are_free_of(checks: [MirrorCheck], ledger: Ledger, notice: Notice) -> Bool {
   every check in checks { check.sighting.is_free_of(ledger, notice) }
-}
-
-// Returns what's left of the vault's record of a mirror, once it has been seen like this.
-pub fn Sighting.leaves_of(self, recorded: Progress, ledger: Ledger) -> Progress {
-  // If it's unfinished for somebody now, that record won't make it finished once it's away.
-  claim every notice in ledger.notices {
-    if Sighting.away("", result).is_free_of(ledger, notice) { @is_free_of(ledger, notice) }
-  }
-
-  match self {
-    :present(survey, found, _) =>
-      recorded.limited_to(found).finished_only_for(survey.finished_notices(ledger))
-    :away(_, kept) => kept
-    :forgotten => recorded
-  }
 }
 
 pub fn issue(

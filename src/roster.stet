@@ -68,13 +68,6 @@ pub fn Progress.finished_only_for(self, notices: NoticeTimes) -> Progress {
   limited
 }
 
-// Adds what a check found, to a record that another command may have changed since. An update in
-// between has reread the mirror, so its word is the later one.
-pub fn Progress.with_finding(self, finding: Progress) -> Progress {
-  if @last_update?.time != finding.last_update?.time { return self }
-  @limited_to(finding).finished_only_for(finding.last_update?.finished else Map())
-}
-
 // A promoted mirror's entry stays only to keep its number.
 pub type Role = mirror | promoted | old_vault
 
