@@ -224,8 +224,7 @@ fn check(take store: Vault, ledger: Ledger, only: Number?) -> Outcome {
   claim before receipt.issue(used, _, survey, _, _) {
     last Vault.survey(surveyed) returned latest
       and identical(latest, survey)
-      and identical(surveyed.ledger.people, used.people)
-      and identical(surveyed.ledger.notices, used.notices)
+      and surveyed.ledger.matches(used)
   }
 
   // And on a fresh check of that vault's mirrors.

@@ -156,19 +156,13 @@ pub spec fn Registry.mentions_none_of(self, ids: Set<Text>) -> Bool {
 pub fn Registry.without(self, leaving: Set<Text>) -> Registry {
   claim result.mentions_none_of(leaving)
 
-  // Everybody else keeps their rows, in order, and their place in each family.
+  // Everybody else keeps their rows, in order.
   claim result.volunteers == @volunteers.filter(volunteer => not leaving.has(volunteer.id))
   claim result.former_ids == @former_ids.filter(former => not leaving.has(former.volunteer))
   claim result.answers == @answers.filter(answer => not leaving.has(answer.volunteer))
-  claim every family in @families {
-    every place, member in family.members {
-      if member is some(id) and not leaving.has(id) {
-        any kept in result.families { kept.members.get(place) == some(member) }
-      }
-    }
-  }
 
-  // A record that names only those who are leaving goes. Each other one stays, once and in order.
+  // A record that names only those who are leaving goes. Each other one stays, once and in order,
+  // with everybody else in their place.
   spec staying = @families.filter(family => not family.names_only(leaving))
   claim result.families.size == staying.size
   claim every at, kept in result.families { kept.is_blanked_copy(staying[at], leaving) }
@@ -181,14 +175,7 @@ pub fn Registry.without(self, leaving: Set<Text>) -> Registry {
     }
   }
 
-  // No total that still counts something is dropped.
-  claim every total in @totals {
-    if result.true_count(total.measure) > 0 {
-      any kept in result.totals { kept.measure == total.measure }
-    }
-  }
-
-  // Nor is one added or moved.
+  // No total that still counts something is dropped, and none is added or moved.
   claim result.totals.map(total => total.measure)
     == @totals.map(total => total.measure).filter(measure => result.keeps_total(measure))
 

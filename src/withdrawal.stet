@@ -55,13 +55,8 @@ fn acknowledge(volunteer: Badge, number: Number) {
 // Rewrites each generation that holds a withdrawn volunteer, and carries on past any that fails.
 // Returns the ledger with those failures noted, even if the disk is too full to save it.
 pub fn sweep(edit store: Vault) -> Ledger {
-  claim if succeeds {
-    identical(result.people, old store.ledger.people)
-      and identical(result.notices, old store.ledger.notices)
-  }
-
-  claim identical(store.ledger.people, old store.ledger.people)
-    and identical(store.ledger.notices, old store.ledger.notices)
+  claim if succeeds { result.matches(old store.ledger) }
+  claim store.ledger.matches(old store.ledger)
 
   store.remove_temporary_files()
 
