@@ -155,7 +155,7 @@ pub fn send_roster_to_all(edit store: Vault) {
   // Opening a later mirror may show that it lacks something, which the earlier ones haven't heard,
   // so that takes another round. The rounds end because they only ever take from the records.
   loop {
-    earlier = store.roster
+    earlier = copy store.roster
     for number in store.roster.numbers() {
       var mirror = open_and_record(edit store, number) catch _ { continue }
       send_roster(store, edit mirror) catch e { warn(number, "{e}") }
