@@ -1,32 +1,52 @@
 # keeper
 
-Keeps numbered backups of a synesthesia registry on Linux, and withdraws a volunteer from all of
-them. It saves a withdrawal notice first. From then on every restore and every new backup leaves the
-volunteer out, however far the rewriting of the old generations has got. Mirrors on other disks
-get the notice too.
+The keeper is a Linux command that keeps numbered backups of a synesthesia registry. When a
+volunteer leaves, it removes them from every backup, under every identifier that they've had, and
+leaves everybody else's answers alone.
+
+Each backup is called a *generation*, and they're kept in a folder called the *vault*. A *mirror* is
+a copy of the vault that the keeper maintains on another disk. A withdrawal has three steps:
+1. The keeper saves a *notice* in the vault and its mirrors, and acknowledges it. From then on,
+   every restore and every new backup leaves the volunteer out, even if the rest of the job is cut
+   short.
+2. A *sweep* rewrites the generations that hold the volunteer.
+3. A *receipt* says which generations are finished. It's final once none of them holds the
+   volunteer.
 
 ## Try it
-Build it with `stet release -o out/keeper`. In demo/, Ann is V7 in January. By June she has become
-S41, and V7 has gone to Cleo.
+Build the keeper with `stet release -o out/keeper`, and run these examples in order, in one shell,
+from the project's folder. Only the times that they print will differ.
 
-```sh
-work=$(mktemp -d)
-out/keeper init $work/vault
-out/keeper backup $work/vault demo/january
-out/keeper backup $work/vault demo/june
+In the registries in demo/, Ann's identifier is V7 in January. By June she has become S41, and V7
+has gone to Cleo. Back up both months, and then withdraw Ann, by an identifier and the day that it
+was issued to her:
 
-out/keeper withdraw $work/vault V7 2024-03-01 --no-sweep   # Stop after the notice.
-out/keeper restore $work/vault 2 $work/restored
-cat $work/restored/volunteers.csv                          # Ben and Cleo, but not Ann.
-out/keeper sweep $work/vault
-```
-```text
+```console
+$ work=$(mktemp -d)
+$ out/keeper init $work/vault
+$ out/keeper backup $work/vault demo/january
+Saved generation 1.
+$ out/keeper backup $work/vault demo/june
+Saved generation 2.
+$ out/keeper withdraw $work/vault V7 2024-03-01
+Withdrawal 1 is acknowledged, for V7 issued 2024-03-01.
 Withdrawal 1: FINAL RECEIPT
   volunteer: V7 issued 2024-03-01, S41 issued 2026-02-15
   not the same person as: V7 issued 2026-05-20
   notice saved: 2027-01-08T10:27:13.560834Z
   vault checked: 2027-01-08T10:27:13.581829Z
   finished generations: 1, 2
+```
+
+June now restores with Ben and Cleo, but without Ann:
+
+```console
+$ out/keeper restore $work/vault 2 $work/restored
+Restored generation 2.
+$ cat $work/restored/volunteers.csv
+id,issued,name
+V8,2024-04-12,Ben Okafor
+V7,2026-05-20,Cleo Marsh
 ```
 
 ## Commands
@@ -51,6 +71,9 @@ The exit code is 0 for success, 1 for a failure, 2 for a wrong command line, and
 that's printed isn't final yet, or a withdrawal isn't acknowledged. `withdraw` prints only its own
 volunteer's receipt.
 
+Beside its generations, a vault has a file named `ledger`, which says who is who, who has withdrawn
+and which generations there are. If it has mirrors, the file `mirrors.roster` lists them.
+
 ## The registry
 A registry is a folder with exactly these five UTF-8 CSV files, each with a header row.
 
@@ -71,22 +94,30 @@ identifier, former_ids.csv has to list one that the vault already knows, in the 
 least. Otherwise they're two people until they're joined, and withdrawing one leaves the other.
 
 ## Correcting who is who
-Suppose that June was backed up with Ann's link on Cleo. The keeper then takes Cleo for Ann, and
-S41 for a newcomer, and refuses the true registry. Correct both before anybody withdraws:
+The registry in demo/mistaken is June's, with Ann's former identifier listed under Cleo. Once that's
+backed up, the keeper takes Cleo for Ann, and S41 for a newcomer, and refuses the true registry.
+Correct both mistakes before anybody withdraws:
 
-```text
-$ out/keeper separate $work/vault V7 2026-05-20
+```console
+$ out/keeper init $work/muddled
+$ out/keeper backup $work/muddled demo/january
+Saved generation 1.
+$ out/keeper backup $work/muddled demo/mistaken
+Saved generation 2.
+$ out/keeper separate $work/muddled V7 2026-05-20
 One volunteer: V7 issued 2026-05-20.
 One volunteer: V7 issued 2024-03-01.
-$ out/keeper join $work/vault S41 2026-02-15 V7 2024-03-01
+$ out/keeper join $work/muddled S41 2026-02-15 V7 2024-03-01
 One volunteer: V7 issued 2024-03-01, S41 issued 2026-02-15.
+$ out/keeper backup $work/muddled demo/june
+Saved generation 3.
 ```
 
-Later backups and withdrawals go by the correction. The stored generation keeps its wrong link until
-Ann or Cleo withdraws.
+Later backups and withdrawals go by the correction. It rewrites no generation, so the second one
+keeps its wrong link until Ann or Cleo withdraws.
 
 ## Taking back a discard
-```text
+```console
 $ out/keeper discard $work/vault 2
 Discarded generation 2.
 $ out/keeper list $work/vault
@@ -102,16 +133,17 @@ undiscard. Withdrawals still reach it: sweeps rewrite it, and it holds up a rece
 generation would. It also still takes up room, so on a full disk use `--for-good`.
 
 ## Mirrors
-```text
-$ out/keeper mirror /srv/vault /mnt/red/mirror
+```console
+$ out/keeper mirror $work/vault $work/red
 Mirror 1 is up to date, with 2 generations.
-$ out/keeper mirror /srv/vault /mnt/blue/mirror
+$ out/keeper mirror $work/vault $work/blue
 Mirror 2 is up to date, with 2 generations.
 ```
 
-A mirror is known by its absolute path, so give each disk a mount point of its own. If it isn't
-found there, it's *away*, and nothing is written there. `list` and `restore` work on a mirror
-without the vault. Apart from `promote`, the other commands are refused.
+In real use, each of those folders would be on a disk of its own. A mirror is known by its absolute
+path, so give each disk its own mount point. If it isn't found there, it's *away*, and nothing is
+written there. It also counts as away if its ledger or its roster can't be read. `list` and
+`restore` work on a mirror without the vault. Apart from `promote`, the other commands are refused.
 
 A generation doesn't reach the mirrors until the next `mirror` or `sweep`. That update brings
 notices, corrections, new generations and discards, sweeps the mirror, and mends a generation that's
@@ -120,13 +152,19 @@ Repeat an update that was killed. A mirror that knows more than the vault, as af
 is put back, is left untouched and counts as away. Promote it, or give the lost withdrawals and
 corrections again.
 
-While the blue disk is off site, a withdrawal applies in the vault and on the red one, and says:
+While the blue disk is off site, a withdrawal applies in the vault and on the red one, but isn't
+acknowledged. Repeat it when the disk is back:
 
-```text
+```console
+$ mv $work/blue $work/off-site
+$ out/keeper withdraw $work/vault V8 2024-04-12 --no-sweep
 Withdrawal 2 is saved, but not acknowledged until it reaches mirror 2.
+$ mv $work/off-site $work/blue
+$ out/keeper withdraw $work/vault V8 2024-04-12 --no-sweep
+Withdrawal 2 is acknowledged, for V8 issued 2024-04-12.
 ```
 
-Repeat it when the disk is back. Do the same if a backup says:
+Repeat the volunteer's withdrawal too if a backup says:
 
 ```text
 keeper: mirror 2 hasn't been told a withdrawn volunteer's new identifier
@@ -146,14 +184,15 @@ mirror:
 ### When a disk dies
 If it was the vault's, `list` each mirror, and promote the one that has got furthest:
 
-```text
-$ out/keeper restore /mnt/red/mirror 2 /srv/registry    # If the registry has gone too.
+```console
+$ rm -r $work/vault
+$ out/keeper restore $work/red 2 $work/registry    # If the registry has gone too.
 Restored generation 2, without 1 withdrawn volunteer.
-$ out/keeper promote /mnt/red/mirror
+$ out/keeper promote $work/red
 Mirror 1 is now the vault. The old vault is mirror 3, until you forget it.
-$ out/keeper forget /mnt/red/mirror 3                   # Once the dead disk is destroyed.
+$ out/keeper forget $work/red 3                    # Once the dead disk is destroyed.
 Forgot mirror 3.
-$ out/keeper mirror /mnt/red/mirror /srv/vault          # On its replacement.
+$ out/keeper mirror $work/red $work/vault          # On its replacement.
 Mirror 4 is up to date, with 2 generations.
 ```
 
@@ -180,8 +219,9 @@ a mirror whose `ledger` or `mirrors.roster` is damaged.
   Give the corrections first, and check the lines that they print: an identifier that was issued
   since may need correcting too. Check `list` as well, before the next discard or sweep: a
   generation that was taken back may be set aside again.
-- An older ledger can't learn a link that only a lost or discarded generation showed. The two
-  identifiers are then two people, so withdraw both.
+- An older ledger learns the links between identifiers again from the generations, but can't learn
+  one that only a lost or discarded generation showed. The two identifiers are then two people, so
+  withdraw both.
 - Don't put back an older `mirrors.roster`. It hides the mirrors that were made later from
   acknowledgements and receipts, though they still restore the volunteer. So does a mirror's roster
   that's copied into the vault and promoted, or a lost roster together with a ledger from before the
@@ -207,115 +247,89 @@ They open and restore, but an earlier build can't read the files that this one w
 - Such a vault is told from another one like it by the time of its first backup. If either lacks
   that, the other's file is accepted under its own number, where the ledger has no time for it.
 
-## What's proved, and what isn't
-The proofs take the word of the registry, and of your corrections, for who is who. They can't show
-that either is true, or that the registry's five files were exported at the same moment.
+## What's proved, and what's only tested
+What's proved holds for every input, and `stet prove` checks it. The proofs take the registry's
+word, and yours, for who is who. They can't show that either is true, or that the five files were
+exported at the same moment.
 
 **It isn't proved that a mirror that's away is free of the volunteer,** even after an
 acknowledgement or a final receipt. Those go by the vault's record of the mirror, which misleads if
-old files have been put back on it since a command last looked. A mirror that's plugged in counts as
-away too, and its generations aren't reread, if its ledger or its list of mirrors is damaged, or if
-it knows more than the vault.
+old files have been put back on it since a command last looked.
 
-**Proved,** of the rows once they're read. Turning CSV text into rows is only tested.
-- A registry is accepted only if each row leads to one volunteer and each total is right.
-- Removing a volunteer leaves no row or family reference of theirs, and no link to any identifier of
-  theirs. Rows go by the volunteer's present identifier, or by a former one if the ledger has never
-  seen the present one.
-- Everybody else keeps their answers, in order, even with a recycled identifier or a wrong link.
-- A family record that named only the departed goes. Each other one stays, once and in order, with
-  everybody else in their place.
-- The totals that remain are right and in order, none that still counts something is dropped, and
-  none names a color that only the departed volunteer chose.
+### Removing a volunteer
+These are proved, of the rows in the CSV files:
+- A registry is accepted only if its rows refer to volunteers who are in it, and its totals are
+  right.
+- A backup, a restore, a sweep and a copy to a mirror write the registry that they read, without
+  everybody who has withdrawn, and without leaving out anybody else.
+- No row of theirs is left, and no family record or former identifier refers to them.
+- Everybody else keeps their answers and their places in family records, in order, even with a
+  recycled identifier or a wrong link.
+- The totals that remain are right, and none that still counts something is dropped.
 
-**Proved,** of the ledger, the vault's file that says who is who, who has withdrawn and which
-generations there are. That the next command reads back what was saved is only tested.
-- All the identifiers that a backup gives for one volunteer lead to one person, and two volunteers
-  in it don't, until they're corrected. A notice covers that person's identifiers, including later
-  ones, and nobody else's. A notice is only ever given for the volunteer named on the command line.
-- No save of an open vault's ledger forgets an identifier, or forgets or renumbers a notice. Only
-  `join` and `separate` change whose an identifier is. A mirror takes all that from its vault.
-- A correction leaves exactly the same identifiers withdrawn, and each notice covering all that it
-  did. It joins or separates just those named on the command line, and everybody else stays together
-  or apart as they were.
-- A correction is reported only after its save has succeeded. The lines that it prints, and that a
-  refused one leaves the vault's files alone, are only tested.
-- A withdrawal is acknowledged only after the save of a ledger with its notice has succeeded.
-- A backup saves its volunteers' identifiers before it writes their generation, and gives that a
-  higher number than any that the vault knew of.
-- A generation that the ledger doesn't list joins it only once every identifier in it is known.
-  That this links them rightly, after an older ledger is put back, is only tested. So is keeping the
-  identifiers of those who were taken out of it.
-- A generation is read only if its file has the time that the ledger has on record for that number,
-  if any. In a vault that this build made, the file also has to give that number and that vault.
-  Telling a misplaced file in an earlier build's vault, beyond that, is only tested.
+Turning text into rows is only tested, as is keeping quotes and line endings. Rewritten text is
+checked on every run: the keeper reads it again, and stops before writing it if its rows aren't the
+proved ones, or if a name, a note or any other cell has changed. That comparison of cells is only
+tested.
 
-**Proved,** of receipts. Their wording, their printing and the exit code are only tested.
-- A receipt is final exactly when every generation was read and had none of the volunteer's known
-  identifiers, no stray file was reported, and every mirror is finished.
-- Every file in the vault is read as a generation or reported as a stray, apart from the ledger and
-  the roster, which is the list of mirrors.
-- Every mirror in the roster is checked. One that's present is finished if it has the volunteer's
-  notices and identifiers, and a fresh reading finds neither their identifiers nor a stray file. One
-  that's away is finished if the vault's record says that it was, and was told all their
-  identifiers. A forgotten one always is. Finding what a mirror's ledger has is only tested.
-- Before a receipt is issued, each mirror's record is worked out again, and the new one can't make a
-  mirror that's unfinished now count as finished once it's away. Saving it, passing it to the other
-  mirrors, and what commands with no receipt record, are only tested.
-- A receipt names its own notice's volunteer, and `withdraw` issues only that volunteer's.
-- The receipts count as a success exactly when all that were asked for are final.
+### Withdrawals and corrections
+These are proved:
+- A withdrawal covers the volunteer whom you named, under every identifier that's linked to them
+  then or later, and nobody else.
+- It's acknowledged only once the vault has saved its notice, and every mirror that isn't forgotten
+  is on record as having saved it too, with all the volunteer's identifiers. Sending them puts a
+  mirror on record only after its save has succeeded.
+- Once the keeper has read a ledger, it never saves one over it that has lost an identifier or a
+  withdrawal. In a vault, only `join` and `separate` change whose an identifier is.
+- A correction changes only the people named, and leaves exactly the same identifiers withdrawn.
+  It's reported only after it has been saved.
 
-**Proved,** of mirrors. Finding one at its path, the saving of the roster, `promote` and `forget`
-are only tested.
-- A withdrawal is acknowledged exactly when every mirror that isn't forgotten is on record as having
-  saved all that volunteer's notices and identifiers. Sending those puts them on record only after
-  the mirror's save has succeeded. That a backup sends a new identifier is only tested.
-- Sending a mirror the ledger never makes it forget an identifier, a withdrawal or a generation.
-  That a mirror with a correction or a generation that the vault lacks is left alone is only tested.
-- An update doesn't change the vault's notices, or who is who there.
-- An update discards nothing from the vault, and from a mirror only a number that the vault has
-  discarded. It copies a generation only to a side that has failed to read it, and without anybody
-  who has withdrawn.
+It's only tested that the next command reads back what was saved, that an older ledger learns the
+links again, and that a backup tells the mirrors of a new identifier.
 
-**Proved,** of discards. Noticing that a discarded file has gone, leaving alone a mirror that has
-heard of an undiscard, and that repeating a discard succeeds are only tested.
-- A vault deletes only the generation that `discard` names, or one that the ledger marks as
-  discarded and that isn't set aside. That no other gets this mark is only tested.
-- A plain discard never deletes the generation that it names. If that's listed and the discard
-  succeeds, it was read and is set aside.
-- A plain discard saves nothing for a listed generation that it couldn't read, or for a number
-  that's neither listed nor discarded. That the rest of the command then changes nothing, and the
-  wording of its refusal, are only tested.
-- A plain discard deletes the one that was aside before only after the new one's place is saved.
-- What's set aside stays there when another is discarded for good.
-- What's set aside is among the generations that a receipt reads. It's neither restored nor copied.
-- An undiscard is refused, and saves nothing, exactly when its number is neither set aside nor
-  listed. It writes only the ledger, and leaves the notices, who is who and the other generations as
-  they were. If it succeeds, the generation is listed. That this then restores as if it had never
-  been discarded is only tested.
+### Receipts
+These are proved:
+- A receipt is final exactly when every generation was just read and had none of the volunteer's
+  identifiers, no stray file was reported, and every mirror is finished or forgotten, as the table
+  above describes. The generation that's set aside counts too.
+- A receipt names its own volunteer, and `withdraw` issues only that volunteer's.
 
-**Checked on every run:** rewritten CSV is parsed again and has to equal the proved result. Every
-other cell, such as a name, a test date or a note, is compared with the original's. If either check
-fails, the command stops before it writes those files. The comparison of cells is itself only
-tested. Each vault file has to match its SHA-256.
+Their wording and the exit code are only tested. So are finding a mirror at its path, reading what
+it has been told, and saving what's found against it, so that it still counts once it's away.
 
-**Proved, given those checks:** a restore, a backup and a sweep write the files that they read,
-without everybody who has withdrawn, and without leaving out anybody else. Beyond the functions that
-do that, only those that make a vault or a mirror, save a ledger or a roster, delete a generation
-or remove temporary or unfinished files can change the disk. Encoding a generation's file, and what
-the disk does with it, are only tested.
+### Keeping backups
+These are proved:
+- A new generation gets a higher number than any that the vault knew of, even a discarded one.
+- In a vault that this build made, a generation is read only if its file gives that number and that
+  vault, and any time that the ledger has for it.
+- A vault deletes only the generation that `discard` names, or one that its ledger marks as
+  discarded and that isn't set aside.
+- A plain discard never deletes the generation that it names. It sets a listed one aside only if it
+  could read it, and saves that before it deletes the one that was aside before.
+- What's set aside is neither restored nor copied. After an undiscard it's listed again, and who is
+  who and who has withdrawn are as they were.
+- An update of a mirror discards nothing from the vault, and from the mirror only what the vault has
+  discarded. It replaces a generation with the other side's only if it couldn't read it.
 
-**Only tested:** that valid input is accepted, that quotes and line endings are kept byte for byte,
-that a sweep finishes the job, which names it takes for its own temporary files, and the reading of
-the command line. The whole program is compared with a plain model over generated histories of
-backups, renumberings, restores, withdrawals, sweeps, discards and undiscards, with the receipts
-checked after each step. A second model does the same for missing and wrong links and their
-corrections, and a third for mirrors that come and go, miss new identifiers, are damaged, rolled
-back, forgotten and promoted. All behavior under kills, power cuts, failing disks, links and
-simultaneous commands is only tested too.
+It's only tested that no other generation gets marked as discarded, that misplaced files are noticed
+in an earlier build's vault, and that a mirror with a correction, a generation or an undiscard that
+the vault lacks is left alone. Each file's SHA-256 is checked whenever it's read.
 
+### The rest is only tested
+That includes that valid input is accepted, that a sweep finishes the job, which temporary files the
+keeper takes for its own, `promote` and `forget`. So is all behavior under kills, power cuts, full
+or failing disks, links and simultaneous commands. The tests run the whole program on a simulated
+machine, and compare it with three plain models over generated histories. Two scripts in test/ try
+it on a real disk. `stet test --scripts` runs them all.
+
+## Speed
 With 10,000 volunteers and a million answers in each of 37 generations, a withdrawal took about 70
 seconds and 340 MB, and a backup or a restore under 2 seconds. A correction among 400,000
 identifiers took 0.2 seconds. With 12 such generations, making or updating a mirror took 5 seconds,
 and a withdrawal took 44 with one mirror and 18 without. A discard or an undiscard took under 0.2
-seconds. NOTES.md has the rest of the rules.
+seconds.
+
+## Reading the code
+SPEC.md is the owner's brief, and NOTES.md has the rest of the rules. Start at src/main.stet, which
+runs each command. Each file begins by saying what it's for. The tests of the whole program are in
+src/main.tests and, by subject, in src/end_to_end/.

@@ -30,6 +30,9 @@ pub fn june_with_links(rows: Str) -> Sheets {
 pub const missing_link = ""
 pub const wrong_link = "V7,V7,2024-03-01\n"  // Ann's link is on Cleo.
 
+// README.md's example of a correction relies on this.
+expect demo("mistaken") == june_with_links(wrong_link)
+
 pub fn badge_of(id: Str, issued: Str) -> Badge {
   badge.parse(id, issued) catch e { panic("{e}") }
 }
